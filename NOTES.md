@@ -1,0 +1,36 @@
+# Notes
+
+## Open questions about the spec
+- **Who gets a backup's capacity when it can't honor every promise?** The brief adds the promises together, and stops there. We share the capacity in proportion to the promises. A share that a closed lab turns out not to need isn't passed on to another, so a trial can show a gap that a phone call would close. We chose that over hiding a real one.
+- **Who may see the network?** The brief doesn't say. A list of a region's weak spots in water testing shouldn't be public, so a coordinator admits each lab.
+- **What if a lab's spare capacity falls below a promise that it has made?** We refuse the new figure until the promise has been reduced or ended, so that the other lab is told.
+- **How many regions are there?** One for each server. Every coordinator looks after all of it.
+
+## Rules that must always hold
+Promises
+- Only the lab that was asked can accept a promise or decline it. Neither the lab that asked nor a coordinator can do that for it.
+- A promise is for just what was asked, and never grows without a new request.
+- No single promise is ever larger than the backup lab's spare capacity for that test.
+- Several promises together may be larger. The app allows that, and shows it.
+- A lab has at most one promise from each partner for each test, so splitting one in two gets round nothing.
+- A lab can't back itself up, and only labs in the network make or receive promises.
+
+Trial closures
+- A closed lab provides nothing.
+- Promises to several closed labs are added together against the same capacity, and no backup takes more than it has to spare.
+- Each of a closed lab's daily samples is either covered or shown as uncovered.
+- A trial changes no lab and no promise.
+
+Suggestions
+- The partner with the least capacity already promised comes first.
+
+Who may see and do what
+- **A visitor** sees only the sign-in form.
+- **A newcomer** can register a lab, or ask to join one. They see the names, towns and areas of the network's labs, and nothing else about them.
+- **A lab's staff** are the only ones who change its details and its tests, or ask for backup in its name. They can let in or remove a colleague. Once the lab is in the network, they see every network lab's phone number, tests, capacity and promises.
+- **What two labs write to each other** is seen only by those two labs, and is never changed afterward.
+- **A coordinator** admits and removes labs, adds to the list of tests, and runs trial closures. They see what network labs see, and who works at each lab. They can let in or remove a lab's staff, but nobody can let themselves into a lab that already exists.
+- **An admin** is a coordinator who can also give out roles.
+
+## Other rules that a user would notice
+- A person works at one lab at a time.
