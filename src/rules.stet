@@ -1,0 +1,50 @@
+// The rules that every change has to pass, whichever mutation, job or sign-up made it. If one is
+// broken, nothing is saved. Each `proved require` shows that no mutation ever breaks its rule.
+part of state
+
+pub State is saved_state.Stored {
+  keeps_members = true
+  keeps_jobs = true
+  staff_role = Role.coordinator.rank()  // The lowest rank for an export that takes `Staff`.
+
+  fn rules(before: State, after: State, edit tx: saved_state.Tx) {
+    // A new table won't compile until it's listed here.
+    State { names, labs: _, seats: _ } = after
+    author = Author { id: tx.user_id, is_coordinator: tx.role >= Role.coordinator.rank() }
+
+    only_own_name = names.all_changes(before.names, (user_id, _, _) => user_id == author.id)
+    tx.guard_rule(
+      "only a coordinator can set someone else's name",
+      only_own_name or author.is_coordinator,
+    )
+
+    kept_admissions = tx.keeps_rule(
+      "only a coordinator can admit or remove a lab",
+      only_coordinators_admit(before, after, author),
+    )
+    proved require kept_admissions
+
+    kept_seats = tx.keeps_rule(
+      "nobody lets themselves into a lab that already exists",
+      seats_are_granted(before, after, author),
+    )
+    proved require kept_seats
+  }
+}
+
+// Whoever a change is made for.
+data Author { id: Text, is_coordinator: Bool }
+
+// A lab is never deleted, so its name stays in its partners' history.
+fn only_coordinators_admit(before: State, after: State, author: Author) -> Bool {
+  after.labs.all_changes(before.labs, (_, old_lab, new_lab) => {
+    lab = new_lab else return false
+    author.is_coordinator or lab.status == (old_lab?.status else :waiting)
+  })
+}
+
+fn seats_are_granted(before: State, after: State, author: Author) -> Bool {
+  after.seats.all_changes(before.seats, (user_id, _, new_seat) => {
+    user_id == author.id and new_seat is some(seat) and not before.labs.has(seat.lab_id)
+  })
+}
