@@ -34,3 +34,4 @@ Who may see and do what
 
 ## Other rules that a user would notice
 - A person works at one lab at a time.
+- No two labs in the network have the same name, however it's capitalized.

@@ -8,6 +8,9 @@
 .account a { display: flex; align-items: center; gap: .5rem; min-width: 0; color: inherit; text-decoration: none }
 .account span { overflow: hidden; text-overflow: ellipsis; white-space: nowrap }
 
+.facts { --gap: .25rem 1rem; margin-top: .35rem }
+.facts > span { display: inline-flex; align-items: center; gap: .35rem }
+
 /* Forms */
 .short-form { max-width: 28rem }
 .hinted { display: grid; gap: .25rem }

@@ -6,6 +6,21 @@ pub fn is_coordinator(user: User) -> Bool { user.role >= Role.coordinator.rank()
 
 // ## A person's own lab
 
+// A caller who works at this lab. Only this module can make one, so an export can't skip the check.
+pub check LabStaff { pub readonly lab_id: Text, pub readonly lab: Lab }
+
+pub fn State.lab_staff(self, user: User) -> LabStaff {
+  claim if succeeds { @works_at(user.id, result.lab_id) }
+
+  if @own_seat(user) is some((seat, lab)) and seat.is_confirmed {
+    return LabStaff { lab_id: seat.lab_id, lab }
+  }
+
+  fail calls.forbidden("That's only for a lab's staff, and you aren't on one's staff.")
+}
+
+pub fn State.is_own_lab(self, user: User, lab_id: Str) -> Bool { @works_at(user.id, lab_id) }
+
 // The lab that the caller works at, or has asked to join.
 pub fn State.own_seat(self, user: User) -> (Seat, Lab)? {
   seat = try @seats.get(user.id)
@@ -16,5 +31,57 @@ pub fn State.own_seat(self, user: User) -> (Seat, Lab)? {
 pub fn State.check_has_no_lab(self, user: User) {
   if @seats.has(user.id) {
     fail calls.invalid("You already belong to a lab, or have asked to join one. Leave that first.")
+  }
+}
+
+// ## The network
+
+// A caller who may see every admitted lab, with its capacity and its promises.
+pub check NetworkViewer { is_coordinator: Bool }
+
+pub fn State.network_viewer(self, user: User) -> NetworkViewer {
+  claim succeeds
+    == (user.role >= Role.coordinator.rank()
+      or (@seats.row(user.id) is some(seat) and seat.is_confirmed and @is_in_network(seat.lab_id)))
+
+  if not @may_see_network(user) {
+    fail calls.forbidden("That's only for labs that a coordinator has admitted to the network.")
+  }
+
+  NetworkViewer { is_coordinator: is_coordinator(user) }
+}
+
+pub fn State.may_see_network(self, user: User) -> Bool {
+  is_coordinator(user)
+    or (@seats.get(user.id) is some(seat) and seat.is_confirmed and @is_in_network(seat.lab_id))
+}
+
+// A coordinator also gets the labs that are outside the network, unless nobody is left at them.
+pub fn State.labs_for(self, viewer: NetworkViewer) -> List<(Text, Lab)> {
+  @labs.all().to_list().filter(((id, lab)) => {
+    lab.status is :admitted or (viewer.is_coordinator and @seats.count_by(it => it.lab, id) > 0)
+  })
+}
+
+pub fn State.lab(self, user: User, id: Str) -> Lab {
+  is_shown = is_coordinator(user)
+    or @works_at(user.id, id)
+    or (@may_see_network(user) and @is_in_network(id))
+  if is_shown and @labs.get(id) is some(lab) { return lab }
+  fail no_such_lab()
+}
+
+pub fn State.lab_to_decide_on(self, _coordinator: Staff, id: Str) -> Lab {
+  @labs.get(id) else fail no_such_lab()
+}
+
+fn no_such_lab() -> calls.CallError { calls.not_found("There's no such lab in the network.") }
+
+// Two labs with one name would be mistaken for each other in every list.
+pub fn State.check_name_is_free(self, lab_id: Str, lab: Lab) {
+  if lab.status is not :admitted { return }
+  (holder_id, _) = @labs.find(it => it.name, unicode.name_key(lab.details.name)) else return
+  if holder_id != lab_id {
+    fail calls.invalid("Another lab in the network already has that name.")
   }
 }

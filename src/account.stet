@@ -12,7 +12,7 @@ pub fn name_of(db: State, user_id: Str) -> Text { db.names.get(user_id) else "" 
 pub data MyLab { id: Text, name: Text, status: LabStatus, is_confirmed: Bool }
 
 // What decides which screens and links a person gets.
-pub data Me { name: Text, lab: MyLab?, is_coordinator: Bool, is_admin: Bool }
+pub data Me { name: Text, lab: MyLab?, sees_network: Bool, is_coordinator: Bool, is_admin: Bool }
 
 export query me(user: User, db: State) -> Me {
   Me {
@@ -23,6 +23,7 @@ export query me(user: User, db: State) -> Me {
       status: lab.status,
       is_confirmed: seat.is_confirmed,
     }),
+    sees_network: db.may_see_network(user),
     is_coordinator: state.is_coordinator(user),
     is_admin: user.role >= Role.admin.rank(),
   }

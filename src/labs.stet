@@ -1,7 +1,29 @@
-// Registering a lab.
-import server/backend { Tx, User }
-import ./rows { Lab, LabDetails, Seat }
+// The labs themselves: registering one, finding one, and admitting it to the network.
+import calls { Edit, Seen }
+import server/backend { Staff, Tx, User }
+import ./rows { Lab, LabDetails, LabStatus, Seat }
 import ./state { State }
+
+pub data ListedLab { key id: Text, details: LabDetails, status: LabStatus }
+
+pub data LabProfile { lab: ListedLab, is_own: Bool, may_admit: Bool }
+
+fn ListedLab.new(id: Str, lab: Lab) -> ListedLab {
+  ListedLab { id, details: lab.details, status: lab.status }
+}
+
+export query directory(user: User, db: State) -> List<ListedLab> {
+  db.labs_for(db.network_viewer(user)).map(((id, lab)) => ListedLab(id, lab))
+}
+
+export query profile(user: User, db: State, id: Text) -> LabProfile {
+  lab = db.lab(user, id)
+  LabProfile {
+    lab: ListedLab(id, lab),
+    is_own: db.is_own_lab(user, id),
+    may_admit: state.is_coordinator(user) and lab.status is not :admitted,
+  }
+}
 
 // The lab stays out of the network until a coordinator admits it.
 export mutation register(user: User, edit db: State, edit tx: Tx, details: LabDetails) -> Text {
@@ -11,4 +33,22 @@ export mutation register(user: User, edit db: State, edit tx: Tx, details: LabDe
   db.add_lab(lab_id, Lab { details, status: :waiting })
   db.put_seat(user.id, Seat { lab_id, email, is_confirmed: true })
   lab_id
+}
+
+export mutation update(user: User, edit db: State, details: Edit<LabDetails>) -> LabDetails {
+  staff = db.lab_staff(user)
+  lab = Lab { ..staff.lab, details: details.over(staff.lab.details) }
+  db.check_name_is_free(staff.lab_id, lab)
+  db.put_lab(staff.lab_id, lab)
+  lab.details
+}
+
+// This takes what the coordinator saw, so a lab can't change its name while they check on it.
+export mutation admit(coordinator: Staff, edit db: State, seen: Seen<ListedLab>) {
+  id = seen.value.id
+  var lab = db.lab_to_decide_on(coordinator, id)
+  seen.check_unchanged(ListedLab(id, lab))
+  lab.status = :admitted
+  db.check_name_is_free(id, lab)
+  db.put_lab(id, lab)
 }

@@ -1,6 +1,6 @@
-import test_tabs { css, open_tab }
-import server/scenarios { anonymous }
-import ./account { join_by_form, joined }
+import test_tabs { becomes_true, css, open_tab }
+import server/scenarios { TestClient, anonymous }
+import ./account { join_by_form, joined, signed_in }
 import ./main { play }
 
 with scenarios
@@ -8,6 +8,23 @@ with scenarios
 pub fn details_of(name: Str, area: Str = "Lower Wend") -> LabDetails {
   LabDetails { name, town: "{name} Town", area, phone: "555-0100" }
 }
+
+// A lab, and the person who registered it.
+pub data TestLab { id: Text, staff: TestClient }
+
+// The person's address is the lab's name, as in alder@example.com.
+pub fn waiting_lab(name: Str, area: Str = "Lower Wend") -> TestLab {
+  staff = joined(name.lower_ascii())
+  TestLab { id: staff.send(Server.labs.register(details_of(name, area))), staff }
+}
+
+pub fn admitted_lab(name: Str, area: Str = "Lower Wend") -> TestLab {
+  lab = waiting_lab(name, area)
+  signed_in("admin").send(Server.labs.admit(Seen.of(listed(lab))))
+  lab
+}
+
+pub fn listed(lab: TestLab) -> ListedLab { lab.staff.send(Server.labs.profile(lab.id)).lab }
 
 test "a newcomer registers a lab, which then waits to be admitted" with test_tabs {
   play(() => {
@@ -33,5 +50,68 @@ test "a person registers one lab, and a visitor none" {
     _ = ann.send(registering)
     expect ann.send(registering) fails e and e.message.contains("You already belong to a lab")
     expect anonymous().send(registering) fails e and e.kind is :signed_out
+  })
+}
+
+test "a coordinator admits a lab, which then sees the network" with test_tabs {
+  play(() => {
+    (_, birch) = (admitted_lab("Alder"), waiting_lab("Birch", "Uplands"))
+    theirs = birch.staff.open_tab("/")
+    expect not theirs.is_visible("Labs")
+
+    office = signed_in("admin").open_tab("/labs")
+    expect office.texts(css("tbody a")) == ["Alder"]
+    expect office.texts(css(".outside-labs a")) == ["Birch"]
+    office.click("Birch")
+    office.click("Admit to the network")
+
+    expect becomes_true(15s, () => theirs.is_visible("Labs"))
+    theirs.click("Labs")
+    expect theirs.texts(css("tbody tr"))
+      == ["Alder Alder Town Lower Wend 555-0100", "Birch Birch Town Uplands 555-0100"]
+  })
+}
+
+test "a lab outside the network neither sees it nor is seen, and can't admit itself" {
+  play(() => {
+    (alder, birch) = (admitted_lab("Alder"), waiting_lab("Birch"))
+    expect birch.staff.send(Server.labs.directory()) fails e and e.kind is :forbidden
+    expect birch.staff.send(Server.labs.profile(alder.id)) fails e and e.kind is :not_found
+    expect alder.staff.send(Server.labs.profile(birch.id)) fails e and e.kind is :not_found
+    expect alder.staff.send(Server.labs.directory()).map(lab => lab.id) == [copy alder.id]
+
+    admitting = Server.labs.admit(Seen.of(listed(birch)))
+    for lab in [alder, birch] {
+      expect lab.staff.send(admitting) fails e and e.kind is :forbidden
+    }
+  })
+}
+
+test "a lab isn't admitted if it has changed its name since the coordinator looked" {
+  play(() => {
+    birch = waiting_lab("Birch")
+    seen = listed(birch)
+    _ = birch.staff.send(Server.labs.update(Edit.of(seen.details, details_of("State Lab"))))
+    expect signed_in("admin").send(Server.labs.admit(Seen.of(seen))) fails e
+      and e.code == "changed_elsewhere"
+  })
+}
+
+test "no two labs in the network have the same name, however it's capitalized" with test_tabs {
+  play(() => {
+    (_, birch, twin) = (admitted_lab("Alder"), admitted_lab("Birch"), waiting_lab("Twin"))
+    taken = "Another lab in the network already has that name."
+    _ = twin.staff.send(Server.labs.update(Edit.of(details_of("Twin"), details_of("ALDER"))))
+    expect signed_in("admin").send(Server.labs.admit(Seen.of(listed(twin)))) fails e
+      and e.message == taken
+
+    tab = birch.staff.open_tab("/labs/{birch.id}")
+    tab.click("Edit details")
+    tab.type("Lab name", "alder")
+    tab.click("Save")
+    expect tab.is_visible(taken)
+    tab.type("Lab name", "Birch Analytical")
+    tab.click("Save")
+    expect tab.texts(css("h1")) == ["Birch Analytical"]
   })
 }

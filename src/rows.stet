@@ -1,4 +1,5 @@
 // The rows that the server saves. A form shows the message that follows each `where`.
+import unicode
 import server/store
 
 pub type UserName = Text
@@ -22,6 +23,15 @@ pub data LabDetails { name: LabName, town: Place, area: Place, phone: Phone }
 pub type LabStatus = waiting | admitted | removed
 
 pub data Lab { details: LabDetails, status: LabStatus }
+
+// Only admitted labs are in this index, so a stranger can't take a real lab's name from it.
+pub data LabIndexes { name: store.Index<Text> }
+
+pub LabIndexes is store.Indexes<Text, Lab> {
+  fn add_keys(edit self, _id: Text, lab: Lab) {
+    if lab.status is :admitted { @name.add_unique(unicode.name_key(lab.details.name)) }
+  }
+}
 
 // A person's place at a lab. Until it's confirmed, they've only asked to join.
 pub data Seat { lab_id: Text, email: Text, is_confirmed: Bool }

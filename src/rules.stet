@@ -24,6 +24,12 @@ pub State is saved_state.Stored {
     )
     proved require kept_admissions
 
+    kept_details = tx.keeps_rule(
+      "only a lab's staff can change its details",
+      only_staff_edit_details(before, after, author),
+    )
+    proved require kept_details
+
     kept_seats = tx.keeps_rule(
       "nobody lets themselves into a lab that already exists",
       seats_are_granted(before, after, author),
@@ -40,6 +46,12 @@ fn only_coordinators_admit(before: State, after: State, author: Author) -> Bool 
   after.labs.all_changes(before.labs, (_, old_lab, new_lab) => {
     lab = new_lab else return false
     author.is_coordinator or lab.status == (old_lab?.status else :waiting)
+  })
+}
+
+fn only_staff_edit_details(before: State, after: State, author: Author) -> Bool {
+  after.labs.all_changes(before.labs, (lab_id, old_lab, new_lab) => {
+    old_lab is none or old_lab?.details == new_lab?.details or before.works_at(author.id, lab_id)
   })
 }
 

@@ -4,18 +4,19 @@ part access
 part rules
 
 import calls
-import server/backend { User }
+import unicode
+import server/backend { Staff, User }
 import server/members
 import server/saved_state
 import server/store
 import ./roles { Role }
-import ./rows { Lab, Seat, SeatIndexes, UserName }
+import ./rows { Lab, LabIndexes, Seat, SeatIndexes, UserName }
 
 // Apart from `names`, the tables are private, so a query can only get rows from access.stet.
 pub type State {
   // By user id. Show these to others, and not email addresses.
   pub names: store.Table<Text, UserName> = store.Table(),
-  labs: store.Table<Text, Lab> = store.Table(),                                 // by id
+  labs: store.Table<Text, Lab, store.InMemory, LabIndexes> = store.Table(),     // by id
   seats: store.Table<Text, Seat, store.InMemory, SeatIndexes> = store.Table(),  // by user id
 }
 
@@ -32,8 +33,24 @@ pub const store_options: saved_state.Options = saved_state.Options {
   },
 }
 
+// ## Facts that the rules and access.stet share
+// A mistake in one of these would change both alike, so each has a claim of its own.
+
+fn State.works_at(self, user_id: Str, lab_id: Str) -> Bool {
+  claim result == (@seats.row(user_id) is some(row) and row.is_confirmed and row.lab_id == lab_id)
+
+  @seats.get(user_id) is some(seat) and seat.is_confirmed and seat.lab_id == lab_id
+}
+
+fn State.is_in_network(self, lab_id: Str) -> Bool {
+  claim result == (@labs.row(lab_id) is some(row) and row.status is :admitted)
+
+  @labs.get(lab_id)?.status == :admitted
+}
+
 // ## Changing rows
 // These test nothing themselves, since every change has to pass the rules.
 
 pub fn State.add_lab(edit self, id: Str, take lab: Lab) { @labs.insert(id, lab) }
+pub fn State.put_lab(edit self, id: Str, take lab: Lab) { @labs.put(id, lab) }
 pub fn State.put_seat(edit self, user_id: Str, take seat: Seat) { @seats.put(user_id, seat) }

@@ -8,7 +8,7 @@ import ./rows { LabStatus }
 fn sample_state() -> State {
   var sample = State {}
   for (user_id, lab_id) in [("ann", "alder"), ("bo", "birch"), ("cy", "cedar")] {
-    sample.labs.insert(lab_id, lab_that_is(:admitted))
+    sample.labs.insert(lab_id, lab_that_is(:admitted, lab_id))
     sample.seats.insert(user_id, seat_at(lab_id))
   }
 
@@ -16,7 +16,7 @@ fn sample_state() -> State {
   sample
 }
 
-fn lab_that_is(status: LabStatus) -> Lab { Lab { details: details_of("A lab"), status } }
+fn lab_that_is(status: LabStatus, id: Str) -> Lab { Lab { details: details_of(id), status } }
 
 fn seat_at(lab_id: Str, is_confirmed: Bool = true) -> Seat {
   Seat { lab_id, email: "someone@example.com", is_confirmed }
@@ -38,16 +38,25 @@ test "only a coordinator can set someone else's name" {
 }
 
 test "only a coordinator can admit or remove a lab" {
-  expect is_allowed("ed", db => db.labs.put("elm", lab_that_is(:waiting)))
-  expect not is_allowed("ed", db => db.labs.put("elm", lab_that_is(:admitted)))
-  expect is_allowed("coco", db => db.labs.put("alder", lab_that_is(:removed)))
-  expect not is_allowed(each("ann", "bo"), db => db.labs.put("alder", lab_that_is(:removed)))
+  expect is_allowed("ed", db => db.labs.put("elm", lab_that_is(:waiting, "elm")))
+  expect not is_allowed("ed", db => db.labs.put("elm", lab_that_is(:admitted, "elm")))
+  expect is_allowed("coco", db => db.labs.put("alder", lab_that_is(:removed, "alder")))
+  expect not is_allowed(
+    each("ann", "bo"),
+    db => db.labs.put("alder", lab_that_is(:removed, "alder")),
+  )
   expect not is_allowed("coco", db => db.labs.remove("alder"))
+}
+
+test "only a lab's staff can change its details" {
+  renamed = Lab { details: details_of("Renamed"), status: :admitted }
+  expect is_allowed("bo", db => db.labs.put("birch", renamed))
+  expect not is_allowed(each("ann", "di", "coco"), db => db.labs.put("birch", renamed))
 }
 
 test "nobody lets themselves into a lab that already exists" {
   expect is_allowed("ed", db => {
-    db.labs.put("elm", lab_that_is(:waiting))
+    db.labs.put("elm", lab_that_is(:waiting, "elm"))
     db.seats.put("ed", seat_at("elm"))
   })
 

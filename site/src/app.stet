@@ -5,6 +5,8 @@ import site
 import ./layout { Layout }
 import ./account_screen
 import ./home_screen
+import ./lab_screen
+import ./labs_screen
 import ./people_screen
 import ./reset_screens
 import ./sign_in { Welcome }

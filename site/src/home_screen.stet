@@ -8,7 +8,10 @@ view Home() at "/" in Shell {
 
   if @me.lab is some(lab) {
     <h1>{lab.name}</h1>
-    <p class="alert">"A coordinator hasn't admitted your lab yet."</p>
+    if lab.status is :waiting {
+      <p class="alert">"A coordinator hasn't admitted your lab yet."</p>
+    }
+    <a href="/labs/{lab.id}">"Details and staff"</a>
   } else {
     <h1>"Welcome, {@me.name}"</h1>
     <RegisterLabForm/>

@@ -1,6 +1,7 @@
 // The forms for a lab's name and whereabouts.
 import editing { Draft }
-import ../../src/labs
+import widgets/dialog
+import ../../src/labs { ListedLab }
 import ../../src/rows { LabDetails }
 import ./layout { Field, HintedField }
 
@@ -12,6 +13,28 @@ pub view RegisterLabForm() {
     <LabFields details={edit @draft}/>
     <button class="primary">"Register"</button>
   </form>
+}
+
+pub view EditLabDialog(lab: ListedLab, on.close) {
+  var draft = Draft.of(lab.details)
+
+  <dialog.Dialog aria-label="Edit details" on.close={on.close()}>
+    <form
+      edits={edit @draft}
+      key={lab.id}
+      on.submit={
+        await Server.labs.update(form)
+        on.close()
+      }
+    >
+      <h2>"Edit details"</h2>
+      <LabFields details={edit @draft}/>
+      <footer>
+        <button type="button" on.click={on.close()}>"Cancel"</button>
+        <button class="primary">"Save"</button>
+      </footer>
+    </form>
+  </dialog.Dialog>
 }
 
 view LabFields(edit details: Draft<LabDetails>) {

@@ -34,6 +34,9 @@ pub view Shell(children: view()) in Layout {
       <Brand/>
       <nav>
         <NavLink section="" href="/"><Icon name={icons.flask_conical}/>"Our lab"</NavLink>
+        if @me.sees_network {
+          <NavLink section="labs" href="/labs"><Icon name={icons.building_2}/>"Labs"</NavLink>
+        }
       </nav>
       <div class="row account">
         <a href="/account" aria-label="Your account">

@@ -1,0 +1,37 @@
+// One lab, as its own staff, its partners and coordinators see it.
+import calls
+import icons { Icon }
+import ../../src/labs
+import ./lab_forms { EditLabDialog }
+import ./labs_screen { StatusBadge }
+import ./layout { Shell }
+
+view LabScreen(id: Text) at "/labs/{id}" in Shell {
+  live profile = await Server.labs.profile(id)
+  live details = @profile.lab.details
+  live decision = calls.deciding_on(@profile.lab)
+  var is_editing = false
+
+  <title>{@details.name}</title>
+  <header>
+    <hgroup>
+      <h1>{@details.name}</h1>
+      <p class="row facts">
+        <span><Icon name={icons.map_pin}/>"{@details.town}, {@details.area}"</span>
+        <span><Icon name={icons.phone}/>{@details.phone}</span>
+        <StatusBadge status={@profile.lab.status}/>
+      </p>
+    </hgroup>
+    if @profile.is_own {
+      <button on.click={@is_editing = true}>"Edit details"</button>
+    }
+    if @profile.may_admit {
+      <button class="primary" on.click={await Server.labs.admit(@decision.seen)}>
+        "Admit to the network"
+      </button>
+    }
+  </header>
+  if @is_editing {
+    <EditLabDialog lab={@profile.lab} on.close={@is_editing = false}/>
+  }
+}
