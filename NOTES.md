@@ -35,3 +35,4 @@ Who may see and do what
 ## Other rules that a user would notice
 - A person works at one lab at a time.
 - No two labs in the network have the same name, however it's capitalized.
+- The last person at a network lab can't leave it, since nobody would answer for its promises.

@@ -11,6 +11,9 @@
 .facts { --gap: .25rem 1rem; margin-top: .35rem }
 .facts > span { display: inline-flex; align-items: center; gap: .35rem }
 
+.columns.top { align-items: start }
+.list.scrolling { max-height: 24rem; overflow-y: auto }
+
 /* Forms */
 .short-form { max-width: 28rem }
 .hinted { display: grid; gap: .25rem }

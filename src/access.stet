@@ -34,6 +34,41 @@ pub fn State.check_has_no_lab(self, user: User) {
   }
 }
 
+// ## Colleagues
+
+// A newcomer has to find their lab, so these cards are all that's shown outside the network.
+pub fn State.labs_to_join(self) -> List<LabCard> {
+  admitted = @labs.all().to_list().filter(((_, lab)) => lab.status is :admitted)
+  admitted.map(((id, lab)) => LabCard(id, lab.details))
+}
+
+pub fn State.check_is_open_to_join(self, lab_id: Str) {
+  if not @is_in_network(lab_id) { fail no_such_lab() }
+}
+
+fn State.manages_staff(self, user: User, lab_id: Str) -> Bool {
+  is_coordinator(user) or @works_at(user.id, lab_id)
+}
+
+// By user id. Returns none if the caller may not see who works there.
+pub fn State.seats_at(self, user: User, lab_id: Str) -> List<(Text, Seat)>? {
+  if @manages_staff(user, lab_id) {
+    @seats.all_with_key(it => it.lab, lab_id).to_list()
+  } else {
+    none
+  }
+}
+
+pub fn State.staff_ids(self, lab_id: Str) -> List<Text> {
+  @seats.all_with_key(it => it.lab, lab_id).keys().filter(id => @works_at(id, lab_id))
+}
+
+pub fn State.seat_to_manage(self, user: User, person_id: Str) -> Seat {
+  if person_id == user.id { fail calls.forbidden("Someone else has to do that for you.") }
+  if @seats.get(person_id) is some(seat) and @manages_staff(user, seat.lab_id) { return seat }
+  fail calls.not_found("That person is no longer on this lab's list.")
+}
+
 // ## The network
 
 // A caller who may see every admitted lab, with its capacity and its promises.

@@ -1,6 +1,6 @@
 // Joining, signing in, and a user's own account.
 import calls
-import server/backend { Password, Session, User }
+import server/backend { Password, Session, Tx, User }
 import ../share/joining { anyone_may_join }
 import ./account_mail
 import ./roles { Role }
@@ -8,6 +8,10 @@ import ./rows { LabStatus, UserName }
 import ./state { database, State }
 
 pub fn name_of(db: State, user_id: Str) -> Text { db.names.get(user_id) else "" }
+
+pub fn own_email(tx: Tx) -> Text {
+  tx.members.get(tx.user_id)?.name else panic("a user is a member")
+}
 
 pub data MyLab { id: Text, name: Text, status: LabStatus, is_confirmed: Bool }
 

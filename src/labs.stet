@@ -1,6 +1,7 @@
 // The labs themselves: registering one, finding one, and admitting it to the network.
 import calls { Edit, Seen }
 import server/backend { Staff, Tx, User }
+import ./account
 import ./rows { Lab, LabDetails, LabStatus, Seat }
 import ./state { State }
 
@@ -29,9 +30,8 @@ export query profile(user: User, db: State, id: Text) -> LabProfile {
 export mutation register(user: User, edit db: State, edit tx: Tx, details: LabDetails) -> Text {
   db.check_has_no_lab(user)
   lab_id = tx.new_id()
-  email = tx.members.get(user.id)?.name else panic("a user is a member")
   db.add_lab(lab_id, Lab { details, status: :waiting })
-  db.put_seat(user.id, Seat { lab_id, email, is_confirmed: true })
+  db.put_seat(user.id, Seat { lab_id, email: account.own_email(tx), is_confirmed: true })
   lab_id
 }
 

@@ -31,7 +31,7 @@ pub State is saved_state.Stored {
     proved require kept_details
 
     kept_seats = tx.keeps_rule(
-      "nobody lets themselves into a lab that already exists",
+      "only a colleague or a coordinator can let someone into a lab, or remove them",
       seats_are_granted(before, after, author),
     )
     proved require kept_seats
@@ -55,8 +55,16 @@ fn only_staff_edit_details(before: State, after: State, author: Author) -> Bool 
   })
 }
 
+// A person may ask to join, leave, or found a new lab. The rest is for someone else to decide.
 fn seats_are_granted(before: State, after: State, author: Author) -> Bool {
-  after.seats.all_changes(before.seats, (user_id, _, new_seat) => {
-    user_id == author.id and new_seat is some(seat) and not before.labs.has(seat.lab_id)
+  after.seats.all_changes(before.seats, (user_id, old_seat, new_seat) => {
+    if user_id == author.id {
+      seat = new_seat else return true
+      return not seat.is_confirmed or not before.labs.has(seat.lab_id)
+    }
+
+    asked = old_seat else return false
+    (author.is_coordinator or before.works_at(author.id, asked.lab_id))
+      and (new_seat is none or new_seat?.lab_id == asked.lab_id)
   })
 }

@@ -9,6 +9,7 @@ import server/backend { Staff, User }
 import server/members
 import server/saved_state
 import server/store
+import ./network { LabCard }
 import ./roles { Role }
 import ./rows { Lab, LabIndexes, Seat, SeatIndexes, UserName }
 
@@ -54,3 +55,4 @@ fn State.is_in_network(self, lab_id: Str) -> Bool {
 pub fn State.add_lab(edit self, id: Str, take lab: Lab) { @labs.insert(id, lab) }
 pub fn State.put_lab(edit self, id: Str, take lab: Lab) { @labs.put(id, lab) }
 pub fn State.put_seat(edit self, user_id: Str, take seat: Seat) { @seats.put(user_id, seat) }
+pub fn State.remove_seat(edit self, user_id: Str) { @seats.remove(user_id) }

@@ -63,3 +63,15 @@ test "nobody lets themselves into a lab that already exists" {
   intruder = each("ed", "di", "ann", "coco")
   expect not is_allowed(intruder, db => db.seats.put(intruder, seat_at("birch")))
 }
+
+test "only a colleague or a coordinator can let someone into a lab, and only if they asked" {
+  expect is_allowed("ed", db => db.seats.put("ed", seat_at("birch", is_confirmed: false)))
+  expect is_allowed(each("bo", "coco"), db => db.seats.put("di", seat_at("birch")))
+  expect not is_allowed("ann", db => db.seats.put("di", seat_at(each("alder", "birch"))))
+  expect not is_allowed("coco", db => db.seats.put(each("di", "ed"), seat_at("alder")))
+}
+
+test "only a person, their colleague or a coordinator can remove them from a lab" {
+  expect is_allowed(each("di", "bo", "coco"), db => db.seats.remove("di"))
+  expect not is_allowed(each("di", "ann"), db => db.seats.remove("bo"))
+}

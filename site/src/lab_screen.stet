@@ -1,13 +1,16 @@
 // One lab, as its own staff, its partners and coordinators see it.
 import calls
 import icons { Icon }
+import ../../src/colleagues
 import ../../src/labs
 import ./lab_forms { EditLabDialog }
 import ./labs_screen { StatusBadge }
 import ./layout { Shell }
+import ./staff_list { StaffList }
 
 view LabScreen(id: Text) at "/labs/{id}" in Shell {
   live profile = await Server.labs.profile(id)
+  live staff = await Server.colleagues.at_lab(id)
   live details = @profile.lab.details
   live decision = calls.deciding_on(@profile.lab)
   var is_editing = false
@@ -31,6 +34,7 @@ view LabScreen(id: Text) at "/labs/{id}" in Shell {
       </button>
     }
   </header>
+  if @staff is some(staff) { <StaffList staff={staff}/> }
   if @is_editing {
     <EditLabDialog lab={@profile.lab} on.close={@is_editing = false}/>
   }
