@@ -36,3 +36,5 @@ Who may see and do what
 - A person works at one lab at a time.
 - No two labs in the network have the same name, however it's capitalized.
 - The last person at a network lab can't leave it, since nobody would answer for its promises.
+- Every figure is in samples a day, from 0 to 1,000,000. Spare capacity is on top of a lab's own samples.
+- A lab that's waiting to be admitted can already list its tests.

@@ -120,3 +120,35 @@ pub fn State.check_name_is_free(self, lab_id: Str, lab: Lab) {
     fail calls.invalid("Another lab in the network already has that name.")
   }
 }
+
+// ## Tests and capacity
+
+pub fn State.lists(self, staff: LabStaff, test: Str) -> Bool { @listings.has((staff.lab_id, test)) }
+
+pub fn State.own_listing(self, staff: LabStaff, test: Str) -> Listing {
+  @listings.get((staff.lab_id, test)) else fail calls.not_found("Your lab doesn't list that test.")
+}
+
+pub fn State.own_capacity(self, staff: LabStaff, test: Str) -> Capacity {
+  @capacity(staff.lab_id, test, @own_listing(staff, test))
+}
+
+// Whoever may see a lab may see its tests.
+pub fn State.capacities_at(self, user: User, lab_id: Str) -> List<Capacity> {
+  _ = @lab(user, lab_id)
+  @listings.all().under(lab_id).map(row => @capacity(lab_id, row.key().1, row.value()))
+}
+
+fn State.capacity(self, lab_id: Str, test: Str, listing: Listing) -> Capacity {
+  Capacity {
+    lab: @card(lab_id),
+    test,
+    daily: listing.figures.daily,
+    spare: listing.figures.spare,
+    updated: listing.updated,
+  }
+}
+
+fn State.card(self, lab_id: Str) -> LabCard {
+  LabCard(lab_id, @labs.get(lab_id)?.details else panic("a lab is never deleted"))
+}

@@ -41,3 +41,16 @@ pub data SeatIndexes { lab: store.Index<Text> }
 pub SeatIndexes is store.Indexes<Text, Seat> {
   fn add_keys(edit self, _user_id: Text, seat: Seat) { @lab.add(seat.lab_id) }
 }
+
+// ## Tests
+
+pub type TestName = Text
+  where not it.is_blank() and it.char_count() <= 60, "Enter a test's name, in up to 60 characters."
+
+// Samples a day. The limit is far above any lab's, and keeps a region's totals from overflowing.
+pub type Samples = Int where 0 <= it <= 1_000_000, "Enter a whole number from 0 to 1,000,000."
+
+// `spare` is on top of the lab's own `daily` samples, and promises don't lower it.
+pub data Figures { daily: Samples, spare: Samples }
+
+pub data Listing { figures: Figures, updated: Moment }

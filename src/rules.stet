@@ -9,7 +9,7 @@ pub State is saved_state.Stored {
 
   fn rules(before: State, after: State, edit tx: saved_state.Tx) {
     // A new table won't compile until it's listed here.
-    State { names, labs: _, seats: _ } = after
+    State { names, labs: _, seats: _, listings } = after
     author = Author { id: tx.user_id, is_coordinator: tx.role >= Role.coordinator.rank() }
 
     only_own_name = names.all_changes(before.names, (user_id, _, _) => user_id == author.id)
@@ -35,6 +35,11 @@ pub State is saved_state.Stored {
       seats_are_granted(before, after, author),
     )
     proved require kept_seats
+
+    only_own_tests =
+      listings.all_changes(before.listings, (key, _, _) => before.works_at(author.id, key.0))
+    kept_tests = tx.keeps_rule("only a lab's staff can change its tests", only_own_tests)
+    proved require kept_tests
   }
 }
 

@@ -9,9 +9,9 @@ import server/backend { Staff, User }
 import server/members
 import server/saved_state
 import server/store
-import ./network { LabCard }
+import ./network { Capacity, LabCard }
 import ./roles { Role }
-import ./rows { Lab, LabIndexes, Seat, SeatIndexes, UserName }
+import ./rows { Lab, LabIndexes, Listing, Seat, SeatIndexes, UserName }
 
 // Apart from `names`, the tables are private, so a query can only get rows from access.stet.
 pub type State {
@@ -19,6 +19,7 @@ pub type State {
   pub names: store.Table<Text, UserName> = store.Table(),
   labs: store.Table<Text, Lab, store.InMemory, LabIndexes> = store.Table(),     // by id
   seats: store.Table<Text, Seat, store.InMemory, SeatIndexes> = store.Table(),  // by user id
+  listings: store.Table<(Text, Text), Listing> = store.Table(),                 // by lab and test
 }
 
 pub State is store.Tables
@@ -56,3 +57,11 @@ pub fn State.add_lab(edit self, id: Str, take lab: Lab) { @labs.insert(id, lab) 
 pub fn State.put_lab(edit self, id: Str, take lab: Lab) { @labs.put(id, lab) }
 pub fn State.put_seat(edit self, user_id: Str, take seat: Seat) { @seats.put(user_id, seat) }
 pub fn State.remove_seat(edit self, user_id: Str) { @seats.remove(user_id) }
+
+pub fn State.put_listing(edit self, staff: LabStaff, test: Str, take listing: Listing) {
+  @listings.put((staff.lab_id, test), listing)
+}
+
+pub fn State.remove_listing(edit self, staff: LabStaff, test: Str) {
+  @listings.remove((staff.lab_id, test))
+}

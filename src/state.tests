@@ -1,7 +1,7 @@
 // These tests break each rule in rules.stet on purpose. The mutations never do, so nothing else
 // would notice if a rule were weakened or removed.
 import ./labs { details_of }
-import ./rows { LabStatus }
+import ./rows { Figures, LabStatus, Samples }
 
 // Ann works at Alder, Bo at Birch and Cy at Cedar. Di has asked to join Birch. Coco is the
 // coordinator.
@@ -9,6 +9,7 @@ fn sample_state() -> State {
   var sample = State {}
   for (user_id, lab_id) in [("ann", "alder"), ("bo", "birch"), ("cy", "cedar")] {
     sample.labs.insert(lab_id, lab_that_is(:admitted, lab_id))
+    sample.listings.insert((lab_id, "lead"), listing())
     sample.seats.insert(user_id, seat_at(lab_id))
   }
 
@@ -17,6 +18,10 @@ fn sample_state() -> State {
 }
 
 fn lab_that_is(status: LabStatus, id: Str) -> Lab { Lab { details: details_of(id), status } }
+
+fn listing(spare: Samples = 30) -> Listing {
+  Listing { figures: Figures { daily: 40, spare }, updated: Moment.epoch() }
+}
 
 fn seat_at(lab_id: Str, is_confirmed: Bool = true) -> Seat {
   Seat { lab_id, email: "someone@example.com", is_confirmed }
@@ -74,4 +79,11 @@ test "only a colleague or a coordinator can let someone into a lab, and only if 
 test "only a person, their colleague or a coordinator can remove them from a lab" {
   expect is_allowed(each("di", "bo", "coco"), db => db.seats.remove("di"))
   expect not is_allowed(each("di", "ann"), db => db.seats.remove("bo"))
+}
+
+test "only a lab's staff can change its tests" {
+  key = ("birch", each("lead", "arsenic"))
+  expect is_allowed("bo", db => db.listings.put(key, listing(spare: 50)))
+  expect not is_allowed(each("ann", "di", "coco"), db => db.listings.put(key, listing(spare: 50)))
+  expect not is_allowed("bo", db => db.listings.remove(("cedar", "lead")))
 }

@@ -1,7 +1,8 @@
 // The first screen, which depends on how far a person has got with joining.
-import ../../src/account { MyLab }
+import ../../src/account
 import ./joining { FindYourLab, WaitingToJoin }
 import ./layout { Shell }
+import ./our_lab { OurLab }
 
 view Home() at "/" in Shell {
   live me = await Server.account.me()
@@ -11,12 +12,4 @@ view Home() at "/" in Shell {
     some(lab) if not lab.is_confirmed => <WaitingToJoin lab={lab}/>
     some(lab) => <OurLab lab={lab}/>
   }
-}
-
-view OurLab(lab: MyLab) {
-  <h1>{lab.name}</h1>
-  if lab.status is :waiting {
-    <p class="alert">"A coordinator hasn't admitted your lab yet."</p>
-  }
-  <a href="/labs/{lab.id}">"Details and staff"</a>
 }

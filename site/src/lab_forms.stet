@@ -3,7 +3,7 @@ import editing { Draft }
 import widgets/dialog
 import ../../src/labs { ListedLab }
 import ../../src/rows { LabDetails }
-import ./layout { Field, HintedField }
+import ./layout { Field, FormButtons, HintedField }
 
 pub view RegisterLabForm() {
   var draft = Draft<LabDetails>.blank()
@@ -29,10 +29,7 @@ pub view EditLabDialog(lab: ListedLab, on.close) {
     >
       <h2>"Edit details"</h2>
       <LabFields details={edit @draft}/>
-      <footer>
-        <button type="button" on.click={on.close()}>"Cancel"</button>
-        <button class="primary">"Save"</button>
-      </footer>
+      <FormButtons action="Save" on.cancel={on.close()}/>
     </form>
   </dialog.Dialog>
 }

@@ -71,3 +71,10 @@ pub view Field(label: Str, ...input) {<div><label>{label} <input .../></label></
 pub view HintedField(label: Str, hint: Str, ...input) {
   <div class="hinted"><label>{label} <input .../></label><small class="muted">{hint}</small></div>
 }
+
+pub view FormButtons(action: Str, on.cancel) {
+  <footer>
+    <button type="button" on.click={on.cancel()}>"Cancel"</button>
+    <button class="primary">{action}</button>
+  </footer>
+}
