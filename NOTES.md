@@ -38,3 +38,6 @@ Who may see and do what
 - The last person at a network lab can't leave it, since nobody would answer for its promises.
 - Every figure is in samples a day, from 0 to 1,000,000. Spare capacity is on top of a lab's own samples.
 - A lab that's waiting to be admitted can already list its tests.
+- A request can't be for more than the asker's daily samples, but a lab's promises from several partners can add up to more, as a second line of defense.
+- To raise a promise, a lab asks again for the new total. Accepting that replaces the old promise.
+- Either lab can reduce or end a promise. A lab can't stop listing a test that has a promise or an open request.

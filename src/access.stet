@@ -146,9 +146,58 @@ fn State.capacity(self, lab_id: Str, test: Str, listing: Listing) -> Capacity {
     daily: listing.figures.daily,
     spare: listing.figures.spare,
     updated: listing.updated,
+    promises: @promises_on(lab_id, test).map(((pairing, promise)) => Reliance {
+      lab: @card(pairing.asker_id),
+      samples: promise.samples,
+      since: promise.since,
+    }),
   }
 }
 
 fn State.card(self, lab_id: Str) -> LabCard {
   LabCard(lab_id, @labs.get(lab_id)?.details else panic("a lab is never deleted"))
+}
+
+// ## Requests and promises
+// A request is only seen by its two labs, and to any other it looks as if there were none.
+
+fn LabStaff.is_party_to(self, pairing: Pairing) -> Bool {
+  @lab_id == pairing.asker_id or @lab_id == pairing.backup_id
+}
+
+pub fn State.open_requests(self, staff: LabStaff) -> List<Pairing> {
+  @requests.all_with_key(it => it.lab, staff.lab_id).keys()
+}
+
+pub fn State.own_request(self, staff: LabStaff, pairing: Pairing) -> Request {
+  if staff.is_party_to(pairing) and @requests.get(pairing) is some(request) { return request }
+  fail calls.not_found("That request is no longer open.")
+}
+
+fn State.request_to_answer(self, staff: LabStaff, pairing: Pairing) -> Request {
+  request = @own_request(staff, pairing)
+  if staff.lab_id != pairing.backup_id {
+    fail calls.forbidden("Only the lab that was asked can answer a request.")
+  }
+
+  request
+}
+
+// The asker's and the backup's figures for the test that a request is about.
+pub fn State.both_sides(self, staff: LabStaff, pairing: Pairing) -> (Capacity, Capacity) {
+  _ = @own_request(staff, pairing)
+  (
+    @listed_capacity(pairing.asker_id, pairing.test),
+    @listed_capacity(pairing.backup_id, pairing.test),
+  )
+}
+
+fn State.listed_capacity(self, lab_id: Str, test: Str) -> Capacity {
+  listing = @listings.get((lab_id, test)) else panic("a test with a request stays listed")
+  @capacity(lab_id, test, listing)
+}
+
+pub fn State.own_promise(self, staff: LabStaff, pairing: Pairing) -> Promise {
+  if staff.is_party_to(pairing) and @promises.get(pairing) is some(promise) { return promise }
+  fail calls.not_found("That promise no longer stands.")
 }

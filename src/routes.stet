@@ -8,6 +8,8 @@ import ./colleagues
 import ./labs
 import ./listings
 import ./people
+import ./promises
+import ./requests
 import ./reset
 import ./state { database }
 
@@ -26,6 +28,8 @@ pub fn add(edit router: backend.Router) {
   labs.add_routes(edit router)
   listings.add_routes(edit router)
   people.add_routes(edit router)
+  promises.add_routes(edit router)
+  requests.add_routes(edit router)
   reset.add_routes(edit router)
   backend.add_sign_out(edit router, database)
   router.background(() => account_mail.send_codes(database))

@@ -1,4 +1,5 @@
 // The rows that the server saves. A form shows the message that follows each `where`.
+import json { Json }
 import unicode
 import server/store
 
@@ -54,3 +55,35 @@ pub type Samples = Int where 0 <= it <= 1_000_000, "Enter a whole number from 0 
 pub data Figures { daily: Samples, spare: Samples }
 
 pub data Listing { figures: Figures, updated: Moment }
+
+// ## Promises
+
+pub type SomeSamples = Int where 1 <= it <= 1_000_000, "Enter a whole number from 1 to 1,000,000."
+
+// Who stands by for whom, and for which test. This is the key of both a request and a promise, so
+// two labs have at most one of each for a test.
+pub data Pairing { backup_id: Text, test: Text, asker_id: Text }
+pub Pairing is Ordered, Json
+
+pub data Request { id: Text, samples: SomeSamples, at: Moment }
+pub data Promise { samples: SomeSamples, since: Moment }
+
+pub data RequestIndexes { lab: store.Index<Text> }
+
+pub RequestIndexes is store.Indexes<Pairing, Request> {
+  fn add_keys(edit self, pairing: Pairing, _request: Request) {
+    @lab.add(pairing.asker_id)
+    @lab.add(pairing.backup_id)
+  }
+}
+
+// `capacity` is the backup lab and the test.
+pub data PromiseIndexes { lab: store.Index<Text>, capacity: store.Index<(Text, Text)> }
+
+pub PromiseIndexes is store.Indexes<Pairing, Promise> {
+  fn add_keys(edit self, pairing: Pairing, _promise: Promise) {
+    @lab.add(pairing.asker_id)
+    @lab.add(pairing.backup_id)
+    @capacity.add((pairing.backup_id, pairing.test))
+  }
+}

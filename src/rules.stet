@@ -9,7 +9,7 @@ pub State is saved_state.Stored {
 
   fn rules(before: State, after: State, edit tx: saved_state.Tx) {
     // A new table won't compile until it's listed here.
-    State { names, labs: _, seats: _, listings } = after
+    State { names, labs: _, seats: _, listings, requests: _, promises: _ } = after
     author = Author { id: tx.user_id, is_coordinator: tx.role >= Role.coordinator.rank() }
 
     only_own_name = names.all_changes(before.names, (user_id, _, _) => user_id == author.id)
@@ -40,8 +40,58 @@ pub State is saved_state.Stored {
       listings.all_changes(before.listings, (key, _, _) => before.works_at(author.id, key.0))
     kept_tests = tx.keeps_rule("only a lab's staff can change its tests", only_own_tests)
     proved require kept_tests
+
+    kept_requests = tx.keeps_rule(
+      "a lab only asks in its own name",
+      labs_ask_for_themselves(before, after, author),
+    )
+    proved require kept_requests
+
+    kept_acceptance = tx.keeps_rule(
+      "only the lab that was asked can accept, and only what was asked",
+      only_the_backup_accepts(before, after, author),
+    )
+    proved require kept_acceptance
+
+    kept_endings = tx.keeps_rule(
+      "only its two labs can close a request, or reduce or end a promise",
+      only_parties_settle(before, after, author),
+    )
+    proved require kept_endings
+  }
+
+  // A new release also tests this on the rows that it starts with.
+  fn invariants(before: State, after: State, edit checks: saved_state.Checks) {
+    // It could be broken by raising a promise, or by lowering a lab's spare capacity.
+    promises_fit = after.promises.all_changes(before.promises, (pairing, _, _) => {
+      after.promised(pairing) <= before.promised(pairing)
+        or after.promised(pairing) <= after.figures(pairing.backup_id, pairing.test).spare
+    })
+
+    capacity_suffices = after.listings.all_changes(before.listings, (key, _, _) => {
+      after.promises_fit(key.0, key.1, after.figures(key.0, key.1).spare)
+    })
+
+    kept_capacity = checks.keeps_rule(
+      "no single promise exceeds its lab's spare capacity",
+      promises_fit and capacity_suffices,
+    )
+    proved require kept_capacity
+    proved require if before.is_valid() and checks.have_passed() { after.is_valid() }
   }
 }
+
+// This is the brief's rule, read straight from the rows, with none of the helpers above.
+spec fn State.is_valid(self) -> Bool {
+  every pairing: Pairing {
+    if @promises.row(pairing) is some(promise) {
+      @listings.row((pairing.backup_id, pairing.test)) is some(listing)
+        and promise.samples <= listing.figures.spare
+    }
+  }
+}
+
+pub proof fn new_state_is_valid() { claim State {}.is_valid() }
 
 // Whoever a change is made for.
 data Author { id: Text, is_coordinator: Bool }
@@ -72,4 +122,34 @@ fn seats_are_granted(before: State, after: State, author: Author) -> Bool {
     (author.is_coordinator or before.works_at(author.id, asked.lab_id))
       and (new_seat is none or new_seat?.lab_id == asked.lab_id)
   })
+}
+
+fn labs_ask_for_themselves(before: State, after: State, author: Author) -> Bool {
+  after.requests.all_changes(before.requests, (pairing, _, new_request) => {
+    new_request is none
+      or (before.works_at(author.id, pairing.asker_id) and after.may_pair(pairing))
+  })
+}
+
+// This covers a promise that's new, and one that grows.
+fn only_the_backup_accepts(before: State, after: State, author: Author) -> Bool {
+  after.promises.all_changes(before.promises, (pairing, old_promise, new_promise) => {
+    promise = new_promise else return true
+    if promise.samples <= (old_promise?.samples else 0) { return true }
+    before.works_at(author.id, pairing.backup_id)
+      and before.requests.get(pairing)?.samples == promise.samples
+      and after.may_pair(pairing)
+  })
+}
+
+fn only_parties_settle(before: State, after: State, author: Author) -> Bool {
+  after.requests.all_changes(before.requests, (pairing, _, _) => is_party(before, author, pairing))
+    and after.promises.all_changes(
+      before.promises,
+      (pairing, _, _) => is_party(before, author, pairing),
+    )
+}
+
+fn is_party(before: State, author: Author, pairing: Pairing) -> Bool {
+  before.works_at(author.id, pairing.asker_id) or before.works_at(author.id, pairing.backup_id)
 }

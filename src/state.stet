@@ -1,6 +1,7 @@
 // What the server saves. Rows are held in memory, and each change is synced to a log on disk before
 // the reply is sent. access.stet says who may see them, and rules.stet how they may change.
 part access
+part promising
 part rules
 
 import calls
@@ -9,9 +10,12 @@ import server/backend { Staff, User }
 import server/members
 import server/saved_state
 import server/store
-import ./network { Capacity, LabCard }
+import ./network { Capacity, LabCard, Reliance }
 import ./roles { Role }
-import ./rows { Lab, LabIndexes, Listing, Seat, SeatIndexes, UserName }
+import ./rows {
+  Figures, Lab, LabIndexes, Listing, Pairing, Promise, PromiseIndexes, Request, RequestIndexes,
+  SomeSamples, Seat, SeatIndexes, UserName,
+}
 
 // Apart from `names`, the tables are private, so a query can only get rows from access.stet.
 pub type State {
@@ -20,6 +24,8 @@ pub type State {
   labs: store.Table<Text, Lab, store.InMemory, LabIndexes> = store.Table(),     // by id
   seats: store.Table<Text, Seat, store.InMemory, SeatIndexes> = store.Table(),  // by user id
   listings: store.Table<(Text, Text), Listing> = store.Table(),                 // by lab and test
+  requests: store.Table<Pairing, Request, store.InMemory, RequestIndexes> = store.Table(),
+  promises: store.Table<Pairing, Promise, store.InMemory, PromiseIndexes> = store.Table(),
 }
 
 pub State is store.Tables
@@ -36,7 +42,7 @@ pub const store_options: saved_state.Options = saved_state.Options {
 }
 
 // ## Facts that the rules and access.stet share
-// A mistake in one of these would change both alike, so each has a claim of its own.
+// A mistake in one of these would change both alike, so those that read a row have a claim.
 
 fn State.works_at(self, user_id: Str, lab_id: Str) -> Bool {
   claim result == (@seats.row(user_id) is some(row) and row.is_confirmed and row.lab_id == lab_id)
@@ -50,6 +56,36 @@ fn State.is_in_network(self, lab_id: Str) -> Bool {
   @labs.get(lab_id)?.status == :admitted
 }
 
+fn State.may_pair(self, pairing: Pairing) -> Bool {
+  claim if result { pairing.asker_id != pairing.backup_id }
+
+  pairing.asker_id != pairing.backup_id
+    and @is_in_network(pairing.asker_id)
+    and @is_in_network(pairing.backup_id)
+}
+
+// A lab that doesn't list a test has no samples for it, and nothing to spare.
+fn State.figures(self, lab_id: Str, test: Str) -> Figures {
+  claim if @listings.row((lab_id, test)) is some(row) {
+    result == row.figures
+  } else {
+    result.daily == 0 and result.spare == 0
+  }
+
+  @listings.get((lab_id, test))?.figures else Figures { daily: 0, spare: 0 }
+}
+
+fn State.promised(self, pairing: Pairing) -> Int { @promises.get(pairing)?.samples else 0 }
+
+fn State.promises_on(self, backup_id: Str, test: Str) -> List<(Pairing, Promise)> {
+  @promises.all_with_key(it => it.capacity, (backup_id, test)).to_list()
+}
+
+// Whether each single promise that a lab has made for a test is within `spare`.
+fn State.promises_fit(self, backup_id: Str, test: Str, spare: Int) -> Bool {
+  @promises_on(backup_id, test).all(((_, promise)) => promise.samples <= spare)
+}
+
 // ## Changing rows
 // These test nothing themselves, since every change has to pass the rules.
 
@@ -57,11 +93,3 @@ pub fn State.add_lab(edit self, id: Str, take lab: Lab) { @labs.insert(id, lab) 
 pub fn State.put_lab(edit self, id: Str, take lab: Lab) { @labs.put(id, lab) }
 pub fn State.put_seat(edit self, user_id: Str, take seat: Seat) { @seats.put(user_id, seat) }
 pub fn State.remove_seat(edit self, user_id: Str) { @seats.remove(user_id) }
-
-pub fn State.put_listing(edit self, staff: LabStaff, test: Str, take listing: Listing) {
-  @listings.put((staff.lab_id, test), listing)
-}
-
-pub fn State.remove_listing(edit self, staff: LabStaff, test: Str) {
-  @listings.remove((staff.lab_id, test))
-}

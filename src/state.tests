@@ -4,7 +4,7 @@ import ./labs { details_of }
 import ./rows { Figures, LabStatus, Samples }
 
 // Ann works at Alder, Bo at Birch and Cy at Cedar. Di has asked to join Birch. Coco is the
-// coordinator.
+// coordinator. Birch has 30 to spare, has promised Cedar 20, and has been asked by Alder for 30.
 fn sample_state() -> State {
   var sample = State {}
   for (user_id, lab_id) in [("ann", "alder"), ("bo", "birch"), ("cy", "cedar")] {
@@ -14,8 +14,14 @@ fn sample_state() -> State {
   }
 
   sample.seats.insert("di", seat_at("birch", is_confirmed: false))
+  sample.promises.insert(on_birch("cedar"), promise(20))
+  sample.requests.insert(on_birch("alder"), request(30))
   sample
 }
+
+fn on_birch(asker_id: Str) -> Pairing { Pairing { backup_id: "birch", test: "lead", asker_id } }
+fn promise(samples: SomeSamples) -> Promise { Promise { samples, since: Moment.epoch() } }
+fn request(samples: SomeSamples) -> Request { Request { id: "1", samples, at: Moment.epoch() } }
 
 fn lab_that_is(status: LabStatus, id: Str) -> Lab { Lab { details: details_of(id), status } }
 
@@ -28,9 +34,8 @@ fn seat_at(lab_id: Str, is_confirmed: Bool = true) -> Seat {
 }
 
 // Returns whether the rules let `user_id` make this edit to the sample.
-fn is_allowed(user_id: Str, make_edit: fn(edit State)) -> Bool {
+fn is_allowed(user_id: Str, before: State = sample_state(), make_edit: fn(edit State)) -> Bool {
   role = if user_id == "coco" { Role.coordinator } else { Role.member }
-  before = sample_state()
   var after = copy before, tx = saved_state.fake_tx(user_id, Moment.epoch(), role.rank())
   make_edit(edit after)
   saved_state.run_rules(before, after, edit tx)
@@ -86,4 +91,44 @@ test "only a lab's staff can change its tests" {
   expect is_allowed("bo", db => db.listings.put(key, listing(spare: 50)))
   expect not is_allowed(each("ann", "di", "coco"), db => db.listings.put(key, listing(spare: 50)))
   expect not is_allowed("bo", db => db.listings.remove(("cedar", "lead")))
+}
+
+test "a lab only asks in its own name, and only another lab in the network" {
+  expect is_allowed("cy", db => db.requests.put(on_birch("cedar"), request(25)))
+  expect not is_allowed(
+    each("ann", "bo", "coco"),
+    db => db.requests.put(on_birch("cedar"), request(25)),
+  )
+  expect not is_allowed("bo", db => db.requests.put(on_birch("birch"), request(25)))
+  expect not is_allowed("cy", db => {
+    db.requests.put(Pairing { ..on_birch("cedar"), backup_id: "elm" }, request(25))
+  })
+}
+
+test "only the lab that was asked can accept, and only what was asked" {
+  expect is_allowed("bo", db => db.promises.put(on_birch("alder"), promise(30)))
+  expect not is_allowed("bo", db => db.promises.put(on_birch("alder"), promise(29)))
+  expect not is_allowed(each("bo", "cy"), db => db.promises.put(on_birch("cedar"), promise(21)))
+  expect not is_allowed(each("ann", "cy", "di", "coco"), db => {
+    db.promises.put(on_birch("alder"), promise(30))
+  })
+}
+
+test "only its two labs can close a request, or reduce or end a promise" {
+  expect is_allowed(each("bo", "cy"), db => db.promises.put(on_birch("cedar"), promise(5)))
+  outsider = each("di", "coco")
+  expect not is_allowed(outsider, db => db.promises.remove(on_birch("cedar")))
+  expect not is_allowed(outsider, db => db.requests.remove(on_birch("alder")))
+}
+
+test "no single promise exceeds its lab's spare capacity" {
+  key = ("birch", "lead")
+  expect is_allowed("bo", db => db.listings.put(key, listing(spare: 20)))
+  expect not is_allowed("bo", db => db.listings.put(key, listing(spare: 19)))
+  expect not is_allowed("bo", db => db.listings.remove(key))
+
+  // The request is for more than Birch has by then.
+  var before = sample_state()
+  before.listings.put(key, listing(spare: 29))
+  expect not is_allowed("bo", before: before, db => db.promises.put(on_birch("alder"), promise(30)))
 }

@@ -1,0 +1,54 @@
+import server/scenarios
+import ./labs { TestLab }
+import ./listings { ListedTest, nitrate }
+import ./main { play }
+import ./requests { agree, asking, nitrate_lab, promised_by, refusal, set_figures }
+import ./rows { Figures }
+
+with scenarios
+
+pub fn standing(asker: TestLab, backup: TestLab, samples: Int) -> Seen<Standing> {
+  pairing = Pairing { backup_id: backup.id, test: nitrate, asker_id: asker.id }
+  Seen.of(Standing { pairing, samples })
+}
+
+test "either lab can reduce or end a promise, but neither can raise it, and nobody else can" {
+  play(() => {
+    (alder, birch) = (nitrate_lab("Alder", 40, 0), nitrate_lab("Birch", 0, 50))
+    agree(alder, birch, 30)
+    (party, cedar) = (each(copy alder, copy birch).staff, nitrate_lab("Cedar", 9, 9).staff)
+    seen = standing(alder, birch, 30)
+    for call in [Server.promises.reduce(seen, 5), Server.promises.end(seen)] {
+      expect refusal(cedar, call) == "That promise no longer stands."
+    }
+
+    expect refusal(party, Server.promises.reduce(seen, 31)).starts_with("Enter fewer than 30.")
+    party.send(Server.promises.reduce(seen, 12))
+    expect promised_by(birch) == ["Alder 12"]
+
+    expect party.send(Server.promises.end(seen)) fails e and e.code == "changed_elsewhere"
+    party.send(Server.promises.end(standing(alder, birch, 12)))
+    expect promised_by(birch).is_empty()
+  })
+}
+
+test "spare capacity can fall to the largest single promise, and no further" {
+  play(() => {
+    (alder, birch) = (nitrate_lab("Alder", 40, 0), nitrate_lab("Birch", 0, 50))
+    agree(nitrate_lab("Cedar", 20, 0), birch, 20)
+    agree(alder, birch, 30)
+    set_figures(birch, 0, 30)
+    expect set_figures(birch, 0, 29) fails e and e.message.starts_with("You've promised one lab 30")
+  })
+}
+
+test "neither lab can stop listing a test that has a promise or an open request" {
+  play(() => {
+    (alder, birch) = (nitrate_lab("Alder", 40, 40), nitrate_lab("Birch", 40, 40))
+    if each(true, false) { agree(alder, birch, 30) } else { alder.staff.send(asking(birch, 30)) }
+    seen = Seen.of(ListedTest { test: nitrate, figures: Figures { daily: 40, spare: 40 } })
+    for lab in [alder, birch] {
+      expect refusal(lab.staff, Server.listings.remove(seen)).starts_with("This test still has")
+    }
+  })
+}

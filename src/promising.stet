@@ -1,0 +1,112 @@
+// How a promise is asked for, answered, reduced and ended. The rules would all hold if every one of
+// these were refused, so the two that matter most claim exactly when they succeed.
+part of state
+
+pub fn State.ask(edit self, staff: LabStaff, pairing: Pairing, take request: Request) {
+  claim succeeds
+    == (staff.lab_id == pairing.asker_id
+      and (old self).may_pair(pairing)
+      and (old @requests).row(pairing) is none
+      and (old self).promised(pairing) < request.samples
+      and request.samples <= (old self).figures(pairing.asker_id, pairing.test).daily
+      and request.samples <= (old self).figures(pairing.backup_id, pairing.test).spare)
+
+  if staff.lab_id != pairing.asker_id { fail calls.forbidden("A lab can only ask for itself.") }
+  @check_pairing(pairing)
+  if @requests.has(pairing) {
+    fail calls.invalid("Your lab has already asked them. Withdraw that request first.")
+  }
+
+  (daily, promised) = (@figures(pairing.asker_id, pairing.test).daily, @promised(pairing))
+  if request.samples > daily { fail wrong_number("Your lab only runs {daily} a day.") }
+  if request.samples <= promised {
+    fail wrong_number("They already stand by for {promised} a day.")
+  }
+
+  spare = @figures(pairing.backup_id, pairing.test).spare
+  if request.samples > spare { fail wrong_number("They only have {spare} a day to spare.") }
+  @requests.put(pairing, request)
+}
+
+// The new promise takes the place of any earlier one. What has been promised to other labs doesn't
+// count against it, since they may never close on the same day.
+pub fn State.accept(edit self, staff: LabStaff, pairing: Pairing, now: Moment) {
+  claim succeeds
+    == (staff.lab_id == pairing.backup_id
+      and (old self).may_pair(pairing)
+      and (old @requests).row(pairing) is some(asked)
+      and asked.samples <= (old self).figures(pairing.backup_id, pairing.test).spare)
+  claim if succeeds {
+    @promises.row(pairing)?.samples == (old @requests).row(pairing)?.samples
+      and @promises.differs_only_at(old @promises, pairing)
+      and @requests.row(pairing) is none
+  }
+
+  request = @request_to_answer(staff, pairing)
+  @check_pairing(pairing)
+  spare = @figures(pairing.backup_id, pairing.test).spare
+  if request.samples > spare {
+    fail calls.invalid("That's more than your spare capacity, which is now {spare} a day.")
+  }
+
+  @requests.remove(pairing)
+  @promises.put(pairing, Promise { samples: request.samples, since: now })
+}
+
+pub fn State.decline(edit self, staff: LabStaff, pairing: Pairing) {
+  _ = @request_to_answer(staff, pairing)
+  @requests.remove(pairing)
+}
+
+pub fn State.withdraw(edit self, staff: LabStaff, pairing: Pairing) {
+  _ = @own_request(staff, pairing)
+  if staff.lab_id != pairing.asker_id {
+    fail calls.forbidden("Only the lab that asked can withdraw a request.")
+  }
+
+  @requests.remove(pairing)
+}
+
+pub fn State.reduce(edit self, staff: LabStaff, pairing: Pairing, samples: SomeSamples) {
+  promise = @own_promise(staff, pairing)
+  if samples >= promise.samples {
+    fail wrong_number("Enter fewer than {promise.samples}. A larger promise takes a new request.")
+  }
+
+  @promises.put(pairing, Promise { ..promise, samples })
+}
+
+pub fn State.end(edit self, staff: LabStaff, pairing: Pairing) {
+  _ = @own_promise(staff, pairing)
+  @promises.remove(pairing)
+}
+
+fn State.check_pairing(self, pairing: Pairing) {
+  if pairing.asker_id == pairing.backup_id { fail calls.invalid("A lab can't back itself up.") }
+  if not @may_pair(pairing) { fail no_such_lab() }
+}
+
+fn wrong_number(reason: Str) -> calls.CallError { calls.invalid(reason, field: "samples") }
+
+// ## Keeping a lab's figures and its promises in step
+
+pub fn State.put_listing(edit self, staff: LabStaff, test: Str, take listing: Listing) {
+  if not @promises_fit(staff.lab_id, test, listing.figures.spare) {
+    largest = @promises_on(staff.lab_id, test).map(((_, promise)) => promise.samples).max() else 0
+    fail calls.invalid(
+      "You've promised one lab {largest} a day. Reduce or end that promise first, so that they're told."
+    )
+  }
+
+  @listings.put((staff.lab_id, test), listing)
+}
+
+pub fn State.remove_listing(edit self, staff: LabStaff, test: Str) {
+  pairings = @promises.all_with_key(it => it.lab, staff.lab_id).keys()
+    + @requests.all_with_key(it => it.lab, staff.lab_id).keys()
+  if pairings.any(pairing => pairing.test == test) or not @promises_fit(staff.lab_id, test, 0) {
+    fail calls.invalid("This test still has promises or open requests. Settle those first.")
+  }
+
+  @listings.remove((staff.lab_id, test))
+}

@@ -1,0 +1,84 @@
+// Asking another lab to stand by, and answering.
+import calls { Seen }
+import server/backend { Tx, User }
+import ./network { LabCard }
+import ./rows { Pairing, Request, SomeSamples }
+import ./state { LabStaff, State }
+
+// A request as a person saw it. One that's withdrawn and made again has a new id.
+pub data Asked { id: Text, pairing: Pairing, samples: Int }
+
+// All that accepting a request depends on.
+pub data Terms { asked: Asked, spare: Int, promised_to_others: Int }
+
+// `replaces` is the promise that the same two labs already have for this test, or 0.
+pub data OpenRequest {
+  terms: Terms,
+  partner: LabCard,
+  is_ours_to_answer: Bool,
+  replaces: Int,
+  at: Moment,
+}
+
+fn Asked.new(pairing: Pairing, request: Request) -> Asked {
+  Asked { id: request.id, pairing, samples: request.samples }
+}
+
+fn describe(db: State, staff: LabStaff, pairing: Pairing) -> OpenRequest {
+  request = db.own_request(staff, pairing)
+  (asker, backup) = db.both_sides(staff, pairing)
+  replaces = backup.promised_to(pairing.asker_id)
+  is_ours_to_answer = staff.lab_id == pairing.backup_id
+  OpenRequest {
+    terms: Terms {
+      asked: Asked(pairing, request),
+      spare: backup.spare,
+      promised_to_others: backup.promised() - replaces,
+    },
+    partner: if is_ours_to_answer { asker.lab } else { backup.lab },
+    is_ours_to_answer,
+    replaces,
+    at: request.at,
+  }
+}
+
+// The requests that the caller's lab has made or has to answer, oldest first.
+export query open(user: User, db: State) -> List<OpenRequest> {
+  staff = db.lab_staff(user)
+  db.open_requests(staff).map(pairing => describe(db, staff, pairing)).sorted_by(it => it.at)
+}
+
+export mutation ask(
+  user: User,
+  edit db: State,
+  edit tx: Tx,
+  backup_id: Text,
+  test: Text,
+  samples: SomeSamples,
+) {
+  _ = db.network_viewer(user)
+  staff = db.lab_staff(user)
+  pairing = Pairing { backup_id, test, asker_id: staff.lab_id }
+  db.ask(staff, pairing, Request { id: tx.new_id(), samples, at: tx.now })
+}
+
+// allow(mass-assignment): The pairing is only a key to look up.
+export mutation accept(user: User, edit db: State, edit tx: Tx, seen: Seen<Terms>) {
+  (staff, pairing) = (db.lab_staff(user), seen.value.asked.pairing)
+  seen.check_unchanged(describe(db, staff, pairing).terms)
+  db.accept(staff, pairing, tx.now)
+}
+
+// allow(mass-assignment): The pairing is only a key to look up.
+export mutation decline(user: User, edit db: State, seen: Seen<Asked>) {
+  (staff, pairing) = (db.lab_staff(user), seen.value.pairing)
+  seen.check_unchanged(Asked(pairing, db.own_request(staff, pairing)))
+  db.decline(staff, pairing)
+}
+
+// allow(mass-assignment): The pairing is only a key to look up.
+export mutation withdraw(user: User, edit db: State, seen: Seen<Asked>) {
+  (staff, pairing) = (db.lab_staff(user), seen.value.pairing)
+  seen.check_unchanged(Asked(pairing, db.own_request(staff, pairing)))
+  db.withdraw(staff, pairing)
+}

@@ -1,0 +1,126 @@
+import calls { Edit, ExportCall }
+import server/scenarios { TestClient }
+import ./account { signed_in }
+import ./labs { TestLab, admitted_lab, waiting_lab }
+import ./listings { coliform, list_test, nitrate }
+import ./main { play }
+import ./rows { Figures, Samples }
+
+with scenarios
+
+// A lab in the network that tests for nitrate.
+pub fn nitrate_lab(name: Str, daily: Samples, spare: Samples, area: Str = "Lower Wend") -> TestLab {
+  lab = admitted_lab(name, area)
+  list_test(lab, nitrate, daily, spare)
+  lab
+}
+
+pub fn asking(backup: TestLab, samples: SomeSamples, test: Str = nitrate) -> ExportCall<()> {
+  Server.requests.ask(backup.id, test, samples)
+}
+
+// Returns the terms that the backup lab is then shown.
+pub fn asked(asker: TestLab, backup: TestLab, samples: SomeSamples, test: Str = nitrate) -> Terms {
+  asker.staff.send(asking(backup, samples, test))
+  newest_terms(backup)
+}
+
+pub fn newest_terms(lab: TestLab) -> Terms {
+  copy (lab.staff.send(Server.requests.open()).last() else panic("none is open")).terms
+}
+
+pub fn agree(asker: TestLab, backup: TestLab, samples: SomeSamples, test: Str = nitrate) {
+  backup.staff.send(Server.requests.accept(Seen.of(asked(asker, backup, samples, test))))
+}
+
+// What a lab has promised for nitrate, as in ["Alder 30"].
+pub fn promised_by(lab: TestLab) -> List<Text> {
+  lab.staff.send(Server.listings.own(nitrate)).promises.map(it => "{it.lab.name} {it.samples}")
+}
+
+pub fn set_figures(lab: TestLab, daily: Samples, spare: Samples) {
+  ours = lab.staff.send(Server.listings.own(nitrate))
+  change = Edit.of(Figures { daily: ours.daily, spare: ours.spare }, Figures { daily, spare })
+  _ = lab.staff.send(Server.listings.update(nitrate, change))
+}
+
+// Returns the words with which the server refuses a call.
+pub fn refusal(client: TestClient, call: ExportCall<()>) -> Text {
+  client.send(call) catch error { return copy error.message }
+  panic("it wasn't refused")
+}
+
+test "only the lab that was asked can accept or decline, and only the asker can withdraw" {
+  play(() => {
+    (alder, birch) = (nitrate_lab("Alder", 40, 0), nitrate_lab("Birch", 0, 30))
+    (cedar, terms) = (nitrate_lab("Cedar", 0, 90), asked(alder, birch, 30))
+    accepting = Server.requests.accept(Seen.of(terms))
+    for call in [copy accepting, Server.requests.decline(Seen.of(terms.asked))] {
+      expect refusal(alder.staff, call) == "Only the lab that was asked can answer a request."
+      expect refusal(cedar.staff, call) == "That request is no longer open."
+      expect refusal(signed_in("admin"), call).starts_with("That's only for a lab's staff")
+    }
+
+    expect refusal(birch.staff, Server.requests.withdraw(Seen.of(terms.asked)))
+      == "Only the lab that asked can withdraw a request."
+    expect promised_by(birch).is_empty() and cedar.staff.send(Server.requests.open()).is_empty()
+
+    birch.staff.send(accepting)
+    expect promised_by(birch) == ["Alder 30"]
+    expect refusal(birch.staff, accepting) == "That request is no longer open."
+  })
+}
+
+test "a request is refused, with the reason, if it could never be kept" {
+  play(() => {
+    (alder, birch) = (nitrate_lab("Alder", 40, 50), nitrate_lab("Birch", 0, 30))
+    cedar = waiting_lab("Cedar")
+    list_test(cedar, nitrate, 10, 90)
+    list_test(alder, coliform, 10, 0)
+    expect refusal(alder.staff, asking(birch, 31)) == "They only have 30 a day to spare."
+    expect refusal(alder.staff, asking(birch, 41)) == "Your lab only runs 40 a day."
+    expect refusal(alder.staff, asking(birch, 5, coliform)) == "They only have 0 a day to spare."
+    expect refusal(alder.staff, asking(alder, 5)) == "A lab can't back itself up."
+    expect refusal(alder.staff, asking(cedar, 5)) == "There's no such lab in the network."
+    expect refusal(cedar.staff, asking(birch, 5)).starts_with("That's only for labs that")
+
+    alder.staff.send(asking(birch, 10))
+    expect refusal(alder.staff, asking(birch, 20)).starts_with("Your lab has already asked them.")
+  })
+}
+
+test "a request can't be accepted once spare capacity has fallen below it" {
+  play(() => {
+    (alder, birch) = (nitrate_lab("Alder", 40, 0), nitrate_lab("Birch", 0, 30))
+    _ = asked(alder, birch, 30)
+    set_figures(birch, 0, 29)
+    expect refusal(birch.staff, Server.requests.accept(Seen.of(newest_terms(birch))))
+      == "That's more than your spare capacity, which is now 29 a day."
+  })
+}
+
+test "two labs can be promised the same capacity, but one lab can't be promised it twice" {
+  play(() => {
+    (alder, birch) = (nitrate_lab("Alder", 60, 0), nitrate_lab("Birch", 0, 30))
+    agree(alder, birch, 20)
+    agree(nitrate_lab("Cedar", 30, 0), birch, 30)
+    expect refusal(alder.staff, asking(birch, 20)) == "They already stand by for 20 a day."
+    agree(alder, birch, 25)
+    expect promised_by(birch) == ["Alder 25", "Cedar 30"]
+  })
+}
+
+test "someone who saw a request for 5 can't accept or decline the 30 that replaced it" {
+  play(() => {
+    (alder, birch) = (nitrate_lab("Alder", 40, 0), nitrate_lab("Birch", 0, 30))
+    seen = asked(alder, birch, 5)
+    alder.staff.send(Server.requests.withdraw(Seen.of(seen.asked)))
+    _ = asked(alder, birch, 30)
+    for call in [
+      Server.requests.accept(Seen.of(seen)),
+      Server.requests.decline(Seen.of(seen.asked)),
+    ] {
+      expect birch.staff.send(call) fails e and e.code == "changed_elsewhere"
+    }
+  })
+}
