@@ -13,6 +13,7 @@ Promises
 - No single promise is ever larger than the backup lab's spare capacity for that test.
 - Several promises together may be larger. The app allows that, and shows it.
 - A lab has at most one promise from each partner for each test, so splitting one in two gets round nothing.
+- A promise never changes without both labs being told, in their history.
 - A lab can't back itself up, and only labs in the network make or receive promises.
 
 Trial closures
@@ -41,3 +42,4 @@ Who may see and do what
 - A request can't be for more than the asker's daily samples, but a lab's promises from several partners can add up to more, as a second line of defense.
 - To raise a promise, a lab asks again for the new total. Accepting that replaces the old promise.
 - Either lab can reduce or end a promise. A lab can't stop listing a test that has a promise or an open request.
+- In a trial, a promise counts for no more than the closed lab's daily samples, which may have fallen since it asked.

@@ -38,8 +38,7 @@ pub fn State.check_has_no_lab(self, user: User) {
 
 // A newcomer has to find their lab, so these cards are all that's shown outside the network.
 pub fn State.labs_to_join(self) -> List<LabCard> {
-  admitted = @labs.all().to_list().filter(((_, lab)) => lab.status is :admitted)
-  admitted.map(((id, lab)) => LabCard(id, lab.details))
+  @labs.all().keys().filter(id => @is_in_network(id)).map(id => @card(id))
 }
 
 pub fn State.check_is_open_to_join(self, lab_id: Str) {
@@ -149,13 +148,15 @@ fn State.capacity(self, lab_id: Str, test: Str, listing: Listing) -> Capacity {
     promises: @promises_on(lab_id, test).map(((pairing, promise)) => Reliance {
       lab: @card(pairing.asker_id),
       samples: promise.samples,
+      daily: @figures(pairing.asker_id, test).daily,
       since: promise.since,
     }),
   }
 }
 
 fn State.card(self, lab_id: Str) -> LabCard {
-  LabCard(lab_id, @labs.get(lab_id)?.details else panic("a lab is never deleted"))
+  details = @labs.get(lab_id)?.details else panic("a lab is never deleted")
+  LabCard { id: lab_id, name: details.name, town: details.town, area: details.area }
 }
 
 // ## Requests and promises
@@ -201,3 +202,33 @@ pub fn State.own_promise(self, staff: LabStaff, pairing: Pairing) -> Promise {
   if staff.is_party_to(pairing) and @promises.get(pairing) is some(promise) { return promise }
   fail calls.not_found("That promise no longer stands.")
 }
+
+// ## History
+
+// This is the only way to look inside a row of the history, as a claim in main.stet says.
+pub fn LabStaff.read_event(self, stored: Private<Event>) -> Event? {
+  claim if result is not none { stored.owner == @lab_id }
+
+  stored.read(private_rows.read_as(@lab_id))
+}
+
+pub fn State.own_event(self, staff: LabStaff, id: Str) -> Event? {
+  staff.read_event(try @history.get((staff.lab_id, id)))
+}
+
+pub fn State.history_page(
+  self,
+  staff: LabStaff,
+  cursor: Str,
+  size: Int,
+) -> store.Page<(Text, Event)> {
+  newest_first = @history.all().under(staff.lab_id).reversed()
+  newest_first.page(
+    cursor,
+    size,
+    (key, stored) => staff.read_event(stored).map(event => (copy key.1, event)),
+  )
+}
+
+// An event keeps a lab's id, and is shown with the name that the lab has now.
+pub fn State.lab_name(self, lab_id: Str) -> Text { @card(lab_id).name }

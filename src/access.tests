@@ -2,8 +2,10 @@ import server/access_test { Customer }
 import server/scenarios { anonymous }
 import server/two_worlds
 import ./account { joined, signed_in }
+import ./listings { nitrate }
 import ./main { play }
 import ./people { invited }
+import ./requests { nitrate_lab }
 
 // This fails if a user can see or change what's another's, or use what's only for staff. It finds
 // each export by itself, and whatever the app is meant to share is listed here.
@@ -28,6 +30,19 @@ test "only coordinators can tell what a member's email address is" with scenario
       outsiders: [bo, anonymous()],
       () => admin.post_call(Server.people.invite("Ann", "ann@example.com", :member)),
       () => admin.post_call(Server.people.invite("Ann", "amy@example.com", :member)),
+    )
+  })
+}
+
+test "only two labs can tell what one wrote to the other" with scenarios {
+  set_time_limit(5m)
+  two_worlds.run(play, worlds => {
+    (alder, birch) = (nitrate_lab("Alder", 40, 0), nitrate_lab("Birch", 0, 30))
+    _ = worlds.secretly_either(
+      owner: alder.staff,
+      outsiders: [nitrate_lab("Cedar", 9, 9).staff, signed_in("admin"), anonymous()],
+      () => alder.staff.post_call(Server.requests.ask(birch.id, nitrate, 30, "Our roof leaks")),
+      () => alder.staff.post_call(Server.requests.ask(birch.id, nitrate, 20, "Our audit failed")),
     )
   })
 }

@@ -2,7 +2,7 @@
 import calls { Seen }
 import server/backend { Tx, User }
 import ./account
-import ./network { LabCard }
+import ../share/network { LabCard }
 import ./rows { Seat }
 import ./state { State }
 

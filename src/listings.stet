@@ -2,7 +2,7 @@
 import calls { Edit, Seen }
 import server/backend { Now, User }
 import ./catalog
-import ./network { Capacity }
+import ../share/network { Capacity }
 import ./rows { Figures, Listing, TestName }
 import ./state { State }
 

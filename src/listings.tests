@@ -4,7 +4,7 @@ import ./account { joined }
 import ./colleagues { colleague_at }
 import ./labs { TestLab, admitted_lab, waiting_lab }
 import ./main { play }
-import ./rows { Samples }
+import ../share/network { Samples }
 
 with scenarios
 

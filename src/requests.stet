@@ -1,8 +1,9 @@
 // Asking another lab to stand by, and answering.
 import calls { Seen }
 import server/backend { Tx, User }
-import ./network { LabCard }
-import ./rows { Pairing, Request, SomeSamples }
+import ./history { Step }
+import ../share/network { LabCard }
+import ./rows { Note, Pairing, Request, SomeSamples }
 import ./state { LabStaff, State }
 
 // A request as a person saw it. One that's withdrawn and made again has a new id.
@@ -17,6 +18,7 @@ pub data OpenRequest {
   partner: LabCard,
   is_ours_to_answer: Bool,
   replaces: Int,
+  note: Text,
   at: Moment,
 }
 
@@ -38,6 +40,7 @@ fn describe(db: State, staff: LabStaff, pairing: Pairing) -> OpenRequest {
     partner: if is_ours_to_answer { asker.lab } else { backup.lab },
     is_ours_to_answer,
     replaces,
+    note: db.own_event(staff, request.id)?.note else "",
     at: request.at,
   }
 }
@@ -55,30 +58,46 @@ export mutation ask(
   backup_id: Text,
   test: Text,
   samples: SomeSamples,
+  note: Note = "",
 ) {
   _ = db.network_viewer(user)
   staff = db.lab_staff(user)
   pairing = Pairing { backup_id, test, asker_id: staff.lab_id }
-  db.ask(staff, pairing, Request { id: tx.new_id(), samples, at: tx.now })
+  step = Step { kind: :asked, pairing, samples, note }
+  id = tx.new_id()
+  db.ask(staff, pairing, Request { id, samples, at: tx.now })
+  history.record(edit db, edit tx, staff, step, id: id)
 }
 
 // allow(mass-assignment): The pairing is only a key to look up.
 export mutation accept(user: User, edit db: State, edit tx: Tx, seen: Seen<Terms>) {
-  (staff, pairing) = (db.lab_staff(user), seen.value.asked.pairing)
+  staff = db.lab_staff(user)
+  Asked { pairing, samples, .. } = seen.value.asked
   seen.check_unchanged(describe(db, staff, pairing).terms)
   db.accept(staff, pairing, tx.now)
+  history.record(edit db, edit tx, staff, Step { kind: :accepted, pairing, samples })
 }
 
 // allow(mass-assignment): The pairing is only a key to look up.
-export mutation decline(user: User, edit db: State, seen: Seen<Asked>) {
-  (staff, pairing) = (db.lab_staff(user), seen.value.pairing)
+export mutation decline(
+  user: User,
+  edit db: State,
+  edit tx: Tx,
+  seen: Seen<Asked>,
+  note: Note = "",
+) {
+  staff = db.lab_staff(user)
+  Asked { pairing, samples, .. } = seen.value
   seen.check_unchanged(Asked(pairing, db.own_request(staff, pairing)))
   db.decline(staff, pairing)
+  history.record(edit db, edit tx, staff, Step { kind: :declined, pairing, samples, note })
 }
 
 // allow(mass-assignment): The pairing is only a key to look up.
-export mutation withdraw(user: User, edit db: State, seen: Seen<Asked>) {
-  (staff, pairing) = (db.lab_staff(user), seen.value.pairing)
+export mutation withdraw(user: User, edit db: State, edit tx: Tx, seen: Seen<Asked>) {
+  staff = db.lab_staff(user)
+  Asked { pairing, samples, .. } = seen.value
   seen.check_unchanged(Asked(pairing, db.own_request(staff, pairing)))
   db.withdraw(staff, pairing)
+  history.record(edit db, edit tx, staff, Step { kind: :withdrawn, pairing, samples })
 }

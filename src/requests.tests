@@ -4,7 +4,8 @@ import ./account { signed_in }
 import ./labs { TestLab, admitted_lab, waiting_lab }
 import ./listings { coliform, list_test, nitrate }
 import ./main { play }
-import ./rows { Figures, Samples }
+import ./rows { Figures }
+import ../share/network { Samples }
 
 with scenarios
 

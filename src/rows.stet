@@ -2,6 +2,7 @@
 import json { Json }
 import unicode
 import server/store
+import ../share/network { Samples }
 
 pub type UserName = Text
   where not it.is_blank() and it.char_count() <= 100, "Enter a name of up to 100 characters."
@@ -48,9 +49,6 @@ pub SeatIndexes is store.Indexes<Text, Seat> {
 pub type TestName = Text
   where not it.is_blank() and it.char_count() <= 60, "Enter a test's name, in up to 60 characters."
 
-// Samples a day. The limit is far above any lab's, and keeps a region's totals from overflowing.
-pub type Samples = Int where 0 <= it <= 1_000_000, "Enter a whole number from 0 to 1,000,000."
-
 // `spare` is on top of the lab's own `daily` samples, and promises don't lower it.
 pub data Figures { daily: Samples, spare: Samples }
 
@@ -65,6 +63,7 @@ pub type SomeSamples = Int where 1 <= it <= 1_000_000, "Enter a whole number fro
 pub data Pairing { backup_id: Text, test: Text, asker_id: Text }
 pub Pairing is Ordered, Json
 
+// `id` is that of the event that made it, which has the asker's note.
 pub data Request { id: Text, samples: SomeSamples, at: Moment }
 pub data Promise { samples: SomeSamples, since: Moment }
 
@@ -86,4 +85,23 @@ pub PromiseIndexes is store.Indexes<Pairing, Promise> {
     @lab.add(pairing.backup_id)
     @capacity.add((pairing.backup_id, pairing.test))
   }
+}
+
+// ## History
+
+pub type Note = Text where it.char_count() <= 500, "Keep the note to 500 characters."
+
+pub type EventKind = asked | accepted | declined | withdrawn | reduced | ended
+
+// Whom a person was acting for.
+pub type Side = asker | backup
+
+pub data Event {
+  kind: EventKind,
+  pairing: Pairing,
+  samples: Int,
+  note: Note,
+  side: Side,
+  user_id: Text,
+  at: Moment,
 }

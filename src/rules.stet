@@ -9,7 +9,7 @@ pub State is saved_state.Stored {
 
   fn rules(before: State, after: State, edit tx: saved_state.Tx) {
     // A new table won't compile until it's listed here.
-    State { names, labs: _, seats: _, listings, requests: _, promises: _ } = after
+    State { names, labs: _, seats: _, listings, requests: _, promises, history } = after
     author = Author { id: tx.user_id, is_coordinator: tx.role >= Role.coordinator.rank() }
 
     only_own_name = names.all_changes(before.names, (user_id, _, _) => user_id == author.id)
@@ -58,6 +58,18 @@ pub State is saved_state.Stored {
       only_parties_settle(before, after, author),
     )
     proved require kept_endings
+
+    is_recorded = promises.all_changes(before.promises, (pairing, _, _) => {
+      history.count_under(pairing.asker_id) > before.history.count_under(pairing.asker_id)
+        and history.count_under(pairing.backup_id) > before.history.count_under(pairing.backup_id)
+    })
+
+    kept_record = tx.keeps_rule("a promise never changes without both labs being told", is_recorded)
+    proved require kept_record
+
+    kept_history =
+      tx.keeps_rule("history is never changed", history.all_old_rows(before.history, _ => false))
+    proved require kept_history
   }
 
   // A new release also tests this on the rows that it starts with.

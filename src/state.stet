@@ -8,13 +8,14 @@ import calls
 import unicode
 import server/backend { Staff, User }
 import server/members
+import server/private_rows { Private }
 import server/saved_state
 import server/store
-import ./network { Capacity, LabCard, Reliance }
+import ../share/network { Capacity, LabCard, Reliance }
 import ./roles { Role }
 import ./rows {
-  Figures, Lab, LabIndexes, Listing, Pairing, Promise, PromiseIndexes, Request, RequestIndexes,
-  SomeSamples, Seat, SeatIndexes, UserName,
+  Event, Figures, Lab, LabIndexes, Listing, Pairing, Promise, PromiseIndexes, Request,
+  RequestIndexes, SomeSamples, Seat, SeatIndexes, UserName,
 }
 
 // Apart from `names`, the tables are private, so a query can only get rows from access.stet.
@@ -26,6 +27,9 @@ pub type State {
   listings: store.Table<(Text, Text), Listing> = store.Table(),                 // by lab and test
   requests: store.Table<Pairing, Request, store.InMemory, RequestIndexes> = store.Table(),
   promises: store.Table<Pairing, Promise, store.InMemory, PromiseIndexes> = store.Table(),
+
+  // By lab and id. Each row belongs to that lab, and these are the only copies of anyone's notes.
+  history: store.Table<(Text, Text), Private<Event>> = store.Table(),
 }
 
 pub State is store.Tables
@@ -93,3 +97,9 @@ pub fn State.add_lab(edit self, id: Str, take lab: Lab) { @labs.insert(id, lab) 
 pub fn State.put_lab(edit self, id: Str, take lab: Lab) { @labs.put(id, lab) }
 pub fn State.put_seat(edit self, user_id: Str, take seat: Seat) { @seats.put(user_id, seat) }
 pub fn State.remove_seat(edit self, user_id: Str) { @seats.remove(user_id) }
+
+pub fn State.add_event(edit self, id: Str, event: Event) {
+  (asker_id, backup_id) = (event.pairing.asker_id, event.pairing.backup_id)
+  @history.insert((asker_id, id), Private(asker_id, event))
+  @history.insert((backup_id, id), Private(backup_id, event))
+}

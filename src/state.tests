@@ -1,7 +1,8 @@
 // These tests break each rule in rules.stet on purpose. The mutations never do, so nothing else
 // would notice if a rule were weakened or removed.
 import ./labs { details_of }
-import ./rows { Figures, LabStatus, Samples }
+import ./rows { Figures, LabStatus }
+import ../share/network { Samples }
 
 // Ann works at Alder, Bo at Birch and Cy at Cedar. Di has asked to join Birch. Coco is the
 // coordinator. Birch has 30 to spare, has promised Cedar 20, and has been asked by Alder for 30.
@@ -16,7 +17,20 @@ fn sample_state() -> State {
   sample.seats.insert("di", seat_at("birch", is_confirmed: false))
   sample.promises.insert(on_birch("cedar"), promise(20))
   sample.requests.insert(on_birch("alder"), request(30))
+  sample.add_event("1", event("alder"))
   sample
+}
+
+fn event(asker_id: Str) -> Event {
+  Event {
+    kind: :asked,
+    pairing: on_birch(asker_id),
+    samples: 30,
+    note: "",
+    side: :asker,
+    user_id: "ann",
+    at: Moment.epoch(),
+  }
 }
 
 fn on_birch(asker_id: Str) -> Pairing { Pairing { backup_id: "birch", test: "lead", asker_id } }
@@ -34,10 +48,19 @@ fn seat_at(lab_id: Str, is_confirmed: Bool = true) -> Seat {
 }
 
 // Returns whether the rules let `user_id` make this edit to the sample.
-fn is_allowed(user_id: Str, before: State = sample_state(), make_edit: fn(edit State)) -> Bool {
+fn is_allowed(
+  user_id: Str,
+  before: State = sample_state(),
+  is_recorded: Bool = true,
+  make_edit: fn(edit State),
+) -> Bool {
   role = if user_id == "coco" { Role.coordinator } else { Role.member }
   var after = copy before, tx = saved_state.fake_tx(user_id, Moment.epoch(), role.rank())
   make_edit(edit after)
+  if is_recorded {
+    for asker_id in ["alder", "cedar"] { after.add_event("2-{asker_id}", event(asker_id)) }
+  }
+
   saved_state.run_rules(before, after, edit tx)
   tx.broken_rule is none
 }
@@ -131,4 +154,17 @@ test "no single promise exceeds its lab's spare capacity" {
   var before = sample_state()
   before.listings.put(key, listing(spare: 29))
   expect not is_allowed("bo", before: before, db => db.promises.put(on_birch("alder"), promise(30)))
+}
+
+test "a promise never changes without both labs being told" {
+  told = each("birch", "cedar")
+  expect not is_allowed("bo", is_recorded: false, db => {
+    db.promises.remove(on_birch("cedar"))
+    db.history.insert((told, "2"), Private(told, event("cedar")))
+  })
+}
+
+test "history is never changed" {
+  expect not is_allowed("ann", db => db.history.remove(("alder", "1")))
+  expect not is_allowed("ann", db => db.history.put(("alder", "1"), Private("alder", event("elm"))))
 }

@@ -4,7 +4,7 @@ import icons { Icon }
 import extra/data_table
 import ../../src/account { MyLab }
 import ../../src/listings
-import ../../src/network { Capacity }
+import ../../share/network { Capacity }
 import ./listing_forms { AddTestDialog }
 
 pub view OurLab(lab: MyLab) {

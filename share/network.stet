@@ -1,15 +1,16 @@
 // The network as plain values, which the store hands out and the page shows.
-import ./rows { LabDetails, Samples }
+
+// Samples a day. The limit is far above any lab's, and keeps a region's totals from overflowing.
+pub type Samples = Int where 0 <= it <= 1_000_000, "Enter a whole number from 0 to 1,000,000."
 
 // What anyone with an account may know of a lab that's in the network.
 pub data LabCard { key id: Text, name: Text, town: Text, area: Text }
 
-pub fn LabCard.new(id: Str, details: LabDetails) -> LabCard {
-  LabCard { id, name: details.name, town: details.town, area: details.area }
-}
+// A lab that's counting on a backup for `samples` of its `daily` samples.
+pub data Reliance { lab: LabCard, samples: Samples, daily: Samples, since: Moment }
 
-// A lab that's counting on a backup for `samples` a day.
-pub data Reliance { lab: LabCard, samples: Samples, since: Moment }
+// A lab's daily samples may have fallen since it asked.
+pub fn Reliance.usable(self) -> Samples { min(@samples, @daily) }
 
 // One test at one lab, with the promises that it has made for that test.
 pub data Capacity {

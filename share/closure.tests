@@ -1,0 +1,98 @@
+import ./network { capacity, relies }
+
+fn uncovered(capacities: [Capacity], closed: [Text]) -> List<Text> {
+  outcome(capacities, closed).needs.map(need => "{need.lab.id} {need.uncovered}")
+}
+
+// Alder and Cedar are each fully covered by Birch, as long as only one of them closes.
+fn both_count_on_birch() -> List<Capacity> {
+  (alder, cedar) = (capacity("alder", 30, 0), capacity("cedar", 20, 0))
+  birch = capacity("birch", 5, 40, [relies(alder, 30), relies(cedar, 20)])
+  [alder, birch, cedar]
+}
+
+test "a lab that closes alone gets all that it was promised" {
+  expect uncovered(both_count_on_birch(), ["alder"]) == ["alder 0"]
+  expect uncovered(both_count_on_birch(), ["cedar"]) == ["cedar 0"]
+}
+
+test "promises to two closed labs are added together against the same capacity" {
+  expect uncovered(both_count_on_birch(), ["cedar", "alder"]) == ["alder 6", "cedar 4"]
+}
+
+test "a closed lab provides nothing" {
+  expect uncovered(both_count_on_birch(), ["alder", "birch"]) == ["alder 30", "birch 5"]
+}
+
+test "closing no lab, an unknown lab or one lab twice adds nothing" {
+  expect uncovered(both_count_on_birch(), []).is_empty()
+  expect uncovered(both_count_on_birch(), ["elm", "alder", "alder"]) == ["alder 0"]
+  expect uncovered([], ["alder"]).is_empty()
+}
+
+test "a promise counts for no more than the lab now runs" {
+  (alder, cedar) = (capacity("alder", 10, 0), capacity("cedar", 30, 0))
+  birch = capacity("birch", 0, 40, [relies(alder, 40), relies(cedar, 30)])
+  expect uncovered([alder, birch, cedar], ["alder", "cedar"]) == ["alder 0", "cedar 0"]
+}
+
+test "one lab's surplus doesn't hide another's gap" {
+  (alder, cedar) = (capacity("alder", 10, 0), capacity("cedar", 30, 0))
+  backups = ["birch", "elm"].map(id => capacity(id, 0, 90, [relies(alder, 10)]))
+  expect uncovered([alder, cedar] + backups, ["alder", "cedar"]) == ["alder 0", "cedar 30"]
+}
+
+// ## Against a plain model
+
+type Few = Int where 0 <= it <= 12
+data DrawnLab { daily: Few, spare: Few, is_closed: Bool, promised: [Few; 5] }
+
+fn network_of(labs: [DrawnLab]) -> List<Capacity> {
+  bare = List.filled_by(labs.size, i => capacity("{i}", labs[i].daily, labs[i].spare))
+  var network = copy bare
+  for backup, lab in labs {
+    for asker, promised in lab.promised {
+      samples = min(promised, lab.spare)
+      if asker != backup and samples > 0 {
+        network[backup].promises.push(relies(bare[asker], samples))
+      }
+    }
+  }
+
+  network
+}
+
+// The samples that backups take from one lab, with no rounding.
+fn exact_share(labs: [DrawnLab], asker: Int) -> F64 {
+  var share = 0.0
+  for backup, lab in labs {
+    if lab.is_closed { continue }
+    var total = 0, own = 0
+    for other in 0..labs.size {
+      if other == backup or not labs[other].is_closed { continue }
+      sent = min(min(lab.promised[other], lab.spare), labs[other].daily)
+      total += sent
+      if other == asker { own = sent }
+    }
+
+    share += if total > lab.spare { F64(own * lab.spare) / F64(total) } else { F64(own) }
+  }
+
+  share
+}
+
+test "cover matches a plain model, and never exceeds the open labs' room" (labs: [DrawnLab; 5]) {
+  closed = List.filled_by(5, i => "{i}").filter(id => labs[id.to_int() else never].is_closed)
+  found = outcome(network_of(labs), closed)
+  for need in found.needs {
+    exact = min(F64(need.daily), exact_share(labs, need.lab.id.to_int() else never))
+
+    // Only a backup that's called on for too much rounds, and by less than one sample.
+    rounding = found.loads.count(load => not load.is_closed and load.wanted() > load.spare)
+    expect (F64(need.covered) - exact).abs() <= F64(rounding)
+  }
+
+  expect found.needs.size == closed.size
+  expect found.needs.sum(need => need.covered)
+    <= labs.sum(lab => if lab.is_closed { 0 } else { lab.spare })
+}

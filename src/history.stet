@@ -1,0 +1,53 @@
+// What has happened between a lab and its partners. Each lab keeps a private copy.
+import server/backend { Tx, User }
+import ./account
+import ./rows { Event, EventKind, Note, Pairing, Side }
+import ./state { LabStaff, State }
+
+pub data Entry { key id: Text, summary: Text, person: Text, note: Text, at: Moment }
+
+// `next` is what to pass as `before` for the following page, if there is one.
+pub data EntryPage { entries: List<Entry>, next: Text? }
+
+const page_size = 20
+
+// Gives the newest entries first.
+export query list(user: User, db: State, before: Text?) -> EntryPage {
+  staff = db.lab_staff(user)
+  page = db.history_page(staff, before else "", page_size)
+  entries = page.items.map(((id, event)) => Entry {
+    id,
+    summary: summary(db, event),
+    person: account.name_of(db, event.user_id),
+    note: event.note,
+    at: event.at,
+  })
+
+  EntryPage { entries, next: page.next }
+}
+
+// What someone did about a pairing.
+pub data Step { kind: EventKind, pairing: Pairing, samples: Int, note: Note = "" }
+
+// Adds a step to both labs' histories. It gets a new id, unless it has to share one with a request.
+pub fn record(edit db: State, edit tx: Tx, staff: LabStaff, step: Step, id: Text? = none) {
+  Step { kind, pairing, samples, note } = step
+  side: Side = if staff.lab_id == pairing.asker_id { :asker } else { :backup }
+  event = Event { kind, pairing, samples, note, side, user_id: tx.user_id, at: tx.now }
+  db.add_event(id else tx.new_id(), event)
+}
+
+pub fn summary(db: State, event: Event) -> Text {
+  (asker, backup) = (db.lab_name(event.pairing.asker_id), db.lab_name(event.pairing.backup_id))
+  what = "{event.samples.with_noun("sample", "samples")} a day of {event.pairing.test}"
+  promise = if event.side is :backup { "its promise to {asker}" } else { "{backup}'s promise" }
+  actor = if event.side is :backup { copy backup } else { copy asker }
+  match event.kind {
+    :asked => "{asker} asked {backup} to stand by for {what}"
+    :accepted => "{backup} promised {asker} {what}"
+    :declined => "{backup} declined to stand by for {asker}, for {what}"
+    :withdrawn => "{asker} withdrew its request to {backup} for {what}"
+    :reduced => "{actor} reduced {promise} to {what}"
+    :ended => "{actor} ended {promise} of {what}"
+  }
+}

@@ -1,0 +1,48 @@
+import calls { Seen }
+import server/scenarios
+import ./labs { TestLab }
+import ./listings { nitrate }
+import ./main { play }
+import ./promises { standing }
+import ./requests { agree, asked, newest_terms, nitrate_lab }
+
+with scenarios
+
+fn entries(lab: TestLab) -> List<Entry> { lab.staff.send(Server.history.list(none)).entries }
+
+test "both labs have every step, newest first, and a third lab has none" {
+  play(() => {
+    (alder, birch) = (nitrate_lab("Alder", 40, 0), nitrate_lab("Birch", 0, 30))
+    alder.staff.send(Server.requests.ask(birch.id, nitrate, 30, "We can drive them over."))
+    expect birch.staff.send(Server.requests.open())[0].note == "We can drive them over."
+    birch.staff.send(Server.requests.decline(Seen.of(newest_terms(birch).asked), "Too many."))
+    alder.staff.send(Server.requests.withdraw(Seen.of(asked(alder, birch, 1).asked)))
+    agree(alder, birch, 20)
+    birch.staff.send(Server.promises.reduce(standing(alder, birch, 20), 15))
+    alder.staff.send(Server.promises.end(standing(alder, birch, 15), "We've found another."))
+
+    expect entries(alder).map(entry => "{entry.person}: {entry.summary}. {entry.note}") == [
+      "alder: Alder ended Birch's promise of 15 samples a day of Nitrate and nitrite. We've found another.",
+      "birch: Birch reduced its promise to Alder to 15 samples a day of Nitrate and nitrite. ",
+      "birch: Birch promised Alder 20 samples a day of Nitrate and nitrite. ",
+      "alder: Alder asked Birch to stand by for 20 samples a day of Nitrate and nitrite. ",
+      "alder: Alder withdrew its request to Birch for 1 sample a day of Nitrate and nitrite. ",
+      "alder: Alder asked Birch to stand by for 1 sample a day of Nitrate and nitrite. ",
+      "birch: Birch declined to stand by for Alder, for 30 samples a day of Nitrate and nitrite. Too many.",
+      "alder: Alder asked Birch to stand by for 30 samples a day of Nitrate and nitrite. We can drive them over.",
+    ]
+    expect entries(birch) == entries(alder) and entries(nitrate_lab("Cedar", 1, 1)).is_empty()
+  })
+}
+
+test "the second page of history starts where the first one ends" {
+  play(() => {
+    (alder, birch) = (nitrate_lab("Alder", 40, 0), nitrate_lab("Birch", 0, 30))
+    for samples in 1..=11 { agree(alder, birch, samples) }
+    first = alder.staff.send(Server.history.list(none))
+    second = alder.staff.send(Server.history.list(first.next))
+    expect first.entries.size == 20 and first.entries[19].summary.contains("for 2 samples")
+    expect second.entries.size == 2 and second.next is none
+    expect second.entries[0].summary.contains("promised Alder 1 sample ")
+  })
+}
