@@ -1,10 +1,14 @@
 // The network as plain values, which the store hands out and the page shows.
+import unicode
 
 // Samples a day. The limit is far above any lab's, and keeps a region's totals from overflowing.
 pub type Samples = Int where 0 <= it <= 1_000_000, "Enter a whole number from 0 to 1,000,000."
 
 // What anyone with an account may know of a lab that's in the network.
 pub data LabCard { key id: Text, name: Text, town: Text, area: Text }
+
+// Areas are typed by hand, so they're compared by this and not by their spelling.
+pub fn LabCard.area_key(self) -> Text { unicode.name_key(@area) }
 
 // A lab that's counting on a backup for `samples` of its `daily` samples.
 pub data Reliance { lab: LabCard, samples: Samples, daily: Samples, since: Moment }

@@ -18,6 +18,47 @@
 .short-form { max-width: 28rem }
 .hinted { display: grid; gap: .25rem }
 
+/* Cover has the same three colors everywhere, and differs in pattern too. */
+.firm { --tone: var(--success-mark); --fill: var(--tone) }
+.contested { --tone: var(--warning-mark); --fill: repeating-linear-gradient(135deg, var(--tone) 0 5px, color-mix(in srgb, var(--tone) 55%, var(--card)) 5px 8px) }
+.unbacked { --tone: var(--destructive-fill); --fill: color-mix(in srgb, var(--tone) 22%, var(--card)) }
+.bar { display: flex; gap: 2px; height: .625rem; min-width: 7rem; print-color-adjust: exact }
+.bar > span, .cover dt::before { border-radius: 3px; background: var(--fill); box-shadow: inset 0 0 0 1px var(--tone) }
+.bar > span { flex-basis: 0; min-width: 4px }
+.cover .bar { height: 1.25rem }
+.cover dl { display: grid; grid-template-columns: repeat(3, 1fr); gap: 1rem }
+.cover dl > div { display: grid; align-content: start }
+.cover dt { display: flex; align-items: center; gap: .4rem; font-weight: 500; color: inherit }
+.cover dt::before { content: ""; flex: none; width: .75rem; height: .75rem }
+.cover dd { margin: 0; font-size: .85rem; color: var(--muted-foreground) }
+.cover dt + dd { font-size: 1.75rem; font-weight: 600; color: inherit; font-variant-numeric: tabular-nums }
+
+/* The load on a backup */
+.gauge { display: grid; gap: .25rem; min-width: 0 }
+.gauge small { color: var(--muted-foreground) }
+.load { position: relative; display: flex; height: 1.75rem; overflow: hidden; border-radius: 5px; background: var(--secondary); font-size: .78rem; print-color-adjust: exact }
+.load > .slice, .load > .free { display: flex; flex-basis: 0; align-items: center; min-width: 0; container-type: inline-size }
+.load span span { z-index: 1; padding-inline: .4rem; overflow: hidden; text-overflow: ellipsis; white-space: nowrap }
+.load .slice { background: color-mix(in srgb, var(--chart-1) 24%, var(--card)); box-shadow: inset -2px 0 var(--card) }
+.load .slice.marked { background: color-mix(in srgb, var(--chart-1) 52%, var(--card)) }
+.load .free { color: var(--muted-foreground) }
+.load .excess {
+  position: absolute;
+  inset-block: 0;
+  inset-inline-end: 0;
+  border-inline-start: 2px solid var(--destructive-fill);
+  background: repeating-linear-gradient(135deg, color-mix(in srgb, var(--destructive-fill) 34%, transparent) 0 4px, color-mix(in srgb, var(--destructive-soft) 70%, transparent) 4px 8px);
+}
+@container (width < 1.75rem) { .load span span { display: none } }
+
+/* A list of partners, each with its load and a button */
+.list.partners > li { display: grid; grid-template-columns: minmax(0, 2fr) minmax(0, 3fr) 7.5rem; gap: .5rem 1.25rem }
+.list.partners > li > :last-child { justify-self: end }
+@media (width < 48rem) {
+  .list.partners > li { grid-template-columns: minmax(0, 1fr) auto }
+  .list.partners .gauge { grid-area: 2 / 1 / 3 / 3 }
+}
+
 /* Signing in */
 .welcome {
   display: grid;

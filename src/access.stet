@@ -138,6 +138,17 @@ pub fn State.capacities_at(self, user: User, lab_id: Str) -> List<Capacity> {
   @listings.all().under(lab_id).map(row => @capacity(lab_id, row.key().1, row.value()))
 }
 
+// Every lab in the network that lists a test, or none of them if the caller's lab is outside it.
+pub fn State.partners(self, staff: LabStaff, test: Str) -> List<Capacity> {
+  if @is_in_network(staff.lab_id) { @network_capacities(test) } else { [] }
+}
+
+fn State.network_capacities(self, test: Str) -> List<Capacity> {
+  listed = @listings.all_with_key(it => it.test, test).to_list()
+  in_network = listed.filter(((key, _)) => @is_in_network(key.0))
+  in_network.map(((key, listing)) => @capacity(key.0, test, listing))
+}
+
 fn State.capacity(self, lab_id: Str, test: Str, listing: Listing) -> Capacity {
   Capacity {
     lab: @card(lab_id),

@@ -12,10 +12,6 @@ export query at_lab(user: User, db: State, lab_id: Text) -> List<Capacity> {
   db.capacities_at(user, lab_id)
 }
 
-export query own(user: User, db: State, test: Text) -> Capacity {
-  db.own_capacity(db.lab_staff(user), test)
-}
-
 export mutation add(user: User, edit db: State, now: Now, test: TestName, figures: Figures) {
   staff = db.lab_staff(user)
   catalog.check_has(test)

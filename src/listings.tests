@@ -33,7 +33,7 @@ test "a lab lists a test, changes its figures, and stops listing it" with test_t
     tab.click("Update figures")
     tab.type("Spare capacity", "1200")
     tab.click("Save")
-    expect tab.texts(css(".stats dd")) == ["40", "1,200"]
+    expect tab.has_text(css("main"), "We run 40 a day, and have room for 1,200 more.")
 
     tab.click("Update figures")
     tab.click("We no longer run this test")

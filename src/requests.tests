@@ -5,7 +5,8 @@ import ./labs { TestLab, admitted_lab, waiting_lab }
 import ./listings { coliform, list_test, nitrate }
 import ./main { play }
 import ./rows { Figures }
-import ../share/network { Samples }
+import ../share/network { Capacity, Samples }
+import ./planning
 
 with scenarios
 
@@ -34,13 +35,15 @@ pub fn agree(asker: TestLab, backup: TestLab, samples: SomeSamples, test: Str = 
   backup.staff.send(Server.requests.accept(Seen.of(asked(asker, backup, samples, test))))
 }
 
+fn own_nitrate(lab: TestLab) -> Capacity { lab.staff.send(Server.planning.plan(nitrate)).ours }
+
 // What a lab has promised for nitrate, as in ["Alder 30"].
 pub fn promised_by(lab: TestLab) -> List<Text> {
-  lab.staff.send(Server.listings.own(nitrate)).promises.map(it => "{it.lab.name} {it.samples}")
+  own_nitrate(lab).promises.map(it => "{it.lab.name} {it.samples}")
 }
 
 pub fn set_figures(lab: TestLab, daily: Samples, spare: Samples) {
-  ours = lab.staff.send(Server.listings.own(nitrate))
+  ours = own_nitrate(lab)
   change = Edit.of(Figures { daily: ours.daily, spare: ours.spare }, Figures { daily, spare })
   _ = lab.staff.send(Server.listings.update(nitrate, change))
 }

@@ -9,6 +9,7 @@ import ./history
 import ./labs
 import ./listings
 import ./people
+import ./planning
 import ./promises
 import ./requests
 import ./reset
@@ -30,6 +31,7 @@ pub fn add(edit router: backend.Router) {
   labs.add_routes(edit router)
   listings.add_routes(edit router)
   people.add_routes(edit router)
+  planning.add_routes(edit router)
   promises.add_routes(edit router)
   requests.add_routes(edit router)
   reset.add_routes(edit router)

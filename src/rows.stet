@@ -54,6 +54,12 @@ pub data Figures { daily: Samples, spare: Samples }
 
 pub data Listing { figures: Figures, updated: Moment }
 
+pub data ListingIndexes { test: store.Index<Text> }
+
+pub ListingIndexes is store.Indexes<(Text, Text), Listing> {
+  fn add_keys(edit self, key: (Text, Text), _listing: Listing) { @test.add(key.1) }
+}
+
 // ## Promises
 
 pub type SomeSamples = Int where 1 <= it <= 1_000_000, "Enter a whole number from 1 to 1,000,000."

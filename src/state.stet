@@ -14,8 +14,8 @@ import server/store
 import ../share/network { Capacity, LabCard, Reliance }
 import ./roles { Role }
 import ./rows {
-  Event, Figures, Lab, LabIndexes, Listing, Pairing, Promise, PromiseIndexes, Request,
-  RequestIndexes, SomeSamples, Seat, SeatIndexes, UserName,
+  Event, Figures, Lab, LabIndexes, Listing, ListingIndexes, Pairing, Promise, PromiseIndexes,
+  Request, RequestIndexes, SomeSamples, Seat, SeatIndexes, UserName,
 }
 
 // Apart from `names`, the tables are private, so a query can only get rows from access.stet.
@@ -24,7 +24,8 @@ pub type State {
   pub names: store.Table<Text, UserName> = store.Table(),
   labs: store.Table<Text, Lab, store.InMemory, LabIndexes> = store.Table(),     // by id
   seats: store.Table<Text, Seat, store.InMemory, SeatIndexes> = store.Table(),  // by user id
-  listings: store.Table<(Text, Text), Listing> = store.Table(),                 // by lab and test
+  // By lab and test.
+  listings: store.Table<(Text, Text), Listing, store.InMemory, ListingIndexes> = store.Table(),
   requests: store.Table<Pairing, Request, store.InMemory, RequestIndexes> = store.Table(),
   promises: store.Table<Pairing, Promise, store.InMemory, PromiseIndexes> = store.Table(),
 

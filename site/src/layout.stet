@@ -33,9 +33,11 @@ pub view Shell(children: view()) in Layout {
     <header>
       <Brand/>
       <nav>
-        <NavLink section="" href="/"><Icon name={icons.flask_conical}/>"Our lab"</NavLink>
+        <NavLink sections={["", "tests"]} href="/">
+          <Icon name={icons.flask_conical}/>"Our lab"
+        </NavLink>
         if @me.sees_network {
-          <NavLink section="labs" href="/labs"><Icon name={icons.building_2}/>"Labs"</NavLink>
+          <NavLink sections={["labs"]} href="/labs"><Icon name={icons.building_2}/>"Labs"</NavLink>
         }
       </nav>
       <div class="row account">
@@ -55,9 +57,9 @@ pub view Brand() {
   <a class="brand" href="/"><Icon name={icons.droplets}/>"Our Backup Laboratory"</a>
 }
 
-// `section` is the first segment of the addresses that the link stands for.
-view NavLink(section: Str, children: view(), ...a) {
-  live is_current = (router.segments().first() else "") == section
+// `sections` are the first segments of the addresses that the link stands for.
+view NavLink(sections: [Str], children: view(), ...a) {
+  live is_current = sections.has(router.segments().first() else "")
 
   <a aria-current={if @is_current { "page" }} ...>
     children()
@@ -77,4 +79,8 @@ pub view FormButtons(action: Str, on.cancel) {
     <button type="button" on.click={on.cancel()}>"Cancel"</button>
     <button class="primary">{action}</button>
   </footer>
+}
+
+pub view NoteField() {
+  <div><label>"Note to them (optional)" <textarea name="note" rows="2"></textarea></label></div>
 }

@@ -1,0 +1,44 @@
+// How well one lab is backed up for a test, and whom it should ask next. In each function here,
+// `capacities` has every lab in the network that lists the test.
+import ./closure
+import ./network { Capacity }
+
+// Returns the labs that could stand by for more of `asker`'s samples, with those that have promised
+// the least first. Of two that have promised the same, the one with more to spare comes first.
+pub fn suggest(asker: Capacity, capacities: [Capacity]) -> List<Capacity> {
+  claim is_permutation(result, capacities.filter(other => could_promise_more(other, asker)))
+  claim every i in 1..result.size { result[i - 1].promised() <= result[i].promised() }
+  claim every other in result { other.lab.id != asker.lab.id and other.spare > 0 }
+
+  var partners = capacities.filter(other => could_promise_more(other, asker))
+  partners.sort_by(other => (other.promised(), -other.spare))
+  partners
+}
+
+fn could_promise_more(backup: Capacity, asker: Capacity) -> Bool {
+  backup.lab.id != asker.lab.id
+    and backup.promised_to(asker.lab.id) < largest_promise(backup, asker)
+}
+
+pub fn largest_promise(backup: Capacity, asker: Capacity) -> Int { min(backup.spare, asker.daily) }
+
+// What a backup would take from one lab if every lab that counts on it closed on the same day.
+pub fn firm_share(backup: Capacity, lab_id: Str) -> Int {
+  everyone = backup.promises.map(promise => copy promise.lab.id)
+  closure.load_on(backup, everyone).taken_from(lab_id)
+}
+
+// A lab's daily samples, in three parts. The `firm` ones have a place even if every lab that shares
+// its backups closes too. The `contested` ones are promised a place, but could lose it that way.
+pub data Cover { firm: Int, contested: Int, unbacked: Int }
+
+pub fn Cover.daily(self) -> Int { @firm + @contested + @unbacked }
+
+pub fn cover(asker: Capacity, capacities: [Capacity]) -> Cover {
+  claim result.firm + result.contested + result.unbacked == asker.daily
+  claim result.firm >= 0 and result.contested >= 0 and result.unbacked >= 0
+
+  backed = min(asker.daily, capacities.sum(backup => backup.promised_to(asker.lab.id)))
+  firm = min(backed, capacities.sum(backup => firm_share(backup, asker.lab.id)))
+  Cover { firm, contested: backed - firm, unbacked: asker.daily - backed }
+}

@@ -1,0 +1,62 @@
+// The two bars that the screens draw: how a lab is covered, and how a backup is loaded.
+import ../../share/matching { Cover }
+import ../../share/network { Capacity }
+
+fn percent(part: Int, whole: Int) -> Int {
+  if whole == 0 { 0 } else { part * 100 / whole }
+}
+
+pub view CoverBar(cover: Cover) {
+  <div
+    class="bar"
+    role="img"
+    aria-label="{cover.firm} firm, {cover.contested} contested, {cover.unbacked} with no backup"
+  >
+    if cover.firm > 0 { <span class="firm" style.flex-grow="{cover.firm}"></span> }
+    if cover.contested > 0 {
+      <span class="contested" style.flex-grow="{cover.contested}"></span>
+    }
+    if cover.unbacked > 0 {
+      <span class="unbacked" style.flex-grow="{cover.unbacked}"></span>
+    }
+  </div>
+}
+
+// One lab's part of the load on a backup. `is_marked` picks out the one that a screen is about.
+pub data Slice { name: Text, samples: Int, is_marked: Bool = false }
+
+pub fn slices_of(backup: Capacity, marked_id: Str = "") -> List<Slice> {
+  backup.promises.map(promise => Slice {
+    name: promise.lab.name,
+    samples: promise.samples,
+    is_marked: promise.lab.id == marked_id,
+  })
+}
+
+// Lays the slices end to end, and hatches whatever runs past `spare`.
+pub view LoadBar(spare: Int, slices: [Slice]) {
+  live total = slices.sum(slice => slice.samples)
+
+  <div class="load" role="img" aria-label="{@total} against {spare} spare">
+    for i, slice in slices key i {
+      <span class="slice" class.marked={slice.is_marked} style.flex-grow="{slice.samples}">
+        <span><b>{slice.samples.with_commas()}</b>" {slice.name}"</span>
+      </span>
+    }
+    if @total < spare {
+      <span class="free" style.flex-grow="{spare - @total}">
+        <span><b>{(spare - @total).with_commas()}</b>" free"</span>
+      </span>
+    }
+    if @total > spare {
+      <span class="excess" style.width="{100 - percent(spare, @total)}%"></span>
+    }
+  </div>
+}
+
+// Says in words how much of a backup's capacity is spoken for.
+pub view PromisedOfSpare(promised: Int, spare: Int) {
+  <span class="number" class.danger={promised > spare}>
+    "{promised.with_commas()} promised of {spare.with_commas()} spare"
+  </span>
+}

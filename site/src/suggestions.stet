@@ -1,0 +1,132 @@
+// The partners that a lab could ask, and the dialog in which it asks one.
+import widgets/dialog
+import widgets/toasts
+import ../../share/matching
+import ../../share/network { Capacity }
+import ../../src/planning { Plan, Suggestion }
+import ../../src/requests
+import ./layout { FormButtons, HintedField, NoteField }
+import ./meters { LoadBar, PromisedOfSpare }
+
+const first_shown = 5
+
+pub view Suggestions(plan: Plan) {
+  var shows_all = false
+  var asking_id: Text? = none
+  live shown = if @shows_all { plan.suggestions.size } else { first_shown }
+
+  <section class="suggestions">
+    <hgroup>
+      <h2>"Suggested partners"</h2>
+      <p>"Those with the least capacity already promised come first."</p>
+    </hgroup>
+    if plan.suggestions.is_empty() { <p class="empty">{why_none(plan)}</p> }
+    <ul class="list partners">
+      for i, suggestion in plan.suggestions if i < @shown key suggestion.partner.lab.id {
+        <SuggestionRow
+          suggestion={suggestion}
+          ours={plan.ours}
+          on.ask={@asking_id = suggestion.partner.lab.id}
+        />
+      }
+    </ul>
+    if plan.suggestions.size > @shown {
+      <div>
+        <button class="link" on.click={@shows_all = true}>
+          "Show all {plan.suggestions.size}"
+        </button>
+      </div>
+    }
+  </section>
+  if plan.suggestions.first_where(it => it.partner.lab.id == @asking_id) is some(chosen) {
+    <AskDialog plan={plan} partner={chosen.partner} on.close={@asking_id = none}/>
+  }
+}
+
+fn why_none(plan: Plan) -> Str {
+  if not plan.is_in_network {
+    return "You'll see partners here once your lab is in the network."
+  }
+
+  if plan.ours.daily == 0 {
+    return "You have no daily samples, so there's nothing to back up."
+  }
+
+  "No other lab has more spare capacity to offer you for this test."
+}
+
+view SuggestionRow(suggestion: Suggestion, ours: Capacity, on.ask) {
+  live partner = suggestion.partner
+
+  <li>
+    <PartnerName partner={@partner} ours={ours}/>
+    <div class="gauge">
+      <LoadBar spare={@partner.spare} slices={meters.slices_of(@partner, ours.lab.id)}/>
+      <small><PromisedOfSpare promised={@partner.promised()} spare={@partner.spare}/></small>
+    </div>
+    if suggestion.is_asked {
+      <a class="button ghost" href="/requests">"Asked"</a>
+    } else {
+      <button aria-label="Ask {@partner.lab.name}" on.click={on.ask()}>
+        if @partner.promised_to(ours.lab.id) > 0 { "Ask for more" } else { "Ask" }
+      </button>
+    }
+  </li>
+}
+
+// A partner in the same area is pointed out, since one flood could close both labs.
+pub view PartnerName(partner: Capacity, ours: Capacity) {
+  <div>
+    <a href="/labs/{partner.lab.id}">{partner.lab.name}</a>
+    <small>
+      "{partner.lab.town}, {partner.lab.area}"
+      if partner.lab.area_key() == ours.lab.area_key() {
+        " " <span class="badge warning">"Same area as us"</span>
+      }
+    </small>
+  </div>
+}
+
+// What would fill the gap in our cover, within what the partner hasn't promised yet. If there's no
+// gap or no such room, this is the least that can be asked for.
+fn usual_request(plan: Plan, partner: Capacity) -> Int {
+  (gap, unpromised) = (plan.ours.daily - plan.cover.firm, partner.spare - partner.promised())
+  total = partner.promised_to(plan.ours.lab.id) + max(1, min(gap, unpromised))
+  min(total, matching.largest_promise(partner, plan.ours))
+}
+
+view AskDialog(plan: Plan, partner: Capacity, on.close) {
+  live current = partner.promised_to(plan.ours.lab.id)
+
+  <dialog.Dialog aria-label="Ask for backup" on.close={on.close()}>
+    <form
+      key={partner.lab.id}
+      on.submit={
+        await Server.requests.ask(partner.lab.id, partner.test, form)
+        toasts.show("Your request has gone to {partner.lab.name}.", kind: :success)
+        on.close()
+      }
+    >
+      <h2>"Ask {partner.lab.name} to stand by"</h2>
+      <div class="gauge">
+        <LoadBar spare={partner.spare} slices={meters.slices_of(partner, plan.ours.lab.id)}/>
+        <small>
+          "{partner.test}: " <PromisedOfSpare promised={partner.promised()} spare={partner.spare}/>
+        </small>
+      </div>
+      if @current > 0 {
+        <p>"They stand by for {@current} of yours now. If they accept, this replaces that."</p>
+      }
+      <HintedField
+        label="Samples a day"
+        hint="You can ask them for up to {matching.largest_promise(partner, plan.ours).with_commas()}."
+        name="samples"
+        inputmode="numeric"
+        value="{usual_request(plan, partner)}"
+        required
+      />
+      <NoteField/>
+      <FormButtons action="Send request" on.cancel={on.close()}/>
+    </form>
+  </dialog.Dialog>
+}

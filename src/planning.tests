@@ -1,0 +1,61 @@
+import test_tabs { css }
+import server/scenarios
+import ./labs { waiting_lab }
+import ./listings { coliform, list_test, nitrate }
+import ./main { play }
+import ./requests { agree, newest_terms, nitrate_lab }
+
+with scenarios
+
+const nitrate_screen = "/tests/Nitrate%20and%20nitrite"
+
+test "partners are suggested by what they've promised for this test, and one is asked"
+    with test_tabs {
+  play(() => {
+    (alder, birch) = (nitrate_lab("Alder", 40, 0), nitrate_lab("Birch", 20, 90, "Uplands"))
+    (cedar, elm) = (nitrate_lab("Cedar", 30, 25), nitrate_lab("Elm", 0, 8, "lower wend"))
+    agree(cedar, birch, 30)
+    agree(birch, cedar, 10)
+    for lab in [copy birch, copy elm] { list_test(lab, coliform, 50, 50) }
+    agree(birch, elm, 50, coliform)
+    list_test(waiting_lab("Fir"), nitrate, 0, 500)
+
+    tab = alder.staff.open_tab(nitrate_screen)
+    expect tab.texts(css(".suggestions li a")) == ["Elm", "Cedar", "Birch"]
+    expect tab.texts(css(".suggestions .number"))
+      == ["0 promised of 8 spare", "10 promised of 25 spare", "30 promised of 90 spare"]
+    expect tab.count(css(".suggestions .badge", text: "Same area as us")) == 2
+
+    tab.click("Ask Cedar")
+    expect tab.value("Samples a day") == "15"
+    tab.type("Samples a day", "26")
+    tab.click("Send request")
+    expect tab.is_visible("They only have 25 a day to spare.")
+    tab.type("Samples a day", "25")
+    tab.click("Send request")
+    expect tab.is_visible("Asked") and not tab.is_visible("Ask Cedar")
+    expect newest_terms(cedar).asked.samples == 25
+  })
+}
+
+test "a test's screen splits its samples into firm, contested and unbacked" with test_tabs {
+  play(() => {
+    (alder, birch) = (nitrate_lab("Alder", 50, 0), nitrate_lab("Birch", 0, 40))
+    agree(alder, birch, 30)
+    agree(nitrate_lab("Cedar", 20, 0), birch, 20)
+
+    tab = alder.staff.open_tab(nitrate_screen)
+    expect tab.texts(css(".cover dt + dd")) == ["24", "6", "20"]
+    expect tab.attribute(css(".cover .bar .contested"), "style")?.contains("flex-grow: 6") == true
+    expect tab.texts(css(".suggestions .slice")) == ["30 Alder", "20 Cedar"]
+    expect tab.attribute(css(".suggestions .excess"), "style")?.contains("width: 20%") == true
+  })
+}
+
+test "a lab that's waiting is suggested nobody" {
+  play(() => {
+    (_, fir) = (nitrate_lab("Birch", 0, 40), waiting_lab("Fir"))
+    list_test(fir, nitrate, 10, 0)
+    expect fir.staff.send(Server.planning.plan(nitrate)).suggestions.is_empty()
+  })
+}
