@@ -14,6 +14,11 @@
 .columns.top { align-items: start }
 .list.scrolling { max-height: 24rem; overflow-y: auto }
 
+.cards { display: grid; grid-template-columns: repeat(auto-fill, minmax(min(24rem, 100%), 1fr)); gap: 1rem }
+.cards:empty, .list:empty { display: none }
+.cards .card > .row:last-of-type { margin-top: auto }
+blockquote { margin-block: .25rem; white-space: pre-line; overflow-wrap: anywhere }
+
 /* Forms */
 .short-form { max-width: 28rem }
 .hinted { display: grid; gap: .25rem }
@@ -37,7 +42,7 @@
 .gauge { display: grid; gap: .25rem; min-width: 0 }
 .gauge small { color: var(--muted-foreground) }
 .load { position: relative; display: flex; height: 1.75rem; overflow: hidden; border-radius: 5px; background: var(--secondary); font-size: .78rem; print-color-adjust: exact }
-.load > .slice, .load > .free { display: flex; flex-basis: 0; align-items: center; min-width: 0; container-type: inline-size }
+.load > .slice, .load > .free { display: flex; flex-basis: 0; align-items: center; min-width: 0 }
 .load span span { z-index: 1; padding-inline: .4rem; overflow: hidden; text-overflow: ellipsis; white-space: nowrap }
 .load .slice { background: color-mix(in srgb, var(--chart-1) 24%, var(--card)); box-shadow: inset -2px 0 var(--card) }
 .load .slice.marked { background: color-mix(in srgb, var(--chart-1) 52%, var(--card)) }
@@ -49,7 +54,7 @@
   border-inline-start: 2px solid var(--destructive-fill);
   background: repeating-linear-gradient(135deg, color-mix(in srgb, var(--destructive-fill) 34%, transparent) 0 4px, color-mix(in srgb, var(--destructive-soft) 70%, transparent) 4px 8px);
 }
-@container (width < 1.75rem) { .load span span { display: none } }
+.load .thin span { visibility: hidden }
 
 /* A list of partners, each with its load and a button */
 .list.partners > li { display: grid; grid-template-columns: minmax(0, 2fr) minmax(0, 3fr) 7.5rem; gap: .5rem 1.25rem }

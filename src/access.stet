@@ -181,6 +181,10 @@ pub fn State.open_requests(self, staff: LabStaff) -> List<Pairing> {
   @requests.all_with_key(it => it.lab, staff.lab_id).keys()
 }
 
+pub fn State.count_to_answer(self, staff: LabStaff) -> Int {
+  @open_requests(staff).count(pairing => pairing.backup_id == staff.lab_id)
+}
+
 pub fn State.own_request(self, staff: LabStaff, pairing: Pairing) -> Request {
   if staff.is_party_to(pairing) and @requests.get(pairing) is some(request) { return request }
   fail calls.not_found("That request is no longer open.")

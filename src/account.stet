@@ -13,7 +13,8 @@ pub fn own_email(tx: Tx) -> Text {
   tx.members.get(tx.user_id)?.name else panic("a user is a member")
 }
 
-pub data MyLab { id: Text, name: Text, status: LabStatus, is_confirmed: Bool }
+// `to_answer` counts the requests that are waiting for this lab's answer.
+pub data MyLab { id: Text, name: Text, status: LabStatus, is_confirmed: Bool, to_answer: Int }
 
 // What decides which screens and links a person gets.
 pub data Me { name: Text, lab: MyLab?, sees_network: Bool, is_coordinator: Bool, is_admin: Bool }
@@ -26,6 +27,7 @@ export query me(user: User, db: State) -> Me {
       name: lab.details.name,
       status: lab.status,
       is_confirmed: seat.is_confirmed,
+      to_answer: if seat.is_confirmed { db.count_to_answer(db.lab_staff(user)) } else { 0 },
     }),
     sees_network: db.may_see_network(user),
     is_coordinator: state.is_coordinator(user),

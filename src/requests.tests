@@ -1,4 +1,5 @@
 import calls { Edit, ExportCall }
+import test_tabs { becomes_true, css }
 import server/scenarios { TestClient }
 import ./account { signed_in }
 import ./labs { TestLab, admitted_lab, waiting_lab }
@@ -126,5 +127,51 @@ test "someone who saw a request for 5 can't accept or decline the 30 that replac
     ] {
       expect birch.staff.send(call) fails e and e.code == "changed_elsewhere"
     }
+  })
+}
+
+// ## Through the page
+
+test "a lab sees what each request would commit it to, and answers" with test_tabs {
+  play(() => {
+    (alder, birch) = (nitrate_lab("Alder", 40, 0), nitrate_lab("Birch", 9, 40))
+    (cedar, elm) = (nitrate_lab("Cedar", 30, 9), nitrate_lab("Elm", 5, 0))
+    agree(alder, birch, 10)
+    agree(elm, birch, 5)
+    alder.staff.send(asking(birch, 30))
+    cedar.staff.send(asking(birch, 28))
+    birch.staff.send(asking(cedar, 9))
+
+    tab = birch.staff.open_tab("/requests")
+    expect tab.texts(css("nav .count")) == ["2"]
+    expect tab.texts(css(".consequence")) == [
+      "We'd have promised 35 of our 40 spare.",
+      "We'd have promised 43 of our 40 spare, and be 3 short if those labs all closed at once.",
+    ]
+    expect tab.is_visible("This would replace the 10 that we've promised them.")
+
+    tab.click("Accept Alder's {nitrate}")
+    expect tab.texts(css(".to-answer .slice")) == ["35 promised to others", "28 asked"]
+    tab.click("Decline Cedar's {nitrate}")
+    tab.type("Note to them (optional)", "We're full.")
+    tab.click("Decline the request")
+    expect promised_by(birch) == ["Alder 30", "Elm 5"] and tab.count(css("nav .count")) == 0
+    expect cedar.staff.open_tab("/requests").texts(css(".history blockquote")) == ["We're full."]
+
+    tab.click("Withdraw {nitrate} from Cedar")
+    expect cedar.staff.send(Server.requests.open()).is_empty()
+  })
+}
+
+test "a request that no longer fits loses its Accept button" with test_tabs {
+  play(() => {
+    (alder, birch) = (nitrate_lab("Alder", 40, 0), nitrate_lab("Birch", 0, 30))
+    _ = asked(alder, birch, 30)
+    tab = birch.staff.open_tab("/requests")
+    expect tab.is_visible("Accept Alder's {nitrate}")
+    set_figures(birch, 0, 29)
+    refused = "We can't accept, since we now have only 29 to spare."
+    expect becomes_true(15s, () => tab.is_visible(refused))
+    expect not tab.is_visible("Accept Alder's {nitrate}")
   })
 }

@@ -24,8 +24,10 @@ pub type State {
   pub names: store.Table<Text, UserName> = store.Table(),
   labs: store.Table<Text, Lab, store.InMemory, LabIndexes> = store.Table(),     // by id
   seats: store.Table<Text, Seat, store.InMemory, SeatIndexes> = store.Table(),  // by user id
+
   // By lab and test.
   listings: store.Table<(Text, Text), Listing, store.InMemory, ListingIndexes> = store.Table(),
+
   requests: store.Table<Pairing, Request, store.InMemory, RequestIndexes> = store.Table(),
   promises: store.Table<Pairing, Promise, store.InMemory, PromiseIndexes> = store.Table(),
 

@@ -36,6 +36,13 @@ pub view Shell(children: view()) in Layout {
         <NavLink sections={["", "tests"]} href="/">
           <Icon name={icons.flask_conical}/>"Our lab"
         </NavLink>
+        if @me.lab is some(lab) and lab.is_confirmed and lab.status is not :waiting {
+          <NavLink sections={["requests"]} href="/requests">
+            <Icon name={icons.inbox}/>
+            "Requests"
+            if lab.to_answer > 0 { <span class="badge primary count">{lab.to_answer}</span> }
+          </NavLink>
+        }
         if @me.sees_network {
           <NavLink sections={["labs"]} href="/labs"><Icon name={icons.building_2}/>"Labs"</NavLink>
         }

@@ -37,14 +37,17 @@ pub fn slices_of(backup: Capacity, marked_id: Str = "") -> List<Slice> {
 pub view LoadBar(spare: Int, slices: [Slice]) {
   live total = slices.sum(slice => slice.samples)
 
+  // A figure that's cut short would be misread, so a slice that's too thin for its own has none.
+  live least_labeled = max(@total, spare) / 12
+
   <div class="load" role="img" aria-label="{@total} against {spare} spare">
     for i, slice in slices key i {
-      <span class="slice" class.marked={slice.is_marked} style.flex-grow="{slice.samples}">
+      <span class="slice" class.marked={slice.is_marked} class.thin={slice.samples < @least_labeled} style.flex-grow="{slice.samples}">
         <span><b>{slice.samples.with_commas()}</b>" {slice.name}"</span>
       </span>
     }
     if @total < spare {
-      <span class="free" style.flex-grow="{spare - @total}">
+      <span class="free" class.thin={spare - @total < @least_labeled} style.flex-grow="{spare - @total}">
         <span><b>{(spare - @total).with_commas()}</b>" free"</span>
       </span>
     }
