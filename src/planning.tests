@@ -7,7 +7,7 @@ import ./requests { agree, newest_terms, nitrate_lab }
 
 with scenarios
 
-const nitrate_screen = "/tests/Nitrate%20and%20nitrite"
+pub const nitrate_screen = "/tests/Nitrate%20and%20nitrite"
 
 test "partners are suggested by what they've promised for this test, and one is asked"
     with test_tabs {

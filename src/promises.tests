@@ -1,7 +1,9 @@
+import test_tabs { becomes_true, css }
 import server/scenarios
 import ./labs { TestLab }
 import ./listings { ListedTest, nitrate }
 import ./main { play }
+import ./planning { nitrate_screen }
 import ./requests { agree, asking, nitrate_lab, promised_by, refusal, set_figures }
 import ./rows { Figures }
 
@@ -50,5 +52,29 @@ test "neither lab can stop listing a test that has a promise or an open request"
     for lab in [alder, birch] {
       expect refusal(lab.staff, Server.listings.remove(seen)).starts_with("This test still has")
     }
+  })
+}
+
+test "a lab sees who shares its backup, until the backup reduces that promise" with test_tabs {
+  play(() => {
+    (alder, birch) = (nitrate_lab("Alder", 50, 0), nitrate_lab("Birch", 0, 40))
+    agree(alder, birch, 30)
+    agree(nitrate_lab("Cedar", 20, 0), birch, 20)
+    (ours, theirs) = (alder.staff.open_tab(nitrate_screen), birch.staff.open_tab(nitrate_screen))
+    expect ours.texts(css(".backups .gauge small"))
+      == ["Promised us 30, but we'd get 24 if Cedar closed too."]
+    expect theirs.texts(css(".counting .number"))
+      == ["50 promised of 40 spare", "30 a day", "20 a day"]
+
+    theirs.click("Reduce or end the promise with Cedar")
+    theirs.type("Samples a day from now on", "10")
+    theirs.click("Change the promise")
+    expect becomes_true(15s, () => ours.is_visible("Promised us 30, and has room for them."))
+
+    ours.click("Reduce or end the promise with Birch")
+    ours.type("Samples a day from now on", "0")
+    ours.click("Change the promise")
+    expect promised_by(birch) == ["Cedar 10"]
+    expect ours.is_visible("No lab has promised to take these samples yet.")
   })
 }

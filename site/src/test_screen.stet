@@ -7,6 +7,7 @@ import ../../src/rows { Figures }
 import ./layout { Shell }
 import ./listing_forms { EditFiguresDialog }
 import ./meters { CoverBar }
+import ./promise_lists { CountingOnUs, OurBackups }
 import ./suggestions { Suggestions }
 
 view TestScreen(test: Text) at "/tests/{test}" in Shell {
@@ -27,7 +28,9 @@ view TestScreen(test: Text) at "/tests/{test}" in Shell {
     <button on.click={@is_editing = true}>"Update figures"</button>
   </header>
   if @ours.daily > 0 { <CoverSummary cover={@plan.cover}/> }
+  <OurBackups plan={@plan}/>
   <Suggestions plan={@plan}/>
+  <CountingOnUs ours={@ours}/>
   if @is_editing {
     <EditFiguresDialog
       listed={ListedTest { test, figures: Figures { daily: @ours.daily, spare: @ours.spare } }}

@@ -1,0 +1,129 @@
+// A lab's promises for one test, both ways, and the dialog that reduces or ends one.
+import calls
+import locale
+import widgets/dialog
+import widgets/relative_time { RelativeTime }
+import ../../share/matching
+import ../../share/network { Capacity, Samples }
+import ../../src/planning { Plan }
+import ../../src/promises { Standing }
+import ../../src/rows { Note, Pairing, SomeSamples }
+import ./layout { FormButtons, HintedField, NoteField }
+import ./meters { LoadBar, PromisedOfSpare }
+import ./suggestions { PartnerName }
+
+pub view OurBackups(plan: Plan) {
+  <section class="backups">
+    <h2>"Standing by for us"</h2>
+    if plan.backups.is_empty() { <p class="muted">"No lab has promised to take these samples yet."</p> }
+    <ul class="list partners">
+      for backup in plan.backups key backup.lab.id { <BackupRow backup={backup} ours={plan.ours}/> }
+    </ul>
+  </section>
+}
+
+view BackupRow(backup: Capacity, ours: Capacity) {
+  live samples = backup.promised_to(ours.lab.id)
+  live firm = matching.firm_share(backup, ours.lab.id)
+
+  <li>
+    <PartnerName partner={backup} ours={ours}/>
+    <div class="gauge">
+      <LoadBar spare={backup.spare} slices={meters.slices_of(backup, ours.lab.id)}/>
+      if @firm < min(@samples, ours.daily) {
+        <small class="warning">
+          "Promised us {@samples.with_commas()}, but we'd get {@firm.with_commas()} if {others_on(backup, ours.lab.id)} closed too."
+        </small>
+      } else if @samples > ours.daily {
+        <small>"Promised us {@samples.with_commas()}, which is more than we now run."</small>
+      } else {
+        <small>"Promised us {@samples.with_commas()}, and has room for them."</small>
+      }
+    </div>
+    <ChangeButton standing={standing(backup, ours.lab.id)} partner={backup.lab.name}/>
+  </li>
+}
+
+// The names of the other labs that count on a backup.
+fn others_on(backup: Capacity, our_id: Str) -> Text {
+  others = backup.promises.filter(promise => promise.lab.id != our_id)
+  locale.list(others.map(promise => copy promise.lab.name))
+}
+
+fn standing(backup: Capacity, asker_id: Str) -> Standing {
+  Standing {
+    pairing: Pairing { backup_id: backup.lab.id, test: backup.test, asker_id },
+    samples: backup.promised_to(asker_id),
+  }
+}
+
+pub view CountingOnUs(ours: Capacity) {
+  <section class="counting">
+    <h2>"Counting on us"</h2>
+    if ours.promises.is_empty() {
+      <p class="muted">"We haven't promised any of our capacity for this test."</p>
+      return
+    }
+    <div class="gauge">
+      <LoadBar spare={ours.spare} slices={meters.slices_of(ours)}/>
+      <small><PromisedOfSpare promised={ours.promised()} spare={ours.spare}/></small>
+    </div>
+    <ul class="list">
+      for promise in ours.promises key promise.lab.id {
+        <li>
+          <div>
+            <a href="/labs/{promise.lab.id}">{promise.lab.name}</a>
+            <small>"{promise.lab.town}, {promise.lab.area} · promised " <RelativeTime at={promise.since} is_past={true}/></small>
+          </div>
+          <span class="number">"{promise.samples.with_commas()} a day"</span>
+          <ChangeButton standing={standing(ours, promise.lab.id)} partner={promise.lab.name}/>
+        </li>
+      }
+    </ul>
+  </section>
+}
+
+view ChangeButton(standing: Standing, partner: Str) {
+  var is_open = false
+
+  <div class="change">
+    <button class="ghost" aria-label="Reduce or end the promise with {partner}" on.click={@is_open = true}>
+      "Reduce or end"
+    </button>
+    if @is_open { <ChangeDialog standing={standing} partner={partner} on.close={@is_open = false}/> }
+  </div>
+}
+
+view ChangeDialog(standing: Standing, partner: Str, on.close) {
+  live decision = calls.deciding_on(standing)
+
+  action save(samples: Samples, note: Note) {
+    skip if running
+
+    if SomeSamples.of(samples) is some(fewer) {
+      await Server.promises.reduce(@decision.seen, fewer, note)
+    } else {
+      await Server.promises.end(@decision.seen, note)
+    }
+
+    await on.close()
+  }
+
+  <dialog.Dialog aria-label="Reduce or end the promise" on.close={on.close()}>
+    <form key={partner} on.submit={save(form)}>
+      <h2>"Reduce or end the promise"</h2>
+      <p>
+        "It's now for {standing.samples.with_noun("sample", "samples")} a day of {standing.pairing.test}. {partner} will be told, and raising it again takes a new request."
+      </p>
+      <HintedField
+        label="Samples a day from now on"
+        hint="Enter 0 to end the promise."
+        name="samples"
+        inputmode="numeric"
+        required
+      />
+      <NoteField/>
+      <FormButtons action="Change the promise" on.cancel={on.close()}/>
+    </form>
+  </dialog.Dialog>
+}
