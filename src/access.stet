@@ -62,6 +62,10 @@ pub fn State.staff_ids(self, lab_id: Str) -> List<Text> {
   @seats.all_with_key(it => it.lab, lab_id).keys().filter(id => @works_at(id, lab_id))
 }
 
+pub fn State.count_to_let_in(self, staff: LabStaff) -> Int {
+  @seats.all_with_key(it => it.lab, staff.lab_id).values().count(seat => not seat.is_confirmed)
+}
+
 pub fn State.seat_to_manage(self, user: User, person_id: Str) -> Seat {
   if person_id == user.id { fail calls.forbidden("Someone else has to do that for you.") }
   if @seats.get(person_id) is some(seat) and @manages_staff(user, seat.lab_id) { return seat }
@@ -95,6 +99,11 @@ pub fn State.labs_for(self, viewer: NetworkViewer) -> List<(Text, Lab)> {
   @labs.all().to_list().filter(((id, lab)) => {
     lab.status is :admitted or (viewer.is_coordinator and @seats.count_by(it => it.lab, id) > 0)
   })
+}
+
+pub fn State.count_to_admit(self, user: User) -> Int {
+  if not is_coordinator(user) { return 0 }
+  @labs_for(@network_viewer(user)).count(((_, lab)) => lab.status is :waiting)
 }
 
 pub fn State.lab(self, user: User, id: Str) -> Lab {

@@ -4,7 +4,7 @@ import server/backend { Password, Session, Tx, User }
 import ../share/joining { anyone_may_join }
 import ./account_mail
 import ./roles { Role }
-import ./rows { LabStatus, UserName }
+import ./rows { LabStatus, Seat, UserName }
 import ./state { database, State }
 
 pub fn name_of(db: State, user_id: Str) -> Text { db.names.get(user_id) else "" }
@@ -13,26 +13,43 @@ pub fn own_email(tx: Tx) -> Text {
   tx.members.get(tx.user_id)?.name else panic("a user is a member")
 }
 
-// `to_answer` counts the requests that are waiting for this lab's answer.
-pub data MyLab { id: Text, name: Text, status: LabStatus, is_confirmed: Bool, to_answer: Int }
+// The counts are of the requests for backup, and the people, that are waiting for the lab's answer.
+pub data MyLab {
+  id: Text,
+  name: Text,
+  status: LabStatus,
+  is_confirmed: Bool,
+  to_answer: Int = 0,
+  to_let_in: Int = 0,
+}
 
 // What decides which screens and links a person gets.
-pub data Me { name: Text, lab: MyLab?, sees_network: Bool, is_coordinator: Bool, is_admin: Bool }
+pub data Me {
+  name: Text,
+  lab: MyLab?,
+  sees_network: Bool,
+  is_coordinator: Bool,
+  is_admin: Bool,
+  labs_to_admit: Int,
+}
 
 export query me(user: User, db: State) -> Me {
   Me {
     name: name_of(db, user.id),
-    lab: db.own_seat(user).map(((seat, lab)) => MyLab {
-      id: seat.lab_id,
-      name: lab.details.name,
-      status: lab.status,
-      is_confirmed: seat.is_confirmed,
-      to_answer: if seat.is_confirmed { db.count_to_answer(db.lab_staff(user)) } else { 0 },
-    }),
+    lab: my_lab(db, user),
     sees_network: db.may_see_network(user),
     is_coordinator: state.is_coordinator(user),
     is_admin: user.role >= Role.admin.rank(),
+    labs_to_admit: db.count_to_admit(user),
   }
+}
+
+fn my_lab(db: State, user: User) -> MyLab? {
+  (Seat { lab_id, is_confirmed, .. }, lab) = try db.own_seat(user)
+  asked_for = MyLab { id: lab_id, name: lab.details.name, status: lab.status, is_confirmed }
+  if not is_confirmed { return asked_for }
+  staff = db.lab_staff(user)
+  MyLab { ..asked_for, to_answer: db.count_to_answer(staff), to_let_in: db.count_to_let_in(staff) }
 }
 
 // The page calls this twice: the first call mails a code, and the second brings it. Without that, a

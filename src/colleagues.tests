@@ -29,7 +29,8 @@ test "a newcomer asks to join a lab, is let in, and leaves again" with test_tabs
     theirs.click("Ask to join Alder")
     expect theirs.is_visible("You've asked to join Alder")
 
-    ours = alder.staff.open_tab("/labs/{alder.id}")
+    ours = alder.staff.open_tab("/")
+    ours.click("1 person has asked to join our staff.")
     expect ours.texts(css(".staff small")) == ["di@example.com", "alder@example.com"]
     ours.click("Let di in")
     expect becomes_true(15s, () => theirs.texts(css("h1")) == ["Alder"])

@@ -62,6 +62,7 @@ test "a coordinator admits a lab, which then sees the network" with test_tabs {
     office = signed_in("admin").open_tab("/labs")
     expect office.texts(css("tbody a")) == ["Alder"]
     expect office.texts(css(".outside-labs a")) == ["Birch"]
+    expect office.texts(css("nav .count")) == ["1"]
     office.click("Birch")
     office.click("Admit to the network")
 

@@ -4,6 +4,18 @@ import ../share/matching { Cover }
 import ../share/network { Capacity }
 import ./state { State }
 
+pub data TestSummary { test: Text, cover: Cover, spare: Int, promised: Int }
+
+export query overview(user: User, db: State) -> List<TestSummary> {
+  staff = db.lab_staff(user)
+  db.capacities_at(user, staff.lab_id).map(ours => TestSummary {
+    test: ours.test,
+    cover: matching.cover(ours, db.partners(staff, ours.test)),
+    spare: ours.spare,
+    promised: ours.promised(),
+  })
+}
+
 pub data Suggestion { partner: Capacity, is_asked: Bool }
 
 // One of the caller's lab's tests. `backups` are the labs that stand by for it.

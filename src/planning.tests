@@ -1,4 +1,4 @@
-import test_tabs { css }
+import test_tabs { css, wait }
 import server/scenarios
 import ./labs { waiting_lab }
 import ./listings { coliform, list_test, nitrate }
@@ -57,5 +57,31 @@ test "a lab that's waiting is suggested nobody" {
     (_, fir) = (nitrate_lab("Birch", 0, 40), waiting_lab("Fir"))
     list_test(fir, nitrate, 10, 0)
     expect fir.staff.send(Server.planning.plan(nitrate)).suggestions.is_empty()
+  })
+}
+
+test "the overview adds up a lab's tests, and its page shows them to a partner" with test_tabs {
+  play(() => {
+    (alder, birch) = (nitrate_lab("Alder", 50, 12), nitrate_lab("Birch", 10, 40))
+    cedar = nitrate_lab("Cedar", 20, 0)
+    list_test(alder, coliform, 7, 0)
+    list_test(birch, coliform, 0, 9)
+    agree(alder, birch, 30)
+    agree(cedar, birch, 20)
+    agree(alder, birch, 7, coliform)
+    agree(birch, alder, 10)
+    agree(cedar, alder, 5)
+
+    ours = alder.staff.open_tab("/")
+    expect ours.is_visible("If we closed, 57 samples a day would need another lab")
+    expect ours.texts(css(".cover dt + dd")) == ["31", "6", "20"]
+    expect ours.texts(css("tbody td")) == [
+      coliform, "7", "All firm", "0", "0",
+      nitrate, "50", "6 contested, 20 with no backup", "12", "3 over 15",
+    ]
+
+    wait(3h)
+    expect cedar.staff.open_tab("/labs/{birch.id}").texts(css("tbody tr"))
+      == ["{coliform} 0 9 7 3 hours ago", "{nitrate} 10 40 10 over 50 3 hours ago"]
   })
 }

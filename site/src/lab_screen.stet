@@ -3,13 +3,16 @@ import calls
 import icons { Icon }
 import ../../src/colleagues
 import ../../src/labs
+import ../../src/listings
 import ./lab_forms { EditLabDialog }
+import ./lab_tests { LabTests }
 import ./labs_screen { StatusBadge }
 import ./layout { Shell }
 import ./staff_list { StaffList }
 
 view LabScreen(id: Text) at "/labs/{id}" in Shell {
   live profile = await Server.labs.profile(id)
+  live tests = await Server.listings.at_lab(id)
   live staff = await Server.colleagues.at_lab(id)
   live details = @profile.lab.details
   live decision = calls.deciding_on(@profile.lab)
@@ -34,6 +37,7 @@ view LabScreen(id: Text) at "/labs/{id}" in Shell {
       </button>
     }
   </header>
+  <LabTests tests={@tests}/>
   if @staff is some(staff) { <StaffList staff={staff}/> }
   if @is_editing {
     <EditLabDialog lab={@profile.lab} on.close={@is_editing = false}/>

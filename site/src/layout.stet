@@ -37,14 +37,16 @@ pub view Shell(children: view()) in Layout {
           <Icon name={icons.flask_conical}/>"Our lab"
         </NavLink>
         if @me.lab is some(lab) and lab.is_confirmed and lab.status is not :waiting {
-          <NavLink sections={["requests"]} href="/requests">
+          <NavLink sections={["requests"]} href="/requests" count={lab.to_answer}>
             <Icon name={icons.inbox}/>
             "Requests"
-            if lab.to_answer > 0 { <span class="badge primary count">{lab.to_answer}</span> }
           </NavLink>
         }
         if @me.sees_network {
-          <NavLink sections={["labs"]} href="/labs"><Icon name={icons.building_2}/>"Labs"</NavLink>
+          <NavLink sections={["labs"]} href="/labs" count={@me.labs_to_admit}>
+            <Icon name={icons.building_2}/>
+            "Labs"
+          </NavLink>
         }
       </nav>
       <div class="row account">
@@ -64,12 +66,14 @@ pub view Brand() {
   <a class="brand" href="/"><Icon name={icons.droplets}/>"Our Backup Laboratory"</a>
 }
 
-// `sections` are the first segments of the addresses that the link stands for.
-view NavLink(sections: [Str], children: view(), ...a) {
+// `sections` are the first segments of the addresses that the link stands for, and `count` is how
+// many things are waiting there.
+view NavLink(sections: [Str], count: Int = 0, children: view(), ...a) {
   live is_current = sections.has(router.segments().first() else "")
 
   <a aria-current={if @is_current { "page" }} ...>
     children()
+    if count > 0 { <span class="badge primary count">{count}</span> }
   </a>
 }
 

@@ -22,6 +22,32 @@ pub view CoverBar(cover: Cover) {
   </div>
 }
 
+pub view CoverSummary(cover: Cover) {
+  <div class="card stack cover">
+    <h2>
+      "If we closed, {cover.daily().with_noun("sample", "samples")} a day would need another lab"
+    </h2>
+    <CoverBar cover={cover}/>
+    <dl>
+      <div class="firm">
+        <dt>"Firm"</dt>
+        <dd>{cover.firm.with_commas()}</dd>
+        <dd>"Have a place as long as our backups stay open."</dd>
+      </div>
+      <div class="contested">
+        <dt>"Contested"</dt>
+        <dd>{cover.contested.with_commas()}</dd>
+        <dd>"Promised a place that other labs are counting on too."</dd>
+      </div>
+      <div class="unbacked">
+        <dt>"No backup"</dt>
+        <dd>{cover.unbacked.with_commas()}</dd>
+        <dd>"Nobody has promised to take these."</dd>
+      </div>
+    </dl>
+  </div>
+}
+
 // One lab's part of the load on a backup. `is_marked` picks out the one that a screen is about.
 pub data Slice { name: Text, samples: Int, is_marked: Bool = false }
 
@@ -62,4 +88,10 @@ pub view PromisedOfSpare(promised: Int, spare: Int) {
   <span class="number" class.danger={promised > spare}>
     "{promised.with_commas()} promised of {spare.with_commas()} spare"
   </span>
+}
+
+// The same for a table, which has the spare capacity in another column.
+pub view PromisedFigure(promised: Int, spare: Int) {
+  if promised > spare { <span class="badge danger">"{(promised - spare).with_commas()} over"</span> " " }
+  {promised.with_commas()}
 }

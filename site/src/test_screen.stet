@@ -1,12 +1,11 @@
 // One of a lab's own tests: how well it's backed up, and who else could stand by.
 import widgets/relative_time { RelativeTime }
-import ../../share/matching { Cover }
 import ../../src/listings { ListedTest }
 import ../../src/planning
 import ../../src/rows { Figures }
 import ./layout { Shell }
 import ./listing_forms { EditFiguresDialog }
-import ./meters { CoverBar }
+import ./meters { CoverSummary }
 import ./promise_lists { CountingOnUs, OurBackups }
 import ./suggestions { Suggestions }
 
@@ -37,30 +36,4 @@ view TestScreen(test: Text) at "/tests/{test}" in Shell {
       on.close={@is_editing = false}
     />
   }
-}
-
-pub view CoverSummary(cover: Cover) {
-  <div class="card stack cover">
-    <h2>
-      "If we closed, {cover.daily().with_noun("sample", "samples")} a day would need another lab"
-    </h2>
-    <CoverBar cover={cover}/>
-    <dl>
-      <div class="firm">
-        <dt>"Firm"</dt>
-        <dd>{cover.firm.with_commas()}</dd>
-        <dd>"Have a place as long as our backups stay open."</dd>
-      </div>
-      <div class="contested">
-        <dt>"Contested"</dt>
-        <dd>{cover.contested.with_commas()}</dd>
-        <dd>"Promised a place that other labs are counting on too."</dd>
-      </div>
-      <div class="unbacked">
-        <dt>"No backup"</dt>
-        <dd>{cover.unbacked.with_commas()}</dd>
-        <dd>"Nobody has promised to take these."</dd>
-      </div>
-    </dl>
-  </div>
 }
