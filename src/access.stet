@@ -152,6 +152,14 @@ pub fn State.partners(self, staff: LabStaff, test: Str) -> List<Capacity> {
   if @is_in_network(staff.lab_id) { @network_capacities(test) } else { [] }
 }
 
+// The same for every test, by its name.
+pub fn State.region(self, _viewer: NetworkViewer) -> Map<Text, List<Capacity>> {
+  tests = Set.of(@listings.all().keys().map(key => copy key.1).sorted())
+  var region = Map<Text, List<Capacity>>()
+  for test in tests { region[test] = @network_capacities(test) }
+  region
+}
+
 fn State.network_capacities(self, test: Str) -> List<Capacity> {
   listed = @listings.all_with_key(it => it.test, test).to_list()
   in_network = listed.filter(((key, _)) => @is_in_network(key.0))

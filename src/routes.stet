@@ -11,6 +11,7 @@ import ./listings
 import ./people
 import ./planning
 import ./promises
+import ./region
 import ./requests
 import ./reset
 import ./state { database }
@@ -33,6 +34,7 @@ pub fn add(edit router: backend.Router) {
   people.add_routes(edit router)
   planning.add_routes(edit router)
   promises.add_routes(edit router)
+  region.add_routes(edit router)
   requests.add_routes(edit router)
   reset.add_routes(edit router)
   backend.add_sign_out(edit router, database)

@@ -4,6 +4,7 @@ import calls { CallError }
 import site
 import ./layout { Layout }
 import ./account_screen
+import ./capacity_screen
 import ./home_screen
 import ./lab_screen
 import ./labs_screen

@@ -43,6 +43,10 @@ pub view Shell(children: view()) in Layout {
           </NavLink>
         }
         if @me.sees_network {
+          <NavLink sections={["capacity"]} href="/capacity">
+            <Icon name={icons.layers}/>
+            "Shared capacity"
+          </NavLink>
           <NavLink sections={["labs"]} href="/labs" count={@me.labs_to_admit}>
             <Icon name={icons.building_2}/>
             "Labs"

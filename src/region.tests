@@ -1,0 +1,101 @@
+import calls { Edit }
+import test_tabs { css }
+import server/scenarios
+import ./account { joined, signed_in }
+import ./labs { TestLab, admitted_lab, listed }
+import ./listings { coliform, list_test, nitrate }
+import ./main { play }
+import ./requests { agree }
+import ./rows { LabDetails, TestName }
+
+with scenarios
+
+pub const lead: TestName = "Lead and copper"
+
+// A region whose figures the tests work out by hand, and which is also good for screenshots.
+pub data Valley {
+  millbrook: TestLab,
+  ferry: TestLab,
+  harbor: TestLab,
+  county: TestLab,
+  ridge: TestLab,
+  college: TestLab,
+}
+
+pub fn wend_valley() -> Valley {
+  valley = Valley {
+    millbrook: lab_in("Millbrook", "Millbrook Water Works", "Lower Wend"),
+    ferry: lab_in("Ferryton", "Ferryton Utilities Lab", "Lower Wend"),
+    harbor: lab_in("Saltmarsh", "Harbor District Lab", "Estuary"),
+    county: lab_in("Highgate", "County Public Health Lab", "Uplands"),
+    ridge: lab_in("Ashby", "Ridgeline Analytical", "Uplands"),
+    college: lab_in("Eastfield", "Eastfield College Lab", "Eastern Plain"),
+  }
+
+  list_valley_tests(valley)
+  make_valley_promises(valley)
+  valley
+}
+
+fn lab_in(town: Str, name: Str, area: Str) -> TestLab {
+  lab = admitted_lab(town)
+  details = LabDetails { name, town, area, phone: "555-01{town.size * 7}" }
+  _ = lab.staff.send(Server.labs.update(Edit.of(listed(lab).details, details)))
+  lab
+}
+
+fn list_valley_tests(valley: Valley) {
+  Valley { millbrook, ferry, harbor, county, ridge, college } = valley
+  list_test(millbrook, coliform, 80, 20)
+  list_test(millbrook, nitrate, 25, 10)
+  list_test(millbrook, lead, 12, 0)
+  list_test(ferry, coliform, 45, 15)
+  list_test(ferry, nitrate, 18, 20)
+  list_test(harbor, coliform, 30, 10)
+  list_test(harbor, lead, 6, 4)
+  list_test(county, coliform, 120, 70)
+  list_test(county, nitrate, 40, 30)
+  list_test(ridge, coliform, 20, 35)
+  list_test(ridge, lead, 30, 25)
+  list_test(college, coliform, 5, 25)
+  list_test(college, nitrate, 4, 12)
+}
+
+fn make_valley_promises(valley: Valley) {
+  Valley { millbrook, ferry, harbor, county, ridge, .. } = valley
+  agree(millbrook, county, 60, coliform)
+  agree(ferry, county, 40, coliform)
+  agree(harbor, county, 20, coliform)
+  agree(millbrook, ferry, 15, coliform)
+  agree(county, ridge, 25, coliform)
+  agree(millbrook, county, 25, nitrate)
+  agree(ferry, county, 10, nitrate)
+  agree(millbrook, ridge, 12, lead)
+  agree(harbor, ridge, 6, lead)
+}
+
+test "shared capacity is listed with who counts on it, the most overbooked first" with test_tabs {
+  play(() => {
+    tab = wend_valley().ferry.staff.open_tab("/capacity")
+    expect tab.texts(css(".overbooked .gauge small")) == [
+      "120 promised of 70 spare, to Millbrook Water Works (60), Ferryton Utilities Lab (40), and Harbor District Lab (20)",
+      "35 promised of 30 spare, to Millbrook Water Works (25) and Ferryton Utilities Lab (10)",
+    ]
+    expect tab.texts(css("main .badge")) == ["50 over", "5 over", "7 free"]
+    expect tab.texts(css(".slice.marked"))
+      == ["40 Ferryton Utilities Lab", "10 Ferryton Utilities Lab"]
+
+    tab.click("Only what affects us")
+    expect tab.texts(css("main .badge")) == ["50 over", "5 over"]
+    tab.type("Test", nitrate)
+    expect tab.texts(css("main .badge")) == ["5 over"]
+  })
+}
+
+test "a new network has no shared capacity, and a newcomer can't ask" with test_tabs {
+  play(() => {
+    tab = signed_in("admin").open_tab("/capacity")
+    expect tab.is_visible("No lab has promised more than it has to spare.")
+    expect joined("di").send(Server.region.shared_capacity()) fails e and e.kind is :forbidden
+  })
+}
