@@ -4,7 +4,8 @@
 @palette { color: #0b6aa2; gray: cool }
 
 /* The frame */
-.brand svg { color: var(--primary-text) }
+nav .count { padding-inline: .45rem; border-radius: 1rem; background: var(--primary); color: var(--primary-foreground); font-weight: 600 }
+.row-link { color: var(--primary-text); font-weight: 500 }
 .account a { display: flex; align-items: center; gap: .5rem; min-width: 0; color: inherit; text-decoration: none }
 .account span { overflow: hidden; text-overflow: ellipsis; white-space: nowrap }
 
@@ -17,7 +18,12 @@
 .cards { display: grid; grid-template-columns: repeat(auto-fill, minmax(min(24rem, 100%), 1fr)); gap: 1rem }
 .cards:empty, .list:empty { display: none }
 .cards .card > .row:last-of-type { margin-top: auto }
-blockquote { margin-block: .25rem; white-space: pre-line; overflow-wrap: anywhere }
+blockquote { margin-block: .25rem; padding-inline-start: .75rem; border-inline-start: 3px solid var(--border); white-space: pre-line; overflow-wrap: anywhere }
+
+.history li > svg { flex: none; align-self: start; margin-top: .2rem; color: var(--muted-foreground) }
+.history li > svg.success { color: var(--success) }
+.history li > svg.danger { color: var(--destructive) }
+.history p, .overbooked hgroup p { max-width: none }
 
 /* Forms */
 .short-form { max-width: 28rem }
@@ -38,26 +44,28 @@ blockquote { margin-block: .25rem; white-space: pre-line; overflow-wrap: anywher
 .cover dd { margin: 0; font-size: .85rem; color: var(--muted-foreground) }
 .cover dt + dd { font-size: 1.75rem; font-weight: 600; color: inherit; font-variant-numeric: tabular-nums }
 
-/* The load on a backup */
+/* The load on a backup: who counts on it, over a rail that shows how far its room reaches. */
 .gauge { display: grid; gap: .25rem; min-width: 0 }
-.gauge small { color: var(--muted-foreground) }
-.load { position: relative; display: flex; height: 1.75rem; overflow: hidden; border-radius: 5px; background: var(--secondary); font-size: .78rem; print-color-adjust: exact }
-.load > .slice, .load > .free { display: flex; flex-basis: 0; align-items: center; min-width: 0 }
-.load span span { z-index: 1; padding-inline: .4rem; overflow: hidden; text-overflow: ellipsis; white-space: nowrap }
-.load .slice { background: color-mix(in srgb, var(--chart-1) 24%, var(--card)); box-shadow: inset -2px 0 var(--card) }
-.load .slice.marked { background: color-mix(in srgb, var(--chart-1) 52%, var(--card)) }
-.load .free { color: var(--muted-foreground) }
-.load .excess {
-  position: absolute;
-  inset-block: 0;
-  inset-inline-end: 0;
-  border-inline-start: 2px solid var(--destructive-fill);
-  background: repeating-linear-gradient(135deg, color-mix(in srgb, var(--destructive-fill) 34%, transparent) 0 4px, color-mix(in srgb, var(--destructive-soft) 70%, transparent) 4px 8px);
-}
-.load .thin span { visibility: hidden }
+.gauge small { white-space: normal }
+.gauge small:not(.warning) { color: var(--muted-foreground) }
+.gauge small.warning { color: var(--warning) }
+.load { display: grid; gap: 2px; font-size: .78rem; print-color-adjust: exact }
+.load > div { display: flex; overflow: hidden }
+.load > div > span { flex-basis: 0; min-width: 0 }
+.slices { height: 1.6rem; border-radius: 5px 5px 0 0; line-height: 1.6rem }
+.slices span span { display: block; padding-inline: .4rem; overflow: hidden; text-overflow: ellipsis; white-space: nowrap }
+.slices .thin span { visibility: hidden }
+.slice { background: color-mix(in srgb, var(--chart-1) 20%, var(--card)) }
+.slice.marked { background: color-mix(in srgb, var(--chart-1) 46%, var(--card)) }
+.slice + * { box-shadow: inset 2px 0 var(--card) }
+.free { background: var(--secondary); color: var(--muted-foreground) }
+.rail { height: 6px; border-radius: 0 0 5px 5px }
+.rail .room { background: var(--chart-1) }
+.rail .excess { background: repeating-linear-gradient(135deg, var(--destructive-fill) 0 4px, var(--destructive-soft) 4px 6px) }
 
 /* A list of partners, each with its load and a button */
-.list.partners > li { display: grid; grid-template-columns: minmax(0, 2fr) minmax(0, 3fr) 7.5rem; gap: .5rem 1.25rem }
+.list.partners > li { display: grid; grid-template-columns: minmax(0, 2fr) minmax(0, 3fr) 7.5rem; gap: .5rem 1.25rem; padding-block: .75rem }
+.list.partners > li > * { align-self: center }
 .list.partners > li > :last-child { justify-self: end }
 @media (width < 48rem) {
   .list.partners > li { grid-template-columns: minmax(0, 1fr) auto }

@@ -4,7 +4,14 @@ import ./account
 import ./rows { Event, EventKind, Note, Pairing, Side }
 import ./state { LabStaff, State }
 
-pub data Entry { key id: Text, summary: Text, person: Text, note: Text, at: Moment }
+pub data Entry {
+  key id: Text,
+  kind: EventKind,
+  summary: Text,
+  person: Text,
+  note: Text,
+  at: Moment,
+}
 
 // `next` is what to pass as `before` for the following page, if there is one.
 pub data EntryPage { entries: List<Entry>, next: Text? }
@@ -17,6 +24,7 @@ export query list(user: User, db: State, before: Text?) -> EntryPage {
   page = db.history_page(staff, before else "", page_size)
   entries = page.items.map(((id, event)) => Entry {
     id,
+    kind: event.kind,
     summary: summary(db, event),
     person: account.name_of(db, event.user_id),
     note: event.note,

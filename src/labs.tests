@@ -28,11 +28,12 @@ pub fn listed(lab: TestLab) -> ListedLab { lab.staff.send(Server.labs.profile(la
 
 test "a newcomer registers a lab, which then waits to be admitted" with test_tabs {
   play(() => {
-    tab = open_tab("/")
+    (_, tab) = (admitted_lab("Birch"), open_tab("/"))
     join_by_form(tab, "ann")
     tab.type("Lab name", " ")
     tab.type("Town", "Alder")
-    tab.type("Area", "Lower Wend")
+    tab.type("Area", "low")
+    tab.click(css("[role=option]", text: "Lower Wend"))
     tab.type("Emergency phone", "555-0100")
     tab.click("Register")
     expect tab.is_visible("Enter a name of up to 100 characters.")
@@ -41,6 +42,8 @@ test "a newcomer registers a lab, which then waits to be admitted" with test_tab
     tab.click("Register")
     expect tab.texts(css("h1")) == ["Alder Water Lab"]
     expect tab.has_text(css(".alert"), "hasn't admitted your lab yet")
+    tab.click("Details and staff")
+    expect tab.is_visible("Alder, Lower Wend")
   })
 }
 

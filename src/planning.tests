@@ -1,4 +1,4 @@
-import test_tabs { css, wait }
+import test_tabs { BrowserTab, css, wait }
 import server/scenarios
 import ./labs { waiting_lab }
 import ./listings { coliform, list_test, nitrate }
@@ -8,6 +8,12 @@ import ./requests { agree, newest_terms, nitrate_lab }
 with scenarios
 
 pub const nitrate_screen = "/tests/Nitrate%20and%20nitrite"
+
+// The widths at which a bar's parts are drawn, scaled so that they add up to `whole`.
+fn proportions(tab: BrowserTab, selector: Str, whole: Int) -> List<Int> {
+  widths = tab.bounding_boxes(css(selector)).map(box => box.width)
+  widths.map(width => (width * F64(whole) / widths.sum()).round().to_int_clamped(0, whole))
+}
 
 test "partners are suggested by what they've promised for this test, and one is asked"
     with test_tabs {
@@ -46,9 +52,10 @@ test "a test's screen splits its samples into firm, contested and unbacked" with
 
     tab = alder.staff.open_tab(nitrate_screen)
     expect tab.texts(css(".cover dt + dd")) == ["24", "6", "20"]
-    expect tab.attribute(css(".cover .bar .contested"), "style")?.contains("flex-grow: 6") == true
+    expect proportions(tab, ".cover .bar > span", 50) == [24, 6, 20]
     expect tab.texts(css(".suggestions .slice")) == ["30 Alder", "20 Cedar"]
-    expect tab.attribute(css(".suggestions .excess"), "style")?.contains("width: 20%") == true
+    expect proportions(tab, ".suggestions .slice", 50) == [30, 20]
+    expect proportions(tab, ".suggestions .rail > span", 50) == [40, 10]
   })
 }
 

@@ -33,7 +33,7 @@ view SharedCapacity(edit test: Text = "", edit only_ours: Bool = false) at "/cap
   <section class="overbooked">
     <hgroup>
       <h2>"Overbooked"</h2>
-      <p>"Each promise could be kept alone, but not all of them on the same day. The hatched part has no room."</p>
+      <p>"Each promise could be kept alone, but not all of them on the same day. The rail turns red where the room runs out."</p>
     </hgroup>
     <CapacityList
       capacities={@shown.filter(it => it.promised() > it.spare)}

@@ -1,8 +1,11 @@
 // The forms for a lab's name and whereabouts.
 import editing { Draft }
+import text_search
+import widgets/combobox
 import widgets/dialog
+import ../../src/colleagues
 import ../../src/labs { ListedLab }
-import ../../src/rows { LabDetails }
+import ../../src/rows { LabDetails, Place }
 import ./layout { Field, FormButtons, HintedField }
 
 pub view RegisterLabForm() {
@@ -37,12 +40,7 @@ pub view EditLabDialog(lab: ListedLab, on.close) {
 view LabFields(edit details: Draft<LabDetails>) {
   <Field label="Lab name" value={edit @details.name} required autocomplete="organization"/>
   <Field label="Town" value={edit @details.town} required/>
-  <HintedField
-    label="Area"
-    hint="Your river basin or district: the labs that one flood could close together."
-    value={edit @details.area}
-    required
-  />
+  <AreaField area={edit @details.area}/>
   <HintedField
     label="Emergency phone"
     hint="The number that a partner should call to send you samples."
@@ -50,4 +48,27 @@ view LabFields(edit details: Draft<LabDetails>) {
     value={edit @details.phone}
     required
   />
+}
+
+// This offers the areas that other labs have named, since a trial groups labs by that name.
+view AreaField(edit area: Draft<Place>) {
+  live labs = Server.colleagues.labs_to_join()
+  live known = Set.of((@labs else []).map(lab => copy lab.area)).keys().sorted()
+
+  <div class="hinted">
+    <label for="area">"Area"</label>
+    <combobox.Combobox
+      id="area"
+      text={@area.text()}
+      options={@known.filter(name => text_search.contains(name, @area.text()))}
+      no_options=""
+      on.input={editing.enter(edit @area, value)}
+      on.pick={editing.enter(edit @area, value)}
+      form-part={edit @area}
+      required
+    >
+      view row(name) { {name} }
+    </combobox.Combobox>
+    <small class="muted">"Your river basin or district, where one flood could close every lab."</small>
+  </div>
 }

@@ -2,10 +2,6 @@
 import ../../share/matching { Cover }
 import ../../share/network { Capacity }
 
-fn percent(part: Int, whole: Int) -> Int {
-  if whole == 0 { 0 } else { part * 100 / whole }
-}
-
 pub view CoverBar(cover: Cover) {
   <div
     class="bar"
@@ -37,7 +33,7 @@ pub view CoverSummary(cover: Cover) {
       <div class="contested">
         <dt>"Contested"</dt>
         <dd>{cover.contested.with_commas()}</dd>
-        <dd>"Promised a place that other labs are counting on too."</dd>
+        <dd>"Promised a place that other labs count on too."</dd>
       </div>
       <div class="unbacked">
         <dt>"No backup"</dt>
@@ -59,7 +55,7 @@ pub fn slices_of(backup: Capacity, marked_id: Str = "") -> List<Slice> {
   })
 }
 
-// Lays the slices end to end, and hatches whatever runs past `spare`.
+// Lays the slices end to end, over a rail that turns red where they run past `spare`.
 pub view LoadBar(spare: Int, slices: [Slice]) {
   live total = slices.sum(slice => slice.samples)
 
@@ -67,19 +63,22 @@ pub view LoadBar(spare: Int, slices: [Slice]) {
   live least_labeled = max(@total, spare) / 12
 
   <div class="load" role="img" aria-label="{@total} against {spare} spare">
-    for i, slice in slices key i {
-      <span class="slice" class.marked={slice.is_marked} class.thin={slice.samples < @least_labeled} style.flex-grow="{slice.samples}">
-        <span><b>{slice.samples.with_commas()}</b>" {slice.name}"</span>
-      </span>
-    }
-    if @total < spare {
-      <span class="free" class.thin={spare - @total < @least_labeled} style.flex-grow="{spare - @total}">
-        <span><b>{(spare - @total).with_commas()}</b>" free"</span>
-      </span>
-    }
-    if @total > spare {
-      <span class="excess" style.width="{100 - percent(spare, @total)}%"></span>
-    }
+    <div class="slices">
+      for i, slice in slices key i {
+        <span class="slice" class.marked={slice.is_marked} class.thin={slice.samples < @least_labeled} style.flex-grow="{slice.samples}">
+          <span><b>{slice.samples.with_commas()}</b>" {slice.name}"</span>
+        </span>
+      }
+      if @total < spare {
+        <span class="free" class.thin={spare - @total < @least_labeled} style.flex-grow="{spare - @total}">
+          <span><b>{(spare - @total).with_commas()}</b>" free"</span>
+        </span>
+      }
+    </div>
+    <div class="rail">
+      <span class="room" style.flex-grow="{spare}"></span>
+      if @total > spare { <span class="excess" style.flex-grow="{@total - spare}"></span> }
+    </div>
   </div>
 }
 

@@ -3,8 +3,9 @@ import calls
 import widgets/dialog
 import widgets/relative_time { RelativeTime }
 import widgets/toasts
-import ../../src/history { EntryPage }
+import ../../src/history
 import ../../src/requests { OpenRequest, Terms }
+import ./history_list { History }
 import ./layout { FormButtons, NoteField, Shell }
 import ./meters { LoadBar, Slice }
 
@@ -121,7 +122,7 @@ view SentRequest(request: OpenRequest) {
   <li>
     <div>
       {what_is_asked(request)}
-      <small>"Asked of {request.partner.name} " <RelativeTime at={request.at} is_past={true}/></small>
+      <small>"Asked of {request.partner.name} · " <RelativeTime at={request.at} is_past={true}/></small>
     </div>
     <button
       class="ghost"
@@ -131,26 +132,4 @@ view SentRequest(request: OpenRequest) {
       "Withdraw"
     </button>
   </li>
-}
-
-view History(page: EntryPage, is_first_page: Bool) {
-  <section class="history">
-    <h2>"History"</h2>
-    if page.entries.is_empty() { <p class="muted">"Nothing has happened yet."</p> }
-    <ul class="list">
-      for entry in page.entries {
-        <li>
-          <div>
-            <p>{entry.summary}</p>
-            if not entry.note.is_blank() { <blockquote>{entry.note}</blockquote> }
-            <small>"{entry.person} · " <RelativeTime at={entry.at} is_past={true}/></small>
-          </div>
-        </li>
-      }
-    </ul>
-    <nav class="row">
-      if not is_first_page { <a href="/requests">"Newest"</a> }
-      if page.next is some(next) { <a href="/requests?before={next}" class="end">"Older"</a> }
-    </nav>
-  </section>
 }
