@@ -44,10 +44,10 @@ test "one lab's surplus doesn't hide another's gap" {
 
 // ## Against a plain model
 
-type Few = Int where 0 <= it <= 12
-data DrawnLab { daily: Few, spare: Few, is_closed: Bool, promised: [Few; 5] }
+pub type Few = Int where 0 <= it <= 12
+pub data DrawnLab { daily: Few, spare: Few, is_closed: Bool, promised: [Few; 5] }
 
-fn network_of(labs: [DrawnLab]) -> List<Capacity> {
+pub fn network_of(labs: [DrawnLab]) -> List<Capacity> {
   bare = List.filled_by(labs.size, i => capacity("{i}", labs[i].daily, labs[i].spare))
   var network = copy bare
   for backup, lab in labs {

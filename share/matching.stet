@@ -1,6 +1,5 @@
 // How well one lab is backed up for a test, and whom it should ask next. In each function here,
 // `capacities` has every lab in the network that lists the test.
-import ./closure
 import ./network { Capacity }
 
 // Returns the labs that could stand by for more of `asker`'s samples, with those that have promised
@@ -22,14 +21,16 @@ fn could_promise_more(backup: Capacity, asker: Capacity) -> Bool {
 
 pub fn largest_promise(backup: Capacity, asker: Capacity) -> Int { min(backup.spare, asker.daily) }
 
-// What a backup would take from one lab if every lab that counts on it closed on the same day.
+// The least that an open backup would take from one lab, whichever others closed with it. That's
+// its share if they all did, rounded down, since a trial may round either way.
 pub fn firm_share(backup: Capacity, lab_id: Str) -> Int {
-  everyone = backup.promises.map(promise => copy promise.lab.id)
-  closure.load_on(backup, everyone).taken_from(lab_id)
+  ours = backup.promises.first_where(promise => promise.lab.id == lab_id)?.usable() else 0
+  total = backup.promises.sum(promise => promise.usable())
+  if total <= backup.spare { ours } else { ours * backup.spare / total }
 }
 
-// A lab's daily samples, in three parts. The `firm` ones have a place even if every lab that shares
-// its backups closes too. The `contested` ones are promised a place, but could lose it that way.
+// A lab's daily samples, in three parts. The `firm` ones have a place at an open backup, whoever
+// else closes. The `contested` ones are promised a place, but could lose it to another lab.
 pub data Cover { firm: Int, contested: Int, unbacked: Int }
 
 pub fn Cover.daily(self) -> Int { @firm + @contested + @unbacked }

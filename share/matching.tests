@@ -1,3 +1,4 @@
+import ./closure { DrawnLab, network_of }
 import ./network { capacity, relies }
 
 fn suggested(asker: Capacity, others: [Capacity]) -> List<Text> {
@@ -36,4 +37,20 @@ test "cover is firm only as far as it would survive the other labs closing too" 
   expect cover(alder, [birch, elm]) == Cover { firm: 29, contested: 6, unbacked: 15 }
   expect cover(cedar, [birch, elm]) == Cover { firm: 19, contested: 1, unbacked: 0 }
   expect cover(alder, []) == Cover { firm: 0, contested: 0, unbacked: 50 }
+}
+
+test "a share that a trial rounds up isn't called firm" {
+  askers = ["alder", "cedar", "elm"].map(id => capacity(id, 10, 0))
+  birch = capacity("birch", 0, 10, askers.map(asker => relies(asker, 10)))
+  expect askers.map(asker => firm_share(birch, asker.lab.id)) == [3, 3, 3]
+}
+
+test "no trial gives a lab less than its firm share of an open backup" (labs: [DrawnLab; 5]) {
+  network = network_of(labs)
+  closed =
+    network.filter(it => labs[it.lab.id.to_int() else never].is_closed).map(it => copy it.lab.id)
+  for backup in network.filter(it => not closed.has(it.lab.id)) {
+    load = closure.load_on(backup, closed)
+    for id in closed { expect load.taken_from(id) >= firm_share(backup, id) }
+  }
 }

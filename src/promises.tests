@@ -62,7 +62,7 @@ test "a lab sees who shares its backup, until the backup reduces that promise" w
     agree(nitrate_lab("Cedar", 20, 0), birch, 20)
     (ours, theirs) = (alder.staff.open_tab(nitrate_screen), birch.staff.open_tab(nitrate_screen))
     expect ours.texts(css(".backups .gauge small"))
-      == ["Promised us 30, but we'd get 24 if Cedar closed too."]
+      == ["Promised us 30, but we could get just 24 if Cedar closed too."]
     expect theirs.texts(css(".counting .number"))
       == ["50 promised of 40 spare", "30 a day", "20 a day"]
 

@@ -32,7 +32,7 @@ view BackupRow(backup: Capacity, ours: Capacity) {
       <LoadBar spare={backup.spare} slices={meters.slices_of(backup, ours.lab.id)}/>
       if @firm < min(@samples, ours.daily) {
         <small class="warning">
-          "Promised us {@samples.with_commas()}, but we'd get {@firm.with_commas()} if {others_on(backup, ours.lab.id)} closed too."
+          "Promised us {@samples.with_commas()}, but we could get just {@firm.with_commas()} if {others_on(backup, ours.lab.id)} closed too."
         </small>
       } else if @samples > ours.daily {
         <small>"Promised us {@samples.with_commas()}, which is more than we now run."</small>
