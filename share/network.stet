@@ -31,3 +31,15 @@ pub fn Capacity.promised(self) -> Int { @promises.sum(promise => promise.samples
 pub fn Capacity.promised_to(self, lab_id: Str) -> Int {
   @promises.first_where(promise => promise.lab.id == lab_id)?.samples else 0
 }
+
+pub data Area { key name: Text, labs: List<LabCard> }
+
+// Groups labs by area, with both in the order of their names.
+pub fn areas(labs: [LabCard]) -> List<Area> {
+  var by_key = Map<Text, Area>()
+  for lab in labs.sorted_by(lab => (lab.area_key(), unicode.name_key(lab.name))) {
+    by_key.get_or_insert(lab.area_key(), Area { name: lab.area, labs: [] }).labs.push(lab)
+  }
+
+  by_key.values()
+}

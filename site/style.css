@@ -72,6 +72,26 @@ blockquote { margin-block: .25rem; padding-inline-start: .75rem; border-inline-s
   .list.partners .gauge { grid-area: 2 / 1 / 3 / 3 }
 }
 
+/* A trial closure */
+.trial { display: grid; grid-template-columns: 16.5rem minmax(0, 1fr); align-items: start; gap: 1.5rem }
+.picker { display: grid; gap: 1rem; padding: 1rem }
+.picker h2 { font-size: .75rem; letter-spacing: .04em; text-transform: uppercase; color: var(--muted-foreground) }
+.picker .row { margin-bottom: .25rem }
+.picker .link { font-size: .8rem }
+.picker label { margin-inline: -.5rem; padding: .35rem .5rem; border-radius: 6px; width: auto }
+.picker label.closed { background: var(--destructive-soft); color: var(--destructive); font-weight: 500 }
+.picker input:checked { border-color: var(--destructive-fill); background-color: var(--destructive-fill) }
+.results { --gap: 1rem }
+.results > section { margin-top: 1rem }
+.closed-labs { max-width: none; font-weight: 500 }
+.stats .short { color: var(--destructive) }
+@media screen and (width >= 64rem) { .picker { position: sticky; top: 1rem; max-height: calc(100dvh - 2rem); overflow-y: auto } }
+@media (width < 64rem) {
+  .trial { grid-template-columns: minmax(0, 1fr) }
+  .picker { grid-template-columns: repeat(auto-fill, minmax(13rem, 1fr)); max-height: 17rem; overflow-y: auto }
+}
+@media print { .picker { display: none } .trial { display: block } }
+
 /* Signing in */
 .welcome {
   display: grid;

@@ -37,7 +37,7 @@ pub fn State.check_has_no_lab(self, user: User) {
 // ## Colleagues
 
 // A newcomer has to find their lab, so these cards are all that's shown outside the network.
-pub fn State.labs_to_join(self) -> List<LabCard> {
+pub fn State.lab_cards(self) -> List<LabCard> {
   @labs.all().keys().filter(id => @is_in_network(id)).map(id => @card(id))
 }
 

@@ -2,7 +2,6 @@
 import calls { Seen }
 import server/backend { Tx, User }
 import ./account
-import ../share/network { LabCard }
 import ./rows { Seat }
 import ./state { State }
 
@@ -20,8 +19,6 @@ fn Colleague.new(db: State, id: Str, seat: Seat) -> Colleague {
     is_confirmed: seat.is_confirmed,
   }
 }
-
-export query labs_to_join(_user: User, db: State) -> List<LabCard> { db.labs_to_join() }
 
 // This is none for someone who may not see who works there.
 export query at_lab(user: User, db: State, lab_id: Text) -> List<ListedColleague>? {

@@ -1,6 +1,7 @@
 // The labs themselves: registering one, finding one, and admitting it to the network.
 import calls { Edit, Seen }
 import server/backend { Staff, Tx, User }
+import ../share/network { LabCard }
 import ./account
 import ./rows { Lab, LabDetails, LabStatus, Seat }
 import ./state { State }
@@ -12,6 +13,8 @@ pub data LabProfile { lab: ListedLab, is_own: Bool, may_admit: Bool }
 fn ListedLab.new(id: Str, lab: Lab) -> ListedLab {
   ListedLab { id, details: lab.details, status: lab.status }
 }
+
+export query cards(_user: User, db: State) -> List<LabCard> { db.lab_cards() }
 
 export query directory(user: User, db: State) -> List<ListedLab> {
   db.labs_for(db.network_viewer(user)).map(((id, lab)) => ListedLab(id, lab))

@@ -119,3 +119,16 @@ test "no two labs in the network have the same name, however it's capitalized" w
     expect tab.texts(css("h1")) == ["Birch Analytical"]
   })
 }
+
+test "a coordinator begins at the trials, but can have a lab too" with test_tabs {
+  play(() => {
+    (_, tab) = (admitted_lab("Alder"), signed_in("admin").open_tab("/"))
+    expect tab.address() == "/trial"
+    tab.click("Your account")
+    tab.click("Join a lab")
+    tab.click("Ask to join Alder")
+    expect tab.is_visible("You've asked to join Alder")
+    tab.click("Take back my request")
+    expect tab.address() == "/trial"
+  })
+}

@@ -9,6 +9,7 @@ view AccountScreen() at "/account" in Shell {
   <title>"Your account"</title>
   <header>
     <hgroup><h1>"Your account"</h1><p>{@me.name}</p></hgroup>
+    if @me.lab is none { <a class="button ghost" href="/join">"Join a lab"</a> }
     if @me.is_coordinator { <a class="button" href="/people">"People"</a> }
   </header>
   <form

@@ -13,6 +13,7 @@ import ./requests_screen
 import ./reset_screens
 import ./sign_in { Welcome }
 import ./test_screen
+import ./trial_screen
 
 // The page's settings, which an ordinary app leaves as they are.
 const config = site.Config {}

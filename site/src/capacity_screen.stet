@@ -21,7 +21,9 @@ view SharedCapacity(edit test: Text = "", edit only_ours: Bool = false) at "/cap
       <p>"Where two or more labs are counting on the same spare capacity."</p>
     </hgroup>
     if @me.lab is not none {
-      <label><input type="checkbox" role="switch" checked={edit @only_ours}/>"Only what affects us"</label>
+      <label>
+        <input type="checkbox" role="switch" checked={edit @only_ours}/>"Only what affects us"
+      </label>
     }
     <select aria-label="Test" value={edit @test}>
       <option value="">"Every test"</option>
@@ -33,7 +35,9 @@ view SharedCapacity(edit test: Text = "", edit only_ours: Bool = false) at "/cap
   <section class="overbooked">
     <hgroup>
       <h2>"Overbooked"</h2>
-      <p>"Each promise could be kept alone, but not all of them on the same day. The rail turns red where the room runs out."</p>
+      <p>
+        "Each promise could be kept alone, but not all of them on the same day. The rail turns red where the room runs out."
+      </p>
     </hgroup>
     <CapacityList
       capacities={@shown.filter(it => it.promised() > it.spare)}

@@ -2,6 +2,7 @@
 import text_search
 import ../../src/account { MyLab }
 import ../../src/colleagues
+import ../../src/labs
 import ./lab_forms { RegisterLabForm }
 
 pub view FindYourLab(name: Str) {
@@ -18,7 +19,7 @@ pub view FindYourLab(name: Str) {
 }
 
 view JoinLabCard() {
-  live labs = Server.colleagues.labs_to_join()
+  live labs = Server.labs.cards()
   var search = ""
 
   <div class="card stack">

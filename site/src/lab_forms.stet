@@ -3,7 +3,7 @@ import editing { Draft }
 import text_search
 import widgets/combobox
 import widgets/dialog
-import ../../src/colleagues
+import ../../share/network
 import ../../src/labs { ListedLab }
 import ../../src/rows { LabDetails, Place }
 import ./layout { Field, FormButtons, HintedField }
@@ -52,8 +52,8 @@ view LabFields(edit details: Draft<LabDetails>) {
 
 // This offers the areas that other labs have named, since a trial groups labs by that name.
 view AreaField(edit area: Draft<Place>) {
-  live labs = Server.colleagues.labs_to_join()
-  live known = Set.of((@labs else []).map(lab => copy lab.area)).keys().sorted()
+  live labs = Server.labs.cards()
+  live known = network.areas(@labs else []).map(it => copy it.name)
 
   <div class="hinted">
     <label for="area">"Area"</label>
@@ -69,6 +69,8 @@ view AreaField(edit area: Draft<Place>) {
     >
       view row(name) { {name} }
     </combobox.Combobox>
-    <small class="muted">"Your river basin or district, where one flood could close every lab."</small>
+    <small class="muted">
+      "Your river basin or district, where one flood could close every lab."
+    </small>
   </div>
 }

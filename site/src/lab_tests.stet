@@ -16,6 +16,7 @@ pub view LabTests(tests: [Capacity]) {
     promised: it.promised(),
     updated: it.updated,
   })
+
   live columns = [
     data_table.column("test", "Test"),
     data_table.column("daily", "Daily samples"),

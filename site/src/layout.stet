@@ -33,9 +33,16 @@ pub view Shell(children: view()) in Layout {
     <header>
       <Brand/>
       <nav>
-        <NavLink sections={["", "tests"]} href="/">
-          <Icon name={icons.flask_conical}/>"Our lab"
-        </NavLink>
+        if @me.is_coordinator {
+          <NavLink sections={["trial"]} href="/trial">
+            <Icon name={icons.waves}/>"Trial closure"
+          </NavLink>
+        }
+        if @me.lab is not none or not @me.is_coordinator {
+          <NavLink sections={["", "tests"]} href="/">
+            <Icon name={icons.flask_conical}/>"Our lab"
+          </NavLink>
+        }
         if @me.lab is some(lab) and lab.is_confirmed and lab.status is not :waiting {
           <NavLink sections={["requests"]} href="/requests" count={lab.to_answer}>
             <Icon name={icons.inbox}/>

@@ -65,19 +65,30 @@ pub view LoadBar(spare: Int, slices: [Slice]) {
   <div class="load" role="img" aria-label="{@total} against {spare} spare">
     <div class="slices">
       for i, slice in slices key i {
-        <span class="slice" class.marked={slice.is_marked} class.thin={slice.samples < @least_labeled} style.flex-grow="{slice.samples}">
+        <span
+          class="slice"
+          class.marked={slice.is_marked}
+          class.thin={slice.samples < @least_labeled}
+          style.flex-grow="{slice.samples}"
+        >
           <span><b>{slice.samples.with_commas()}</b>" {slice.name}"</span>
         </span>
       }
       if @total < spare {
-        <span class="free" class.thin={spare - @total < @least_labeled} style.flex-grow="{spare - @total}">
+        <span
+          class="free"
+          class.thin={spare - @total < @least_labeled}
+          style.flex-grow="{spare - @total}"
+        >
           <span><b>{(spare - @total).with_commas()}</b>" free"</span>
         </span>
       }
     </div>
     <div class="rail">
       <span class="room" style.flex-grow="{spare}"></span>
-      if @total > spare { <span class="excess" style.flex-grow="{@total - spare}"></span> }
+      if @total > spare {
+        <span class="excess" style.flex-grow="{@total - spare}"></span>
+      }
     </div>
   </div>
 }
@@ -91,6 +102,8 @@ pub view PromisedOfSpare(promised: Int, spare: Int) {
 
 // The same for a table, which has the spare capacity in another column.
 pub view PromisedFigure(promised: Int, spare: Int) {
-  if promised > spare { <span class="badge danger">"{(promised - spare).with_commas()} over"</span> " " }
+  if promised > spare {
+    <span class="badge danger">"{(promised - spare).with_commas()} over"</span> " "
+  }
   {promised.with_commas()}
 }

@@ -22,8 +22,10 @@ pub view OurLab(lab: MyLab) {
     </button>
   </header>
   <Notices lab={lab}/>
+
   loaded = @tests else return
   total = total_cover(loaded)
+
   if total.daily() > 0 { <CoverSummary cover={total}/> }
   <TestsTable tests={loaded}/>
   if @is_adding {
@@ -33,18 +35,24 @@ pub view OurLab(lab: MyLab) {
 
 view Notices(lab: MyLab) {
   match lab.status {
-    :waiting => <p class="alert">"A coordinator hasn't admitted your lab yet. You can list your tests while you wait."</p>
+    :waiting => <p class="alert">
+      "A coordinator hasn't admitted your lab yet. You can list your tests while you wait."
+    </p>
     :removed => <p class="alert danger">"A coordinator has removed your lab from the network."</p>
     :admitted => {}
   }
   if lab.to_answer > 0 {
     <p class="alert primary">
-      <a href="/requests">"{lab.to_answer.with_noun("request is", "requests are")} waiting for our answer."</a>
+      <a href="/requests">
+        "{lab.to_answer.with_noun("request is", "requests are")} waiting for our answer."
+      </a>
     </p>
   }
   if lab.to_let_in > 0 {
     <p class="alert">
-      <a href="/labs/{lab.id}">"{lab.to_let_in.with_noun("person has", "people have")} asked to join our staff."</a>
+      <a href="/labs/{lab.id}">
+        "{lab.to_let_in.with_noun("person has", "people have")} asked to join our staff."
+      </a>
     </p>
   }
 }
@@ -57,7 +65,16 @@ fn total_cover(tests: [TestSummary]) -> Cover {
   }
 }
 
-data TestRow { test: Text, daily: Int, firm: Int, contested: Int, unbacked: Int, spare: Int, promised: Int }
+data TestRow {
+  test: Text,
+  daily: Int,
+  firm: Int,
+  contested: Int,
+  unbacked: Int,
+  spare: Int,
+  promised: Int,
+}
+
 TestRow is fields.Fields
 
 fn TestRow.new(summary: TestSummary) -> TestRow {
@@ -81,7 +98,9 @@ view TestsTable(tests: [TestSummary]) {
     view cell(row, field) {
       match field {
         "test" => <a class="row-link" href="/tests/{row.test}">{row.test}</a>
-        "backup" => <BackupCell cover={Cover { firm: row.firm, contested: row.contested, unbacked: row.unbacked }}/>
+        "backup" => <BackupCell
+          cover={Cover { firm: row.firm, contested: row.contested, unbacked: row.unbacked }}
+        />
         "promised" => <PromisedFigure promised={row.promised} spare={row.spare}/>
         else => "{@table.cell_text(row, field)}"
       }

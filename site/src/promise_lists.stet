@@ -15,7 +15,9 @@ import ./suggestions { PartnerName }
 pub view OurBackups(plan: Plan) {
   <section class="backups">
     <h2>"Standing by for us"</h2>
-    if plan.backups.is_empty() { <p class="muted">"No lab has promised to take these samples yet."</p> }
+    if plan.backups.is_empty() {
+      <p class="muted">"No lab has promised to take these samples yet."</p>
+    }
     <ul class="list partners">
       for backup in plan.backups key backup.lab.id { <BackupRow backup={backup} ours={plan.ours}/> }
     </ul>
@@ -73,7 +75,10 @@ pub view CountingOnUs(ours: Capacity) {
         <li>
           <div>
             <a href="/labs/{promise.lab.id}">{promise.lab.name}</a>
-            <small>"{promise.lab.town}, {promise.lab.area} · promised " <RelativeTime at={promise.since} is_past={true}/></small>
+            <small>
+              "{promise.lab.town}, {promise.lab.area} · promised "
+              <RelativeTime at={promise.since} is_past={true}/>
+            </small>
           </div>
           <span class="number">"{promise.samples.with_commas()} a day"</span>
           <ChangeButton standing={standing(ours, promise.lab.id)} partner={promise.lab.name}/>
@@ -87,10 +92,16 @@ view ChangeButton(standing: Standing, partner: Str) {
   var is_open = false
 
   <div class="change">
-    <button class="ghost" aria-label="Reduce or end the promise with {partner}" on.click={@is_open = true}>
+    <button
+      class="ghost"
+      aria-label="Reduce or end the promise with {partner}"
+      on.click={@is_open = true}
+    >
       "Reduce or end"
     </button>
-    if @is_open { <ChangeDialog standing={standing} partner={partner} on.close={@is_open = false}/> }
+    if @is_open {
+      <ChangeDialog standing={standing} partner={partner} on.close={@is_open = false}/>
+    }
   </div>
 }
 

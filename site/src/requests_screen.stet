@@ -72,11 +72,24 @@ view RequestToAnswer(request: OpenRequest) {
     }
     <div class="row">
       if @terms.asked.samples <= @terms.spare {
-        <button class="primary" aria-label="Accept {@name}'s {@terms.asked.pairing.test}" on.click={accept()}>"Accept"</button>
+        <button
+          class="primary"
+          aria-label="Accept {@name}'s {@terms.asked.pairing.test}"
+          on.click={accept()}
+        >
+          "Accept"
+        </button>
       }
-      <button aria-label="Decline {@name}'s {@terms.asked.pairing.test}" on.click={@is_declining = true}>"Decline"</button>
+      <button
+        aria-label="Decline {@name}'s {@terms.asked.pairing.test}"
+        on.click={@is_declining = true}
+      >
+        "Decline"
+      </button>
     </div>
-    if @is_declining { <DeclineDialog request={request} on.close={@is_declining = false}/> }
+    if @is_declining {
+      <DeclineDialog request={request} on.close={@is_declining = false}/>
+    }
   </article>
 }
 
@@ -88,7 +101,8 @@ fn load_if_accepted(request: OpenRequest) -> List<Slice> {
 
 view Consequence(terms: Terms) {
   live total = terms.promised_to_others + terms.asked.samples
-  live promised = "We'd have promised {@total.with_commas()} of our {terms.spare.with_commas()} spare"
+  live promised =
+    "We'd have promised {@total.with_commas()} of our {terms.spare.with_commas()} spare"
 
   if terms.asked.samples > terms.spare {
     <p class="consequence danger">
@@ -107,7 +121,10 @@ view DeclineDialog(request: OpenRequest, on.close) {
   live decision = calls.deciding_on(request.terms.asked)
 
   <dialog.Dialog aria-label="Decline the request" on.close={on.close()}>
-    <form key={request.terms.asked.id} on.submit={await Server.requests.decline(@decision.seen, form)}>
+    <form
+      key={request.terms.asked.id}
+      on.submit={await Server.requests.decline(@decision.seen, form)}
+    >
       <h2>"Decline {request.partner.name}'s request?"</h2>
       <p>"They asked for {what_is_asked(request)}. If you could take fewer, say how many."</p>
       <NoteField/>
@@ -122,7 +139,9 @@ view SentRequest(request: OpenRequest) {
   <li>
     <div>
       {what_is_asked(request)}
-      <small>"Asked of {request.partner.name} · " <RelativeTime at={request.at} is_past={true}/></small>
+      <small>
+        "Asked of {request.partner.name} · " <RelativeTime at={request.at} is_past={true}/>
+      </small>
     </div>
     <button
       class="ghost"

@@ -117,6 +117,7 @@ view AskDialog(plan: Plan, partner: Capacity, on.close) {
       if @current > 0 {
         <p>"They stand by for {@current} of yours now. If they accept, this replaces that."</p>
       }
+      // allow(unchecked-edit): The number is only a suggestion, for a request that's new.
       <HintedField
         label="Samples a day"
         hint="You can ask them for up to {matching.largest_promise(partner, plan.ours).with_commas()}."

@@ -1,0 +1,75 @@
+import test_tabs { BrowserTab, becomes_true, css }
+import server/scenarios { anonymous }
+import ./account { signed_in }
+import ./labs { admitted_lab, waiting_lab }
+import ./listings { coliform, list_test, nitrate }
+import ./main { play }
+import ./people { invited }
+import ./region { lead, wend_valley }
+import ./requests { agree, asking, nitrate_lab }
+
+with scenarios
+
+fn totals(tab: BrowserTab) -> List<Text> { tab.texts(css(".stats dd")) }
+fn gaps(tab: BrowserTab) -> List<Text> { tab.texts(css(".gaps tbody tr")) }
+
+test "a flood closes two labs that count on the same backup" with test_tabs {
+  play(() => {
+    _ = wend_valley()
+    tab = invited("coco", :coordinator).0.open_tab("/")
+    tab.click("Millbrook Water Works")
+    expect totals(tab) == ["117", "112", "5"]
+
+    // County has room for 70 of the 100 coliform samples, and for 30 of the 35 nitrate samples.
+    tab.click("Close all of Lower Wend")
+    expect totals(tab) == ["180", "112", "68"]
+    overloaded = "County Public Health Lab is overloaded."
+    expect gaps(tab) == [
+      "{coliform} Millbrook Water Works Millbrook 38 of 80 Ferryton Utilities Lab is closed too. {overloaded} It has promises for only 75.",
+      "{coliform} Ferryton Utilities Lab Ferryton 17 of 45 {overloaded} It has promises for only 40.",
+      "{nitrate} Ferryton Utilities Lab Ferryton 9 of 18 {overloaded} It has promises for only 10.",
+      "{nitrate} Millbrook Water Works Millbrook 4 of 25 {overloaded}",
+    ]
+
+    tab.reload()
+    tab.click("Ridgeline Analytical")
+    expect totals(tab) == ["230", "100", "130"]
+    expect gaps(tab).has("{lead} Ridgeline Analytical Ashby 30 of 30 It has no backup.")
+    tab.click("Start again")
+    expect not tab.is_checked("Ridgeline Analytical") and totals(tab).is_empty()
+  })
+}
+
+test "an open request covers nothing, and a trial follows a new promise" with test_tabs {
+  play(() => {
+    (alder, birch) = (nitrate_lab("Alder", 30, 0), nitrate_lab("Birch", 0, 30))
+    alder.staff.send(asking(nitrate_lab("Cedar", 0, 30), 30))
+    tab = signed_in("admin").open_tab("/trial?closed={alder.id}")
+    expect totals(tab) == ["30", "0", "30"]
+    agree(alder, birch, 30)
+    expect becomes_true(15s, () => totals(tab) == ["30", "30", "0"])
+    expect tab.is_visible("Every listed sample has a backup with room for it.")
+  })
+}
+
+test "a closed lab that has listed nothing isn't called covered" with test_tabs {
+  play(() => {
+    tab = signed_in("admin").open_tab("/trial?closed={admitted_lab("Alder").id}")
+    expect tab.texts(css(".alert"))
+      == ["No tests are listed for Alder, so those samples aren't counted."]
+  })
+}
+
+test "only a coordinator runs a trial, and only on the network's labs" {
+  play(() => {
+    (alder, fir) = (nitrate_lab("Alder", 30, 0), waiting_lab("Fir"))
+    list_test(fir, nitrate, 99, 99)
+    running = Server.trials.run([alder.id, alder.id, fir.id, "no-such-lab"])
+    expect alder.staff.send(running) fails e and e.kind is :forbidden
+    expect anonymous().send(running) fails e and e.kind is :signed_out
+
+    trial = signed_in("admin").send(running)
+    expect trial.closed.size == 1 and trial.tests[0].needs.map(need => need.uncovered) == [30]
+    expect trial.tests[0].room.is_empty()
+  })
+}
