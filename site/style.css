@@ -78,11 +78,12 @@ blockquote { margin-block: .25rem; padding-inline-start: .75rem; border-inline-s
 .picker h2 { font-size: .75rem; letter-spacing: .04em; text-transform: uppercase; color: var(--muted-foreground) }
 .picker .row { margin-bottom: .25rem }
 .picker .link { font-size: .8rem }
-.picker label { margin-inline: -.5rem; padding: .35rem .5rem; border-radius: 6px; width: auto }
+.picker label { margin: 2px -.5rem; padding: .35rem .5rem; border-radius: 6px; width: auto }
 .picker label.closed { background: var(--destructive-soft); color: var(--destructive); font-weight: 500 }
 .picker input:checked { border-color: var(--destructive-fill); background-color: var(--destructive-fill) }
 .results { --gap: 1rem }
 .results > section { margin-top: 1rem }
+.where { display: grid; padding-block: .25rem }
 .closed-labs { max-width: none; font-weight: 500 }
 .stats .short { color: var(--destructive) }
 @media screen and (width >= 64rem) { .picker { position: sticky; top: 1rem; max-height: calc(100dvh - 2rem); overflow-y: auto } }
@@ -91,6 +92,33 @@ blockquote { margin-block: .25rem; padding-inline-start: .75rem; border-inline-s
   .picker { grid-template-columns: repeat(auto-fill, minmax(13rem, 1fr)); max-height: 17rem; overflow-y: auto }
 }
 @media print { .picker { display: none } .trial { display: block } }
+
+/* Where a test's samples would go */
+.flows .card + .card { margin-top: 1rem }
+.flows .card { --gap: .75rem; break-inside: avoid }
+.diagram { display: grid; grid-template-columns: minmax(0, 5fr) minmax(0, 5fr) minmax(0, 5fr); align-items: start; print-color-adjust: exact }
+.diagram ul, .routes { margin: 0; padding: 0; list-style: none }
+.diagram ul { display: grid; grid-template-columns: minmax(0, 1fr); grid-auto-rows: var(--row-height); align-items: center }
+.diagram li { display: grid; align-content: center; height: calc(var(--row-height) - 8px); margin: 0; padding-inline: .6rem; border-radius: 6px; background: var(--selected); line-height: 1.3 }
+.diagram li b { overflow: hidden; text-overflow: ellipsis; white-space: nowrap; font-weight: 500 }
+.diagram li small { color: var(--muted-foreground) }
+.diagram .closed { background: var(--secondary) }
+.diagram .overloaded { background: var(--warning-soft) }
+.diagram .overloaded small { color: var(--warning) }
+.diagram .nowhere { background: var(--destructive-soft) }
+.diagram .nowhere > * { color: var(--destructive) }
+.diagram svg { width: 100%; max-width: none }
+.diagram path { vector-effect: non-scaling-stroke; stroke-width: 1; fill-opacity: .4; stroke-opacity: .5 }
+.ribbon-covered { fill: var(--chart-1); stroke: var(--chart-1) }
+.ribbon-uncovered { fill: var(--destructive-fill); stroke: var(--destructive-fill) }
+.diagram .ribbon-broken { fill: none; stroke: var(--muted-foreground); stroke-width: 1.5; stroke-opacity: 1; stroke-dasharray: 4 4 }
+.routes, .room-left { max-width: none; font-size: .9rem }
+.routes b { font-weight: 500 }
+.room-left { color: var(--muted-foreground) }
+@media (width < 36rem) {
+  .diagram { grid-template-columns: minmax(0, 4fr) minmax(0, 2fr) minmax(0, 5fr); font-size: .75rem }
+  .diagram li small { font-size: .7rem; line-height: 1.1 }
+}
 
 /* Signing in */
 .welcome {

@@ -25,16 +25,16 @@ test "a flood closes two labs that count on the same backup" with test_tabs {
     expect totals(tab) == ["180", "112", "68"]
     overloaded = "County Public Health Lab is overloaded."
     expect gaps(tab) == [
-      "{coliform} Millbrook Water Works Millbrook 38 of 80 Ferryton Utilities Lab is closed too. {overloaded} It has promises for only 75.",
-      "{coliform} Ferryton Utilities Lab Ferryton 17 of 45 {overloaded} It has promises for only 40.",
-      "{nitrate} Ferryton Utilities Lab Ferryton 9 of 18 {overloaded} It has promises for only 10.",
-      "{nitrate} Millbrook Water Works Millbrook 4 of 25 {overloaded}",
+      "{coliform} Millbrook Water Works, Millbrook Ferryton Utilities Lab is closed too. {overloaded} Backup is promised for only 75. 38 of 80",
+      "{coliform} Ferryton Utilities Lab, Ferryton {overloaded} Backup is promised for only 40. 17 of 45",
+      "{nitrate} Ferryton Utilities Lab, Ferryton {overloaded} Backup is promised for only 10. 9 of 18",
+      "{nitrate} Millbrook Water Works, Millbrook {overloaded} 4 of 25",
     ]
 
     tab.reload()
     tab.click("Ridgeline Analytical")
     expect totals(tab) == ["230", "100", "130"]
-    expect gaps(tab).has("{lead} Ridgeline Analytical Ashby 30 of 30 It has no backup.")
+    expect gaps(tab).has("{lead} Ridgeline Analytical, Ashby No backup is promised. 30 of 30")
     tab.click("Start again")
     expect not tab.is_checked("Ridgeline Analytical") and totals(tab).is_empty()
   })
@@ -71,5 +71,32 @@ test "only a coordinator runs a trial, and only on the network's labs" {
     trial = signed_in("admin").send(running)
     expect trial.closed.size == 1 and trial.tests[0].needs.map(need => need.uncovered) == [30]
     expect trial.tests[0].room.is_empty()
+  })
+}
+
+test "the drawing shows each backup's load, and who still has room" with test_tabs {
+  play(() => {
+    valley = wend_valley()
+    tab = signed_in("admin").open_tab("/trial?closed={valley.millbrook.id},{valley.ferry.id}")
+    expect tab.texts(css(".flows .badge")) == ["55 uncovered", "13 uncovered", "All covered"]
+
+    card = "article[aria-label='{coliform}']"
+    expect tab.texts(css("{card} .diagram small"))
+      == ["80 a day", "45 a day", "Closed too", "Needed for 100, room for 70", "55 a day"]
+    expect tab.texts(css("{card} .overloaded b")) == ["County Public Health Lab"]
+    expect tab.texts(css("{card} .routes li")) == [
+      "Millbrook Water Works: room for 42 at County Public Health Lab, leaving 38.",
+      "Ferryton Utilities Lab: room for 28 at County Public Health Lab, leaving 17.",
+    ]
+    expect tab.texts(css("{card} .room-left")) == [
+      "There would still be room at Ridgeline Analytical (35), Eastfield College Lab (25), and Harbor District Lab (10).",
+    ]
+
+    // Millbrook's 80 samples are the thickest stack, so each is 0.55 high. They begin at 8, and its
+    // 38 uncovered ones go to the third row, at the top of a stack of 55.
+    expect tab.count(css("{card} path")) == 5
+    expect tab.attribute(css("{card} path:nth-child(1)"), "class") == "ribbon-broken"
+    expect tab.attribute(css("{card} path:nth-child(3)"), "d")
+      == "M0 31.1 C50 31.1 50 134.9 100 134.9 V155.8 C50 155.8 50 52.0 0 52.0 Z"
   })
 }

@@ -34,9 +34,9 @@ fn reasons(need: Need, loads: [Load]) -> List<Text> {
   }
 
   if promised == 0 {
-    found.push("It has no backup.")
+    found.push("No backup is promised.")
   } else if promised < need.daily {
-    found.push("It has promises for only {promised.with_commas()}.")
+    found.push("Backup is promised for only {promised.with_commas()}.")
   }
 
   found
@@ -45,10 +45,9 @@ fn reasons(need: Need, loads: [Load]) -> List<Text> {
 pub view GapsTable(trial: Trial) {
   live gaps = gaps_in(trial)
   live columns = [
-    data_table.column("test", "Test", cell_class: "wrap"),
-    data_table.column("lab", "Where", cell_class: "wrap"),
-    data_table.column("uncovered", "Uncovered"),
-    data_table.column("why", "Why", sortable: false, cell_class: "wrap"),
+    data_table.column("test", "Test"),
+    data_table.column("lab", "Where, and why", cell_class: "wrap"),
+    data_table.column("uncovered", "Uncovered", cell_class: "card-top"),
   ]
   live table = data_table.table(@gaps, gap => gap.id, @columns, default_sort: "-uncovered")
 
@@ -57,7 +56,7 @@ pub view GapsTable(trial: Trial) {
     <data_table.Table table={@table} label="What would go untested">
       view cell(gap, field) {
         match field {
-          "lab" => <div>{gap.lab} <div class="muted">{gap.town}</div></div>
+          "lab" => <div class="where">"{gap.lab}, {gap.town}"<small class="muted">{gap.why}</small></div>
           "uncovered" => <span>
             <b class="danger">{gap.uncovered.with_commas()}</b> " of {gap.daily.with_commas()}"
           </span>

@@ -102,6 +102,7 @@ view AskDialog(plan: Plan, partner: Capacity, on.close) {
     <form
       key={partner.lab.id}
       on.submit={
+        // allow(unchecked-edit): The number is only a suggestion, for a request that's new.
         await Server.requests.ask(partner.lab.id, partner.test, form)
         toasts.show("Your request has gone to {partner.lab.name}.", kind: :success)
         on.close()
@@ -117,7 +118,6 @@ view AskDialog(plan: Plan, partner: Capacity, on.close) {
       if @current > 0 {
         <p>"They stand by for {@current} of yours now. If they accept, this replaces that."</p>
       }
-      // allow(unchecked-edit): The number is only a suggestion, for a request that's new.
       <HintedField
         label="Samples a day"
         hint="You can ask them for up to {matching.largest_promise(partner, plan.ours).with_commas()}."

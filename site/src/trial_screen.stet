@@ -3,6 +3,7 @@ import locale
 import ../../share/network { Area }
 import ../../src/labs
 import ../../src/trials { Trial }
+import ./flows { Flows }
 import ./gaps { GapsTable }
 import ./layout { Shell }
 
@@ -105,4 +106,5 @@ view Results(trial: Trial) {
   } else if not @needs.is_empty() {
     <p class="alert success">"Every listed sample has a backup with room for it."</p>
   }
+  if not trial.tests.is_empty() { <Flows tests={trial.tests}/> }
 }
