@@ -10,6 +10,8 @@ pub data LabCard { key id: Text, name: Text, town: Text, area: Text }
 // Areas are typed by hand, so they're compared by this and not by their spelling.
 pub fn LabCard.area_key(self) -> Text { unicode.name_key(@area) }
 
+pub fn ids_of(labs: [LabCard]) -> List<Text> { labs.map(lab => copy lab.id) }
+
 // A lab that's counting on a backup for `samples` of its `daily` samples.
 pub data Reliance { lab: LabCard, samples: Samples, daily: Samples, since: Moment }
 

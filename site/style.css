@@ -82,7 +82,9 @@ blockquote { margin-block: .25rem; padding-inline-start: .75rem; border-inline-s
 .picker label.closed { background: var(--destructive-soft); color: var(--destructive); font-weight: 500 }
 .picker input:checked { border-color: var(--destructive-fill); background-color: var(--destructive-fill) }
 .results { --gap: 1rem }
-.results > section { margin-top: 1rem }
+.results > * + section { margin-top: 1rem }
+.risks > li { padding-block: .75rem }
+.risks .gauge { flex: 0 0 min(13rem, 40%) }
 .where { display: grid; padding-block: .25rem }
 .closed-labs { max-width: none; font-weight: 500 }
 .stats .short { color: var(--destructive) }

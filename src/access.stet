@@ -264,3 +264,9 @@ pub fn State.history_page(
 
 // An event keeps a lab's id, and is shown with the name that the lab has now.
 pub fn State.lab_name(self, lab_id: Str) -> Text { @card(lab_id).name }
+
+// ## Saved trials
+
+pub fn State.saved_drills(self, _coordinator: Staff) -> List<(Text, Drill)> {
+  @drills.all().to_list()
+}

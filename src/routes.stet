@@ -5,6 +5,7 @@ import ./account
 import ./account_mail
 import ./catalog
 import ./colleagues
+import ./drills
 import ./history
 import ./labs
 import ./listings
@@ -29,6 +30,7 @@ pub fn add(edit router: backend.Router) {
   account.add_routes(edit router)
   catalog.add_routes(edit router)
   colleagues.add_routes(edit router)
+  drills.add_routes(edit router)
   history.add_routes(edit router)
   labs.add_routes(edit router)
   listings.add_routes(edit router)

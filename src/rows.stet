@@ -111,3 +111,11 @@ pub data Event {
   user_id: Text,
   at: Moment,
 }
+
+// ## Saved trials
+
+pub type DrillName = Text
+  where not it.is_blank() and it.char_count() <= 80, "Enter a name of up to 80 characters."
+
+// A set of labs that a coordinator wants to try closing again.
+pub data Drill { name: DrillName, lab_ids: List<Text> }

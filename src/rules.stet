@@ -9,7 +9,7 @@ pub State is saved_state.Stored {
 
   fn rules(before: State, after: State, edit tx: saved_state.Tx) {
     // A new table won't compile until it's listed here.
-    State { names, labs: _, seats: _, listings, requests: _, promises, history } = after
+    State { names, labs: _, seats: _, listings, requests: _, promises, history, drills } = after
     author = Author { id: tx.user_id, is_coordinator: tx.role >= Role.coordinator.rank() }
 
     only_own_name = names.all_changes(before.names, (user_id, _, _) => user_id == author.id)
@@ -70,6 +70,12 @@ pub State is saved_state.Stored {
     kept_history =
       tx.keeps_rule("history is never changed", history.all_old_rows(before.history, _ => false))
     proved require kept_history
+
+    kept_drills = tx.keeps_rule(
+      "only a coordinator can save or delete a trial",
+      drills.all_changes(before.drills, (_, _, _) => author.is_coordinator),
+    )
+    proved require kept_drills
   }
 
   // A new release also tests this on the rows that it starts with.

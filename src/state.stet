@@ -14,7 +14,7 @@ import server/store
 import ../share/network { Capacity, LabCard, Reliance }
 import ./roles { Role }
 import ./rows {
-  Event, Figures, Lab, LabIndexes, Listing, ListingIndexes, Pairing, Promise, PromiseIndexes,
+  Drill, Event, Figures, Lab, LabIndexes, Listing, ListingIndexes, Pairing, Promise, PromiseIndexes,
   Request, RequestIndexes, SomeSamples, Seat, SeatIndexes, UserName,
 }
 
@@ -33,6 +33,8 @@ pub type State {
 
   // By lab and id. Each row belongs to that lab, and these are the only copies of anyone's notes.
   history: store.Table<(Text, Text), Private<Event>> = store.Table(),
+
+  drills: store.Table<Text, Drill> = store.Table(),  // by id
 }
 
 pub State is store.Tables
@@ -100,6 +102,8 @@ pub fn State.add_lab(edit self, id: Str, take lab: Lab) { @labs.insert(id, lab) 
 pub fn State.put_lab(edit self, id: Str, take lab: Lab) { @labs.put(id, lab) }
 pub fn State.put_seat(edit self, user_id: Str, take seat: Seat) { @seats.put(user_id, seat) }
 pub fn State.remove_seat(edit self, user_id: Str) { @seats.remove(user_id) }
+pub fn State.add_drill(edit self, id: Str, take drill: Drill) { @drills.insert(id, drill) }
+pub fn State.remove_drill(edit self, id: Str) { @drills.remove(id) }
 
 pub fn State.add_event(edit self, id: Str, event: Event) {
   (asker_id, backup_id) = (event.pairing.asker_id, event.pairing.backup_id)

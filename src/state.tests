@@ -168,3 +168,9 @@ test "history is never changed" {
   expect not is_allowed("ann", db => db.history.remove(("alder", "1")))
   expect not is_allowed("ann", db => db.history.put(("alder", "1"), Private("alder", event("elm"))))
 }
+
+test "only a coordinator can save a trial" {
+  flood = Drill { name: "Flood", lab_ids: ["alder"] }
+  expect is_allowed("coco", db => db.drills.put("1", flood))
+  expect not is_allowed("ann", db => db.drills.put("1", flood))
+}

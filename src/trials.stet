@@ -18,15 +18,13 @@ export query run(coordinator: Staff, db: State, closed_ids: List<Text>) -> Trial
   region = db.region(db.network_viewer(User.of_staff(coordinator)))
   ticked = Set.of(closed_ids)
   closed = db.lab_cards().filter(lab => ticked.has(lab.id))
-  tests = region.map((test, capacities) => test_outcome(test, capacities, ids_of(closed)))
+  tests = region.map((test, capacities) => test_outcome(test, capacities, network.ids_of(closed)))
   Trial {
     closed,
     tests: tests.filter(outcome => not outcome.needs.is_empty()),
     unlisted: closed.filter(lab => not lists_a_test(region, lab)).map(lab => copy lab.name),
   }
 }
-
-fn ids_of(labs: [LabCard]) -> List<Text> { labs.map(lab => copy lab.id) }
 
 fn lists_a_test(region: Map<Text, List<Capacity>>, lab: LabCard) -> Bool {
   region.any((_, capacities) => capacities.any(capacity => capacity.lab.id == lab.id))

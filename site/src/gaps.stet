@@ -56,7 +56,9 @@ pub view GapsTable(trial: Trial) {
     <data_table.Table table={@table} label="What would go untested">
       view cell(gap, field) {
         match field {
-          "lab" => <div class="where">"{gap.lab}, {gap.town}"<small class="muted">{gap.why}</small></div>
+          "lab" => <div class="where">
+            "{gap.lab}, {gap.town}"<small class="muted">{gap.why}</small>
+          </div>
           "uncovered" => <span>
             <b class="danger">{gap.uncovered.with_commas()}</b> " of {gap.daily.with_commas()}"
           </span>

@@ -1,8 +1,10 @@
 // A coordinator ticks labs as closed, and sees which tests would go uncovered, and where.
+import icons { Icon }
 import locale
 import ../../share/network { Area }
 import ../../src/labs
 import ../../src/trials { Trial }
+import ./drill_list { Drills, SaveDrillDialog }
 import ./flows { Flows }
 import ./gaps { GapsTable }
 import ./layout { Shell }
@@ -16,6 +18,7 @@ view TrialScreen(edit closed: Text = "") at "/trial" in Shell {
   live trial = await Server.trials.run(ids_in(@closed))
   live labs = await Server.labs.cards()
   live closed_ids = ids_in(@closed)
+  var is_saving = false
 
   fn set_closed(ids: [Text], is_closed: Bool) {
     others = ids_in(@closed).filter(id => not ids.has(id))
@@ -28,8 +31,16 @@ view TrialScreen(edit closed: Text = "") at "/trial" in Shell {
       <h1>"Trial closure"</h1>
       <p>"Tick the labs that would be closed. Nothing is changed, and no lab is told."</p>
     </hgroup>
-    if not @closed_ids.is_empty() { <button on.click={@closed = ""}>"Start again"</button> }
+    if not @closed_ids.is_empty() {
+      <button class="ghost" on.click={@is_saving = true}>
+        <Icon name={icons.bookmark}/>"Save"
+      </button>
+      <button on.click={@closed = ""}>"Start again"</button>
+    }
   </header>
+  if @is_saving {
+    <SaveDrillDialog closed_ids={@closed_ids} on.close={@is_saving = false}/>
+  }
   if @labs.is_empty() {
     <p class="empty">
       "No lab is in the network yet. Once one has registered, admit it from "
@@ -45,7 +56,7 @@ view TrialScreen(edit closed: Text = "") at "/trial" in Shell {
     </div>
     <div class="stack results">
       if @trial.closed.is_empty() {
-        <p class="empty">"Every lab is open."</p>
+        <Drills/>
       } else {
         <Results trial={@trial}/>
       }
@@ -54,7 +65,7 @@ view TrialScreen(edit closed: Text = "") at "/trial" in Shell {
 }
 
 view AreaPicker(area: Area, closed: [Text], on.tick: (List<Text>, Bool)) {
-  live ids = area.labs.map(lab => copy lab.id)
+  live ids = network.ids_of(area.labs)
   live is_all_closed = @ids.all(id => closed.has(id))
 
   <div role="group" aria-label={area.name}>

@@ -1,0 +1,59 @@
+import test_tabs { css }
+import server/scenarios
+import ./account { signed_in }
+import ./main { play }
+import ./people { invited }
+import ./region { wend_valley }
+import ./requests { agree, nitrate_lab }
+
+with scenarios
+
+test "the areas are ranked by what they'd leave uncovered, and each opens a trial" with test_tabs {
+  play(() => {
+    _ = wend_valley()
+    tab = signed_in("admin").open_tab("/trial")
+    expect tab.texts(css(".areas a")) == ["Uplands", "Lower Wend", "Estuary", "Eastern Plain"]
+    expect tab.texts(css(".areas .gauge"))
+      == ["210 of 210 uncovered", "68 of 180 uncovered", "10 of 36 uncovered", "9 of 9 uncovered"]
+
+    tab.click(css("a", text: "Lower Wend"))
+    expect tab.is_checked("Ferryton Utilities Lab") and tab.is_checked("Millbrook Water Works")
+    expect tab.texts(css(".stats dd")) == ["180", "112", "68"]
+  })
+}
+
+test "a saved trial is run again with new promises, by another coordinator" with test_tabs {
+  play(() => {
+    (alder, birch) = (nitrate_lab("Alder", 30, 0), nitrate_lab("Birch", 7, 20))
+    tab = signed_in("admin").open_tab("/trial")
+    tab.click("Alder")
+    tab.click("Save")
+    tab.type("Name", "Spring flood")
+    tab.click("Save the trial")
+
+    agree(alder, birch, 20)
+    theirs = invited("coco", :coordinator).0.open_tab("/trial")
+    expect theirs.texts(css(".saved li")) == ["Spring flood Alder 10 of 30 uncovered"]
+    theirs.click("Delete Spring flood")
+    theirs.click("Delete")
+    expect not theirs.is_visible("Saved trials")
+  })
+}
+
+test "a saved trial needs a lab and a name of its own, and is only for coordinators" {
+  play(() => {
+    (alder, admin) = (nitrate_lab("Alder", 30, 0), signed_in("admin"))
+    saving = Server.drills.save([alder.id], "Flood")
+    admin.send(saving)
+    expect admin.send(saving) fails e and e.message == "A saved trial already has that name."
+    expect admin.send(Server.drills.save(["no-such-lab"], "Fire")) fails e
+      and e.message == "Tick at least one lab first."
+
+    id = admin.send(Server.drills.risks()).saved[0].id
+    for call in [saving, Server.drills.delete(id)] {
+      expect alder.staff.send(call) fails e and e.kind is :forbidden
+    }
+
+    expect alder.staff.send(Server.drills.risks()) fails e and e.kind is :forbidden
+  })
+}
