@@ -100,3 +100,14 @@ test "the drawing shows each backup's load, and who still has room" with test_ta
       == "M0 31.1 C50 31.1 50 134.9 100 134.9 V155.8 C50 155.8 50 52.0 0 52.0 Z"
   })
 }
+
+test "the gaps are downloaded as a spreadsheet" with test_tabs {
+  play(() => {
+    (alder, birch) = (nitrate_lab("Alder", 1200, 0), nitrate_lab("Birch", 5, 20))
+    agree(alder, birch, 20)
+    tab = signed_in("admin").open_tab("/trial?closed={alder.id}")
+    tab.click("Download")
+    expect tab.downloads()[0].text().replace("\"", "").lines()[1..]
+      == ["{nitrate},Alder,Alder Town,1200,1180,Backup is promised for only 20."]
+  })
+}

@@ -1,5 +1,8 @@
 // Which tests a trial leaves uncovered, where, and why.
+import browser
+import csv
 import fields
+import icons { Icon }
 import extra/data_table
 import ../../share/closure { Load, Need }
 import ../../src/trials { Trial }
@@ -42,6 +45,16 @@ fn reasons(need: Need, loads: [Load]) -> List<Text> {
   found
 }
 
+fn spreadsheet(gaps: [Gap]) -> Text {
+  var sheet = csv.Writer.for_people(',', [:words, :words, :words])
+  sheet.write_row(["Test", "Closed lab", "Town", "Daily samples", "Uncovered", "Why"])
+  for gap in gaps {
+    sheet.write_row([gap.test, gap.lab, gap.town, "{gap.daily}", "{gap.uncovered}", gap.why])
+  }
+
+  "\u{feff}{sheet.take_text()}"  // Excel needs this mark to read the file as UTF-8.
+}
+
 pub view GapsTable(trial: Trial) {
   live gaps = gaps_in(trial)
   live columns = [
@@ -52,7 +65,16 @@ pub view GapsTable(trial: Trial) {
   live table = data_table.table(@gaps, gap => gap.id, @columns, default_sort: "-uncovered")
 
   <section class="gaps">
-    <h2>"What would go untested"</h2>
+    <header>
+      <h2>"What would go untested"</h2>
+      <button
+        class="ghost small"
+        on.click={Files.download(File([spreadsheet(@gaps)], "uncovered-tests.csv"))}
+      >
+        <Icon name={icons.download}/>
+        "Download"
+      </button>
+    </header>
     <data_table.Table table={@table} label="What would go untested">
       view cell(gap, field) {
         match field {
