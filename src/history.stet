@@ -39,8 +39,12 @@ pub data Step { kind: EventKind, pairing: Pairing, samples: Int, note: Note = ""
 
 // Adds a step to both labs' histories. It gets a new id, unless it has to share one with a request.
 pub fn record(edit db: State, edit tx: Tx, staff: LabStaff, step: Step, id: Text? = none) {
+  side: Side = if staff.lab_id == step.pairing.asker_id { :asker } else { :backup }
+  record_for(edit db, edit tx, side, step, id: id)
+}
+
+pub fn record_for(edit db: State, edit tx: Tx, side: Side, step: Step, id: Text? = none) {
   Step { kind, pairing, samples, note } = step
-  side: Side = if staff.lab_id == pairing.asker_id { :asker } else { :backup }
   event = Event { kind, pairing, samples, note, side, user_id: tx.user_id, at: tx.now }
   db.add_event(id else tx.new_id(), event)
 }
@@ -48,6 +52,11 @@ pub fn record(edit db: State, edit tx: Tx, staff: LabStaff, step: Step, id: Text
 pub fn summary(db: State, event: Event) -> Text {
   (asker, backup) = (db.lab_name(event.pairing.asker_id), db.lab_name(event.pairing.backup_id))
   what = "{event.samples.with_noun("sample", "samples")} a day of {event.pairing.test}"
+  if event.side is :coordinator {
+    noun = if event.kind is :ended { "promise" } else { "request" }
+    return "The {noun} for {backup} to take {what} from {asker} ended, since a coordinator removed one of them"
+  }
+
   promise = if event.side is :backup { "its promise to {asker}" } else { "{backup}'s promise" }
   actor = if event.side is :backup { copy backup } else { copy asker }
   match event.kind {

@@ -1,14 +1,15 @@
-// The labs themselves: registering one, finding one, and admitting it to the network.
+// The labs themselves: registering one, finding one, and admitting or removing one.
 import calls { Edit, Seen }
 import server/backend { Staff, Tx, User }
 import ../share/network { LabCard }
 import ./account
-import ./rows { Lab, LabDetails, LabStatus, Seat }
+import ./history { Step }
+import ./rows { Lab, LabDetails, LabStatus, Promise, Request, Seat }
 import ./state { State }
 
 pub data ListedLab { key id: Text, details: LabDetails, status: LabStatus }
 
-pub data LabProfile { lab: ListedLab, is_own: Bool, may_admit: Bool }
+pub data LabProfile { lab: ListedLab, is_own: Bool, may_decide: Bool }
 
 fn ListedLab.new(id: Str, lab: Lab) -> ListedLab {
   ListedLab { id, details: lab.details, status: lab.status }
@@ -25,7 +26,7 @@ export query profile(user: User, db: State, id: Text) -> LabProfile {
   LabProfile {
     lab: ListedLab(id, lab),
     is_own: db.is_own_lab(user, id),
-    may_admit: state.is_coordinator(user) and lab.status is not :admitted,
+    may_decide: state.is_coordinator(user),
   }
 }
 
@@ -54,4 +55,27 @@ export mutation admit(coordinator: Staff, edit db: State, seen: Seen<ListedLab>)
   lab.status = :admitted
   db.check_name_is_free(id, lab)
   db.put_lab(id, lab)
+}
+
+// Turns down a lab that's waiting, or takes one out of the network. Its promises and requests end
+// with it, so that nobody goes on counting on a lab that has gone.
+export mutation remove(coordinator: Staff, edit db: State, edit tx: Tx, seen: Seen<ListedLab>) {
+  id = seen.value.id
+  lab = db.lab_to_decide_on(coordinator, id)
+  seen.check_unchanged(ListedLab(id, lab))
+  db.put_lab(id, Lab { ..lab, status: :removed })
+
+  for (pairing, Request { samples, .. }) in db.requests_of(coordinator, id) {
+    invariant db.has_told_of_changes(old db)
+
+    db.drop_request(coordinator, pairing)
+    history.record_for(edit db, edit tx, :coordinator, Step { kind: :withdrawn, pairing, samples })
+  }
+
+  for (pairing, Promise { samples, .. }) in db.promises_of(coordinator, id) {
+    invariant db.has_told_of_changes(old db)
+
+    db.drop_promise(coordinator, pairing)
+    history.record_for(edit db, edit tx, :coordinator, Step { kind: :ended, pairing, samples })
+  }
 }

@@ -2,6 +2,7 @@ import test_tabs { becomes_true, css, open_tab }
 import server/scenarios { TestClient, anonymous }
 import ./account { join_by_form, joined, signed_in }
 import ./main { play }
+import ./requests { agree, asking, nitrate_lab, promised_by, refusal }
 
 with scenarios
 
@@ -130,5 +131,40 @@ test "a coordinator begins at the trials, but can have a lab too" with test_tabs
     expect tab.is_visible("You've asked to join Alder")
     tab.click("Take back my request")
     expect tab.address() == "/trial"
+  })
+}
+
+test "removing a lab ends its promises both ways, and its partners are told" with test_tabs {
+  play(() => {
+    (alder, birch) = (nitrate_lab("Alder", 40, 40), nitrate_lab("Birch", 40, 40))
+    cedar = nitrate_lab("Cedar", 40, 40)
+    agree(alder, birch, 30)
+    agree(birch, cedar, 20)
+    agree(alder, cedar, 10)
+    cedar.staff.send(asking(birch, 5))
+    expect alder.staff.send(Server.labs.remove(Seen.of(listed(birch)))) fails e
+      and e.kind is :forbidden
+
+    office = signed_in("admin").open_tab("/labs/{birch.id}")
+    office.click("Remove from the network")
+    office.click("Remove the lab")
+    expect promised_by(birch).is_empty() and promised_by(cedar) == ["Alder 10"]
+    expect cedar.staff.send(Server.requests.open()).is_empty()
+    expect alder.staff.send(Server.history.list(none)).entries[0].summary
+      == "The promise for Birch to take 30 samples a day of Nitrate and nitrite from Alder ended, since a coordinator removed one of them"
+    expect birch.staff.send(Server.labs.directory()) fails e and e.kind is :forbidden
+    expect refusal(alder.staff, asking(birch, 5)) == "There's no such lab in the network."
+
+    office.click("Admit to the network")
+    expect promised_by(birch).is_empty()
+    agree(alder, birch, 30)
+  })
+}
+
+test "a coordinator turns down a lab, which is told so" with test_tabs {
+  play(() => {
+    fir = waiting_lab("Fir")
+    signed_in("admin").open_tab("/labs/{fir.id}").click("Turn down")
+    expect fir.staff.open_tab("/").has_text(css(".alert"), "has turned your lab down")
   })
 }

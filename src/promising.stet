@@ -88,6 +88,16 @@ fn State.check_pairing(self, pairing: Pairing) {
 
 fn wrong_number(reason: Str) -> calls.CallError { calls.invalid(reason, field: "samples") }
 
+// ## When a lab is removed
+
+pub fn State.drop_request(edit self, _coordinator: Staff, pairing: Pairing) {
+  @requests.remove(pairing)
+}
+
+pub fn State.drop_promise(edit self, _coordinator: Staff, pairing: Pairing) {
+  @promises.remove(pairing)
+}
+
 // ## Keeping a lab's figures and its promises in step
 
 pub fn State.put_listing(edit self, staff: LabStaff, test: Str, take listing: Listing) {

@@ -100,7 +100,7 @@ pub type Note = Text where it.char_count() <= 500, "Keep the note to 500 charact
 pub type EventKind = asked | accepted | declined | withdrawn | reduced | ended
 
 // Whom a person was acting for.
-pub type Side = asker | backup
+pub type Side = asker | backup | coordinator
 
 pub data Event {
   kind: EventKind,

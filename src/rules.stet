@@ -78,38 +78,52 @@ pub State is saved_state.Stored {
     proved require kept_drills
   }
 
-  // A new release also tests this on the rows that it starts with.
+  // A new release also tests these on the rows that it starts with.
   fn invariants(before: State, after: State, edit checks: saved_state.Checks) {
-    // It could be broken by raising a promise, or by lowering a lab's spare capacity.
-    promises_fit = after.promises.all_changes(before.promises, (pairing, _, _) => {
-      after.promised(pairing) <= before.promised(pairing)
-        or after.promised(pairing) <= after.figures(pairing.backup_id, pairing.test).spare
-    })
-
-    capacity_suffices = after.listings.all_changes(before.listings, (key, _, _) => {
-      after.promises_fit(key.0, key.1, after.figures(key.0, key.1).spare)
-    })
-
     kept_capacity = checks.keeps_rule(
       "no single promise exceeds its lab's spare capacity",
-      promises_fit and capacity_suffices,
+      new_promises_fit(before, after) and new_capacity_suffices(before, after),
     )
     proved require kept_capacity
+
+    nothing_left = after.labs.all_changes(before.labs, (lab_id, _, _) => {
+      after.is_in_network(lab_id)
+        or (after.promises.count_by(it => it.lab, lab_id) == 0
+          and after.requests.count_by(it => it.lab, lab_id) == 0)
+    })
+
+    checks.guard_rule("a lab outside the network has no promises or requests", nothing_left)
+
     proved require if before.is_valid() and checks.have_passed() { after.is_valid() }
   }
 }
 
-// This is the brief's rule, read straight from the rows, with none of the helpers above.
-spec fn State.is_valid(self) -> Bool {
-  every pairing: Pairing {
-    if @promises.row(pairing) is some(promise) {
-      @listings.row((pairing.backup_id, pairing.test)) is some(listing)
-        and promise.samples <= listing.figures.spare
-    }
+// This is the brief's rule, read straight from the rows, with none of the code's helpers.
+spec fn State.can_keep(self, pairing: Pairing) -> Bool {
+  if @promises.row(pairing) is some(promise) {
+    @listings.row((pairing.backup_id, pairing.test)) is some(listing)
+      and promise.samples <= listing.figures.spare
   }
 }
 
+spec fn State.is_valid(self) -> Bool {
+  every pairing: Pairing { @can_keep(pairing) }
+}
+
 pub proof fn new_state_is_valid() { claim State {}.is_valid() }
+
+fn new_promises_fit(before: State, after: State) -> Bool {
+  after.promises.all_changes(before.promises, (pairing, _, _) => {
+    after.promised(pairing) <= before.promised(pairing)
+      or after.promised(pairing) <= after.figures(pairing.backup_id, pairing.test).spare
+  })
+}
+
+fn new_capacity_suffices(before: State, after: State) -> Bool {
+  after.listings.all_changes(before.listings, (key, _, listing) => {
+    after.promises_fit(key.0, key.1, listing?.figures.spare else 0)
+  })
+}
 
 // Whoever a change is made for.
 data Author { id: Text, is_coordinator: Bool }
@@ -161,13 +175,29 @@ fn only_the_backup_accepts(before: State, after: State, author: Author) -> Bool 
 }
 
 fn only_parties_settle(before: State, after: State, author: Author) -> Bool {
-  after.requests.all_changes(before.requests, (pairing, _, _) => is_party(before, author, pairing))
+  after.requests.all_changes(
+    before.requests,
+    (pairing, _, _) => may_settle(before, after, author, pairing),
+  )
     and after.promises.all_changes(
       before.promises,
-      (pairing, _, _) => is_party(before, author, pairing),
+      (pairing, _, _) => may_settle(before, after, author, pairing),
     )
 }
 
-fn is_party(before: State, author: Author, pairing: Pairing) -> Bool {
-  before.works_at(author.id, pairing.asker_id) or before.works_at(author.id, pairing.backup_id)
+// A coordinator only has a say by removing one of the two labs.
+fn may_settle(before: State, after: State, author: Author, pairing: Pairing) -> Bool {
+  before.works_at(author.id, pairing.asker_id)
+    or before.works_at(author.id, pairing.backup_id)
+    or (author.is_coordinator and not after.may_pair(pairing))
+}
+
+// What a loop that changes several promises has to keep true, for the rule about telling both labs.
+pub spec fn State.has_told_of_changes(self, before: State) -> Bool {
+  (every lab_id: Text { @history_size(lab_id) >= before.history_size(lab_id) })
+    and every pairing: Pairing {
+      @promises.row(pairing) == before.promises.row(pairing)
+        or (@history_size(pairing.asker_id) > before.history_size(pairing.asker_id)
+          and @history_size(pairing.backup_id) > before.history_size(pairing.backup_id))
+    }
 }

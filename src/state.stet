@@ -92,6 +92,16 @@ fn State.promises_on(self, backup_id: Str, test: Str) -> List<(Pairing, Promise)
 
 // Whether each single promise that a lab has made for a test is within `spare`.
 fn State.promises_fit(self, backup_id: Str, test: Str, spare: Int) -> Bool {
+  claim if result {
+    every pairing: Pairing {
+      if pairing.backup_id == backup_id
+          and pairing.test == test
+          and @promises.row(pairing) is some(promise) {
+        promise.samples <= spare
+      }
+    }
+  }
+
   @promises_on(backup_id, test).all(((_, promise)) => promise.samples <= spare)
 }
 
@@ -106,7 +116,13 @@ pub fn State.add_drill(edit self, id: Str, take drill: Drill) { @drills.insert(i
 pub fn State.remove_drill(edit self, id: Str) { @drills.remove(id) }
 
 pub fn State.add_event(edit self, id: Str, event: Event) {
+  claim every lab_id: Text { @history_size(lab_id) >= (old self).history_size(lab_id) }
+  claim @history_size(event.pairing.asker_id) > (old self).history_size(event.pairing.asker_id)
+  claim @history_size(event.pairing.backup_id) > (old self).history_size(event.pairing.backup_id)
+
   (asker_id, backup_id) = (event.pairing.asker_id, event.pairing.backup_id)
   @history.insert((asker_id, id), Private(asker_id, event))
   @history.insert((backup_id, id), Private(backup_id, event))
 }
+
+spec fn State.history_size(self, lab_id: Text) -> Int { @history.count_in(:under(lab_id)) }

@@ -73,12 +73,13 @@ test "only a coordinator can set someone else's name" {
 test "only a coordinator can admit or remove a lab" {
   expect is_allowed("ed", db => db.labs.put("elm", lab_that_is(:waiting, "elm")))
   expect not is_allowed("ed", db => db.labs.put("elm", lab_that_is(:admitted, "elm")))
-  expect is_allowed("coco", db => db.labs.put("alder", lab_that_is(:removed, "alder")))
-  expect not is_allowed(
-    each("ann", "bo"),
-    db => db.labs.put("alder", lab_that_is(:removed, "alder")),
-  )
   expect not is_allowed("coco", db => db.labs.remove("alder"))
+
+  remover = each("coco", "ann", "bo")
+  expect (remover == "coco") == is_allowed(remover, db => {
+    db.labs.put("alder", lab_that_is(:removed, "alder"))
+    db.requests.remove(on_birch("alder"))
+  })
 }
 
 test "only a lab's staff can change its details" {
@@ -173,4 +174,14 @@ test "only a coordinator can save a trial" {
   flood = Drill { name: "Flood", lab_ids: ["alder"] }
   expect is_allowed("coco", db => db.drills.put("1", flood))
   expect not is_allowed("ann", db => db.drills.put("1", flood))
+}
+
+test "a lab outside the network has no promises or requests" {
+  keeps_promise = each(true, false)
+  expect keeps_promise != is_allowed("coco", db => {
+    db.labs.put("cedar", lab_that_is(:removed, "cedar"))
+    if not keeps_promise { db.promises.remove(on_birch("cedar")) }
+  })
+
+  expect not is_allowed("coco", db => db.labs.put("alder", lab_that_is(:removed, "alder")))
 }

@@ -70,6 +70,6 @@ pub view StatusBadge(status: LabStatus) {
   match status {
     :waiting => <span class="badge warning">"Waiting to be admitted"</span>
     :admitted => <span class="badge success">"In the network"</span>
-    :removed => <span class="badge">"Removed"</span>
+    :removed => <span class="badge">"Not in the network"</span>
   }
 }

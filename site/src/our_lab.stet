@@ -38,7 +38,9 @@ view Notices(lab: MyLab) {
     :waiting => <p class="alert">
       "A coordinator hasn't admitted your lab yet. You can list your tests while you wait."
     </p>
-    :removed => <p class="alert danger">"A coordinator has removed your lab from the network."</p>
+    :removed => <p class="alert danger">
+      "A coordinator has turned your lab down, or removed it from the network."
+    </p>
     :admitted => {}
   }
   if lab.to_answer > 0 {
