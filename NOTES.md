@@ -46,3 +46,4 @@ Who may see and do what
 - Suggestions go by the samples that a lab has promised for that test, and not by its share of its capacity. Open requests don't count. A tie goes to the lab with more to spare.
 - A saved trial keeps only which labs were ticked, and is shared by all coordinators.
 - Removing a lab ends its promises and requests both ways. Admitting it again doesn't bring them back.
+- Labs choose their tests from one list. A coordinator can add a test, and remove it again while no lab lists it.

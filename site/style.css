@@ -25,6 +25,8 @@ blockquote { margin-block: .25rem; padding-inline-start: .75rem; border-inline-s
 .history li > svg.danger { color: var(--destructive) }
 .history p, .overbooked hgroup p { max-width: none }
 
+.list.catalog { max-width: 40rem }
+
 /* Forms */
 .short-form { max-width: 28rem }
 .hinted { display: grid; gap: .25rem }

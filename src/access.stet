@@ -131,6 +131,12 @@ pub fn State.check_name_is_free(self, lab_id: Str, lab: Lab) {
 
 // ## Tests and capacity
 
+pub fn State.added_test_names(self) -> List<Text> { @added_tests.all().keys() }
+
+pub fn State.count_listings(self, _coordinator: Staff, test: Str) -> Int {
+  @listings.count_by(it => it.test, test)
+}
+
 pub fn State.lists(self, staff: LabStaff, test: Str) -> Bool { @listings.has((staff.lab_id, test)) }
 
 pub fn State.own_listing(self, staff: LabStaff, test: Str) -> Listing {

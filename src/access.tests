@@ -65,7 +65,8 @@ fn set_up_users(name: Str) -> Customer {
     staff: [copy admin, copy clerk],  // They may see every user's data.
     staff_only: [
       "/_calls/people/*", "/_calls/labs/admit", "/_calls/labs/remove", "/_calls/trials/*",
-      "/_calls/drills/*",
+      "/_calls/drills/*", "/_calls/catalog/entries", "/_calls/catalog/add",
+      "/_calls/catalog/remove",
     ],
     refused: [(signed_out, "/_calls/account/me"), (clerk, only_for_admins)],
     leavers: [(leaver, admin.new_call(Server.people.set_disabled(leaver_id, true)))],

@@ -1,10 +1,12 @@
 // The tests that a lab can list. They share one list, since two labs are only matched for a test
 // that they call by the same name.
 import calls
-import server/backend { User }
+import unicode
+import server/backend { Now, Staff, User }
 import ./rows { TestName }
+import ./state { State }
 
-const standard_tests: List<TestName> = [
+const standard_tests: List<Text> = [
   "Arsenic",
   "Chlorine residual",
   "Coliform and E. coli",
@@ -25,10 +27,44 @@ const standard_tests: List<TestName> = [
   "Volatile organics",
 ]
 
-export query names(_user: User) -> List<TestName> { standard_tests }
+fn all_names(db: State) -> List<Text> {
+  (standard_tests + db.added_test_names()).sorted_by(name => unicode.name_key(name))
+}
 
-pub fn check_has(test: Str) {
-  if not standard_tests.any(name => name == test) {
+export query names(_user: User, db: State) -> List<Text> { all_names(db) }
+
+pub fn check_has(db: State, test: Str) {
+  if not all_names(db).has(test) {
     fail calls.invalid("Choose one of the network's tests.", field: "test")
   }
+}
+
+// `labs` counts those that list the test, whether or not they're in the network.
+pub data Entry { key name: Text, labs: Int, may_remove: Bool }
+
+export query entries(coordinator: Staff, db: State) -> List<Entry> {
+  all_names(db).map(name => Entry {
+    name,
+    labs: db.count_listings(coordinator, name),
+    may_remove: removal_refusal(db, coordinator, name) is none,
+  })
+}
+
+fn removal_refusal(db: State, coordinator: Staff, name: Str) -> Text? {
+  if standard_tests.has(name) { return "The standard tests can't be removed." }
+  if db.count_listings(coordinator, name) > 0 { return "A lab lists that test, so it has to stay." }
+  none
+}
+
+export mutation add(_coordinator: Staff, edit db: State, now: Now, name: TestName) {
+  if all_names(db).any(known => unicode.name_key(known) == unicode.name_key(name)) {
+    fail calls.invalid("That test is already on the list.", field: "name")
+  }
+
+  db.add_test(unicode.trim(name), now)
+}
+
+export mutation remove(coordinator: Staff, edit db: State, name: Text) {
+  if removal_refusal(db, coordinator, name) is some(reason) { fail calls.invalid(reason) }
+  db.remove_test(name)
 }

@@ -14,7 +14,7 @@ export query at_lab(user: User, db: State, lab_id: Text) -> List<Capacity> {
 
 export mutation add(user: User, edit db: State, now: Now, test: TestName, figures: Figures) {
   staff = db.lab_staff(user)
-  catalog.check_has(test)
+  catalog.check_has(db, test)
   if db.lists(staff, test) {
     fail calls.invalid("Your lab already lists that test.", field: "test")
   }

@@ -46,8 +46,10 @@ pub SeatIndexes is store.Indexes<Text, Seat> {
 
 // ## Tests
 
+// The name is part of its screen's address, where a browser would take ".." for the folder above.
 pub type TestName = Text
-  where not it.is_blank() and it.char_count() <= 60, "Enter a test's name, in up to 60 characters."
+  where not unicode.trim(it.replace(".", "")).is_empty() and it.char_count() <= 60,
+    "Enter a test's name, in up to 60 characters."
 
 // `spare` is on top of the lab's own `daily` samples, and promises don't lower it.
 pub data Figures { daily: Samples, spare: Samples }

@@ -9,7 +9,18 @@ pub State is saved_state.Stored {
 
   fn rules(before: State, after: State, edit tx: saved_state.Tx) {
     // A new table won't compile until it's listed here.
-    State { names, labs: _, seats: _, listings, requests: _, promises, history, drills } = after
+    State {
+      names,
+      labs: _,
+      seats: _,
+      added_tests,
+      listings,
+      requests: _,
+      promises,
+      history,
+      drills,
+    } = after
+
     author = Author { id: tx.user_id, is_coordinator: tx.role >= Role.coordinator.rank() }
 
     only_own_name = names.all_changes(before.names, (user_id, _, _) => user_id == author.id)
@@ -71,11 +82,13 @@ pub State is saved_state.Stored {
       tx.keeps_rule("history is never changed", history.all_old_rows(before.history, _ => false))
     proved require kept_history
 
-    kept_drills = tx.keeps_rule(
-      "only a coordinator can save or delete a trial",
-      drills.all_changes(before.drills, (_, _, _) => author.is_coordinator),
+    only_coordinators = drills.all_changes(before.drills, (_, _, _) => author.is_coordinator)
+      and added_tests.all_changes(before.added_tests, (_, _, _) => author.is_coordinator)
+    kept_lists = tx.keeps_rule(
+      "only a coordinator can change the saved trials, or the list of tests",
+      only_coordinators,
     )
-    proved require kept_drills
+    proved require kept_lists
   }
 
   // A new release also tests these on the rows that it starts with.

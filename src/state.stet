@@ -25,6 +25,9 @@ pub type State {
   labs: store.Table<Text, Lab, store.InMemory, LabIndexes> = store.Table(),     // by id
   seats: store.Table<Text, Seat, store.InMemory, SeatIndexes> = store.Table(),  // by user id
 
+  // When each test that isn't a standard one was added, by its name.
+  added_tests: store.Table<Text, Moment> = store.Table(),
+
   // By lab and test.
   listings: store.Table<(Text, Text), Listing, store.InMemory, ListingIndexes> = store.Table(),
 
@@ -112,6 +115,8 @@ pub fn State.add_lab(edit self, id: Str, take lab: Lab) { @labs.insert(id, lab) 
 pub fn State.put_lab(edit self, id: Str, take lab: Lab) { @labs.put(id, lab) }
 pub fn State.put_seat(edit self, user_id: Str, take seat: Seat) { @seats.put(user_id, seat) }
 pub fn State.remove_seat(edit self, user_id: Str) { @seats.remove(user_id) }
+pub fn State.add_test(edit self, name: Str, now: Moment) { @added_tests.put(name, now) }
+pub fn State.remove_test(edit self, name: Str) { @added_tests.remove(name) }
 pub fn State.add_drill(edit self, id: Str, take drill: Drill) { @drills.insert(id, drill) }
 pub fn State.remove_drill(edit self, id: Str) { @drills.remove(id) }
 

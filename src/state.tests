@@ -185,3 +185,8 @@ test "a lab outside the network has no promises or requests" {
 
   expect not is_allowed("coco", db => db.labs.put("alder", lab_that_is(:removed, "alder")))
 }
+
+test "only a coordinator can add to the list of tests" {
+  expect is_allowed("coco", db => db.add_test("Radon", Moment.epoch()))
+  expect not is_allowed("ann", db => db.add_test("Radon", Moment.epoch()))
+}

@@ -5,6 +5,7 @@ import site
 import ./layout { Layout }
 import ./account_screen
 import ./capacity_screen
+import ./catalog_screen
 import ./home_screen
 import ./lab_screen
 import ./labs_screen

@@ -1,6 +1,7 @@
 // The directory of labs. A coordinator also sees those that are outside the network.
 import fields
 import extra/data_table { DataTable }
+import ../../src/account
 import ../../src/labs { ListedLab }
 import ../../src/rows { LabStatus }
 import ./layout { Shell }
@@ -21,6 +22,7 @@ fn LabRow.new(lab: ListedLab) -> LabRow {
 
 view Labs() at "/labs" in Shell {
   live labs = await Server.labs.directory()
+  live me = await Server.account.me()
   live outside = @labs.filter(lab => lab.status is not :admitted)
   live rows = @labs.filter(lab => lab.status is :admitted).map(lab => LabRow(lab))
   live columns = [
@@ -37,6 +39,10 @@ view Labs() at "/labs" in Shell {
       <h1>"Labs"</h1>
       <p>"{@rows.size.with_noun("lab", "labs")} in the network"</p>
     </hgroup>
+    if @me.is_coordinator {
+      <a class="button" href="/catalog">"List of tests"</a>
+      <a class="button" href="/people">"People"</a>
+    }
   </header>
   if not @outside.is_empty() { <OutsideLabs labs={@outside}/> }
   <DataTable table={@table} label="Labs in the network" empty="No lab has been admitted yet.">

@@ -54,7 +54,7 @@ pub view Shell(children: view()) in Layout {
             <Icon name={icons.layers}/>
             "Shared capacity"
           </NavLink>
-          <NavLink sections={["labs"]} href="/labs" count={@me.labs_to_admit}>
+          <NavLink sections={["labs", "catalog", "people"]} href="/labs" count={@me.labs_to_admit}>
             <Icon name={icons.building_2}/>
             "Labs"
           </NavLink>

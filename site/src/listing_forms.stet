@@ -22,7 +22,7 @@ pub view AddTestDialog(listed: [Text], on.close) {
       }
     >
       <h2>"List a test"</h2>
-      <div>
+      <div class="hinted">
         <label>
           "Test"
           <select name="test" required>
@@ -32,6 +32,7 @@ pub view AddTestDialog(listed: [Text], on.close) {
             }
           </select>
         </label>
+        <small class="muted">"If yours isn't here, a coordinator can add it."</small>
       </div>
       <FigureFields figures={edit @draft}/>
       <FormButtons action="Add the test" on.cancel={on.close()}/>

@@ -1,0 +1,49 @@
+import test_tabs { css }
+import server/scenarios
+import ./account { signed_in }
+import ./labs { admitted_lab }
+import ./listings { list_test }
+import ./main { play }
+import ./requests { refusal }
+
+with scenarios
+
+test "a coordinator adds a test, which can't be removed once a lab lists it" with test_tabs {
+  play(() => {
+    (alder, admin) = (admitted_lab("Alder"), signed_in("admin"))
+    name: TestName = "Iron/manganese & 1,4-dioxane (100%?) #2.js"
+    office = admin.open_tab("/labs")
+    office.click("List of tests")
+    for added in [copy name, "Typo"] {
+      office.type("New test", added)
+      office.click("Add")
+    }
+
+    office.click("Remove Typo")
+    expect not office.is_visible("Typo")
+
+    list_test(alder, name, 3, 4)
+    expect refusal(admin, Server.catalog.remove(name))
+      == "A lab lists that test, so it has to stay."
+    office.reload()
+    expect office.texts(css("li", showing: "Iron")) == ["{name} 1 lab"]
+
+    theirs = alder.staff.open_tab("/")
+    theirs.click(name)
+    theirs.reload()
+    expect theirs.texts(css("h1")) == [Text(name)]
+  })
+}
+
+test "a test is only added once, and only by a coordinator" {
+  play(() => {
+    (alder, admin) = (admitted_lab("Alder"), signed_in("admin"))
+    admin.send(Server.catalog.add("Radon"))
+    expect refusal(admin, Server.catalog.add(each(" radon", "pfas")))
+      == "That test is already on the list."
+    expect refusal(admin, Server.catalog.remove("PFAS")) == "The standard tests can't be removed."
+    for call in [Server.catalog.add("Taste"), Server.catalog.remove("Radon")] {
+      expect alder.staff.send(call) fails e and e.kind is :forbidden
+    }
+  })
+}
