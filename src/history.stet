@@ -1,6 +1,7 @@
 // What has happened between a lab and its partners. Each lab keeps a private copy.
 import server/backend { Tx, User }
 import ./account
+import ./notices
 import ./rows { Event, EventKind, Note, Pairing, Side }
 import ./state { LabStaff, State }
 
@@ -37,7 +38,8 @@ export query list(user: User, db: State, before: Text?) -> EntryPage {
 // What someone did about a pairing.
 pub data Step { kind: EventKind, pairing: Pairing, samples: Int, note: Note = "" }
 
-// Adds a step to both labs' histories. It gets a new id, unless it has to share one with a request.
+// Adds a step to both labs' histories, and mails the lab that didn't take it. The step gets a new
+// id, unless it has to share one with a request.
 pub fn record(edit db: State, edit tx: Tx, staff: LabStaff, step: Step, id: Text? = none) {
   side: Side = if staff.lab_id == step.pairing.asker_id { :asker } else { :backup }
   record_for(edit db, edit tx, side, step, id: id)
@@ -47,9 +49,38 @@ pub fn record_for(edit db: State, edit tx: Tx, side: Side, step: Step, id: Text?
   Step { kind, pairing, samples, note } = step
   event = Event { kind, pairing, samples, note, side, user_id: tx.user_id, at: tx.now }
   db.add_event(id else tx.new_id(), event)
+  if side is not :asker {
+    notices.tell(db, edit tx, pairing.asker_id, headline(db, event))
+  }
+
+  if side is not :backup {
+    notices.tell(db, edit tx, pairing.backup_id, headline(db, event))
+  }
 }
 
-pub fn summary(db: State, event: Event) -> Text {
+fn actor(db: State, event: Event) -> Text {
+  match event.side {
+    :asker => db.lab_name(event.pairing.asker_id)
+    :backup => db.lab_name(event.pairing.backup_id)
+    :coordinator => "A coordinator"
+  }
+}
+
+// What the other lab is mailed.
+fn headline(db: State, event: Event) -> Text {
+  "{actor(db, event)} {news(event.kind)} for {event.pairing.test}"
+}
+
+table news(kind: EventKind) -> Str {
+  :asked     => "asks you to stand by"
+  :accepted  => "has accepted your request"
+  :declined  => "has declined your request"
+  :withdrawn => "has withdrawn a request"
+  :reduced   => "has reduced a promise"
+  :ended     => "has ended a promise"
+}
+
+fn summary(db: State, event: Event) -> Text {
   (asker, backup) = (db.lab_name(event.pairing.asker_id), db.lab_name(event.pairing.backup_id))
   what = "{event.samples.with_noun("sample", "samples")} a day of {event.pairing.test}"
   if event.side is :coordinator {
@@ -58,13 +89,12 @@ pub fn summary(db: State, event: Event) -> Text {
   }
 
   promise = if event.side is :backup { "its promise to {asker}" } else { "{backup}'s promise" }
-  actor = if event.side is :backup { copy backup } else { copy asker }
   match event.kind {
     :asked => "{asker} asked {backup} to stand by for {what}"
     :accepted => "{backup} promised {asker} {what}"
     :declined => "{backup} declined to stand by for {asker}, for {what}"
     :withdrawn => "{asker} withdrew its request to {backup} for {what}"
-    :reduced => "{actor} reduced {promise} to {what}"
-    :ended => "{actor} ended {promise} of {what}"
+    :reduced => "{actor(db, event)} reduced {promise} to {what}"
+    :ended => "{actor(db, event)} ended {promise} of {what}"
   }
 }

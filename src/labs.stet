@@ -4,6 +4,7 @@ import server/backend { Staff, Tx, User }
 import ../share/network { LabCard }
 import ./account
 import ./history { Step }
+import ./notices
 import ./rows { Lab, LabDetails, LabStatus, Promise, Request, Seat }
 import ./state { State }
 
@@ -48,13 +49,14 @@ export mutation update(user: User, edit db: State, details: Edit<LabDetails>) ->
 }
 
 // This takes what the coordinator saw, so a lab can't change its name while they check on it.
-export mutation admit(coordinator: Staff, edit db: State, seen: Seen<ListedLab>) {
+export mutation admit(coordinator: Staff, edit db: State, edit tx: Tx, seen: Seen<ListedLab>) {
   id = seen.value.id
   var lab = db.lab_to_decide_on(coordinator, id)
   seen.check_unchanged(ListedLab(id, lab))
   lab.status = :admitted
   db.check_name_is_free(id, lab)
   db.put_lab(id, lab)
+  notices.tell(db, edit tx, id, "Your lab has been admitted to the network")
 }
 
 // Turns down a lab that's waiting, or takes one out of the network. Its promises and requests end

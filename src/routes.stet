@@ -9,6 +9,7 @@ import ./drills
 import ./history
 import ./labs
 import ./listings
+import ./notices
 import ./people
 import ./planning
 import ./promises
@@ -44,6 +45,7 @@ pub fn add(edit router: backend.Router) {
   backend.add_sign_out(edit router, database)
   router.background(() => account_mail.send_codes(database))
   router.background(() => account_mail.send_links(database))
+  router.background(() => notices.send_all())
 }
 
 // Says who sent each request.

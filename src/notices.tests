@@ -1,0 +1,70 @@
+import calls { Edit, Seen }
+import server/scenarios { Checkpoint, checkpoint, kill, start, wait }
+import ./account { joined, signed_in }
+import ./colleagues { colleague_at }
+import ./labs { details_of, listed, waiting_lab }
+import ./listings { nitrate }
+import ./main { play }
+import ./promises { standing }
+import ./requests { agree, newest_terms, nitrate_lab }
+
+with scenarios
+
+// The first line of each mail that someone has been sent since then.
+fn mail_to(name: Str, since: Checkpoint) -> List<Text> {
+  wait(1m)
+  since.outgoing_calls("MAIL {name}@example.com").map(call => Text(call.body.lines()[0]))
+}
+
+test "a request is mailed to the other lab's staff, and the answer to the asker's" {
+  play(() => {
+    (alder, birch) = (nitrate_lab("Alder", 40, 0), nitrate_lab("Birch", 0, 30))
+    _ = colleague_at(birch, "di")
+    joined("mal").send(Server.colleagues.ask_to_join(birch.id))
+    wait(1m)
+
+    since = checkpoint()
+    agree(alder, birch, 30)
+    birch.staff.send(Server.promises.end(standing(alder, birch, 30), "Our analyzer broke."))
+    for name in ["birch", "di"] {
+      expect mail_to(name, since) == ["Alder asks you to stand by for {nitrate}."]
+    }
+
+    expect mail_to("mal", since).is_empty()
+    expect mail_to("alder", since).sorted() == [
+      "Birch has accepted your request for {nitrate}.",
+      "Birch has ended a promise for {nitrate}.",
+    ]
+  })
+}
+
+test "a lab is told that it's been admitted, and both sides that a removal has ended a promise" {
+  play(() => {
+    (alder, birch) = (nitrate_lab("Alder", 40, 0), nitrate_lab("Birch", 0, 30))
+    agree(alder, birch, 30)
+    (fir, admin) = (waiting_lab("Fir"), signed_in("admin"))
+    wait(1m)
+
+    since = checkpoint()
+    admin.send(Server.labs.admit(Seen.of(listed(fir))))
+    admin.send(Server.labs.remove(Seen.of(listed(birch))))
+    expect mail_to("fir", since) == ["Your lab has been admitted to the network."]
+    for name in ["alder", "birch"] {
+      expect mail_to(name, since) == ["A coordinator has ended a promise for {nitrate}."]
+    }
+  })
+}
+
+test "a lab whose name has a line break in it still reaches its partner" {
+  play(() => {
+    (alder, birch) = (nitrate_lab("Alder", 40, 0), nitrate_lab("Birch", 0, 30))
+    renamed = Edit.of(details_of("Alder"), details_of("Alder\r\nBcc: mal@example.com"))
+    _ = alder.staff.send(Server.labs.update(renamed))
+    wait(1m)
+
+    since = checkpoint()
+    agree(alder, birch, 30)
+    expect mail_to("birch", since)
+      == ["Alder Bcc: mal@example.com asks you to stand by for {nitrate}."]
+  })
+}
