@@ -1,11 +1,18 @@
+import calls { Seen }
 import server/access_test { Customer }
 import server/scenarios { anonymous }
 import server/two_worlds
 import ./account { joined, signed_in }
-import ./listings { nitrate }
+import ./colleagues { colleague_at, seen_at }
+import ./labs { TestLab }
+import ./listings { ListedTest, coliform, list_test, nitrate }
 import ./main { play }
 import ./people { invited }
-import ./requests { nitrate_lab }
+import ./promises { standing }
+import ./requests { agree, asked, nitrate_lab }
+import ./rows { TestName }
+import ./drills
+import ./catalog
 
 // This fails if a user can see or change what's another's, or use what's only for staff. It finds
 // each export by itself, and whatever the app is meant to share is listed here.
@@ -15,12 +22,19 @@ test "each route keeps users apart" with scenarios {
     :shared("/_calls/account/join"),
     :shared("/_calls/reset/*"),
     :shared("/_calls/catalog/names"),
+    :shared("/_calls/labs/cards"),
+    :shared("/_calls/labs/directory"),
+    :shared("/_calls/labs/profile"),
+    :shared("/_calls/listings/at_lab"),
+    :shared("/_calls/planning/plan"),
+    :shared("/_calls/region/shared_capacity"),
+    :shared_input("/_calls/colleagues/ask_to_join", "lab_id"),
+    :shared_input("/_calls/requests/ask", "backup_id"),
   ])
 }
 
 // The test above lets a `:shared` route send anything. This one plays a scene twice, changing only
-// a secret, and fails if any route then sends an outsider something different. Copy it for each
-// thing that your app hides, such as a private title or a bid.
+// a secret, and fails if any route then sends an outsider something different.
 test "only coordinators can tell what a member's email address is" with scenarios {
   set_time_limit(5m)
   two_worlds.run(play, worlds => {
@@ -53,22 +67,68 @@ const only_for_admins = """
   /_calls/people/set_disabled
   """
 
-// This is called for each of two users, on one server. If the test can't make an export work, it
-// prints a line to add here, and a release waits for that.
+// What someone who has only asked to join a lab may use. Any other route has to refuse them.
+const not_for_newcomers = """
+  /_calls/* except /_calls/account/* /_calls/reset/* /_calls/session /_calls/sign_out /_calls/live
+  /_calls/labs/cards /_calls/labs/register /_calls/catalog/names /_calls/colleagues/ask_to_join
+  /_calls/colleagues/leave /_calls/colleagues/at_lab
+  """
+
+// This is called twice on one server, and each time makes two labs that back each other up. If the
+// test can't make an export work, it prints a line to add here, and a release waits for that.
 fn set_up_users(name: Str) -> Customer {
-  (user, signed_out, admin) = (joined(name), joined("old-{name}"), signed_in("admin"))
+  (lab, partner) = (nitrate_lab(name, 4, 4), nitrate_lab("partner-{name}", 4, 4))
+  (signed_out, admin) = (joined("old-{name}"), signed_in("admin"))
   expect signed_out.post("/_calls/sign_out", "").status() == 204
-  ((clerk, _), (leaver, leaver_id)) =
-    (invited("clerk-{name}", :coordinator), invited("left-{name}", :coordinator))
+  ((clerk, _), leaver) = (invited("clerk-{name}", :coordinator), colleague_at(lab, "left-{name}"))
+  newcomer = joined("new-{name}")
+  newcomer.send(Server.colleagues.ask_to_join(lab.id))
+  change_staff(name, lab)
+  change_tests(name, lab)
+  make_promises(name, lab, partner)
+  admin.send(Server.drills.save([lab.id], "Flood at {name}"))
   Customer {
-    people: [user],
+    people: [copy lab.staff, copy partner.staff],
     staff: [copy admin, copy clerk],  // They may see every user's data.
     staff_only: [
       "/_calls/people/*", "/_calls/labs/admit", "/_calls/labs/remove", "/_calls/trials/*",
       "/_calls/drills/*", "/_calls/catalog/entries", "/_calls/catalog/add",
       "/_calls/catalog/remove",
     ],
-    refused: [(signed_out, "/_calls/account/me"), (clerk, only_for_admins)],
-    leavers: [(leaver, admin.new_call(Server.people.set_disabled(leaver_id, true)))],
+    refused: [
+      (signed_out, "/_calls/account/me"),
+      (clerk, only_for_admins),
+      (newcomer, not_for_newcomers),
+    ],
+    leavers: [(leaver, lab.staff.new_call(Server.colleagues.remove(seen_at(lab, "left-{name}"))))],
   }
+}
+
+fn change_staff(name: Str, lab: TestLab) {
+  _ = colleague_at(lab, "brief-{name}")
+  lab.staff.send(Server.colleagues.remove(seen_at(lab, "brief-{name}")))
+}
+
+fn change_tests(name: Str, lab: TestLab) {
+  list_test(lab, coliform, 2, 2)
+  seen = ListedTest { test: coliform, figures: Figures { daily: 2, spare: 2 } }
+  lab.staff.send(Server.listings.remove(Seen.of(seen)))
+
+  own_test = TestName.of("Traces of {name}") else panic("that's short enough")
+  signed_in("admin").send(Server.catalog.add(own_test))
+  list_test(lab, own_test, 2, 2)
+}
+
+// Takes each step once, and leaves a promise and a request each way.
+fn make_promises(name: Str, lab: TestLab, partner: TestLab) {
+  lab.staff.send(Server.requests.decline(Seen.of(asked(partner, lab, 1).asked), "From {name}"))
+  lab.staff.send(Server.requests.withdraw(Seen.of(asked(lab, partner, 1).asked)))
+  agree(lab, partner, 3)
+  lab.staff.send(Server.promises.reduce(standing(lab, partner, 3), 2))
+  lab.staff.send(Server.promises.end(standing(lab, partner, 2)))
+
+  agree(lab, partner, 2)
+  agree(partner, lab, 2)
+  lab.staff.send(Server.requests.ask(partner.id, nitrate, 3, "From {name}"))
+  partner.staff.send(Server.requests.ask(lab.id, nitrate, 3, "For {name}"))
 }

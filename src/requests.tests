@@ -2,6 +2,7 @@ import calls { Edit, ExportCall }
 import test_tabs { becomes_true, css }
 import server/scenarios { TestClient }
 import ./account { signed_in }
+import ./colleagues { colleague_at, seen_at }
 import ./labs { TestLab, admitted_lab, waiting_lab }
 import ./listings { coliform, list_test, nitrate }
 import ./main { play }
@@ -73,6 +74,27 @@ test "only the lab that was asked can accept or decline, and only the asker can 
     birch.staff.send(accepting)
     expect promised_by(birch) == ["Alder 30"]
     expect refusal(birch.staff, accepting) == "That request is no longer open."
+  })
+}
+
+test "someone who has only asked to join a lab, or has been removed, can't act for it" {
+  play(() => {
+    (alder, birch) = (nitrate_lab("Alder", 40, 9), nitrate_lab("Birch", 9, 30))
+    (theirs, ours) = (asked(alder, birch, 30), asked(birch, alder, 9))
+    di = colleague_at(birch, "di")
+    birch.staff.send(Server.colleagues.remove(seen_at(birch, "di")))
+    if each(true, false) { di.send(Server.colleagues.ask_to_join(birch.id)) }
+
+    for call in [
+      Server.requests.accept(Seen.of(theirs)),
+      Server.requests.decline(Seen.of(theirs.asked)),
+      Server.requests.withdraw(Seen.of(ours.asked)),
+      asking(alder, 5),
+    ] {
+      expect di.send(call) fails e and e.kind is :forbidden
+    }
+
+    expect di.send(Server.history.list(none)) fails e and e.kind is :forbidden
   })
 }
 
