@@ -25,6 +25,9 @@ blockquote { margin-block: .25rem; padding-inline-start: .75rem; border-inline-s
 .history li > svg.danger { color: var(--destructive) }
 .history p, .overbooked hgroup p { max-width: none }
 
+p.alert { max-width: none }
+.list > li > .change { flex: none }
+.counting li > *, .risks > li > * { align-self: center }
 .list.catalog { max-width: 40rem }
 
 /* Forms */
@@ -89,6 +92,8 @@ blockquote { margin-block: .25rem; padding-inline-start: .75rem; border-inline-s
 .risks .gauge { flex: 0 0 min(13rem, 40%) }
 .where { display: grid; padding-block: .25rem }
 .closed-labs { max-width: none; font-weight: 500 }
+.results .stats { grid-template-columns: repeat(3, 1fr) }
+.results .stats > div { align-content: space-between }
 .stats .short { color: var(--destructive) }
 @media screen and (width >= 64rem) { .picker { position: sticky; top: 1rem; max-height: calc(100dvh - 2rem); overflow-y: auto } }
 @media (width < 64rem) {
@@ -117,6 +122,7 @@ blockquote { margin-block: .25rem; padding-inline-start: .75rem; border-inline-s
 .ribbon-uncovered { fill: var(--destructive-fill); stroke: var(--destructive-fill) }
 .diagram .ribbon-broken { fill: none; stroke: var(--muted-foreground); stroke-width: 1.5; stroke-opacity: 1; stroke-dasharray: 4 4 }
 .routes, .room-left { max-width: none; font-size: .9rem }
+.routes li + li { margin-top: .25rem }
 .routes b { font-weight: 500 }
 .room-left { color: var(--muted-foreground) }
 @media (width < 36rem) {

@@ -24,7 +24,7 @@ view LabScreen(id: Text) at "/labs/{id}" in Shell {
       <h1>{@details.name}</h1>
       <p class="row facts">
         <span><Icon name={icons.map_pin}/>"{@details.town}, {@details.area}"</span>
-        <span><Icon name={icons.phone}/>{@details.phone}</span>
+        <span><Icon name={icons.phone}/><a href="tel:{@details.phone}">{@details.phone}</a></span>
         <StatusBadge status={@profile.lab.status}/>
       </p>
     </hgroup>
@@ -55,7 +55,7 @@ view Admission(lab: ListedLab) {
   }
 
   match lab.status {
-    :admitted => <button class="ghost" on.click={remove()}>"Remove from the network"</button>
+    :admitted => <button on.click={remove()}>"Remove from the network"</button>
     :waiting => <button on.click={await Server.labs.remove(@decision.seen)}>"Turn down"</button>
     :removed => {}
   }

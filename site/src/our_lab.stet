@@ -27,7 +27,13 @@ pub view OurLab(lab: MyLab) {
   total = total_cover(loaded)
 
   if total.daily() > 0 { <CoverSummary cover={total}/> }
-  <TestsTable tests={loaded}/>
+  <section>
+    <hgroup>
+      <h2>"Our tests"</h2>
+      <p>"Open one to find a partner for it, or to update its figures."</p>
+    </hgroup>
+    <TestsTable tests={loaded}/>
+  </section>
   if @is_adding {
     <AddTestDialog listed={loaded.map(it => it.test)} on.close={@is_adding = false}/>
   }

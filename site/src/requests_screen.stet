@@ -105,15 +105,15 @@ view Consequence(terms: Terms) {
     "We'd have promised {@total.with_commas()} of our {terms.spare.with_commas()} spare"
 
   if terms.asked.samples > terms.spare {
-    <p class="consequence danger">
+    <div class="consequence danger">
       "We can't accept, since we now have only {terms.spare.with_commas()} to spare."
-    </p>
+    </div>
   } else if @total > terms.spare {
-    <p class="consequence warning">
+    <div class="consequence warning">
       "{@promised}, and be {(@total - terms.spare).with_commas()} short if those labs all closed at once."
-    </p>
+    </div>
   } else {
-    <p class="consequence">"{@promised}."</p>
+    <div class="consequence">"{@promised}."</div>
   }
 }
 

@@ -41,8 +41,11 @@ view StaffRow(person: Colleague, is_me: Bool) {
 
   <li tabindex="-1">
     <Avatar name={person.name}/>
-    <div>{person.name}<small>{person.email}</small></div>
-    if not person.is_confirmed { <span class="badge warning">"Asks to join"</span> }
+    <div>
+      {person.name}
+      if not person.is_confirmed { " " <span class="badge warning">"Asks to join"</span> }
+      <small>{person.email}</small>
+    </div>
     if is_me {
       <button class="ghost" on.click={leave()}>"Leave"</button>
     } else {

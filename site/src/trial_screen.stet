@@ -102,7 +102,7 @@ view Results(trial: Trial) {
   <p class="closed-labs">"With {locale.list(trial.closed.map(lab => copy lab.name))} closed:"</p>
   <dl class="stats" aria-live="polite">
     <div>
-      <dt>"Samples a day to move"</dt><dd>{@needs.sum(need => need.daily).with_commas()}</dd>
+      <dt>"Samples a day"</dt><dd>{@needs.sum(need => need.daily).with_commas()}</dd>
     </div>
     <div><dt>"Covered"</dt><dd>{@needs.sum(need => need.covered).with_commas()}</dd></div>
     <div><dt>"Uncovered"</dt><dd class.short={@uncovered > 0}>{@uncovered.with_commas()}</dd></div>
