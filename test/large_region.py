@@ -1,0 +1,113 @@
+#!/usr/bin/env python3
+"""Fills the built server with a large region, and checks a trial's totals and each screen's time."""
+import http.client, json, os, re, subprocess, sys, time, uuid
+
+LABS, TESTS, AREAS = 100, 10, 10
+DAILY, SPARE, PROMISED = 50, 30, 20
+PORT, PASSWORD = int(os.environ["PORT"]), "a-long-password"
+SLOWEST_QUERY = 5.0  # In seconds. This leaves room for a busy machine.
+
+
+class Person:
+    # Each person has a loopback address of their own, since sign-ins are limited by address.
+    def __init__(self, number):
+        self.source, self.cookie = (f"127.0.1.{number}", 0), ""
+
+    def call(self, export, **arguments):
+        connection = http.client.HTTPConnection("127.0.0.1", PORT, 30, self.source)
+        connection.request("POST", f"/_calls/{export}", json.dumps(arguments), {
+            "content-type": "application/json",
+            "origin": f"http://127.0.0.1:{PORT}",
+            "cookie": self.cookie,
+            "idempotency-key": str(uuid.uuid4()),
+        })
+        reply = connection.getresponse()
+        body = reply.read()
+        connection.close()
+        assert reply.status == 200, (export, reply.status, body)
+        self.cookie = reply.getheader("set-cookie", self.cookie).split(";")[0]
+        return json.loads(body)
+
+    def timed(self, export, **arguments):
+        start = time.monotonic()
+        result = self.call(export, **arguments)
+        seconds = time.monotonic() - start
+        print(f"{export}: {seconds * 1000:.0f} ms")
+        assert seconds < SLOWEST_QUERY, export
+        return result
+
+
+def wait_for(attempt):
+    for _ in range(3000):
+        if found := attempt():
+            return found
+        time.sleep(0.01)
+    sys.exit(f"gave up waiting. The log ends: {log()[-2000:]}")
+
+
+def log():
+    with open("server.log") as file:
+        return file.read()
+
+
+def mailed_codes():
+    return re.findall(r"/reset#([\w-]+)", log())
+
+
+def add_lab(admin, number, tests):
+    person, email = Person(number + 2), f"lab{number}@example.com"
+    admin.call("people/invite", name=f"Person {number}", email=email, role="member")
+    code = wait_for(lambda: mailed_codes()[number:])[0]
+    person.call("reset/set_password", code=code, password=PASSWORD)
+    person.call("account/sign_in", email=email, password=PASSWORD)
+
+    area = f"Area {number * AREAS // LABS}"
+    details = {"name": f"Lab {number}", "town": "Town", "area": area, "phone": "555-0100"}
+    person.lab_id = person.call("labs/register", details=details)
+    admin.call("labs/admit", seen={"id": person.lab_id, "details": details, "status": "waiting"})
+    for test in tests:
+        person.call("listings/add", test=test, figures={"daily": DAILY, "spare": SPARE})
+    return person
+
+
+def agree(asker, backup, test):
+    asker.call("requests/ask", backup_id=backup.lab_id, test=test, samples=PROMISED)
+    backup.call("requests/accept", seen=backup.call("requests/open")[0]["terms"])
+
+
+def main():
+    wait_for(lambda: "listening" in log())
+    admin = Person(1)
+    admin.call("account/sign_in", email="admin@example.com", password=PASSWORD)
+    tests = admin.call("catalog/names")[:TESTS]
+    labs = [add_lab(admin, number, tests) for number in range(LABS)]
+
+    # The labs stand in a ring, and each is backed up by the next two.
+    for number, lab in enumerate(labs):
+        for test in tests:
+            for step in (1, 2):
+                agree(lab, labs[(number + step) % LABS], test)
+
+    # With half the ring closed, only the first two open labs are called on. One is full, and the
+    # other keeps its one promise.
+    closed = [lab.lab_id for lab in labs[: LABS // 2]]
+    trial = admin.timed("trials/run", closed_ids=closed)
+    uncovered = sum(need["uncovered"] for test in trial["tests"] for need in test["needs"])
+    assert uncovered == TESTS * (len(closed) * DAILY - SPARE - PROMISED), uncovered
+
+    assert len(admin.timed("drills/risks")["areas"]) == AREAS
+    assert len(labs[0].timed("region/shared_capacity")) == LABS * TESTS
+    assert len(labs[0].timed("planning/overview")) == TESTS
+    assert len(labs[0].timed("planning/plan", test=tests[0])["suggestions"]) == LABS - 1
+
+
+settings = {"ADMIN_EMAIL": "admin@example.com", "ADMIN_PASSWORD": PASSWORD, "SMTP": "log"}
+with open("server.log", "w") as output:
+    server = subprocess.Popen(
+        [os.environ["PROGRAM"]], env=os.environ | settings, stdout=output, stderr=output
+    )
+try:
+    main()
+finally:
+    server.terminate()
+    server.wait()
