@@ -12,6 +12,8 @@ pub fn Load.wanted(self) -> Int { @calls.sum(call => call.wanted) }
 pub fn Load.taken(self) -> Int { @calls.sum(call => call.taken) }
 
 pub fn Load.taken_from(self, lab_id: Str) -> Int {
+  claim result == @calls.filter(call => call.lab.id == lab_id).sum(call => call.taken)
+
   @calls.sum(call => if call.lab.id == lab_id { call.taken } else { 0 })
 }
 

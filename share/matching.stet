@@ -6,8 +6,17 @@ import ./network { Capacity }
 // the least first. Of two that have promised the same, the one with more to spare comes first.
 pub fn suggest(asker: Capacity, capacities: [Capacity]) -> List<Capacity> {
   claim is_permutation(result, capacities.filter(other => could_promise_more(other, asker)))
-  claim every i in 1..result.size { result[i - 1].promised() <= result[i].promised() }
+  claim every i in 1..result.size {
+    result[i - 1].promises.sum(it => it.samples) <= result[i].promises.sum(it => it.samples)
+  }
+
+  // The harms would be to suggest a lab that can't help, or to hide a new partner that could.
   claim every other in result { other.lab.id != asker.lab.id and other.spare > 0 }
+  claim every other in capacities {
+    spec is_new =
+      other.lab.id != asker.lab.id and other.promises.all(it => it.lab.id != asker.lab.id)
+    if is_new and other.spare > 0 and asker.daily > 0 { result.has(other) }
+  }
 
   var partners = capacities.filter(other => could_promise_more(other, asker))
   partners.sort_by(other => (other.promised(), -other.spare))

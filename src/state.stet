@@ -54,7 +54,7 @@ pub const store_options: saved_state.Options = saved_state.Options {
 }
 
 // ## Facts that the rules and access.stet share
-// A mistake in one of these would change both alike, so those that read a row have a claim.
+// A mistake in one of these would change both alike, so those that decide anything have claims.
 
 fn State.works_at(self, user_id: Str, lab_id: Str) -> Bool {
   claim result == (@seats.row(user_id) is some(row) and row.is_confirmed and row.lab_id == lab_id)
@@ -69,7 +69,10 @@ fn State.is_in_network(self, lab_id: Str) -> Bool {
 }
 
 fn State.may_pair(self, pairing: Pairing) -> Bool {
-  claim if result { pairing.asker_id != pairing.backup_id }
+  claim result
+    == (pairing.asker_id != pairing.backup_id
+      and @labs.row(pairing.asker_id)?.status == :admitted
+      and @labs.row(pairing.backup_id)?.status == :admitted)
 
   pairing.asker_id != pairing.backup_id
     and @is_in_network(pairing.asker_id)
@@ -87,7 +90,11 @@ fn State.figures(self, lab_id: Str, test: Str) -> Figures {
   @listings.get((lab_id, test))?.figures else Figures { daily: 0, spare: 0 }
 }
 
-fn State.promised(self, pairing: Pairing) -> Int { @promises.get(pairing)?.samples else 0 }
+fn State.promised(self, pairing: Pairing) -> Int {
+  claim if @promises.row(pairing) is some(row) { result == row.samples } else { result == 0 }
+
+  @promises.get(pairing)?.samples else 0
+}
 
 fn State.promises_on(self, backup_id: Str, test: Str) -> List<(Pairing, Promise)> {
   @promises.all_with_key(it => it.capacity, (backup_id, test)).to_list()
