@@ -47,5 +47,5 @@ Who may see and do what
 - A saved trial keeps only which labs were ticked, and is shared by all coordinators.
 - Removing a lab ends its promises and requests both ways. Admitting it again doesn't bring them back.
 - Labs choose their tests from one list. A coordinator can add a test, and remove it again while no lab lists it.
-- A lab's staff are mailed when it's admitted, and at each step that a partner or a coordinator takes on its requests and promises. The mail has no figures or notes.
+- A lab's staff are mailed when it's admitted, when someone is let into it, and at each step that a partner or a coordinator takes on its requests and promises. The mail has no figures or notes.
 - A promise stands until it's ended. It has no expiry date.

@@ -2,6 +2,7 @@
 import calls { Seen }
 import server/backend { Tx, User }
 import ./account
+import ./notices
 import ./rows { Seat }
 import ./state { State }
 
@@ -35,11 +36,13 @@ export mutation ask_to_join(user: User, edit db: State, edit tx: Tx, lab_id: Tex
   db.put_seat(user.id, Seat { lab_id, email: account.own_email(tx), is_confirmed: false })
 }
 
-export mutation let_in(user: User, edit db: State, seen: Seen<Colleague>) {
+// The whole lab is mailed, so a coordinator can't slip someone in unnoticed.
+export mutation let_in(user: User, edit db: State, edit tx: Tx, seen: Seen<Colleague>) {
   id = seen.value.id
   seat = db.seat_to_manage(user, id)
   seen.check_unchanged(Colleague(db, id, seat))
   db.put_seat(id, Seat { ..seat, is_confirmed: true })
+  notices.tell(db, edit tx, seat.lab_id, "{seat.email} has been let into your lab")
 }
 
 // Turns away someone who has asked to join, or removes someone who was let in.

@@ -1,7 +1,7 @@
 import calls { Edit, Seen }
 import server/scenarios { Checkpoint, checkpoint, kill, start, wait }
 import ./account { joined, signed_in }
-import ./colleagues { colleague_at }
+import ./colleagues { colleague_at, seen_at }
 import ./labs { details_of, listed, waiting_lab }
 import ./listings { nitrate }
 import ./main { play }
@@ -66,5 +66,17 @@ test "a lab whose name has a line break in it still reaches its partner" {
     agree(alder, birch, 30)
     expect mail_to("birch", since)
       == ["Alder Bcc: mal@example.com asks you to stand by for {nitrate}."]
+  })
+}
+
+test "a lab is told whom a coordinator has let in" {
+  play(() => {
+    alder = nitrate_lab("Alder", 40, 0)
+    joined("di").send(Server.colleagues.ask_to_join(alder.id))
+    wait(1m)
+
+    since = checkpoint()
+    signed_in("admin").send(Server.colleagues.let_in(seen_at(alder, "di")))
+    expect mail_to(each("alder", "di"), since) == ["di@example.com has been let into your lab."]
   })
 }
