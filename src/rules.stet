@@ -11,14 +11,14 @@ pub State is saved_state.Stored {
     // A new table won't compile until it's listed here.
     State {
       names,
+      added_tests,
+      drills,
       labs: _,
       seats: _,
-      added_tests,
-      listings,
+      listings: _,
       requests: _,
-      promises,
-      history,
-      drills,
+      promises: _,
+      history: _,
     } = after
 
     author = Author { id: tx.user_id, is_coordinator: tx.role >= Role.coordinator.rank() }
@@ -29,59 +29,6 @@ pub State is saved_state.Stored {
       only_own_name or author.is_coordinator,
     )
 
-    kept_admissions = tx.keeps_rule(
-      "only a coordinator can admit or remove a lab",
-      only_coordinators_admit(before, after, author),
-    )
-    proved require kept_admissions
-
-    kept_details = tx.keeps_rule(
-      "only a lab's staff can change its details",
-      only_staff_edit_details(before, after, author),
-    )
-    proved require kept_details
-
-    kept_seats = tx.keeps_rule(
-      "only a colleague or a coordinator can let someone into a lab, or remove them",
-      seats_are_granted(before, after, author),
-    )
-    proved require kept_seats
-
-    only_own_tests =
-      listings.all_changes(before.listings, (key, _, _) => before.works_at(author.id, key.0))
-    kept_tests = tx.keeps_rule("only a lab's staff can change its tests", only_own_tests)
-    proved require kept_tests
-
-    kept_requests = tx.keeps_rule(
-      "a lab only asks in its own name",
-      labs_ask_for_themselves(before, after, author),
-    )
-    proved require kept_requests
-
-    kept_acceptance = tx.keeps_rule(
-      "only the lab that was asked can accept, and only what was asked",
-      only_the_backup_accepts(before, after, author),
-    )
-    proved require kept_acceptance
-
-    kept_endings = tx.keeps_rule(
-      "only its two labs can close a request, or reduce or end a promise",
-      only_parties_settle(before, after, author),
-    )
-    proved require kept_endings
-
-    is_recorded = promises.all_changes(before.promises, (pairing, _, _) => {
-      history.count_under(pairing.asker_id) > before.history.count_under(pairing.asker_id)
-        and history.count_under(pairing.backup_id) > before.history.count_under(pairing.backup_id)
-    })
-
-    kept_record = tx.keeps_rule("a promise never changes without both labs being told", is_recorded)
-    proved require kept_record
-
-    kept_history =
-      tx.keeps_rule("history is never changed", history.all_old_rows(before.history, _ => false))
-    proved require kept_history
-
     only_coordinators = drills.all_changes(before.drills, (_, _, _) => author.is_coordinator)
       and added_tests.all_changes(before.added_tests, (_, _, _) => author.is_coordinator)
     kept_lists = tx.keeps_rule(
@@ -89,6 +36,10 @@ pub State is saved_state.Stored {
       only_coordinators,
     )
     proved require kept_lists
+
+    keep_lab_rules(before, after, author, edit tx)
+    keep_promise_rules(before, after, author, edit tx)
+    keep_history_rules(before, after, edit tx)
   }
 
   // A new release also tests these on the rows that it starts with.
@@ -110,6 +61,11 @@ pub State is saved_state.Stored {
     proved require if before.is_valid() and checks.have_passed() { after.is_valid() }
   }
 }
+
+// Whoever a change is made for.
+data Author { id: Text, is_coordinator: Bool }
+
+// ## Capacity
 
 // This is the brief's rule, read straight from the rows, with none of the code's helpers.
 spec fn State.can_keep(self, pairing: Pairing) -> Bool {
@@ -138,8 +94,32 @@ fn new_capacity_suffices(before: State, after: State) -> Bool {
   })
 }
 
-// Whoever a change is made for.
-data Author { id: Text, is_coordinator: Bool }
+// ## Labs and their staff
+
+fn keep_lab_rules(before: State, after: State, author: Author, edit tx: saved_state.Tx) {
+  kept_admissions = tx.keeps_rule(
+    "only a coordinator can admit or remove a lab",
+    only_coordinators_admit(before, after, author),
+  )
+  proved require kept_admissions
+
+  kept_details = tx.keeps_rule(
+    "only a lab's staff can change its details",
+    only_staff_edit_details(before, after, author),
+  )
+  proved require kept_details
+
+  kept_seats = tx.keeps_rule(
+    "only a colleague or a coordinator can let someone into a lab, or remove them",
+    seats_are_granted(before, after, author),
+  )
+  proved require kept_seats
+
+  only_own_tests =
+    after.listings.all_changes(before.listings, (key, _, _) => before.works_at(author.id, key.0))
+  kept_tests = tx.keeps_rule("only a lab's staff can change its tests", only_own_tests)
+  proved require kept_tests
+}
 
 // A lab is never deleted, so its name stays in its partners' history.
 fn only_coordinators_admit(before: State, after: State, author: Author) -> Bool {
@@ -169,6 +149,26 @@ fn seats_are_granted(before: State, after: State, author: Author) -> Bool {
   })
 }
 
+// ## Requests and promises
+
+fn keep_promise_rules(before: State, after: State, author: Author, edit tx: saved_state.Tx) {
+  kept_requests =
+    tx.keeps_rule("a lab only asks in its own name", labs_ask_for_themselves(before, after, author))
+  proved require kept_requests
+
+  kept_acceptance = tx.keeps_rule(
+    "only the lab that was asked can accept, and only what was asked",
+    only_the_backup_accepts(before, after, author),
+  )
+  proved require kept_acceptance
+
+  kept_endings = tx.keeps_rule(
+    "only its two labs can close a request, or reduce or end a promise",
+    only_parties_settle(before, after, author),
+  )
+  proved require kept_endings
+}
+
 fn labs_ask_for_themselves(before: State, after: State, author: Author) -> Bool {
   after.requests.all_changes(before.requests, (pairing, _, new_request) => {
     new_request is none
@@ -188,14 +188,15 @@ fn only_the_backup_accepts(before: State, after: State, author: Author) -> Bool 
 }
 
 fn only_parties_settle(before: State, after: State, author: Author) -> Bool {
-  after.requests.all_changes(
-    before.requests,
-    (pairing, _, _) => may_settle(before, after, author, pairing),
-  )
-    and after.promises.all_changes(
-      before.promises,
-      (pairing, _, _) => may_settle(before, after, author, pairing),
-    )
+  requests_are_theirs = after.requests.all_changes(before.requests, (pairing, _, _) => {
+    may_settle(before, after, author, pairing)
+  })
+
+  promises_are_theirs = after.promises.all_changes(before.promises, (pairing, _, _) => {
+    may_settle(before, after, author, pairing)
+  })
+
+  requests_are_theirs and promises_are_theirs
 }
 
 // A coordinator only has a say by removing one of the two labs.
@@ -203,6 +204,23 @@ fn may_settle(before: State, after: State, author: Author, pairing: Pairing) -> 
   before.works_at(author.id, pairing.asker_id)
     or before.works_at(author.id, pairing.backup_id)
     or (author.is_coordinator and not after.may_pair(pairing))
+}
+
+// ## History
+
+fn keep_history_rules(before: State, after: State, edit tx: saved_state.Tx) {
+  State { promises, history, .. } = after
+  is_recorded = promises.all_changes(before.promises, (pairing, _, _) => {
+    history.count_under(pairing.asker_id) > before.history.count_under(pairing.asker_id)
+      and history.count_under(pairing.backup_id) > before.history.count_under(pairing.backup_id)
+  })
+
+  kept_record = tx.keeps_rule("a promise never changes without both labs being told", is_recorded)
+  proved require kept_record
+
+  kept_history =
+    tx.keeps_rule("history is never changed", history.all_old_rows(before.history, _ => false))
+  proved require kept_history
 }
 
 // What a loop that changes several promises has to keep true, for the rule about telling both labs.
