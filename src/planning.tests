@@ -3,7 +3,7 @@ import server/scenarios
 import ./labs { waiting_lab }
 import ./listings { coliform, list_test, nitrate }
 import ./main { play }
-import ./requests { agree, newest_terms, nitrate_lab }
+import ./requests { agree, asking, newest_terms, nitrate_lab }
 
 with scenarios
 
@@ -90,5 +90,16 @@ test "the overview adds up a lab's tests, and its page shows them to a partner" 
     wait(3h)
     expect cedar.staff.open_tab("/labs/{birch.id}").texts(css("tbody tr"))
       == ["{coliform} 0 9 7 3 hours ago", "{nitrate} 10 40 10 over 50 3 hours ago"]
+  })
+}
+
+test "a partner is only marked as asked for our own request, and for that test" {
+  play(() => {
+    (alder, birch) = (nitrate_lab("Alder", 9, 9), nitrate_lab("Birch", 9, 9))
+    for lab in [copy alder, copy birch] { list_test(lab, coliform, 9, 9) }
+    alder.staff.send(asking(birch, 5, coliform))
+    birch.staff.send(asking(alder, 5))
+    expect not alder.staff.send(Server.planning.plan(nitrate)).suggestions[0].is_asked
+    expect alder.staff.send(Server.planning.plan(coliform)).suggestions[0].is_asked
   })
 }

@@ -5,7 +5,7 @@ import ./account { joined, signed_in }
 import ./labs { TestLab, admitted_lab, listed }
 import ./listings { coliform, list_test, nitrate }
 import ./main { play }
-import ./requests { agree }
+import ./requests { agree, nitrate_lab }
 import ./rows { LabDetails, TestName }
 
 with scenarios
@@ -97,5 +97,15 @@ test "a new network has no shared capacity, and a newcomer can't ask" with test_
     tab = signed_in("admin").open_tab("/capacity")
     expect tab.is_visible("No lab has promised more than it has to spare.")
     expect joined("di").send(Server.region.shared_capacity()) fails e and e.kind is :forbidden
+  })
+}
+
+test "capacity that's exactly used up isn't overbooked" with test_tabs {
+  play(() => {
+    birch = nitrate_lab("Birch", 0, 30)
+    agree(nitrate_lab("Alder", 10, 0), birch, 10)
+    agree(nitrate_lab("Cedar", 20, 0), birch, 20)
+    tab = birch.staff.open_tab("/capacity")
+    expect tab.count(css(".overbooked li")) == 0 and tab.texts(css(".roomy .badge")) == ["0 free"]
   })
 }

@@ -5,8 +5,9 @@ import ./labs { admitted_lab, waiting_lab }
 import ./listings { coliform, list_test, nitrate }
 import ./main { play }
 import ./people { invited }
+import ./planning { nitrate_screen }
 import ./region { lead, wend_valley }
-import ./requests { agree, asking, nitrate_lab }
+import ./requests { agree, asking, nitrate_lab, set_figures }
 
 with scenarios
 
@@ -109,5 +110,21 @@ test "the gaps are downloaded as a spreadsheet" with test_tabs {
     tab.click("Download")
     expect tab.downloads()[0].text().replace("\"", "").lines()[1..]
       == ["{nitrate},Alder,Alder Town,1200,1180,Backup is promised for only 20."]
+  })
+}
+
+test "a trial goes by today's daily samples, and offers only the room that's left" with test_tabs {
+  play(() => {
+    (alder, birch) = (nitrate_lab("Alder", 40, 0), nitrate_lab("Birch", 0, 45))
+    cedar = nitrate_lab("Cedar", 32, 0)
+    agree(alder, birch, 40)
+    agree(cedar, birch, 30)
+    set_figures(alder, 10, 0)
+
+    tab = signed_in("admin").open_tab("/trial?closed={alder.id},{cedar.id}")
+    expect totals(tab) == ["42", "40", "2"]
+    expect tab.texts(css(".room-left")) == ["There would still be room at Birch (5)."]
+    expect alder.staff.open_tab(nitrate_screen).texts(css(".backups .gauge small"))
+      == ["Promised us 40, which is more than we now run."]
   })
 }
