@@ -51,7 +51,7 @@ pub fn outcome(capacities: [Capacity], closed: [Text]) -> Outcome {
   claim every i, backup in capacities {
     every call in result.loads[i].calls {
       any promise in backup.promises {
-        promise.lab.id == call.lab.id and call.taken <= promise.samples
+        promise.lab.id == call.lab.id and call.taken <= min(promise.samples, promise.daily)
       }
     }
   }
@@ -66,7 +66,7 @@ pub fn load_on(backup: Capacity, closed: [Text]) -> Load {
     == if closed.has(backup.lab.id) { 0 } else { min(backup.spare, called_for(backup, closed)) }
   claim every call in result.calls {
     any promise in backup.promises {
-      promise.lab.id == call.lab.id and call.taken <= promise.samples
+      promise.lab.id == call.lab.id and call.taken <= min(promise.samples, promise.daily)
     }
   }
 
