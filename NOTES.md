@@ -40,7 +40,8 @@ Who may see and do what
 - Every figure is in samples a day, from 0 to 1,000,000. Spare capacity is on top of a lab's own samples.
 - A lab that's waiting to be admitted can already list its tests.
 - A request can't be for more than the asker's daily samples, but a lab's promises from several partners can add up to more, as a second line of defense.
-- To raise a promise, a lab asks again for the new total. Accepting that replaces the old promise.
+- A lab has one open request at a time to each partner for each test. It can't be for more than that partner's spare capacity.
+- To raise a promise, a lab asks again for the new, larger total. Accepting that replaces the old promise.
 - Either lab can reduce or end a promise. A lab can't stop listing a test that has a promise or an open request.
 - In a trial, a promise counts for no more than the closed lab's daily samples, which may have fallen since it asked.
 - Suggestions go by the samples that a lab has promised for that test, and not by its share of its capacity. Open requests don't count. A tie goes to the lab with more to spare.
