@@ -47,13 +47,14 @@ fn seat_at(lab_id: Str, is_confirmed: Bool = true) -> Seat {
   Seat { lab_id, email: "someone@example.com", is_confirmed }
 }
 
-// Returns whether the rules let `user_id` make this edit to the sample.
-fn is_allowed(
+// Returns the name of the first rule that `user_id` would break by making this edit to the sample.
+// Each test names the rule that it expects, so another that refuses the same edit can't hide a gap.
+fn broken_by(
   user_id: Str,
   before: State = sample_state(),
   is_recorded: Bool = true,
   make_edit: fn(edit State),
-) -> Bool {
+) -> Text? {
   role = if user_id == "coco" { Role.coordinator } else { Role.member }
   var after = copy before, tx = saved_state.fake_tx(user_id, Moment.epoch(), role.rank())
   make_edit(edit after)
@@ -62,131 +63,154 @@ fn is_allowed(
   }
 
   saved_state.run_rules(before, after, edit tx)
-  tx.broken_rule is none
+  tx.broken_rule.map(error => "{error.text()}")
 }
 
 test "only a coordinator can set someone else's name" {
-  expect is_allowed(each("ann", "coco"), db => db.names.put("ann", "Ann"))
-  expect not is_allowed("bo", db => db.names.put("ann", "Ann"))
+  rule = "only a coordinator can set someone else's name"
+  expect broken_by(each("ann", "coco"), db => db.names.put("ann", "Ann")) is none
+  expect broken_by("bo", db => db.names.put("ann", "Ann")) == rule
 }
 
 test "only a coordinator can admit or remove a lab" {
-  expect is_allowed("ed", db => db.labs.put("elm", lab_that_is(:waiting, "elm")))
-  expect not is_allowed("ed", db => db.labs.put("elm", lab_that_is(:admitted, "elm")))
-  expect not is_allowed("coco", db => db.labs.remove("alder"))
+  rule = "only a coordinator can admit or remove a lab"
+  expect broken_by("ed", db => db.labs.put("elm", lab_that_is(:waiting, "elm"))) is none
+  expect broken_by("ed", db => db.labs.put("elm", lab_that_is(:admitted, "elm"))) == rule
+  expect broken_by("coco", db => db.labs.remove("alder")) == rule
 
   remover = each("coco", "ann", "bo")
-  expect (remover == "coco") == is_allowed(remover, db => {
+  broken = broken_by(remover, db => {
     db.labs.put("alder", lab_that_is(:removed, "alder"))
     db.requests.remove(on_birch("alder"))
   })
+
+  expect if remover == "coco" { broken is none } else { broken == rule }
 }
 
 test "only a lab's staff can change its details" {
+  rule = "only a lab's staff can change its details"
   renamed = Lab { details: details_of("Renamed"), status: :admitted }
-  expect is_allowed("bo", db => db.labs.put("birch", renamed))
-  expect not is_allowed(each("ann", "di", "coco"), db => db.labs.put("birch", renamed))
+  expect broken_by("bo", db => db.labs.put("birch", renamed)) is none
+  expect broken_by(each("ann", "di", "coco"), db => db.labs.put("birch", renamed)) == rule
 }
 
+const seat_rule = "only a colleague or a coordinator can let someone into a lab, or remove them"
+
 test "nobody lets themselves into a lab that already exists" {
-  expect is_allowed("ed", db => {
+  founding = broken_by("ed", db => {
     db.labs.put("elm", lab_that_is(:waiting, "elm"))
     db.seats.put("ed", seat_at("elm"))
   })
 
+  expect founding is none
   intruder = each("ed", "di", "ann", "coco")
-  expect not is_allowed(intruder, db => db.seats.put(intruder, seat_at("birch")))
+  expect broken_by(intruder, db => db.seats.put(intruder, seat_at("birch"))) == seat_rule
 }
 
 test "only a colleague or a coordinator can let someone into a lab, and only if they asked" {
-  expect is_allowed("ed", db => db.seats.put("ed", seat_at("birch", is_confirmed: false)))
-  expect is_allowed(each("bo", "coco"), db => db.seats.put("di", seat_at("birch")))
-  expect not is_allowed("ann", db => db.seats.put("di", seat_at(each("alder", "birch"))))
-  expect not is_allowed("coco", db => db.seats.put(each("di", "ed"), seat_at("alder")))
+  expect broken_by("ed", db => db.seats.put("ed", seat_at("birch", is_confirmed: false))) is none
+  expect broken_by(each("bo", "coco"), db => db.seats.put("di", seat_at("birch"))) is none
+  expect broken_by("ann", db => db.seats.put("di", seat_at(each("alder", "birch")))) == seat_rule
+  expect broken_by("coco", db => db.seats.put(each("di", "ed"), seat_at("alder"))) == seat_rule
 }
 
 test "only a person, their colleague or a coordinator can remove them from a lab" {
-  expect is_allowed(each("di", "bo", "coco"), db => db.seats.remove("di"))
-  expect not is_allowed(each("di", "ann"), db => db.seats.remove("bo"))
+  expect broken_by(each("di", "bo", "coco"), db => db.seats.remove("di")) is none
+  expect broken_by(each("di", "ann"), db => db.seats.remove("bo")) == seat_rule
 }
 
 test "only a lab's staff can change its tests" {
+  rule = "only a lab's staff can change its tests"
   key = ("birch", each("lead", "arsenic"))
-  expect is_allowed("bo", db => db.listings.put(key, listing(spare: 50)))
-  expect not is_allowed(each("ann", "di", "coco"), db => db.listings.put(key, listing(spare: 50)))
-  expect not is_allowed("bo", db => db.listings.remove(("cedar", "lead")))
+  larger = listing(spare: 50)
+  expect broken_by("bo", db => db.listings.put(key, larger)) is none
+  expect broken_by(each("ann", "di", "coco"), db => db.listings.put(key, larger)) == rule
+  expect broken_by("bo", db => db.listings.remove(("cedar", "lead"))) == rule
 }
 
 test "a lab only asks in its own name, and only another lab in the network" {
-  expect is_allowed("cy", db => db.requests.put(on_birch("cedar"), request(25)))
-  expect not is_allowed(
-    each("ann", "bo", "coco"),
-    db => db.requests.put(on_birch("cedar"), request(25)),
-  )
-  expect not is_allowed("bo", db => db.requests.put(on_birch("birch"), request(25)))
-  expect not is_allowed("cy", db => {
-    db.requests.put(Pairing { ..on_birch("cedar"), backup_id: "elm" }, request(25))
-  })
+  rule = "a lab only asks in its own name"
+  (for_cedar, outsider) = (on_birch("cedar"), each("ann", "bo", "coco"))
+  expect broken_by("cy", db => db.requests.put(for_cedar, request(25))) is none
+  expect broken_by(outsider, db => db.requests.put(for_cedar, request(25))) == rule
+  expect broken_by("bo", db => db.requests.put(on_birch("birch"), request(25))) == rule
+
+  on_elm = Pairing { ..for_cedar, backup_id: "elm" }
+  expect broken_by("cy", db => db.requests.put(on_elm, request(25))) == rule
+}
+
+fn accept_alder(edit db: State, samples: SomeSamples = 30) {
+  db.requests.remove(on_birch("alder"))
+  db.promises.put(on_birch("alder"), promise(samples))
 }
 
 test "only the lab that was asked can accept, and only what was asked" {
-  expect is_allowed("bo", db => db.promises.put(on_birch("alder"), promise(30)))
-  expect not is_allowed("bo", db => db.promises.put(on_birch("alder"), promise(29)))
-  expect not is_allowed(each("bo", "cy"), db => db.promises.put(on_birch("cedar"), promise(21)))
-  expect not is_allowed(each("ann", "cy", "di", "coco"), db => {
-    db.promises.put(on_birch("alder"), promise(30))
-  })
+  rule = "only the lab that was asked can accept, and only what was asked"
+  expect broken_by("bo", db => accept_alder(edit db)) is none
+  expect broken_by("bo", db => accept_alder(edit db, samples: 29)) == rule
+  expect broken_by(each("bo", "cy"), db => db.promises.put(on_birch("cedar"), promise(21))) == rule
+  expect broken_by(each("ann", "cy", "di", "coco"), db => accept_alder(edit db)) == rule
 }
 
 test "only its two labs can close a request, or reduce or end a promise" {
-  expect is_allowed(each("bo", "cy"), db => db.promises.put(on_birch("cedar"), promise(5)))
+  rule = "only its two labs can close a request, or reduce or end a promise"
+  expect broken_by(each("bo", "cy"), db => db.promises.put(on_birch("cedar"), promise(5))) is none
   outsider = each("di", "coco")
-  expect not is_allowed(outsider, db => db.promises.remove(on_birch("cedar")))
-  expect not is_allowed(outsider, db => db.requests.remove(on_birch("alder")))
+  expect broken_by(outsider, db => db.promises.remove(on_birch("cedar"))) == rule
+  expect broken_by(outsider, db => db.requests.remove(on_birch("alder"))) == rule
 }
 
 test "no single promise exceeds its lab's spare capacity" {
+  rule = "no single promise exceeds its lab's spare capacity"
   key = ("birch", "lead")
-  expect is_allowed("bo", db => db.listings.put(key, listing(spare: 20)))
-  expect not is_allowed("bo", db => db.listings.put(key, listing(spare: 19)))
-  expect not is_allowed("bo", db => db.listings.remove(key))
+  expect broken_by("bo", db => db.listings.put(key, listing(spare: 20))) is none
+  expect broken_by("bo", db => db.listings.put(key, listing(spare: 19))) == rule
+  expect broken_by("bo", db => db.listings.remove(key)) == rule
 
   // The request is for more than Birch has by then.
   var before = sample_state()
   before.listings.put(key, listing(spare: 29))
-  expect not is_allowed("bo", before: before, db => db.promises.put(on_birch("alder"), promise(30)))
+  expect broken_by("bo", before: before, db => accept_alder(edit db)) == rule
 }
 
 test "a promise never changes without both labs being told" {
   told = each("birch", "cedar")
-  expect not is_allowed("bo", is_recorded: false, db => {
+  broken = broken_by("bo", is_recorded: false, db => {
     db.promises.remove(on_birch("cedar"))
     db.history.insert((told, "2"), Private(told, event("cedar")))
   })
+
+  expect broken == "a promise never changes without both labs being told"
 }
 
 test "history is never changed" {
-  expect not is_allowed("ann", db => db.history.remove(("alder", "1")))
-  expect not is_allowed("ann", db => db.history.put(("alder", "1"), Private("alder", event("elm"))))
+  rule = "history is never changed"
+  key = ("alder", "1")
+  expect broken_by("ann", db => db.history.remove(key)) == rule
+  expect broken_by("ann", db => db.history.put(key, Private("alder", event("elm")))) == rule
 }
+
+const list_rule = "only a coordinator can change the saved trials, or the list of tests"
 
 test "only a coordinator can save a trial" {
   flood = Drill { name: "Flood", lab_ids: ["alder"] }
-  expect is_allowed("coco", db => db.drills.put("1", flood))
-  expect not is_allowed("ann", db => db.drills.put("1", flood))
+  expect broken_by("coco", db => db.drills.put("1", flood)) is none
+  expect broken_by("ann", db => db.drills.put("1", flood)) == list_rule
+}
+
+test "only a coordinator can add to the list of tests" {
+  expect broken_by("coco", db => db.add_test("Radon", Moment.epoch())) is none
+  expect broken_by("ann", db => db.add_test("Radon", Moment.epoch())) == list_rule
 }
 
 test "a lab outside the network has no promises or requests" {
+  rule = "a lab outside the network has no promises or requests"
   keeps_promise = each(true, false)
-  expect keeps_promise != is_allowed("coco", db => {
+  broken = broken_by("coco", db => {
     db.labs.put("cedar", lab_that_is(:removed, "cedar"))
     if not keeps_promise { db.promises.remove(on_birch("cedar")) }
   })
 
-  expect not is_allowed("coco", db => db.labs.put("alder", lab_that_is(:removed, "alder")))
-}
-
-test "only a coordinator can add to the list of tests" {
-  expect is_allowed("coco", db => db.add_test("Radon", Moment.epoch()))
-  expect not is_allowed("ann", db => db.add_test("Radon", Moment.epoch()))
+  expect if keeps_promise { broken == rule } else { broken is none }
+  expect broken_by("coco", db => db.labs.put("alder", lab_that_is(:removed, "alder"))) == rule
 }
