@@ -241,15 +241,6 @@ pub fn State.own_promise(self, staff: LabStaff, pairing: Pairing) -> Promise {
   fail calls.not_found("That promise no longer stands.")
 }
 
-// A coordinator who removes a lab ends all that these two return.
-pub fn State.requests_of(self, _coordinator: Staff, lab_id: Str) -> List<(Pairing, Request)> {
-  @requests.all_with_key(it => it.lab, lab_id).to_list()
-}
-
-pub fn State.promises_of(self, _coordinator: Staff, lab_id: Str) -> List<(Pairing, Promise)> {
-  @promises.all_with_key(it => it.lab, lab_id).to_list()
-}
-
 // ## History
 
 // This is the only way to look inside a row of the history, as a claim in main.stet says.

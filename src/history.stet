@@ -2,7 +2,7 @@
 import server/backend { Tx, User }
 import ./account
 import ./notices
-import ./rows { Event, EventKind, Note, Pairing, Side }
+import ./rows { Event, EventKind, Side, Step }
 import ./state { LabStaff, State }
 
 pub data Entry {
@@ -35,9 +35,6 @@ export query list(user: User, db: State, before: Text?) -> EntryPage {
   EntryPage { entries, next: page.next }
 }
 
-// What someone did about a pairing.
-pub data Step { kind: EventKind, pairing: Pairing, samples: Int, note: Note = "" }
-
 // Adds a step to both labs' histories, and mails the lab that didn't take it. The step gets a new
 // id, unless it has to share one with a request.
 pub fn record(edit db: State, edit tx: Tx, staff: LabStaff, step: Step, id: Text? = none) {
@@ -45,7 +42,19 @@ pub fn record(edit db: State, edit tx: Tx, staff: LabStaff, step: Step, id: Text
   record_for(edit db, edit tx, side, step, id: id)
 }
 
-pub fn record_for(edit db: State, edit tx: Tx, side: Side, step: Step, id: Text? = none) {
+// Records what a coordinator has ended by removing a lab.
+pub fn record_endings(edit db: State, edit tx: Tx, steps: [Step]) {
+  claim db.has_told_of(old db, steps) and db.has_only_recorded(old db, steps, tx.user_id)
+
+  for done, step in steps {
+    invariant db.has_told_of(old db, steps[..done])
+    invariant db.has_only_recorded(old db, steps, tx.user_id)
+
+    record_for(edit db, edit tx, :coordinator, step)
+  }
+}
+
+fn record_for(edit db: State, edit tx: Tx, side: Side, step: Step, id: Text? = none) {
   Step { kind, pairing, samples, note } = step
   event = Event { kind, pairing, samples, note, side, user_id: tx.user_id, at: tx.now }
   db.add_event(id else tx.new_id(), event)

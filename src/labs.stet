@@ -3,9 +3,9 @@ import calls { Edit, Seen }
 import server/backend { Staff, Tx, User }
 import ../share/network { LabCard }
 import ./account
-import ./history { Step }
+import ./history
 import ./notices
-import ./rows { Lab, LabDetails, LabStatus, Promise, Request, Seat }
+import ./rows { Lab, LabDetails, LabStatus, Seat }
 import ./state { State }
 
 pub data ListedLab { key id: Text, details: LabDetails, status: LabStatus }
@@ -66,18 +66,6 @@ export mutation remove(coordinator: Staff, edit db: State, edit tx: Tx, seen: Se
   lab = db.lab_to_decide_on(coordinator, id)
   seen.check_unchanged(ListedLab(id, lab))
   db.put_lab(id, Lab { ..lab, status: :removed })
-
-  for (pairing, Request { samples, .. }) in db.requests_of(coordinator, id) {
-    invariant db.has_told_of_changes(old db)
-
-    db.drop_request(coordinator, pairing)
-    history.record_for(edit db, edit tx, :coordinator, Step { kind: :withdrawn, pairing, samples })
-  }
-
-  for (pairing, Promise { samples, .. }) in db.promises_of(coordinator, id) {
-    invariant db.has_told_of_changes(old db)
-
-    db.drop_promise(coordinator, pairing)
-    history.record_for(edit db, edit tx, :coordinator, Step { kind: :ended, pairing, samples })
-  }
+  endings = db.end_all_of(coordinator, id)
+  history.record_endings(edit db, edit tx, endings)
 }

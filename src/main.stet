@@ -16,8 +16,9 @@ import ./people
 import ./routes
 import ./state { database }
 
-// What two labs write to each other can only be read on behalf of one of them.
-claim never uses private_rows.read_as except [state.LabStaff.read_event]
+// What two labs write to each other can only be read on behalf of one of them. The rules look
+// inside each new entry too, to see that it's true, and give nothing back.
+claim never uses private_rows.read_as except [state.LabStaff.read_event, state.State.rules]
 
 fn main() {
   system.private_file_modes()  // so that this machine's other users can't read what it saves

@@ -1,8 +1,8 @@
 // Reducing or ending a promise, which either of its two labs can do.
 import calls { Seen }
 import server/backend { Tx, User }
-import ./history { Step }
-import ./rows { Note, Pairing, SomeSamples }
+import ./history
+import ./rows { Note, Pairing, SomeSamples, Step }
 import ./state { State }
 
 // A promise as a person saw it.

@@ -1,5 +1,5 @@
 // How a promise is asked for, answered, reduced and ended. The rules would all hold if every one of
-// these were refused, so the two that matter most claim exactly when they succeed.
+// these were refused, so each step claims exactly when it succeeds.
 part of state
 
 pub fn State.ask(edit self, staff: LabStaff, pairing: Pairing, take request: Request) {
@@ -54,11 +54,17 @@ pub fn State.accept(edit self, staff: LabStaff, pairing: Pairing, now: Moment) {
 }
 
 pub fn State.decline(edit self, staff: LabStaff, pairing: Pairing) {
+  claim succeeds == (staff.lab_id == pairing.backup_id and (old @requests).row(pairing) is not none)
+  claim if succeeds { @requests.row(pairing) is none }
+
   _ = @request_to_answer(staff, pairing)
   @requests.remove(pairing)
 }
 
 pub fn State.withdraw(edit self, staff: LabStaff, pairing: Pairing) {
+  claim succeeds == (staff.lab_id == pairing.asker_id and (old @requests).row(pairing) is not none)
+  claim if succeeds { @requests.row(pairing) is none }
+
   _ = @own_request(staff, pairing)
   if staff.lab_id != pairing.asker_id {
     fail calls.forbidden("Only the lab that asked can withdraw a request.")
@@ -68,6 +74,9 @@ pub fn State.withdraw(edit self, staff: LabStaff, pairing: Pairing) {
 }
 
 pub fn State.reduce(edit self, staff: LabStaff, pairing: Pairing, samples: SomeSamples) {
+  claim succeeds == (pairing.involves(staff.lab_id) and samples < (old self).promised(pairing))
+  claim if succeeds { @promises.row(pairing)?.samples == samples }
+
   promise = @own_promise(staff, pairing)
   if samples >= promise.samples {
     fail wrong_number("Enter fewer than {promise.samples}. A larger promise takes a new request.")
@@ -77,6 +86,9 @@ pub fn State.reduce(edit self, staff: LabStaff, pairing: Pairing, samples: SomeS
 }
 
 pub fn State.end(edit self, staff: LabStaff, pairing: Pairing) {
+  claim succeeds == (pairing.involves(staff.lab_id) and (old @promises).row(pairing) is not none)
+  claim if succeeds { @promises.row(pairing) is none }
+
   _ = @own_promise(staff, pairing)
   @promises.remove(pairing)
 }
@@ -90,12 +102,77 @@ fn wrong_number(reason: Str) -> calls.CallError { calls.invalid(reason, field: "
 
 // ## When a lab is removed
 
-pub fn State.drop_request(edit self, _coordinator: Staff, pairing: Pairing) {
-  @requests.remove(pairing)
+// Ends each of a lab's requests and promises, and returns the steps for the history.
+pub fn State.end_all_of(edit self, _coordinator: Staff, lab_id: Str) -> List<Step> {
+  withdrawn = @drop_requests(lab_id)
+    .map(((pairing, request)) => Step { kind: :withdrawn, pairing, samples: request.samples })
+
+  ended = @drop_promises(lab_id)
+    .map(((pairing, promise)) => Step { kind: :ended, pairing, samples: promise.samples })
+
+  withdrawn + ended
 }
 
-pub fn State.drop_promise(edit self, _coordinator: Staff, pairing: Pairing) {
-  @promises.remove(pairing)
+fn State.drop_requests(edit self, lab_id: Str) -> List<(Pairing, Request)> {
+  claim every pairing: Pairing {
+    if pairing.involves(lab_id) {
+      @requests.row(pairing) is none
+        and ((old @requests).row(pairing) is none or any row in result { row.0 == pairing })
+    } else {
+      identical(@requests.row(pairing), (old @requests).row(pairing))
+    }
+  }
+
+  claim every (pairing, request) in result {
+    pairing.involves(lab_id) and (old @requests).row(pairing) == request
+  }
+
+  dropped = @requests.all_with_key(it => it.lab, lab_id).to_list()
+  for done, (pairing, _) in dropped {
+    invariant every i in 0..done { @requests.row(dropped[i].0) is none }
+    invariant every other: Pairing {
+      other.involves(lab_id) or @requests.row(other) == (old @requests).row(other)
+    }
+
+    invariant every other: Pairing {
+      (old @requests).row(other) is not none or @requests.row(other) is none
+    }
+
+    @requests.remove(pairing)
+  }
+
+  dropped
+}
+
+fn State.drop_promises(edit self, lab_id: Str) -> List<(Pairing, Promise)> {
+  claim every pairing: Pairing {
+    if pairing.involves(lab_id) {
+      @promises.row(pairing) is none
+        and ((old @promises).row(pairing) is none or any row in result { row.0 == pairing })
+    } else {
+      identical(@promises.row(pairing), (old @promises).row(pairing))
+    }
+  }
+
+  claim every (pairing, promise) in result {
+    pairing.involves(lab_id) and (old @promises).row(pairing) == promise
+  }
+
+  dropped = @promises.all_with_key(it => it.lab, lab_id).to_list()
+  for done, (pairing, _) in dropped {
+    invariant every i in 0..done { @promises.row(dropped[i].0) is none }
+    invariant every other: Pairing {
+      other.involves(lab_id) or @promises.row(other) == (old @promises).row(other)
+    }
+
+    invariant every other: Pairing {
+      (old @promises).row(other) is not none or @promises.row(other) is none
+    }
+
+    @promises.remove(pairing)
+  }
+
+  dropped
 }
 
 // ## Keeping a lab's figures and its promises in step

@@ -1,9 +1,9 @@
 // Asking another lab to stand by, and answering.
 import calls { Seen }
 import server/backend { Tx, User }
-import ./history { Step }
+import ./history
 import ../share/network { LabCard }
-import ./rows { Note, Pairing, Request, SomeSamples }
+import ./rows { Note, Pairing, Request, SomeSamples, Step }
 import ./state { LabStaff, State }
 
 // A request as a person saw it. One that's withdrawn and made again has a new id.

@@ -71,6 +71,8 @@ pub type SomeSamples = Int where 1 <= it <= 1_000_000, "Enter a whole number fro
 pub data Pairing { backup_id: Text, test: Text, asker_id: Text }
 pub Pairing is Ordered, Json
 
+pub fn Pairing.involves(self, lab_id: Str) -> Bool { lab_id == @asker_id or lab_id == @backup_id }
+
 // `id` is that of the event that made it, which has the asker's note.
 pub data Request { id: Text, samples: SomeSamples, at: Moment }
 pub data Promise { samples: SomeSamples, since: Moment }
@@ -104,6 +106,10 @@ pub type EventKind = asked | accepted | declined | withdrawn | reduced | ended
 // Whom a person was acting for.
 pub type Side = asker | backup | coordinator
 
+// What someone did about a pairing.
+pub data Step { kind: EventKind, pairing: Pairing, samples: Int, note: Note = "" }
+
+// A step, with who took it and when.
 pub data Event {
   kind: EventKind,
   pairing: Pairing,

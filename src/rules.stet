@@ -39,7 +39,7 @@ pub State is saved_state.Stored {
 
     keep_lab_rules(before, after, author, edit tx)
     keep_promise_rules(before, after, author, edit tx)
-    keep_history_rules(before, after, edit tx)
+    keep_history_rules(before, after, author, edit tx)
   }
 
   // A new release also tests these on the rows that it starts with.
@@ -204,31 +204,4 @@ fn may_settle(before: State, after: State, author: Author, pairing: Pairing) -> 
   before.works_at(author.id, pairing.asker_id)
     or before.works_at(author.id, pairing.backup_id)
     or (author.is_coordinator and not after.may_pair(pairing))
-}
-
-// ## History
-
-fn keep_history_rules(before: State, after: State, edit tx: saved_state.Tx) {
-  State { promises, history, .. } = after
-  is_recorded = promises.all_changes(before.promises, (pairing, _, _) => {
-    history.count_under(pairing.asker_id) > before.history.count_under(pairing.asker_id)
-      and history.count_under(pairing.backup_id) > before.history.count_under(pairing.backup_id)
-  })
-
-  kept_record = tx.keeps_rule("a promise never changes without both labs being told", is_recorded)
-  proved require kept_record
-
-  kept_history =
-    tx.keeps_rule("history is never changed", history.all_old_rows(before.history, _ => false))
-  proved require kept_history
-}
-
-// What a loop that changes several promises has to keep true, for the rule about telling both labs.
-pub spec fn State.has_told_of_changes(self, before: State) -> Bool {
-  (every lab_id: Text { @history_size(lab_id) >= before.history_size(lab_id) })
-    and every pairing: Pairing {
-      @promises.row(pairing) == before.promises.row(pairing)
-        or (@history_size(pairing.asker_id) > before.history_size(pairing.asker_id)
-          and @history_size(pairing.backup_id) > before.history_size(pairing.backup_id))
-    }
 }

@@ -1,6 +1,7 @@
 // What the server saves. Rows are held in memory, and each change is synced to a log on disk before
 // the reply is sent. access.stet says who may see them, and rules.stet how they may change.
 part access
+part history_rules
 part promising
 part rules
 
@@ -14,8 +15,8 @@ import server/store
 import ../share/network { Capacity, LabCard, Reliance }
 import ./roles { Role }
 import ./rows {
-  Drill, Event, Figures, Lab, LabIndexes, Listing, ListingIndexes, Pairing, Promise, PromiseIndexes,
-  Request, RequestIndexes, SomeSamples, Seat, SeatIndexes, UserName,
+  Drill, Event, EventKind, Side, Figures, Lab, LabIndexes, Listing, ListingIndexes, Pairing,
+  Promise, PromiseIndexes, Request, RequestIndexes, SomeSamples, Seat, SeatIndexes, Step, UserName,
 }
 
 // Apart from `names`, the tables are private, so a query can only get rows from access.stet.
@@ -96,6 +97,12 @@ fn State.promised(self, pairing: Pairing) -> Int {
   @promises.get(pairing)?.samples else 0
 }
 
+fn State.asked_for(self, pairing: Pairing) -> Int {
+  claim if @requests.row(pairing) is some(row) { result == row.samples } else { result == 0 }
+
+  @requests.get(pairing)?.samples else 0
+}
+
 fn State.promises_on(self, backup_id: Str, test: Str) -> List<(Pairing, Promise)> {
   @promises.all_with_key(it => it.capacity, (backup_id, test)).to_list()
 }
@@ -131,6 +138,15 @@ pub fn State.add_event(edit self, id: Str, event: Event) {
   claim every lab_id: Text { @history_size(lab_id) >= (old self).history_size(lab_id) }
   claim @history_size(event.pairing.asker_id) > (old self).history_size(event.pairing.asker_id)
   claim @history_size(event.pairing.backup_id) > (old self).history_size(event.pairing.backup_id)
+  claim every key: (Text, Text) {
+    if key.1 == id and event.pairing.involves(key.0) {
+      (old @history).row(key) is none
+        and @history.row(key)?.owner == key.0
+        and event_in(@history.row(key)) == event
+    } else {
+      identical(@history.row(key), (old @history).row(key))
+    }
+  }
 
   (asker_id, backup_id) = (event.pairing.asker_id, event.pairing.backup_id)
   @history.insert((asker_id, id), Private(asker_id, event))

@@ -17,20 +17,12 @@ fn sample_state() -> State {
   sample.seats.insert("di", seat_at("birch", is_confirmed: false))
   sample.promises.insert(on_birch("cedar"), promise(20))
   sample.requests.insert(on_birch("alder"), request(30))
-  sample.add_event("1", event("alder"))
+  sample.add_event("1", event("ann", :asker, :asked, on_birch("alder"), 30))
   sample
 }
 
-fn event(asker_id: Str) -> Event {
-  Event {
-    kind: :asked,
-    pairing: on_birch(asker_id),
-    samples: 30,
-    note: "",
-    side: :asker,
-    user_id: "ann",
-    at: Moment.epoch(),
-  }
+fn event(user_id: Str, side: Side, kind: EventKind, pairing: Pairing, samples: Int) -> Event {
+  Event { kind, pairing, samples, note: "", side, user_id, at: Moment.epoch() }
 }
 
 fn on_birch(asker_id: Str) -> Pairing { Pairing { backup_id: "birch", test: "lead", asker_id } }
@@ -59,11 +51,48 @@ fn broken_by(
   var after = copy before, tx = saved_state.fake_tx(user_id, Moment.epoch(), role.rank())
   make_edit(edit after)
   if is_recorded {
-    for asker_id in ["alder", "cedar"] { after.add_event("2-{asker_id}", event(asker_id)) }
+    for pairing in [on_birch("alder"), on_birch("cedar")] {
+      record_change(before, edit after, user_id, pairing)
+    }
   }
 
   saved_state.run_rules(before, after, edit tx)
   tx.broken_rule.map(error => "{error.text()}")
+}
+
+// Adds the entry that an honest mutation would, if this pairing has changed.
+fn record_change(before: State, edit after: State, user_id: Str, pairing: Pairing) {
+  side: Side = if user_id == "coco" {
+    :coordinator
+  } else if user_id == "bo" {
+    :backup
+  } else {
+    :asker
+  }
+
+  (was_asked, is_asked) = (before.asked_for(pairing), after.asked_for(pairing))
+  (was_promised, is_promised) = (before.promised(pairing), after.promised(pairing))
+  (kind, samples) = if is_promised > was_promised {
+    (EventKind.accepted, is_promised)
+  } else if is_promised < was_promised {
+    if is_promised > 0 { (EventKind.reduced, is_promised) } else { (EventKind.ended, was_promised) }
+  } else if is_asked > was_asked {
+    (EventKind.asked, is_asked)
+  } else if is_asked < was_asked {
+    (if side is :backup { EventKind.declined } else { EventKind.withdrawn }, was_asked)
+  } else {
+    return
+  }
+
+  after.add_event("2-{pairing.asker_id}", event(user_id, side, kind, pairing, samples))
+}
+
+// The same as `broken_by`, for an edit whose entry in the history is the one given.
+fn broken_by_entry(user_id: Str, entry: Event, make_edit: fn(edit State)) -> Text? {
+  broken_by(user_id, is_recorded: false, db => {
+    make_edit(edit db)
+    db.add_event("2", entry)
+  })
 }
 
 test "only a coordinator can set someone else's name" {
@@ -173,21 +202,93 @@ test "no single promise exceeds its lab's spare capacity" {
   expect broken_by("bo", before: before, db => accept_alder(edit db)) == rule
 }
 
-test "a promise never changes without both labs being told" {
-  told = each("birch", "cedar")
+test "a promise or a request never changes without both labs being told" {
+  rule = "a promise or a request never changes without both labs being told"
+  (told, ending) = (each("birch", "cedar"), event("bo", :backup, :ended, on_birch("cedar"), 20))
   broken = broken_by("bo", is_recorded: false, db => {
     db.promises.remove(on_birch("cedar"))
-    db.history.insert((told, "2"), Private(told, event("cedar")))
+    db.history.insert((told, "2"), Private(told, ending))
   })
 
-  expect broken == "a promise never changes without both labs being told"
+  expect broken == rule
+  closer = each("ann", "bo")
+  expect broken_by(closer, is_recorded: false, db => db.requests.remove(on_birch("alder"))) == rule
 }
 
 test "history is never changed" {
   rule = "history is never changed"
   key = ("alder", "1")
+  forged = Private("alder", event("ann", :asker, :asked, on_birch("alder"), 29))
   expect broken_by("ann", db => db.history.remove(key)) == rule
-  expect broken_by("ann", db => db.history.put(key, Private("alder", event("elm")))) == rule
+  expect broken_by("ann", db => db.history.put(key, forged)) == rule
+}
+
+test "only the lab that was asked can decline, and only the asker can withdraw" {
+  user_id = each("ann", "bo")
+  (side, kind) = (each(Side.asker, :backup, :coordinator), each(EventKind.declined, :withdrawn))
+  entry = event(user_id, side, kind, on_birch("alder"), 30)
+  broken = broken_by_entry(user_id, entry, db => db.requests.remove(on_birch("alder")))
+  if (user_id, side, kind) is ("ann", :asker, :withdrawn) | ("bo", :backup, :declined) {
+    expect broken is none
+  } else {
+    expect broken == side_rule
+  }
+}
+
+const side_rule = "only the lab that was asked can decline, and only the asker can withdraw"
+
+test "a coordinator can't decline for a lab, even while removing it" {
+  entry = event("coco", each(Side.coordinator, :backup), :declined, on_birch("alder"), 30)
+  broken = broken_by_entry("coco", entry, db => {
+    db.labs.put("alder", lab_that_is(:removed, "alder"))
+    db.requests.remove(on_birch("alder"))
+  })
+
+  expect broken == side_rule
+}
+
+test "nobody signs a step with another's name" {
+  entry = event("di", :backup, :declined, on_birch("alder"), 30)
+  expect broken_by_entry("bo", entry, db => db.requests.remove(on_birch("alder"))) == side_rule
+}
+
+test "the history only says what happened" {
+  rule = "the history only says what happened"
+  (kind, samples) = (each(EventKind.accepted, :declined, :reduced, :ended), each(0, 5, 20, 30))
+  (to_alder, to_cedar) = (on_birch("alder"), on_birch("cedar"))
+  on_request = event("bo", :backup, kind, to_alder, samples)
+  on_promise = event("bo", :backup, kind, to_cedar, samples)
+  for (broken, true_kind, true_samples) in [
+    (broken_by_entry("bo", on_request, db => accept_alder(edit db)), EventKind.accepted, 30),
+    (broken_by_entry("bo", on_request, db => db.requests.remove(to_alder)), EventKind.declined, 30),
+    (
+      broken_by_entry("bo", on_promise, db => db.promises.put(to_cedar, promise(5))),
+      EventKind.reduced,
+      5,
+    ),
+    (broken_by_entry("bo", on_promise, db => db.promises.remove(to_cedar)), EventKind.ended, 20),
+  ] {
+    expect if kind == true_kind and samples == true_samples {
+      broken is none
+    } else {
+      broken == rule
+    }
+  }
+
+  expect broken_by_entry("bo", on_request, _ => {}) == rule
+  asking = event("cy", :asker, :asked, to_cedar, samples)
+  expect broken_by_entry("cy", asking, db => db.requests.put(to_cedar, request(25))) == rule
+}
+
+test "a step is only filed with its own two labs" {
+  declining = event("bo", :backup, :declined, on_birch("alder"), 30)
+  (shelf, owner) = each(("cedar", "cedar"), ("cedar", "birch"), ("birch", "cedar"))
+  broken = broken_by_entry("bo", declining, db => {
+    db.requests.remove(on_birch("alder"))
+    db.history.insert((shelf, "3"), Private(owner, declining))
+  })
+
+  expect broken == "a step is only filed with its own two labs"
 }
 
 const list_rule = "only a coordinator can change the saved trials, or the list of tests"

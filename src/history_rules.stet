@@ -1,0 +1,123 @@
+// The rules about the history, which rules.stet runs on every change. A request that's declined and
+// one that's withdrawn both just go, so it's the history that says which of those happened.
+part of state
+
+fn keep_history_rules(before: State, after: State, author: Author, edit tx: saved_state.Tx) {
+  State { requests, promises, history, .. } = after
+  is_recorded = promises.all_changes(before.promises, (pairing, _, _) => {
+    both_are_told(before, after, pairing)
+  })
+    and requests.all_changes(before.requests, (pairing, _, _) => {
+      both_are_told(before, after, pairing)
+    })
+
+  kept_record =
+    tx.keeps_rule("a promise or a request never changes without both labs being told", is_recorded)
+  proved require kept_record
+
+  kept_history =
+    tx.keeps_rule("history is never changed", history.all_old_rows(before.history, _ => false))
+  proved require kept_history
+
+  are_private = history.all_changes(before.history, (key, _, stored) => {
+    stored is none or is_filed_with_a_party(key.0, stored)
+  })
+
+  kept_privacy = tx.keeps_rule("a step is only filed with its own two labs", are_private)
+  proved require kept_privacy
+
+  are_theirs = history.all_changes(before.history, (_, _, stored) => {
+    event_in(stored) is not some(event) or is_theirs_to_take(before, author, event)
+  })
+
+  kept_sides = tx.keeps_rule(
+    "only the lab that was asked can decline, and only the asker can withdraw",
+    are_theirs,
+  )
+  proved require kept_sides
+
+  are_true = history.all_changes(before.history, (_, _, stored) => {
+    event_in(stored) is not some(event) or has_happened(before, after, event)
+  })
+
+  kept_truth = tx.keeps_rule("the history only says what happened", are_true)
+  proved require kept_truth
+}
+
+fn both_are_told(before: State, after: State, pairing: Pairing) -> Bool {
+  after.history.count_under(pairing.asker_id) > before.history.count_under(pairing.asker_id)
+    and after.history.count_under(pairing.backup_id) > before.history.count_under(pairing.backup_id)
+}
+
+// A claim in main.stet keeps this from being used by anything but the rules.
+fn event_in(stored: Private<Event>?) -> Event? {
+  row = try stored
+  row.read(private_rows.read_as(row.owner))
+}
+
+fn is_filed_with_a_party(lab_id: Str, stored: Private<Event>?) -> Bool {
+  stored?.owner == lab_id
+    and event_in(stored) is some(event)
+    and (lab_id == event.pairing.asker_id or lab_id == event.pairing.backup_id)
+}
+
+table may_take(side: Side, kind: EventKind) -> Bool {
+  :asker       | :asked or :withdrawn   => true
+  :backup      | :accepted or :declined => true
+  :coordinator | :withdrawn or :ended   => true
+  :coordinator | _                      => false
+  _            | :reduced or :ended     => true
+  _            | _                      => false
+}
+
+// Whether a step is signed by its author, who is on the side that it names, and may take it.
+fn is_theirs_to_take(before: State, author: Author, event: Event) -> Bool {
+  is_on_that_side = match event.side {
+    :asker => before.works_at(author.id, event.pairing.asker_id)
+    :backup => before.works_at(author.id, event.pairing.backup_id)
+    :coordinator => author.is_coordinator
+  }
+
+  event.user_id == author.id and is_on_that_side and may_take(event.side, event.kind)
+}
+
+fn has_happened(before: State, after: State, event: Event) -> Bool {
+  Event { pairing, samples, .. } = event
+  (asked_before, asked_after) = (before.asked_for(pairing), after.asked_for(pairing))
+  (promised_before, promised_after) = (before.promised(pairing), after.promised(pairing))
+  is_closed = asked_before == samples and asked_after == 0
+  samples > 0 and match event.kind {
+    :asked => asked_before == 0 and asked_after == samples
+    :accepted => is_closed and promised_after == samples
+    :declined | :withdrawn => is_closed and promised_after <= promised_before
+    :reduced => promised_before > samples and promised_after == samples
+    :ended => promised_before == samples and promised_after == 0
+  }
+}
+
+// ## For the loop that records what a lab's removal has ended
+
+pub spec fn State.has_told_of(self, before: State, steps: [Step]) -> Bool {
+  (every lab_id: Text { @history_size(lab_id) >= before.history_size(lab_id) })
+    and every step in steps {
+      @history_size(step.pairing.asker_id) > before.history_size(step.pairing.asker_id)
+        and @history_size(step.pairing.backup_id) > before.history_size(step.pairing.backup_id)
+    }
+}
+
+// Each entry since `before` is one of `steps`, and is signed by this coordinator.
+pub spec fn State.has_only_recorded(self, before: State, steps: [Step], user_id: Text) -> Bool {
+  every key: (Text, Text) {
+    identical(@history.row(key), before.history.row(key))
+      or (before.history.row(key) is none
+        and is_filed_with_a_party(key.0, @history.row(key))
+        and event_in(@history.row(key)) is some(event)
+        and event.user_id == user_id
+        and event.side is :coordinator
+        and any step in steps {
+          step.kind == event.kind
+            and step.pairing == event.pairing
+            and step.samples == event.samples
+        })
+  }
+}
