@@ -178,6 +178,12 @@ fn State.drop_promises(edit self, lab_id: Str) -> List<(Pairing, Promise)> {
 // ## Keeping a lab's figures and its promises in step
 
 pub fn State.put_listing(edit self, staff: LabStaff, test: Str, take listing: Listing) {
+  claim succeeds == every pairing: Pairing {
+    if pairing.backup_id == staff.lab_id and pairing.test == test {
+      (old self).promised(pairing) <= listing.figures.spare
+    }
+  }
+
   if not @promises_fit(staff.lab_id, test, listing.figures.spare) {
     largest = @promises_on(staff.lab_id, test).map(((_, promise)) => promise.samples).max() else 0
     fail calls.invalid(
@@ -189,9 +195,11 @@ pub fn State.put_listing(edit self, staff: LabStaff, test: Str, take listing: Li
 }
 
 pub fn State.remove_listing(edit self, staff: LabStaff, test: Str) {
-  pairings = @promises.all_with_key(it => it.lab, staff.lab_id).keys()
-    + @requests.all_with_key(it => it.lab, staff.lab_id).keys()
-  if pairings.any(pairing => pairing.test == test) or not @promises_fit(staff.lab_id, test, 0) {
+  claim fails == any pairing: Pairing {
+    pairing.involves(staff.lab_id) and pairing.test == test and (old self).is_paired(pairing)
+  }
+
+  if @has_pairings_for(staff.lab_id, test) or not @promises_fit(staff.lab_id, test, 0) {
     fail calls.invalid("This test still has promises or open requests. Settle those first.")
   }
 

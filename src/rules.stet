@@ -50,13 +50,22 @@ pub State is saved_state.Stored {
     )
     proved require kept_capacity
 
-    nothing_left = after.labs.all_changes(before.labs, (lab_id, _, _) => {
-      after.is_in_network(lab_id)
-        or (after.promises.count_by(it => it.lab, lab_id) == 0
-          and after.requests.count_by(it => it.lab, lab_id) == 0)
-    })
+    kept_network = checks.keeps_rule(
+      "a lab outside the network has no promises or requests",
+      new_pairings_are_in_network(before, after) and leavers_have_no_pairings(before, after),
+    )
+    proved require kept_network
 
-    checks.guard_rule("a lab outside the network has no promises or requests", nothing_left)
+    kept_listings = checks.keeps_rule(
+      "both labs list a test that they have a promise or a request for",
+      new_pairings_are_listed(before, after) and dropped_tests_have_no_pairings(before, after),
+    )
+    proved require kept_listings
+
+    // The proof for a release's start only goes through if it has this half of `is_valid` first.
+    proved require if before.is_valid() and checks.have_passed() {
+      every pairing: Pairing { after.can_keep(pairing) }
+    }
 
     proved require if before.is_valid() and checks.have_passed() { after.is_valid() }
   }
@@ -65,9 +74,16 @@ pub State is saved_state.Stored {
 // Whoever a change is made for.
 data Author { id: Text, is_coordinator: Bool }
 
-// ## Capacity
+// ## What's true of all the rows
+// These are read straight from the rows, with none of the code's helpers.
 
-// This is the brief's rule, read straight from the rows, with none of the code's helpers.
+spec fn State.is_valid(self) -> Bool {
+  every pairing: Pairing { @can_keep(pairing) and @is_between_partners(pairing) }
+}
+
+pub proof fn new_state_is_valid() { claim State {}.is_valid() }
+
+// This is the brief's rule.
 spec fn State.can_keep(self, pairing: Pairing) -> Bool {
   if @promises.row(pairing) is some(promise) {
     @listings.row((pairing.backup_id, pairing.test)) is some(listing)
@@ -75,11 +91,23 @@ spec fn State.can_keep(self, pairing: Pairing) -> Bool {
   }
 }
 
-spec fn State.is_valid(self) -> Bool {
-  every pairing: Pairing { @can_keep(pairing) }
+// A promise or a request is between two labs that are in the network, and both list its test.
+spec fn State.is_between_partners(self, pairing: Pairing) -> Bool {
+  if @promises.row(pairing) is not none or @requests.row(pairing) is not none {
+    pairing.asker_id != pairing.backup_id
+      and @labs.row(pairing.asker_id)?.status == :admitted
+      and @labs.row(pairing.backup_id)?.status == :admitted
+      and @listings.row((pairing.asker_id, pairing.test)) is not none
+      and @listings.row((pairing.backup_id, pairing.test)) is not none
+  }
 }
 
-pub proof fn new_state_is_valid() { claim State {}.is_valid() }
+fn State.both_list(self, pairing: Pairing) -> Bool {
+  @listings.has((pairing.asker_id, pairing.test))
+    and @listings.has((pairing.backup_id, pairing.test))
+}
+
+// ## Capacity
 
 fn new_promises_fit(before: State, after: State) -> Bool {
   after.promises.all_changes(before.promises, (pairing, _, _) => {
@@ -91,6 +119,38 @@ fn new_promises_fit(before: State, after: State) -> Bool {
 fn new_capacity_suffices(before: State, after: State) -> Bool {
   after.listings.all_changes(before.listings, (key, _, listing) => {
     after.promises_fit(key.0, key.1, listing?.figures.spare else 0)
+  })
+}
+
+// ## Who can be partners
+
+fn all_new_pairings(before: State, after: State, rule: fn(Pairing) -> Bool) -> Bool {
+  after.promises.all_changes(before.promises, (pairing, old_row, _) => {
+    old_row is not none or rule(pairing)
+  })
+    and after.requests.all_changes(before.requests, (pairing, old_row, _) => {
+      old_row is not none or rule(pairing)
+    })
+}
+
+fn new_pairings_are_in_network(before: State, after: State) -> Bool {
+  all_new_pairings(before, after, pairing => after.may_pair(pairing))
+}
+
+fn leavers_have_no_pairings(before: State, after: State) -> Bool {
+  after.labs.all_changes(before.labs, (lab_id, _, _) => {
+    has_left = before.is_in_network(lab_id) and not after.is_in_network(lab_id)
+    not (has_left and after.has_pairings(lab_id))
+  })
+}
+
+fn new_pairings_are_listed(before: State, after: State) -> Bool {
+  all_new_pairings(before, after, pairing => after.both_list(pairing))
+}
+
+fn dropped_tests_have_no_pairings(before: State, after: State) -> Bool {
+  after.listings.all_changes(before.listings, (key, _, listing) => {
+    listing is not none or not after.has_pairings_for(key.0, key.1)
   })
 }
 

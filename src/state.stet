@@ -122,6 +122,35 @@ fn State.promises_fit(self, backup_id: Str, test: Str, spare: Int) -> Bool {
   @promises_on(backup_id, test).all(((_, promise)) => promise.samples <= spare)
 }
 
+spec fn State.is_paired(self, pairing: Pairing) -> Bool {
+  @promises.row(pairing) is not none or @requests.row(pairing) is not none
+}
+
+// The keys of a lab's promises and requests, whichever side it's on.
+fn State.pairings_of(self, lab_id: Str) -> List<Pairing> {
+  claim every pairing in result { pairing.involves(lab_id) and @is_paired(pairing) }
+  claim every pairing: Pairing {
+    if pairing.involves(lab_id) and @is_paired(pairing) { result.has(pairing) }
+  }
+
+  @promises.all_with_key(it => it.lab, lab_id).keys()
+    + @requests.all_with_key(it => it.lab, lab_id).keys()
+}
+
+fn State.has_pairings(self, lab_id: Str) -> Bool {
+  claim result == any pairing: Pairing { pairing.involves(lab_id) and @is_paired(pairing) }
+
+  not @pairings_of(lab_id).is_empty()
+}
+
+fn State.has_pairings_for(self, lab_id: Str, test: Str) -> Bool {
+  claim result == any pairing: Pairing {
+    pairing.involves(lab_id) and pairing.test == test and @is_paired(pairing)
+  }
+
+  @pairings_of(lab_id).any(pairing => pairing.test == test)
+}
+
 // ## Changing rows
 // These test nothing themselves, since every change has to pass the rules.
 

@@ -315,3 +315,35 @@ test "a lab outside the network has no promises or requests" {
   expect if keeps_promise { broken == rule } else { broken is none }
   expect broken_by("coco", db => db.labs.put("alder", lab_that_is(:removed, "alder"))) == rule
 }
+
+test "a release doesn't start on a promise or a request that no route could have saved" {
+  pairing =
+    each(on_birch("birch"), on_birch("elm"), Pairing { ..on_birch("alder"), backup_id: "elm" })
+  var stored = sample_state()
+  stored.labs.put("elm", lab_that_is(each(LabStatus.waiting, :removed), "elm"))
+  stored.listings.put(("elm", "lead"), listing())
+  expect new_pairings_are_in_network(State {}, stored)
+
+  if each(true, false) {
+    stored.promises.put(pairing, promise(5))
+  } else {
+    stored.requests.put(pairing, request(5))
+  }
+
+  expect not new_pairings_are_in_network(State {}, stored)
+}
+
+test "both labs list a test that they have a promise or a request for" {
+  rule = "both labs list a test that they have a promise or a request for"
+  expect broken_by("ann", db => db.listings.remove(("alder", "lead"))) == rule
+  expect broken_by("cy", db => db.listings.remove(("cedar", "lead"))) == rule
+
+  var before = sample_state()
+  before.promises.remove(on_birch("cedar"))
+  expect broken_by("bo", before: before, db => db.listings.remove(("birch", "lead"))) == rule
+  expect broken_by("cy", before: before, db => db.listings.remove(("cedar", "lead"))) is none
+
+  before.listings.remove(("cedar", "lead"))
+  expect broken_by("cy", before: before, db => db.requests.put(on_birch("cedar"), request(5)))
+    == rule
+}
