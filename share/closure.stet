@@ -29,25 +29,57 @@ spec fn called_for(backup: Capacity, closed: [Text]) -> Int {
   calling.sum(promise => min(promise.samples, promise.daily))
 }
 
-// `capacities` has every lab that lists the test, and `closed` the ids of the labs that are closed.
-pub fn outcome(capacities: [Capacity], closed: [Text]) -> Outcome {
-  // A closed lab provides nothing, and an open one takes all that it's called on for, or else all
-  // that it has to spare.
-  claim result.loads.size == capacities.size
-  claim every i, backup in capacities {
-    result.loads[i].taken()
-      == if closed.has(backup.lab.id) { 0 } else { min(backup.spare, called_for(backup, closed)) }
+// What a trial has to say of one backup.
+pub spec fn Load.is_right_for(self, backup: Capacity, closed: [Text]) -> Bool {
+  room = if closed.has(backup.lab.id) { 0 } else { backup.spare }
+  total = called_for(backup, closed)
+  calling = backup.promises.filter(promise => closed.has(promise.lab.id))
+
+  is_this_backup =
+    @backup == backup.lab and @spare == backup.spare and @is_closed == closed.has(backup.lab.id)
+
+  // Each promise to a closed lab is called on once, and no other is.
+  has_each_call = @calls.size == calling.size and every i, call in @calls {
+    call.lab == calling[i].lab and call.wanted == min(calling[i].samples, calling[i].daily)
   }
 
+  // A closed lab provides nothing, and an open one takes all that it's called on for, or else all
+  // that it has to spare.
+  is_full = @calls.sum(call => call.taken) == min(room, total)
+
+  // If there isn't room for all, each share is within one sample of proportional.
+  is_fair = every call in @calls {
+    if total <= room {
+      call.taken == call.wanted
+    } else {
+      -total < call.taken * total - room * call.wanted < total
+    }
+  }
+
+  is_this_backup and has_each_call and is_full and is_fair
+}
+
+// What a trial has to say of one test.
+pub spec fn Outcome.is_right_for(self, capacities: [Capacity], closed: [Text]) -> Bool {
+  has_each_load = @loads.size == capacities.size
+    and every i, backup in capacities { @loads[i].is_right_for(backup, closed) }
+
   // No closed lab is left out, and each of its samples is either taken by a backup or uncovered.
-  claim result.needs.map(need => (need.lab.id, need.daily))
-    == capacities.filter(it => closed.has(it.lab.id)).map(it => (it.lab.id, it.daily))
-  claim every need in result.needs {
-    need.covered == min(need.daily, result.loads.sum(load => load.taken_from(need.lab.id)))
+  has_each_need = @needs.map(need => (need.lab, need.daily))
+    == capacities.filter(it => closed.has(it.lab.id)).map(it => (it.lab, it.daily))
+  adds_up = every need in @needs {
+    need.covered == min(need.daily, @loads.sum(load => load.taken_from(need.lab.id)))
       and need.covered + need.uncovered == need.daily
   }
 
-  // The harm would be to tell a lab that it's covered by someone who never agreed to that.
+  has_each_load and has_each_need and adds_up
+}
+
+// `capacities` has every lab that lists the test, and `closed` the ids of the labs that are closed.
+pub fn outcome(capacities: [Capacity], closed: [Text]) -> Outcome {
+  claim result.is_right_for(capacities, closed)
+
+  // One harm would be to tell a lab that it's covered by someone who never agreed to that.
   claim every i, backup in capacities {
     every call in result.loads[i].calls {
       any promise in backup.promises {
@@ -56,14 +88,24 @@ pub fn outcome(capacities: [Capacity], closed: [Text]) -> Outcome {
     }
   }
 
+  // Others would be to count on a closed or a full lab, or to spend a backup's room on an open one.
+  claim every i, backup in capacities {
+    result.loads[i].taken()
+      == if closed.has(backup.lab.id) { 0 } else { min(backup.spare, called_for(backup, closed)) }
+  }
+
+  claim every load in result.loads {
+    every call in load.calls { closed.has(call.lab.id) }
+  }
+
   loads = capacities.map(backup => load_on(backup, closed))
   needs = capacities.filter(it => closed.has(it.lab.id)).map(it => need_of(it, loads))
   Outcome { needs, loads }
 }
 
 pub fn load_on(backup: Capacity, closed: [Text]) -> Load {
-  claim result.taken()
-    == if closed.has(backup.lab.id) { 0 } else { min(backup.spare, called_for(backup, closed)) }
+  claim result.is_right_for(backup, closed)
+  claim every call in result.calls { closed.has(call.lab.id) }
   claim every call in result.calls {
     any promise in backup.promises {
       promise.lab.id == call.lab.id and call.taken <= min(promise.samples, promise.daily)

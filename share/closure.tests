@@ -20,6 +20,14 @@ test "promises to two closed labs are added together against the same capacity" 
   expect uncovered(both_count_on_birch(), ["cedar", "alder"]) == ["alder 6", "cedar 4"]
 }
 
+test "each closed lab's promise is called on once, and the shares follow the promises" {
+  (alder, cedar, elm) = (capacity("alder", 90, 0), capacity("cedar", 10, 0), capacity("elm", 9, 0))
+  birch = capacity("birch", 0, 30, [relies(alder, 30), relies(elm, 9), relies(cedar, 25)])
+  calls = load_on(birch, ["cedar", "alder", "cedar"]).calls
+  expect calls.map(call => "{call.lab.id} {call.taken} of {call.wanted}")
+    == ["alder 22 of 30", "cedar 8 of 10"]
+}
+
 test "a closed lab provides nothing" {
   expect uncovered(both_count_on_birch(), ["alder", "birch"]) == ["alder 30", "birch 5"]
 }

@@ -7,6 +7,7 @@ pub fn share_out(capacity: Samples, wants: [Samples]) -> List<Samples> {
   claim result.size == wants.size
   claim result.sum() == min(capacity, total)
   claim every i in 0..wants.size { result[i] <= wants[i] }
+  claim if total <= capacity { result == wants }
 
   // Nobody loses a whole sample to rounding, or gains one.
   claim if total > capacity {
