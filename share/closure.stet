@@ -11,8 +11,12 @@ pub data Load { backup: LabCard, is_closed: Bool, spare: Samples, calls: List<Ca
 pub fn Load.wanted(self) -> Int { @calls.sum(call => call.wanted) }
 pub fn Load.taken(self) -> Int { @calls.sum(call => call.taken) }
 
+pub spec fn Load.share_of(self, lab_id: Str) -> Int {
+  @calls.filter(call => call.lab.id == lab_id).sum(call => call.taken)
+}
+
 pub fn Load.taken_from(self, lab_id: Str) -> Int {
-  claim result == @calls.filter(call => call.lab.id == lab_id).sum(call => call.taken)
+  claim result == @share_of(lab_id)
 
   @calls.sum(call => if call.lab.id == lab_id { call.taken } else { 0 })
 }
@@ -24,7 +28,7 @@ pub data Outcome { needs: List<Need>, loads: List<Load> }
 
 // What the closed labs have been promised by one backup, added together. A lab can't send more than
 // it runs, which matters if its daily samples have fallen since it asked.
-spec fn called_for(backup: Capacity, closed: [Text]) -> Int {
+pub spec fn called_for(backup: Capacity, closed: [Text]) -> Int {
   calling = backup.promises.filter(promise => closed.has(promise.lab.id))
   calling.sum(promise => min(promise.samples, promise.daily))
 }
@@ -68,7 +72,7 @@ pub spec fn Outcome.is_right_for(self, capacities: [Capacity], closed: [Text]) -
   has_each_need = @needs.map(need => (need.lab, need.daily))
     == capacities.filter(it => closed.has(it.lab.id)).map(it => (it.lab, it.daily))
   adds_up = every need in @needs {
-    need.covered == min(need.daily, @loads.sum(load => load.taken_from(need.lab.id)))
+    need.covered == min(need.daily, @loads.sum(load => load.share_of(need.lab.id)))
       and need.covered + need.uncovered == need.daily
   }
 

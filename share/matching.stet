@@ -1,5 +1,8 @@
 // How well one lab is backed up for a test, and whom it should ask next. In each function here,
 // `capacities` has every lab in the network that lists the test.
+part proofs/firm_cover
+
+import ./closure { Load, Outcome }
 import ./network { Capacity }
 
 // Returns the labs that could stand by for more of `asker`'s samples, with those that have promised
@@ -33,8 +36,18 @@ pub fn largest_promise(backup: Capacity, asker: Capacity) -> Int { min(backup.sp
 // The least that an open backup would take from one lab, whichever others closed with it. That's
 // its share if they all did, rounded down, since a trial may round either way.
 pub fn firm_share(backup: Capacity, lab_id: Str) -> Int {
+  claim result == worst_share(backup, lab_id)
+
   ours = backup.promises.first_where(promise => promise.lab.id == lab_id)?.usable() else 0
   total = backup.promises.sum(promise => promise.usable())
+  if total <= backup.spare { ours } else { ours * backup.spare / total }
+}
+
+// The same for proofs, whose sums can't overflow.
+spec fn worst_share(backup: Capacity, lab_id: Str) -> Int {
+  promise = backup.promises.first_where(it => it.lab.id == lab_id) else return 0
+  ours = min(promise.samples, promise.daily)
+  total = backup.promises.sum(it => min(it.samples, it.daily))
   if total <= backup.spare { ours } else { ours * backup.spare / total }
 }
 
@@ -47,6 +60,7 @@ pub fn Cover.daily(self) -> Int { @firm + @contested + @unbacked }
 pub fn cover(asker: Capacity, capacities: [Capacity]) -> Cover {
   claim result.firm + result.contested + result.unbacked == asker.daily
   claim result.firm >= 0 and result.contested >= 0 and result.unbacked >= 0
+  claim result.firm <= capacities.sum(backup => worst_share(backup, asker.lab.id))
 
   backed = min(asker.daily, capacities.sum(backup => backup.promised_to(asker.lab.id)))
   firm = min(backed, capacities.sum(backup => firm_share(backup, asker.lab.id)))
