@@ -38,6 +38,13 @@ pub fn State.check_has_no_lab(self, user: User) {
 
 // A newcomer has to find their lab, so these cards are all that's shown outside the network.
 pub fn State.lab_cards(self) -> List<LabCard> {
+  claim every card in result { @is_admitted(card.id) }
+  claim every id: Text {
+    if @is_admitted(id) {
+      any card in result { card.id == id }
+    }
+  }
+
   @labs.all().keys().filter(id => @is_in_network(id)).map(id => @card(id))
 }
 
@@ -144,6 +151,10 @@ pub fn State.own_listing(self, staff: LabStaff, test: Str) -> Listing {
 }
 
 pub fn State.own_capacity(self, staff: LabStaff, test: Str) -> Capacity {
+  claim if succeeds {
+    result.lab.id == staff.lab_id and @is_described_by(test, result)
+  }
+
   @capacity(staff.lab_id, test, @own_listing(staff, test))
 }
 
@@ -155,42 +166,20 @@ pub fn State.capacities_at(self, user: User, lab_id: Str) -> List<Capacity> {
 
 // Every lab in the network that lists a test, or none of them if the caller's lab is outside it.
 pub fn State.partners(self, staff: LabStaff, test: Str) -> List<Capacity> {
+  claim if @is_admitted(staff.lab_id) { @is_network_for(test, result) } else { result.is_empty() }
+
   if @is_in_network(staff.lab_id) { @network_capacities(test) } else { [] }
 }
 
 // The same for every test, by its name.
 pub fn State.region(self, _viewer: NetworkViewer) -> Map<Text, List<Capacity>> {
+  claim every test, capacities in result { @is_network_for(test, capacities) }
+  claim every key: (Text, Text) { @listings.row(key) is none or result.has(key.1) }
+
   tests = Set.of(@listings.all().keys().map(key => copy key.1).sorted())
   var region = Map<Text, List<Capacity>>()
   for test in tests { region[test] = @network_capacities(test) }
   region
-}
-
-fn State.network_capacities(self, test: Str) -> List<Capacity> {
-  listed = @listings.all_with_key(it => it.test, test).to_list()
-  in_network = listed.filter(((key, _)) => @is_in_network(key.0))
-  in_network.map(((key, listing)) => @capacity(key.0, test, listing))
-}
-
-fn State.capacity(self, lab_id: Str, test: Str, listing: Listing) -> Capacity {
-  Capacity {
-    lab: @card(lab_id),
-    test,
-    daily: listing.figures.daily,
-    spare: listing.figures.spare,
-    updated: listing.updated,
-    promises: @promises_on(lab_id, test).map(((pairing, promise)) => Reliance {
-      lab: @card(pairing.asker_id),
-      samples: promise.samples,
-      daily: @figures(pairing.asker_id, test).daily,
-      since: promise.since,
-    }),
-  }
-}
-
-fn State.card(self, lab_id: Str) -> LabCard {
-  details = @labs.get(lab_id)?.details else panic("a lab is never deleted")
-  LabCard { id: lab_id, name: details.name, town: details.town, area: details.area }
 }
 
 // ## Requests and promises

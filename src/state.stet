@@ -1,6 +1,7 @@
 // What the server saves. Rows are held in memory, and each change is synced to a log on disk before
 // the reply is sent. access.stet says who may see them, and rules.stet how they may change.
 part access
+part gathering
 part history_rules
 part promising
 part rules
@@ -104,6 +105,20 @@ fn State.asked_for(self, pairing: Pairing) -> Int {
 }
 
 fn State.promises_on(self, backup_id: Str, test: Str) -> List<(Pairing, Promise)> {
+  claim every (pairing, promise) in result {
+    pairing.backup_id == backup_id and pairing.test == test and @promises.row(pairing) == promise
+  }
+
+  claim every pairing: Pairing {
+    if pairing.backup_id == backup_id
+        and pairing.test == test
+        and @promises.row(pairing) is not none {
+      any row in result { row.0 == pairing }
+    }
+  }
+
+  claim result.all_distinct(row => row.0.asker_id)
+
   @promises.all_with_key(it => it.capacity, (backup_id, test)).to_list()
 }
 
