@@ -12,6 +12,10 @@ pub fn suggest(asker: Capacity, capacities: [Capacity]) -> List<Capacity> {
   claim every i in 1..result.size {
     result[i - 1].promises.sum(it => it.samples) <= result[i].promises.sum(it => it.samples)
   }
+  claim every i in 1..result.size {
+    result[i - 1].promises.sum(it => it.samples) < result[i].promises.sum(it => it.samples)
+      or result[i - 1].spare >= result[i].spare
+  }
 
   // The harms would be to suggest a lab that can't help, or to hide a new partner that could.
   claim every other in result { other.lab.id != asker.lab.id and other.spare > 0 }

@@ -2,6 +2,7 @@
 import server/backend { User }
 import ../share/matching { Cover }
 import ../share/network { Capacity }
+import ./rows { Pairing }
 import ./state { State }
 
 pub data TestSummary { test: Text, cover: Cover, spare: Int, promised: Int }
@@ -27,7 +28,44 @@ pub data Plan {
   is_in_network: Bool,
 }
 
+spec fn could_ask(db: State, asker_id: Text, test: Text, backup_id: Text) -> Bool {
+  asker_id != backup_id
+    and db.is_admitted(asker_id)
+    and db.is_admitted(backup_id)
+    and db.saved_figures(asker_id, test) is some(ours)
+    and db.saved_figures(backup_id, test) is some(theirs)
+    and db.saved_promise(Pairing { backup_id, test, asker_id }) < min(ours.daily, theirs.spare)
+}
+
 export query plan(user: User, db: State, test: Text) -> Plan {
+  claim if succeeds { db.is_own_lab(user, result.ours.lab.id) }
+
+  // Each lab comes with its saved figures and all of its promises, and the least promised is first.
+  claim if succeeds {
+    db.is_described_by(test, result.ours)
+      and every it in result.suggestions { db.is_described_by(test, it.partner) }
+  }
+
+  claim if succeeds {
+    every i in 1..result.suggestions.size {
+      result.suggestions[i - 1].partner.promises.sum(it => it.samples)
+        <= result.suggestions[i].partner.promises.sum(it => it.samples)
+    }
+  }
+
+  // The labs that are suggested are just those that could stand by for more than they do.
+  claim if succeeds {
+    every it in result.suggestions { could_ask(db, result.ours.lab.id, test, it.partner.lab.id) }
+  }
+
+  claim if succeeds {
+    every lab_id: Text {
+      if could_ask(db, result.ours.lab.id, test, lab_id) {
+        any it in result.suggestions { it.partner.lab.id == lab_id }
+      }
+    }
+  }
+
   staff = db.lab_staff(user)
   (ours, partners) = (db.own_capacity(staff, test), db.partners(staff, test))
   asked = db.open_requests(staff).filter(it => it.test == test and it.asker_id == staff.lab_id)
