@@ -1,10 +1,10 @@
 import calls { Seen }
 import server/access_test { Customer }
-import server/scenarios { anonymous }
+import server/scenarios { TestClient, anonymous }
 import server/two_worlds
 import ./account { joined, signed_in }
 import ./colleagues { colleague_at, seen_at }
-import ./labs { TestLab }
+import ./labs { TestLab, admitted_lab }
 import ./listings { ListedTest, coliform, list_test, nitrate }
 import ./main { play }
 import ./people { invited }
@@ -18,7 +18,7 @@ import ./catalog
 // each export by itself, and whatever the app is meant to share is listed here.
 test "each route keeps users apart" with scenarios {
   set_time_limit(5m)
-  access_test.run(play, set_up_users, [
+  access_test.run(play_with_labs, set_up_users, [
     :shared("/_calls/account/join"),
     :shared("/_calls/reset/*"),
     :shared("/_calls/catalog/names"),
@@ -74,19 +74,41 @@ const not_for_newcomers = """
   /_calls/colleagues/leave /_calls/colleagues/at_lab
   """
 
-// This is called twice on one server, and each time makes two labs that back each other up. If the
-// test can't make an export work, it prints a line to add here, and a release waits for that.
+// If a route's call only works once, the others try it just before the set-up first sends it. So
+// the labs are admitted and staffed here, and the set-up sends those calls once everyone exists.
+fn play_with_labs(scene: fn()) {
+  play(() => {
+    for name in access_test.names {
+      lab = admitted_lab(name)
+      _ = (colleague_at(lab, "left-{name}"), colleague_at(lab, "colleague-{name}"))
+      _ = admitted_lab("partner-{name}")
+    }
+
+    scene()
+  })
+}
+
+// This is called twice on one server, and each time has two labs back each other up. If the test
+// can't make an export work, it prints a line to add here, and a release waits for that.
 fn set_up_users(name: Str) -> Customer {
-  (lab, partner) = (nitrate_lab(name, 4, 4), nitrate_lab("partner-{name}", 4, 4))
+  (lab, partner) = (signed_in_at(name), signed_in_at("partner-{name}"))
   (signed_out, admin) = (joined("old-{name}"), signed_in("admin"))
   expect signed_out.post("/_calls/sign_out", "").status() == 204
-  ((clerk, _), leaver) = (invited("clerk-{name}", :coordinator), colleague_at(lab, "left-{name}"))
-  newcomer = joined("new-{name}")
-  newcomer.send(Server.colleagues.ask_to_join(lab.id))
-  change_staff(name, lab)
-  change_tests(name, lab)
+  ((clerk, _), leaver) = (invited("clerk-{name}", :coordinator), signed_in("left-{name}"))
+  newcomer = applicant_at(lab, "new-{name}")
+  _ = applicant_at(lab, "stranger-{name}")
+  (stranger, colleague) = (seen_at(lab, "stranger-{name}"), seen_at(lab, "colleague-{name}"))
+  leaving = seen_at(lab, "left-{name}")
+
+  // From here on, no call may be sent by the newcomer or the leaver, or name them in its reply. A
+  // leaver can't try a call that only works once if a later one names a person, so this lets in
+  // someone who's in already, which works any number of times.
+  lab.staff.send(Server.colleagues.let_in(colleague))
+  lab.staff.send(Server.colleagues.remove(stranger))
+  change_tests(name, lab, partner)
   make_promises(name, lab, partner)
   admin.send(Server.drills.save([lab.id], "Flood at {name}"))
+  _ = admitted_lab("late-{name}")
   Customer {
     people: [copy lab.staff, copy partner.staff],
     staff: [copy admin, copy clerk],  // They may see every user's data.
@@ -100,16 +122,26 @@ fn set_up_users(name: Str) -> Customer {
       (clerk, only_for_admins),
       (newcomer, not_for_newcomers),
     ],
-    leavers: [(leaver, lab.staff.new_call(Server.colleagues.remove(seen_at(lab, "left-{name}"))))],
+    leavers: [(leaver, lab.staff.new_call(Server.colleagues.remove(leaving)))],
   }
 }
 
-fn change_staff(name: Str, lab: TestLab) {
-  _ = colleague_at(lab, "brief-{name}")
-  lab.staff.send(Server.colleagues.remove(seen_at(lab, "brief-{name}")))
+fn signed_in_at(name: Str) -> TestLab {
+  staff = signed_in(name)
+  id = staff.send(Server.account.me()).lab?.id else panic("they have a lab")
+  _ = staff.send(Server.labs.profile(id))  // The test needs this to make up an edit of the lab.
+  TestLab { id, staff }
 }
 
-fn change_tests(name: Str, lab: TestLab) {
+fn applicant_at(lab: TestLab, name: Str) -> TestClient {
+  applicant = joined(name)
+  applicant.send(Server.colleagues.ask_to_join(lab.id))
+  applicant
+}
+
+fn change_tests(name: Str, lab: TestLab, partner: TestLab) {
+  list_test(lab, nitrate, 4, 4)
+  list_test(partner, nitrate, 4, 4)
   list_test(lab, coliform, 2, 2)
   seen = ListedTest { test: coliform, figures: Figures { daily: 2, spare: 2 } }
   lab.staff.send(Server.listings.remove(Seen.of(seen)))
