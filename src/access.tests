@@ -1,16 +1,16 @@
-import calls { Seen }
+import calls { Edit, Seen }
 import server/access_test { Customer }
 import server/scenarios { TestClient, anonymous }
 import server/two_worlds
 import ./account { joined, signed_in }
 import ./colleagues { colleague_at, seen_at }
-import ./labs { TestLab, admitted_lab }
+import ./labs { TestLab, admitted_lab, details_of, waiting_lab }
 import ./listings { ListedTest, coliform, list_test, nitrate }
 import ./main { play }
 import ./people { invited }
 import ./promises { standing }
 import ./requests { agree, asked, nitrate_lab }
-import ./rows { TestName }
+import ./rows { Figures, TestName }
 import ./drills
 import ./catalog
 
@@ -33,18 +33,21 @@ test "each route keeps users apart" with scenarios {
   ])
 }
 
-// The test above lets a `:shared` route send anything. This one plays a scene twice, changing only
-// a secret, and fails if any route then sends an outsider something different.
+// The test above lets a `:shared` route send anything. These play a scene twice, changing only a
+// secret, and fail if any route then sends an outsider something different.
 test "only coordinators can tell what a member's email address is" with scenarios {
   set_time_limit(5m)
   two_worlds.run(play, worlds => {
-    (admin, (bo, _)) = (signed_in("admin"), invited("bo"))
+    (admin, (bo, _), alder) = (signed_in("admin"), invited("bo"), admitted_lab("Alder"))
+    outsiders = [bo, anonymous()]
     _ = worlds.secretly_either(
       owner: admin,
-      outsiders: [bo, anonymous()],
+      outsiders: outsiders,
       () => admin.post_call(Server.people.invite("Ann", "ann@example.com", :member)),
       () => admin.post_call(Server.people.invite("Ann", "amy@example.com", :member)),
     )
+
+    try_hard_writes(outsiders, alder)
   })
 }
 
@@ -52,13 +55,47 @@ test "only two labs can tell what one wrote to the other" with scenarios {
   set_time_limit(5m)
   two_worlds.run(play, worlds => {
     (alder, birch) = (nitrate_lab("Alder", 40, 0), nitrate_lab("Birch", 0, 30))
+    cedar = nitrate_lab("Cedar", 9, 9)
+    outsiders = [cedar.staff, signed_in("admin"), anonymous()]
     _ = worlds.secretly_either(
       owner: alder.staff,
-      outsiders: [nitrate_lab("Cedar", 9, 9).staff, signed_in("admin"), anonymous()],
+      outsiders: outsiders,
       () => alder.staff.post_call(Server.requests.ask(birch.id, nitrate, 30, "Our roof leaks")),
       () => alder.staff.post_call(Server.requests.ask(birch.id, nitrate, 20, "Our audit failed")),
     )
+
+    try_hard_writes(outsiders, birch)
   })
+}
+
+test "nobody outside the network can tell a lab's figures" with scenarios {
+  set_time_limit(5m)
+  two_worlds.run(play, worlds => {
+    (alder, fir) = (admitted_lab("Alder"), waiting_lab("Fir"))
+    list_test(fir, nitrate, 9, 9)
+    outsiders = [copy fir.staff, applicant_at(alder, "di")]
+    _ = worlds.secretly_either(
+      owner: alder.staff,
+      outsiders: outsiders,
+      () => alder.staff.post_call(Server.listings.add(nitrate, Figures { daily: 40, spare: 30 })),
+      () => alder.staff.post_call(Server.listings.add(coliform, Figures { daily: 7, spare: 0 })),
+    )
+
+    try_hard_writes(outsiders, alder)
+  })
+}
+
+// two_worlds can't make up arguments for these, so they're sent in the scene.
+fn try_hard_writes(outsiders: [TestClient], lab: TestLab) {
+  _ = invited("ed")  // Ed sets a password by a mailed link.
+  for outsider in outsiders {
+    _ = outsider.post_call(Server.requests.ask(lab.id, nitrate, 5))
+    _ = outsider.post_call(
+      Server.labs.update(Edit.of(details_of("Cedar"), details_of("Cedar", "Uplands")))
+    )
+    _ = outsider.post_call(Server.drills.save([lab.id], "Flood"))
+    _ = outsider.post_call(Server.colleagues.ask_to_join(lab.id))
+  }
 }
 
 // List what a lower role may use after `except`, so that a route that's added later is refused too.
