@@ -12,6 +12,7 @@ pub fn suggest(asker: Capacity, capacities: [Capacity]) -> List<Capacity> {
   claim every i in 1..result.size {
     result[i - 1].promises.sum(it => it.samples) <= result[i].promises.sum(it => it.samples)
   }
+
   claim every i in 1..result.size {
     result[i - 1].promises.sum(it => it.samples) < result[i].promises.sum(it => it.samples)
       or result[i - 1].spare >= result[i].spare

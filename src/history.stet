@@ -45,10 +45,12 @@ pub fn record(edit db: State, edit tx: Tx, staff: LabStaff, step: Step, id: Text
 // Records what a coordinator has ended by removing a lab.
 pub fn record_endings(edit db: State, edit tx: Tx, steps: [Step]) {
   claim db.has_told_of(old db, steps) and db.has_only_recorded(old db, steps, tx.user_id)
+  claim db.has_entries_for(old db, steps)
 
   for done, step in steps {
     invariant db.has_told_of(old db, steps[..done])
     invariant db.has_only_recorded(old db, steps, tx.user_id)
+    invariant db.has_entries_for(old db, steps[..done])
 
     record_for(edit db, edit tx, :coordinator, step)
   }

@@ -15,6 +15,15 @@ fn keep_history_rules(before: State, after: State, author: Author, edit tx: save
     tx.keeps_rule("a promise or a request never changes without both labs being told", is_recorded)
   proved require kept_record
 
+  // That only counts entries. Searching them would be slow, so just the proof looks for each one.
+  if not tx.skips_proof {
+    proved require every pairing: Pairing {
+      (promises.row(pairing) == before.promises.row(pairing)
+          and requests.row(pairing) == before.requests.row(pairing))
+        or after.has_new_entry(before, pairing)
+    }
+  }
+
   kept_history =
     tx.keeps_rule("history is never changed", history.all_old_rows(before.history, _ => false))
   proved require kept_history
@@ -47,6 +56,15 @@ fn keep_history_rules(before: State, after: State, author: Author, edit tx: save
 fn both_are_told(before: State, after: State, pairing: Pairing) -> Bool {
   after.history.count_under(pairing.asker_id) > before.history.count_under(pairing.asker_id)
     and after.history.count_under(pairing.backup_id) > before.history.count_under(pairing.backup_id)
+}
+
+spec fn State.has_new_entry(self, before: State, pairing: Pairing) -> Bool {
+  any id: Text {
+    before.history.row((pairing.asker_id, id)) is none
+      and before.history.row((pairing.backup_id, id)) is none
+      and event_in(@history.row((pairing.asker_id, id)))?.pairing == pairing
+      and event_in(@history.row((pairing.backup_id, id)))?.pairing == pairing
+  }
 }
 
 // A claim in main.stet keeps this from being used by anything but the rules.
@@ -103,6 +121,10 @@ pub spec fn State.has_told_of(self, before: State, steps: [Step]) -> Bool {
       @history_size(step.pairing.asker_id) > before.history_size(step.pairing.asker_id)
         and @history_size(step.pairing.backup_id) > before.history_size(step.pairing.backup_id)
     }
+}
+
+pub spec fn State.has_entries_for(self, before: State, steps: [Step]) -> Bool {
+  every step in steps { @has_new_entry(before, step.pairing) }
 }
 
 // Each entry since `before` is one of `steps`, and is signed by this coordinator.
