@@ -1,14 +1,16 @@
 // What happens between people: two acting at once, a reply that's lost, a crash and a restart.
+// Last, random steps are taken both on the server and in a plain model.
 import calls { Edit, ExportCall, Seen }
 import tasks
 import test_tabs { becomes_true, css }
 import server/scenarios { TestClient, kill, start, wait }
 import ./account { signed_in }
 import ./colleagues { colleague_at }
-import ./labs { listed }
+import ./labs { TestLab, listed }
 import ./listings { nitrate }
 import ./main { play }
-import ./requests { agree, asked, nitrate_lab, promised_by }
+import ./promises { standing }
+import ./requests { agree, asked, asking, nitrate_lab, promised_by }
 import ./rows { Figures }
 
 with scenarios
@@ -141,5 +143,144 @@ test "promises outlast a restart and a year, and a trial still counts them" {
     start([])
     trial = signed_in("admin").send(Server.trials.run([alder.id]))
     expect trial.tests[0].needs.map(need => (need.covered, need.uncovered)) == [(30, 10)]
+  })
+}
+
+// ## Against a plain model
+// Alder and Birch are in one area, and Cedar is in another.
+
+type Who = alder | birch | cedar
+type Few = Int where 1 <= it <= 6
+type Verb = ask | accept | decline | withdraw | reduce | end | set_figures | remove_and_admit
+
+// `is_by_asker` says which of the two labs tries it. `other` is a second figure, for
+// `:set_figures`.
+data Move { verb: Verb, asker: Who, backup: Who, is_by_asker: Bool, samples: Few, other: Few }
+type Moves = List<Move> where it.size <= 20
+
+// The last two are by asker and then by backup, with 0 for none.
+data Model { daily: [Int; 3], spare: [Int; 3], asked: [[Int; 3]; 3], promised: [[Int; 3]; 3] }
+
+// Returns whether NOTES.md allows the move.
+fn Model.play(edit self, move: Move) -> Bool {
+  (a, b, samples) = (Int(move.asker), Int(move.backup), Int(move.samples))
+  (asked, promised) = (copy @asked[a][b], copy @promised[a][b])
+  is_allowed = match move.verb {
+    :ask => a != b and asked == 0 and promised < samples <= min(@daily[a], @spare[b])
+    :accept => not move.is_by_asker and 0 < asked <= @spare[b]
+    :decline => not move.is_by_asker and asked > 0
+    :withdraw => move.is_by_asker and asked > 0
+    :reduce => samples < promised
+    :end => promised > 0
+    :set_figures => @promised.all(row => row[b] <= samples)
+    :remove_and_admit => true
+  }
+
+  if not is_allowed { return false }
+  match move.verb {
+    :ask => @asked[a][b] = samples
+    :accept => {
+      @promised[a][b] = asked
+      @asked[a][b] = 0
+    }
+    :decline | :withdraw => @asked[a][b] = 0
+    :reduce => @promised[a][b] = samples
+    :end => @promised[a][b] = 0
+    :set_figures => {
+      @spare[b] = samples
+      @daily[b] = move.other
+    }
+    :remove_and_admit => for other in 0..3 {
+      for (from, to) in [(b, other), (other, b)] {
+        @asked[from][to] = 0
+        @promised[from][to] = 0
+      }
+    }
+  }
+
+  true
+}
+
+// Returns whether the server allows the move, when it's sent from a screen that's up to date.
+fn send_move(labs: [TestLab], admin: TestClient, model: Model, move: Move) -> Bool {
+  (a, b) = (Int(move.asker), Int(move.backup))
+  (asker, backup) = (labs[a], labs[b])
+  sender = if move.is_by_asker { asker.staff } else { backup.staff }
+  promise = standing(asker, backup, model.promised[a][b])
+  open = sender.send(Server.requests.open()).map(it => copy it.terms)
+  terms = open.first_where(it => it.asked.pairing == promise.value.pairing)
+  expect (terms?.asked.samples else 0) == model.asked[a][b]
+
+  reply = match move.verb {
+    :ask => asker.staff.post_call(asking(backup, move.samples))
+    :accept => sender.post_call(Server.requests.accept(Seen.of(terms else return false)))
+    :decline => sender.post_call(Server.requests.decline(Seen.of(terms?.asked else return false)))
+    :withdraw => sender.post_call(Server.requests.withdraw(Seen.of(terms?.asked else return false)))
+    :reduce => sender.post_call(Server.promises.reduce(promise, move.samples))
+    :end => sender.post_call(Server.promises.end(promise))
+    :set_figures => {
+      was = Figures { daily: model.daily[b], spare: model.spare[b] }
+      change = Edit.of(was, Figures { daily: move.other, spare: move.samples })
+      backup.staff.post_call(Server.listings.update(nitrate, change))
+    }
+    :remove_and_admit => {
+      admin.send(Server.labs.remove(Seen.of(listed(backup))))
+      admin.post_call(Server.labs.admit(Seen.of(listed(backup))))
+    }
+  }
+
+  expect reply.status() < 500  // A 500 would be a rule catching what a mutation let through.
+  reply.status() == 200
+}
+
+// These are the figures that are worked out past the end of the proofs.
+fn expect_same_figures(labs: [TestLab], admin: TestClient, model: Model) {
+  Model { daily, spare, promised, .. } = model
+  for i, lab in labs {
+    summary = lab.staff.send(Server.planning.overview())[0]
+    expect summary.promised == promised.sum(row => row[i])
+    expect summary.cover.unbacked == max(0, daily[i] - promised[i].sum())
+  }
+
+  shared = admin.send(Server.region.shared_capacity()).map(it => copy it.lab.id)
+  for i, lab in labs {
+    expect shared.has(lab.id) == (promised.count(row => row[i] > 0) >= 2)
+  }
+
+  on_cedar = min(promised[0][2], daily[0]) + min(promised[1][2], daily[1])
+  lowlands = ("Lower Wend", daily[0] + daily[1] - min(spare[2], on_cedar))
+  uplands = ("Uplands", max(0, daily[2] - promised[2].sum()))
+  areas = admin.send(Server.drills.risks()).areas.map(area => "{area.name} {area.uncovered}")
+  expect areas.sorted() == ["{lowlands.0} {lowlands.1}", "{uplands.0} {uplands.1}"]
+}
+
+test "the server allows what a plain model does, and shows the same figures" (moves: Moves) {
+  set_time_limit(5m)
+  play(() => {
+    admin = signed_in("admin")
+    labs = [
+      nitrate_lab("Alder", 6, 5), nitrate_lab("Birch", 5, 4), nitrate_lab("Cedar", 4, 6, "Uplands"),
+    ]
+
+    // Most pairs start with a promise and a request, or few moves would find one to act on.
+    var model = Model {
+      daily: [6, 5, 4],
+      spare: [5, 4, 6],
+      asked: [[0, 3, 6], [2, 0, 5], [4, 0, 0]],
+      promised: [[0, 2, 4], [0, 0, 3], [3, 2, 0]],
+    }
+
+    for a, asker in labs {
+      for b, backup in labs {
+        if model.promised[a][b] > 0 { agree(asker, backup, model.promised[a][b]) }
+        if model.asked[a][b] > 0 { asker.staff.send(asking(backup, model.asked[a][b])) }
+      }
+    }
+
+    for move in moves {
+      is_allowed = send_move(labs, admin, model, move)
+      expect is_allowed == model.play(move)
+      expect_same_figures(labs, admin, model)
+    }
   })
 }
