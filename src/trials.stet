@@ -22,7 +22,8 @@ export query run(coordinator: Staff, db: State, closed_ids: List<Text>) -> Trial
     }
   }
 
-  // Each test's outcome is the right one for all the saved figures and promises.
+  // Each test has one outcome, which is the right one for all the saved figures and promises.
+  claim if succeeds { result.tests.all_distinct(outcome => outcome.test) }
   claim if succeeds {
     every outcome in result.tests {
       any capacities: List<Capacity> {
@@ -69,6 +70,7 @@ export query run(coordinator: Staff, db: State, closed_ids: List<Text>) -> Trial
 }
 
 fn affected_tests(region: Map<Text, List<Capacity>>, closed: [Text]) -> List<TestOutcome> {
+  claim result.all_distinct(outcome => outcome.test)
   claim every outcome in result {
     region.get(outcome.test) is some(capacities) and outcome.is_right_for(capacities, closed)
   }
