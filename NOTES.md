@@ -9,17 +9,19 @@
 ## Rules that must always hold
 Promises
 - Only the lab that was asked can accept a promise or decline it. Neither the lab that asked nor a coordinator can do that for it.
+- Only the lab that asked can withdraw a request, unless a coordinator removes one of the two.
 - A promise is for just what was asked, and never grows without a new request.
 - No single promise is ever larger than the backup lab's spare capacity for that test.
 - Several promises together may be larger. The app allows that, and shows it.
 - A lab has at most one promise from each partner for each test, so splitting one in two gets round nothing.
-- A promise never changes without both labs being told, in their history.
-- A lab can't back itself up, and only labs in the network make or receive promises.
+- A promise or a request never changes without both labs being told, in their history. Each entry says what really happened, and who did it.
+- A lab can't back itself up, and only labs in the network have promises or requests. Both labs list the test.
 
 Trial closures
 - A closed lab provides nothing.
 - Promises to several closed labs are added together against the same capacity, and no backup takes more than it has to spare.
 - Each of a closed lab's daily samples is either covered or shown as uncovered.
+- Cover that's called firm is there in any trial in which the lab's backups stay open.
 - A trial changes no lab and no promise.
 
 Suggestions

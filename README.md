@@ -18,33 +18,50 @@ Open http://127.0.0.1:8081. That account is an admin, who is also a coordinator 
     stet accept           # records the stored types, after they change
 
 ## What's proved
-For every mutation, in src/rules.stet:
+For every mutation (src/rules.stet and src/history_rules.stet):
 - Only someone who works at the lab that was asked can make or raise a promise, and only to the number that was asked for.
+- Only that lab can decline a request. Only the lab that asked can withdraw it, or a coordinator who removes one of the two.
 - No single promise ever exceeds its lab's spare capacity, whether the promise or the capacity changes.
+- Every promise and request is between two different labs that are in the network, and both list its test. So a removed lab is left with none.
 - Only a lab's staff change its details or its tests, or ask in its name. Only a coordinator admits or removes a lab. Nobody lets their own account into a lab that already exists.
 - Only its two labs can reduce or end a promise, unless a coordinator has removed one of them.
-- Each change to a promise adds to both labs' histories, and history is never altered. That the entry says the right thing, and is mailed, is only tested.
+- A change to a promise or a request adds an entry about it to both labs' histories, and to no other lab's. Each entry has the step that was really taken, its number of samples, and who took it. History is never altered.
 
-For the functions that decide:
-- Asking and accepting are refused exactly when the rules in NOTES.md forbid them (src/promising.stet). The checks before that, such as for a screen that's out of date, are only tested.
-- In a trial, a closed lab takes nothing. An open one takes what it has promised to all the closed labs together, up to its spare capacity, and no more from any lab than it promised or than that lab runs. Each sample of each closed lab is either covered or uncovered (share/closure.stet).
-- Dividing a capacity wastes none of it, and gives shares that are within one sample of proportional (share/sharing.stet).
-- Suggestions are in order of least promised. For a lab that has daily samples, they leave out no new partner with spare capacity (share/matching.stet).
-- A row of history, where the notes are, is only opened on behalf of the lab that it belongs to.
+Those rules would hold if everything were refused. So each step, from asking to ending a promise, and changing or dropping a listed test, is also proved to be refused exactly when NOTES.md forbids it (src/promising.stet). The checks before that, such as for a screen that's out of date, are only tested.
+
+For a trial, from the saved rows to the server's reply (src/gathering.stet, share/closure.stet and src/trials.stet):
+- It closes just the network's labs that were ticked. It works from every listing and promise in the network, each counted once, and from nothing else.
+- Each promise to a closed lab is called on once, for no more than that lab runs. No other promise is called on.
+- A closed lab takes nothing. An open one takes all those calls added together, up to its spare capacity. If they don't fit, each lab's share is within one sample of proportional.
+- Each daily sample of each closed lab is either covered by those shares or shown as uncovered.
+
+For suggestions, also from the rows to the reply (src/planning.stet):
+- A lab is offered all the network's labs that could stand by for more of that test, and no others. Each comes with its saved figures and promises, and the least promised is first.
+
+And in smaller functions:
+- Of two partners that have promised the same, the one with more to spare is first (share/matching.stet).
+- Cover that's worked out as firm survives any trial on the same figures in which the lab's backups stay open (share/proofs/firm_cover.stet).
+- A row of history, where the notes are, is only opened on behalf of the lab that it belongs to, or by the rules, which show it to nobody (src/main.stet).
+
+The proofs take Stet's word for its store and for who is signed in. A claim about a reply says nothing of a call that's refused. No mutation may skip its proof.
+
+## What's checked at run time
+- The rules for mutations also run on every change, which isn't saved if it breaks one. That check counts the new history entries, and only the proof matches each change to its own.
+- A new release tests the rows that it starts with against the rules on capacity, the network and listed tests. It doesn't test older history.
+- Only a coordinator can set someone else's name, and no two labs in the network have the same name. These two aren't proved.
 
 ## What's only tested
-- Gathering the saved figures for a trial or a suggestion, and everything that the page shows. Page tests compare its figures, lists and drawings with answers worked out by hand.
-- That only the lab that was asked can decline, and only the asker can withdraw.
-- That cover which is called firm survives any trial in which its backup stays open.
-- Who may see what, including that a third lab or a coordinator learns nothing of an open request's note or size.
-- People acting at once, lost replies, crashes and restarts (src/routes.tests), and a region of 100 labs (test/large_region.py).
-
-That a removed lab is left with no promises is checked on every change, and isn't proved.
+- Everything that the page shows. Page tests compare its figures, lists and drawings with answers worked out by hand.
+- The figures that come after the proofs: a lab's overview and cover, the shared capacity, the risks of areas and saved trials, and the room that a trial leaves. A plain model checks much of that on random steps, and that the server allows each step that it should (src/routes.tests).
+- Labs' names in a reply, the wording of the history, the note that's saved with a step, and all mail.
+- That the last person at a network lab can't leave it.
+- Who may see what, and that only a coordinator runs a trial. src/access.tests tries every route as a stranger, a newcomer and someone who has left. It also checks that no reply tells a third lab or a coordinator an open request's note or size, or tells someone outside the network a lab's figures.
+- People acting at once, lost replies, crashes and restarts (src/routes.tests), and a region of 100 labs (test/large_region.py). Each race is tried in about ten orders.
 
 Coordinators are trusted. One could let a second account of their own into a lab, though that lab's staff would be mailed. Any admin can demote or disable any other.
 
 ## Reading the code
-Start with src/rows.stet and src/state.stet for the data, src/rules.stet for how it may change, and src/access.stet for who may see it. Most other files in src/ export what the screens in site/src/ call. share/ has the arithmetic, as pure functions.
+Start with src/rows.stet and src/state.stet for the data, src/rules.stet and src/history_rules.stet for how it may change, and src/access.stet for who may see it. src/gathering.stet turns rows into the plain values that trials and suggestions use. Most other files in src/ export what the screens in site/src/ call. share/ has the arithmetic, as pure functions.
 
 The page uses Stet's look, data table, dialogs, toasts, combobox, icons and avatars. The bars and the flow drawing are our own, since there's no part for charts. We left out zoomable because the drawing grows with its rows and never needs zooming, tabs because a trial's tests are read and printed together, and MultiSelect because a coordinator needs to see every lab by area while ticking.
 
