@@ -55,7 +55,7 @@ The proofs take Stet's word for its store and for who is signed in. A claim abou
 - The figures that come after the proofs: a lab's overview and cover, the shared capacity, the risks of areas and saved trials, and the room that a trial leaves. A plain model checks much of that on random steps, and that the server allows each step that it should (src/routes.tests).
 - Labs' names in a reply, the wording of the history, the note that's saved with a step, and all mail.
 - That the last person at a network lab can't leave it.
-- Who may see what, and that only a coordinator runs a trial. src/access.tests tries every route as a stranger, a newcomer and someone who has left. It also checks that no reply tells a third lab or a coordinator an open request's note or size, or tells someone outside the network a lab's figures.
+- Who may see what, and that only a coordinator runs a trial. src/access.tests tries each route as a stranger, a newcomer and someone who has left, apart from what it lists as shared. It also checks that no reply tells a third lab or a coordinator an open request's note or size, or tells someone outside the network a lab's figures.
 - People acting at once, lost replies, crashes and restarts (src/routes.tests), and a region of 100 labs (test/large_region.py). Each race is tried in about ten orders.
 
 Coordinators are trusted. One could let a second account of their own into a lab, though that lab's staff would be mailed. Any admin can demote or disable any other.

@@ -36,7 +36,7 @@ fn keep_history_rules(before: State, after: State, author: Author, edit tx: save
   proved require kept_privacy
 
   are_theirs = history.all_changes(before.history, (_, _, stored) => {
-    event_in(stored) is not some(event) or is_theirs_to_take(before, author, event)
+    event_in(stored) is not some(event) or is_theirs_to_take(before, after, author, event)
   })
 
   kept_sides = tx.keeps_rule(
@@ -89,11 +89,11 @@ table may_take(side: Side, kind: EventKind) -> Bool {
 }
 
 // Whether a step is signed by its author, who is on the side that it names, and may take it.
-fn is_theirs_to_take(before: State, author: Author, event: Event) -> Bool {
+fn is_theirs_to_take(before: State, after: State, author: Author, event: Event) -> Bool {
   is_on_that_side = match event.side {
     :asker => before.works_at(author.id, event.pairing.asker_id)
     :backup => before.works_at(author.id, event.pairing.backup_id)
-    :coordinator => author.is_coordinator
+    :coordinator => author.is_coordinator and not after.may_pair(event.pairing)
   }
 
   event.user_id == author.id and is_on_that_side and may_take(event.side, event.kind)

@@ -247,6 +247,17 @@ test "a coordinator can't decline for a lab, even while removing it" {
   expect broken == side_rule
 }
 
+test "a coordinator who works at the lab that was asked can't withdraw the request" {
+  var before = sample_state()
+  before.seats.put("coco", seat_at("birch"))
+  broken = broken_by("coco", before: before, is_recorded: false, db => {
+    db.requests.remove(on_birch("alder"))
+    db.add_event("2", event("coco", :coordinator, :withdrawn, on_birch("alder"), 30))
+  })
+
+  expect broken == side_rule
+}
+
 test "nobody signs a step with another's name" {
   entry = event("di", :backup, :declined, on_birch("alder"), 30)
   expect broken_by_entry("bo", entry, db => db.requests.remove(on_birch("alder"))) == side_rule
