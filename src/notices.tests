@@ -5,6 +5,7 @@ import ./colleagues { colleague_at, seen_at }
 import ./labs { details_of, listed, waiting_lab }
 import ./listings { nitrate }
 import ./main { play }
+import ./people { id_of }
 import ./promises { standing }
 import ./requests { agree, newest_terms, nitrate_lab }
 
@@ -78,5 +79,36 @@ test "a lab is told whom a coordinator has let in" {
     since = checkpoint()
     signed_in("admin").send(Server.colleagues.let_in(seen_at(alder, "di")))
     expect mail_to(each("alder", "di"), since) == ["di@example.com has been let into your lab."]
+  })
+}
+
+test "someone who's removed from a lab is told, since they won't hear who is let in next" {
+  play(() => {
+    (alder, admin) = (nitrate_lab("Alder", 40, 0), signed_in("admin"))
+    joined("mal").send(Server.colleagues.ask_to_join(alder.id))
+    (founder, intruder) = (seen_at(alder, "alder"), seen_at(alder, "mal"))
+    wait(1m)
+
+    since = checkpoint()
+    admin.send(Server.colleagues.remove(founder))
+    admin.send(Server.colleagues.let_in(intruder))
+    expect mail_to("alder", since) == ["You've been removed from your lab's staff."]
+  })
+}
+
+test "so is someone whose account is disabled, and they get none of the lab's mail meanwhile" {
+  play(() => {
+    (alder, admin) = (nitrate_lab("Alder", 40, 0), signed_in("admin"))
+    joined("mal").send(Server.colleagues.ask_to_join(alder.id))
+    intruder = seen_at(alder, "mal")
+    wait(1m)
+
+    since = checkpoint()
+    for _ in 0..2 {
+      admin.send(Server.people.set_disabled(id_of(admin, "alder"), true))
+    }
+
+    admin.send(Server.colleagues.let_in(intruder))
+    expect mail_to("alder", since) == ["Your account has been disabled."]
   })
 }
