@@ -1,8 +1,8 @@
 import calls { Edit, Seen }
-import server/scenarios { Checkpoint, checkpoint, kill, start, wait }
+import server/scenarios { Checkpoint, TestClient, checkpoint, set_peer, wait }
 import ./account { joined, signed_in }
 import ./colleagues { colleague_at, seen_at }
-import ./labs { details_of, listed, waiting_lab }
+import ./labs { TestLab, admitted_lab, details_of, listed, waiting_lab }
 import ./listings { nitrate }
 import ./main { play }
 import ./people { id_of }
@@ -110,5 +110,48 @@ test "so is someone whose account is disabled, and they get none of the lab's ma
 
     admin.send(Server.colleagues.let_in(intruder))
     expect mail_to("alder", since) == ["Your account has been disabled."]
+  })
+}
+
+// What a coordinator can do to one of a lab's two people, or else wait for the mail to go out.
+type Trick = remove | disable | enable | pause
+data Ploy { trick: Trick, is_on_founder: Bool }
+type Ploys = List<Ploy> where it.size <= 3
+
+fn carry_out(admin: TestClient, lab: TestLab, ploys: [Ploy]) {
+  for ploy in ploys {
+    id = id_of(admin, if ploy.is_on_founder { "alder" } else { "di" })
+    staff = admin.send(Server.colleagues.at_lab(lab.id)) else panic("a coordinator sees them")
+    match ploy.trick {
+      :remove => if staff.first_where(it => it.colleague.id == id) is some(found) {
+        admin.send(Server.colleagues.remove(Seen.of(found.colleague)))
+      }
+      :disable | :enable => admin.send(Server.people.set_disabled(id, ploy.trick is :disable))
+      :pause => wait(1m)
+    }
+  }
+}
+
+test "whatever a coordinator does around letting someone in, each of the staff gets mail" (
+  before: Ploys,
+  after: Ploys,
+  is_mail_late: Bool,
+) {
+  set_time_limit(5m)
+  play(() => {
+    (alder, admin) = (admitted_lab("Alder"), signed_in("admin"))
+    _ = colleague_at(alder, "di")
+    joined("mal").send(Server.colleagues.ask_to_join(alder.id))
+    intruder = seen_at(alder, "mal")
+    wait(1m)
+
+    since = checkpoint()
+    if is_mail_late { set_peer("smtp", :down, optional: true) }
+    carry_out(admin, alder, before)
+    admin.send(Server.colleagues.let_in(intruder))
+    carry_out(admin, alder, after)
+    set_peer("smtp", :ok)
+    wait(30m)
+    for name in ["alder", "di"] { expect not mail_to(name, since).is_empty() }
   })
 }
