@@ -51,4 +51,5 @@ Who may see and do what
 - Removing a lab ends its promises and requests both ways. Admitting it again doesn't bring them back.
 - Labs choose their tests from one list. A coordinator can add a test, and remove it again while no lab lists it.
 - A lab's staff are mailed when it's admitted, when someone is let into it, and at each step that a partner or a coordinator takes on its requests and promises. The mail has no figures or notes.
+- Someone who works at a lab is mailed when they're removed from it, or their account is disabled. They get none of its mail after that.
 - A promise stands until it's ended. It has no expiry date.

@@ -58,7 +58,7 @@ The proofs take Stet's word for its store and for who is signed in. A claim abou
 - Who may see what, and that only a coordinator runs a trial. src/access.tests tries each route as a stranger, a newcomer and someone who has left, apart from what it lists as shared. It also checks that no reply tells a third lab or a coordinator an open request's note or size, or tells someone outside the network a lab's figures.
 - People acting at once, lost replies, crashes and restarts (src/routes.tests), and a region of 100 labs (test/large_region.py). Each race is tried in about ten orders.
 
-Coordinators are trusted. One could let a second account of their own into a lab, though that lab's staff would be mailed. Any admin can demote or disable any other.
+Coordinators are trusted. One could let a second account of their own into a lab, and so read its notes and act in its name. Each of that lab's staff would be mailed, about that or about being removed or disabled. Any admin can demote or disable any other.
 
 ## Reading the code
 Start with src/rows.stet and src/state.stet for the data, src/rules.stet and src/history_rules.stet for how it may change, and src/access.stet for who may see it. src/gathering.stet turns rows into the plain values that trials and suggestions use. Most other files in src/ export what the screens in site/src/ call. share/ has the arithmetic, as pure functions.

@@ -69,6 +69,12 @@ pub fn State.staff_ids(self, lab_id: Str) -> List<Text> {
   @seats.all_with_key(it => it.lab, lab_id).keys().filter(id => @works_at(id, lab_id))
 }
 
+// The id of the lab that a person has been let into.
+pub fn State.employer_of(self, user_id: Str) -> Text? {
+  seat = try @seats.get(user_id)
+  if seat.is_confirmed { seat.lab_id } else { none }
+}
+
 pub fn State.count_to_let_in(self, staff: LabStaff) -> Int {
   @seats.all_with_key(it => it.lab, staff.lab_id).values().count(seat => not seat.is_confirmed)
 }

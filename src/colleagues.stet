@@ -46,9 +46,10 @@ export mutation let_in(user: User, edit db: State, edit tx: Tx, seen: Seen<Colle
 }
 
 // Turns away someone who has asked to join, or removes someone who was let in.
-export mutation remove(user: User, edit db: State, seen: Seen<Colleague>) {
+export mutation remove(user: User, edit db: State, edit tx: Tx, seen: Seen<Colleague>) {
   id = seen.value.id
   seen.check_unchanged(Colleague(db, id, db.seat_to_manage(user, id)))
+  notices.tell_farewell(db, edit tx, id, "You've been removed from your lab's staff")
   db.remove_seat(id)
 }
 

@@ -9,6 +9,7 @@ import server/members
 import server/password_reset
 import ./account
 import ./account_mail
+import ./notices
 import ./roles
 import ./roles { Role }
 import ./rows { UserName }
@@ -82,12 +83,16 @@ export mutation set_role(staff: Staff, edit _db: State, edit tx: Tx, id: Text, r
 // For someone who has left. They're signed out and can't sign in, and their rows stay.
 export mutation set_disabled(
   staff: Staff,
-  edit _db: State,
+  edit db: State,
   edit tx: Tx,
   id: Text,
   is_disabled: Bool,
 ) {
   if is_disabled {
+    if tx.members.get(id)?.disabled == false {
+      notices.tell_farewell(db, edit tx, id, "Your account has been disabled")
+    }
+
     members.disable(edit tx, id, members.as_staff(staff), database)
   } else {
     members.enable(edit tx, id, members.as_staff(staff), database)
