@@ -3,6 +3,7 @@ import server/scenarios { TestClient }
 import ./account { joined, signed_in }
 import ./labs { TestLab, admitted_lab, waiting_lab }
 import ./main { play }
+import ./people { id_of }
 
 with scenarios
 
@@ -88,5 +89,18 @@ test "someone who's removed loses the network, and the last person can't walk aw
     di.send(Server.colleagues.ask_to_join(alder.id))
     expect alder.staff.send(Server.colleagues.leave(alder.id)) fails e
       and e.message.starts_with("Nobody would be left")
+  })
+}
+
+test "a colleague whose account is disabled doesn't count as someone who's left to answer" {
+  play(() => {
+    (alder, admin) = (admitted_lab("Alder"), signed_in("admin"))
+    _ = colleague_at(alder, "di")
+    admin.send(Server.people.set_disabled(id_of(admin, "di"), true))
+    expect alder.staff.send(Server.colleagues.leave(alder.id)) fails e
+      and e.message.starts_with("Nobody would be left")
+
+    admin.send(Server.people.set_disabled(id_of(admin, "di"), false))
+    alder.staff.send(Server.colleagues.leave(alder.id))
   })
 }

@@ -2,7 +2,9 @@ import test_tabs { becomes_true, css, open_tab }
 import server/scenarios { TestClient, anonymous }
 import ./account { join_by_form, joined, signed_in }
 import ./main { play }
+import ./people { id_of }
 import ./requests { agree, asking, nitrate_lab, promised_by, refusal }
+import ./colleagues
 
 with scenarios
 
@@ -99,6 +101,21 @@ test "a lab isn't admitted if it has changed its name since the coordinator look
     _ = birch.staff.send(Server.labs.update(Edit.of(seen.details, details_of("State Lab"))))
     expect signed_in("admin").send(Server.labs.admit(Seen.of(seen))) fails e
       and e.code == "changed_elsewhere"
+  })
+}
+
+test "a lab isn't admitted if nobody is left to answer for it" {
+  play(() => {
+    (birch, admin) = (waiting_lab("Birch"), signed_in("admin"))
+    admitting = Server.labs.admit(Seen.of(listed(birch)))
+    if each(true, false) {
+      birch.staff.send(Server.colleagues.leave(birch.id))
+    } else {
+      admin.send(Server.people.set_disabled(id_of(admin, "birch"), true))
+    }
+
+    expect admin.send(admitting) fails e and e.message.starts_with("Nobody who can sign in")
+    expect admin.send(Server.labs.cards()).is_empty()
   })
 }
 
