@@ -175,6 +175,12 @@ fn keep_lab_rules(before: State, after: State, author: Author, edit tx: saved_st
   )
   proved require kept_seats
 
+  kept_staff = tx.keeps_rule(
+    "a lab is only admitted, or left by one of its staff, if someone can answer for it",
+    labs_are_not_abandoned(before, after, author, tx.members),
+  )
+  proved require kept_staff
+
   only_own_tests =
     after.listings.all_changes(before.listings, (key, _, _) => before.works_at(author.id, key.0))
   kept_tests = tx.keeps_rule("only a lab's staff can change its tests", only_own_tests)
@@ -207,6 +213,23 @@ fn seats_are_granted(before: State, after: State, author: Author) -> Bool {
     (author.is_coordinator or before.works_at(author.id, asked.lab_id))
       and (new_seat is none or new_seat?.lab_id == asked.lab_id)
   })
+}
+
+// A coordinator may still remove or disable a lab's last person, as when an account is stolen.
+fn labs_are_not_abandoned(before: State, after: State, author: Author, accounts: Members) -> Bool {
+  are_admitted_with_staff = after.labs.all_changes(before.labs, (lab_id, _, _) => {
+    before.is_in_network(lab_id)
+      or not after.is_in_network(lab_id)
+      or after.is_staffed(lab_id, accounts)
+  })
+
+  are_left_with_staff = after.seats.all_changes(before.seats, (user_id, old_seat, _) => {
+    seat = old_seat else return true
+    is_leaving = user_id == author.id and seat.is_confirmed and after.is_in_network(seat.lab_id)
+    not is_leaving or after.is_staffed(seat.lab_id, accounts)
+  })
+
+  are_admitted_with_staff and are_left_with_staff
 }
 
 // ## Requests and promises

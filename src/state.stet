@@ -9,7 +9,7 @@ part rules
 import calls
 import unicode
 import server/backend { Staff, User }
-import server/members
+import server/members { Members }
 import server/private_rows { Private }
 import server/saved_state
 import server/store
@@ -68,6 +68,20 @@ fn State.is_in_network(self, lab_id: Str) -> Bool {
   claim result == (@labs.row(lab_id) is some(row) and row.status is :admitted)
 
   @labs.get(lab_id)?.status == :admitted
+}
+
+// Whether anyone who works at a lab can still sign in.
+pub fn State.is_staffed(self, lab_id: Str, accounts: Members) -> Bool {
+  claim result == any user_id: Text {
+    @seats.row(user_id) is some(seat)
+      and seat.is_confirmed
+      and seat.lab_id == lab_id
+      and accounts.get(user_id)?.disabled != true
+  }
+
+  @seats.all_with_key(it => it.lab, lab_id).to_list().any(((user_id, seat)) => {
+    seat.is_confirmed and accounts.get(user_id)?.disabled != true
+  })
 }
 
 fn State.may_pair(self, pairing: Pairing) -> Bool {

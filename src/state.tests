@@ -148,6 +148,23 @@ test "only a person, their colleague or a coordinator can remove them from a lab
   expect broken_by(each("di", "ann"), db => db.seats.remove("bo")) == seat_rule
 }
 
+test "a lab is only admitted, or left by one of its staff, if someone can answer for it" {
+  rule = "a lab is only admitted, or left by one of its staff, if someone can answer for it"
+  is_confirmed = each(true, false)
+  var before = sample_state()
+  before.labs.put("elm", lab_that_is(each(LabStatus.waiting, :removed), "elm"))
+  before.seats.put("ed", seat_at("elm", is_confirmed: is_confirmed))
+  before.seats.put("di", seat_at("birch", is_confirmed: is_confirmed))
+  for broken in [
+    broken_by("coco", before: before, db => db.labs.put("elm", lab_that_is(:admitted, "elm"))),
+    broken_by("bo", before: before, db => db.seats.remove("bo")),
+  ] {
+    expect if is_confirmed { broken is none } else { broken == rule }
+  }
+
+  expect broken_by("ed", before: before, db => db.seats.remove("ed")) is none
+}
+
 test "only a lab's staff can change its tests" {
   rule = "only a lab's staff can change its tests"
   key = ("birch", each("lead", "arsenic"))
