@@ -17,6 +17,9 @@ Promises
 - A promise or a request never changes without both labs being told, in their history. Each entry says what really happened, and who did it.
 - A lab can't back itself up, and only labs in the network have promises or requests. Both labs list the test.
 
+Labs
+- A lab is only admitted if someone who works there can sign in. The last such person can't leave it, since nobody would answer for its promises.
+
 Trial closures
 - A closed lab provides nothing.
 - Promises to several closed labs are added together against the same capacity, and no backup takes more than it has to spare.
@@ -38,7 +41,6 @@ Who may see and do what
 ## Other rules that a user would notice
 - A person works at one lab at a time.
 - No two labs in the network have the same name, however it's capitalized.
-- The last person at a network lab can't leave it, since nobody would answer for its promises.
 - Every figure is in samples a day, from 0 to 1,000,000. Spare capacity is on top of a lab's own samples.
 - A lab that's waiting to be admitted can already list its tests.
 - A request can't be for more than the asker's daily samples, but a lab's promises from several partners can add up to more, as a second line of defense.

@@ -54,14 +54,13 @@ export mutation remove(user: User, edit db: State, edit tx: Tx, seen: Seen<Colle
 }
 
 // This names the lab, so that a screen that's out of date can't leave another.
-export mutation leave(user: User, edit db: State, lab_id: Text) {
+export mutation leave(user: User, edit db: State, edit tx: Tx, lab_id: Text) {
   (seat, lab) = db.own_seat(user) else return
   if seat.lab_id != lab_id { return }
-  if seat.is_confirmed and lab.status is :admitted and db.staff_ids(lab_id).size == 1 {
+  db.remove_seat(user.id)
+  if seat.is_confirmed and lab.status is :admitted and not db.is_staffed(lab_id, tx.members) {
     fail calls.invalid(
-      "Nobody would be left to answer for this lab. Let a colleague in first, or ask a coordinator to remove the lab."
+      "Nobody would be left who can sign in and answer for this lab. Let a colleague in first, or ask a coordinator to remove the lab."
     )
   }
-
-  db.remove_seat(user.id)
 }

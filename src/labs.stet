@@ -53,6 +53,10 @@ export mutation admit(coordinator: Staff, edit db: State, edit tx: Tx, seen: See
   id = seen.value.id
   var lab = db.lab_to_decide_on(coordinator, id)
   seen.check_unchanged(ListedLab(id, lab))
+  if not db.is_staffed(id, tx.members) {
+    fail calls.invalid("Nobody who can sign in works at this lab, so it couldn't answer a request.")
+  }
+
   lab.status = :admitted
   db.check_name_is_free(id, lab)
   db.put_lab(id, lab)
