@@ -1,6 +1,7 @@
-import calls { Seen }
+import calls { Edit, Seen }
 import server/scenarios
-import ./labs { TestLab }
+import ./account { signed_in }
+import ./labs { TestLab, details_of, listed }
 import ./listings { nitrate }
 import ./main { play }
 import ./promises { standing }
@@ -44,5 +45,17 @@ test "the second page of history starts where the first one ends" {
     expect first.entries.size == 20 and first.entries[19].summary.contains("for 2 samples")
     expect second.entries.size == 2 and second.next is none
     expect second.entries[0].summary.contains("promised Alder 1 sample ")
+  })
+}
+
+test "a removed lab that takes another's name can't pin its own steps on that lab" {
+  play(() => {
+    (alder, birch) = (nitrate_lab("Alder", 40, 0), nitrate_lab("Birch", 0, 30))
+    _ = nitrate_lab("Cedar", 0, 30)
+    agree(alder, birch, 30)
+    signed_in("admin").send(Server.labs.remove(Seen.of(listed(birch))))
+    _ = birch.staff.send(Server.labs.update(Edit.of(details_of("Birch"), details_of("Cedar"))))
+    expect entries(alder)[1].summary
+      == "Cedar (removed) promised Alder 30 samples a day of Nitrate and nitrite"
   })
 }
