@@ -1,5 +1,5 @@
 import calls { Edit, Seen }
-import server/scenarios
+import server/scenarios { TestClient }
 import ./account { signed_in }
 import ./labs { TestLab, details_of, listed }
 import ./listings { nitrate }
@@ -57,5 +57,41 @@ test "a removed lab that takes another's name can't pin its own steps on that la
     _ = birch.staff.send(Server.labs.update(Edit.of(details_of("Birch"), details_of("Cedar"))))
     expect entries(alder)[1].summary
       == "Cedar (removed) promised Alder 30 samples a day of Nitrate and nitrite"
+  })
+}
+
+// One of two labs takes a name, or is removed or admitted. The server may refuse that.
+type Upset = rename_to_birch | rename_to_cedar | rename_to_elm | remove | admit
+type Upsets = List<(Bool, Upset)> where it.size <= 5
+
+fn try_upset(admin: TestClient, lab: TestLab, upset: Upset) {
+  seen = listed(lab)
+  _ = match upset {
+    :remove => admin.post_call(Server.labs.remove(Seen.of(seen)))
+    :admit => admin.post_call(Server.labs.admit(Seen.of(seen)))
+    else => {
+      renamed = details_of(upset.name.replace("rename_to_", ""))
+      lab.staff.post_call(Server.labs.update(Edit.of(seen.details, renamed)))
+    }
+  }
+}
+
+test "an entry that names a lab in the network means that lab" (upsets: Upsets) {
+  set_time_limit(5m)
+  play(() => {
+    (alder, birch) = (nitrate_lab("alder", 40, 0), nitrate_lab("birch", 0, 30))
+    (cedar, admin) = (nitrate_lab("cedar", 0, 30), signed_in("admin"))
+    agree(alder, birch, 30)
+    agree(alder, cedar, 20)
+    for (is_birch, upset) in upsets {
+      try_upset(admin, if is_birch { birch } else { cedar }, upset)
+      summaries = entries(alder).map(entry => copy entry.summary)
+      for card in admin.send(Server.labs.cards()) {
+        for (backup_id, samples) in [(copy birch.id, 30), (copy cedar.id, 20)] {
+          said = "{card.name} promised alder {samples} samples a day of {nitrate}"
+          expect summaries.has(said) == (card.id == backup_id)
+        }
+      }
+    }
   })
 }
