@@ -263,8 +263,12 @@ pub fn State.history_page(
   )
 }
 
-// An event keeps a lab's id, and is shown with the name that the lab has now.
-pub fn State.lab_name(self, lab_id: Str) -> Text { @card(lab_id).name }
+// An event keeps a lab's id, and is shown with the name that the lab has now. A removed lab is
+// marked, since one in the network may have the same name.
+pub fn State.lab_name(self, lab_id: Str) -> Text {
+  name = @card(lab_id).name
+  if @is_in_network(lab_id) { name } else { "{name} (removed)" }
+}
 
 // ## Saved trials
 

@@ -168,7 +168,7 @@ test "removing a lab ends its promises both ways, and its partners are told" wit
     expect promised_by(birch).is_empty() and promised_by(cedar) == ["Alder 10"]
     expect cedar.staff.send(Server.requests.open()).is_empty()
     expect alder.staff.send(Server.history.list(none)).entries[0].summary
-      == "The promise for Birch to take 30 samples a day of Nitrate and nitrite from Alder ended, since a coordinator removed one of them"
+      == "The promise for Birch (removed) to take 30 samples a day of Nitrate and nitrite from Alder ended, since a coordinator removed one of them"
     expect birch.staff.send(Server.labs.directory()) fails e and e.kind is :forbidden
     expect refusal(alder.staff, asking(birch, 5)) == "There's no such lab in the network."
 
