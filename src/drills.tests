@@ -57,3 +57,11 @@ test "a saved trial needs a lab and a name of its own, and is only for coordinat
     expect alder.staff.send(Server.drills.risks()) fails e and e.kind is :forbidden
   })
 }
+
+test "a stray space doesn't split an area in two" {
+  play(() => {
+    (alder, birch) = (nitrate_lab("Alder", 10, 0), nitrate_lab("Birch", 0, 10, "Lower  Wend"))
+    agree(alder, birch, 10)
+    expect signed_in("admin").send(Server.drills.risks()).areas.map(it => it.uncovered) == [10]
+  })
+}
