@@ -5,6 +5,8 @@ import ./main { play }
 import ./people { id_of }
 import ./requests { agree, asking, nitrate_lab, promised_by, refusal }
 import ./colleagues
+import ./drills
+import ./catalog
 
 with scenarios
 
@@ -183,5 +185,45 @@ test "a coordinator turns down a lab, which is told so" with test_tabs {
     fir = waiting_lab("Fir")
     signed_in("admin").open_tab("/labs/{fir.id}").click("Turn down")
     expect fir.staff.open_tab("/").has_text(css(".alert"), "has turned your lab down")
+  })
+}
+
+// What can be typed or pasted between two words, and look like one space on a screen.
+type Gap = space | tab | line_break | no_break_space | zero_width_space | soft_hyphen
+type Gaps = List<Gap> where it.size <= 4
+
+table Gap.text(self) -> Str {
+  :space            => " "
+  :tab              => "\t"
+  :line_break       => "\n"
+  :no_break_space   => "\u{a0}"
+  :zero_width_space => "\u{200b}"
+  :soft_hyphen      => "\u{ad}"
+}
+
+test "names that look the same are the same, for labs, areas, tests and trials" (
+  between: Gaps,
+  after: Gaps,
+) {
+  set_time_limit(5m)
+  play(() => {
+    name: Text =
+      "lower {between.map(gap => gap.text()).join("")}WEND{after.map(gap => gap.text()).join("")}"
+    (alder, birch, admin) = (admitted_lab("Alder"), admitted_lab("Birch", name), signed_in("admin"))
+    expect admin.send(Server.drills.risks()).areas.size == 1
+
+    _ = alder.staff.send(Server.labs.update(Edit.of(details_of("Alder"), details_of("Lower Wend"))))
+    renaming = Server.labs.update(Edit.of(listed(birch).details, details_of(name)))
+    expect birch.staff.send(renaming) fails e and e.message.contains("already has that name")
+
+    admin.send(Server.catalog.add("Lower Wend"))
+    expect refusal(admin, Server.catalog.add(name)) == "That test is already on the list."
+
+    admin.send(Server.drills.save([alder.id], "Lower Wend"))
+    expect refusal(admin, Server.drills.save([alder.id], name))
+      == "A saved trial already has that name."
+
+    // Where the spaces fall still counts.
+    admin.send(Server.catalog.add("Lowe rWend"))
   })
 }
