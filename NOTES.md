@@ -40,7 +40,7 @@ Who may see and do what
 
 ## Other rules that a user would notice
 - A person works at one lab at a time.
-- No two labs in the network have the same name, however it's capitalized.
+- No two labs in the network have the same name, and nor do two tests or two saved trials. Capitals, extra spaces and invisible characters don't make a name different, or an area.
 - Every figure is in samples a day, from 0 to 1,000,000. Spare capacity is on top of a lab's own samples.
 - A lab that's waiting to be admitted can already list its tests.
 - A request can't be for more than the asker's daily samples, but a lab's promises from several partners can add up to more, as a second line of defense.

@@ -4,11 +4,21 @@ import unicode
 // Samples a day. The limit is far above any lab's, and keeps a region's totals from overflowing.
 pub type Samples = Int where 0 <= it <= 1_000_000, "Enter a whole number from 0 to 1,000,000."
 
+// Compare typed names by this. A screen doesn't show extra spaces or invisible characters, so
+// those count for nothing, and nor do capitals.
+pub fn name_key(name: Str) -> Text {
+  var visible = ""
+  for char in name.chars {
+    if not unicode.is_default_ignorable(char) { visible.push_char(char) }
+  }
+
+  unicode.name_key(unicode.words(visible).join(" "))
+}
+
 // What anyone with an account may know of a lab that's in the network.
 pub data LabCard { key id: Text, name: Text, town: Text, area: Text }
 
-// Areas are typed by hand, so they're compared by this and not by their spelling.
-pub fn LabCard.area_key(self) -> Text { unicode.name_key(@area) }
+pub fn LabCard.area_key(self) -> Text { name_key(@area) }
 
 pub fn ids_of(labs: [LabCard]) -> List<Text> { labs.map(lab => copy lab.id) }
 
@@ -39,7 +49,7 @@ pub data Area { key name: Text, labs: List<LabCard> }
 // Groups labs by area, with both in the order of their names.
 pub fn areas(labs: [LabCard]) -> List<Area> {
   var by_key = Map<Text, Area>()
-  for lab in labs.sorted_by(lab => (lab.area_key(), unicode.name_key(lab.name))) {
+  for lab in labs.sorted_by(lab => (lab.area_key(), name_key(lab.name))) {
     by_key.get_or_insert(lab.area_key(), Area { name: lab.area, labs: [] }).labs.push(lab)
   }
 

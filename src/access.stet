@@ -136,8 +136,8 @@ fn no_such_lab() -> calls.CallError { calls.not_found("There's no such lab in th
 // Two labs with one name would be mistaken for each other in every list.
 pub fn State.check_name_is_free(self, lab_id: Str, lab: Lab) {
   if lab.status is not :admitted { return }
-  (holder_id, _) = @labs.find(it => it.name, unicode.name_key(lab.details.name)) else return
-  if holder_id != lab_id {
+  key = network.name_key(lab.details.name)
+  if @lab_cards().any(other => other.id != lab_id and network.name_key(other.name) == key) {
     fail calls.invalid("Another lab in the network already has that name.")
   }
 }

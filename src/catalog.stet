@@ -3,6 +3,7 @@
 import calls
 import unicode
 import server/backend { Now, Staff, User }
+import ../share/network
 import ./rows { TestName }
 import ./state { State }
 
@@ -28,7 +29,7 @@ const standard_tests: List<Text> = [
 ]
 
 fn all_names(db: State) -> List<Text> {
-  (standard_tests + db.added_test_names()).sorted_by(name => unicode.name_key(name))
+  (standard_tests + db.added_test_names()).sorted_by(name => network.name_key(name))
 }
 
 export query names(_user: User, db: State) -> List<Text> { all_names(db) }
@@ -57,7 +58,7 @@ fn removal_refusal(db: State, coordinator: Staff, name: Str) -> Text? {
 }
 
 export mutation add(_coordinator: Staff, edit db: State, now: Now, name: TestName) {
-  if all_names(db).any(known => unicode.name_key(known) == unicode.name_key(name)) {
+  if all_names(db).any(known => network.name_key(known) == network.name_key(name)) {
     fail calls.invalid("That test is already on the list.", field: "name")
   }
 

@@ -46,7 +46,8 @@ export mutation save(
   ticked = Set.of(closed_ids)
   lab_ids = network.ids_of(db.lab_cards()).filter(id => ticked.has(id))
   if lab_ids.is_empty() { fail calls.invalid("Tick at least one lab first.") }
-  if db.saved_drills(coordinator).any(((_, drill)) => drill.name == name) {
+  key = network.name_key(name)
+  if db.saved_drills(coordinator).any(((_, drill)) => network.name_key(drill.name) == key) {
     fail calls.invalid("A saved trial already has that name.", field: "name")
   }
 

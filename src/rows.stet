@@ -27,6 +27,7 @@ pub type LabStatus = waiting | admitted | removed
 pub data Lab { details: LabDetails, status: LabStatus }
 
 // Only admitted labs are in this index, so a stranger can't take a real lab's name from it.
+// It's a backstop for check_name_is_free. With that function's looser key, saved rows might clash.
 pub data LabIndexes { name: store.Index<Text> }
 
 pub LabIndexes is store.Indexes<Text, Lab> {

@@ -7,7 +7,6 @@ part promising
 part rules
 
 import calls
-import unicode
 import server/backend { Staff, User }
 import server/members { Members }
 import server/private_rows { Private }
