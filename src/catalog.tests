@@ -1,10 +1,11 @@
 import test_tabs { css }
 import server/scenarios
 import ./account { signed_in }
-import ./labs { admitted_lab }
+import ./labs { admitted_lab, waiting_lab }
 import ./listings { list_test }
 import ./main { play }
 import ./requests { refusal }
+import ./colleagues
 
 with scenarios
 
@@ -45,5 +46,16 @@ test "a test is only added once, and only by a coordinator" {
     for call in [Server.catalog.add("Taste"), Server.catalog.remove("Radon")] {
       expect alder.staff.send(call) fails e and e.kind is :forbidden
     }
+  })
+}
+
+test "a registration that was abandoned doesn't keep a test on the list" {
+  play(() => {
+    (fir, admin) = (waiting_lab("Fir"), signed_in("admin"))
+    admin.send(Server.catalog.add("Typo"))
+    list_test(fir, "Typo", 3, 4)
+    fir.staff.send(Server.colleagues.leave(fir.id))
+    admin.send(Server.catalog.remove("Typo"))
+    expect not admin.send(Server.catalog.names()).has("Typo")
   })
 }
