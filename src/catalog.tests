@@ -1,7 +1,9 @@
+import calls { Seen }
 import test_tabs { css }
 import server/scenarios
 import ./account { signed_in }
-import ./labs { admitted_lab, waiting_lab }
+import ./colleagues { seen_at }
+import ./labs { admitted_lab, listed, waiting_lab }
 import ./listings { list_test }
 import ./main { play }
 import ./requests { refusal }
@@ -57,5 +59,20 @@ test "a registration that was abandoned doesn't keep a test on the list" {
     fir.staff.send(Server.colleagues.leave(fir.id))
     admin.send(Server.catalog.remove("Typo"))
     expect not admin.send(Server.catalog.names()).has("Typo")
+  })
+}
+
+test "a test's labs are just those that a coordinator can find, whatever has become of them" {
+  play(() => {
+    (fir, admin) = (waiting_lab("Fir"), signed_in("admin"))
+    admin.send(Server.catalog.add("Radon"))
+    list_test(fir, "Radon", 3, 4)
+    if each(false, true) { admin.send(Server.labs.admit(Seen.of(listed(fir)))) }
+    if each(false, true) { admin.send(Server.labs.remove(Seen.of(listed(fir)))) }
+    if each(false, true) { admin.send(Server.colleagues.remove(seen_at(fir, "fir"))) }
+
+    found = admin.send(Server.labs.directory()).size
+    radon = admin.send(Server.catalog.entries()).first_where(it => it.name == "Radon")
+    expect radon?.labs == found and radon?.may_remove == (found == 0)
   })
 }
