@@ -107,10 +107,15 @@ pub fn State.may_see_network(self, user: User) -> Bool {
     or (@seats.get(user.id) is some(seat) and seat.is_confirmed and @is_in_network(seat.lab_id))
 }
 
-// A coordinator also gets the labs that are outside the network, unless nobody is left at them.
+// It's outside the network and has nobody left, so it can never be joined or admitted.
+fn State.is_defunct(self, lab_id: Str) -> Bool {
+  not @is_in_network(lab_id) and @seats.count_by(it => it.lab, lab_id) == 0
+}
+
+// A coordinator also gets the labs that are outside the network.
 pub fn State.labs_for(self, viewer: NetworkViewer) -> List<(Text, Lab)> {
   @labs.all().to_list().filter(((id, lab)) => {
-    lab.status is :admitted or (viewer.is_coordinator and @seats.count_by(it => it.lab, id) > 0)
+    lab.status is :admitted or (viewer.is_coordinator and not @is_defunct(id))
   })
 }
 
@@ -147,7 +152,7 @@ pub fn State.check_name_is_free(self, lab_id: Str, lab: Lab) {
 pub fn State.added_test_names(self) -> List<Text> { @added_tests.all().keys() }
 
 pub fn State.count_listings(self, _coordinator: Staff, test: Str) -> Int {
-  @listings.count_by(it => it.test, test)
+  @listings.all_with_key(it => it.test, test).keys().count(key => not @is_defunct(key.0))
 }
 
 pub fn State.lists(self, staff: LabStaff, test: Str) -> Bool { @listings.has((staff.lab_id, test)) }

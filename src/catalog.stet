@@ -40,7 +40,7 @@ pub fn check_has(db: State, test: Str) {
   }
 }
 
-// `labs` counts those that list the test, whether or not they're in the network.
+// `labs` counts those that list the test, in the network or not, unless they're defunct.
 pub data Entry { key name: Text, labs: Int, may_remove: Bool }
 
 export query entries(coordinator: Staff, db: State) -> List<Entry> {
