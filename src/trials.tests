@@ -128,3 +128,15 @@ test "a trial goes by today's daily samples, and offers only the room that's lef
       == ["Promised us 40, which is more than we now run."]
   })
 }
+
+test "a lab whose backups take nothing isn't told that the whole region is full" with test_tabs {
+  play(() => {
+    (alder, birch) = (nitrate_lab("Alder", 10, 0), nitrate_lab("Birch", 0, 10))
+    _ = nitrate_lab("Cedar", 0, 25)
+    if each(false, true) { agree(alder, birch, 10) }
+
+    tab = signed_in("admin").open_tab("/trial?closed={alder.id},{birch.id}")
+    expect tab.texts(css(".routes li")) == ["Alder: no backup with room, leaving 10."]
+    expect tab.texts(css(".room-left")) == ["There would still be room at Cedar (25)."]
+  })
+}
