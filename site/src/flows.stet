@@ -87,7 +87,7 @@ fn route(need: Need, loads: [Load]) -> Text {
     "{load.taken_from(need.lab.id).with_commas()} at {load.backup.name}"
   })
 
-  placed = if places.is_empty() { "no room anywhere" } else { "room for {locale.list(places)}" }
+  placed = if places.is_empty() { "no backup with room" } else { "room for {locale.list(places)}" }
   if need.uncovered == 0 {
     "{placed}."
   } else {
