@@ -16,11 +16,22 @@ fn keep_history_rules(before: State, after: State, author: Author, edit tx: save
   proved require kept_record
 
   // That only counts entries. Searching them would be slow, so just the proof looks for each one.
+  // Two labs can have both a request and a promise, and an entry about one can't stand for the
+  // other.
   if not tx.skips_proof {
     proved require every pairing: Pairing {
-      (promises.row(pairing) == before.promises.row(pairing)
-          and requests.row(pairing) == before.requests.row(pairing))
-        or after.has_new_entry(before, pairing)
+      requests.row(pairing) == before.requests.row(pairing)
+        or after.has_new_entry(before, pairing, :asked)
+        or after.has_new_entry(before, pairing, :accepted)
+        or after.has_new_entry(before, pairing, :declined)
+        or after.has_new_entry(before, pairing, :withdrawn)
+    }
+
+    proved require every pairing: Pairing {
+      promises.row(pairing) == before.promises.row(pairing)
+        or after.has_new_entry(before, pairing, :accepted)
+        or after.has_new_entry(before, pairing, :reduced)
+        or after.has_new_entry(before, pairing, :ended)
     }
   }
 
@@ -58,12 +69,14 @@ fn both_are_told(before: State, after: State, pairing: Pairing) -> Bool {
     and after.history.count_under(pairing.backup_id) > before.history.count_under(pairing.backup_id)
 }
 
-spec fn State.has_new_entry(self, before: State, pairing: Pairing) -> Bool {
+spec fn State.has_new_entry(self, before: State, pairing: Pairing, kind: EventKind) -> Bool {
   any id: Text {
     before.history.row((pairing.asker_id, id)) is none
       and before.history.row((pairing.backup_id, id)) is none
-      and event_in(@history.row((pairing.asker_id, id)))?.pairing == pairing
-      and event_in(@history.row((pairing.backup_id, id)))?.pairing == pairing
+      and event_in(@history.row((pairing.asker_id, id))) is some(event)
+      and event_in(@history.row((pairing.backup_id, id))) == event
+      and event.pairing == pairing
+      and event.kind == kind
   }
 }
 
@@ -124,7 +137,7 @@ pub spec fn State.has_told_of(self, before: State, steps: [Step]) -> Bool {
 }
 
 pub spec fn State.has_entries_for(self, before: State, steps: [Step]) -> Bool {
-  every step in steps { @has_new_entry(before, step.pairing) }
+  every step in steps { @has_new_entry(before, step.pairing, step.kind) }
 }
 
 // Each entry since `before` is one of `steps`, and is signed by this coordinator.
