@@ -1,7 +1,12 @@
 # Notes
 
 ## Open questions about the spec
-- **Who gets a backup's capacity when it can't honor every promise?** The brief adds the promises together, and stops there. We share the capacity in proportion to the promises. A share that a closed lab turns out not to need isn't passed on to another, so a trial can show a gap that a phone call would close. We chose that over hiding a real one.
+- **Who gets a backup's capacity when it can't honor every promise?** The brief adds the promises together, and stops there. We share the capacity in proportion to the promises. A share that a closed lab turns out not to need isn't passed on to another, so a trial can show a gap that a phone call would close. We chose that over hiding a real one. Say A and B each run 10, X has 10 spare and has promised it to both, and Y has 10 spare and has promised it to A. Closing A and B shows 5 uncovered and no room left, though all 20 would fit. The alternative is to show the best routing.
+- **Should a lab count if nobody there can sign in?** A coordinator can remove or disable a lab's last person, as they'd have to for a stolen account. The lab is then still suggested, and its promises still count as firm, with no warning. The alternative is to mark it, or to leave it out.
+- **Should a coordinator be able to let people into a lab?** They can, so that a lab whose staff have gone can be taken up again. So one could let in a second account of their own, accept promises for that lab and read its notes. The staff are mailed, but mail that can't be sent for three days is given up. The alternative is to allow it only while nobody there can sign in.
+- **Should a new name need a coordinator's approval?** A lab renames itself freely once it's admitted, even to something close to another's name, and its partners aren't told.
+- **How much may one account do?** The app sets no quota. Anyone can register labs and leave them, which are kept for good: 5,000 of them, with 18 tests each, add about 50 ms to every trial. A network lab can send a partner any amount of mail by asking and withdrawing.
+- **Should a lab be mailed when it's turned down or removed?** It only sees that on signing in, apart from a mail for each promise or request that ends.
 - **Who may see the network?** The brief doesn't say. A list of a region's weak spots in water testing shouldn't be public, so a coordinator admits each lab.
 - **What if a lab's spare capacity falls below a promise that it has made?** We refuse the new figure until the promise has been reduced or ended, so that the other lab is told.
 - **How many regions are there?** One for each server. Every coordinator looks after all of it.

@@ -26,7 +26,7 @@ For every mutation (src/rules.stet and src/history_rules.stet):
 - Only a lab's staff change its details or its tests, or ask in its name. Only a coordinator admits or removes a lab. Nobody lets their own account into a lab that already exists.
 - A lab is only admitted if someone who works there can sign in, and the last such person can't leave it. A coordinator can still remove or disable them.
 - Only its two labs can reduce or end a promise, unless a coordinator has removed one of them.
-- A change to a promise or a request adds an entry about it to both labs' histories, and to no other lab's. Each entry has the step that was really taken, its number of samples, and who took it. History is never altered.
+- Each promise and each request that changes gets an entry in both labs' histories, and in no other lab's. Each entry has the step that was really taken, its number of samples, and who took it. History is never altered.
 
 Those rules would hold if everything were refused. So each step, from asking to ending a promise, and changing or dropping a listed test, is also proved to be refused exactly when NOTES.md forbids it (src/promising.stet). The checks before that, such as for a screen that's out of date, are only tested.
 
@@ -49,11 +49,12 @@ The proofs take Stet's word for its store and for who is signed in. A claim abou
 ## What's checked at run time
 - The rules for mutations also run on every change, which isn't saved if it breaks one. That check counts the new history entries, and only the proof matches each change to its own.
 - A new release tests the rows that it starts with against the rules on capacity, the network and listed tests. It doesn't test older history.
-- Only a coordinator can set someone else's name, and no two labs in the network have the same name. These two aren't proved.
+- Only a coordinator can set someone else's name, and no two labs in the network have the same name, however it's capitalized. These two aren't proved.
 
 ## What's only tested
 - Everything that the page shows. Page tests compare its figures, lists and drawings with answers worked out by hand.
 - The figures that come after the proofs: a lab's overview and cover, the shared capacity, the risks of areas and saved trials, and the room that a trial leaves. A plain model checks much of that on random steps, and that the server allows each step that it should (src/routes.tests).
+- That names which differ only in spaces or invisible characters count as the same.
 - Labs' names in a reply, the wording of the history, the note that's saved with a step, and all mail.
 - Who may see what, and that only a coordinator runs a trial. src/access.tests tries each route as a stranger, a newcomer and someone who has left, apart from what it lists as shared. It also checks that no reply tells a third lab or a coordinator an open request's note or size, or tells someone outside the network a lab's figures.
 - People acting at once, lost replies, crashes and restarts (src/routes.tests), and a region of 100 labs (test/large_region.py). Each race is tried in about ten orders.
