@@ -3,13 +3,7 @@
 ## Open questions about the spec
 - **Who gets a backup's capacity when it can't honor every promise?** The brief adds the promises together, and stops there. We share the capacity in proportion to the promises. A share that a closed lab turns out not to need isn't passed on to another, so a trial can show a gap that a phone call would close. We chose that over hiding a real one. Say A and B each run 10, X has 10 spare and has promised it to both, and Y has 10 spare and has promised it to A. Closing A and B shows 5 uncovered and no room left, though all 20 would fit. The alternative is to show the best routing.
 - **Should a lab count if nobody there can sign in?** A coordinator can remove or disable a lab's last person, as they'd have to for a stolen account. The lab is then still suggested, and its promises still count as firm, with no warning. The alternative is to mark it, or to leave it out.
-- **Should a coordinator be able to let people into a lab?** They can, so that a lab whose staff have gone can be taken up again. So one could let in a second account of their own, accept promises for that lab and read its notes. The staff are mailed, but mail that can't be sent for three days is given up. The alternative is to allow it only while nobody there can sign in.
-- **Should a new name need a coordinator's approval?** A lab renames itself freely once it's admitted, even to something close to another's name, and its partners aren't told.
-- **How much may one account do?** The app sets no quota. Anyone can register labs and leave them, which are kept for good: 5,000 of them, with 18 tests each, add about 50 ms to every trial. A network lab can send a partner any amount of mail by asking and withdrawing.
 - **Should a lab be mailed when it's turned down or removed?** It only sees that on signing in, apart from a mail for each promise or request that ends.
-- **Who may see the network?** The brief doesn't say. A list of a region's weak spots in water testing shouldn't be public, so a coordinator admits each lab.
-- **What if a lab's spare capacity falls below a promise that it has made?** We refuse the new figure until the promise has been reduced or ended, so that the other lab is told.
-- **How many regions are there?** One for each server. Every coordinator looks after all of it.
 
 ## Rules that must always hold
 Promises
@@ -40,13 +34,17 @@ Who may see and do what
 - **A newcomer** can register a lab, or ask to join one. They see the names, towns and areas of the network's labs, and nothing else about them.
 - **A lab's staff** are the only ones who change its details and its tests, or ask for backup in its name. They can let in or remove a colleague. Once the lab is in the network, they see every network lab's phone number, tests, capacity and promises.
 - **What two labs write to each other** is seen only by those two labs, and is never changed afterward.
-- **A coordinator** admits and removes labs, adds to the list of tests, and runs trial closures. They see what network labs see, and who works at each lab. They can let in or remove a lab's staff, but nobody can let themselves into a lab that already exists.
+- **A coordinator** is trusted. They admit and remove labs, add to the list of tests, and run trial closures. They see what network labs see, and who works at each lab. They can let in or remove a lab's staff, but nobody can let themselves into a lab that already exists.
 - **An admin** is a coordinator who can also give out roles.
 
 ## Other rules that a user would notice
+- A server has one region, and every coordinator looks after all of it.
+- There's no quota on what one account may do.
 - A person works at one lab at a time.
+- A lab's new name needs no approval, and its partners aren't told of it.
 - No two labs in the network have the same name, and nor do two tests or two saved trials. Capitals, extra spaces and invisible characters don't make a name different, or an area.
 - Every figure is in samples a day, from 0 to 1,000,000. Spare capacity is on top of a lab's own samples.
+- Spare capacity can't be lowered below a promise. That has to be reduced or ended first, so that the other lab is told.
 - A lab that's waiting to be admitted can already list its tests.
 - A request can't be for more than the asker's daily samples, but a lab's promises from several partners can add up to more, as a second line of defense.
 - A lab has one open request at a time to each partner for each test. It can't be for more than that partner's spare capacity.
