@@ -1,6 +1,7 @@
 import calls { Edit }
 import test_tabs { css }
 import server/scenarios
+import ../share/network { Samples }
 import ./account { joined, signed_in }
 import ./labs { TestLab, admitted_lab, listed }
 import ./listings { coliform, list_test, nitrate }
@@ -11,6 +12,7 @@ import ./rows { LabDetails, TestName }
 with scenarios
 
 pub const lead: TestName = "Lead and copper"
+pub const arsenic: TestName = "Arsenic"
 
 // A region whose figures the tests work out by hand, and which is also good for screenshots.
 pub data Valley {
@@ -72,6 +74,25 @@ fn make_valley_promises(valley: Valley) {
   agree(ferry, county, 10, nitrate)
   agree(millbrook, ridge, 12, lead)
   agree(harbor, ridge, 6, lead)
+}
+
+pub fn arsenic_lab(name: Str, daily: Samples, spare: Samples, area: Str = "Uplands") -> TestLab {
+  lab = admitted_lab(name, area)
+  list_test(lab, arsenic, daily, spare)
+  lab
+}
+
+// A smaller region, where Alder has two backups, and Birch has only one of them.
+pub data Grove { alder: TestLab, birch: TestLab, cedar: TestLab, elm: TestLab }
+
+pub fn grove() -> Grove {
+  alder = arsenic_lab("Alder", 30, 0, "Lower Wend")
+  birch = arsenic_lab("Birch", 30, 0, "Lower Wend")
+  (cedar, elm) = (arsenic_lab("Cedar", 0, 30), arsenic_lab("Elm", 0, 30))
+  agree(alder, cedar, 30, arsenic)
+  agree(birch, cedar, 30, arsenic)
+  agree(alder, elm, 30, arsenic)
+  Grove { alder, birch, cedar, elm }
 }
 
 test "shared capacity is listed with who counts on it, the most overbooked first" with test_tabs {

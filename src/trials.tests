@@ -1,13 +1,14 @@
 import test_tabs { BrowserTab, becomes_true, css }
 import server/scenarios { anonymous }
 import ./account { signed_in }
-import ./labs { admitted_lab, waiting_lab }
+import ./labs { TestLab, admitted_lab, waiting_lab }
 import ./listings { coliform, list_test, nitrate }
 import ./main { play }
 import ./people { invited }
 import ./planning { nitrate_screen }
-import ./region { lead, wend_valley }
+import ./region { Grove, arsenic, arsenic_lab, grove, lead, wend_valley }
 import ./requests { agree, asking, nitrate_lab, set_figures }
+import ./drills
 
 with scenarios
 
@@ -138,5 +139,75 @@ test "a lab whose backups take nothing isn't told that the whole region is full"
     tab = signed_in("admin").open_tab("/trial?closed={alder.id},{birch.id}")
     expect tab.texts(css(".routes li")) == ["Alder: no backup with room, leaving 10."]
     expect tab.texts(css(".room-left")) == ["There would still be room at Cedar (25)."]
+  })
+}
+
+// ## Passing on a share that isn't needed
+
+fn closing(labs: [TestLab]) -> TestOutcome {
+  copy signed_in("admin").send(Server.trials.run(labs.map(lab => copy lab.id))).tests[0]
+}
+
+fn TestOutcome.sendings(self) -> List<Text> {
+  @loads.flat_map(load => load.calls.map(it => "{it.lab.name} {it.taken} to {load.backup.name}"))
+}
+
+fn TestOutcome.uncovered(self) -> List<Int> { @needs.map(need => need.uncovered) }
+
+test "a lab with another backup leaves the shared one to a lab that has none" {
+  play(() => {
+    (Grove { alder, birch, .. }, admin) = (grove(), signed_in("admin"))
+    outcome = closing([alder, birch])
+    expect outcome.sendings() == ["Alder 0 to Cedar", "Birch 30 to Cedar", "Alder 30 to Elm"]
+    expect outcome.uncovered() == [0, 0]
+    expect outcome.loads[0].wanted() == 60 and outcome.loads[0].spare == 30
+
+    admin.send(Server.drills.save([alder.id, birch.id], "Flood"))
+    risks = admin.send(Server.drills.risks())
+    expect (risks.saved + risks.areas).map(it => "{it.name} {it.uncovered} of {it.daily}")
+      == ["Flood 0 of 60", "Lower Wend 0 of 60", "Uplands 0 of 0"]
+  })
+}
+
+test "a lab's samples are only booked once, and a real shortage is still shared" {
+  play(() => {
+    Grove { alder, birch, elm, .. } = grove()
+    alone = closing([alder])
+    expect alone.loads.sum(load => load.taken()) == 30 and alone.room.sum(it => it.samples) == 30
+
+    short = closing([alder, birch, elm])
+    expect short.sendings() == ["Alder 15 to Cedar", "Birch 15 to Cedar", "Alder 0 to Elm"]
+    expect short.uncovered() == [15, 15]
+  })
+}
+
+test "several labs move along to their other backups, to make room for one" {
+  play(() => {
+    [alder, birch, oak] = ["Alder", "Birch", "Oak"].map(it => arsenic_lab(it, 10, 0)) else never
+    [cedar, elm, fir] = ["Cedar", "Elm", "Fir"].map(it => arsenic_lab(it, 0, 10)) else never
+    for (asker, backup) in [(alder, cedar), (birch, cedar), (birch, elm), (oak, elm), (oak, fir)] {
+      agree(asker, backup, 10, arsenic)
+    }
+
+    outcome = closing([alder, birch, oak])
+    expect outcome.uncovered() == [0, 0, 0]
+    expect outcome.sendings() == [
+      "Alder 10 to Cedar", "Birch 0 to Cedar", "Birch 10 to Elm", "Oak 0 to Elm", "Oak 10 to Fir",
+    ]
+  })
+}
+
+test "a share is only passed on under a promise, and the order of ticking doesn't matter" {
+  play(() => {
+    Grove { alder, birch, cedar, .. } = grove()
+    (oak, _) = (arsenic_lab("Oak", 30, 0), arsenic_lab("Fir", 0, 50))
+    agree(oak, cedar, 30, arsenic)
+
+    outcome = closing([alder, birch, oak])
+    expect outcome.loads.map(load => (load.taken_from(alder.id), load.taken()))
+      == [(0, 30), (30, 30)]
+    expect outcome.needs.all(need => need.covered >= 10) and outcome.uncovered().sum() == 30
+    expect outcome.room.map(it => "{it.lab.name} {it.samples}") == ["Fir 50"]
+    expect closing([oak, alder, birch]) == outcome and closing([birch, oak, alder]) == outcome
   })
 }
