@@ -1,3 +1,4 @@
+import random
 import ./network { capacity, relies }
 
 fn uncovered(capacities: [Capacity], closed: [Text]) -> List<Text> {
@@ -103,4 +104,76 @@ test "cover matches a plain model, and never exceeds the open labs' room" (labs:
   expect found.needs.size == closed.size
   expect found.needs.sum(need => need.covered)
     <= labs.sum(lab => if lab.is_closed { 0 } else { lab.spare })
+}
+
+// The samples that sharing each backup in proportion covers for one lab. A share ends where the
+// running total of the promises does, once that's scaled to the spare capacity and rounded down.
+fn cover_in_proportion(network: [Capacity], closed: [Text], asker: Capacity) -> Int {
+  var shares = 0
+  for backup in network.filter(it => not closed.has(it.lab.id)) {
+    calling = backup.promises.filter(it => closed.has(it.lab.id))
+    at = calling.find_where(it => it.lab.id == asker.lab.id) else continue
+    wants = calling.map(it => Int(min(it.samples, it.daily)))
+    whole = max(1, max(wants.sum(), backup.spare))
+    shares += wants[..at + 1].sum() * backup.spare / whole
+      - wants[..at].sum() * backup.spare / whole
+  }
+
+  min(asker.daily, shares)
+}
+
+// A group of closed labs is short by whatever it runs beyond all that its backups could take from
+// it. By the max-flow min-cut theorem, the worst group's shortage is the least that's uncovered.
+fn least_uncovered(network: [Capacity], closed: [Text]) -> Int {
+  open = network.filter(it => not closed.has(it.lab.id))
+  var groups: List<List<Capacity>> = [[]]
+  for lab in network.filter(it => closed.has(it.lab.id)) {
+    groups += groups.map(group => group + [copy lab])
+  }
+
+  shortages = groups.map(group => {
+    group.sum(lab => Int(lab.daily))
+      - open.sum(backup => min(backup.spare, group.sum(lab => backup.promised_to(lab.lab.id))))
+  })
+
+  shortages.max() else never
+}
+
+fn expect_best_outcome(network: [Capacity], closed: [Text]) {
+  found = outcome(network, closed)
+  for i, backup in network {
+    expect found.loads[i].taken() <= if closed.has(backup.lab.id) { 0 } else { backup.spare }
+    for id in closed {
+      expect found.loads[i].taken_from(id) <= backup.promised_to(id)
+    }
+  }
+
+  for i, asker in network.filter(it => closed.has(it.lab.id)) {
+    sent = found.loads.sum(load => load.taken_from(asker.lab.id))
+    expect cover_in_proportion(network, closed, asker) <= sent <= asker.daily
+    expect found.needs[i].covered == sent and found.needs[i].uncovered == asker.daily - sent
+  }
+
+  expect found.needs.sum(need => need.uncovered) == least_uncovered(network, closed)
+  expect outcome(network, closed.reversed()) == found
+}
+
+test "a trial covers all that it can, and sends only samples that exist" (labs: [DrawnLab; 5]) {
+  closed = List.filled_by(5, i => "{i}").filter(id => labs[id.to_int() else never].is_closed)
+  expect_best_outcome(network_of(labs), closed)
+}
+
+// Five labs seldom make a long chain of backups, so this has six that close and six that don't.
+test "so does a trial with more labs, and figures of any size" (seed: u64) {
+  var rng = random.new(seed)
+  for most in [3, 40, 1_000_000] {
+    askers = List.filled_by(6, i => capacity("closed {i}", rng.below(most + 1), 0))
+    backups = List.filled_by(6, i => {
+      spare = 1 + rng.below(most)
+      partners = askers.filter(_ => rng.below(2) == 0)
+      capacity("open {i}", 0, spare, partners.map(it => relies(it, 1 + rng.below(spare))))
+    })
+
+    expect_best_outcome(askers + backups, askers.map(it => copy it.lab.id))
+  }
 }
