@@ -1,7 +1,6 @@
 # Notes
 
 ## Open questions about the spec
-- **Who gets a backup's capacity when it can't honor every promise?** The brief adds the promises together, and stops there. We share the capacity in proportion to the promises. A share that a closed lab turns out not to need isn't passed on to another, so a trial can show a gap that a phone call would close. We chose that over hiding a real one. Say A and B each run 10, X has 10 spare and has promised it to both, and Y has 10 spare and has promised it to A. Closing A and B shows 5 uncovered and no room left, though all 20 would fit. The alternative is to show the best routing.
 - **Should a lab count if nobody there can sign in?** A coordinator can remove or disable a lab's last person, as they'd have to for a stolen account. The lab is then still suggested, and its promises still count as firm, with no warning. The alternative is to mark it, or to leave it out.
 - **Should a lab be mailed when it's turned down or removed?** It only sees that on signing in, apart from a mail for each promise or request that ends.
 
@@ -22,8 +21,10 @@ Labs
 Trial closures
 - A closed lab provides nothing.
 - Promises to several closed labs are added together against the same capacity, and no backup takes more than it has to spare.
-- Each of a closed lab's daily samples is either covered or shown as uncovered.
-- Cover that's called firm is there in any trial in which the lab's backups stay open.
+- A closed lab sends out no more than its daily samples in all, and no more to a backup than that backup promised it. What it sends is covered, and the rest is shown as uncovered.
+- As few samples are uncovered as the promises and the open labs' spare capacity allow, even if several labs have to move from one backup to another.
+- No closed lab is covered for less than it would be if each backup were shared in proportion to its promises. So cover that's called firm is there in any trial in which the lab's backups stay open.
+- The same closed labs, figures and promises give the same answer, in whatever order the labs were ticked.
 - A trial changes no lab and no promise.
 
 Suggestions
@@ -51,6 +52,7 @@ Who may see and do what
 - To raise a promise, a lab asks again for the new, larger total. Accepting that replaces the old promise.
 - Either lab can reduce or end a promise. A lab can't stop listing a test that has a promise or an open request.
 - In a trial, a promise counts for no more than the closed lab's daily samples, which may have fallen since it asked.
+- A backup's room left in a trial is its spare capacity less what it really takes. A lab with more cover than it needs may send some of its backups nothing.
 - Suggestions go by the samples that a lab has promised for that test, and not by its share of its capacity. Open requests don't count. A tie goes to the lab with more to spare.
 - A saved trial keeps only which labs were ticked, and is shared by all coordinators.
 - Removing a lab ends its promises and requests both ways. Admitting it again doesn't bring them back.

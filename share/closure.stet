@@ -1,5 +1,6 @@
 // What would become of one test's samples if some labs closed. This works on plain values.
 import ./network { Capacity, LabCard, Samples }
+import ./routing { Grid, Limits }
 import ./sharing
 
 // One closed lab's call on a backup.
@@ -33,19 +34,30 @@ pub spec fn called_for(backup: Capacity, closed: [Text]) -> Int {
   calling.sum(promise => min(promise.samples, promise.daily))
 }
 
-// What a trial has to say of one backup.
-pub spec fn Load.is_right_for(self, backup: Capacity, closed: [Text]) -> Bool {
-  room = if closed.has(backup.lab.id) { 0 } else { backup.spare }
-  total = called_for(backup, closed)
+// It has this backup's figures, and calls once on each promise to a closed lab, and on no other.
+pub spec fn Load.has_calls_on(self, backup: Capacity, closed: [Text]) -> Bool {
   calling = backup.promises.filter(promise => closed.has(promise.lab.id))
 
   is_this_backup =
     @backup == backup.lab and @spare == backup.spare and @is_closed == closed.has(backup.lab.id)
 
-  // Each promise to a closed lab is called on once, and no other is.
   has_each_call = @calls.size == calling.size and every i, call in @calls {
     call.lab == calling[i].lab and call.wanted == min(calling[i].samples, calling[i].daily)
   }
+
+  is_this_backup and has_each_call
+}
+
+// It takes no more than it has promised each lab, or has to spare, and nothing if it's closed.
+pub spec fn Load.fits(self) -> Bool {
+  (every call in @calls { call.taken <= call.wanted })
+    and @calls.sum(call => call.taken) <= if @is_closed { 0 } else { @spare }
+}
+
+// How a backup is shared before any share is passed on.
+pub spec fn Load.is_in_proportion(self, backup: Capacity, closed: [Text]) -> Bool {
+  room = if closed.has(backup.lab.id) { 0 } else { backup.spare }
+  total = called_for(backup, closed)
 
   // A closed lab provides nothing, and an open one takes all that it's called on for, or else all
   // that it has to spare.
@@ -60,27 +72,62 @@ pub spec fn Load.is_right_for(self, backup: Capacity, closed: [Text]) -> Bool {
     }
   }
 
-  is_this_backup and has_each_call and is_full and is_fair
+  @has_calls_on(backup, closed) and is_full and is_fair
+}
+
+pub spec fn sent_out(loads: [Load], lab_id: Str) -> Int { loads.sum(load => load.share_of(lab_id)) }
+
+// These loads are one way in which the closed labs could send out their samples.
+pub spec fn are_possible(loads: [Load], capacities: [Capacity], closed: [Text]) -> Bool {
+  has_each_load = loads.size == capacities.size
+    and every i, backup in capacities { loads[i].has_calls_on(backup, closed) and loads[i].fits() }
+
+  has_each_load and every it in capacities {
+    if closed.has(it.lab.id) { sent_out(loads, it.lab.id) <= it.daily }
+  }
+}
+
+// These loads share each backup in proportion, and would cover no lab for more than this does.
+pub spec fn Outcome.improves_on(
+  self,
+  shared: [Load],
+  capacities: [Capacity],
+  closed: [Text],
+) -> Bool {
+  shared.size == capacities.size
+    and (every i, backup in capacities { shared[i].is_in_proportion(backup, closed) })
+    and every need in @needs {
+      need.covered >= min(need.daily, sent_out(shared, need.lab.id))
+    }
 }
 
 // What a trial has to say of one test.
 pub spec fn Outcome.is_right_for(self, capacities: [Capacity], closed: [Text]) -> Bool {
-  has_each_load = @loads.size == capacities.size
-    and every i, backup in capacities { @loads[i].is_right_for(backup, closed) }
-
   // No closed lab is left out, and each of its samples is either taken by a backup or uncovered.
   has_each_need = @needs.map(need => (need.lab, need.daily))
     == capacities.filter(it => closed.has(it.lab.id)).map(it => (it.lab, it.daily))
   adds_up = every need in @needs {
-    need.covered == min(need.daily, @loads.sum(load => load.share_of(need.lab.id)))
-      and need.covered + need.uncovered == need.daily
+    need.covered == sent_out(@loads, need.lab.id) and need.covered + need.uncovered == need.daily
   }
 
-  has_each_load and has_each_need and adds_up
+  covers_the_most = every other: List<Load> {
+    if are_possible(other, capacities, closed) {
+      @needs.sum(need => sent_out(other, need.lab.id)) <= @needs.sum(need => need.covered)
+    }
+  }
+
+  nobody_loses = any shared: List<Load> { @improves_on(shared, capacities, closed) }
+
+  are_possible(@loads, capacities, closed)
+    and has_each_need
+    and adds_up
+    and covers_the_most
+    and nobody_loses
 }
 
 // `capacities` has every lab that lists the test, and `closed` the ids of the labs that are closed.
 pub fn outcome(capacities: [Capacity], closed: [Text]) -> Outcome {
+  proved require capacities.all_distinct(it => it.lab.id)
   claim result.is_right_for(capacities, closed)
 
   // One harm would be to tell a lab that it's covered by someone who never agreed to that.
@@ -92,23 +139,26 @@ pub fn outcome(capacities: [Capacity], closed: [Text]) -> Outcome {
     }
   }
 
-  // Others would be to count on a closed or a full lab, or to spend a backup's room on an open one.
+  // Others would be to count on a closed or a full lab, to spend a backup's room on an open one, or
+  // to book samples that don't exist.
   claim every i, backup in capacities {
-    result.loads[i].taken()
-      == if closed.has(backup.lab.id) { 0 } else { min(backup.spare, called_for(backup, closed)) }
+    result.loads[i].taken() <= if closed.has(backup.lab.id) { 0 } else { backup.spare }
   }
 
   claim every load in result.loads {
     every call in load.calls { closed.has(call.lab.id) }
   }
 
-  loads = capacities.map(backup => load_on(backup, closed))
-  needs = capacities.filter(it => closed.has(it.lab.id)).map(it => need_of(it, loads))
-  Outcome { needs, loads }
+  claim every need in result.needs { need.uncovered >= 0 }
+
+  askers = capacities.filter(it => closed.has(it.lab.id))
+  loads = pass_on(capacities.map(backup => load_on(backup, closed)), askers)
+  Outcome { needs: askers.map(asker => need_of(asker, loads)), loads }
 }
 
+// Shares one backup in proportion to its promises, as if the closed labs had no other.
 pub fn load_on(backup: Capacity, closed: [Text]) -> Load {
-  claim result.is_right_for(backup, closed)
+  claim result.is_in_proportion(backup, closed) and result.fits()
   claim every call in result.calls { closed.has(call.lab.id) }
   claim every call in result.calls {
     any promise in backup.promises {
@@ -129,7 +179,38 @@ pub fn load_on(backup: Capacity, closed: [Text]) -> Load {
   Load { backup: backup.lab, is_closed, spare: backup.spare, calls }
 }
 
+// Gives the same calls, with each share that isn't needed passed on to a lab that can use it.
+fn pass_on(shared: [Load], askers: [Capacity]) -> List<Load> {
+  sent = limits_of(shared, askers).best_from(grid_of(shared, askers))
+  List.filled_by(shared.size, i => shared[i].taking(sent[i], askers))
+}
+
+fn limits_of(loads: [Load], askers: [Capacity]) -> Limits {
+  Limits {
+    daily: askers.map(asker => asker.daily),
+    room: loads.map(load => if load.is_closed { 0 } else { load.spare }),
+    promised: loads.map(load => askers.map(asker => load.call_from(asker.lab.id)?.wanted else 0)),
+  }
+}
+
+fn grid_of(loads: [Load], askers: [Capacity]) -> Grid {
+  loads.map(load => askers.map(asker => load.call_from(asker.lab.id)?.taken else 0))
+}
+
+fn Load.call_from(self, lab_id: Str) -> read Call? {
+  @calls.first_where(call => call.lab.id == lab_id)
+}
+
+fn Load.taking(self, row: [Samples], askers: [Capacity]) -> Load {
+  calls = @calls.map(call => {
+    at = askers.find_where(it => it.lab.id == call.lab.id) else panic("both labs list the test")
+    Call { ..call, taken: row[at] }
+  })
+
+  Load { ..self, calls }
+}
+
 fn need_of(closed: Capacity, loads: [Load]) -> Need {
-  covered = min(closed.daily, loads.sum(load => load.taken_from(closed.lab.id)))
+  covered = loads.sum(load => load.taken_from(closed.lab.id))
   Need { lab: closed.lab, daily: closed.daily, covered, uncovered: closed.daily - covered }
 }

@@ -90,7 +90,7 @@ fn exact_share(labs: [DrawnLab], asker: Int) -> F64 {
   share
 }
 
-test "cover matches a plain model, and never exceeds the open labs' room" (labs: [DrawnLab; 5]) {
+test "cover is at least in proportion, and within the open labs' room" (labs: [DrawnLab; 5]) {
   closed = List.filled_by(5, i => "{i}").filter(id => labs[id.to_int() else never].is_closed)
   found = outcome(network_of(labs), closed)
   for need in found.needs {
@@ -98,7 +98,7 @@ test "cover matches a plain model, and never exceeds the open labs' room" (labs:
 
     // Only a backup that's called on for too much rounds, and by less than one sample.
     rounding = found.loads.count(load => not load.is_closed and load.wanted() > load.spare)
-    expect (F64(need.covered) - exact).abs() <= F64(rounding)
+    expect exact - F64(need.covered) <= F64(rounding)
   }
 
   expect found.needs.size == closed.size

@@ -40,7 +40,7 @@ proof fn shares_add_up(capacities: [Capacity], loads: [Load], id: Text) {
 }
 
 proof fn share_survives(backup: Capacity, closed: [Text], id: Text, load: Load) {
-  require load.is_right_for(backup, closed) and closed.has(id)
+  require load.is_in_proportion(backup, closed) and closed.has(id)
   require not closed.has(backup.lab.id) or every it in backup.promises { it.lab.id != id }
   claim load.share_of(id) >= worst_share(backup, id)
 
