@@ -84,7 +84,7 @@ test "the drawing shows each backup's load, and who still has room" with test_ta
 
     card = "article[aria-label='{coliform}']"
     expect tab.texts(css("{card} .diagram small"))
-      == ["80 a day", "45 a day", "Closed too", "Needed for 100, room for 70", "55 a day"]
+      == ["80 a day", "45 a day", "Closed too", "Takes 70 · 100 promised of 70 spare", "55 a day"]
     expect tab.texts(css("{card} .overloaded b")) == ["County Public Health Lab"]
     expect tab.texts(css("{card} .routes li")) == [
       "Millbrook Water Works: room for 42 at County Public Health Lab, leaving 38.",
@@ -209,5 +209,27 @@ test "a share is only passed on under a promise, and the order of ticking doesn'
     expect outcome.needs.all(need => need.covered >= 10) and outcome.uncovered().sum() == 30
     expect outcome.room.map(it => "{it.lab.name} {it.samples}") == ["Fir 50"]
     expect closing([oak, alder, birch]) == outcome and closing([birch, oak, alder]) == outcome
+  })
+}
+
+test "an overpromised backup is marked, but is only blamed for a real gap" with test_tabs {
+  play(() => {
+    Grove { alder, birch, cedar, .. } = grove()
+    agree(arsenic_lab("Oak", 30, 0), cedar, 30, arsenic)
+    tab = signed_in("admin").open_tab("/trial?closed={alder.id},{birch.id}")
+    expect totals(tab) == ["60", "60", "0"] and gaps(tab).is_empty()
+    expect tab.texts(css(".routes li"))
+      == ["Alder: room for 30 at Elm.", "Birch: room for 30 at Cedar."]
+    expect tab.texts(css(".overloaded")) == ["Cedar Takes 30 · 60 promised of 30 spare"]
+    expect tab.count(css(".diagram path")) == 2  // Nothing runs from Alder to Cedar.
+
+    // Birch and Oak keep their 10 each at Cedar, and Birch, the older lab, gets Alder's too.
+    tab.click("Oak")
+    tab.click("Download")
+    expect totals(tab) == ["90", "60", "30"]
+    expect tab.downloads()[0].text().replace("\"", "").lines()[1..] == [
+      "Arsenic,Birch,Birch Town,30,10,Cedar is overloaded.",
+      "Arsenic,Oak,Oak Town,30,20,Cedar is overloaded.",
+    ]
   })
 }

@@ -21,6 +21,7 @@ pub fn links(needs: [Need], loads: [Load]) -> List<Link> {
   for from, need in needs {
     for to, load in loads {
       call = load.calls.first_where(call => call.lab.id == need.lab.id) else continue
+      if call.taken == 0 and not load.is_closed { continue }
       kind: RibbonKind = if load.is_closed { :broken } else { :covered }
       found.push(Link { kind, from, to, samples: call.taken })
     }

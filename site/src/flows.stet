@@ -10,7 +10,10 @@ fn uncovered_in(outcome: TestOutcome) -> Int { outcome.needs.sum(need => need.un
 
 pub view Flows(tests: [TestOutcome]) {
   <section class="flows">
-    <h2>"Where the samples would go"</h2>
+    <hgroup>
+      <h2>"Where the samples would go"</h2>
+      <p>"Each backup shows what it would take, and all that it has promised the closed labs."</p>
+    </hgroup>
     for outcome in tests.sorted_by(outcome => -uncovered_in(outcome)) {
       <TestFlow outcome={outcome}/>
     }
@@ -77,9 +80,10 @@ view Diagram(outcome: TestOutcome, uncovered: Int) {
 
 view Node(name: Str, detail: Str, ...li) {<li ...><b>{name}</b><small>{detail}</small></li>}
 
+// A backup that has promised too much needn't cost anyone a sample, since they may have another.
 fn strain(load: Load) -> Text {
   if load.is_closed { return "Closed too" }
-  "Needed for {load.wanted().with_commas()}, room for {load.spare.with_commas()}"
+  "Takes {load.taken().with_commas()} · {load.wanted().with_commas()} promised of {load.spare.with_commas()} spare"
 }
 
 fn route(need: Need, loads: [Load]) -> Text {
