@@ -1,4 +1,6 @@
 // What would become of one test's samples if some labs closed. This works on plain values.
+part proofs/loads_as_grids
+
 import ./network { Capacity, LabCard, Samples }
 import ./routing { Grid, Limits }
 import ./sharing
@@ -127,7 +129,7 @@ pub spec fn Outcome.is_right_for(self, capacities: [Capacity], closed: [Text]) -
 
 // `capacities` has every lab that lists the test, and `closed` the ids of the labs that are closed.
 pub fn outcome(capacities: [Capacity], closed: [Text]) -> Outcome {
-  proved require capacities.all_distinct(it => it.lab.id)
+  proved require network.has_no_repeats(capacities)
   claim result.is_right_for(capacities, closed)
 
   // One harm would be to tell a lab that it's covered by someone who never agreed to that.
@@ -152,8 +154,12 @@ pub fn outcome(capacities: [Capacity], closed: [Text]) -> Outcome {
   claim every need in result.needs { need.uncovered >= 0 }
 
   askers = capacities.filter(it => closed.has(it.lab.id))
-  loads = pass_on(capacities.map(backup => load_on(backup, closed)), askers)
-  Outcome { needs: askers.map(asker => need_of(asker, loads)), loads }
+  shared = capacities.map(backup => load_on(backup, closed))
+  loads = pass_on(shared, askers)
+  found = Outcome { needs: askers.map(asker => need_of(asker, loads)), loads }
+  proof best_rerouting_is_right(found, shared, capacities, closed)
+  proof calls_were_promised(found.loads, capacities, closed)
+  found
 }
 
 // Shares one backup in proportion to its promises, as if the closed labs had no other.
@@ -181,11 +187,29 @@ pub fn load_on(backup: Capacity, closed: [Text]) -> Load {
 
 // Gives the same calls, with each share that isn't needed passed on to a lab that can use it.
 fn pass_on(shared: [Load], askers: [Capacity]) -> List<Load> {
-  sent = limits_of(shared, askers).best_from(grid_of(shared, askers))
-  List.filled_by(shared.size, i => shared[i].taking(sent[i], askers))
+  proved require askers.all_distinct(it => it.lab.id)
+  proved require every load in shared { load.fits() and load.calls.all_distinct(it => it.lab.id) }
+  claim are_best_rerouting(result, shared, askers)
+
+  (limits, shares) = (limits_of(shared, askers), grid_of(shared, askers))
+  proof grid_follows_loads(shared, shared, askers, limits, shares)
+  sent = limits.best_from(shares)
+  loads = List.filled_by(shared.size, i => shared[i].taking(sent[i], askers))
+  proof loads_follow_grid(loads, shared, askers, limits, sent)
+  prove every other: List<Load> {
+    if are_rerouted(other, shared, askers) {
+      askers.sum(it => sent_out(other, it.lab.id)) <= limits.total_cover(sent)
+    }
+  } by {
+    grid_follows_loads(other, shared, askers, limits, grid_of(other, askers))
+  }
+
+  loads
 }
 
 fn limits_of(loads: [Load], askers: [Capacity]) -> Limits {
+  claim are_limits_of(result, loads, askers)
+
   Limits {
     daily: askers.map(asker => asker.daily),
     room: loads.map(load => if load.is_closed { 0 } else { load.spare }),
@@ -194,6 +218,8 @@ fn limits_of(loads: [Load], askers: [Capacity]) -> Limits {
 }
 
 fn grid_of(loads: [Load], askers: [Capacity]) -> Grid {
+  claim result.size == loads.size and every i, load in loads { load.has_row(result[i], askers) }
+
   loads.map(load => askers.map(asker => load.call_from(asker.lab.id)?.taken else 0))
 }
 
@@ -202,6 +228,9 @@ fn Load.call_from(self, lab_id: Str) -> read Call? {
 }
 
 fn Load.taking(self, row: [Samples], askers: [Capacity]) -> Load {
+  proved require row.size == askers.size and askers.all_distinct(it => it.lab.id)
+  claim result.has_calls_of(self) and result.takes_from(row, askers)
+
   calls = @calls.map(call => {
     at = askers.find_where(it => it.lab.id == call.lab.id) else panic("both labs list the test")
     Call { ..call, taken: row[at] }

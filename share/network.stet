@@ -44,6 +44,12 @@ pub fn Capacity.promised_to(self, lab_id: Str) -> Int {
   @promises.first_where(promise => promise.lab.id == lab_id)?.samples else 0
 }
 
+// No lab is listed twice, and nor is any promise.
+pub spec fn has_no_repeats(capacities: [Capacity]) -> Bool {
+  capacities.all_distinct(it => it.lab.id)
+    and every backup in capacities { backup.promises.all_distinct(it => it.lab.id) }
+}
+
 pub data Area { key name: Text, labs: List<LabCard> }
 
 // Groups labs by area, with both in the order of their names.

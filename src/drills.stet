@@ -24,6 +24,8 @@ export query risks(coordinator: Staff, db: State) -> Risks {
 }
 
 fn assess(region: [List<Capacity>], id: Str, name: Str, labs: [LabCard]) -> Risk {
+  proved require every capacities in region { network.has_no_repeats(capacities) }
+
   needs = region.flat_map(capacities => closure.outcome(capacities, network.ids_of(labs)).needs)
   Risk {
     id,

@@ -70,6 +70,7 @@ export query run(coordinator: Staff, db: State, closed_ids: List<Text>) -> Trial
 }
 
 fn affected_tests(region: Map<Text, List<Capacity>>, closed: [Text]) -> List<TestOutcome> {
+  proved require every _, capacities in region { network.has_no_repeats(capacities) }
   claim result.all_distinct(outcome => outcome.test)
   claim every outcome in result {
     region.get(outcome.test) is some(capacities) and outcome.is_right_for(capacities, closed)
@@ -110,6 +111,7 @@ spec fn TestOutcome.accounts_for(self, lab_id: Text, daily: Int) -> Bool {
 }
 
 fn test_outcome(test: Str, capacities: [Capacity], closed: [Text]) -> TestOutcome {
+  proved require network.has_no_repeats(capacities)
   claim result.test == test and result.is_right_for(capacities, closed)
   claim every it in capacities {
     if closed.has(it.lab.id) and it.daily > 0 { result.accounts_for(it.lab.id, it.daily) }

@@ -22,13 +22,17 @@ pub proof fn firm_cover_survives(
   }
 
   id = asker.lab.id
-  prove every i, backup in capacities {
-    trial.loads[i].share_of(id) >= worst_share(backup, id)
+  prove every shared: List<Load> {
+    if trial.improves_on(shared, capacities, closed) {
+      closure.sent_out(shared, id) >= capacities.sum(backup => worst_share(backup, id))
+    }
   } by {
-    share_survives(backup, closed, id, trial.loads[i])
-  }
+    prove every i, backup in capacities { shared[i].share_of(id) >= worst_share(backup, id) } by {
+      share_survives(backup, closed, id, shared[i])
+    }
 
-  shares_add_up(capacities, trial.loads, id)
+    shares_add_up(capacities, shared, id)
+  }
 }
 
 proof fn shares_add_up(capacities: [Capacity], loads: [Load], id: Text) {
