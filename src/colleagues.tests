@@ -4,6 +4,9 @@ import ./account { joined, signed_in }
 import ./labs { TestLab, admitted_lab, waiting_lab }
 import ./main { play }
 import ./people { id_of }
+import ./planning
+import ./region { Grove, arsenic, grove }
+import ./requests { asking, newest_terms, refusal }
 
 with scenarios
 
@@ -102,5 +105,70 @@ test "a colleague whose account is disabled doesn't count as someone who's left 
 
     admin.send(Server.people.set_disabled(id_of(admin, "di"), false))
     alder.staff.send(Server.colleagues.leave(alder.id))
+  })
+}
+
+// ## When nobody at a lab can sign in
+
+fn offered_to(lab: TestLab) -> List<Text> {
+  lab.staff.send(Server.planning.plan(arsenic)).suggestions.map(it => copy it.partner.lab.name)
+}
+
+// Checks how Elm is treated, and that its promise counts either way.
+fn expect_elm(labs: Grove, is_staffed: Bool) {
+  Grove { alder, birch, elm, .. } = labs
+  if is_staffed {
+    expect offered_to(birch) == ["Elm"]
+    birch.staff.send(asking(elm, 10, arsenic))
+    birch.staff.send(Server.requests.withdraw(Seen.of(newest_terms(birch).asked)))
+  } else {
+    expect offered_to(birch).is_empty()
+    expect refusal(birch.staff, asking(elm, 10, arsenic))
+      == "Nobody can sign in at that lab, so it couldn't answer a request."
+  }
+
+  mark = if is_staffed { "" } else { " Nobody can sign in" }
+  ours = alder.staff.open_tab("/tests/{arsenic}")
+  expect ours.texts(css(".cover dt + dd")) == ["30", "0", "0"]
+  expect ours.texts(css(".backups li > :first-child"))
+    == ["Cedar Cedar Town, Uplands", "Elm{mark} Elm Town, Uplands"]
+
+  trial = signed_in("admin").open_tab("/trial?closed={alder.id},{birch.id}")
+  expect trial.texts(css(".stats dd")) == ["60", "60", "0"]
+  expect trial.texts(css("[aria-label=Backups] li"))
+    == ["Cedar Takes 30 · 60 promised of 30 spare", "Elm{mark} Takes 30 · 30 promised of 30 spare"]
+
+  ours.close()
+  trial.close()
+}
+
+test "a lab whose last person is removed can't be asked until someone is let in" with test_tabs {
+  play(() => {
+    (labs, admin) = (grove(), signed_in("admin"))
+    admin.send(Server.colleagues.remove(seen_at(labs.elm, "elm")))
+    expect_elm(labs, is_staffed: false)
+
+    joined("di").send(Server.colleagues.ask_to_join(labs.elm.id))
+    expect_elm(labs, is_staffed: false)
+
+    waiting =
+      admin.send(Server.colleagues.at_lab(labs.elm.id)) else panic("a coordinator sees them")
+    admin.send(Server.colleagues.let_in(Seen.of(waiting[0].colleague)))
+    expect_elm(labs, is_staffed: true)
+  })
+}
+
+test "nor can a lab while all of its people are disabled" with test_tabs {
+  play(() => {
+    (labs, admin) = (grove(), signed_in("admin"))
+    _ = colleague_at(labs.elm, "di")
+    admin.send(Server.people.set_disabled(id_of(admin, "di"), true))
+    expect_elm(labs, is_staffed: true)
+
+    admin.send(Server.people.set_disabled(id_of(admin, "elm"), true))
+    expect_elm(labs, is_staffed: false)
+
+    admin.send(Server.people.set_disabled(id_of(admin, "di"), false))
+    expect_elm(labs, is_staffed: true)
   })
 }
