@@ -239,6 +239,12 @@ fn keep_promise_rules(before: State, after: State, author: Author, edit tx: save
     tx.keeps_rule("a lab only asks in its own name", labs_ask_for_themselves(before, after, author))
   proved require kept_requests
 
+  kept_answerable = tx.keeps_rule(
+    "a lab is only asked if someone there can sign in",
+    only_staffed_labs_are_asked(before, after, tx.members),
+  )
+  proved require kept_answerable
+
   kept_acceptance = tx.keeps_rule(
     "only the lab that was asked can accept, and only what was asked",
     only_the_backup_accepts(before, after, author),
@@ -256,6 +262,13 @@ fn labs_ask_for_themselves(before: State, after: State, author: Author) -> Bool 
   after.requests.all_changes(before.requests, (pairing, _, new_request) => {
     new_request is none
       or (before.works_at(author.id, pairing.asker_id) and after.may_pair(pairing))
+  })
+}
+
+// A request that's already open stands, even if its lab's last person goes.
+fn only_staffed_labs_are_asked(before: State, after: State, accounts: Members) -> Bool {
+  after.requests.all_changes(before.requests, (pairing, _, new_request) => {
+    new_request is none or after.is_staffed(pairing.backup_id, accounts)
   })
 }
 

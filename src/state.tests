@@ -165,6 +165,16 @@ test "a lab is only admitted, or left by one of its staff, if someone can answer
   expect broken_by("ed", before: before, db => db.seats.remove("ed")) is none
 }
 
+test "a lab is only asked if someone there can sign in" {
+  rule = "a lab is only asked if someone there can sign in"
+  var before = sample_state()
+  before.seats.remove("bo")  // That leaves Di, who has only asked to join.
+  expect broken_by("cy", db => db.requests.put(on_birch("cedar"), request(25))) is none
+  expect broken_by("cy", before: before, db => db.requests.put(on_birch("cedar"), request(25)))
+    == rule
+  expect broken_by("ann", before: before, db => db.requests.remove(on_birch("alder"))) is none
+}
+
 test "only a lab's staff can change its tests" {
   rule = "only a lab's staff can change its tests"
   key = ("birch", each("lead", "arsenic"))
