@@ -1,7 +1,6 @@
 # Notes
 
 ## Open questions about the spec
-- **Should a lab count if nobody there can sign in?** A coordinator can remove or disable a lab's last person, as they'd have to for a stolen account. The lab is then still suggested, and its promises still count as firm, with no warning. The alternative is to mark it, or to leave it out.
 - **Should a lab be mailed when it's turned down or removed?** It only sees that on signing in, apart from a mail for each promise or request that ends.
 
 ## Rules that must always hold
@@ -16,7 +15,8 @@ Promises
 - A lab can't back itself up, and only labs in the network have promises or requests. Both labs list the test.
 
 Labs
-- A lab is only admitted if someone who works there can sign in. The last such person can't leave it, since nobody would answer for its promises.
+- A lab is only admitted if someone who works there can sign in. The last such person can't leave it, since nobody would answer for its promises. A coordinator can still remove or disable them.
+- While nobody at a network lab can sign in, it isn't suggested, and a new request to it is refused, even one to raise a promise.
 
 Trial closures
 - A closed lab provides nothing.
@@ -54,6 +54,8 @@ Who may see and do what
 - In a trial, a promise counts for no more than the closed lab's daily samples, which may have fallen since it asked.
 - A backup's room left in a trial is its spare capacity less what it really takes. A lab with more cover than it needs may send some of its backups nothing.
 - Suggestions go by the samples that a lab has promised for that test, and not by its share of its capacity. Open requests don't count. A tie goes to the lab with more to spare.
+- A network lab where nobody can sign in is marked "Nobody can sign in" in the list of labs, on its page, beside its promises and open requests, and where it's a backup in a trial. Someone who has only asked to join it doesn't count, and nobody outside the network is told.
+- Such a lab's promises and open requests stand, and count in every figure. Partners can still answer, withdraw, reduce or end them.
 - A saved trial keeps only which labs were ticked, and is shared by all coordinators.
 - Removing a lab ends its promises and requests both ways. Admitting it again doesn't bring them back.
 - History shows each lab by the name that it has now, and marks one that has been removed.

@@ -119,6 +119,17 @@ pub fn State.labs_for(self, viewer: NetworkViewer) -> List<(Text, Lab)> {
   })
 }
 
+// The ids of the network's labs where nobody can sign in. Someone outside it is told of none.
+pub fn State.unstaffed_labs(self, user: User, accounts: Members) -> List<Text> {
+  claim every id: Text {
+    result.has(id)
+      == (@may_see_network(user) and @is_admitted(id) and not @is_staffed(id, accounts))
+  }
+
+  if not @may_see_network(user) { return [] }
+  @labs.all().keys().filter(id => @is_in_network(id) and not @is_staffed(id, accounts))
+}
+
 pub fn State.count_to_admit(self, user: User) -> Int {
   if not is_coordinator(user) { return 0 }
   @labs_for(@network_viewer(user)).count(((_, lab)) => lab.status is :waiting)

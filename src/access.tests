@@ -7,7 +7,7 @@ import ./colleagues { colleague_at, seen_at }
 import ./labs { TestLab, admitted_lab, details_of, waiting_lab }
 import ./listings { ListedTest, coliform, list_test, nitrate }
 import ./main { play }
-import ./people { invited }
+import ./people { id_of, invited }
 import ./promises { standing }
 import ./requests { agree, asked, nitrate_lab }
 import ./rows { Figures, TestName }
@@ -25,6 +25,7 @@ test "each route keeps users apart" with scenarios {
     :shared("/_calls/labs/cards"),
     :shared("/_calls/labs/directory"),
     :shared("/_calls/labs/profile"),
+    :shared("/_calls/labs/unstaffed"),
     :shared("/_calls/listings/at_lab"),
     :shared("/_calls/planning/plan"),
     :shared("/_calls/region/shared_capacity"),
@@ -85,6 +86,25 @@ test "nobody outside the network can tell a lab's figures" with scenarios {
   })
 }
 
+test "nor can they tell that nobody at a lab can sign in" with scenarios {
+  set_time_limit(5m)
+
+  // The outsiders would try signing in with the disabled person's own password.
+  two_worlds.run(play, except: ["POST /_calls/account/sign_in"], worlds => {
+    (alder, fir, admin) = (nitrate_lab("Alder", 9, 9), waiting_lab("Fir"), signed_in("admin"))
+    list_test(fir, nitrate, 9, 9)
+    (outsiders, id) = ([copy fir.staff, applicant_at(alder, "di")], id_of(admin, "alder"))
+    _ = worlds.secretly_either(
+      owner: admin,
+      outsiders: outsiders,
+      () => admin.post_call(Server.people.set_disabled(id, true)),
+      () => admin.post_call(Server.people.set_disabled(id, false)),
+    )
+
+    try_hard_writes(outsiders, alder)
+  })
+}
+
 // two_worlds can't make up arguments for these, so they're sent in the scene.
 fn try_hard_writes(outsiders: [TestClient], lab: TestLab) {
   _ = invited("ed")  // Ed sets a password by a mailed link.
@@ -108,7 +128,7 @@ const only_for_admins = """
 const not_for_newcomers = """
   /_calls/* except /_calls/account/* /_calls/reset/* /_calls/session /_calls/sign_out /_calls/live
   /_calls/labs/cards /_calls/labs/register /_calls/catalog/names /_calls/colleagues/ask_to_join
-  /_calls/colleagues/leave /_calls/colleagues/at_lab
+  /_calls/colleagues/leave /_calls/colleagues/at_lab /_calls/labs/unstaffed
   """
 
 // If a route's call only works once, the others try it just before the set-up first sends it. So

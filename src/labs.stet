@@ -1,12 +1,12 @@
 // The labs themselves: registering one, finding one, and admitting or removing one.
 import calls { Edit, Seen }
-import server/backend { Staff, Tx, User }
+import server/backend { Request, Staff, Tx, User }
 import ../share/network { LabCard }
 import ./account
 import ./history
 import ./notices
 import ./rows { Lab, LabDetails, LabStatus, Seat }
-import ./state { State }
+import ./state { database, State }
 
 pub data ListedLab { key id: Text, details: LabDetails, status: LabStatus }
 
@@ -20,6 +20,13 @@ export query cards(_user: User, db: State) -> List<LabCard> { db.lab_cards() }
 
 export query directory(user: User, db: State) -> List<ListedLab> {
   db.labs_for(db.network_viewer(user)).map(((id, lab)) => ListedLab(id, lab))
+}
+
+// This reads the accounts, so it can't take `db`, and a page runs it every 2 seconds. That's why it
+// isn't part of the larger replies, such as a trial, whose labs it marks.
+export query unstaffed(user: User, request: Request) -> List<Text> {
+  accounts = database.members()
+  database.read(request, db => db.unstaffed_labs(user, accounts))
 }
 
 export query profile(user: User, db: State, id: Text) -> LabProfile {

@@ -1,9 +1,10 @@
 // What a lab needs in order to plan its backup.
-import server/backend { User }
+import server/backend { Request, User }
+import server/members { Members }
 import ../share/matching { Cover }
 import ../share/network { Capacity }
 import ./rows { Pairing }
-import ./state { State }
+import ./state { database, State }
 
 pub data TestSummary { test: Text, cover: Cover, spare: Int, promised: Int }
 
@@ -28,16 +29,29 @@ pub data Plan {
   is_in_network: Bool,
 }
 
-spec fn could_ask(db: State, asker_id: Text, test: Text, backup_id: Text) -> Bool {
+spec fn could_ask(
+  db: State,
+  accounts: Members,
+  asker_id: Text,
+  test: Text,
+  backup_id: Text,
+) -> Bool {
   asker_id != backup_id
     and db.is_admitted(asker_id)
     and db.is_admitted(backup_id)
+    and db.is_staffed(backup_id, accounts)
     and db.saved_figures(asker_id, test) is some(ours)
     and db.saved_figures(backup_id, test) is some(theirs)
     and db.saved_promise(Pairing { backup_id, test, asker_id }) < min(ours.daily, theirs.spare)
 }
 
-export query plan(user: User, db: State, test: Text) -> Plan {
+// A query that takes `db` can't see which accounts are disabled.
+export query plan(user: User, request: Request, test: Text) -> Plan {
+  accounts = database.members()
+  database.read(request, db => plan_for(user, db, accounts, test))
+}
+
+fn plan_for(user: User, db: State, accounts: Members, test: Text) -> Plan {
   claim if succeeds { db.is_own_lab(user, result.ours.lab.id) }
 
   // Each lab comes with its saved figures and all of its promises, and the least promised is first.
@@ -55,12 +69,14 @@ export query plan(user: User, db: State, test: Text) -> Plan {
 
   // The labs that are suggested are just those that could stand by for more than they do.
   claim if succeeds {
-    every it in result.suggestions { could_ask(db, result.ours.lab.id, test, it.partner.lab.id) }
+    every it in result.suggestions {
+      could_ask(db, accounts, result.ours.lab.id, test, it.partner.lab.id)
+    }
   }
 
   claim if succeeds {
     every lab_id: Text {
-      if could_ask(db, result.ours.lab.id, test, lab_id) {
+      if could_ask(db, accounts, result.ours.lab.id, test, lab_id) {
         any it in result.suggestions { it.partner.lab.id == lab_id }
       }
     }
@@ -69,11 +85,12 @@ export query plan(user: User, db: State, test: Text) -> Plan {
   staff = db.lab_staff(user)
   (ours, partners) = (db.own_capacity(staff, test), db.partners(staff, test))
   asked = db.open_requests(staff).filter(it => it.test == test and it.asker_id == staff.lab_id)
+  staffed = partners.filter(partner => db.is_staffed(partner.lab.id, accounts))
   Plan {
     ours,
     cover: matching.cover(ours, partners),
     backups: partners.filter(partner => partner.promised_to(staff.lab_id) > 0),
-    suggestions: matching.suggest(ours, partners).map(partner => Suggestion {
+    suggestions: matching.suggest(ours, staffed).map(partner => Suggestion {
       partner,
       is_asked: asked.any(pairing => pairing.backup_id == partner.lab.id),
     }),

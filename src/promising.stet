@@ -2,10 +2,17 @@
 // these were refused, so each step claims exactly when it succeeds.
 part of state
 
-pub fn State.ask(edit self, staff: LabStaff, pairing: Pairing, take request: Request) {
+pub fn State.ask(
+  edit self,
+  staff: LabStaff,
+  pairing: Pairing,
+  take request: Request,
+  accounts: Members,
+) {
   claim succeeds
     == (staff.lab_id == pairing.asker_id
       and (old self).may_pair(pairing)
+      and (old self).is_staffed(pairing.backup_id, accounts)
       and (old @requests).row(pairing) is none
       and (old self).promised(pairing) < request.samples
       and request.samples <= (old self).figures(pairing.asker_id, pairing.test).daily
@@ -13,6 +20,10 @@ pub fn State.ask(edit self, staff: LabStaff, pairing: Pairing, take request: Req
 
   if staff.lab_id != pairing.asker_id { fail calls.forbidden("A lab can only ask for itself.") }
   @check_pairing(pairing)
+  if not @is_staffed(pairing.backup_id, accounts) {
+    fail calls.invalid("Nobody can sign in at that lab, so it couldn't answer a request.")
+  }
+
   if @requests.has(pairing) {
     fail calls.invalid("Your lab has already asked them. Withdraw that request first.")
   }

@@ -65,7 +65,7 @@ export mutation ask(
   pairing = Pairing { backup_id, test, asker_id: staff.lab_id }
   step = Step { kind: :asked, pairing, samples, note }
   id = tx.new_id()
-  db.ask(staff, pairing, Request { id, samples, at: tx.now })
+  db.ask(staff, pairing, Request { id, samples, at: tx.now }, tx.members)
   history.record(edit db, edit tx, staff, step, id: id)
 }
 

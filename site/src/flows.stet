@@ -3,24 +3,25 @@ import locale
 import ../../share/closure { Load, Need }
 import ../../src/trials { TestOutcome }
 import ./flow_layout
+import ./layout { UnstaffedMark }
 
 const most_hints = 4
 
 fn uncovered_in(outcome: TestOutcome) -> Int { outcome.needs.sum(need => need.uncovered) }
 
-pub view Flows(tests: [TestOutcome]) {
+pub view Flows(tests: [TestOutcome], unstaffed: [Text]) {
   <section class="flows">
     <hgroup>
       <h2>"Where the samples would go"</h2>
       <p>"Each backup shows what it would take, and all that it has promised the closed labs."</p>
     </hgroup>
     for outcome in tests.sorted_by(outcome => -uncovered_in(outcome)) {
-      <TestFlow outcome={outcome}/>
+      <TestFlow outcome={outcome} unstaffed={unstaffed}/>
     }
   </section>
 }
 
-view TestFlow(outcome: TestOutcome) {
+view TestFlow(outcome: TestOutcome, unstaffed: [Text]) {
   live uncovered = uncovered_in(outcome)
 
   <article class="card stack" aria-label={outcome.test}>
@@ -32,7 +33,7 @@ view TestFlow(outcome: TestOutcome) {
         <span class="badge success end">"All covered"</span>
       }
     </div>
-    <Diagram outcome={outcome} uncovered={@uncovered}/>
+    <Diagram outcome={outcome} uncovered={@uncovered} unstaffed={unstaffed}/>
     <ul class="routes">
       for need in outcome.needs key need.lab.id {
         <li><b>"{need.lab.name}: "</b>{route(need, outcome.loads)}</li>
@@ -42,7 +43,7 @@ view TestFlow(outcome: TestOutcome) {
   </article>
 }
 
-view Diagram(outcome: TestOutcome, uncovered: Int) {
+view Diagram(outcome: TestOutcome, uncovered: Int, unstaffed: [Text]) {
   live rows = max(outcome.needs.size, outcome.loads.size + if uncovered > 0 { 1 } else { 0 })
   live height = F64(@rows) * flow_layout.row_height
 
@@ -69,7 +70,9 @@ view Diagram(outcome: TestOutcome, uncovered: Int) {
           detail={strain(load)}
           class.closed={load.is_closed}
           class.overloaded={not load.is_closed and load.wanted() > load.spare}
-        />
+        >
+          <UnstaffedMark lab_id={load.backup.id} unstaffed={unstaffed}/>
+        </Node>
       }
       if uncovered > 0 {
         <Node name="Nowhere to go" detail="{uncovered.with_commas()} a day" class="nowhere"/>
@@ -78,7 +81,9 @@ view Diagram(outcome: TestOutcome, uncovered: Int) {
   </div>
 }
 
-view Node(name: Str, detail: Str, ...li) {<li ...><b>{name}</b><small>{detail}</small></li>}
+view Node(name: Str, detail: Str, children: view(), ...li) {
+  <li ...><b>{name}</b> children() <small>{detail}</small></li>
+}
 
 // A backup that has promised too much needn't cost anyone a sample, since they may have another.
 fn strain(load: Load) -> Text {

@@ -8,28 +8,30 @@ import ../../share/network { Capacity, Samples }
 import ../../src/planning { Plan }
 import ../../src/promises { Standing }
 import ../../src/rows { Note, Pairing, SomeSamples }
-import ./layout { FormButtons, HintedField, NoteField }
+import ./layout { FormButtons, HintedField, NoteField, UnstaffedMark }
 import ./meters { LoadBar, PromisedOfSpare }
 import ./suggestions { PartnerName }
 
-pub view OurBackups(plan: Plan) {
+pub view OurBackups(plan: Plan, unstaffed: [Text]) {
   <section class="backups">
     <h2>"Standing by for us"</h2>
     if plan.backups.is_empty() {
       <p class="muted">"No lab has promised to take these samples yet."</p>
     }
     <ul class="list partners">
-      for backup in plan.backups key backup.lab.id { <BackupRow backup={backup} ours={plan.ours}/> }
+      for backup in plan.backups key backup.lab.id {
+        <BackupRow backup={backup} ours={plan.ours} unstaffed={unstaffed}/>
+      }
     </ul>
   </section>
 }
 
-view BackupRow(backup: Capacity, ours: Capacity) {
+view BackupRow(backup: Capacity, ours: Capacity, unstaffed: [Text]) {
   live samples = backup.promised_to(ours.lab.id)
   live firm = matching.firm_share(backup, ours.lab.id)
 
   <li>
-    <PartnerName partner={backup} ours={ours}/>
+    <PartnerName partner={backup} ours={ours} unstaffed={unstaffed}/>
     <div class="gauge">
       <LoadBar spare={backup.spare} slices={meters.slices_of(backup, ours.lab.id)}/>
       if @firm < min(@samples, ours.daily) {
@@ -59,7 +61,7 @@ fn standing(backup: Capacity, asker_id: Str) -> Standing {
   }
 }
 
-pub view CountingOnUs(ours: Capacity) {
+pub view CountingOnUs(ours: Capacity, unstaffed: [Text]) {
   <section class="counting">
     <h2>"Counting on us"</h2>
     if ours.promises.is_empty() {
@@ -75,6 +77,7 @@ pub view CountingOnUs(ours: Capacity) {
         <li>
           <div>
             <a href="/labs/{promise.lab.id}">{promise.lab.name}</a>
+            <UnstaffedMark lab_id={promise.lab.id} unstaffed={unstaffed}/>
             <small>
               "{promise.lab.town}, {promise.lab.area} · promised "
               <RelativeTime at={promise.since} is_past={true}/>

@@ -5,7 +5,7 @@ import ../../share/matching
 import ../../share/network { Capacity }
 import ../../src/planning { Plan, Suggestion }
 import ../../src/requests
-import ./layout { FormButtons, HintedField, NoteField }
+import ./layout { FormButtons, HintedField, NoteField, UnstaffedMark }
 import ./meters { LoadBar, PromisedOfSpare }
 
 const first_shown = 5
@@ -75,9 +75,10 @@ view SuggestionRow(suggestion: Suggestion, ours: Capacity, on.ask) {
 }
 
 // A partner in the same area is pointed out, since one flood could close both labs.
-pub view PartnerName(partner: Capacity, ours: Capacity) {
+pub view PartnerName(partner: Capacity, ours: Capacity, unstaffed: [Text] = []) {
   <div>
     <a href="/labs/{partner.lab.id}">{partner.lab.name}</a>
+    <UnstaffedMark lab_id={partner.lab.id} unstaffed={unstaffed}/>
     <small>
       "{partner.lab.town}, {partner.lab.area}"
       if partner.lab.area_key() == ours.lab.area_key() {

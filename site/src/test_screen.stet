@@ -1,5 +1,6 @@
 // One of a lab's own tests: how well it's backed up, and who else could stand by.
 import widgets/relative_time { RelativeTime }
+import ../../src/labs
 import ../../src/listings { ListedTest }
 import ../../src/planning
 import ../../src/rows { Figures }
@@ -11,6 +12,7 @@ import ./suggestions { Suggestions }
 
 view TestScreen(test: Text) at "/tests/{test}" in Shell {
   live plan = await Server.planning.plan(test)
+  live unstaffed = await Server.labs.unstaffed()
   live ours = @plan.ours
   var is_editing = false
 
@@ -27,9 +29,9 @@ view TestScreen(test: Text) at "/tests/{test}" in Shell {
     <button on.click={@is_editing = true}>"Update figures"</button>
   </header>
   if @ours.daily > 0 { <CoverSummary cover={@plan.cover}/> }
-  <OurBackups plan={@plan}/>
+  <OurBackups plan={@plan} unstaffed={@unstaffed}/>
   <Suggestions plan={@plan}/>
-  <CountingOnUs ours={@ours}/>
+  <CountingOnUs ours={@ours} unstaffed={@unstaffed}/>
   if @is_editing {
     <EditFiguresDialog
       listed={ListedTest { test, figures: Figures { daily: @ours.daily, spare: @ours.spare } }}

@@ -17,6 +17,7 @@ fn ids_in(closed: Str) -> List<Text> {
 view TrialScreen(edit closed: Text = "") at "/trial" in Shell {
   live trial = await Server.trials.run(ids_in(@closed))
   live labs = await Server.labs.cards()
+  live unstaffed = await Server.labs.unstaffed()
   live closed_ids = ids_in(@closed)
   var is_saving = false
 
@@ -58,7 +59,7 @@ view TrialScreen(edit closed: Text = "") at "/trial" in Shell {
       if @trial.closed.is_empty() {
         <Drills/>
       } else {
-        <Results trial={@trial}/>
+        <Results trial={@trial} unstaffed={@unstaffed}/>
       }
     </div>
   </div>
@@ -95,7 +96,7 @@ view AreaPicker(area: Area, closed: [Text], on.tick: (List<Text>, Bool)) {
   </div>
 }
 
-view Results(trial: Trial) {
+view Results(trial: Trial, unstaffed: [Text]) {
   live needs = trial.tests.flat_map(outcome => copy outcome.needs)
   live uncovered = @needs.sum(need => need.uncovered)
 
@@ -117,5 +118,5 @@ view Results(trial: Trial) {
   } else if not @needs.is_empty() {
     <p class="alert success">"Every listed sample has a backup with room for it."</p>
   }
-  if not trial.tests.is_empty() { <Flows tests={trial.tests}/> }
+  if not trial.tests.is_empty() { <Flows tests={trial.tests} unstaffed={unstaffed}/> }
 }
