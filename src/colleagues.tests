@@ -2,11 +2,13 @@ import test_tabs { becomes_true, css }
 import server/scenarios { TestClient }
 import ./account { joined, signed_in }
 import ./labs { TestLab, admitted_lab, waiting_lab }
+import ./listings { nitrate }
 import ./main { play }
 import ./people { id_of }
-import ./planning
+import ./planning { nitrate_screen }
+import ./promises { standing }
 import ./region { Grove, arsenic, grove }
-import ./requests { asking, newest_terms, refusal }
+import ./requests { agree, asking, newest_terms, nitrate_lab, promised_by, refusal }
 
 with scenarios
 
@@ -170,5 +172,59 @@ test "nor can a lab while all of its people are disabled" with test_tabs {
 
     admin.send(Server.people.set_disabled(id_of(admin, "di"), false))
     expect_elm(labs, is_staffed: true)
+  })
+}
+
+test "each screen marks just that lab, and only for as long as nobody can sign in" with test_tabs {
+  play(() => {
+    [alder, birch, elm] = ["Alder", "Birch", "Elm"].map(it => nitrate_lab(it, 9, 9)) else never
+    for (asker, backup) in [(alder, elm), (birch, elm), (elm, alder), (birch, alder)] {
+      agree(asker, backup, 3)
+      asker.staff.send(asking(backup, 4))
+    }
+
+    (address, row, marked) = each(
+      ("/labs", "td", "Elm"),
+      ("/labs/{elm.id}", "hgroup", "Elm"),
+      ("/capacity", "li", "Elm"),
+      (nitrate_screen, ".backups li", "Elm"),
+      (nitrate_screen, ".counting li", "Elm"),
+      ("/requests", ".to-answer hgroup p", "Elm"),
+      ("/requests", ".sent small", "Asked of Elm"),
+    )
+
+    (tab, admin) = (alder.staff.open_tab(address), signed_in("admin"))
+    admin.send(Server.people.set_disabled(id_of(admin, "elm"), true))
+    expect becomes_true(5s, () => tab.is_visible("Nobody can sign in"))
+    rows = tab.texts(css(row)).filter(text => text.contains("Nobody can sign in"))
+    expect rows.size == 1 and rows[0].starts_with(marked)
+
+    admin.send(Server.people.set_disabled(id_of(admin, "elm"), false))
+    expect becomes_true(5s, () => not tab.is_visible("Nobody can sign in"))
+  })
+}
+
+test "partners can still settle what they have with that lab, but can't ask it for more" {
+  play(() => {
+    (alder, elm) = (nitrate_lab("Alder", 9, 9), nitrate_lab("Elm", 9, 9))
+    agree(alder, elm, 3)
+    elm.staff.send(asking(alder, 5))
+    alder.staff.send(asking(elm, 4))
+    signed_in("admin").send(Server.colleagues.remove(seen_at(elm, "elm")))
+
+    alder.staff.send(Server.requests.withdraw(Seen.of(newest_terms(alder).asked)))
+    expect refusal(alder.staff, asking(elm, 4)).starts_with("Nobody can sign in")
+    alder.staff.send(Server.promises.reduce(standing(alder, elm, 3), 2))
+    alder.staff.send(Server.promises.end(standing(alder, elm, 2)))
+    alder.staff.send(Server.requests.accept(Seen.of(newest_terms(alder))))
+    expect promised_by(alder) == ["Elm 5"]
+  })
+}
+
+test "a lab outside the network isn't marked" {
+  play(() => {
+    (_, admin) = (waiting_lab("Fir"), signed_in("admin"))
+    admin.send(Server.people.set_disabled(id_of(admin, "fir"), true))
+    expect admin.send(Server.labs.unstaffed()).is_empty()
   })
 }

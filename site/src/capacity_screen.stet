@@ -2,13 +2,15 @@
 import locale
 import ../../share/network { Capacity }
 import ../../src/account
+import ../../src/labs
 import ../../src/region
-import ./layout { Shell }
+import ./layout { Shell, UnstaffedMark }
 import ./meters { LoadBar, PromisedOfSpare }
 
 view SharedCapacity(edit test: Text = "", edit only_ours: Bool = false) at "/capacity" in Shell {
   live shared = await Server.region.shared_capacity()
   live me = await Server.account.me()
+  live unstaffed = await Server.labs.unstaffed()
   live our_id = @me.lab?.id else ""
   live shown = @shared.filter(it => {
     (@test == "" or it.test == @test) and (not @only_ours or involves(it, @our_id))
@@ -42,6 +44,7 @@ view SharedCapacity(edit test: Text = "", edit only_ours: Bool = false) at "/cap
     <CapacityList
       capacities={@shown.filter(it => it.promised() > it.spare)}
       our_id={@our_id}
+      unstaffed={@unstaffed}
       empty="No lab has promised more than it has to spare."
     />
   </section>
@@ -50,6 +53,7 @@ view SharedCapacity(edit test: Text = "", edit only_ours: Bool = false) at "/cap
     <CapacityList
       capacities={@shown.filter(it => it.promised() <= it.spare)}
       our_id={@our_id}
+      unstaffed={@unstaffed}
       empty="No other capacity is shared."
     />
   </section>
@@ -59,7 +63,7 @@ fn involves(capacity: Capacity, lab_id: Str) -> Bool {
   capacity.lab.id == lab_id or capacity.promised_to(lab_id) > 0
 }
 
-view CapacityList(capacities: [Capacity], our_id: Str, empty: Str) {
+view CapacityList(capacities: [Capacity], our_id: Str, unstaffed: [Text], empty: Str) {
   if capacities.is_empty() { <p class="empty">{empty}</p> }
   <ul class="list partners">
     for capacity in capacities key (capacity.lab.id, capacity.test) {
@@ -67,6 +71,7 @@ view CapacityList(capacities: [Capacity], our_id: Str, empty: Str) {
       <li>
         <div>
           <a href="/labs/{capacity.lab.id}">{capacity.lab.name}</a>
+          <UnstaffedMark lab_id={capacity.lab.id} unstaffed={unstaffed}/>
           <small>{capacity.test}</small>
         </div>
         <div class="gauge">

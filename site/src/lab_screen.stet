@@ -8,13 +8,14 @@ import ../../src/listings
 import ./lab_forms { EditLabDialog }
 import ./lab_tests { LabTests }
 import ./labs_screen { StatusBadge }
-import ./layout { Shell }
+import ./layout { Shell, UnstaffedMark }
 import ./staff_list { StaffList }
 
 view LabScreen(id: Text) at "/labs/{id}" in Shell {
   live profile = await Server.labs.profile(id)
   live tests = await Server.listings.at_lab(id)
   live staff = await Server.colleagues.at_lab(id)
+  live unstaffed = await Server.labs.unstaffed()
   live details = @profile.lab.details
   var is_editing = false
 
@@ -26,6 +27,7 @@ view LabScreen(id: Text) at "/labs/{id}" in Shell {
         <span><Icon name={icons.map_pin}/>"{@details.town}, {@details.area}"</span>
         <span><Icon name={icons.phone}/><a href="tel:{@details.phone}">{@details.phone}</a></span>
         <StatusBadge status={@profile.lab.status}/>
+        <UnstaffedMark lab_id={id} unstaffed={@unstaffed}/>
       </p>
     </hgroup>
     if @profile.is_own {

@@ -4,7 +4,7 @@ import extra/data_table { DataTable }
 import ../../src/account
 import ../../src/labs { ListedLab }
 import ../../src/rows { LabStatus }
-import ./layout { Shell }
+import ./layout { Shell, UnstaffedMark }
 
 data LabRow { id: Text, name: Text, town: Text, area: Text, phone: Text }
 LabRow is fields.Fields
@@ -23,6 +23,7 @@ fn LabRow.new(lab: ListedLab) -> LabRow {
 view Labs() at "/labs" in Shell {
   live labs = await Server.labs.directory()
   live me = await Server.account.me()
+  live unstaffed = await Server.labs.unstaffed()
   live outside = @labs.filter(lab => lab.status is not :admitted)
   live rows = @labs.filter(lab => lab.status is :admitted).map(lab => LabRow(lab))
   live columns = [
@@ -48,7 +49,10 @@ view Labs() at "/labs" in Shell {
   <DataTable table={@table} label="Labs in the network" empty="No lab has been admitted yet.">
     view cell(row, field) {
       match field {
-        "name" => <a class="row-link" href="/labs/{row.id}">{row.name}</a>
+        "name" => <span>
+          <a class="row-link" href="/labs/{row.id}">{row.name}</a>
+          <UnstaffedMark lab_id={row.id} unstaffed={@unstaffed}/>
+        </span>
         else => "{@table.cell_text(row, field)}"
       }
     }

@@ -4,14 +4,16 @@ import widgets/dialog
 import widgets/relative_time { RelativeTime }
 import widgets/toasts
 import ../../src/history
+import ../../src/labs
 import ../../src/requests { OpenRequest, Terms }
 import ./history_list { History }
-import ./layout { FormButtons, NoteField, Shell }
+import ./layout { FormButtons, NoteField, Shell, UnstaffedMark }
 import ./meters { LoadBar, Slice }
 
 view Requests(before: Text? = none) at "/requests" in Shell {
   live open = await Server.requests.open()
   live past = await Server.history.list(before)
+  live unstaffed = await Server.labs.unstaffed()
   live to_answer = @open.filter(request => request.is_ours_to_answer)
   live sent = @open.filter(request => not request.is_ours_to_answer)
 
@@ -21,7 +23,7 @@ view Requests(before: Text? = none) at "/requests" in Shell {
     <h2>"For us to answer"</h2>
     if @to_answer.is_empty() { <p class="muted">"No lab is waiting for our answer."</p> }
     <div class="cards">
-      for request in @to_answer key request.terms.asked.id { <RequestToAnswer request={request}/> }
+      for request in @to_answer key request.terms.asked.id { <RequestToAnswer request={request} unstaffed={@unstaffed}/> }
     </div>
   </section>
   <section class="sent">
@@ -30,7 +32,7 @@ view Requests(before: Text? = none) at "/requests" in Shell {
       <p class="muted">"To ask for backup, open one of " <a href="/">"our tests"</a> "."</p>
     }
     <ul class="list">
-      for request in @sent key request.terms.asked.id { <SentRequest request={request}/> }
+      for request in @sent key request.terms.asked.id { <SentRequest request={request} unstaffed={@unstaffed}/> }
     </ul>
   </section>
   <History page={@past} is_first_page={before is none}/>
@@ -41,7 +43,7 @@ fn what_is_asked(request: OpenRequest) -> Text {
   "{asked.samples.with_noun("sample", "samples")} a day of {asked.pairing.test}"
 }
 
-view RequestToAnswer(request: OpenRequest) {
+view RequestToAnswer(request: OpenRequest, unstaffed: [Text]) {
   live terms = request.terms
   live decision = calls.deciding_on(@terms)
   live name = request.partner.name
@@ -62,6 +64,7 @@ view RequestToAnswer(request: OpenRequest) {
         <a href="/labs/{request.partner.id}">{@name}</a>
         ", {request.partner.area} · "
         <RelativeTime at={request.at} is_past={true}/>
+        <UnstaffedMark lab_id={request.partner.id} unstaffed={unstaffed}/>
       </p>
     </hgroup>
     if not request.note.is_blank() { <blockquote>{request.note}</blockquote> }
@@ -133,7 +136,7 @@ view DeclineDialog(request: OpenRequest, on.close) {
   </dialog.Dialog>
 }
 
-view SentRequest(request: OpenRequest) {
+view SentRequest(request: OpenRequest, unstaffed: [Text]) {
   live decision = calls.deciding_on(request.terms.asked)
 
   <li>
@@ -141,6 +144,7 @@ view SentRequest(request: OpenRequest) {
       {what_is_asked(request)}
       <small>
         "Asked of {request.partner.name} · " <RelativeTime at={request.at} is_past={true}/>
+        <UnstaffedMark lab_id={request.partner.id} unstaffed={unstaffed}/>
       </small>
     </div>
     <button
