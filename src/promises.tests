@@ -4,6 +4,7 @@ import ./labs { TestLab }
 import ./listings { ListedTest, nitrate }
 import ./main { play }
 import ./planning { nitrate_screen }
+import ./region { arsenic, arsenic_lab }
 import ./requests { agree, asking, nitrate_lab, promised_by, refusal, set_figures }
 import ./rows { Figures }
 
@@ -76,5 +77,25 @@ test "a lab sees who shares its backup, until the backup reduces that promise" w
     ours.click("Change the promise")
     expect promised_by(birch) == ["Cedar 10"]
     expect ours.is_visible("No lab has promised to take these samples yet.")
+  })
+}
+
+test "when two labs back each other up, each dialog says who stands by for whom" with test_tabs {
+  play(() => {
+    (alder, birch) = (arsenic_lab("Alder", 10, 10), arsenic_lab("Birch", 10, 10))
+    agree(alder, birch, 10, arsenic)
+    agree(birch, alder, 10, arsenic)
+    tab = alder.staff.open_tab("/tests/{arsenic}")
+    rest = "for 10 samples a day of Arsenic. Birch will be told, and raising it again takes a new request."
+
+    tab.click(css(".backups button"))
+    expect tab.texts(css("dialog p")) == ["Birch stands by for Alder, {rest}"]
+    tab.click("Cancel")
+
+    tab.click(css(".counting button"))
+    expect tab.texts(css("dialog p")) == ["Alder stands by for Birch, {rest}"]
+    tab.type("Samples a day from now on", "0")
+    tab.click("Change the promise")
+    expect tab.count(css(".counting li")) == 0 and tab.texts(css(".backups li a")) == ["Birch"]
   })
 }
