@@ -99,3 +99,29 @@ test "when two labs back each other up, each dialog says who stands by for whom"
     expect tab.count(css(".counting li")) == 0 and tab.texts(css(".backups li a")) == ["Birch"]
   })
 }
+
+test "whichever promise a lab ends, its button and its dialog had named that one" with test_tabs {
+  play(() => {
+    names = ["Alder", "Birch", "Cedar"]
+    labs = names.map(name => nitrate_lab(name, 9, 9))
+    for a, asker in labs {
+      for b, backup in labs {
+        if a != b { agree(asker, backup, 3) }
+      }
+    }
+
+    tab = labs[1].staff.open_tab(nitrate_screen)
+    button = css("{each(".backups", ".counting")} li:nth-child({each(1, 2)}) button")
+    label = tab.attribute(button, "aria-label")
+    tab.click(button)
+    (title, words) = (tab.attribute(css("dialog"), "aria-label"), tab.texts(css("dialog strong")))
+    tab.type("Samples a day from now on", "0")
+    tab.click("Change the promise")
+
+    backup = labs.find_where(lab => promised_by(lab).size == 1) else panic("none has ended")
+    asker = names.first_where(it => it != names[backup] and promised_by(labs[backup]) != ["{it} 3"])
+      else never
+    ended = "{names[backup]} stands by for {asker}"
+    expect label == "Reduce or end the promise that {ended}" and title == label and words == [ended]
+  })
+}
