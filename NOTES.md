@@ -50,7 +50,7 @@ Who may see and do what
 - A request can't be for more than the asker's daily samples, but a lab's promises from several partners can add up to more, as a second line of defense.
 - A lab has one open request at a time to each partner for each test. It can't be for more than that partner's spare capacity.
 - To raise a promise, a lab asks again for the new, larger total. Accepting that replaces the old promise.
-- Either lab can reduce or end a promise. A lab can't stop listing a test that has a promise or an open request.
+- Either lab can reduce or end a promise, in a dialog that says who stands by for whom. A lab can't stop listing a test that has a promise or an open request.
 - In a trial, a promise counts for no more than the closed lab's daily samples, which may have fallen since it asked.
 - A backup's room left in a trial is its spare capacity less what it really takes. A lab with more cover than it needs may send some of its backups nothing.
 - Suggestions go by the samples that a lab has promised for that test, and not by its share of its capacity. Open requests don't count. A tie goes to the lab with more to spare.

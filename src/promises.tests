@@ -67,12 +67,12 @@ test "a lab sees who shares its backup, until the backup reduces that promise" w
     expect theirs.texts(css(".counting .number"))
       == ["50 promised of 40 spare", "30 a day", "20 a day"]
 
-    theirs.click("Reduce or end the promise with Cedar")
+    theirs.click("Reduce or end the promise that Birch stands by for Cedar")
     theirs.type("Samples a day from now on", "10")
     theirs.click("Change the promise")
     expect becomes_true(15s, () => ours.is_visible("Promised us 30, and has room for them."))
 
-    ours.click("Reduce or end the promise with Birch")
+    ours.click("Reduce or end the promise that Birch stands by for Alder")
     ours.type("Samples a day from now on", "0")
     ours.click("Change the promise")
     expect promised_by(birch) == ["Cedar 10"]

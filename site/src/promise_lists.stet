@@ -4,7 +4,7 @@ import locale
 import widgets/dialog
 import widgets/relative_time { RelativeTime }
 import ../../share/matching
-import ../../share/network { Capacity, Samples }
+import ../../share/network { Capacity, LabCard, Samples }
 import ../../src/planning { Plan }
 import ../../src/promises { Standing }
 import ../../src/rows { Note, Pairing, SomeSamples }
@@ -44,7 +44,7 @@ view BackupRow(backup: Capacity, ours: Capacity, unstaffed: [Text]) {
         <small>"Promised us {@samples.with_commas()}, and has room for them."</small>
       }
     </div>
-    <ChangeButton standing={standing(backup, ours.lab.id)} partner={backup.lab.name}/>
+    <ChangeButton standing={standing(backup, ours.lab.id)} direction={direction_of(backup.lab, ours.lab)} partner={backup.lab.name}/>
   </li>
 }
 
@@ -60,6 +60,9 @@ fn standing(backup: Capacity, asker_id: Str) -> Standing {
     samples: backup.promised_to(asker_id),
   }
 }
+
+// Two labs may back each other up, so the partner's name isn't enough to say which promise is meant.
+fn direction_of(backup: LabCard, asker: LabCard) -> Text { "{backup.name} stands by for {asker.name}" }
 
 pub view CountingOnUs(ours: Capacity, unstaffed: [Text]) {
   <section class="counting">
@@ -84,31 +87,31 @@ pub view CountingOnUs(ours: Capacity, unstaffed: [Text]) {
             </small>
           </div>
           <span class="number">"{promise.samples.with_commas()} a day"</span>
-          <ChangeButton standing={standing(ours, promise.lab.id)} partner={promise.lab.name}/>
+          <ChangeButton standing={standing(ours, promise.lab.id)} direction={direction_of(ours.lab, promise.lab)} partner={promise.lab.name}/>
         </li>
       }
     </ul>
   </section>
 }
 
-view ChangeButton(standing: Standing, partner: Str) {
+view ChangeButton(standing: Standing, direction: Str, partner: Str) {
   var is_open = false
 
   <div class="change">
     <button
       class="ghost"
-      aria-label="Reduce or end the promise with {partner}"
+      aria-label="Reduce or end the promise that {direction}"
       on.click={@is_open = true}
     >
       "Reduce or end"
     </button>
     if @is_open {
-      <ChangeDialog standing={standing} partner={partner} on.close={@is_open = false}/>
+      <ChangeDialog standing={standing} direction={direction} partner={partner} on.close={@is_open = false}/>
     }
   </div>
 }
 
-view ChangeDialog(standing: Standing, partner: Str, on.close) {
+view ChangeDialog(standing: Standing, direction: Str, partner: Str, on.close) {
   live decision = calls.deciding_on(standing)
 
   action save(samples: Samples, note: Note) {
@@ -123,11 +126,12 @@ view ChangeDialog(standing: Standing, partner: Str, on.close) {
     await on.close()
   }
 
-  <dialog.Dialog aria-label="Reduce or end the promise" on.close={on.close()}>
+  <dialog.Dialog aria-label="Reduce or end the promise that {direction}" on.close={on.close()}>
     <form key={partner} on.submit={save(form)}>
       <h2>"Reduce or end the promise"</h2>
       <p>
-        "It's now for {standing.samples.with_noun("sample", "samples")} a day of {standing.pairing.test}. {partner} will be told, and raising it again takes a new request."
+        <strong>{direction}</strong>
+        ", for {standing.samples.with_noun("sample", "samples")} a day of {standing.pairing.test}. {partner} will be told, and raising it again takes a new request."
       </p>
       <HintedField
         label="Samples a day from now on"
