@@ -56,6 +56,24 @@ test "a lab is told that it's been admitted, and both sides that a removal has e
   })
 }
 
+const turned_down = "Your lab has been turned down by a coordinator."
+const removed = "Your lab has been removed from the network."
+
+test "a lab's staff are each told once that it's been turned down, or removed" {
+  play(() => {
+    (alder, fir, admin) = (admitted_lab("Alder"), waiting_lab("Fir"), signed_in("admin"))
+    _ = colleague_at(alder, "di")
+    joined("mal").send(Server.colleagues.ask_to_join(alder.id))
+    wait(1m)
+
+    since = checkpoint()
+    for lab in [fir, alder] { admin.send(Server.labs.remove(Seen.of(listed(lab)))) }
+    expect mail_to("fir", since) == [turned_down]
+    for name in ["alder", "di"] { expect mail_to(name, since) == [removed] }
+    expect mail_to("mal", since).is_empty()
+  })
+}
+
 test "a lab whose name has a line break in it still reaches its partner" {
   play(() => {
     (alder, birch) = (nitrate_lab("Alder", 40, 0), nitrate_lab("Birch", 0, 30))
