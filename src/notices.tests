@@ -74,6 +74,32 @@ test "a lab's staff are each told once that it's been turned down, or removed" {
   })
 }
 
+type Decision = admit | remove
+type Decisions = List<Decision> where it.size <= 5
+
+test "whatever a coordinator decides about a lab, its staff get that news once" (
+  decisions: Decisions,
+) {
+  set_time_limit(5m)
+  play(() => {
+    (fir, admin) = (waiting_lab("Fir"), signed_in("admin"))
+    for decision in decisions {
+      (seen, since) = (Seen.of(listed(fir)), checkpoint())
+      admin.send(
+        if decision is :admit { Server.labs.admit(seen) } else { Server.labs.remove(seen) }
+      )
+      news: List<Text> = match (decision, seen.value.status) {
+        (:admit, _) => ["Your lab has been admitted to the network."]
+        (:remove, :waiting) => [turned_down]
+        (:remove, :admitted) => [removed]
+        (:remove, :removed) => []
+      }
+
+      expect mail_to("fir", since) == news
+    }
+  })
+}
+
 test "a lab whose name has a line break in it still reaches its partner" {
   play(() => {
     (alder, birch) = (nitrate_lab("Alder", 40, 0), nitrate_lab("Birch", 0, 30))
