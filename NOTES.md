@@ -1,7 +1,7 @@
 # Notes
 
 ## Open questions about the spec
-- **Should a lab be mailed when it's turned down or removed?** It only sees that on signing in, apart from a mail for each promise or request that ends.
+- **Should a removed lab still get a mail for each promise or request that ends with it?** It's told once that it was removed, and we kept those other mails, which say which tests lost their backup. The alternative is to send it only the one.
 
 ## Rules that must always hold
 Promises
@@ -60,6 +60,6 @@ Who may see and do what
 - Removing a lab ends its promises and requests both ways. Admitting it again doesn't bring them back.
 - History shows each lab by the name that it has now, and marks one that has been removed.
 - Labs choose their tests from one list. A coordinator can add a test, and remove it again while no lab lists it. A lab outside the network that everyone has left doesn't count, and isn't listed among the labs.
-- A lab's staff are mailed when it's admitted, when someone is let into it, and at each step that a partner or a coordinator takes on its requests and promises. The mail has no figures or notes.
+- A lab's staff are mailed when it's admitted, turned down or removed, when someone is let into it, and at each step that a partner or a coordinator takes on its requests and promises. The mail has no figures or notes.
 - Someone who works at a lab is mailed when they're removed from it, or their account is disabled. They get none of its mail after that.
 - A promise stands until it's ended. It has no expiry date.

@@ -79,4 +79,9 @@ export mutation remove(coordinator: Staff, edit db: State, edit tx: Tx, seen: Se
   db.put_lab(id, Lab { ..lab, status: :removed })
   endings = db.end_all_of(coordinator, id)
   history.record_endings(edit db, edit tx, endings)
+  match lab.status {
+    :waiting => notices.tell(db, edit tx, id, "Your lab has been turned down by a coordinator")
+    :admitted => notices.tell(db, edit tx, id, "Your lab has been removed from the network")
+    :removed => {}
+  }
 }

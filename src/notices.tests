@@ -50,9 +50,9 @@ test "a lab is told that it's been admitted, and both sides that a removal has e
     admin.send(Server.labs.admit(Seen.of(listed(fir))))
     admin.send(Server.labs.remove(Seen.of(listed(birch))))
     expect mail_to("fir", since) == ["Your lab has been admitted to the network."]
-    for name in ["alder", "birch"] {
-      expect mail_to(name, since) == ["A coordinator has ended a promise for {nitrate}."]
-    }
+    ended = "A coordinator has ended a promise for {nitrate}."
+    expect mail_to("alder", since) == [ended]
+    expect mail_to("birch", since).sorted() == [ended, removed]
   })
 }
 
