@@ -86,11 +86,18 @@ fn plan_for(user: User, db: State, accounts: Members, test: Text) -> Plan {
   (ours, partners) = (db.own_capacity(staff, test), db.partners(staff, test))
   asked = db.open_requests(staff).filter(it => it.test == test and it.asker_id == staff.lab_id)
   staffed = partners.filter(partner => db.is_staffed(partner.lab.id, accounts))
+  suggested = matching.suggest(ours, staffed)
+  prove every it in partners {
+    if could_ask(db, accounts, ours.lab.id, test, it.lab.id) { suggested.has(it) }
+  } by {
+    prove staffed.has(it) and it.promised_to(ours.lab.id) < min(it.spare, ours.daily)
+  }
+
   Plan {
     ours,
     cover: matching.cover(ours, partners),
     backups: partners.filter(partner => partner.promised_to(staff.lab_id) > 0),
-    suggestions: matching.suggest(ours, staffed).map(partner => Suggestion {
+    suggestions: suggested.map(partner => Suggestion {
       partner,
       is_asked: asked.any(pairing => pairing.backup_id == partner.lab.id),
     }),
