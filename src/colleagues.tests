@@ -2,7 +2,6 @@ import test_tabs { becomes_true, css }
 import server/scenarios { TestClient }
 import ./account { joined, signed_in }
 import ./labs { TestLab, admitted_lab, waiting_lab }
-import ./listings { nitrate }
 import ./main { play }
 import ./people { id_of }
 import ./planning { nitrate_screen }

@@ -44,7 +44,11 @@ view BackupRow(backup: Capacity, ours: Capacity, unstaffed: [Text]) {
         <small>"Promised us {@samples.with_commas()}, and has room for them."</small>
       }
     </div>
-    <ChangeButton standing={standing(backup, ours.lab.id)} direction={direction_of(backup.lab, ours.lab)} partner={backup.lab.name}/>
+    <ChangeButton
+      standing={standing(backup, ours.lab.id)}
+      direction={direction_of(backup.lab, ours.lab)}
+      partner={backup.lab.name}
+    />
   </li>
 }
 
@@ -61,8 +65,11 @@ fn standing(backup: Capacity, asker_id: Str) -> Standing {
   }
 }
 
-// Two labs may back each other up, so the partner's name isn't enough to say which promise is meant.
-fn direction_of(backup: LabCard, asker: LabCard) -> Text { "{backup.name} stands by for {asker.name}" }
+// Two labs may back each other up, so the partner's name isn't enough to say which promise is
+// meant.
+fn direction_of(backup: LabCard, asker: LabCard) -> Text {
+  "{backup.name} stands by for {asker.name}"
+}
 
 pub view CountingOnUs(ours: Capacity, unstaffed: [Text]) {
   <section class="counting">
@@ -87,7 +94,11 @@ pub view CountingOnUs(ours: Capacity, unstaffed: [Text]) {
             </small>
           </div>
           <span class="number">"{promise.samples.with_commas()} a day"</span>
-          <ChangeButton standing={standing(ours, promise.lab.id)} direction={direction_of(ours.lab, promise.lab)} partner={promise.lab.name}/>
+          <ChangeButton
+            standing={standing(ours, promise.lab.id)}
+            direction={direction_of(ours.lab, promise.lab)}
+            partner={promise.lab.name}
+          />
         </li>
       }
     </ul>
@@ -106,7 +117,12 @@ view ChangeButton(standing: Standing, direction: Str, partner: Str) {
       "Reduce or end"
     </button>
     if @is_open {
-      <ChangeDialog standing={standing} direction={direction} partner={partner} on.close={@is_open = false}/>
+      <ChangeDialog
+        standing={standing}
+        direction={direction}
+        partner={partner}
+        on.close={@is_open = false}
+      />
     }
   </div>
 }

@@ -23,7 +23,9 @@ view Requests(before: Text? = none) at "/requests" in Shell {
     <h2>"For us to answer"</h2>
     if @to_answer.is_empty() { <p class="muted">"No lab is waiting for our answer."</p> }
     <div class="cards">
-      for request in @to_answer key request.terms.asked.id { <RequestToAnswer request={request} unstaffed={@unstaffed}/> }
+      for request in @to_answer key request.terms.asked.id {
+        <RequestToAnswer request={request} unstaffed={@unstaffed}/>
+      }
     </div>
   </section>
   <section class="sent">
@@ -32,7 +34,9 @@ view Requests(before: Text? = none) at "/requests" in Shell {
       <p class="muted">"To ask for backup, open one of " <a href="/">"our tests"</a> "."</p>
     }
     <ul class="list">
-      for request in @sent key request.terms.asked.id { <SentRequest request={request} unstaffed={@unstaffed}/> }
+      for request in @sent key request.terms.asked.id {
+        <SentRequest request={request} unstaffed={@unstaffed}/>
+      }
     </ul>
   </section>
   <History page={@past} is_first_page={before is none}/>
