@@ -105,12 +105,13 @@ p.alert { max-width: none }
 /* Where a test's samples would go */
 .flows .card + .card { margin-top: 1rem }
 .flows .card { --gap: .75rem; break-inside: avoid }
-.diagram { display: grid; grid-template-columns: minmax(0, 5fr) minmax(0, 5fr) minmax(0, 5fr); align-items: start; print-color-adjust: exact }
+.diagram { display: grid; grid-template-columns: minmax(0, 4fr) minmax(0, 4fr) minmax(0, 6fr); align-items: start; print-color-adjust: exact }
 .diagram ul, .routes { margin: 0; padding: 0; list-style: none }
 .diagram ul { display: grid; grid-template-columns: minmax(0, 1fr); grid-auto-rows: var(--row-height); align-items: center }
-.diagram li { display: grid; align-content: center; height: calc(var(--row-height) - 8px); margin: 0; padding-inline: .6rem; border-radius: 6px; background: var(--selected); line-height: 1.3 }
+.diagram li { display: grid; grid-auto-rows: max-content; align-content: center; height: calc(var(--row-height) - 8px); margin: 0; padding-inline: .6rem; border-radius: 6px; background: var(--selected); line-height: 1.3 }
 .diagram li b { overflow: hidden; text-overflow: ellipsis; white-space: nowrap; font-weight: 500 }
-.diagram li small { color: var(--muted-foreground) }
+.diagram li small { color: var(--muted-foreground); line-height: 1.1 }
+.diagram .unstaffed { justify-self: start; padding-block: 0; font-size: .85em; line-height: 1.3 }
 .diagram .closed { background: var(--secondary) }
 .diagram .overloaded { background: var(--warning-soft) }
 .diagram .overloaded small { color: var(--warning) }

@@ -4,7 +4,7 @@ import ./account { signed_in }
 import ./labs { TestLab, admitted_lab, waiting_lab }
 import ./listings { coliform, list_test, nitrate }
 import ./main { play }
-import ./people { invited }
+import ./people { id_of, invited }
 import ./planning { nitrate_screen }
 import ./region { Grove, arsenic, arsenic_lab, grove, lead, wend_valley }
 import ./requests { agree, asking, nitrate_lab, set_figures }
@@ -94,12 +94,12 @@ test "the drawing shows each backup's load, and who still has room" with test_ta
       "There would still be room at Ridgeline Analytical (35), Eastfield College Lab (25), and Harbor District Lab (10).",
     ]
 
-    // Millbrook's 80 samples are the thickest stack, so each is 0.55 high. They begin at 8, and its
-    // 38 uncovered ones go to the third row, at the top of a stack of 55.
+    // Millbrook's 80 samples are the thickest stack, so each is 0.55 high. They begin at 23, and
+    // its 38 uncovered ones go to the third row, at the top of a stack of 55.
     expect tab.count(css("{card} path")) == 5
     expect tab.attribute(css("{card} path:nth-child(1)"), "class") == "ribbon-broken"
     expect tab.attribute(css("{card} path:nth-child(3)"), "d")
-      == "M0 31.1 C50 31.1 50 134.9 100 134.9 V155.8 C50 155.8 50 52.0 0 52.0 Z"
+      == "M0 46.1 C50 46.1 50 209.9 100 209.9 V230.8 C50 230.8 50 67.0 0 67.0 Z"
   })
 }
 
@@ -231,5 +231,22 @@ test "an overpromised backup is marked, but is only blamed for a real gap" with 
       "Arsenic,Birch,Birch Town,30,10,Cedar is overloaded.",
       "Arsenic,Oak,Oak Town,30,20,Cedar is overloaded.",
     ]
+  })
+}
+
+test "a backup's box holds its name, its mark and the largest figures" with test_tabs {
+  play(() => {
+    (alder, elm) = (nitrate_lab("Alder", 1_000_000, 0), nitrate_lab("Elm", 0, 1_000_000))
+    agree(alder, elm, 1_000_000)
+    admin = signed_in("admin")
+    admin.send(Server.people.set_disabled(id_of(admin, "elm"), true))
+
+    tab = admin.open_tab("/trial?closed={alder.id}")
+    for width in [1280, 1030, 390] {
+      tab.resize(width, 1200)
+      parts = tab.bounding_boxes(css("[aria-label=Backups] li > *")).map(box => box.height)
+      expect parts.size == 3 and parts.all(height => height >= 12.0)
+      expect parts.sum() <= tab.bounding_boxes(css("[aria-label=Backups] li"))[0].height
+    }
   })
 }

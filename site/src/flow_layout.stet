@@ -2,7 +2,7 @@
 // closed lab and each backup has a row, and uncovered samples go to one more row at the end.
 import ../../share/closure { Load, Need }
 
-pub const row_height = 60.0
+pub const row_height = 90.0
 
 // The height of all the ribbons at the busiest row.
 const thickest = 44.0
@@ -78,5 +78,5 @@ test "ribbons are as thick as their samples, and are stacked where they meet" {
   ])
 
   expect drawn.map(it => (it.left, it.right, it.thickness))
-    == [(14.0, 8.0, 24.0), (38.0, 86.0, 8.0), (80.0, 32.0, 20.0)]
+    == [(29.0, 23.0, 24.0), (53.0, 131.0, 8.0), (125.0, 47.0, 20.0)]
 }
