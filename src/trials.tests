@@ -250,3 +250,13 @@ test "a backup's box holds its name, its mark and the largest figures" with test
     }
   })
 }
+
+test "room still counts where nobody can sign in, but the coordinator is warned" with test_tabs {
+  play(() => {
+    (alder, admin) = (nitrate_lab("Alder", 10, 0), signed_in("admin"))
+    _ = (nitrate_lab("Cedar", 0, 5), nitrate_lab("Elm", 0, 30))
+    admin.send(Server.people.set_disabled(id_of(admin, "elm"), true))
+    expect admin.open_tab("/trial?closed={alder.id}").texts(css(".room-left"))
+      == ["There would still be room at Elm (30, but nobody can sign in) and Cedar (5)."]
+  })
+}

@@ -39,7 +39,9 @@ view TestFlow(outcome: TestOutcome, unstaffed: [Text]) {
         <li><b>"{need.lab.name}: "</b>{route(need, outcome.loads)}</li>
       }
     </ul>
-    if @uncovered > 0 { <div class="room-left">{room_left(outcome)}</div> }
+    if @uncovered > 0 {
+      <div class="room-left">{room_left(outcome, unstaffed)}</div>
+    }
   </article>
 }
 
@@ -105,9 +107,13 @@ fn route(need: Need, loads: [Load]) -> Text {
 }
 
 // Tells the coordinator whom the uncovered labs could ask next.
-fn room_left(outcome: TestOutcome) -> Text {
+fn room_left(outcome: TestOutcome, unstaffed: [Text]) -> Text {
   if outcome.room.is_empty() { return "No open lab has room left for this test." }
-  var hints = outcome.room.map(room => "{room.lab.name} ({room.samples.with_commas()})")
+  var hints = outcome.room.map(room => {
+    warning = if unstaffed.has(room.lab.id) { ", but nobody can sign in" } else { "" }
+    "{room.lab.name} ({room.samples.with_commas()}{warning})"
+  })
+
   if hints.size > most_hints {
     hints.truncate(most_hints)
     hints.push((outcome.room.size - most_hints).with_noun("other lab", "other labs"))
