@@ -1,9 +1,10 @@
 #!/usr/bin/env python3
 """Fills the built server with a large region, and checks a trial's totals and each screen's time."""
-import http.client, json, os, re, subprocess, sys, time, uuid
+import http.client, json, os, random, re, subprocess, sys, time, uuid
 
 LABS, TESTS, AREAS = 100, 10, 10
 DAILY, SPARE, PROMISED = 50, 30, 20
+MOST_SAMPLES = 1_000_000
 PORT, PASSWORD = int(os.environ["PORT"]), "a-long-password"
 SLOWEST_QUERY = 5.0  # In seconds. This leaves room for a busy machine.
 
@@ -70,16 +71,64 @@ def add_lab(admin, number, tests):
     return person
 
 
-def agree(asker, backup, test):
-    asker.call("requests/ask", backup_id=backup.lab_id, test=test, samples=PROMISED)
+def agree(asker, backup, test, samples=PROMISED):
+    asker.call("requests/ask", backup_id=backup.lab_id, test=test, samples=samples)
     backup.call("requests/accept", seen=backup.call("requests/open")[0]["terms"])
+
+
+def most_covered(daily, spare, promised):
+    """A textbook maximum flow, which starts from nothing, and takes large steps before small."""
+    left = {node: {} for node in ["source", "sink", *daily, *spare]}
+    edges = {("source", lab): samples for lab, samples in daily.items()}
+    edges |= {(lab, "sink"): samples for lab, samples in spare.items()}
+    for (start, end), samples in (edges | promised).items():
+        left[start][end], left[end][start] = samples, 0
+
+    def push(node, step, seen):
+        seen.add(node)
+        for end, samples in left[node].items():
+            if samples >= step and end not in seen and (end == "sink" or push(end, step, seen)):
+                left[node][end] -= step
+                left[end][node] += step
+                return True
+        return False
+
+    for power in reversed(range(MOST_SAMPLES.bit_length())):
+        while push("source", 2**power, set()):
+            pass
+    return sum(left["sink"].values())
+
+
+def check_tangle(admin, labs, test):
+    """Half the labs close, with huge figures. The first has 50 backups, and the last just one."""
+    draw, closed, backups = random.Random(1).randint, labs[: LABS // 2], labs[LABS // 2 :]
+    daily = {lab: draw(1, MOST_SAMPLES) for lab in closed}
+    spare = {lab: draw(1, MOST_SAMPLES) for lab in backups}
+    for lab in labs:
+        figures = {"daily": daily.get(lab, 0), "spare": spare.get(lab, 0)}
+        lab.call("listings/add", test=test, figures=figures)
+
+    promised = {}
+    for number, asker in enumerate(closed):
+        for backup in backups[number:]:
+            promised[asker, backup] = draw(1, min(daily[asker], spare[backup]))
+            agree(asker, backup, test, promised[asker, backup])
+
+    closed_ids = [lab.lab_id for lab in closed]
+    outcomes = admin.timed("trials/run", closed_ids=closed_ids)["tests"]
+    needs = {outcome["test"]: outcome["needs"] for outcome in outcomes}
+    assert sum(need["covered"] for need in needs[test]) == most_covered(daily, spare, promised)
+
+    admin.call("drills/save", closed_ids=closed_ids, name="Flood")
+    uncovered = sum(need["uncovered"] for of_test in needs.values() for need in of_test)
+    assert admin.timed("drills/risks")["saved"][0]["uncovered"] == uncovered
 
 
 def main():
     wait_for(lambda: "listening" in log())
     admin = Person(1)
     admin.call("account/sign_in", email="admin@example.com", password=PASSWORD)
-    tests = admin.call("catalog/names")[:TESTS]
+    *tests, tangled_test = admin.call("catalog/names")[: TESTS + 1]
     labs = [add_lab(admin, number, tests) for number in range(LABS)]
 
     # The labs stand in a ring, and each is backed up by the next two.
@@ -99,6 +148,8 @@ def main():
     assert len(labs[0].timed("region/shared_capacity")) == LABS * TESTS
     assert len(labs[0].timed("planning/overview")) == TESTS
     assert len(labs[0].timed("planning/plan", test=tests[0])["suggestions"]) == LABS - 1
+    assert labs[0].timed("labs/unstaffed") == []
+    check_tangle(admin, labs, tangled_test)
 
 
 settings = {"ADMIN_EMAIL": "admin@example.com", "ADMIN_PASSWORD": PASSWORD, "SMTP": "log"}
