@@ -36,26 +36,36 @@ pub fn links(needs: [Need], loads: [Load]) -> List<Link> {
 
 // The ribbons that meet at a row are stacked, and the stack is centered on that row.
 pub fn ribbons(all: [Link]) -> List<Ribbon> {
-  busiest = all.map(link => max(leaving(all, link.from), arriving(all, link.to))).max() else 0
+  var totals = Stacks {}
+  for link in all { totals.add(link) }
+  busiest = all.map(link => max(totals.leaving(link.from), totals.arriving(link.to))).max() else 0
   scale = thickest / F64(max(busiest, 1))
-  List.filled_by(all.size, i => {
-    (link, earlier) = (all[i], all[..i])
-    Ribbon {
+
+  var drawn = List<Ribbon>(), earlier = Stacks {}
+  for link in all {
+    drawn.push(Ribbon {
       kind: link.kind,
-      left: top(link.from, leaving(earlier, link.from), leaving(all, link.from), scale),
-      right: top(link.to, arriving(earlier, link.to), arriving(all, link.to), scale),
+      left: top(link.from, earlier.leaving(link.from), totals.leaving(link.from), scale),
+      right: top(link.to, earlier.arriving(link.to), totals.arriving(link.to), scale),
       thickness: F64(link.samples) * scale,
-    }
-  })
+    })
+
+    earlier.add(link)
+  }
+
+  drawn
 }
 
-fn leaving(among: [Link], row: Int) -> Int {
-  among.sum(link => if link.from == row { link.samples } else { 0 })
+// The samples at each row, on the two sides.
+type Stacks { left: Map<Int, Int> = Map(), right: Map<Int, Int> = Map() }
+
+fn Stacks.add(edit self, link: Link) {
+  @left.get_or_insert(link.from, 0) += link.samples
+  @right.get_or_insert(link.to, 0) += link.samples
 }
 
-fn arriving(among: [Link], row: Int) -> Int {
-  among.sum(link => if link.to == row { link.samples } else { 0 })
-}
+fn Stacks.leaving(self, row: Int) -> Int { @left.get(row) else 0 }
+fn Stacks.arriving(self, row: Int) -> Int { @right.get(row) else 0 }
 
 fn top(row: Int, samples_above: Int, samples_in_all: Int, scale: F64) -> F64 {
   (F64(row) + 0.5) * row_height + (F64(samples_above) - F64(samples_in_all) / 2.0) * scale
