@@ -9,6 +9,7 @@ import ./colleagues { colleague_at }
 import ./labs { TestLab, listed }
 import ./listings { nitrate }
 import ./main { play }
+import ./people { id_of }
 import ./promises { standing }
 import ./requests { agree, asked, asking, nitrate_lab, promised_by }
 import ./rows { Figures }
@@ -92,6 +93,19 @@ test "a lab that's removed while its request is being accepted is left with no p
         Server.labs.remove(Seen.of(seen)),
       )
       expect won[1] and promised_by(birch).is_empty()
+    })
+  })
+}
+
+test "a request that's sent as a lab's last person is disabled either stands or is refused" {
+  play(() => {
+    (alder, birch) = (nitrate_lab("Alder", 40, 0), nitrate_lab("Birch", 0, 30))
+    admin = signed_in("admin")
+    disabling = Server.people.set_disabled(id_of(admin, "birch"), true)
+    simulate(only: [], () => {
+      won = race(alder.staff, asking(birch, 30), admin, disabling)
+      expect won[1] and alder.staff.send(Server.labs.unstaffed()) == [copy birch.id]
+      expect alder.staff.send(Server.requests.open()).is_empty() != won[0]
     })
   })
 }
