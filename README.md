@@ -24,24 +24,27 @@ For every mutation (src/rules.stet and src/history_rules.stet):
 - No single promise ever exceeds its lab's spare capacity, whether the promise or the capacity changes.
 - Every promise and request is between two different labs that are in the network, and both list its test. So a removed lab is left with none.
 - Only a lab's staff change its details or its tests, or ask in its name. Only a coordinator admits or removes a lab. Nobody lets their own account into a lab that already exists.
-- A lab is only admitted if someone who works there can sign in, and the last such person can't leave it. A coordinator can still remove or disable them.
+- A lab is only admitted if someone who works there can sign in, and the last such person can't leave it. A coordinator can still remove or disable them. No request is made to a lab while nobody there can sign in.
 - Only its two labs can reduce or end a promise, unless a coordinator has removed one of them.
 - Each promise and each request that changes gets an entry in both labs' histories, and in no other lab's. Each entry has the step that was really taken, its number of samples, and who took it. History is never altered.
 
 Those rules would hold if everything were refused. So each step, from asking to ending a promise, and changing or dropping a listed test, is also proved to be refused exactly when NOTES.md forbids it (src/promising.stet). The checks before that, such as for a screen that's out of date, are only tested.
 
-For a trial, from the saved rows to the server's reply (src/gathering.stet, share/closure.stet and src/trials.stet):
+For a trial, from the saved rows to the server's reply (src/gathering.stet, share/closure.stet, share/routing.stet and src/trials.stet):
 - It closes just the network's labs that were ticked. It works from every listing and promise in the network, each counted once, and from nothing else.
 - Each promise to a closed lab is called on once, for no more than that lab runs. No other promise is called on.
-- A closed lab takes nothing. An open one takes all those calls added together, up to its spare capacity. If they don't fit, each lab's share is within one sample of proportional.
-- Each daily sample of each closed lab is either covered by those shares or shown as uncovered.
+- A closed lab takes nothing. An open one takes no more from a lab than it promised, and no more in all than it has to spare.
+- A closed lab sends out no more than it runs. What it sends is shown as covered, and the rest as uncovered.
+- No other way of sending the samples within those limits would cover more.
+- No closed lab is covered for less than if each backup were shared in proportion, with each share rounded by less than one sample. Which way a share is rounded is only tested.
 
-For suggestions, also from the rows to the reply (src/planning.stet):
-- A lab is offered all the network's labs that could stand by for more of that test, and no others. Each comes with its saved figures and promises, and the least promised is first.
+For suggestions, from the saved rows and accounts to the plan that the query returns (src/planning.stet):
+- A lab is offered all the network's labs that could stand by for more of that test and have someone who can sign in, and no others. Each comes with its saved figures and promises, and the least promised is first.
 
 And in smaller functions:
 - Of two partners that have promised the same, the one with more to spare is first (share/matching.stet).
 - Cover that's worked out as firm survives any trial on the same figures in which the lab's backups stay open (share/proofs/firm_cover.stet).
+- The labs that are listed for marking "Nobody can sign in" are just the network's labs where that's so, and the list is empty for someone outside the network (src/access.stet).
 - A row of history, where the notes are, is only opened on behalf of the lab that it belongs to, or by the rules, which show it to nobody (src/main.stet).
 
 The proofs take Stet's word for its store and for who is signed in. A claim about a reply says nothing of a call that's refused. No mutation may skip its proof.
@@ -54,9 +57,11 @@ The proofs take Stet's word for its store and for who is signed in. A claim abou
 ## What's only tested
 - Everything that the page shows. Page tests compare its figures, lists and drawings with answers worked out by hand.
 - The figures that come after the proofs: a lab's overview and cover, the shared capacity, the risks of areas and saved trials, and the room that a trial leaves. A plain model checks much of that on random steps, and that the server allows each step that it should (src/routes.tests).
+- That a trial's search ends, and is quick, and that the order of ticking doesn't change its answer. Trials are also compared with two separate models (share/closure.tests and test/large_region.py).
+- That the queries for suggestions and for the marks hand today's rows and accounts to the proved functions. Since they read the accounts, an open screen follows other people's changes to them every 2 seconds, and not at once.
 - That names which differ only in spaces or invisible characters count as the same.
 - Labs' names in a reply, the wording of the history, the note that's saved with a step, and all mail.
-- Who may see what, and that only a coordinator runs a trial. src/access.tests tries each route as a stranger, a newcomer and someone who has left, apart from what it lists as shared. It also checks that no reply tells a third lab or a coordinator an open request's note or size, or tells someone outside the network a lab's figures.
+- Who may see what, and that only a coordinator runs a trial. src/access.tests tries each route as a stranger, a newcomer and someone who has left, apart from what it lists as shared. It also checks that no reply tells a third lab or a coordinator an open request's note or size, or tells someone outside the network a lab's figures, or that nobody there can sign in.
 - People acting at once, lost replies, crashes and restarts (src/routes.tests), and a region of 100 labs (test/large_region.py). Each race is tried in about ten orders.
 
 Coordinators are trusted. One could let a second account of their own into a lab, and so read its notes and act in its name. Each of that lab's staff would be mailed, about that or about being removed or disabled. Any admin can demote or disable any other.

@@ -49,6 +49,7 @@ pub fn Limits.best_from(self, shares: Grid) -> Grid {
     @drop_surplus(edit sent, lab)
   }
 
+  // Each round but the last covers at least one more sample.
   loop {
     invariant @allow(sent)
     invariant every i, daily in @daily { cover(sent, i) >= min(daily, cover(shares, i)) }
@@ -124,6 +125,7 @@ type Opening = blocked | free | after_move(lab: Int, to: Int)
 data Ways { openings: List<Opening>, outlets: List<Int?> }
 
 // They leave out no backup that could take more, and no lab that could send more to one of those.
+// The labs of the `pending` backups have yet to be looked at.
 spec fn Ways.are_all_for(self, limits: Limits, sent: Grid, pending: [Int]) -> Bool {
   @openings.size == sent.size and @outlets.size == limits.daily.size and every backup, row in sent {
     if @openings[backup] is :blocked {
