@@ -1,7 +1,7 @@
 # Notes
 
 ## Open questions about the spec
-- **Should a removed lab still get a mail for each promise or request that ends with it?** It's told once that it was removed, and we kept those other mails, which say which tests lost their backup. The alternative is to send it only the one.
+- **Does "add no more than that lab's gap" limit a lab's lines together, or each one?** We took it as together. Otherwise a lab could be told to ask for more than it's short of, so as to leave a shared backup to a lab where nobody can sign in.
 
 ## Rules that must always hold
 Promises
@@ -30,12 +30,28 @@ Trial closures
 Suggestions
 - The partner with the least capacity already promised comes first.
 
+A trial's plan, for each test
+- A line has a closed lab with a gap ask an open lab that wasn't left out. Someone can sign in at both. A lab's lines together add no more than its gap.
+- No line's total exceeds the asker's daily samples or the backup's spare capacity. Open requests play no part.
+- The plan closes as much as such lines could, even if other closed labs have to move between their backups, and adds just as many samples as it gains. A lab that's left out keeps its promises, and they count.
+- It first uses spare capacity that's promised to nobody, and then other room. In both rounds, backups go in the order of suggestions, and each gives all that it can before the next.
+- A line is marked if, with the whole plan accepted, its backup would have promised more than it has to spare. The mark names the other labs that would be counting on it.
+- If a whole plan is asked for and accepted, and nothing else changes, the same trial leaves exactly as many samples uncovered as the plan said.
+- The order of ticking never changes the plan.
+
+Proposals
+- No lab is told until a coordinator sends a plan, and nothing is sent if it's no longer the plan that they saw.
+- A proposal commits nobody, and counts in no figure. Only the asking lab's staff can take it up or dismiss it. Taking it up makes an ordinary request, which only the backup can accept.
+- There's at most one for each asker, backup and test. A new one replaces it, unless the total is the same, when it's left alone and causes no mail.
+- A proposal goes when a coordinator deletes it, or when either lab is removed or stops listing the test. It blocks none of that, nor a change of figures.
+- Only coordinators and the asking lab see a proposal or its note. Coordinators never see the size or the note of the request that takes it up.
+
 Who may see and do what
 - **A visitor** sees only the sign-in form.
 - **A newcomer** can register a lab, or ask to join one. They see the names, towns and areas of the network's labs, and nothing else about them.
 - **A lab's staff** are the only ones who change its details and its tests, or ask for backup in its name. They can let in or remove a colleague. Once the lab is in the network, they see every network lab's phone number, tests, capacity and promises.
 - **What two labs write to each other** is seen only by those two labs, and is never changed afterward.
-- **A coordinator** is trusted. They admit and remove labs, add to the list of tests, and run trial closures. They see what network labs see, and who works at each lab. They can let in or remove a lab's staff, but nobody can let themselves into a lab that already exists.
+- **A coordinator** is trusted. They admit and remove labs, add to the list of tests, run trial closures, and send and delete proposals. They see what network labs see, and who works at each lab. They can let in or remove a lab's staff, but nobody can let themselves into a lab that already exists.
 - **An admin** is a coordinator who can also give out roles.
 
 ## Other rules that a user would notice
@@ -56,10 +72,16 @@ Who may see and do what
 - Suggestions go by the samples that a lab has promised for that test, and not by its share of its capacity. Open requests don't count. A tie goes to the lab with more to spare.
 - A network lab where nobody can sign in is marked "Nobody can sign in" in the list of labs, on its page, beside its promises and open requests, and where it's a backup or has room left in a trial. Someone who has only asked to join it doesn't count, and nobody outside the network is told.
 - Such a lab's promises and open requests stand, and count in every figure. Partners can still answer, withdraw, reduce or end them.
-- A saved trial keeps only which labs were ticked, and is shared by all coordinators.
+- A saved trial keeps only which labs were ticked, and not which were left out of its plan. It's shared by all coordinators.
+- If there isn't room for every gap, the plan gives it to the labs that registered first.
+- A plan says why samples would stay uncovered: nobody can sign in at their lab, they'd only fit at a lab that's left out or where nobody can sign in, or no open lab has room.
+- Any change to what a plan shows stops it being sent, even to a mark or a lab's name. The coordinator can then send the new one.
+- A proposal is Waiting, Taken up or Dismissed, and shows as Met instead for as long as the promise is at least its total. A lab is only offered those that show as Waiting.
+- A proposal stays Taken up whatever becomes of its request, and stays Waiting if that's refused. To offer a lab the same total again, a coordinator deletes the old proposal first.
+- A lab isn't told when a proposal goes, and proposals aren't in its history.
 - Removing a lab ends its promises and requests both ways. Admitting it again doesn't bring them back.
 - History shows each lab by the name that it has now, and marks one that has been removed.
 - Labs choose their tests from one list. A coordinator can add a test, and remove it again while no lab lists it. A lab outside the network that everyone has left doesn't count, and isn't listed among the labs.
-- A lab's staff are mailed when it's admitted, turned down or removed, when someone is let into it, and at each step that a partner or a coordinator takes on its requests and promises. The mail has no figures or notes.
+- A lab's staff are mailed when it's admitted, turned down or removed, when someone is let into it, and at each step that a partner or a coordinator takes on its requests and promises. So a removed lab gets a mail for each promise or request that ends with it, too. They also get one mail for each sending of a plan that gives them a new proposal. No mail has figures or notes.
 - Someone who works at a lab is mailed when they're removed from it, or their account is disabled. They get none of its mail after that.
 - A promise stands until it's ended. It has no expiry date.
