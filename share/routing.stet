@@ -236,3 +236,21 @@ fn Limits.make_room(self, edit sent: Grid, ways: Ways, backup: Int, wanted: Int)
 fn Limits.could_take(self, sent: Grid, backup: Int, lab: Int) -> Int {
   min(@promise_left(sent, backup, lab), @room_left(sent, backup))
 }
+
+// ## Room for new promises
+
+// Takes up to `wanted` out of the room of these backups, and returns how much it found. Each gives
+// all that it can before the next, and labs move to their other backups to let it.
+pub fn Limits.set_aside(edit self, edit sent: Grid, backups: [Int], wanted: Int) -> Int {
+  var found = 0
+  while found < wanted {
+    ways = @find_ways(sent)
+    backup = backups.first_where(it => ways.openings[it] is not :blocked) else break
+    @make_room(edit sent, ways, backup, wanted - found)
+    freed = min(wanted - found, @room_left(sent, backup))
+    @room[backup] -= freed
+    found += freed
+  }
+
+  found
+}

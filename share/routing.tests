@@ -28,6 +28,25 @@ test "49 labs each move a million samples along, to make room for one more" {
     == grid(size, (backup, lab) => if lab == backup { most } else { 0 })
 }
 
+test "a backup gives all that it can before the next, even by moving a lab to that one" {
+  var limits = Limits { daily: [10], room: [10, 12], promised: [[10], [7]] }
+  var sent: Grid = [[10], [0]]
+  expect limits.set_aside(edit sent, [0, 1], 9) == 9
+  expect limits.room == [3, 10] and sent == [[3], [7]]
+  expect limits.set_aside(edit sent, [0], 9) == 0
+  expect limits.set_aside(edit sent, [0, 1], 9) == 3
+}
+
+test "49 labs each move a million samples along, to free the first backup" {
+  (size, most) = (50, 1_000_000)
+  full: List<Samples> = List.filled(size, most)
+  promised = grid(size, (backup, lab) => if lab <= backup <= lab + 1 { most } else { 0 })
+  var limits = Limits { daily: full, room: full, promised }
+  var sent = grid(size, (backup, lab) => if lab == backup < size - 1 { most } else { 0 })
+  expect limits.set_aside(edit sent, [0], 50 * most) == most
+  expect sent == grid(size, (backup, lab) => if backup == lab + 1 { most } else { 0 })
+}
+
 fn grid(size: Int, cell: fn(Int, Int) -> Samples) -> Grid {
   List.filled_by(size, backup => List.filled_by(size, lab => cell(backup, lab)))
 }
