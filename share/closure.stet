@@ -29,6 +29,8 @@ pub data Need { lab: LabCard, daily: Samples, covered: Int, uncovered: Int }
 
 pub data Outcome { needs: List<Need>, loads: List<Load> }
 
+pub fn Outcome.uncovered(self) -> Int { @needs.sum(need => need.uncovered) }
+
 // What the closed labs have been promised by one backup, added together. A lab can't send more than
 // it runs, which matters if its daily samples have fallen since it asked.
 pub spec fn called_for(backup: Capacity, closed: [Text]) -> Int {
@@ -207,7 +209,7 @@ fn pass_on(shared: [Load], askers: [Capacity]) -> List<Load> {
   loads
 }
 
-fn limits_of(loads: [Load], askers: [Capacity]) -> Limits {
+pub fn limits_of(loads: [Load], askers: [Capacity]) -> Limits {
   claim are_limits_of(result, loads, askers)
 
   Limits {
@@ -217,7 +219,7 @@ fn limits_of(loads: [Load], askers: [Capacity]) -> Limits {
   }
 }
 
-fn grid_of(loads: [Load], askers: [Capacity]) -> Grid {
+pub fn grid_of(loads: [Load], askers: [Capacity]) -> Grid {
   claim result.size == loads.size and every i, load in loads { load.has_row(result[i], askers) }
 
   loads.map(load => askers.map(asker => load.call_from(asker.lab.id)?.taken else 0))

@@ -27,9 +27,11 @@ pub fn suggest(asker: Capacity, capacities: [Capacity]) -> List<Capacity> {
   }
 
   var partners = capacities.filter(other => could_promise_more(other, asker))
-  partners.sort_by(other => (other.promised(), -other.spare))
+  partners.sort_by(other => rank(other))
   partners
 }
+
+pub fn rank(backup: Capacity) -> (Int, Int) { (backup.promised(), -backup.spare) }
 
 fn could_promise_more(backup: Capacity, asker: Capacity) -> Bool {
   backup.lab.id != asker.lab.id

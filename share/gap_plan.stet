@@ -1,0 +1,115 @@
+// Who should ask whom, to close a trial's gaps in one test. This works on plain values.
+//
+// A lab with a gap already sends all that it may to any backup that could take more. So a new
+// promise only helps by as much room as its backup can find, and it helps any such lab alike. The
+// plan therefore finds the room first, and then hands it out.
+import ./closure { Need }
+import ./matching
+import ./network { Capacity, LabCard, Reliance, Samples }
+import ./routing { Grid, Limits }
+
+// These are labs' ids. Nobody can sign in at the `unstaffed` ones.
+pub data Circumstances { closed: List<Text>, left_out: List<Text>, unstaffed: List<Text> }
+
+// An open lab either takes part in the plan, or doesn't for one of two reasons.
+type Standing = closed | available | left_out | unstaffed
+
+fn Circumstances.standing(self, lab_id: Str) -> Standing {
+  if @closed.has(lab_id) { return :closed }
+  if @unstaffed.has(lab_id) { return :unstaffed }
+  if @left_out.has(lab_id) { :left_out } else { :available }
+}
+
+// `asker`, which runs `daily` samples, should ask `backup` for a new `total`. That `adds` to any
+// promise that it has from them.
+pub data Line { asker: LabCard, daily: Samples, backup: LabCard, total: Samples, adds: Int }
+
+// `uncovered` is what the trial would leave, with every line accepted.
+pub data TestPlan { key test: Text, lines: List<Line>, uncovered: Int }
+
+// `capacities` has every lab that lists the test.
+pub fn plan(test: Str, capacities: [Capacity], given: Circumstances) -> TestPlan {
+  today = closure.outcome(capacities, given.closed)
+  askers = capacities.filter(it => given.closed.has(it.lab.id))
+  var search = Search {
+    limits: closure.limits_of(today.loads, askers),
+    sent: closure.grid_of(today.loads, askers),
+  }
+
+  gaps = today.needs.filter(need => need.uncovered > 0 and not given.unstaffed.has(need.lab.id))
+  wanted = gaps.sum(gap => gap.uncovered)
+  lines = hand_out(search.find_room(capacities, given, :available, wanted), gaps)
+  after = capacities.map(backup => with_accepted(backup, lines))
+  TestPlan { test, lines, uncovered: closure.outcome(after, given.closed).uncovered() }
+}
+
+// ## Finding room
+
+// A trial's routing, with a row for each lab in `capacities`. Room that's found is taken out of it.
+data Search { limits: Limits, sent: Grid }
+
+data Offer { backup: Capacity, samples: Int }
+
+// Finds up to `wanted` at the labs that have this standing.
+fn Search.find_room(
+  edit self,
+  capacities: [Capacity],
+  given: Circumstances,
+  standing: Standing,
+  wanted: Int,
+) -> List<Offer> {
+  rows = List
+    .filled_by(capacities.size, row => row)
+    .filter(row => given.standing(capacities[row].lab.id) == standing)
+    .sorted_by(row => matching.rank(capacities[row]))
+
+  room_before = copy @limits.room
+  var left = wanted
+  for row in rows {
+    unpromised = max(0, capacities[row].spare - capacities[row].promised())
+    left -= @limits.set_aside(edit @sent, [row], min(left, unpromised))
+  }
+
+  _ = @limits.set_aside(edit @sent, rows, left)
+  rows
+    .filter(row => @limits.room[row] < room_before[row])
+    .map(row => Offer { backup: capacities[row], samples: room_before[row] - @limits.room[row] })
+}
+
+// ## Handing it out
+
+// Fills each gap before the next, which makes few lines.
+fn hand_out(offers: [Offer], gaps: [Need]) -> List<Line> {
+  var unused = offers.map(offer => offer.samples), lines = List<Line>()
+  for gap in gaps { lines.extend(lines_for(gap, offers, edit unused)) }
+  lines
+}
+
+fn lines_for(gap: Need, offers: [Offer], edit unused: List<Int>) -> List<Line> {
+  var short = gap.uncovered, lines = List<Line>()
+  for i, offer in offers {
+    promised = offer.backup.promised_to(gap.lab.id)
+    adds = min(min(short, unused[i]), min(gap.daily, offer.backup.spare) - promised)
+    if adds <= 0 { continue }
+    (asker, backup) = (gap.lab, offer.backup.lab)
+    lines.push(Line { asker, daily: gap.daily, backup, total: promised + adds, adds })
+    short -= adds
+    unused[i] -= adds
+  }
+
+  lines
+}
+
+// A backup as it would be once it had accepted its lines. A trial doesn't look at a promise's date.
+fn with_accepted(backup: Capacity, lines: [Line]) -> Capacity {
+  theirs = lines.filter(line => line.backup.id == backup.lab.id)
+  kept = backup.promises.filter(promise => theirs.all(line => line.asker.id != promise.lab.id))
+  made = theirs.map(line => Reliance {
+    lab: line.asker,
+    samples: line.total,
+    daily: line.daily,
+    since: backup.updated,
+  })
+
+  Capacity { ..backup, promises: kept + made }
+}
