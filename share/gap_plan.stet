@@ -11,7 +11,7 @@ import ./routing { Grid, Limits }
 // These are labs' ids. Nobody can sign in at the `unstaffed` ones.
 pub data Circumstances { closed: List<Text>, left_out: List<Text>, unstaffed: List<Text> }
 
-// An open lab either takes part in the plan, or doesn't for one of two reasons.
+// Whether a lab can be asked. Leaving one out makes no difference if nobody can sign in there.
 type Standing = closed | available | left_out | unstaffed
 
 fn Circumstances.standing(self, lab_id: Str) -> Standing {
@@ -24,8 +24,28 @@ fn Circumstances.standing(self, lab_id: Str) -> Standing {
 // promise that it has from them.
 pub data Line { asker: LabCard, daily: Samples, backup: LabCard, total: Samples, adds: Int }
 
-// `uncovered` is what the trial would leave, with every line accepted.
-pub data TestPlan { key test: Text, lines: List<Line>, uncovered: Int }
+// A backup that would have promised more than it has to spare, and all the labs counting on it.
+pub data Overbooking { backup_id: Text, counting: List<LabCard> }
+
+pub type Cause = asker_unstaffed | backup_left_out | backup_unstaffed | no_room
+
+// Why some samples would stay uncovered. `labs` can't ask, or have the room that they'd fit in.
+pub data Reason { key cause: Cause, samples: Int, labs: List<LabCard> }
+
+// All but the lines say how things would stand with every line accepted.
+pub data TestPlan {
+  key test: Text,
+  lines: List<Line>,
+  overbooked: List<Overbooking>,
+  uncovered: Int,
+  reasons: List<Reason>,
+}
+
+// The other labs counting on a line's backup, or none if the line isn't marked.
+pub fn TestPlan.mark(self, line: Line) -> List<LabCard>? {
+  overbooking = try @overbooked.first_where(it => it.backup_id == line.backup.id)
+  overbooking.counting.filter(lab => lab.id != line.asker.id)
+}
 
 // `capacities` has every lab that lists the test.
 pub fn plan(test: Str, capacities: [Capacity], given: Circumstances) -> TestPlan {
@@ -36,11 +56,45 @@ pub fn plan(test: Str, capacities: [Capacity], given: Circumstances) -> TestPlan
     sent: closure.grid_of(today.loads, askers),
   }
 
-  gaps = today.needs.filter(need => need.uncovered > 0 and not given.unstaffed.has(need.lab.id))
-  wanted = gaps.sum(gap => gap.uncovered)
-  lines = hand_out(search.find_room(capacities, given, :available, wanted), gaps)
+  short = today.needs.filter(need => need.uncovered > 0)
+  gaps = short.filter(need => not given.unstaffed.has(need.lab.id))
+  var wanted = gaps.sum(gap => gap.uncovered)
+  lines = hand_out(search.find_room(capacities, given, :available, edit wanted), gaps)
+
+  // The search goes on through the labs that can't be asked, only to say what's in the way.
+  at_left_out = search.find_room(capacities, given, :left_out, edit wanted)
+  at_unstaffed = search.find_room(capacities, given, :unstaffed, edit wanted)
+  reasons = [
+    cannot_ask(short.filter(need => given.unstaffed.has(need.lab.id))),
+    would_fit(:backup_left_out, at_left_out),
+    would_fit(:backup_unstaffed, at_unstaffed),
+    Reason { cause: :no_room, samples: wanted, labs: [] },
+  ]
+
   after = capacities.map(backup => with_accepted(backup, lines))
-  TestPlan { test, lines, uncovered: closure.outcome(after, given.closed).uncovered() }
+  TestPlan {
+    test,
+    lines,
+    overbooked: overbooked(after, lines),
+    uncovered: closure.outcome(after, given.closed).uncovered(),
+    reasons: reasons.filter(reason => reason.samples > 0),
+  }
+}
+
+fn cannot_ask(gaps: [Need]) -> Reason {
+  labs = gaps.map(gap => copy gap.lab)
+  Reason { cause: :asker_unstaffed, samples: gaps.sum(gap => gap.uncovered), labs }
+}
+
+fn would_fit(cause: Cause, offers: [Offer]) -> Reason {
+  labs = offers.map(offer => copy offer.backup.lab)
+  Reason { cause, samples: offers.sum(offer => offer.samples), labs }
+}
+
+fn overbooked(after: [Capacity], lines: [Line]) -> List<Overbooking> {
+  after
+    .filter(it => it.promised() > it.spare and lines.any(line => line.backup.id == it.lab.id))
+    .map(it => Overbooking { backup_id: it.lab.id, counting: it.promises.map(one => copy one.lab) })
 }
 
 // ## Finding room
@@ -50,13 +104,13 @@ data Search { limits: Limits, sent: Grid }
 
 data Offer { backup: Capacity, samples: Int }
 
-// Finds up to `wanted` at the labs that have this standing.
+// Finds room at the labs that have this standing, and leaves in `wanted` what it couldn't find.
 fn Search.find_room(
   edit self,
   capacities: [Capacity],
   given: Circumstances,
   standing: Standing,
-  wanted: Int,
+  edit wanted: Int,
 ) -> List<Offer> {
   rows = List
     .filled_by(capacities.size, row => row)
@@ -64,13 +118,12 @@ fn Search.find_room(
     .sorted_by(row => matching.rank(capacities[row]))
 
   room_before = copy @limits.room
-  var left = wanted
   for row in rows {
     unpromised = max(0, capacities[row].spare - capacities[row].promised())
-    left -= @limits.set_aside(edit @sent, [row], min(left, unpromised))
+    wanted -= @limits.set_aside(edit @sent, [row], min(wanted, unpromised))
   }
 
-  _ = @limits.set_aside(edit @sent, rows, left)
+  wanted -= @limits.set_aside(edit @sent, rows, wanted)
   rows
     .filter(row => @limits.room[row] < room_before[row])
     .map(row => Offer { backup: capacities[row], samples: room_before[row] - @limits.room[row] })

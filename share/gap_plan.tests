@@ -1,5 +1,5 @@
 import random
-import ./network { capacity, relies }
+import ./network { capacity, ids_of, relies }
 
 fn plan_of(
   capacities: [Capacity],
@@ -14,6 +14,14 @@ fn TestPlan.asks(self) -> List<Text> {
   @lines.map(it => "{it.asker.id} asks {it.backup.id} for {it.total} (+{it.adds})")
 }
 
+fn TestPlan.marks(self) -> List<Text> {
+  @lines.map(line => @mark(line).map(labs => ids_of(labs).join(" ")) else "unmarked")
+}
+
+fn TestPlan.why(self) -> List<Text> {
+  @reasons.map(it => "{it.samples} {it.cause.name} ({ids_of(it.labs).join(" ")})")
+}
+
 fn alder_and_three_backups() -> List<Capacity> {
   alder = capacity("alder", 50, 0)
   cedar = capacity("cedar", 0, 20, [relies(alder, 20)])
@@ -23,10 +31,12 @@ fn alder_and_three_backups() -> List<Capacity> {
 test "each backup gives all that it can before the next, unless it's left out" {
   whole = plan_of(alder_and_three_backups(), ["alder"])
   expect whole.asks() == ["alder asks elm for 25 (+25)", "alder asks fir for 5 (+5)"]
-  expect whole.uncovered == 0
+  expect whole.marks() == ["unmarked", "unmarked"]
+  expect whole.uncovered == 0 and whole.why().is_empty()
 
   without_elm = plan_of(alder_and_three_backups(), ["alder"], left_out: ["elm"])
   expect without_elm.asks() == ["alder asks fir for 10 (+10)"] and without_elm.uncovered == 20
+  expect without_elm.why() == ["20 backup_left_out (elm)"]
 }
 
 fn backups_with_promises() -> List<Capacity> {
@@ -38,6 +48,15 @@ fn backups_with_promises() -> List<Capacity> {
 test "capacity that's promised to nobody goes first, even at a lab that's suggested later" {
   found = plan_of(backups_with_promises(), ["alder"])
   expect found.asks() == ["alder asks elm for 10 (+10)", "alder asks cedar for 40 (+5)"]
+  expect found.marks() == ["birch", "unmarked"]
+}
+
+test "a mark counts the plan's other lines, and a promise that's more than its lab now runs" {
+  oak = capacity("oak", 1, 0)
+  elm = capacity("elm", 0, 30, [relies(oak, 11)])
+  network = [capacity("alder", 10, 0), capacity("birch", 10, 0), elm, oak]
+  expect plan_of(network, ["alder"]).marks() == ["unmarked"]
+  expect plan_of(network, ["alder", "birch"]).marks() == ["oak birch", "oak alder"]
 }
 
 fn two_gaps_and_one_backup() -> List<Capacity> {
@@ -49,11 +68,14 @@ test "two gaps share one backup, and someone has to be able to sign in at both e
   both = plan_of(network, closed)
   expect both.asks() == ["alder asks elm for 30 (+30)", "birch asks elm for 10 (+10)"]
   expect both.uncovered == 20 and plan_of(network, closed.reversed()) == both
+  expect both.why() == ["20 no_room ()"]
 
   one = plan_of(network, closed, unstaffed: ["birch"])
   expect one.asks() == ["alder asks elm for 30 (+30)"] and one.uncovered == 30
+  expect one.why() == ["30 asker_unstaffed (birch)"]
   neither = plan_of(network, closed, unstaffed: ["birch", "elm"])
   expect neither.lines.is_empty() and neither.uncovered == 60
+  expect neither.why() == ["30 asker_unstaffed (birch)", "30 backup_unstaffed (elm)"]
 }
 
 fn alder_has_two_backups() -> List<Capacity> {
@@ -66,6 +88,7 @@ test "a lab can move to a backup that's left out, to make room for another" {
   (left_out, asked) = each(("cedar", "elm"), ("elm", "cedar"))
   found = plan_of(alder_has_two_backups(), ["alder", "birch"], left_out: [left_out])
   expect found.asks() == ["birch asks {asked} for 30 (+30)"] and found.uncovered == 0
+  expect found.marks() == ["alder"]
 
   neither = plan_of(alder_has_two_backups(), ["alder", "birch"], left_out: ["cedar", "elm"])
   expect neither.lines.is_empty() and neither.uncovered == 30
@@ -136,6 +159,19 @@ fn expect_best_plan(network: [Capacity], given: Circumstances) {
 
   expect closure.outcome(after, closed).uncovered() == found.uncovered
   expect found.uncovered == today.uncovered() - gives.sum()
+  for line in found.lines {
+    backup = after.first_where(it => it.lab == line.backup) else never
+    others = backup.promises.map(it => copy it.lab.id).filter(id => id != line.asker.id).sorted()
+    expect found.mark(line).map(labs => ids_of(labs).sorted())
+      == if backup.promised() > backup.spare { some(others) } else { none }
+  }
+
+  // The reasons add up, and each is what would be gained if it were gone.
+  expect found.reasons.sum(reason => reason.samples) == found.uncovered
+  with_all = plan_of(network, closed, unstaffed: unstaffed)
+  expect found.uncovered - with_all.uncovered == found.blamed_on(:backup_left_out)
+  with_backups_staffed = plan_of(network, closed, unstaffed: unstaffed.filter(id => closed.has(id)))
+  expect with_all.uncovered - with_backups_staffed.uncovered == found.blamed_on(:backup_unstaffed)
 
   // Each backup in turn gives whatever more could be covered if its limit were raised.
   order = List
@@ -157,6 +193,10 @@ fn expect_best_plan(network: [Capacity], given: Circumstances) {
   for i in order { limit[i] = network[i].spare }
   expect most_covered(network, closed, gaps, limit)
     == today.needs.sum(need => need.daily) - found.uncovered
+}
+
+fn TestPlan.blamed_on(self, cause: Cause) -> Int {
+  @reasons.first_where(reason => reason.cause == cause)?.samples else 0
 }
 
 fn drawn_ids(edit rng: random.Rng, network: [Capacity], one_in: Int) -> List<Text> {
