@@ -102,6 +102,13 @@ p.alert { max-width: none }
 }
 @media print { .picker { display: none } .trial { display: block } }
 
+/* A trial's plan */
+.plan .skeleton { height: 6rem }
+.plan .outcome { display: block; max-width: none }
+.plan .outcome p { max-width: none }
+.plan .outcome ul { margin: .5rem 0 0 }
+.plan .outcome ul:empty { display: none }
+
 /* Where a test's samples would go */
 .flows .card + .card { margin-top: 1rem }
 .flows .card { --gap: .75rem; break-inside: avoid }

@@ -172,7 +172,7 @@ fn set_up_users(name: Str) -> Customer {
     staff_only: [
       "/_calls/people/*", "/_calls/labs/admit", "/_calls/labs/remove", "/_calls/trials/*",
       "/_calls/drills/*", "/_calls/catalog/entries", "/_calls/catalog/add",
-      "/_calls/catalog/remove",
+      "/_calls/catalog/remove", "/_calls/trial_plans/*",
     ],
     refused: [
       (signed_out, "/_calls/account/me"),

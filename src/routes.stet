@@ -17,6 +17,7 @@ import ./region
 import ./requests
 import ./reset
 import ./state { database }
+import ./trial_plans
 import ./trials
 
 // To keep one user from filling the server, add `calls_per_tenant` (`stet doc OVERLOAD`).
@@ -41,6 +42,7 @@ pub fn add(edit router: backend.Router) {
   region.add_routes(edit router)
   requests.add_routes(edit router)
   reset.add_routes(edit router)
+  trial_plans.add_routes(edit router)
   trials.add_routes(edit router)
   backend.add_sign_out(edit router, database)
   router.background(() => account_mail.send_codes(database))

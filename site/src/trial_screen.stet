@@ -8,13 +8,14 @@ import ./drill_list { Drills, SaveDrillDialog }
 import ./flows { Flows }
 import ./gaps { GapsTable }
 import ./layout { Shell }
+import ./plan_section { PlanSection }
 
-fn ids_in(closed: Str) -> List<Text> {
-  closed.split(',').list().filter(id => id != "").map(id => Text(id))
+fn ids_in(joined: Str) -> List<Text> {
+  joined.split(',').list().filter(id => id != "").map(id => Text(id))
 }
 
-// The closed labs' ids are in the address, so a trial can be sent to another coordinator.
-view TrialScreen(edit closed: Text = "") at "/trial" in Shell {
+// The labs' ids are in the address, so a trial and its plan can be sent to another coordinator.
+view TrialScreen(edit closed: Text = "", edit left_out: Text = "") at "/trial" in Shell {
   live trial = await Server.trials.run(ids_in(@closed))
   live labs = await Server.labs.cards()
   live unstaffed = await Server.labs.unstaffed()
@@ -36,7 +37,7 @@ view TrialScreen(edit closed: Text = "") at "/trial" in Shell {
       <button class="ghost" on.click={@is_saving = true}>
         <Icon name={icons.bookmark}/>"Save"
       </button>
-      <button on.click={@closed = ""}>"Start again"</button>
+      <button on.click={(@closed, @left_out) = ("", "")}>"Start again"</button>
     }
   </header>
   if @is_saving {
@@ -59,7 +60,14 @@ view TrialScreen(edit closed: Text = "") at "/trial" in Shell {
       if @trial.closed.is_empty() {
         <Drills/>
       } else {
-        <Results trial={@trial} unstaffed={@unstaffed}/>
+        <Results trial={@trial} unstaffed={@unstaffed}>
+          <PlanSection
+            labs={@labs}
+            closed_ids={network.ids_of(@trial.closed)}
+            left_out_ids={ids_in(@left_out)}
+            on.leave_out={@left_out = value.join(",")}
+          />
+        </Results>
       }
     </div>
   </div>
@@ -96,7 +104,8 @@ view AreaPicker(area: Area, closed: [Text], on.tick: (List<Text>, Bool)) {
   </div>
 }
 
-view Results(trial: Trial, unstaffed: [Text]) {
+// `children` is drawn under the gaps, if there are any.
+view Results(trial: Trial, unstaffed: [Text], children: view()) {
   live needs = trial.tests.flat_map(outcome => copy outcome.needs)
   live uncovered = @needs.sum(need => need.uncovered)
 
@@ -115,6 +124,7 @@ view Results(trial: Trial, unstaffed: [Text]) {
   }
   if @uncovered > 0 {
     <GapsTable trial={trial}/>
+    children()
   } else if not @needs.is_empty() {
     <p class="alert success">"Every listed sample has a backup with room for it."</p>
   }
