@@ -70,13 +70,14 @@ export mutation admit(coordinator: Staff, edit db: State, edit tx: Tx, seen: See
   notices.tell(db, edit tx, id, "Your lab has been admitted to the network")
 }
 
-// Turns down a lab that's waiting, or takes one out of the network. Its promises and requests end
-// with it, so that nobody goes on counting on a lab that has gone.
+// Turns down a lab that's waiting, or takes one out of the network. Its promises, requests and
+// proposals end with it, so that nobody goes on counting on a lab that has gone.
 export mutation remove(coordinator: Staff, edit db: State, edit tx: Tx, seen: Seen<ListedLab>) {
   id = seen.value.id
   lab = db.lab_to_decide_on(coordinator, id)
   seen.check_unchanged(ListedLab(id, lab))
   db.put_lab(id, Lab { ..lab, status: :removed })
+  db.drop_proposals(id)
   endings = db.end_all_of(coordinator, id)
   history.record_endings(edit db, edit tx, endings)
   match lab.status {

@@ -215,4 +215,5 @@ pub fn State.remove_listing(edit self, staff: LabStaff, test: Str) {
   }
 
   @listings.remove((staff.lab_id, test))
+  @drop_proposals(staff.lab_id, test: test)
 }

@@ -67,12 +67,17 @@ pub ListingIndexes is store.Indexes<(Text, Text), Listing> {
 
 pub type SomeSamples = Int where 1 <= it <= 1_000_000, "Enter a whole number from 1 to 1,000,000."
 
-// Who stands by for whom, and for which test. This is the key of both a request and a promise, so
-// two labs have at most one of each for a test.
+// Who stands by for whom, and for which test. This is the key of a proposal, a request and a
+// promise, so two labs have at most one of each for a test.
 pub data Pairing { backup_id: Text, test: Text, asker_id: Text }
 pub Pairing is Ordered, Json
 
 pub fn Pairing.involves(self, lab_id: Str) -> Bool { lab_id == @asker_id or lab_id == @backup_id }
+
+// With no test, any will do.
+pub fn Pairing.concerns(self, lab_id: Str, test: Str?) -> Bool {
+  @involves(lab_id) and (test is none or test == @test)
+}
 
 // `id` is that of the event that made it, which has the asker's note.
 pub data Request { id: Text, samples: SomeSamples, at: Moment }
@@ -119,6 +124,29 @@ pub data Event {
   side: Side,
   user_id: Text,
   at: Moment,
+}
+
+// ## Proposals
+
+pub type Answer = waiting | taken_up | dismissed
+
+// A coordinator's advice that a lab ask for this total. One that replaces it has a new `id`.
+pub data Proposal {
+  id: Text,
+  total: SomeSamples,
+  note: Note,
+  sender_id: Text,
+  at: Moment,
+  answer: Answer,
+}
+
+pub data ProposalIndexes { lab: store.Index<Text> }
+
+pub ProposalIndexes is store.Indexes<Pairing, Proposal> {
+  fn add_keys(edit self, pairing: Pairing, _proposal: Proposal) {
+    @lab.add(pairing.asker_id)
+    @lab.add(pairing.backup_id)
+  }
 }
 
 // ## Saved trials

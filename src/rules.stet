@@ -18,6 +18,7 @@ pub State is saved_state.Stored {
       listings: _,
       requests: _,
       promises: _,
+      proposals: _,
       history: _,
     } = after
 
@@ -40,6 +41,7 @@ pub State is saved_state.Stored {
     keep_lab_rules(before, after, author, edit tx)
     keep_promise_rules(before, after, author, edit tx)
     keep_history_rules(before, after, author, edit tx)
+    keep_proposal_rules(before, after, author, edit tx)
   }
 
   // A new release also tests these on the rows that it starts with.
@@ -61,6 +63,12 @@ pub State is saved_state.Stored {
       new_pairings_are_listed(before, after) and dropped_tests_have_no_pairings(before, after),
     )
     proved require kept_listings
+
+    kept_proposals = checks.keeps_rule(
+      "a proposal is between two labs that are in the network and list its test",
+      proposals_are_between_partners(before, after),
+    )
+    proved require kept_proposals
 
     // The proof for a release's start only goes through if it has this half of `is_valid` first.
     proved require if before.is_valid() and checks.have_passed() {
@@ -91,9 +99,11 @@ spec fn State.can_keep(self, pairing: Pairing) -> Bool {
   }
 }
 
-// A promise or a request is between two labs that are in the network, and both list its test.
+// A promise, a request or a proposal is between two labs in the network, and both list its test.
 spec fn State.is_between_partners(self, pairing: Pairing) -> Bool {
-  if @promises.row(pairing) is not none or @requests.row(pairing) is not none {
+  if @promises.row(pairing) is not none
+      or @requests.row(pairing) is not none
+      or @proposals.row(pairing) is not none {
     pairing.asker_id != pairing.backup_id
       and @labs.row(pairing.asker_id)?.status == :admitted
       and @labs.row(pairing.backup_id)?.status == :admitted

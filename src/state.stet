@@ -4,6 +4,8 @@ part access
 part gathering
 part history_rules
 part promising
+part proposal_rules
+part proposing
 part rules
 
 import calls
@@ -16,7 +18,8 @@ import ../share/network { Capacity, LabCard, Reliance }
 import ./roles { Role }
 import ./rows {
   Drill, Event, EventKind, Side, Figures, Lab, LabIndexes, Listing, ListingIndexes, Pairing,
-  Promise, PromiseIndexes, Request, RequestIndexes, SomeSamples, Seat, SeatIndexes, Step, UserName,
+  Promise, PromiseIndexes, Proposal, ProposalIndexes, Request, RequestIndexes, SomeSamples, Seat,
+  SeatIndexes, Step, UserName,
 }
 
 // Apart from `names`, the tables are private, so a query can only get rows from access.stet.
@@ -34,8 +37,9 @@ pub type State {
 
   requests: store.Table<Pairing, Request, store.InMemory, RequestIndexes> = store.Table(),
   promises: store.Table<Pairing, Promise, store.InMemory, PromiseIndexes> = store.Table(),
+  proposals: store.Table<Pairing, Proposal, store.InMemory, ProposalIndexes> = store.Table(),
 
-  // By lab and id. Each row belongs to that lab, and these are the only copies of anyone's notes.
+  // By lab and id. Each row belongs to that lab, and these are the only copies of labs' notes.
   history: store.Table<(Text, Text), Private<Event>> = store.Table(),
 
   drills: store.Table<Text, Drill> = store.Table(),  // by id

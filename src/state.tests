@@ -1,7 +1,7 @@
 // These tests break each rule in rules.stet on purpose. The mutations never do, so nothing else
 // would notice if a rule were weakened or removed.
 import ./labs { details_of }
-import ./rows { Figures, LabStatus }
+import ./rows { Answer, Figures, LabStatus }
 import ../share/network { Samples }
 
 // Ann works at Alder, Bo at Birch and Cy at Cedar. Di has asked to join Birch. Coco is the
@@ -384,4 +384,84 @@ test "both labs list a test that they have a promise or a request for" {
   before.listings.remove(("cedar", "lead"))
   expect broken_by("cy", before: before, db => db.requests.put(on_birch("cedar"), request(5)))
     == rule
+}
+
+// ## Proposals
+
+fn proposal(
+  answer: Answer = :waiting,
+  total: SomeSamples = 25,
+  sender_id: Str = "coco",
+) -> Proposal {
+  Proposal { id: "1", total, note: "", sender_id, at: Moment.epoch(), answer }
+}
+
+// Cedar has no promise here, and it's been proposed that it ask Birch for 25.
+fn with_proposal(answer: Answer = :waiting) -> State {
+  var sample = sample_state()
+  sample.promises.remove(on_birch("cedar"))
+  sample.proposals.insert(on_birch("cedar"), proposal(answer: answer))
+  sample
+}
+
+fn broken_by_putting(user_id: Str, before: State, row: Proposal) -> Text? {
+  broken_by(user_id, before: before, db => db.proposals.put(on_birch("cedar"), row))
+}
+
+const proposal_rule =
+  "only a coordinator makes a proposal, and only the lab that would ask answers it"
+
+test "only a coordinator makes a proposal, in their own name and for a new total" {
+  expect broken_by_putting("coco", each(sample_state(), with_proposal()), proposal(total: 9))
+    is none
+  sender = each("bo", "cy")
+  expect broken_by_putting(sender, sample_state(), proposal(sender_id: sender)) == proposal_rule
+  expect broken_by_putting("coco", sample_state(), proposal(sender_id: sender)) == proposal_rule
+  expect broken_by_putting("coco", with_proposal(answer: :dismissed), proposal()) == proposal_rule
+}
+
+test "only the lab that would ask answers a proposal, once, and without altering it" {
+  dismissed = proposal(answer: :dismissed)
+  expect broken_by_putting("cy", with_proposal(), dismissed) is none
+  expect broken_by_putting(each("ann", "bo", "coco"), with_proposal(), dismissed) == proposal_rule
+  expect broken_by_putting("cy", with_proposal(answer: :taken_up), dismissed) == proposal_rule
+  expect broken_by_putting("cy", with_proposal(), Proposal { ..dismissed, total: 9 })
+    == proposal_rule
+}
+
+test "a proposal is only taken up by making a request" {
+  asks = each(true, false)
+  broken = broken_by("cy", before: with_proposal(), db => {
+    db.proposals.put(on_birch("cedar"), proposal(answer: :taken_up))
+    if asks { db.requests.put(on_birch("cedar"), request(5)) }
+  })
+
+  expect if asks {
+    broken is none
+  } else {
+    broken == "a proposal is only taken up by making a request"
+  }
+}
+
+test "only a coordinator deletes a proposal, unless one of its labs stops listing the test" {
+  rule = "only a coordinator deletes a proposal, unless one of its labs stops listing the test"
+  (before, key) = (with_proposal(), on_birch("cedar"))
+  expect broken_by("coco", before: before, db => db.proposals.remove(key)) is none
+  expect broken_by(each("ann", "bo", "cy"), before: before, db => db.proposals.remove(key)) == rule
+  broken = broken_by("cy", before: before, db => {
+    db.listings.remove(("cedar", "lead"))
+    db.proposals.remove(key)
+  })
+
+  expect broken is none
+}
+
+test "a proposal is between two labs that are in the network and list its test" {
+  rule = "a proposal is between two labs that are in the network and list its test"
+  (before, removed) = (with_proposal(), lab_that_is(:removed, "cedar"))
+  expect broken_by("cy", before: before, db => db.listings.remove(("cedar", "lead"))) == rule
+  expect broken_by("coco", before: before, db => db.labs.put("cedar", removed)) == rule
+
+  key = each(on_birch("birch"), on_birch("elm"), Pairing { ..on_birch("cedar"), test: "radon" })
+  expect broken_by("coco", db => db.proposals.put(key, proposal())) == rule
 }
