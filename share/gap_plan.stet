@@ -3,6 +3,7 @@
 // A lab with a gap already sends all that it may to any backup that could take more. So a new
 // promise only helps by as much room as its backup can find, and it helps any such lab alike. The
 // plan therefore finds the room first, and then hands it out.
+import json { Json }
 import ./closure { Need }
 import ./matching
 import ./network { Capacity, LabCard, Reliance, Samples }
@@ -40,6 +41,12 @@ pub data TestPlan {
   uncovered: Int,
   reasons: List<Reason>,
 }
+
+pub Line is Json
+pub Overbooking is Json
+pub Cause is Json
+pub Reason is Json
+pub TestPlan is Json
 
 // The other labs counting on a line's backup, or none if the line isn't marked.
 pub fn TestPlan.mark(self, line: Line) -> List<LabCard>? {

@@ -1,4 +1,5 @@
 // The network as plain values, which the store hands out and the page shows.
+import json { Json }
 import unicode
 
 // Samples a day. The limit is far above any lab's, and keeps a region's totals from overflowing.
@@ -17,6 +18,7 @@ pub fn name_key(name: Str) -> Text {
 
 // What anyone with an account may know of a lab that's in the network.
 pub data LabCard { key id: Text, name: Text, town: Text, area: Text }
+pub LabCard is Json
 
 pub fn LabCard.area_key(self) -> Text { name_key(@area) }
 

@@ -252,6 +252,17 @@ pub fn State.own_promise(self, staff: LabStaff, pairing: Pairing) -> Promise {
   fail calls.not_found("That promise no longer stands.")
 }
 
+// ## Proposals
+// A proposal is only seen by coordinators, and by the lab that would ask.
+
+pub fn State.all_proposals(self, _coordinator: Staff) -> List<(Pairing, Proposal)> {
+  @proposals.all().to_list()
+}
+
+pub fn State.proposal_to_delete(self, _coordinator: Staff, pairing: Pairing) -> Proposal {
+  @proposals.get(pairing) else fail calls.not_found("That proposal has already gone.")
+}
+
 // ## History
 
 // This is the only way to look inside a row of the history, as a claim in main.stet says.

@@ -9,10 +9,12 @@ import ./listings { ListedTest, coliform, list_test, nitrate }
 import ./main { play }
 import ./people { id_of, invited }
 import ./promises { standing }
-import ./requests { agree, asked, nitrate_lab }
-import ./rows { Figures, TestName }
+import ./requests { Asked, agree, asked, newest_terms, nitrate_lab }
+import ./rows { Figures, Note, TestName }
 import ./drills
 import ./catalog
+import ./proposals
+import ./trial_plans { send_plan, sending }
 
 // This fails if a user can see or change what's another's, or use what's only for staff. It finds
 // each export by itself, and whatever the app is meant to share is listed here.
@@ -65,6 +67,9 @@ test "only two labs can tell what one wrote to the other" with scenarios {
       () => alder.staff.post_call(Server.requests.ask(birch.id, nitrate, 20, "Our audit failed")),
     )
 
+    _ = outsiders[1].send(sending([alder]))
+    guess = Seen.of(Asked { ..newest_terms(birch).asked, samples: 30 })
+    for outsider in outsiders { _ = outsider.post_call(Server.requests.decline(guess)) }
     try_hard_writes(outsiders, birch)
   })
 }
@@ -114,6 +119,7 @@ fn try_hard_writes(outsiders: [TestClient], lab: TestLab) {
       Server.labs.update(Edit.of(details_of("Cedar"), details_of("Cedar", "Uplands")))
     )
     _ = outsider.post_call(Server.drills.save([lab.id], "Flood"))
+    _ = outsider.post_call(Server.trial_plans.send([lab.id], [], Seen.of(Text("some-plan"))))
     _ = outsider.post_call(Server.colleagues.ask_to_join(lab.id))
   }
 }
@@ -162,7 +168,8 @@ fn set_up_users(name: Str) -> Customer {
   // someone who's in already, which works any number of times.
   lab.staff.send(Server.colleagues.let_in(colleague))
   lab.staff.send(Server.colleagues.remove(stranger))
-  change_tests(name, lab, partner)
+  make_proposal(name, lab, partner)
+  change_tests(lab, partner)
   make_promises(name, lab, partner)
   admin.send(Server.drills.save([lab.id], "Flood at {name}"))
   _ = admitted_lab("late-{name}")
@@ -172,7 +179,8 @@ fn set_up_users(name: Str) -> Customer {
     staff_only: [
       "/_calls/people/*", "/_calls/labs/admit", "/_calls/labs/remove", "/_calls/trials/*",
       "/_calls/drills/*", "/_calls/catalog/entries", "/_calls/catalog/add",
-      "/_calls/catalog/remove", "/_calls/trial_plans/*",
+      "/_calls/catalog/remove", "/_calls/trial_plans/*", "/_calls/proposals/list",
+      "/_calls/proposals/delete",
     ],
     refused: [
       (signed_out, "/_calls/account/me"),
@@ -196,16 +204,21 @@ fn applicant_at(lab: TestLab, name: Str) -> TestClient {
   applicant
 }
 
-fn change_tests(name: Str, lab: TestLab, partner: TestLab) {
+// This comes before any other test is listed, or the plan would name the other customer's labs.
+fn make_proposal(name: Str, lab: TestLab, partner: TestLab) {
+  own_test = TestName.of("Traces of {name}") else panic("that's short enough")
+  signed_in("admin").send(Server.catalog.add(own_test))
+  list_test(lab, own_test, 2, 2)
+  list_test(partner, own_test, 2, 2)
+  send_plan([lab], Note.of("To {name}") else panic("that's short enough"))
+}
+
+fn change_tests(lab: TestLab, partner: TestLab) {
   list_test(lab, nitrate, 4, 4)
   list_test(partner, nitrate, 4, 4)
   list_test(lab, coliform, 2, 2)
   seen = ListedTest { test: coliform, figures: Figures { daily: 2, spare: 2 } }
   lab.staff.send(Server.listings.remove(Seen.of(seen)))
-
-  own_test = TestName.of("Traces of {name}") else panic("that's short enough")
-  signed_in("admin").send(Server.catalog.add(own_test))
-  list_test(lab, own_test, 2, 2)
 }
 
 // Takes each step once, and leaves a promise and a request each way.

@@ -12,7 +12,7 @@ import ./requests { agree, newest_terms, nitrate_lab }
 with scenarios
 
 // The first line of each mail that someone has been sent since then.
-fn mail_to(name: Str, since: Checkpoint) -> List<Text> {
+pub fn mail_to(name: Str, since: Checkpoint) -> List<Text> {
   wait(1m)
   since.outgoing_calls("MAIL {name}@example.com").map(call => Text(call.body.lines()[0]))
 }

@@ -2,17 +2,20 @@
 // when it succeeds.
 part of state
 
-// Returns whether the proposal is new. One for the same total is left alone, however it was
-// answered.
-pub fn State.propose(edit self, _coordinator: Staff, pairing: Pairing, proposal: Proposal) -> Bool {
-  spec is_new = (old @proposals).row(pairing)?.total != proposal.total
-  claim result == is_new and @proposals.differs_only_at(old @proposals, pairing)
-  claim @proposals.row(pairing)
-    == if is_new { some(proposal) } else { (old @proposals).row(pairing) }
+// Saves these proposals, and returns the keys of those that are new. One whose total is the same
+// as before is left alone, however it was answered.
+pub fn State.propose(
+  edit self,
+  _coordinator: Staff,
+  proposals: [(Pairing, Proposal)],
+) -> List<Pairing> {
+  fresh = proposals.filter(((pairing, it)) => @proposals.get(pairing)?.total != it.total)
+  for (pairing, proposal) in fresh { @proposals.put(pairing, proposal) }
+  fresh.map(((pairing, _)) => copy pairing)
+}
 
-  if @proposals.get(pairing)?.total == proposal.total { return false }
-  @proposals.put(pairing, proposal)
-  true
+pub fn State.is_met(self, pairing: Pairing, proposal: Proposal) -> Bool {
+  @promised(pairing) >= proposal.total
 }
 
 pub fn State.delete_proposal(edit self, _coordinator: Staff, pairing: Pairing) {

@@ -44,10 +44,10 @@ pub fn promised_by(lab: TestLab) -> List<Text> {
   own_nitrate(lab).promises.map(it => "{it.lab.name} {it.samples}")
 }
 
-pub fn set_figures(lab: TestLab, daily: Samples, spare: Samples) {
-  ours = own_nitrate(lab)
+pub fn set_figures(lab: TestLab, daily: Samples, spare: Samples, test: Str = nitrate) {
+  ours = lab.staff.send(Server.planning.plan(test)).ours
   change = Edit.of(Figures { daily: ours.daily, spare: ours.spare }, Figures { daily, spare })
-  _ = lab.staff.send(Server.listings.update(nitrate, change))
+  _ = lab.staff.send(Server.listings.update(test, change))
 }
 
 // Returns the words with which the server refuses a call.

@@ -13,6 +13,7 @@ import ./notices
 import ./people
 import ./planning
 import ./promises
+import ./proposals
 import ./region
 import ./requests
 import ./reset
@@ -39,6 +40,7 @@ pub fn add(edit router: backend.Router) {
   people.add_routes(edit router)
   planning.add_routes(edit router)
   promises.add_routes(edit router)
+  proposals.add_routes(edit router)
   region.add_routes(edit router)
   requests.add_routes(edit router)
   reset.add_routes(edit router)

@@ -1,12 +1,16 @@
+import calls { ExportCall }
 import test_tabs { BrowserTab, becomes_true, css }
-import server/scenarios { anonymous }
+import server/scenarios { anonymous, checkpoint, wait }
 import ./account { signed_in }
+import ./colleagues { colleague_at }
 import ./labs { TestLab, waiting_lab }
 import ./listings { coliform, list_test }
 import ./main { play }
+import ./notices { mail_to }
 import ./people { id_of }
+import ./proposals
 import ./region { arsenic, arsenic_lab, wend_valley }
-import ./requests { agree, asking }
+import ./requests { agree, asking, set_figures }
 
 with scenarios
 
@@ -78,6 +82,9 @@ test "the plan follows who can sign in, and not the order of ticking" with test_
     at_elm = "Arsenic: 30 would fit at Elm, but nobody can sign in there to answer."
     expect becomes_true(5s, () => lines(tab).is_empty())
     expect staying(tab) == ["60 would stay uncovered", at_birch, at_elm]
+    expect not tab.is_visible("Send the plan")
+    expect signed_in("admin").send(sending([alder, birch])) fails e
+      and e.message == "This plan has nothing to send."
   })
 }
 
@@ -127,5 +134,119 @@ test "only a coordinator sees a plan, and it has only the network's labs" {
 
     [only] = signed_in("admin").send(showing).tests else never
     expect only.lines.is_empty() and only.uncovered == 30
+  })
+}
+
+// ## Sending it
+
+// The call that would send the plan as it is now.
+pub fn sending(closed: [TestLab], note: Note = "") -> ExportCall<Int> {
+  plan = signed_in("admin").send(Server.trial_plans.show(ids(closed), []))
+  Server.trial_plans.send(ids(closed), [], Seen.of(plan.digest), note)
+}
+
+pub fn send_plan(closed: [TestLab], note: Note = "") {
+  _ = signed_in("admin").send(sending(closed, note))
+}
+
+// The coordinators' list, as in ["Alder Elm 25 waiting"].
+pub fn proposed() -> List<Text> {
+  listed = signed_in("admin").send(Server.proposals.list())
+  listed.map(it => "{it.asker} {it.backup} {it.proposed.total} {it.status.name}")
+}
+
+const proposal_mail = "A coordinator proposes that your lab ask for more backup."
+
+test "a sending mails each of a closed lab's staff once, and sending it again does nothing"
+    with test_tabs {
+  play(() => {
+    Copse { alder, elm, .. } = copse()
+    _ = colleague_at(alder, "di")
+    list_test(alder, coliform, 8, 0)
+    list_test(elm, coliform, 0, 8)
+    wait(1m)
+
+    (since, tab) = (checkpoint(), trial_tab([alder]))
+    tab.type("Note to the closed labs (optional)", "Spring flood")
+    expect proposed().is_empty() and mail_to("alder", since).is_empty()
+    tab.click("Send the plan")
+    expect tab.is_visible("Sent 3 new proposals.")
+    expect proposed() == ["Alder Elm 25 waiting", "Alder Elm 8 waiting", "Alder Fir 5 waiting"]
+    expect tab.texts(css(".stats dd")) == ["58", "20", "38"]
+
+    first = signed_in("admin").send(Server.proposals.list())
+    expect first.all(it => it.note == "Spring flood" and it.sender == "Admin")
+    tab.click("Send the plan")
+    expect tab.is_visible("All of that has been proposed already, so nothing was sent.")
+    expect signed_in("admin").send(Server.proposals.list()) == first
+    for name in ["alder", "di"] { expect mail_to(name, since) == [proposal_mail] }
+    for name in ["cedar", "elm", "fir"] { expect mail_to(name, since).is_empty() }
+    expect since.outgoing_calls("MAIL di@example.com")[0].body.lines()[1..]
+      == ["", "Sign in to see more: https://app.example"]
+  })
+}
+
+test "only a lab with a new total is mailed again" {
+  play(() => {
+    (alder, birch) = (arsenic_lab("Alder", 30, 0), arsenic_lab("Birch", 30, 0))
+    elm = arsenic_lab("Elm", 0, 40)
+    send_plan([alder, birch])
+    set_figures(elm, 0, 45, arsenic)
+    wait(1m)
+
+    since = checkpoint()
+    send_plan([alder, birch])
+    expect proposed() == ["Alder Elm 30 waiting", "Birch Elm 15 waiting"]
+    expect mail_to("alder", since).is_empty() and mail_to("birch", since) == [proposal_mail]
+  })
+}
+
+test "the server sends nothing if the plan isn't the one that was seen, even in a mark" {
+  play(() => {
+    (Copse { alder, elm, fir, .. }, birch) = (copse(), arsenic_lab("Birch", 9, 0))
+    agree(birch, fir, 5, arsenic)
+    seen = sending([alder])
+    match each(0..3) {
+      0 => set_figures(elm, 0, 15, arsenic)
+      1 => disable("fir")
+      else => agree(birch, fir, 6, arsenic)
+    }
+
+    expect signed_in("admin").send(seen) fails e and e.message.starts_with("The plan has changed")
+    expect alder.staff.send(sending([alder])) fails e and e.kind is :forbidden
+    expect proposed().is_empty()
+  })
+}
+
+test "a coordinator whose plan changes as they look at it has to press again" with test_tabs {
+  play(() => {
+    Copse { alder, elm, .. } = copse()
+    tab = trial_tab([alder])
+    tab.type("Note to the closed labs (optional)", "Spring flood")
+    set_figures(elm, 0, 15, arsenic)
+    if each(false, true) { wait(5s) }  // The screen may or may not have caught up.
+    tab.click("Send the plan")
+    wait(5s)
+    expect proposed().is_empty()
+    expect lines(tab) == ["Arsenic Alder Elm 15 15", "Arsenic Alder Fir 10 10"]
+    expect staying(tab)[0] == "5 would stay uncovered"
+
+    tab.click("Send the plan")
+    expect proposed() == ["Alder Elm 15 waiting", "Alder Fir 10 waiting"]
+    expect signed_in("admin").send(Server.proposals.list())[0].note == "Spring flood"
+  })
+}
+
+test "leaving a lab out keeps the note, and the new plan is sent at the first press"
+    with test_tabs {
+  play(() => {
+    tab = trial_tab([copse().alder])
+    tab.type("Note to the closed labs (optional)", "x".repeat(501))
+    leave_out(tab, "Elm")
+    tab.click("Send the plan")
+    expect tab.is_visible("Keep the note to 500 characters.") and proposed().is_empty()
+    tab.type("Note to the closed labs (optional)", "")
+    tab.click("Send the plan")
+    expect proposed() == ["Alder Fir 10 waiting"]
   })
 }

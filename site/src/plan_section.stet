@@ -1,11 +1,14 @@
 // Who should ask whom to close a trial's gaps, and what would still be uncovered.
+import calls
 import fields
 import locale
 import text_search
 import extra/data_table
 import widgets/combobox
+import widgets/toasts
 import ../../share/gap_plan { Reason, TestPlan }
 import ../../share/network { LabCard }
+import ../../src/rows { Note }
 import ../../src/trial_plans { TrialPlan }
 
 // The plan isn't awaited with the screen, so it doesn't hold up the trial.
@@ -16,6 +19,7 @@ pub view PlanSection(
   on.leave_out: List<Text>,
 ) {
   live plan = Server.trial_plans.show(closed_ids, left_out_ids)
+  var note = ""  // This outlasts each plan, so that leaving out another lab doesn't clear it.
 
   <section class="plan stack">
     <hgroup>
@@ -27,7 +31,14 @@ pub view PlanSection(
       left_out_ids={left_out_ids}
       on.change={on.leave_out(value)}
     />
-    if @plan is some(plan) { <Plan plan={plan}/> } else { <div class="skeleton"></div> }
+    if @plan is some(plan) {
+      <Plan plan={plan}/>
+      if plan.tests.any(test => not test.lines.is_empty()) {
+        <SendForm digest={plan.digest} closed_ids={closed_ids} left_out_ids={left_out_ids} note={edit @note}/>
+      }
+    } else {
+      <div class="skeleton"></div>
+    }
   </section>
 }
 
@@ -71,6 +82,32 @@ view Plan(plan: TrialPlan) {
       }
     </ul>
   </div>
+}
+
+// This isn't a dialog, which would hide a change to the plan.
+view SendForm(digest: Text, closed_ids: List<Text>, left_out_ids: List<Text>, edit note: Text) {
+  live decision = calls.deciding_on(digest)
+
+  <form
+    on.submit={
+      count = await Server.trial_plans.send(closed_ids, left_out_ids, @decision.seen, form)
+      @note = ""
+      if count > 0 {
+        toasts.show("Sent {count.with_noun("new proposal", "new proposals")}.", kind: :success)
+      } else {
+        toasts.show("All of that has been proposed already, so nothing was sent.")
+      }
+    }
+  >
+    <div class="hinted">
+      <label>
+        "Note to the closed labs (optional)"
+        <textarea name="note" rows="2" value={edit @note}></textarea>
+      </label>
+      <small class="muted">"Each line becomes a proposal to its closed lab. It commits nobody."</small>
+    </div>
+    <footer><button class="primary">"Send the plan"</button></footer>
+  </form>
 }
 
 fn names(labs: [LabCard]) -> Text { locale.list(labs.map(lab => copy lab.name)) }
