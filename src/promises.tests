@@ -10,8 +10,8 @@ import ./rows { Figures }
 
 with scenarios
 
-pub fn standing(asker: TestLab, backup: TestLab, samples: Int) -> Seen<Standing> {
-  pairing = Pairing { backup_id: backup.id, test: nitrate, asker_id: asker.id }
+pub fn standing(asker: TestLab, backup: TestLab, samples: Int, test: Str = nitrate) -> Seen<Standing> {
+  pairing = Pairing { backup_id: backup.id, test, asker_id: asker.id }
   Seen.of(Standing { pairing, samples })
 }
 

@@ -10,6 +10,7 @@ import ./home_screen
 import ./lab_screen
 import ./labs_screen
 import ./people_screen
+import ./proposals_screen
 import ./requests_screen
 import ./reset_screens
 import ./sign_in { Welcome }

@@ -37,6 +37,9 @@ pub view Shell(children: view()) in Layout {
           <NavLink sections={["trial"]} href="/trial">
             <Icon name={icons.waves}/>"Trial closure"
           </NavLink>
+          <NavLink sections={["proposals"]} href="/proposals">
+            <Icon name={icons.send}/>"Proposals"
+          </NavLink>
         }
         if @me.lab is not none or not @me.is_coordinator {
           <NavLink sections={["", "tests"]} href="/">
