@@ -263,6 +263,35 @@ pub fn State.proposal_to_delete(self, _coordinator: Staff, pairing: Pairing) -> 
   @proposals.get(pairing) else fail calls.not_found("That proposal has already gone.")
 }
 
+// Those that a lab has yet to answer, and that its promises haven't met.
+pub fn State.waiting_proposals(self, staff: LabStaff) -> List<(Pairing, Proposal)> {
+  @proposals
+    .all_with_key(it => it.lab, staff.lab_id)
+    .to_list()
+    .filter(((pairing, proposal)) => { @is_offered_to(staff, pairing, proposal) })
+}
+
+pub fn State.proposal_to_answer(self, staff: LabStaff, pairing: Pairing) -> Proposal {
+  if @proposals.get(pairing) is some(proposal) and @is_offered_to(staff, pairing, proposal) {
+    return proposal
+  }
+
+  fail calls.not_found("That proposal is no longer waiting.")
+}
+
+fn State.is_offered_to(self, staff: LabStaff, pairing: Pairing, proposal: Proposal) -> Bool {
+  staff.lab_id == pairing.asker_id
+    and proposal.answer is :waiting
+    and not @is_met(pairing, proposal)
+}
+
+// The promise that taking up a proposal would replace, or 0, and the most that can be asked for.
+pub fn State.request_limits(self, staff: LabStaff, pairing: Pairing) -> (Int, Int) {
+  _ = @proposal_to_answer(staff, pairing)
+  Pairing { asker_id, backup_id, test } = pairing
+  (@promised(pairing), min(@figures(asker_id, test).daily, @figures(backup_id, test).spare))
+}
+
 // ## History
 
 // This is the only way to look inside a row of the history, as a claim in main.stet says.

@@ -9,11 +9,11 @@ import ./listings { ListedTest, coliform, list_test, nitrate }
 import ./main { play }
 import ./people { id_of, invited }
 import ./promises { standing }
+import ./proposals { taking_up, to_ask }
 import ./requests { Asked, agree, asked, newest_terms, nitrate_lab }
 import ./rows { Figures, Note, TestName }
 import ./drills
 import ./catalog
-import ./proposals
 import ./trial_plans { send_plan, sending }
 
 // This fails if a user can see or change what's another's, or use what's only for staff. It finds
@@ -205,12 +205,17 @@ fn applicant_at(lab: TestLab, name: Str) -> TestClient {
 }
 
 // This comes before any other test is listed, or the plan would name the other customer's labs.
+// It takes up one proposal, and leaves another waiting.
 fn make_proposal(name: Str, lab: TestLab, partner: TestLab) {
   own_test = TestName.of("Traces of {name}") else panic("that's short enough")
   signed_in("admin").send(Server.catalog.add(own_test))
   list_test(lab, own_test, 2, 2)
   list_test(partner, own_test, 2, 2)
-  send_plan([lab], Note.of("To {name}") else panic("that's short enough"))
+  note = Note.of("To {name}") else panic("that's short enough")
+  send_plan([lab], note)
+  lab.staff.send(taking_up(partner, 1))
+  signed_in("admin").send(Server.proposals.delete(to_ask(partner)))
+  send_plan([lab], note)
 }
 
 fn change_tests(lab: TestLab, partner: TestLab) {

@@ -13,13 +13,15 @@ pub fn own_email(tx: Tx) -> Text {
   tx.members.get(tx.user_id)?.name else panic("a user is a member")
 }
 
-// The counts are of the requests for backup, and the people, that are waiting for the lab's answer.
+// The counts are of the requests, the proposals and the people that are waiting for the lab's
+// answer.
 pub data MyLab {
   id: Text,
   name: Text,
   status: LabStatus,
   is_confirmed: Bool,
   to_answer: Int = 0,
+  proposals: Int = 0,
   to_let_in: Int = 0,
 }
 
@@ -49,7 +51,12 @@ fn my_lab(db: State, user: User) -> MyLab? {
   asked_for = MyLab { id: lab_id, name: lab.details.name, status: lab.status, is_confirmed }
   if not is_confirmed { return asked_for }
   staff = db.lab_staff(user)
-  MyLab { ..asked_for, to_answer: db.count_to_answer(staff), to_let_in: db.count_to_let_in(staff) }
+  MyLab {
+    ..asked_for,
+    to_answer: db.count_to_answer(staff),
+    proposals: db.waiting_proposals(staff).size,
+    to_let_in: db.count_to_let_in(staff),
+  }
 }
 
 // The page calls this twice: the first call mails a code, and the second brings it. Without that, a

@@ -10,7 +10,12 @@ import ./rows { Figures }
 
 with scenarios
 
-pub fn standing(asker: TestLab, backup: TestLab, samples: Int, test: Str = nitrate) -> Seen<Standing> {
+pub fn standing(
+  asker: TestLab,
+  backup: TestLab,
+  samples: Int,
+  test: Str = nitrate,
+) -> Seen<Standing> {
   pairing = Pairing { backup_id: backup.id, test, asker_id: asker.id }
   Seen.of(Standing { pairing, samples })
 }

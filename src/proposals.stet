@@ -1,8 +1,9 @@
-// The proposals that sending a plan has made, as coordinators follow them up.
+// The proposals that sending a plan has made. Labs answer them, and coordinators follow them up.
 import calls { Seen }
-import server/backend { Staff }
+import server/backend { Staff, Tx, User }
 import ./account
-import ./rows { Pairing, Proposal }
+import ./requests
+import ./rows { Answer, Note, Pairing, Proposal, SomeSamples }
 import ./state { State }
 
 // A proposal as a person saw it.
@@ -14,7 +15,7 @@ fn Proposed.new(pairing: Pairing, proposal: Proposal) -> Proposed {
 
 pub type Status = waiting | taken_up | dismissed | met
 
-table status(answer: rows.Answer, is_met: Bool) -> Status {
+table status(answer: Answer, is_met: Bool) -> Status {
   _          | true => :met
   :waiting   | _    => :waiting
   :taken_up  | _    => :taken_up
@@ -43,6 +44,47 @@ fn describe(db: State, pairing: Pairing, proposal: Proposal) -> ListedProposal {
     at: proposal.at,
   }
 }
+
+// ## At the lab
+
+// `promised` is what the backup stands by for now, and `most` is the most that it can be asked for.
+pub data WaitingProposal { listed: ListedProposal, promised: Int, most: Int }
+
+// Gives the oldest first, as for requests.
+export query waiting(user: User, db: State) -> List<WaitingProposal> {
+  staff = db.lab_staff(user)
+  db.waiting_proposals(staff)
+    .sorted_by(((_, proposal)) => proposal.at)
+    .map(((pairing, proposal)) => {
+      (promised, most) = db.request_limits(staff, pairing)
+      WaitingProposal { listed: describe(db, pairing, proposal), promised, most }
+    })
+}
+
+// If the request is refused then nothing is saved, so the proposal goes on waiting.
+// allow(mass-assignment): The pairing is only a key to look up.
+export mutation take_up(
+  user: User,
+  edit db: State,
+  edit tx: Tx,
+  seen: Seen<Proposed>,
+  samples: SomeSamples,
+  note: Note = "",
+) {
+  (staff, pairing) = (db.lab_staff(user), seen.value.pairing)
+  seen.check_unchanged(Proposed(pairing, db.proposal_to_answer(staff, pairing)))
+  db.answer_proposal(staff, pairing, :taken_up)
+  requests.make(edit db, edit tx, staff, pairing, samples, note)
+}
+
+// allow(mass-assignment): The pairing is only a key to look up.
+export mutation dismiss(user: User, edit db: State, seen: Seen<Proposed>) {
+  (staff, pairing) = (db.lab_staff(user), seen.value.pairing)
+  seen.check_unchanged(Proposed(pairing, db.proposal_to_answer(staff, pairing)))
+  db.answer_proposal(staff, pairing, :dismissed)
+}
+
+// ## Following up
 
 export query list(coordinator: Staff, db: State) -> List<ListedProposal> {
   db.all_proposals(coordinator).map(((pairing, proposal)) => describe(db, pairing, proposal))

@@ -18,6 +18,17 @@ pub fn State.is_met(self, pairing: Pairing, proposal: Proposal) -> Bool {
   @promised(pairing) >= proposal.total
 }
 
+pub fn State.answer_proposal(edit self, staff: LabStaff, pairing: Pairing, answer: Answer) {
+  claim succeeds
+    == (staff.lab_id == pairing.asker_id
+      and (old @proposals).row(pairing) is some(proposal)
+      and proposal.answer is :waiting
+      and (old self).saved_promise(pairing) < proposal.total)
+  claim if succeeds { @proposals.row(pairing)?.answer == answer }
+
+  @proposals.put(pairing, Proposal { ..@proposal_to_answer(staff, pairing), answer })
+}
+
 pub fn State.delete_proposal(edit self, _coordinator: Staff, pairing: Pairing) {
   @proposals.remove(pairing)
 }

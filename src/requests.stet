@@ -62,7 +62,17 @@ export mutation ask(
 ) {
   _ = db.network_viewer(user)
   staff = db.lab_staff(user)
-  pairing = Pairing { backup_id, test, asker_id: staff.lab_id }
+  make(edit db, edit tx, staff, Pairing { backup_id, test, asker_id: staff.lab_id }, samples, note)
+}
+
+pub fn make(
+  edit db: State,
+  edit tx: Tx,
+  staff: LabStaff,
+  pairing: Pairing,
+  samples: SomeSamples,
+  note: Note,
+) {
   step = Step { kind: :asked, pairing, samples, note }
   id = tx.new_id()
   db.ask(staff, pairing, Request { id, samples, at: tx.now }, tx.members)

@@ -17,7 +17,7 @@ import server/store
 import ../share/network { Capacity, LabCard, Reliance }
 import ./roles { Role }
 import ./rows {
-  Drill, Event, EventKind, Side, Figures, Lab, LabIndexes, Listing, ListingIndexes, Pairing,
+  Answer, Drill, Event, EventKind, Side, Figures, Lab, LabIndexes, Listing, ListingIndexes, Pairing,
   Promise, PromiseIndexes, Proposal, ProposalIndexes, Request, RequestIndexes, SomeSamples, Seat,
   SeatIndexes, Step, UserName,
 }

@@ -1,7 +1,7 @@
 // These tests break each rule in rules.stet on purpose. The mutations never do, so nothing else
 // would notice if a rule were weakened or removed.
 import ./labs { details_of }
-import ./rows { Answer, Figures, LabStatus }
+import ./rows { Figures, LabStatus }
 import ../share/network { Samples }
 
 // Ann works at Alder, Bo at Birch and Cy at Cedar. Di has asked to join Birch. Coco is the

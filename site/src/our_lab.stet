@@ -56,6 +56,13 @@ view Notices(lab: MyLab) {
       </a>
     </p>
   }
+  if lab.proposals > 0 {
+    <p class="alert primary">
+      <a href="/requests">
+        "{lab.proposals.with_noun("proposal is", "proposals are")} waiting for us to take up or dismiss."
+      </a>
+    </p>
+  }
   if lab.to_let_in > 0 {
     <p class="alert">
       <a href="/labs/{lab.id}">

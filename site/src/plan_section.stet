@@ -8,7 +8,6 @@ import widgets/combobox
 import widgets/toasts
 import ../../share/gap_plan { Reason, TestPlan }
 import ../../share/network { LabCard }
-import ../../src/rows { Note }
 import ../../src/trial_plans { TrialPlan }
 
 // The plan isn't awaited with the screen, so it doesn't hold up the trial.
@@ -34,7 +33,12 @@ pub view PlanSection(
     if @plan is some(plan) {
       <Plan plan={plan}/>
       if plan.tests.any(test => not test.lines.is_empty()) {
-        <SendForm digest={plan.digest} closed_ids={closed_ids} left_out_ids={left_out_ids} note={edit @note}/>
+        <SendForm
+          digest={plan.digest}
+          closed_ids={closed_ids}
+          left_out_ids={left_out_ids}
+          note={edit @note}
+        />
       }
     } else {
       <div class="skeleton"></div>
@@ -104,7 +108,9 @@ view SendForm(digest: Text, closed_ids: List<Text>, left_out_ids: List<Text>, ed
         "Note to the closed labs (optional)"
         <textarea name="note" rows="2" value={edit @note}></textarea>
       </label>
-      <small class="muted">"Each line becomes a proposal to its closed lab. It commits nobody."</small>
+      <small class="muted">
+        "Each line becomes a proposal to its closed lab. It commits nobody."
+      </small>
     </div>
     <footer><button class="primary">"Send the plan"</button></footer>
   </form>
@@ -172,7 +178,9 @@ view LinesTable(tests: [TestPlan]) {
         "backup" => <div class="where">
           {row.backup}
           if mark_of(row, tests) is some(others) {
-            <small class="warning mark">"Would be overbooked. Also counted on by {names(others)}."</small>
+            <small class="warning mark">
+              "Would be overbooked. Also counted on by {names(others)}."
+            </small>
           }
         </div>
         else => "{@table.cell_text(row, field)}"

@@ -64,7 +64,9 @@ view Proposals() at "/proposals" in Shell {
   <header>
     <hgroup>
       <h1>"Proposals"</h1>
-      <p>"Every coordinator sees this list. A proposal is met while the promise is at least its total."</p>
+      <p>
+        "Every coordinator sees this list. A proposal is met while the promise is at least its total."
+      </p>
     </hgroup>
   </header>
   <DataTable table={@table} label="Proposals" empty="To make proposals, send a trial's plan.">

@@ -1,17 +1,21 @@
-// A lab's open requests, both ways, and what has happened before.
+// A lab's open requests, both ways, the proposals that it's been sent, and what has happened
+// before.
 import calls
 import widgets/dialog
 import widgets/relative_time { RelativeTime }
 import widgets/toasts
 import ../../src/history
 import ../../src/labs
+import ../../src/proposals
 import ../../src/requests { OpenRequest, Terms }
 import ./history_list { History }
 import ./layout { FormButtons, NoteField, Shell, UnstaffedMark }
 import ./meters { LoadBar, Slice }
+import ./proposal_cards { WaitingProposals }
 
 view Requests(before: Text? = none) at "/requests" in Shell {
   live open = await Server.requests.open()
+  live proposed = await Server.proposals.waiting()
   live past = await Server.history.list(before)
   live unstaffed = await Server.labs.unstaffed()
   live to_answer = @open.filter(request => request.is_ours_to_answer)
@@ -28,6 +32,9 @@ view Requests(before: Text? = none) at "/requests" in Shell {
       }
     </div>
   </section>
+  if not @proposed.is_empty() {
+    <WaitingProposals waiting={@proposed} unstaffed={@unstaffed}/>
+  }
   <section class="sent">
     <h2>"Waiting for a partner"</h2>
     if @sent.is_empty() {

@@ -31,7 +31,9 @@ view TrialScreen(edit closed: Text = "", edit left_out: Text = "") at "/trial" i
   <header>
     <hgroup>
       <h1>"Trial closure"</h1>
-      <p>"Tick the labs that would be closed. Nothing is changed, and no lab is told unless you send a plan."</p>
+      <p>
+        "Tick the labs that would be closed. Nothing is changed, and no lab is told unless you send a plan."
+      </p>
     </hgroup>
     if not @closed_ids.is_empty() {
       <button class="ghost" on.click={@is_saving = true}>
