@@ -10,7 +10,7 @@ import ./main { play }
 import ./people { id_of, invited }
 import ./promises { standing }
 import ./proposals { taking_up, to_ask }
-import ./requests { Asked, agree, asked, newest_terms, nitrate_lab }
+import ./requests { Asked, Terms, agree, asked, newest_terms, nitrate_lab }
 import ./rows { Figures, Note, TestName }
 import ./drills
 import ./catalog
@@ -71,6 +71,41 @@ test "only two labs can tell what one wrote to the other" with scenarios {
     guess = Seen.of(Asked { ..newest_terms(birch).asked, samples: 30 })
     for outsider in outsiders { _ = outsider.post_call(Server.requests.decline(guess)) }
     try_hard_writes(outsiders, birch)
+  })
+}
+
+test "no other lab can tell that a proposal was sent, even its backup" with scenarios {
+  set_time_limit(5m)
+  two_worlds.run(play, worlds => {
+    (alder, birch) = (nitrate_lab("Alder", 40, 0), nitrate_lab("Birch", 0, 30))
+    outsiders = [birch.staff, nitrate_lab("Cedar", 9, 0).staff, joined("di"), anonymous()]
+    (admin, call) = (signed_in("admin"), sending([alder], "Spring flood"))
+    _ = worlds.secretly(owner: admin, outsiders: outsiders, () => admin.post_call(call))
+    try_hard_writes(outsiders, alder)
+  })
+}
+
+test "a coordinator can't tell the size or the note of a request that takes one up" with scenarios {
+  set_time_limit(5m)
+  two_worlds.run(play, worlds => {
+    (alder, birch) = (nitrate_lab("Alder", 40, 0), nitrate_lab("Birch", 0, 30))
+    admin = signed_in("admin")
+    _ = admin.send(sending([alder]))
+    seen = to_ask(birch)
+    _ = worlds.secretly_either(
+      owner: alder.staff,
+      outsiders: [admin],
+      () => alder.staff.post_call(Server.proposals.take_up(seen, 30, "Our roof leaks")),
+      () => alder.staff.post_call(Server.proposals.take_up(seen, 20, "Our audit failed")),
+    )
+
+    _ = admin.send(sending([alder]))
+    terms = newest_terms(birch)
+    guess = Terms { ..terms, asked: Asked { ..terms.asked, samples: 30 } }
+    listing = ListedTest { test: nitrate, figures: Figures { daily: 0, spare: 30 } }
+    _ = admin.post_call(Server.requests.accept(Seen.of(guess)))
+    _ = admin.post_call(Server.listings.remove(Seen.of(listing)))
+    try_hard_writes([admin], birch)
   })
 }
 

@@ -3,16 +3,19 @@
 import calls { Edit, ExportCall, Seen }
 import tasks
 import test_tabs { becomes_true, css }
-import server/scenarios { TestClient, kill, start, wait }
+import server/scenarios { TestClient, checkpoint, kill, start, wait }
 import ./account { signed_in }
 import ./colleagues { colleague_at }
 import ./labs { TestLab, listed }
-import ./listings { nitrate }
+import ./listings { ListedTest, nitrate }
 import ./main { play }
-import ./people { id_of }
+import ./notices { mail_to }
+import ./people { id_of, invited }
 import ./promises { standing }
-import ./requests { agree, asked, asking, nitrate_lab, promised_by }
+import ./proposals { taking_up, to_ask }
+import ./requests { agree, asked, asking, newest_terms, nitrate_lab, promised_by }
 import ./rows { Figures }
+import ./trial_plans { proposed, send_plan, sending }
 
 with scenarios
 
@@ -107,6 +110,56 @@ test "a request that's sent as a lab's last person is disabled either stands or 
       expect won[1] and alder.staff.send(Server.labs.unstaffed()) == [copy birch.id]
       expect alder.staff.send(Server.requests.open()).is_empty() != won[0]
     })
+  })
+}
+
+test "two coordinators who send the same plan at once cause one proposal, and one mail" {
+  play(() => {
+    (alder, _) = (nitrate_lab("Alder", 40, 0), nitrate_lab("Birch", 0, 30))
+    (admin, (coco, _), call) = (signed_in("admin"), invited("coco", :coordinator), sending([alder]))
+    wait(1m)
+    since = checkpoint()
+    simulate(only: [], () => {
+      expect race(admin, call, coco, call) == [true, true]
+      expect proposed() == ["Alder Birch 30 waiting"] and mail_to("alder", since).size == 1
+    })
+  })
+}
+
+test "a plan that's sent as its backup stops listing the test leaves no proposal" {
+  play(() => {
+    (alder, birch) = (nitrate_lab("Alder", 40, 0), nitrate_lab("Birch", 0, 30))
+    (admin, call) = (signed_in("admin"), sending([alder]))
+    listing = Seen.of(ListedTest { test: nitrate, figures: Figures { daily: 0, spare: 30 } })
+    simulate(only: [], () => {
+      expect race(admin, call, birch.staff, Server.listings.remove(listing))[1]
+      expect proposed().is_empty()
+    })
+  })
+}
+
+test "a proposal is either taken up or dismissed, and never both" {
+  play(() => {
+    (alder, birch) = (nitrate_lab("Alder", 40, 0), nitrate_lab("Birch", 0, 30))
+    di = colleague_at(alder, "di")
+    send_plan([alder])
+    (taking, dismissing) = (taking_up(birch, 30), Server.proposals.dismiss(to_ask(birch)))
+    simulate(only: [], () => {
+      won = race(alder.staff, taking, di, dismissing)
+      expect won[0] != won[1] and birch.staff.send(Server.requests.open()).is_empty() == won[1]
+      expect proposed() == ["Alder Birch 30 {if won[0] { "taken_up" } else { "dismissed" }}"]
+    })
+  })
+}
+
+test "a proposal is taken up together with its request, even if the server crashes" {
+  play(() => {
+    (alder, birch) = (nitrate_lab("Alder", 40, 0), nitrate_lab("Birch", 0, 30))
+    send_plan([alder])
+    taking = taking_up(birch, 30)
+    _ = simulate(() => alder.staff.post_call(taking))
+    is_asked = not birch.staff.send(Server.requests.open()).is_empty()
+    expect proposed() == ["Alder Birch 30 {if is_asked { "taken_up" } else { "waiting" }}"]
   })
 }
 
@@ -268,6 +321,30 @@ fn expect_same_figures(labs: [TestLab], admin: TestClient, model: Model) {
   expect areas.sorted() == ["{lowlands.0} {lowlands.1}", "{uplands.0} {uplands.1}"]
 }
 
+// Sends the plan for Alder and Birch, and has every line of it asked for and accepted.
+fn expect_plan_comes_true(labs: [TestLab], admin: TestClient, model: Model) {
+  (closed, cedar) = (labs[..2], labs[2])
+  ids = closed.map(lab => copy lab.id)
+  [plan] = admin.send(Server.trial_plans.show(ids, [])).tests else return
+  if not plan.lines.is_empty() { send_plan(closed) }
+  expect_same_figures(labs, admin, model)
+
+  for request in cedar.staff.send(Server.requests.open()).filter(it => it.is_ours_to_answer) {
+    cedar.staff.send(Server.requests.decline(Seen.of(request.terms.asked)))
+  }
+
+  for asker in closed {
+    for waiting in asker.staff.send(Server.proposals.waiting()) {
+      seen = waiting.listed.proposed
+      asker.staff.send(Server.proposals.take_up(Seen.of(seen), seen.total))
+      cedar.staff.send(Server.requests.accept(Seen.of(newest_terms(cedar))))
+    }
+  }
+
+  needs = admin.send(Server.trials.run(ids)).tests[0].needs
+  expect needs.sum(need => need.uncovered) == plan.uncovered
+}
+
 test "the server allows what a plain model does, and shows the same figures" (moves: Moves) {
   set_time_limit(5m)
   play(() => {
@@ -296,5 +373,7 @@ test "the server allows what a plain model does, and shows the same figures" (mo
       expect is_allowed == model.play(move)
       expect_same_figures(labs, admin, model)
     }
+
+    expect_plan_comes_true(labs, admin, model)
   })
 }
