@@ -1,5 +1,5 @@
 #!/usr/bin/env python3
-"""Fills the built server with a large region, and checks a trial's totals and each screen's time."""
+"""Fills the built server with a large region, and checks trials, plans and each screen's time."""
 import http.client, json, os, random, re, subprocess, sys, time, uuid
 
 LABS, TESTS, AREAS = 100, 10, 10
@@ -122,6 +122,46 @@ def check_tangle(admin, labs, test):
     admin.call("drills/save", closed_ids=closed_ids, name="Flood")
     uncovered = sum(need["uncovered"] for of_test in needs.values() for need in of_test)
     assert admin.timed("drills/risks")["saved"][0]["uncovered"] == uncovered
+
+    # With the later backups left out, the others only find room by moving labs along to those.
+    gaps = {lab: need["uncovered"] for lab in closed for need in needs[test] if is_at(need, lab)}
+    asked, left_out = backups[: LABS // 4], backups[LABS // 4 :]
+    choice = {"closed_ids": closed_ids, "left_out_ids": [lab.lab_id for lab in left_out]}
+    plan = admin.timed("trial_plans/show", **choice)
+    [of_test] = [it for it in plan["tests"] if it["test"] == test]
+    added = sum(line["adds"] for line in of_test["lines"])
+    assert 0 < added == sum(gaps.values()) - of_test["uncovered"]
+
+    # A lab's new promises pass through a node of their own, which holds them to its gap.
+    new = {(lab, ("new", lab)): gap for lab, gap in gaps.items()}
+    new |= {(("new", lab), backup): MOST_SAMPLES for lab in closed for backup in asked}
+    most = most_covered(daily | {("new", lab): 0 for lab in closed}, spare, promised | new)
+    assert of_test["uncovered"] == sum(daily.values()) - most
+    check_plan_comes_true(admin, labs, plan, choice)
+
+
+def is_at(need, lab):
+    return need["lab"]["id"] == lab.lab_id
+
+
+def check_plan_comes_true(admin, labs, plan, choice):
+    count = sum(len(test["lines"]) for test in plan["tests"])
+    assert admin.timed("trial_plans/send", **choice, seen=plan["digest"], note="🌊" * 500) == count
+    assert len(admin.timed("proposals/list")) == count
+    labs[0].timed("proposals/waiting")
+
+    by_id = {lab.lab_id: lab for lab in labs}
+    for asker in labs:
+        for waiting in asker.call("proposals/waiting"):
+            seen = waiting["listed"]["proposed"]
+            asker.call("proposals/take_up", seen=seen, samples=seen["total"])
+            backup = by_id[seen["pairing"]["backup_id"]]
+            backup.call("requests/accept", seen=backup.call("requests/open")[0]["terms"])
+
+    outcomes = admin.call("trials/run", closed_ids=choice["closed_ids"])["tests"]
+    left = {it["test"]: sum(need["uncovered"] for need in it["needs"]) for it in outcomes}
+    assert all(left[it["test"]] == it["uncovered"] for it in plan["tests"])
+    assert {it["status"] for it in admin.call("proposals/list")} == {"met"}
 
 
 def main():
