@@ -108,6 +108,8 @@ p.alert { max-width: none }
 .plan .outcome p { max-width: none }
 .plan .outcome ul { margin: .5rem 0 0 }
 .plan .outcome ul:empty { display: none }
+.plan form { max-width: none }
+@media print { .plan form { display: none } }
 
 /* Where a test's samples would go */
 .flows .card + .card { margin-top: 1rem }
