@@ -209,7 +209,18 @@ fn pass_on(shared: [Load], askers: [Capacity]) -> List<Load> {
   loads
 }
 
-pub fn limits_of(loads: [Load], askers: [Capacity]) -> Limits {
+// A trial as a routing, with a row for each lab in `capacities`.
+pub fn Outcome.as_routing(self, capacities: [Capacity], closed: [Text]) -> (Limits, Grid) {
+  proved require network.has_no_repeats(capacities) and are_possible(@loads, capacities, closed)
+  claim result.0.suit_backups(result.1)
+
+  askers = capacities.filter(it => closed.has(it.lab.id))
+  (limits, sent) = (limits_of(@loads, askers), grid_of(@loads, askers))
+  proof grid_follows_loads(@loads, @loads, askers, limits, sent)
+  (limits, sent)
+}
+
+fn limits_of(loads: [Load], askers: [Capacity]) -> Limits {
   claim are_limits_of(result, loads, askers)
 
   Limits {
@@ -219,7 +230,7 @@ pub fn limits_of(loads: [Load], askers: [Capacity]) -> Limits {
   }
 }
 
-pub fn grid_of(loads: [Load], askers: [Capacity]) -> Grid {
+fn grid_of(loads: [Load], askers: [Capacity]) -> Grid {
   claim result.size == loads.size and every i, load in loads { load.has_row(result[i], askers) }
 
   loads.map(load => askers.map(asker => load.call_from(asker.lab.id)?.taken else 0))

@@ -239,13 +239,59 @@ fn Limits.could_take(self, sent: Grid, backup: Int, lab: Int) -> Int {
 
 // ## Room for new promises
 
+// They're the same, except that these backups may have less room.
+pub spec fn Limits.is_tighter_than(self, other: Limits, backups: [Int]) -> Bool {
+  @daily == other.daily
+    and @promised == other.promised
+    and @room.size == other.room.size
+    and every i, room in @room {
+      room == other.room[i] or (room < other.room[i] and backups.has(i))
+    }
+}
+
+// `after` is within these limits, and covers each lab for just as much as `before` does.
+pub spec fn Limits.can_reroute(self, before: Grid, after: Grid) -> Bool {
+  @suit_backups(after) and every lab in 0..@daily.size { cover(after, lab) == cover(before, lab) }
+}
+
 // Takes up to `wanted` out of the room of these backups, and returns how much it found. Each gives
 // all that it can before the next, and labs move to their other backups to let it.
 pub fn Limits.set_aside(edit self, edit sent: Grid, backups: [Int], wanted: Int) -> Int {
+  proved require @suit_backups(sent) and wanted >= 0
+  claim 0 <= result <= wanted and @room.sum() == (old @room).sum() - result
+  claim @is_tighter_than(old self, backups) and @can_reroute(old sent, sent)
+
+  // If that's less than was wanted, no other way of moving the labs would free more.
+  claim if result < wanted {
+    every tighter: Limits {
+      every other: Grid {
+        if tighter.is_tighter_than(old self, backups) and tighter.can_reroute(old sent, other) {
+          tighter.room.sum() >= @room.sum()
+        }
+      }
+    }
+  }
+
   var found = 0
   while found < wanted {
+    invariant 0 <= found <= wanted and @room.sum() == (old @room).sum() - found
+    invariant @is_tighter_than(old self, backups) and @can_reroute(old sent, sent)
+
     ways = @find_ways(sent)
-    backup = backups.first_where(it => ways.openings[it] is not :blocked) else break
+    backup = backups.first_where(it => ways.openings[it] is not :blocked) else {
+      prove every tighter: Limits {
+        every other: Grid {
+          if tighter.is_tighter_than(old self, backups) and tighter.can_reroute(old sent, other) {
+            tighter.room.sum() >= @room.sum()
+          }
+        }
+      } by {
+        none_frees_more(self, sent, ways, tighter, other)
+      }
+
+      return found
+    }
+
     @make_room(edit sent, ways, backup, wanted - found)
     freed = min(wanted - found, @room_left(sent, backup))
     @room[backup] -= freed

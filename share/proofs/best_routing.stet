@@ -76,3 +76,53 @@ proof fn rows_add_up(less: [List<Samples>], more: [List<Samples>], ways: Ways) {
 
   if less.size > 0 { rows_add_up(less[1..], more[1..], ways) }
 }
+
+// ## Setting room aside
+// The stuck labs already send all that they may to the backups that aren't blocked, and fill the
+// others. So whatever covers them as well needs as much room at the blocked ones.
+
+proof fn none_frees_more(limits: Limits, sent: Grid, ways: Ways, tighter: Limits, other: Grid) {
+  require limits.suit_backups(sent) and ways.are_all_for(limits, sent, [])
+  require tighter.daily == limits.daily and tighter.promised == limits.promised
+  require tighter.can_reroute(sent, other)
+  require every i, opening in ways.openings {
+    opening is :blocked or tighter.room[i] == limits.room[i]
+  }
+
+  claim tighter.room.sum() >= limits.room.sum()
+
+  prove every i in 0..sent.size {
+    from_stuck(other[i], ways) + limits.room[i] <= from_stuck(sent[i], ways) + tighter.room[i]
+  } by {
+    if ways.openings[i] is :blocked {
+      prove from_stuck(other[i], ways) <= other[i].sum()
+      prove from_stuck(sent[i], ways) == sent[i].sum()
+    } else {
+      prove from_stuck(other[i], ways) <= from_stuck(sent[i], ways)
+    }
+  }
+
+  rooms_add_up(other, limits.room, sent, tighter.room, ways)
+  stuck_cover_adds_up(limits, sent, ways)
+  stuck_cover_adds_up(tighter, other, ways)
+}
+
+proof fn rooms_add_up(
+  less: [List<Samples>],
+  with_less: [Samples],
+  more: [List<Samples>],
+  with_more: [Samples],
+  ways: Ways,
+) {
+  require less.size == with_less.size == more.size == with_more.size
+  require every i, row in less {
+    from_stuck(row, ways) + with_less[i] <= from_stuck(more[i], ways) + with_more[i]
+  }
+
+  claim less.sum(row => from_stuck(row, ways)) + with_less.sum()
+    <= more.sum(row => from_stuck(row, ways)) + with_more.sum()
+
+  if less.size > 0 {
+    rooms_add_up(less[1..], with_less[1..], more[1..], with_more[1..], ways)
+  }
+}

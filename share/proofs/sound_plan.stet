@@ -1,0 +1,158 @@
+// What's claimed of a plan.
+part of gap_plan
+
+// ## The lines
+
+// It raises this backup's promise to this asker, within the figures of both.
+pub spec fn Line.joins(self, asker: LabCard, daily: Int, backup: Capacity) -> Bool {
+  promised = backup.promises.first_where(it => it.lab.id == asker.id)?.samples else 0
+  @asker == asker
+    and @daily == daily
+    and @backup == backup.lab
+    and @adds > 0
+    and @total == promised + @adds
+    and @total <= min(daily, backup.spare)
+}
+
+// A closed lab asks an open one that isn't left out, and someone can sign in at both.
+pub spec fn Circumstances.allow(self, asker_id: Text, backup_id: Text) -> Bool {
+  @closed.has(asker_id)
+    and not (@closed.has(backup_id) or @left_out.has(backup_id))
+    and not (@unstaffed.has(asker_id) or @unstaffed.has(backup_id))
+}
+
+pub spec fn have_no_repeats(lines: [Line]) -> Bool {
+  lines.all_distinct(line => (line.asker.id, line.backup.id))
+}
+
+pub spec fn are_allowed(lines: [Line], capacities: [Capacity], given: Circumstances) -> Bool {
+  have_no_repeats(lines) and every line in lines {
+    given.allow(line.asker.id, line.backup.id) and any asker in capacities {
+      any backup in capacities { line.joins(asker.lab, asker.daily, backup) }
+    }
+  }
+}
+
+pub spec fn added_for(lines: [Line], lab_id: Text) -> Int {
+  lines.filter(line => line.asker.id == lab_id).sum(line => line.adds)
+}
+
+pub spec fn are_within_gaps(lines: [Line], capacities: [Capacity], closed: [Text]) -> Bool {
+  any today: Outcome {
+    today.is_right_for(capacities, closed)
+      and every need in today.needs { added_for(lines, need.lab.id) <= need.uncovered }
+  }
+}
+
+spec fn are_handed_out(lines: [Line], offers: [Offer], gaps: [Need]) -> Bool {
+  have_no_repeats(lines)
+    and (every gap in gaps { added_for(lines, gap.lab.id) <= gap.uncovered })
+    and every line in lines {
+      any gap in gaps {
+        any offer in offers { line.joins(gap.lab, gap.daily, offer.backup) }
+      }
+    }
+}
+
+// ## With every line accepted
+
+// `after` has the same figures, a promise for each of its lines, and its other promises as they
+// were.
+pub spec fn has_accepted(after: Capacity, before: Capacity, lines: [Line]) -> Bool {
+  theirs = lines.filter(line => line.backup.id == before.lab.id)
+  has_figures =
+    after.lab == before.lab and after.daily == before.daily and after.spare == before.spare
+  has_new = every line in theirs {
+    any it in after.promises { line.becomes(it) }
+  }
+
+  has_old = every it in before.promises {
+    after.promises.has(it) or any line in theirs { line.asker.id == it.lab.id }
+  }
+
+  has_no_others = every it in after.promises {
+    before.promises.has(it) or any line in theirs { line.becomes(it) }
+  }
+
+  has_figures
+    and has_new
+    and has_old
+    and has_no_others
+    and after.promises.all_distinct(it => it.lab.id)
+}
+
+pub spec fn Line.becomes(self, promise: Reliance) -> Bool {
+  promise.lab == @asker and promise.samples == @total and promise.daily == @daily
+}
+
+pub spec fn are_overbookings(found: [Overbooking], after: [Capacity], lines: [Line]) -> Bool {
+  over = after.filter(it => {
+    it.promises.sum(promise => promise.samples) > it.spare
+      and any line in lines { line.backup.id == it.lab.id }
+  })
+
+  found.size == over.size and every i, it in found {
+    it.backup_id == over[i].lab.id and it.counting == over[i].promises.map(promise => promise.lab)
+  }
+}
+
+// Once each backup has accepted its lines, the same trial leaves as many uncovered as the plan
+// says.
+pub spec fn TestPlan.comes_true(self, capacities: [Capacity], closed: [Text]) -> Bool {
+  any after: List<Capacity> {
+    after.size == capacities.size
+      and (every i, before in capacities { has_accepted(after[i], before, @lines) })
+      and are_overbookings(@overbooked, after, @lines)
+      and any trial: Outcome {
+        trial.is_right_for(after, closed) and @uncovered == trial.needs.sum(need => need.uncovered)
+      }
+  }
+}
+
+// ## Lemmas
+
+spec fn are_needs_of(needs: [Need], capacities: [Capacity], closed: [Text]) -> Bool {
+  needs.all_distinct(need => need.lab.id) and every need in needs {
+    need.uncovered >= 0
+      and closed.has(need.lab.id)
+      and any it in capacities { it.lab == need.lab and it.daily == need.daily }
+  }
+}
+
+proof fn handed_out_is_allowed(
+  lines: [Line],
+  offers: [Offer],
+  gaps: [Need],
+  needs: [Need],
+  capacities: [Capacity],
+  given: Circumstances,
+) {
+  require are_handed_out(lines, offers, gaps) and are_needs_of(needs, capacities, given.closed)
+  require every gap in gaps { needs.has(gap) and not given.unstaffed.has(gap.lab.id) }
+  require every it in offers {
+    capacities.has(it.backup) and given.standing(it.backup.lab.id) == :available
+  }
+
+  claim are_allowed(lines, capacities, given)
+  claim every need in needs { added_for(lines, need.lab.id) <= need.uncovered }
+}
+
+proof fn stay_within_gaps(lines: [Line], today: Outcome, capacities: [Capacity], closed: [Text]) {
+  require today.is_right_for(capacities, closed)
+  require every need in today.needs { added_for(lines, need.lab.id) <= need.uncovered }
+  claim are_within_gaps(lines, capacities, closed)
+}
+
+proof fn plan_comes_true(
+  found: TestPlan,
+  trial: Outcome,
+  after: List<Capacity>,
+  capacities: [Capacity],
+  closed: [Text],
+) {
+  require after.size == capacities.size and are_overbookings(found.overbooked, after, found.lines)
+  require every i, before in capacities { has_accepted(after[i], before, found.lines) }
+  require trial.is_right_for(after, closed)
+  require found.uncovered == trial.needs.sum(need => need.uncovered)
+  claim found.comes_true(capacities, closed)
+}
