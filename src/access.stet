@@ -265,6 +265,16 @@ pub fn State.proposal_to_delete(self, _coordinator: Staff, pairing: Pairing) -> 
 
 // Those that a lab has yet to answer, and that its promises haven't met.
 pub fn State.waiting_proposals(self, staff: LabStaff) -> List<(Pairing, Proposal)> {
+  claim every pairing: Pairing {
+    result.any(row => row.0 == pairing)
+      == (pairing.asker_id == staff.lab_id
+        and @proposals.row(pairing) is some(it)
+        and it.answer is :waiting
+        and @saved_promise(pairing) < it.total)
+  }
+
+  claim every (pairing, proposal) in result { @proposals.row(pairing) == proposal }
+
   @proposals
     .all_with_key(it => it.lab, staff.lab_id)
     .to_list()

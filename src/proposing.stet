@@ -1,5 +1,5 @@
-// How a proposal is made, answered and removed. Like the steps in promising.stet, each one claims
-// when it succeeds.
+// How a proposal is made, answered and removed. The rules would all hold if nothing were done, so
+// these claim what they do.
 part of state
 
 // Saves these proposals, and returns the keys of those that are new. One whose total is the same
@@ -9,12 +9,43 @@ pub fn State.propose(
   _coordinator: Staff,
   proposals: [(Pairing, Proposal)],
 ) -> List<Pairing> {
+  proved require every (pairing, _) in proposals { @may_pair(pairing) and @both_list(pairing) }
+  claim if (old self).is_valid() { @is_valid() }
+  claim every pairing: Pairing {
+    result.has(pairing) == any (key, it) in proposals {
+      key == pairing and (old @proposals).row(key)?.total != it.total
+    }
+  }
+
+  claim every pairing: Pairing {
+    if result.has(pairing) {
+      @proposals.row(pairing) is some(it)
+        and proposals.has((pairing, it))
+        and (old @proposals).row(pairing)?.total != it.total
+    } else {
+      @proposals.row(pairing) == (old @proposals).row(pairing)
+    }
+  }
+
   fresh = proposals.filter(((pairing, it)) => @proposals.get(pairing)?.total != it.total)
-  for (pairing, proposal) in fresh { @proposals.put(pairing, proposal) }
+  for done, (pairing, proposal) in fresh {
+    invariant every key: Pairing {
+      if any i in 0..done { fresh[i].0 == key } {
+        any i in 0..done { fresh[i].0 == key and @proposals.row(key) == fresh[i].1 }
+      } else {
+        @proposals.row(key) == (old @proposals).row(key)
+      }
+    }
+
+    @proposals.put(pairing, proposal)
+  }
+
   fresh.map(((pairing, _)) => copy pairing)
 }
 
 pub fn State.is_met(self, pairing: Pairing, proposal: Proposal) -> Bool {
+  claim result == (@saved_promise(pairing) >= proposal.total)
+
   @promised(pairing) >= proposal.total
 }
 

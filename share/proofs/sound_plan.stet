@@ -38,6 +38,7 @@ pub spec fn added_for(lines: [Line], lab_id: Text) -> Int {
 }
 
 pub spec fn are_within_gaps(lines: [Line], capacities: [Capacity], closed: [Text]) -> Bool {
+  opaque
   any today: Outcome {
     today.is_right_for(capacities, closed)
       and every need in today.needs { added_for(lines, need.lab.id) <= need.uncovered }
@@ -99,6 +100,7 @@ pub spec fn are_overbookings(found: [Overbooking], after: [Capacity], lines: [Li
 // Once each backup has accepted its lines, the same trial leaves as many uncovered as the plan
 // says.
 pub spec fn TestPlan.comes_true(self, capacities: [Capacity], closed: [Text]) -> Bool {
+  opaque
   any after: List<Capacity> {
     after.size == capacities.size
       and (every i, before in capacities { has_accepted(after[i], before, @lines) })
