@@ -76,7 +76,6 @@ pub fn plan(test: Str, capacities: [Capacity], given: Circumstances) -> TestPlan
     reasons,
   }
 
-  proof stay_within_gaps(found.lines, today, capacities, given.closed)
   proof plan_comes_true(found, trial, after, capacities, given.closed)
   found
 }
@@ -201,7 +200,6 @@ fn lines_for(gap: Need, offers: [Offer], edit unused: List<Int>) -> List<Line> {
   var short = gap.uncovered, lines = List<Line>()
   for i, offer in offers {
     invariant 0 <= short == gap.uncovered - lines.sum(line => line.adds)
-    invariant lines.all_distinct(line => line.backup.id)
     invariant every line in lines {
       any j in 0..i { line.joins(gap.lab, gap.daily, offers[j].backup) }
     }

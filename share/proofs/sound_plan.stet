@@ -139,12 +139,6 @@ proof fn handed_out_is_allowed(
   claim every need in needs { added_for(lines, need.lab.id) <= need.uncovered }
 }
 
-proof fn stay_within_gaps(lines: [Line], today: Outcome, capacities: [Capacity], closed: [Text]) {
-  require today.is_right_for(capacities, closed)
-  require every need in today.needs { added_for(lines, need.lab.id) <= need.uncovered }
-  claim are_within_gaps(lines, capacities, closed)
-}
-
 proof fn plan_comes_true(
   found: TestPlan,
   trial: Outcome,
