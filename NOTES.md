@@ -70,7 +70,7 @@ Who may see and do what
 - In a trial, a promise counts for no more than the closed lab's daily samples, which may have fallen since it asked.
 - A backup's room left in a trial is its spare capacity less what it really takes. A lab with more cover than it needs may send some of its backups nothing.
 - Suggestions go by the samples that a lab has promised for that test, and not by its share of its capacity. Open requests don't count. A tie goes to the lab with more to spare.
-- A network lab where nobody can sign in is marked "Nobody can sign in" in the list of labs, on its page, beside its promises and open requests, and where it's a backup or has room left in a trial. Someone who has only asked to join it doesn't count, and nobody outside the network is told.
+- A network lab where nobody can sign in is marked "Nobody can sign in" in the list of labs, on its page, beside its promises, open requests and proposals, and where it's a backup or has room left in a trial. Someone who has only asked to join it doesn't count, and nobody outside the network is told.
 - Such a lab's promises and open requests stand, and count in every figure. Partners can still answer, withdraw, reduce or end them.
 - A saved trial keeps only which labs were ticked, and not which were left out of its plan. It's shared by all coordinators.
 - If there isn't room for every gap, the plan gives it to the labs that registered first.

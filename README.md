@@ -3,7 +3,7 @@
 Drinking water labs agree here to stand by for each other, and find out before the flood whether they're all counting on the same spare capacity.
 
 - **A lab** lists its tests, with daily samples and spare capacity. It's offered the partners who have promised the least, asks them to stand by, and accepts or declines their requests. It sees how much of its cover is firm, and how much other labs are counting on too.
-- **A coordinator** admits labs, ticks any of them as closed, and sees which tests would go uncovered, where, and why.
+- **A coordinator** admits labs, ticks any of them as closed, and sees which tests would go uncovered, where, and why. A plan says who should ask whom to close those gaps. Once it's sent, each closed lab can take up its proposals or dismiss them, and coordinators follow them in a list.
 
 NOTES.md has the rules, and the questions that the brief left open.
 
@@ -22,13 +22,14 @@ For every mutation (src/rules.stet and src/history_rules.stet):
 - Only someone who works at the lab that was asked can make or raise a promise, and only to the number that was asked for.
 - Only that lab can decline a request. Only the lab that asked can withdraw it, or a coordinator who removes one of the two.
 - No single promise ever exceeds its lab's spare capacity, whether the promise or the capacity changes.
-- Every promise and request is between two different labs that are in the network, and both list its test. So a removed lab is left with none.
+- Every promise, request and proposal is between two different labs that are in the network, and both list its test. So a removed lab is left with none.
 - Only a lab's staff change its details or its tests, or ask in its name. Only a coordinator admits or removes a lab. Nobody lets their own account into a lab that already exists.
 - A lab is only admitted if someone who works there can sign in, and the last such person can't leave it. A coordinator can still remove or disable them. No request is made to a lab while nobody there can sign in.
 - Only its two labs can reduce or end a promise, unless a coordinator has removed one of them.
 - Each promise and each request that changes gets an entry in both labs' histories, and in no other lab's. Each entry has the step that was really taken, its number of samples, and who took it. History is never altered.
+- Only a coordinator makes or replaces a proposal, and never with the total that it already has. Only the staff of the lab that would ask take it up or dismiss it, and taking it up always makes a request. Only a coordinator deletes one, unless one of its labs stops listing the test (src/proposal_rules.stet).
 
-Those rules would hold if everything were refused. So each step, from asking to ending a promise, and changing or dropping a listed test, is also proved to be refused exactly when NOTES.md forbids it (src/promising.stet). The checks before that, such as for a screen that's out of date, are only tested.
+Those rules would hold if everything were refused. So each step, from asking to ending a promise, and changing or dropping a listed test, is also proved to be refused exactly when NOTES.md forbids it (src/promising.stet). So is answering a proposal (src/proposing.stet). The checks before that, such as for a screen that's out of date, are only tested.
 
 For a trial, from the saved rows to the server's reply (src/gathering.stet, share/closure.stet, share/routing.stet and src/trials.stet):
 - It closes just the network's labs that were ticked. It works from every listing and promise in the network, each counted once, and from nothing else.
@@ -38,12 +39,22 @@ For a trial, from the saved rows to the server's reply (src/gathering.stet, shar
 - No other way of sending the samples within those limits would cover more.
 - No closed lab is covered for less than if each backup were shared in proportion, with each share rounded by less than one sample. Which way a share is rounded is only tested.
 
+For a trial's plan, from the saved rows and accounts to each test's lines (src/trial_plans.stet and share/gap_plan.stet):
+- Each line has a closed lab ask an open one that wasn't left out, and someone can sign in at both. It raises their promise by as much as it says, to no more than the asker runs or the backup has to spare.
+- A lab's lines together add no more than a trial leaves it short of.
+- With each line's total in place of today's promise, a trial leaves exactly as many uncovered as the plan says. That's because the plan runs that trial to get its figure.
+- The backups that it lists as overbooked are just those in its lines that would then have promised more than they have to spare, each with all the labs counting on it.
+
+A plan with no lines would meet all of that. That it closes as much as it could is only tested, apart from the search below.
+
 For suggestions, from the saved rows and accounts to the plan that the query returns (src/planning.stet):
 - A lab is offered all the network's labs that could stand by for more of that test and have someone who can sign in, and no others. Each comes with its saved figures and promises, and the least promised is first.
 
 And in smaller functions:
 - Of two partners that have promised the same, the one with more to spare is first (share/matching.stet).
 - Cover that's worked out as firm survives any trial on the same figures in which the lab's backups stay open (share/proofs/firm_cover.stet).
+- The room that a plan's search finds at some backups is really free, with every closed lab covered for as much as before. If it finds less than it looked for, no way of moving those labs would free more (share/routing.stet).
+- A lab is offered just its own proposals that are unanswered and aren't met (src/access.stet).
 - The labs that are listed for marking "Nobody can sign in" are just the network's labs where that's so, and the list is empty for someone outside the network (src/access.stet).
 - A row of history, where the notes are, is only opened on behalf of the lab that it belongs to, or by the rules, which show it to nobody (src/main.stet).
 
@@ -51,25 +62,27 @@ The proofs take Stet's word for its store and for who is signed in. A claim abou
 
 ## What's checked at run time
 - The rules for mutations also run on every change, which isn't saved if it breaks one. That check counts the new history entries, and only the proof matches each change to its own.
-- A new release tests the rows that it starts with against the rules on capacity, the network and listed tests. It doesn't test older history.
+- A new release tests the rows that it starts with against the rules on capacity, the network and listed tests, which cover proposals too. It doesn't test older history.
 - Only a coordinator can set someone else's name, and no two labs in the network have the same name, however it's capitalized. These two aren't proved.
 
 ## What's only tested
 - Everything that the page shows. Page tests compare its figures, lists and drawings with answers worked out by hand.
 - The figures that come after the proofs: a lab's overview and cover, the shared capacity, the risks of areas and saved trials, and the room that a trial leaves. A plain model checks much of that on random steps, and that the server allows each step that it should (src/routes.tests).
 - That a trial's search ends, and is quick, and that the order of ticking doesn't change its answer. Trials are also compared with two separate models (share/closure.tests and test/large_region.py).
-- That the queries for suggestions and for the marks hand today's rows and accounts to the proved functions. Since they read the accounts, an open screen follows other people's changes to them every 2 seconds, and not at once.
+- That a plan has every test with a gap, closes as much as it could, adds just what it gains, and uses the backups in the right order, whatever the order of ticking. Its reasons and each line's mark are only tested too, and so is its speed. A separate model checks most of that on random regions (share/gap_plan.tests), and another checks a region of 100 labs.
+- That a sending is refused if the plan has changed, and saves each line with its total. Tests also take whole plans through asking and accepting, and run the trial again.
+- That the queries for suggestions, for a trial's plan and for the marks hand today's rows and accounts to the proved functions. Since they read the accounts, an open screen follows other people's changes to them every 2 seconds, and not at once.
 - That names which differ only in spaces or invisible characters count as the same.
 - Labs' names in a reply, the wording of the history, the note that's saved with a step, and all mail.
-- Who may see what, and that only a coordinator runs a trial. src/access.tests tries each route as a stranger, a newcomer and someone who has left, apart from what it lists as shared. It also checks that no reply tells a third lab or a coordinator an open request's note or size, or tells someone outside the network a lab's figures, or that nobody there can sign in.
+- Who may see what, and that only a coordinator runs a trial or lists the proposals. src/access.tests tries each route as a stranger, a newcomer and someone who has left, apart from what it lists as shared. It also checks that no reply tells a third lab or a coordinator an open request's note or size, or tells any other lab that a proposal was sent, or tells someone outside the network a lab's figures, or that nobody there can sign in.
 - People acting at once, lost replies, crashes and restarts (src/routes.tests), and a region of 100 labs (test/large_region.py). Each race is tried in about ten orders.
 
 Coordinators are trusted. One could let a second account of their own into a lab, and so read its notes and act in its name. Each of that lab's staff would be mailed, about that or about being removed or disabled. Any admin can demote or disable any other.
 
 ## Reading the code
-Start with src/rows.stet and src/state.stet for the data, src/rules.stet and src/history_rules.stet for how it may change, and src/access.stet for who may see it. src/gathering.stet turns rows into the plain values that trials and suggestions use. Most other files in src/ export what the screens in site/src/ call. share/ has the arithmetic, as pure functions.
+Start with src/rows.stet and src/state.stet for the data, src/rules.stet and the two files of rules beside it for how it may change, and src/access.stet for who may see it. src/gathering.stet turns rows into the plain values that trials and suggestions use. Most other files in src/ export what the screens in site/src/ call. share/ has the arithmetic, as pure functions.
 
-The page uses Stet's look, data table, dialogs, toasts, combobox, icons and avatars. The bars and the flow drawing are our own, since there's no part for charts. We left out zoomable because the drawing grows with its rows and never needs zooming, tabs because a trial's tests are read and printed together, and MultiSelect because a coordinator needs to see every lab by area while ticking.
+The page uses Stet's look, data table, dialogs, toasts, combobox, MultiSelect, icons and avatars. The bars and the flow drawing are our own, since there's no part for charts. We left out zoomable because the drawing grows with its rows and never needs zooming, tabs because a trial's tests are read and printed together, and MultiSelect for the closed labs, because a coordinator needs to see every lab by area while ticking.
 
 ## Putting it online
 Stet's pages are experimental.
