@@ -41,7 +41,7 @@ For a trial, from the saved rows to the server's reply (src/gathering.stet, shar
 
 For a trial's plan, from the saved rows and accounts to each test's lines (src/trial_plans.stet and share/gap_plan.stet):
 - Each line has a closed lab ask an open one that wasn't left out, and someone can sign in at both. It raises their promise by as much as it says, to no more than the asker runs or the backup has to spare.
-- A lab's lines together add no more than a trial leaves it short of.
+- A lab's lines together add no more than its gap in a trial of those closures. That it's the very gap which the screen shows is only tested.
 - With each line's total in place of today's promise, a trial leaves exactly as many uncovered as the plan says. That's because the plan runs that trial to get its figure.
 - The backups that it lists as overbooked are just those in its lines that would then have promised more than they have to spare, each with all the labs counting on it.
 
