@@ -1,17 +1,18 @@
 # Notes
 
 ## Open questions about the spec
-- **Does "add no more than that lab's gap" limit a lab's lines together, or each one?** We took it as together. Otherwise a lab could be told to ask for more than it's short of, so as to leave a shared backup to a lab where nobody can sign in.
+None.
 
 ## Rules that must always hold
 Promises
-- Only the lab that was asked can accept a promise or decline it. Neither the lab that asked nor a coordinator can do that for it.
+- Only the lab that was asked can accept a request, in whole or in part, or decline it. Neither the lab that asked nor a coordinator can do that for it.
 - Only the lab that asked can withdraw a request, unless a coordinator removes one of the two.
-- A promise is for just what was asked, and never grows without a new request.
+- A promise is for no more than was asked, and never grows without a new request.
 - No single promise is ever larger than the backup lab's spare capacity for that test.
 - Several promises together may be larger. The app allows that, and shows it.
 - A lab has at most one promise from each partner for each test, so splitting one in two gets round nothing.
 - A promise or a request never changes without both labs being told, in their history. Each entry says what really happened, and who did it.
+- Both labs can always tell from their history how many were asked for, and how many were promised.
 - A lab can't back itself up, and only labs in the network have promises or requests. Both labs list the test.
 
 Labs
@@ -66,6 +67,9 @@ Who may see and do what
 - A request can't be for more than the asker's daily samples, but a lab's promises from several partners can add up to more, as a second line of defense.
 - A lab has one open request at a time to each partner for each test. It can't be for more than that partner's spare capacity.
 - To raise a promise, a lab asks again for the new, larger total. Accepting that replaces the old promise.
+- A lab accepts all of a request with one click, or enters a whole number up to what was asked, with an optional note. That's the new total, so it has to be more than any promise that it replaces, and at least 1. The bar and the sentence about what the lab would have promised follow the number as it's typed.
+- Accepting part closes the request, and nothing stays open for the rest. Both histories say "in part", with both numbers and the note, and the asker's mail says "in part" too. Entering the full number is an ordinary acceptance, which keeps its note.
+- If spare capacity has fallen below an open request, the lab can still accept as much of it as fits.
 - Either lab can reduce or end a promise, in a dialog that says who stands by for whom. A lab can't stop listing a test that has a promise or an open request.
 - In a trial, a promise counts for no more than the closed lab's daily samples, which may have fallen since it asked.
 - A backup's room left in a trial is its spare capacity less what it really takes. A lab with more cover than it needs may send some of its backups nothing.
