@@ -10,7 +10,7 @@ import ./main { play }
 import ./people { id_of, invited }
 import ./promises { standing }
 import ./proposals { taking_up, to_ask }
-import ./requests { Asked, Terms, agree, asked, newest_terms, nitrate_lab }
+import ./requests { Asked, Terms, accepting_part, agree, asked, newest_terms, nitrate_lab }
 import ./rows { Figures, Note, TestName }
 import ./drills
 import ./catalog
@@ -74,6 +74,24 @@ test "only two labs can tell what one wrote to the other" with scenarios {
   })
 }
 
+test "only its two labs can tell whether a promise was all that was asked, or read its note"
+    with scenarios {
+  set_time_limit(5m)
+  two_worlds.run(play, worlds => {
+    (alder, birch) = (nitrate_lab("Alder", 40, 0), nitrate_lab("Birch", 0, 30))
+    outsiders = [nitrate_lab("Cedar", 9, 9).staff, signed_in("admin")]
+    _ = worlds.secretly_either(
+      owner: birch.staff,
+      outsiders: outsiders,
+      () => birch.staff.post_call(accepting_part(asked(alder, birch, 25), 15, "One analyst")),
+      () => birch.staff.post_call(accepting_part(asked(alder, birch, 15), 15, "Glad to")),
+    )
+
+    _ = outsiders[1].send(sending([alder]))
+    try_hard_writes(outsiders, birch)
+  })
+}
+
 test "no other lab can tell that a proposal was sent, even its backup" with scenarios {
   set_time_limit(5m)
   two_worlds.run(play, worlds => {
@@ -104,6 +122,7 @@ test "a coordinator can't tell the size or the note of a request that takes one 
     guess = Terms { ..terms, asked: Asked { ..terms.asked, samples: 30 } }
     listing = ListedTest { test: nitrate, figures: Figures { daily: 0, spare: 30 } }
     _ = admin.post_call(Server.requests.accept(Seen.of(guess)))
+    _ = admin.post_call(accepting_part(guess, 25))
     _ = admin.post_call(Server.listings.remove(Seen.of(listing)))
     try_hard_writes([admin], birch)
   })
@@ -270,6 +289,7 @@ fn make_promises(name: Str, lab: TestLab, partner: TestLab) {
   lab.staff.send(Server.promises.end(standing(lab, partner, 2)))
 
   agree(lab, partner, 2)
+  lab.staff.send(accepting_part(asked(partner, lab, 3), 1, "From {name}"))
   agree(partner, lab, 2)
   lab.staff.send(Server.requests.ask(partner.id, nitrate, 3, "From {name}"))
   partner.staff.send(Server.requests.ask(lab.id, nitrate, 3, "For {name}"))

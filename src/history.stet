@@ -79,16 +79,17 @@ fn actor(db: State, event: Event) -> Text {
 
 // What the other lab is mailed.
 fn headline(db: State, event: Event) -> Text {
-  "{actor(db, event)} {news(event.kind)} for {event.pairing.test}"
+  extent = if event.kind is :accepted_in_part(_) { " in part" } else { "" }
+  "{actor(db, event)} {news(event.kind)} for {event.pairing.test}{extent}"
 }
 
 table news(kind: EventKind) -> Str {
-  :asked     => "asks you to stand by"
-  :accepted  => "has accepted your request"
-  :declined  => "has declined your request"
-  :withdrawn => "has withdrawn a request"
-  :reduced   => "has reduced a promise"
-  :ended     => "has ended a promise"
+  :asked                            => "asks you to stand by"
+  :accepted or :accepted_in_part(_) => "has accepted your request"
+  :declined                         => "has declined your request"
+  :withdrawn                        => "has withdrawn a request"
+  :reduced                          => "has reduced a promise"
+  :ended                            => "has ended a promise"
 }
 
 fn summary(db: State, event: Event) -> Text {
@@ -103,6 +104,10 @@ fn summary(db: State, event: Event) -> Text {
   match event.kind {
     :asked => "{asker} asked {backup} to stand by for {what}"
     :accepted => "{backup} promised {asker} {what}"
+    :accepted_in_part(asked_for) => {
+      part = "{event.samples.with_commas()} of the {asked_for.with_commas()} samples a day"
+      "{backup} accepted {asker}'s request in part, and promised {part} of {event.pairing.test}"
+    }
     :declined => "{backup} declined to stand by for {asker}, for {what}"
     :withdrawn => "{asker} withdrew its request to {backup} for {what}"
     :reduced => "{actor(db, event)} reduced {promise} to {what}"

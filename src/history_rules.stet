@@ -23,6 +23,7 @@ fn keep_history_rules(before: State, after: State, author: Author, edit tx: save
       requests.row(pairing) == before.requests.row(pairing)
         or after.has_new_entry(before, pairing, :asked)
         or after.has_new_entry(before, pairing, :accepted)
+        or after.has_new_entry(before, pairing, :accepted_in_part(before.asked_for(pairing)))
         or after.has_new_entry(before, pairing, :declined)
         or after.has_new_entry(before, pairing, :withdrawn)
     }
@@ -30,6 +31,7 @@ fn keep_history_rules(before: State, after: State, author: Author, edit tx: save
     proved require every pairing: Pairing {
       promises.row(pairing) == before.promises.row(pairing)
         or after.has_new_entry(before, pairing, :accepted)
+        or after.has_new_entry(before, pairing, :accepted_in_part(before.asked_for(pairing)))
         or after.has_new_entry(before, pairing, :reduced)
         or after.has_new_entry(before, pairing, :ended)
     }
@@ -95,6 +97,7 @@ fn is_filed_with_a_party(lab_id: Str, stored: Private<Event>?) -> Bool {
 table may_take(side: Side, kind: EventKind) -> Bool {
   :asker       | :asked or :withdrawn   => true
   :backup      | :accepted or :declined => true
+  :backup      | :accepted_in_part(_)   => true
   :coordinator | :withdrawn or :ended   => true
   :coordinator | _                      => false
   _            | :reduced or :ended     => true
@@ -120,6 +123,10 @@ fn has_happened(before: State, after: State, event: Event) -> Bool {
   samples > 0 and match event.kind {
     :asked => asked_before == 0 and asked_after == samples
     :accepted => is_closed and promised_after == samples
+    :accepted_in_part(asked_for) => asked_before == asked_for
+      and asked_after == 0
+      and promised_before < samples < asked_for
+      and promised_after == samples
     :declined | :withdrawn => is_closed and promised_after <= promised_before
     :reduced => promised_before > samples and promised_after == samples
     :ended => promised_before == samples and promised_after == 0

@@ -41,27 +41,42 @@ pub fn State.ask(
 
 // The new promise takes the place of any earlier one. What has been promised to other labs doesn't
 // count against it, since they may never close on the same day.
-pub fn State.accept(edit self, staff: LabStaff, pairing: Pairing, now: Moment) {
+pub fn State.accept(
+  edit self,
+  staff: LabStaff,
+  pairing: Pairing,
+  samples: SomeSamples,
+  now: Moment,
+) {
   claim succeeds
     == (staff.lab_id == pairing.backup_id
       and (old self).may_pair(pairing)
       and (old @requests).row(pairing) is some(asked)
-      and asked.samples <= (old self).figures(pairing.backup_id, pairing.test).spare)
+      and (old self).promised(pairing) < samples <= asked.samples
+      and samples <= (old self).figures(pairing.backup_id, pairing.test).spare)
   claim if succeeds {
-    @promises.row(pairing)?.samples == (old @requests).row(pairing)?.samples
+    @promises.row(pairing)?.samples == samples
       and @promises.differs_only_at(old @promises, pairing)
       and @requests.row(pairing) is none
   }
 
   request = @request_to_answer(staff, pairing)
   @check_pairing(pairing)
-  spare = @figures(pairing.backup_id, pairing.test).spare
-  if request.samples > spare {
+  if samples > request.samples {
+    fail wrong_number("They only asked for {request.samples} a day.")
+  }
+
+  (promised, spare) = (@promised(pairing), @figures(pairing.backup_id, pairing.test).spare)
+  if samples <= promised {
+    fail wrong_number("Enter a new total that's more than the {promised} you've already promised.")
+  }
+
+  if samples > spare {
     fail calls.invalid("That's more than your spare capacity, which is now {spare} a day.")
   }
 
   @requests.remove(pairing)
-  @promises.put(pairing, Promise { samples: request.samples, since: now })
+  @promises.put(pairing, Promise { samples, since: now })
 }
 
 pub fn State.decline(edit self, staff: LabStaff, pairing: Pairing) {

@@ -3,11 +3,11 @@ import calls { Seen }
 import server/backend { Tx, User }
 import ./history
 import ../share/network { LabCard }
-import ./rows { Note, Pairing, Request, SomeSamples, Step }
+import ./rows { EventKind, Note, Pairing, Request, SomeSamples, Step }
 import ./state { LabStaff, State }
 
 // A request as a person saw it. One that's withdrawn and made again has a new id.
-pub data Asked { id: Text, pairing: Pairing, samples: Int }
+pub data Asked { id: Text, pairing: Pairing, samples: SomeSamples }
 
 // All that accepting a request depends on.
 pub data Terms { asked: Asked, spare: Int, promised_to_others: Int }
@@ -81,11 +81,35 @@ pub fn make(
 
 // allow(mass-assignment): The pairing is only a key to look up.
 export mutation accept(user: User, edit db: State, edit tx: Tx, seen: Seen<Terms>) {
-  staff = db.lab_staff(user)
-  Asked { pairing, samples, .. } = seen.value.asked
+  promise(edit db, edit tx, db.lab_staff(user), seen, seen.value.asked.samples, "")
+}
+
+// `samples` is the promise's new total, and may be all that was asked.
+// allow(mass-assignment): The pairing is only a key to look up.
+export mutation accept_part(
+  user: User,
+  edit db: State,
+  edit tx: Tx,
+  seen: Seen<Terms>,
+  samples: SomeSamples,
+  note: Note = "",
+) {
+  promise(edit db, edit tx, db.lab_staff(user), seen, samples, note)
+}
+
+fn promise(
+  edit db: State,
+  edit tx: Tx,
+  staff: LabStaff,
+  seen: Seen<Terms>,
+  samples: SomeSamples,
+  note: Note,
+) {
+  Asked { pairing, samples: asked_for, .. } = seen.value.asked
   seen.check_unchanged(describe(db, staff, pairing).terms)
-  db.accept(staff, pairing, tx.now)
-  history.record(edit db, edit tx, staff, Step { kind: :accepted, pairing, samples })
+  db.accept(staff, pairing, samples, tx.now)
+  kind: EventKind = if samples < asked_for { :accepted_in_part(asked_for) } else { :accepted }
+  history.record(edit db, edit tx, staff, Step { kind, pairing, samples, note })
 }
 
 // allow(mass-assignment): The pairing is only a key to look up.

@@ -1,14 +1,19 @@
 import calls { Edit, ExportCall }
+import json
 import test_tabs { becomes_true, css }
-import server/scenarios { TestClient }
+import server/scenarios { TestClient, checkpoint, kill, start, wait }
 import ./account { signed_in }
 import ./colleagues { colleague_at, seen_at }
+import ./history
 import ./labs { TestLab, admitted_lab, waiting_lab }
 import ./listings { coliform, list_test, nitrate }
 import ./main { play }
+import ./notices { mail_to }
+import ./region { arsenic, arsenic_lab }
 import ./rows { Figures }
-import ../share/network { Capacity, Samples }
+import ../share/network { Samples }
 import ./planning
+import ./trials
 
 with scenarios
 
@@ -37,11 +42,13 @@ pub fn agree(asker: TestLab, backup: TestLab, samples: SomeSamples, test: Str = 
   backup.staff.send(Server.requests.accept(Seen.of(asked(asker, backup, samples, test))))
 }
 
-fn own_nitrate(lab: TestLab) -> Capacity { lab.staff.send(Server.planning.plan(nitrate)).ours }
+pub fn accepting_part(terms: Terms, samples: SomeSamples, note: Note = "") -> ExportCall<()> {
+  Server.requests.accept_part(Seen.of(terms), samples, note)
+}
 
-// What a lab has promised for nitrate, as in ["Alder 30"].
-pub fn promised_by(lab: TestLab) -> List<Text> {
-  own_nitrate(lab).promises.map(it => "{it.lab.name} {it.samples}")
+// What a lab has promised for a test, as in ["Alder 30"].
+pub fn promised_by(lab: TestLab, test: Str = nitrate) -> List<Text> {
+  lab.staff.send(Server.planning.plan(test)).ours.promises.map(it => "{it.lab.name} {it.samples}")
 }
 
 pub fn set_figures(lab: TestLab, daily: Samples, spare: Samples, test: Str = nitrate) {
@@ -87,6 +94,7 @@ test "someone who has only asked to join a lab, or has been removed, can't act f
 
     for call in [
       Server.requests.accept(Seen.of(theirs)),
+      accepting_part(theirs, 15),
       Server.requests.decline(Seen.of(theirs.asked)),
       Server.requests.withdraw(Seen.of(ours.asked)),
       asking(alder, 5),
@@ -148,6 +156,165 @@ test "someone who saw a request for 5 can't accept or decline the 30 that replac
       Server.requests.decline(Seen.of(seen.asked)),
     ] {
       expect birch.staff.send(call) fails e and e.code == "changed_elsewhere"
+    }
+  })
+}
+
+// ## Accepting part
+
+fn alder_birch_and_elm() -> (TestLab, TestLab, TestLab) {
+  (arsenic_lab("Alder", 50, 0), arsenic_lab("Birch", 30, 0), arsenic_lab("Elm", 0, 40))
+}
+
+// A lab's history, newest first, with any notes.
+fn told(lab: TestLab) -> List<Text> {
+  lab.staff.send(Server.history.list(none)).entries.map(entry => {
+    if entry.note.is_empty() { copy entry.summary } else { "{entry.summary}: {entry.note}" }
+  })
+}
+
+fn open_count(lab: TestLab) -> Int { lab.staff.send(Server.requests.open()).size }
+
+const asked_for_25 = "Alder asked Elm to stand by for 25 samples a day of Arsenic"
+const accepted_15 = "Elm accepted Alder's request in part, and promised 15 of the 25 samples a day of Arsenic: One analyst until May"
+
+test "accepting part makes that promise, closes the request and tells both labs" {
+  play(() => {
+    (alder, _, elm) = alder_birch_and_elm()
+    _ = colleague_at(alder, "di")
+    terms = asked(alder, elm, 25, arsenic)
+    wait(1m)
+
+    since = checkpoint()
+    elm.staff.send(accepting_part(terms, 15, "One analyst until May"))
+    for name in ["alder", "di"] {
+      expect mail_to(name, since) == ["Elm has accepted your request for Arsenic in part."]
+    }
+
+    expect since.outgoing_calls("MAIL di@example.com")[0].body.lines()[1..]
+      == ["", "Sign in to see more: https://app.example"]
+    expect mail_to("elm", since).is_empty()
+
+    if each(false, true) {
+      kill()
+      start([])
+    }
+
+    expect promised_by(elm, arsenic) == ["Alder 15"]
+    for lab in [alder, elm] {
+      expect open_count(lab) == 0 and told(lab) == [accepted_15, asked_for_25]
+    }
+
+    expect signed_in("admin").send(Server.trials.run([alder.id])).tests[0].needs[0].uncovered == 35
+  })
+}
+
+test "a part is a whole number from 1 to what was asked" {
+  play(() => {
+    (alder, _, elm) = alder_birch_and_elm()
+    terms = asked(alder, elm, 25, arsenic)
+    expect refusal(elm.staff, accepting_part(terms, 26)) == "They only asked for 25 a day."
+
+    // These don't fit the export's type, so they're sent by hand.
+    for samples in ["0", "-1", "2.5", "null"] { expect send_by_hand(elm, terms, samples) == 400 }
+
+    expect promised_by(elm, arsenic).is_empty()
+    for lab in [alder, elm] { expect open_count(lab) == 1 and told(lab) == [asked_for_25] }
+
+    expect send_by_hand(elm, terms, "1") == 200 and promised_by(elm, arsenic) == ["Alder 1"]
+    expect told(alder)[0].ends_with("promised 1 of the 25 samples a day of Arsenic")
+  })
+}
+
+fn send_by_hand(backup: TestLab, terms: Terms, samples: Str) -> Int {
+  Terms { asked: Asked { id, pairing, samples: asked_for }, spare, promised_to_others } = terms
+  request = "\{\"id\":\"{id}\",\"pairing\":{json.encode(pairing)},\"samples\":{asked_for}}"
+  seen = "\{\"asked\":{request},\"spare\":{spare},\"promised_to_others\":{promised_to_others}}"
+  backup.staff.with_header("idempotency-key", "accept-{samples}")
+    .post("/_calls/requests/accept_part", "\{\"seen\":{seen},\"samples\":{samples}}")
+    .status()
+}
+
+test "entering the full number is the same as one click, but keeps the note" {
+  play(() => {
+    (alder, birch, elm) = alder_birch_and_elm()
+    wait(1m)
+
+    since = checkpoint()
+    agree(alder, elm, 20, arsenic)
+    elm.staff.send(accepting_part(asked(birch, elm, 20, arsenic), 20, "Glad to"))
+    expect promised_by(elm, arsenic) == ["Alder 20", "Birch 20"]
+    expect told(alder)[0] == "Elm promised Alder 20 samples a day of Arsenic"
+    expect told(birch)[0] == "Elm promised Birch 20 samples a day of Arsenic: Glad to"
+    expect told(elm) == told(birch) + told(alder)
+    for name in ["alder", "birch"] {
+      expect mail_to(name, since) == ["Elm has accepted your request for Arsenic."]
+    }
+  })
+}
+
+test "part of a request to raise a promise is the new total, and has to raise it" {
+  play(() => {
+    (alder, _, elm) = alder_birch_and_elm()
+    elm.staff.send(accepting_part(asked(alder, elm, 25, arsenic), 15, "One analyst until May"))
+    terms = asked(alder, elm, 30, arsenic)
+    expect refusal(elm.staff, accepting_part(terms, each(10, 15)))
+      == "Enter a new total that's more than the 15 you've already promised."
+    expect open_count(elm) == 1 and promised_by(elm, arsenic) == ["Alder 15"]
+
+    elm.staff.send(accepting_part(terms, 16))
+    expect promised_by(elm, arsenic) == ["Alder 16"] and told(elm) == told(alder)
+    expect told(alder) == [
+      "Elm accepted Alder's request in part, and promised 16 of the 30 samples a day of Arsenic",
+      "Alder asked Elm to stand by for 30 samples a day of Arsenic",
+      accepted_15,
+      asked_for_25,
+    ]
+  })
+}
+
+test "once spare capacity has fallen below a request, only as much as fits can be accepted" {
+  play(() => {
+    (alder, _, elm) = alder_birch_and_elm()
+    _ = asked(alder, elm, 25, arsenic)
+    set_figures(elm, 0, 12, arsenic)
+    expect refusal(elm.staff, accepting_part(newest_terms(elm), 13))
+      == "That's more than your spare capacity, which is now 12 a day."
+    elm.staff.send(accepting_part(newest_terms(elm), 12))
+    expect promised_by(elm, arsenic) == ["Alder 12"]
+  })
+}
+
+test "only the lab that was asked can accept part, and others then see just the promise" {
+  play(() => {
+    ((alder, birch, elm), admin) = (alder_birch_and_elm(), signed_in("admin"))
+    call = accepting_part(asked(alder, elm, 25, arsenic), 15, "One analyst until May")
+    expect refusal(alder.staff, call) == "Only the lab that was asked can answer a request."
+    expect refusal(birch.staff, call) == "That request is no longer open."
+    expect refusal(admin, call).starts_with("That's only for a lab's staff")
+
+    elm.staff.send(call)
+    for outsider in [birch.staff, admin] {
+      expect outsider.send(Server.listings.at_lab(elm.id))[0].promised_to(alder.id) == 15
+    }
+
+    expect told(birch).is_empty()
+    expect admin.send(Server.history.list(none)) fails e and e.kind is :forbidden
+  })
+}
+
+test "part of a request that's been withdrawn isn't taken from the one that replaced it" {
+  play(() => {
+    (alder, _, elm) = alder_birch_and_elm()
+    seen = asked(alder, elm, 25, arsenic)
+    alder.staff.send(Server.requests.withdraw(Seen.of(seen.asked)))
+    newer = asked(alder, elm, 20, arsenic)
+    expect elm.staff.send(accepting_part(seen, 15)) fails e and e.code == "changed_elsewhere"
+    expect promised_by(elm, arsenic).is_empty()
+
+    elm.staff.send(accepting_part(newer, 15))
+    for lab in [alder, elm] {
+      expect told(lab)[0].contains("promised 15 of the 20 samples")
     }
   })
 }

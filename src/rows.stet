@@ -107,7 +107,15 @@ pub PromiseIndexes is store.Indexes<Pairing, Promise> {
 
 pub type Note = Text where it.char_count() <= 500, "Keep the note to 500 characters."
 
-pub type EventKind = asked | accepted | declined | withdrawn | reduced | ended
+// A step that accepts in part has the number promised as its `samples`.
+pub type EventKind =
+  | asked
+  | accepted
+  | declined
+  | withdrawn
+  | reduced
+  | ended
+  | accepted_in_part(asked_for: Int)
 
 // Whom a person was acting for.
 pub type Side = asker | backup | coordinator

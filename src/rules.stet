@@ -256,7 +256,7 @@ fn keep_promise_rules(before: State, after: State, author: Author, edit tx: save
   proved require kept_answerable
 
   kept_acceptance = tx.keeps_rule(
-    "only the lab that was asked can accept, and only what was asked",
+    "only the lab that was asked can accept, and no more than was asked",
     only_the_backup_accepts(before, after, author),
   )
   proved require kept_acceptance
@@ -288,7 +288,7 @@ fn only_the_backup_accepts(before: State, after: State, author: Author) -> Bool 
     promise = new_promise else return true
     if promise.samples <= (old_promise?.samples else 0) { return true }
     before.works_at(author.id, pairing.backup_id)
-      and before.requests.get(pairing)?.samples == promise.samples
+      and promise.samples <= before.asked_for(pairing)
       and after.may_pair(pairing)
   })
 }

@@ -73,7 +73,8 @@ fn record_change(before: State, edit after: State, user_id: Str, pairing: Pairin
   (was_asked, is_asked) = (before.asked_for(pairing), after.asked_for(pairing))
   (was_promised, is_promised) = (before.promised(pairing), after.promised(pairing))
   (kind, samples) = if is_promised > was_promised {
-    (EventKind.accepted, is_promised)
+    is_part = is_promised < was_asked
+    (if is_part { EventKind.accepted_in_part(was_asked) } else { EventKind.accepted }, is_promised)
   } else if is_promised < was_promised {
     if is_promised > 0 { (EventKind.reduced, is_promised) } else { (EventKind.ended, was_promised) }
   } else if is_asked > was_asked {
@@ -200,12 +201,14 @@ fn accept_alder(edit db: State, samples: SomeSamples = 30) {
   db.promises.put(on_birch("alder"), promise(samples))
 }
 
-test "only the lab that was asked can accept, and only what was asked" {
-  rule = "only the lab that was asked can accept, and only what was asked"
-  expect broken_by("bo", db => accept_alder(edit db)) is none
-  expect broken_by("bo", db => accept_alder(edit db, samples: 29)) == rule
+test "only the lab that was asked can accept, and no more than was asked" {
+  rule = "only the lab that was asked can accept, and no more than was asked"
+  samples: SomeSamples = each(1, 29, 30)
+  expect broken_by("bo", db => accept_alder(edit db, samples: samples)) is none
+  expect broken_by("bo", db => accept_alder(edit db, samples: 31)) == rule
   expect broken_by(each("bo", "cy"), db => db.promises.put(on_birch("cedar"), promise(21))) == rule
-  expect broken_by(each("ann", "cy", "di", "coco"), db => accept_alder(edit db)) == rule
+  expect broken_by(each("ann", "cy", "di", "coco"), db => accept_alder(edit db, samples: samples))
+    == rule
 }
 
 test "only its two labs can close a request, or reduce or end a promise" {
@@ -291,7 +294,7 @@ test "nobody signs a step with another's name" {
 }
 
 test "the history only says what happened" {
-  rule = "the history only says what happened"
+  rule = truth_rule
   (kind, samples) = (each(EventKind.accepted, :declined, :reduced, :ended), each(0, 5, 20, 30))
   (to_alder, to_cedar) = (on_birch("alder"), on_birch("cedar"))
   on_request = event("bo", :backup, kind, to_alder, samples)
@@ -316,6 +319,34 @@ test "the history only says what happened" {
   expect broken_by_entry("bo", on_request, _ => {}) == rule
   asking = event("cy", :asker, :asked, to_cedar, samples)
   expect broken_by_entry("cy", asking, db => db.requests.put(to_cedar, request(25))) == rule
+}
+
+test "part of a request is recorded as that, with both numbers, and closes the request" {
+  (to_alder, is_closed) = (on_birch("alder"), each(true, false))
+  kind = each(EventKind.accepted, :declined, :accepted_in_part(29), :accepted_in_part(30))
+  (said, promised): (Int, SomeSamples) = (each(14, 15, 30), each(15, 30))
+  broken = broken_by_entry("bo", event("bo", :backup, kind, to_alder, said), db => {
+    db.promises.put(to_alder, promise(promised))
+    if is_closed { db.requests.remove(to_alder) }
+  })
+
+  is_true = (kind, said, promised) is (:accepted_in_part(30), 15, 15) | (:accepted, 30, 30)
+  expect if is_true and is_closed { broken is none } else { broken == truth_rule }
+}
+
+const truth_rule = "the history only says what happened"
+
+test "accepting part has to raise the promise that it replaces" {
+  var before = sample_state()
+  before.promises.put(on_birch("alder"), promise(15))
+  samples: SomeSamples = each(14, 15, 16)
+  entry = event("bo", :backup, :accepted_in_part(30), on_birch("alder"), samples)
+  broken = broken_by("bo", before: before, is_recorded: false, db => {
+    accept_alder(edit db, samples: samples)
+    db.add_event("2", entry)
+  })
+
+  expect if samples == 16 { broken is none } else { broken == truth_rule }
 }
 
 test "a step is only filed with its own two labs" {

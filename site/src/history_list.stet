@@ -30,7 +30,7 @@ pub view History(page: EntryPage, is_first_page: Bool) {
 view KindIcon(kind: EventKind) {
   match kind {
     :asked => <Icon name={icons.send}/>
-    :accepted => <Icon name={icons.handshake} class="success"/>
+    :accepted | :accepted_in_part(_) => <Icon name={icons.handshake} class="success"/>
     :withdrawn => <Icon name={icons.undo_2}/>
     :reduced => <Icon name={icons.trending_down} class="danger"/>
     :declined | :ended => <Icon name={icons.circle_x} class="danger"/>
