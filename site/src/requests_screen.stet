@@ -1,6 +1,6 @@
 // A lab's open requests, both ways, the proposals that it's been sent, and what has happened
 // before.
-import calls
+import calls { Seen }
 import widgets/dialog
 import widgets/relative_time { RelativeTime }
 import widgets/toasts
@@ -8,8 +8,9 @@ import ../../src/history
 import ../../src/labs
 import ../../src/proposals
 import ../../src/requests { OpenRequest, Terms }
+import ../../src/rows { SomeSamples }
 import ./history_list { History }
-import ./layout { FormButtons, NoteField, Shell, UnstaffedMark }
+import ./layout { FormButtons, HintedField, NoteField, Shell, UnstaffedMark }
 import ./meters { LoadBar, Slice }
 import ./proposal_cards { WaitingProposals }
 
@@ -59,13 +60,30 @@ view RequestToAnswer(request: OpenRequest, unstaffed: [Text]) {
   live decision = calls.deciding_on(@terms)
   live name = request.partner.name
   var is_declining = false
+  var is_entering_part = false
+  var part: SomeSamples? = none
+
+  // The total that the bar and the sentence are about. It's none while what's typed isn't one.
+  live samples: SomeSamples? = if not @is_entering_part {
+    @terms.asked.samples
+  } else if @part is some(typed) and request.replaces < typed <= @terms.asked.samples {
+    typed
+  } else {
+    none
+  }
 
   action accept() {
     skip if running
 
-    promised = "We now stand by for {@name}."
+    promised = confirmation(request)
     await Server.requests.accept(@decision.seen)
     toasts.show(promised, kind: :success)
+  }
+
+  fn cancel_part() {
+    @is_entering_part = false
+    @part = none
+    Window.focus("part-{@terms.asked.id}")
   }
 
   <article class="card stack">
@@ -79,10 +97,19 @@ view RequestToAnswer(request: OpenRequest, unstaffed: [Text]) {
       </p>
     </hgroup>
     if not request.note.is_blank() { <blockquote>{request.note}</blockquote> }
-    <LoadBar spare={@terms.spare} slices={load_if_accepted(request)}/>
-    <Consequence terms={@terms}/>
+    <LoadBar spare={@terms.spare} slices={load_if_accepted(request, @samples)}/>
+    <Consequence request={request} samples={@samples}/>
     if request.replaces > 0 {
       <p class="muted">"This would replace the {request.replaces} that we've promised them."</p>
+    }
+    if @is_entering_part {
+      <PartForm
+        request={request}
+        seen={@decision.seen}
+        samples={edit @part}
+        on.cancel={cancel_part()}
+      />
+      return
     }
     <div class="row">
       if @terms.asked.samples <= @terms.spare {
@@ -92,6 +119,15 @@ view RequestToAnswer(request: OpenRequest, unstaffed: [Text]) {
           on.click={accept()}
         >
           "Accept"
+        </button>
+      }
+      if request.replaces < @terms.spare {
+        <button
+          id="part-{@terms.asked.id}"
+          aria-label="Accept part of {@name}'s {@terms.asked.pairing.test}"
+          on.click={@is_entering_part = true}
+        >
+          "Accept part"
         </button>
       }
       <button
@@ -107,28 +143,69 @@ view RequestToAnswer(request: OpenRequest, unstaffed: [Text]) {
   </article>
 }
 
-fn load_if_accepted(request: OpenRequest) -> List<Slice> {
+fn confirmation(request: OpenRequest) -> Text { "We now stand by for {request.partner.name}." }
+
+// With no number to accept, this is the load as it stands.
+fn load_if_accepted(request: OpenRequest, samples: SomeSamples?) -> List<Slice> {
   earlier = Slice { name: "promised to others", samples: request.terms.promised_to_others }
-  asked = Slice { name: "asked", samples: request.terms.asked.samples, is_marked: true }
-  [earlier, asked].filter(slice => slice.samples > 0)
+  theirs = if samples is some(total) {
+    name = if total < request.terms.asked.samples { "to accept" } else { "asked" }
+    Slice { name, samples: total, is_marked: true }
+  } else {
+    Slice { name: "promised to them", samples: request.replaces }
+  }
+
+  [earlier, theirs].filter(slice => slice.samples > 0)
 }
 
-view Consequence(terms: Terms) {
-  live total = terms.promised_to_others + terms.asked.samples
-  live promised =
-    "We'd have promised {@total.with_commas()} of our {terms.spare.with_commas()} spare"
+view Consequence(request: OpenRequest, samples: SomeSamples?) {
+  live spare = request.terms.spare
+  live only_spare = "since we now have only {@spare.with_commas()} to spare"
 
-  if terms.asked.samples > terms.spare {
-    <div class="consequence danger">
-      "We can't accept, since we now have only {terms.spare.with_commas()} to spare."
-    </div>
-  } else if @total > terms.spare {
-    <div class="consequence warning">
-      "{@promised}, and be {(@total - terms.spare).with_commas()} short if those labs all closed at once."
-    </div>
+  if @spare <= request.replaces {
+    <div class="consequence danger">"We can't accept, {@only_spare}."</div>
+  } else if samples is some(accepted) {
+    total = request.terms.promised_to_others + accepted
+    promised = "We'd have promised {total.with_commas()} of our {@spare.with_commas()} spare"
+    if accepted > @spare {
+      <div class="consequence danger">"We can't accept that many, {@only_spare}."</div>
+    } else if total > @spare {
+      <div class="consequence warning">
+        "{promised}, and be {(total - @spare).with_commas()} short if those labs all closed at once."
+      </div>
+    } else {
+      <div class="consequence">"{promised}."</div>
+    }
   } else {
-    <div class="consequence">"{@promised}."</div>
+    (least, most) = (request.replaces + 1, min(request.terms.asked.samples, @spare))
+    <div class="consequence muted">
+      "We can accept a whole number from {least.with_commas()} to {most.with_commas()}."
+    </div>
   }
+}
+
+// This takes the place of the card's buttons, so that Accept can't be pressed for all by mistake.
+view PartForm(request: OpenRequest, seen: Seen<Terms>, edit samples: SomeSamples?, on.cancel) {
+  <form
+    key={request.terms.asked.id}
+    on.submit={
+      promised = confirmation(request)
+      await Server.requests.accept_part(seen, form)
+      toasts.show(promised, kind: :success)
+    }
+  >
+    <HintedField
+      label={if request.replaces > 0 { "Samples a day, as the new total" } else { "Samples a day" }}
+      hint="This closes their request. They can ask again for more."
+      name="samples"
+      inputmode="numeric"
+      value={edit @samples}
+      required
+      autofocus
+    />
+    <NoteField/>
+    <FormButtons action="Accept this many" on.cancel={on.cancel()}/>
+  </form>
 }
 
 view DeclineDialog(request: OpenRequest, on.close) {
@@ -140,7 +217,9 @@ view DeclineDialog(request: OpenRequest, on.close) {
       on.submit={await Server.requests.decline(@decision.seen, form)}
     >
       <h2>"Decline {request.partner.name}'s request?"</h2>
-      <p>"They asked for {what_is_asked(request)}. If you could take fewer, say how many."</p>
+      <p>
+        "They asked for {what_is_asked(request)}. If you could take fewer, you can accept part instead."
+      </p>
       <NoteField/>
       <FormButtons action="Decline the request" on.cancel={on.close()}/>
     </form>
