@@ -10,7 +10,7 @@ import ./people { invited }
 import ./promises { standing }
 import ./planning
 import ./region { arsenic, arsenic_lab }
-import ./requests { agree, asked, newest_terms, refusal, set_figures }
+import ./requests { accepting_part, agree, asked, newest_terms, refusal, set_figures }
 import ./rows { Figures }
 import ./trial_plans { Copse, copse, disable, lines, proposed, send_plan, trial_tab }
 
@@ -118,6 +118,23 @@ test "a lab takes one up for fewer and dismisses another, and a new plan replace
     expect proposed() == ["Alder Elm 20 waiting", "Alder Fir 10 waiting"]
     tab.reload()
     expect tab.is_visible("That would replace the 15 that they've promised us.")
+  })
+}
+
+test "a proposal whose request is accepted in part stays taken up until it's met" with test_tabs {
+  play(() => {
+    (alder, _) = (arsenic_lab("Alder", 50, 0), arsenic_lab("Birch", 30, 0))
+    elm = arsenic_lab("Elm", 0, 40)
+    send_plan([alder])
+    alder.staff.send(taking_up(elm, 40))
+    elm.staff.send(accepting_part(newest_terms(elm), 15))
+    expect proposed() == ["Alder Elm 40 taken_up"]
+
+    tab = trial_tab([alder])
+    expect lines(tab) == ["Arsenic Alder Elm 40 25"]
+    expect tab.texts(css(".plan .outcome b")) == ["10 would stay uncovered"]
+    agree(alder, elm, 40, arsenic)
+    expect proposed() == ["Alder Elm 40 met"]
   })
 }
 

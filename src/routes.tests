@@ -13,7 +13,7 @@ import ./notices { mail_to }
 import ./people { id_of, invited }
 import ./promises { standing }
 import ./proposals { taking_up, to_ask }
-import ./requests { agree, asked, asking, newest_terms, nitrate_lab, promised_by }
+import ./requests { accepting_part, agree, asked, asking, newest_terms, nitrate_lab, promised_by }
 import ./rows { Figures }
 import ./trial_plans { proposed, send_plan, sending }
 
@@ -62,6 +62,20 @@ test "a request is either accepted or withdrawn, and never both" {
         Server.requests.withdraw(Seen.of(terms.asked)),
       )
       expect won[0] != won[1] and promised_by(birch).is_empty() == won[1]
+    })
+  })
+}
+
+test "if two colleagues accept different parts at once, the promise and the history have just one" {
+  play(() => {
+    (alder, birch) = (nitrate_lab("Alder", 40, 0), nitrate_lab("Birch", 0, 30))
+    (di, terms) = (colleague_at(birch, "di"), asked(alder, birch, 30))
+    simulate(only: [], () => {
+      won = race(birch.staff, accepting_part(terms, 10), di, accepting_part(terms, 20))
+      samples = if won[0] { 10 } else { 20 }
+      expect won[0] != won[1] and promised_by(birch) == ["Alder {samples}"]
+      entries = alder.staff.send(Server.history.list(none)).entries
+      expect entries.size == 2 and entries[0].summary.contains("promised {samples} of the 30")
     })
   })
 }
@@ -192,11 +206,17 @@ test "a request is accepted once, whatever the network does" with test_tabs {
 test "a promise is saved whole and once, even if the server crashes or its disk fails" {
   play(() => {
     (alder, birch) = (nitrate_lab("Alder", 40, 0), nitrate_lab("Birch", 0, 30))
-    accepting = Server.requests.accept(Seen.of(asked(alder, birch, 30)))
+    (terms, is_whole) = (asked(alder, birch, 30), each(true, false))
+    accepting = if is_whole {
+      Server.requests.accept(Seen.of(terms))
+    } else {
+      accepting_part(terms, 15)
+    }
+
     same_call = birch.staff.with_header("idempotency-key", "first-promise")
     _ = simulate(() => same_call.post_call(accepting))
     same_call.send(accepting)
-    expect promised_by(birch) == ["Alder 30"]
+    expect promised_by(birch) == [if is_whole { "Alder 30" } else { "Alder 15" }]
     expect alder.staff.send(Server.history.list(none)).entries.size == 2
   })
 }
@@ -218,7 +238,17 @@ test "promises outlast a restart and a year, and a trial still counts them" {
 
 type Who = alder | birch | cedar
 type Few = Int where 1 <= it <= 6
-type Verb = ask | accept | decline | withdraw | reduce | end | set_figures | remove_and_admit
+
+type Verb =
+  | ask
+  | accept
+  | accept_part
+  | decline
+  | withdraw
+  | reduce
+  | end
+  | set_figures
+  | remove_and_admit
 
 // `is_by_asker` says which of the two labs tries it. `other` is a second figure, for
 // `:set_figures`.
@@ -235,6 +265,7 @@ fn Model.play(edit self, move: Move) -> Bool {
   is_allowed = match move.verb {
     :ask => a != b and asked == 0 and promised < samples <= min(@daily[a], @spare[b])
     :accept => not move.is_by_asker and 0 < asked <= @spare[b]
+    :accept_part => not move.is_by_asker and promised < samples <= min(asked, @spare[b])
     :decline => not move.is_by_asker and asked > 0
     :withdraw => move.is_by_asker and asked > 0
     :reduce => samples < promised
@@ -248,6 +279,10 @@ fn Model.play(edit self, move: Move) -> Bool {
     :ask => @asked[a][b] = samples
     :accept => {
       @promised[a][b] = asked
+      @asked[a][b] = 0
+    }
+    :accept_part => {
+      @promised[a][b] = samples
       @asked[a][b] = 0
     }
     :decline | :withdraw => @asked[a][b] = 0
@@ -281,6 +316,7 @@ fn send_move(labs: [TestLab], admin: TestClient, model: Model, move: Move) -> Bo
   reply = match move.verb {
     :ask => asker.staff.post_call(asking(backup, move.samples))
     :accept => sender.post_call(Server.requests.accept(Seen.of(terms else return false)))
+    :accept_part => sender.post_call(accepting_part(terms else return false, move.samples))
     :decline => sender.post_call(Server.requests.decline(Seen.of(terms?.asked else return false)))
     :withdraw => sender.post_call(Server.requests.withdraw(Seen.of(terms?.asked else return false)))
     :reduce => sender.post_call(Server.promises.reduce(promise, move.samples))
@@ -345,6 +381,20 @@ fn expect_plan_comes_true(labs: [TestLab], admin: TestClient, model: Model) {
   expect needs.sum(need => need.uncovered) == plan.uncovered
 }
 
+// The newest entry in both labs' histories has to say how many were asked for and promised.
+fn expect_both_numbers(labs: [TestLab], move: Move, asked: Int, promised: Int) {
+  said = if promised < asked {
+    "in part, and promised {promised} of the {asked} samples"
+  } else {
+    " {asked} sample"
+  }
+
+  for who in [move.asker, move.backup] {
+    summary = labs[Int(who)].staff.send(Server.history.list(none)).entries[0].summary
+    expect summary.contains(said) and summary.contains("in part") == (promised < asked)
+  }
+}
+
 test "the server allows what a plain model does, and shows the same figures" (moves: Moves) {
   set_time_limit(5m)
   play(() => {
@@ -369,8 +419,14 @@ test "the server allows what a plain model does, and shows the same figures" (mo
     }
 
     for move in moves {
+      (a, b) = (Int(move.asker), Int(move.backup))
+      was_asked = copy model.asked[a][b]
       is_allowed = send_move(labs, admin, model, move)
       expect is_allowed == model.play(move)
+      if is_allowed and move.verb is :accept | :accept_part {
+        expect_both_numbers(labs, move, was_asked, model.promised[a][b])
+      }
+
       expect_same_figures(labs, admin, model)
     }
 
