@@ -35,6 +35,16 @@ fn keep_history_rules(before: State, after: State, author: Author, edit tx: save
         or after.has_new_entry(before, pairing, :reduced)
         or after.has_new_entry(before, pairing, :ended)
     }
+
+    // Neither lab is ever left unable to tell what was asked for, or what was promised.
+    proved require every pairing: Pairing {
+      if promises.row(pairing) is some(promise)
+          and promise.samples > (before.promises.row(pairing)?.samples else 0) {
+        before.requests.row(pairing) is some(request)
+          and requests.row(pairing) is none
+          and after.tells_numbers(before, pairing, request.samples, promise.samples)
+      }
+    }
   }
 
   kept_history =
@@ -79,6 +89,24 @@ spec fn State.has_new_entry(self, before: State, pairing: Pairing, kind: EventKi
       and event_in(@history.row((pairing.backup_id, id))) == event
       and event.pairing == pairing
       and event.kind == kind
+  }
+}
+
+// Both labs have a new entry from which these two numbers can be read.
+spec fn State.tells_numbers(
+  self,
+  before: State,
+  pairing: Pairing,
+  asked: Int,
+  promised: Int,
+) -> Bool {
+  any id: Text {
+    before.history.row((pairing.asker_id, id)) is none
+      and event_in(@history.row((pairing.asker_id, id))) is some(event)
+      and event_in(@history.row((pairing.backup_id, id))) == event
+      and event.pairing == pairing
+      and event.samples == promised
+      and event.kind == if promised == asked { :accepted } else { :accepted_in_part(asked) }
   }
 }
 
