@@ -164,11 +164,22 @@ def check_plan_comes_true(admin, labs, plan, choice):
     assert {it["status"] for it in admin.call("proposals/list")} == {"met"}
 
 
+def check_largest_part(asker, backup, test):
+    for lab in (asker, backup):
+        lab.call("listings/add", test=test, figures={"daily": MOST_SAMPLES, "spare": MOST_SAMPLES})
+    asker.call("requests/ask", backup_id=backup.lab_id, test=test, samples=MOST_SAMPLES)
+    seen, note = backup.call("requests/open")[0]["terms"], "🌊" * 500
+    backup.timed("requests/accept_part", seen=seen, samples=MOST_SAMPLES - 1, note=note)
+    for lab in (asker, backup):
+        entry = lab.timed("history/list")["entries"][0]
+        assert "999,999 of the 1,000,000 samples" in entry["summary"] and entry["note"] == note
+
+
 def main():
     wait_for(lambda: "listening" in log())
     admin = Person(1)
     admin.call("account/sign_in", email="admin@example.com", password=PASSWORD)
-    *tests, tangled_test = admin.call("catalog/names")[: TESTS + 1]
+    *tests, tangled_test, largest_test = admin.call("catalog/names")[: TESTS + 2]
     labs = [add_lab(admin, number, tests) for number in range(LABS)]
 
     # The labs stand in a ring, and each is backed up by the next two.
@@ -190,6 +201,7 @@ def main():
     assert len(labs[0].timed("planning/plan", test=tests[0])["suggestions"]) == LABS - 1
     assert labs[0].timed("labs/unstaffed") == []
     check_tangle(admin, labs, tangled_test)
+    check_largest_part(labs[0], labs[-1], largest_test)
 
 
 settings = {"ADMIN_EMAIL": "admin@example.com", "ADMIN_PASSWORD": PASSWORD, "SMTP": "log"}
