@@ -2,7 +2,7 @@
 
 Drinking water labs agree here to stand by for each other, and find out before the flood whether they're all counting on the same spare capacity.
 
-- **A lab** lists its tests, with daily samples and spare capacity. It's offered the partners who have promised the least, asks them to stand by, and accepts or declines their requests. It sees how much of its cover is firm, and how much other labs are counting on too.
+- **A lab** lists its tests, with daily samples and spare capacity. It's offered the partners who have promised the least, asks them to stand by, and accepts their requests, in whole or in part, or declines them. It sees how much of its cover is firm, and how much other labs are counting on too.
 - **A coordinator** admits labs, ticks any of them as closed, and sees which tests would go uncovered, where, and why. A plan says who should ask whom to close those gaps. Once it's sent, each closed lab can take up its proposals or dismiss them, and coordinators follow them in a list.
 
 NOTES.md has the rules, and the questions that the brief left open.
@@ -19,7 +19,7 @@ Open http://127.0.0.1:8081. That account is an admin, who is also a coordinator 
 
 ## What's proved
 For every mutation (src/rules.stet and src/history_rules.stet):
-- Only someone who works at the lab that was asked can make or raise a promise, and only to the number that was asked for.
+- Only someone who works at the lab that was asked can make or raise a promise, and never to more than was asked for. That always closes the request.
 - Only that lab can decline a request. Only the lab that asked can withdraw it, or a coordinator who removes one of the two.
 - No single promise ever exceeds its lab's spare capacity, whether the promise or the capacity changes.
 - Every promise, request and proposal is between two different labs that are in the network, and both list its test. So a removed lab is left with none.
@@ -27,9 +27,10 @@ For every mutation (src/rules.stet and src/history_rules.stet):
 - A lab is only admitted if someone who works there can sign in, and the last such person can't leave it. A coordinator can still remove or disable them. No request is made to a lab while nobody there can sign in.
 - Only its two labs can reduce or end a promise, unless a coordinator has removed one of them.
 - Each promise and each request that changes gets an entry in both labs' histories, and in no other lab's. Each entry has the step that was really taken, its number of samples, and who took it. History is never altered.
+- Whenever a promise is made or raised, both labs get an entry that holds how many were asked for and how many were promised, and that's marked as in part just when those differ. Putting that into words is only tested.
 - Only a coordinator makes or replaces a proposal, and never with the total that it already has. Only the staff of the lab that would ask take it up or dismiss it, and taking it up always makes a request. Only a coordinator deletes one, unless one of its labs stops listing the test (src/proposal_rules.stet).
 
-Those rules would hold if everything were refused. So each step, from asking to ending a promise, and changing or dropping a listed test, is also proved to be refused exactly when NOTES.md forbids it (src/promising.stet). So is answering a proposal (src/proposing.stet). The checks before that, such as for a screen that's out of date, are only tested.
+Those rules would hold if everything were refused. So each step, from asking to ending a promise, and changing or dropping a listed test, is also proved to be refused exactly when NOTES.md forbids it (src/promising.stet). Accepting is proved to make a promise for the number that it's given, and handing it the one that was entered is only tested. Answering a proposal is also proved to be refused exactly when it's forbidden (src/proposing.stet). The checks before that, such as for a screen that's out of date, are only tested.
 
 For a trial, from the saved rows to the server's reply (src/gathering.stet, share/closure.stet, share/routing.stet and src/trials.stet):
 - It closes just the network's labs that were ticked. It works from every listing and promise in the network, each counted once, and from nothing else.
@@ -74,7 +75,7 @@ The proofs take Stet's word for its store and for who is signed in. A claim abou
 - That the queries for suggestions, for a trial's plan and for the marks hand today's rows and accounts to the proved functions. Since they read the accounts, an open screen follows other people's changes to them every 2 seconds, and not at once.
 - That names which differ only in spaces or invisible characters count as the same.
 - Labs' names in a reply, the wording of the history, the note that's saved with a step, and all mail.
-- Who may see what, and that only a coordinator runs a trial or lists the proposals. src/access.tests tries each route as a stranger, a newcomer and someone who has left, apart from what it lists as shared. It also checks that no reply tells a third lab or a coordinator an open request's note or size, or tells any other lab that a proposal was sent, or tells someone outside the network a lab's figures, or that nobody there can sign in.
+- Who may see what, and that only a coordinator runs a trial or lists the proposals. src/access.tests tries each route as a stranger, a newcomer and someone who has left, apart from what it lists as shared. It also checks that no reply tells a third lab or a coordinator an open request's note or size, or how many were asked for and what was noted when one is accepted, or tells any other lab that a proposal was sent, or tells someone outside the network a lab's figures, or that nobody there can sign in.
 - People acting at once, lost replies, crashes and restarts (src/routes.tests), and a region of 100 labs (test/large_region.py). Each race is tried in about ten orders.
 
 Coordinators are trusted. One could let a second account of their own into a lab, and so read its notes and act in its name. Each of that lab's staff would be mailed, about that or about being removed or disabled. Any admin can demote or disable any other.
@@ -82,7 +83,7 @@ Coordinators are trusted. One could let a second account of their own into a lab
 ## Reading the code
 Start with src/rows.stet and src/state.stet for the data, src/rules.stet and the two files of rules beside it for how it may change, and src/access.stet for who may see it. src/gathering.stet turns rows into the plain values that trials and suggestions use. Most other files in src/ export what the screens in site/src/ call. share/ has the arithmetic, as pure functions.
 
-The page uses Stet's look, data table, dialogs, toasts, combobox, MultiSelect, icons and avatars. The bars and the flow drawing are our own, since there's no part for charts. We left out zoomable because the drawing grows with its rows and never needs zooming, tabs because a trial's tests are read and printed together, and MultiSelect for the closed labs, because a coordinator needs to see every lab by area while ticking.
+The page uses Stet's look, data table, dialogs, toasts, combobox, MultiSelect, icons and avatars. The bars and the flow drawing are our own, since there's no part for charts. We left out zoomable because the drawing grows with its rows and never needs zooming, tabs because a trial's tests are read and printed together, and MultiSelect for the closed labs, because a coordinator needs to see every lab by area while ticking. Part of a request is entered on its card and not in a dialog, which would cover the bar that follows the number.
 
 ## Putting it online
 Stet's pages are experimental.
