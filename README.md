@@ -18,7 +18,9 @@ Open http://127.0.0.1:8081. That account is an admin, who is also a coordinator 
     stet accept           # records the stored types, after they change
 
 ## What's proved
-For every mutation (src/rules.stet and src/history_rules.stet):
+The proofs are about the server. Only tests check what the page shows, and that the numbers and notes that are saved are the ones that were typed.
+
+For every change that's saved (src/rules.stet, src/history_rules.stet and src/proposal_rules.stet):
 - Only someone who works at the lab that was asked can make or raise a promise, and never to more than was asked for. That always closes the request.
 - Only that lab can decline a request. Only the lab that asked can withdraw it, or a coordinator who removes one of the two.
 - No single promise ever exceeds its lab's spare capacity, whether the promise or the capacity changes.
@@ -27,10 +29,10 @@ For every mutation (src/rules.stet and src/history_rules.stet):
 - A lab is only admitted if someone who works there can sign in, and the last such person can't leave it. A coordinator can still remove or disable them. No request is made to a lab while nobody there can sign in.
 - Only its two labs can reduce or end a promise, unless a coordinator has removed one of them.
 - Each promise and each request that changes gets an entry in both labs' histories, and in no other lab's. Each entry has the step that was really taken, its number of samples, and who took it. History is never altered.
-- Whenever a promise is made or raised, both labs get an entry that holds how many were asked for and how many were promised, and that's marked as in part just when those differ. Putting that into words is only tested.
-- Only a coordinator makes or replaces a proposal, and never with the total that it already has. Only the staff of the lab that would ask take it up or dismiss it, and taking it up always makes a request. Only a coordinator deletes one, unless one of its labs stops listing the test (src/proposal_rules.stet).
+- When a promise is made or raised, both labs' entries hold how many were asked for and how many were promised. They're marked as in part just when those differ.
+- Only a coordinator makes or replaces a proposal, and never with the total that it already has. Only the staff of the lab that would ask take it up or dismiss it, and taking it up always makes a request. Only a coordinator deletes one, unless one of its labs stops listing the test.
 
-Those rules would hold if everything were refused. So each step, from asking to ending a promise, and changing or dropping a listed test, is also proved to be refused exactly when NOTES.md forbids it (src/promising.stet). Accepting is proved to make a promise for the number that it's given, and handing it the one that was entered is only tested. Answering a proposal is also proved to be refused exactly when it's forbidden (src/proposing.stet). The checks before that, such as for a screen that's out of date, are only tested.
+Those rules would hold if everything were refused. So these steps are also proved to be refused just when NOTES.md forbids them: making, answering or withdrawing a request, reducing or ending a promise, changing or dropping a listed test, and answering a proposal (src/promising.stet and src/proposing.stet). The checks that come first, such as for a screen that's out of date, are only tested.
 
 For a trial, from the saved rows to the server's reply (src/gathering.stet, share/closure.stet, share/routing.stet and src/trials.stet):
 - It closes just the network's labs that were ticked. It works from every listing and promise in the network, each counted once, and from nothing else.
@@ -40,24 +42,24 @@ For a trial, from the saved rows to the server's reply (src/gathering.stet, shar
 - No other way of sending the samples within those limits would cover more.
 - No closed lab is covered for less than if each backup were shared in proportion, with each share rounded by less than one sample. Which way a share is rounded is only tested.
 
-For a trial's plan, from the saved rows and accounts to each test's lines (src/trial_plans.stet and share/gap_plan.stet):
+For each test in a trial's plan (src/trial_plans.stet and share/gap_plan.stet):
 - Each line has a closed lab ask an open one that wasn't left out, and someone can sign in at both. It raises their promise by as much as it says, to no more than the asker runs or the backup has to spare.
 - A lab's lines together add no more than its gap in a trial of those closures. That it's the very gap which the screen shows is only tested.
-- With each line's total in place of today's promise, a trial leaves exactly as many uncovered as the plan says. That's because the plan runs that trial to get its figure.
+- If every line is accepted in full, the same trial leaves exactly as many uncovered as the plan says. That's because the plan runs that trial to get its figure.
 - The backups that it lists as overbooked are just those in its lines that would then have promised more than they have to spare, each with all the labs counting on it.
 
-A plan with no lines would meet all of that. That it closes as much as it could is only tested, apart from the search below.
+A plan with no lines would meet all of that, and so would one that left out a test. That it has every test with a gap, and closes as much as it could, is only tested. One part of that is proved: its search for room takes no cover from a closed lab, and only stops short if no way of moving those labs would free more (share/routing.stet).
 
-For suggestions, from the saved rows and accounts to the plan that the query returns (src/planning.stet):
+For suggested partners (src/planning.stet):
 - A lab is offered all the network's labs that could stand by for more of that test and have someone who can sign in, and no others. Each comes with its saved figures and promises, and the least promised is first.
 
-And in smaller functions:
+These are proved of a single function, and only tested in the server's replies:
 - Of two partners that have promised the same, the one with more to spare is first (share/matching.stet).
-- Cover that's worked out as firm survives any trial on the same figures in which the lab's backups stay open (share/proofs/firm_cover.stet).
-- The room that a plan's search finds at some backups is really free, with every closed lab covered for as much as before. If it finds less than it looked for, no way of moving those labs would free more (share/routing.stet).
+- Cover that's worked out as firm survives any trial on the same figures in which the lab's backups stay open (share/proofs/firm_cover.stet). Calling nothing firm would meet that, so how much is firm is only tested.
 - A lab is offered just its own proposals that are unanswered and aren't met (src/access.stet).
-- The labs that are listed for marking "Nobody can sign in" are just the network's labs where that's so, and the list is empty for someone outside the network (src/access.stet).
-- A row of history, where the notes are, is only opened on behalf of the lab that it belongs to, or by the rules, which show it to nobody (src/main.stet).
+- "Nobody can sign in" is said of just the network's labs where that's so, and never to someone outside the network (src/access.stet).
+
+A lab's history, which holds its notes, is proved to be opened only for that lab, or by the rules as they check a change (src/main.stet). That no note gets out another way, as in a mail, is only tested. So is the privacy of a coordinator's note on a proposal.
 
 The proofs take Stet's word for its store and for who is signed in. A claim about a reply says nothing of a call that's refused. No mutation may skip its proof.
 
