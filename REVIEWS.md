@@ -40,3 +40,39 @@ Each of these was seen. They follow NOTES.md and README.md, or neither rules the
 - 100 labs with 18 tests and 7,200 promises. No query that was timed took over 0.11 seconds, and closing an area drew its trial and plan in under 0.6.
 - Mail through a relay, from labs with control characters, line breaks and emoji in their names. Inviting or joining with an address that's taken or invited.
 - In Chromium or a scene: odd numbers such as 1,500 and 1.500, odd names of tests, double clicks, a phone's width, a slow network, a reload while typing, and a colleague or a partner acting while a form was open.
+
+## 2027-01-09, second review, at ddde4cb
+
+This one looked where the review above didn't. It found two more bugs, both in the page, and neither loses data. The code hasn't changed since that review, so its three bugs are still open.
+
+### Bugs, worst first
+
+1. **Accepting one request makes the next Accept for that test fail.**
+   - Input: case 3 of TICKET.md, in the page. Alder and Birch each ask Elm for 20 Arsenic, and Elm has 40 spare. Elm opens Requests and accepts Alder's. Birch's card now says "We'd have promised 40 of our 40 spare". Elm presses Accept on it. Nobody else does anything.
+   - Right answer: both promises are 20. The ticket says that accepting all of a request stays one click, and its case 3 has no refusal. The only change was Elm's own, and the card already showed it.
+   - What it did: it refused, with "That wasn't saved, because this has changed since you opened it. Please check it and try again." Birch had no promise until Elm pressed again. It was the same after waiting 1, 3 or 20 seconds.
+   - Entering 20 with the note "Glad to", as case 3 does, was refused too, though that form was opened after Alder's was accepted. The test of case 3 calls the server directly, so it passes.
+
+2. **The Area filter on Labs splits one area, and leaves out some of its labs.**
+   - Input: Alder's area is `Lower Wend`, and Birch's is `lower wend`. Cedar types `Lower Wend ` into the form, with a space at the end. All three are admitted. Someone opens Labs, and ticks Lower Wend under Area.
+   - Right answer: one choice, which lists all three. NOTES.md says that capitals and extra spaces don't make an area different, and the trial screen does put all three in one area.
+   - What it did: it offered three choices, two of which looked exactly alike. Ticking the first "Lower Wend" listed only Alder, as "1–1 of 1". This is the list that has the emergency phone numbers.
+
+### For the owner to decide
+Each of these was seen. NOTES.md and README.md allow them, or don't rule them out.
+
+- **A proposal goes on waiting after its gap has been closed another way.** Alder was proposed Elm for 40, and then got all 50 of its samples promised by Fir, all firm. Its home screen still said that a proposal was waiting, and the card said "These would give us more cover if we closed". Following that would tie up all of Elm's room.
+- **A request can be accepted for more than the asker now runs.** Birch asked for 30, and then lowered its daily samples to 0. Elm's card said nothing of that, and accepting made a promise of 30. NOTES.md's "can't be for more than the asker's daily samples" only holds when the request is made.
+- **A saved trial or a trial's link drops a removed lab without saying so.** "Flood" closed Alder and Fir, with 50 uncovered. Once Alder was removed, it had just Fir, and "0 of 0 uncovered".
+- **The list of areas doesn't say when a lab has listed no tests.** Such an area reads "0 of 0 uncovered". Only the trial itself has the warning.
+- **A printed trial has only the first 25 gaps and the first 25 lines of its plan,** unless "Rows per page" is raised first, which stops at 100. It does print "1–25 of 36". The gaps can be downloaded, but the plan can't.
+- **A disabled colleague looks like anyone else in a lab's list of staff.** So a lab can think that two people get its mail when only one does.
+- **Mail can arrive out of order after the relay has been down.** One person got "has withdrawn a request" before "asks you to stand by", so the last mail was about a request that had gone.
+
+### What was tried
+- Upgrades from each of four earlier releases, and through all four in turn, with every kind of history entry and an open request that was then accepted in part. Nothing was lost. Going back a release after that refuses to start, and harms nothing.
+- A mail relay that was down across a kill and a restart, and one that refused, deferred or hung on one address. No other person's mail was lost, and another lab's wasn't held up.
+- A data file cut short, a second server on the same data, a call repeated after a kill, and ADMIN_EMAIL set to a member's address. The cut was refused, or logged if it followed a kill.
+- Registering twice and asking to join at once, and admitting two labs with one name at once. Just one succeeded each time.
+- 600 labs with 4,800 promises, with up to 540 closed in Chromium and the page reloaded. No query that was timed took over 0.2 seconds.
+- In Chromium: paging through history, formulas in the download, odd phone numbers, printing, ticking while offline, double clicks on People, Enter pressed twice on Accept, Back while a confirmation was open, signing in as someone else in another tab, and being disabled with a tab open.
