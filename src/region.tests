@@ -1,11 +1,12 @@
 import calls { Edit }
-import test_tabs { css }
+import test_tabs { BrowserTab, becomes_true, css }
 import server/scenarios
 import ../share/network { Samples }
 import ./account { joined, signed_in }
 import ./labs { TestLab, admitted_lab, listed }
 import ./listings { coliform, list_test, nitrate }
 import ./main { play }
+import ./promises { standing }
 import ./requests { agree, nitrate_lab }
 import ./rows { LabDetails, TestName }
 
@@ -128,5 +129,60 @@ test "capacity that's exactly used up isn't overbooked" with test_tabs {
     agree(nitrate_lab("Cedar", 20, 0), birch, 20)
     tab = birch.staff.open_tab("/capacity")
     expect tab.count(css(".overbooked li")) == 0 and tab.texts(css(".roomy .badge")) == ["0 free"]
+  })
+}
+
+// ## Filters
+
+pub const pfas: TestName = "PFAS"
+
+// Elm is 3,000 over for Arsenic, and has room for both of its promises for PFAS.
+fn overbooked_elm() -> (TestLab, TestLab) {
+  (alder, birch) = (arsenic_lab("Alder", 4000, 0), arsenic_lab("Birch", 3000, 0))
+  elm = arsenic_lab("Elm", 0, 4000)
+  list_test(elm, pfas, 0, 50)
+  for (asker, samples) in [(copy alder, 4000), (birch, 3000)] {
+    list_test(asker, pfas, 10, 0)
+    agree(asker, elm, samples, arsenic)
+    agree(asker, elm, 10, pfas)
+  }
+
+  (alder, elm)
+}
+
+fn overbooked(tab: BrowserTab) -> List<Text> { tab.texts(css(".overbooked li :is(a, .badge)")) }
+
+test "a test that's chosen is still shown and named once none of its capacity is shared"
+    with test_tabs {
+  play(() => {
+    ((alder, elm), tab) = (overbooked_elm(), signed_in("admin").open_tab("/capacity"))
+    tab.type("Test", pfas)
+    none_over = "Looking only at PFAS, no lab has promised more than it has to spare."
+    expect tab.texts(css("main .empty")) == [none_over]
+
+    alder.staff.send(Server.promises.end(standing(alder, elm, 10, pfas)))
+    expect becomes_true(15s, () => tab.count(css(".roomy li")) == 0)
+    if each(false, true) { tab.reload() }
+    expect tab.value("Test") == pfas
+    expect tab.texts(css("main .empty"))
+      == [none_over, "Looking only at PFAS, no other capacity is shared."]
+
+    tab.type("Test", "Every test")
+    expect overbooked(tab) == ["Elm", "3,000 over"]
+  })
+}
+
+test "a link to what affects us is about its reader's lab, if they have one" with test_tabs {
+  play(() => {
+    elms = overbooked_elm().1.staff.open_tab("/capacity")
+    elms.click("Only what affects us")
+    expect overbooked(signed_in("admin").open_tab(elms.address())) == ["Elm", "3,000 over"]
+
+    firs = admitted_lab("Fir").staff.open_tab(elms.address())
+    expect firs.is_checked("Only what affects us")
+    expect firs.texts(css("main .empty")) == [
+      "Looking only at what affects Fir, no lab has promised more than it has to spare.",
+      "Looking only at what affects Fir, no other capacity is shared.",
+    ]
   })
 }
