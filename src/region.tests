@@ -3,6 +3,7 @@ import test_tabs { BrowserTab, becomes_true, css }
 import server/scenarios
 import ../share/network { Samples }
 import ./account { joined, signed_in }
+import ./colleagues
 import ./labs { TestLab, admitted_lab, listed }
 import ./listings { coliform, list_test, nitrate }
 import ./main { play }
@@ -184,5 +185,93 @@ test "a link to what affects us is about its reader's lab, if they have one" wit
       "Looking only at what affects Fir, no lab has promised more than it has to spare.",
       "Looking only at what affects Fir, no other capacity is shared.",
     ]
+  })
+}
+
+type Reader = coordinator | coordinator_asking_to_join | alder | elm | fir
+
+// What an address may have for its test, since one can be old, or typed by hand.
+table Linked | text: Str  | means: Str {
+  nothing    | ""         | ""
+  blank      | " "        | ""
+  arsenic    | "Arsenic"  | "Arsenic"
+  respelled  | "arsenic " | "Arsenic"
+  pfas       | "PFAS"     | "PFAS"
+  not_listed | "Fluoride" | "Fluoride"
+}
+
+// What Alder and Birch have each been promised, out of 3 spare.
+type Promised = Int where 0 <= it <= 3
+data Booking { alder: Promised, birch: Promised }
+data Booked { backup: Text, test: Text, booking: Booking }
+
+// The rows that the two lists should have, if they're about this test and this lab. "" means any.
+fn model_lists(booked: [Booked], test: Str, lab: Str) -> [List<Text>; 2] {
+  var over = List<Text>(), roomy = List<Text>()
+  for it in booked {
+    Booking { alder, birch } = it.booking
+    is_within = (test == "" or test == it.test) and (lab is "" | "Alder" or lab == it.backup)
+    if alder == 0 or birch == 0 or not is_within { continue }
+    edit list = if alder + birch > 3 { over } else { roomy }
+    list.push("{it.backup} {it.test}")
+  }
+
+  [over, roomy]
+}
+
+fn expect_lists(tab: BrowserTab, booked: [Booked], test: Str, lab: Str) {
+  for i, rows in model_lists(booked, test, lab) {
+    list = if i == 0 { ".overbooked" } else { ".roomy" }
+    expect tab.texts(css("{list} li > :first-child")).sorted() == rows
+    if rows.is_empty() {
+      sentence = tab.texts(css("{list} .empty"))[0].lower_ascii()
+      expect sentence.contains(test.lower_ascii()) and sentence.contains(lab.lower_ascii())
+      expect sentence.contains("only") == (test != "" or lab != "")
+    }
+  }
+}
+
+test "shared capacity leaves a row out only for a filter that's shown, named and can be cleared" (
+  bookings: [Booking; 4],
+  reader: Reader,
+  linked: Linked,
+  only_ours: Bool,
+) with test_tabs {
+  set_time_limit(5m)
+  play(() => {
+    (alder, birch) = (arsenic_lab("Alder", 3, 0), arsenic_lab("Birch", 3, 0))
+    (cedar, elm) = (arsenic_lab("Cedar", 0, 3), arsenic_lab("Elm", 0, 3))
+    for lab in [copy alder, copy birch, copy cedar, copy elm] { list_test(lab, pfas, 3, 3) }
+    var booked = List<Booked>()
+    for i, booking in bookings {
+      (name, backup) = if i < 2 { ("Cedar", copy cedar) } else { ("Elm", copy elm) }
+      test = if i % 2 == 0 { arsenic } else { pfas }
+      if booking.alder > 0 { agree(alder, backup, booking.alder, test) }
+      if booking.birch > 0 { agree(birch, backup, booking.birch, test) }
+      booked.push(Booked { backup: name, test, booking })
+    }
+
+    (client, own_lab) = match reader {
+      :coordinator | :coordinator_asking_to_join => (signed_in("admin"), "")
+      :alder => (alder.staff, "Alder")
+      :elm => (elm.staff, "Elm")
+      :fir => (admitted_lab("Fir").staff, "Fir")
+    }
+
+    if reader is :coordinator_asking_to_join { client.send(Server.colleagues.ask_to_join(elm.id)) }
+
+    tab = client.open_tab("/capacity?test={linked.text.percent_encode()}&only_ours={only_ours}")
+    expect tab.value("Test") == linked.text
+    expect tab.is_visible("Only what affects us") == (own_lab != "")
+    lab = if only_ours { own_lab } else { "" }
+    expect_lists(tab, booked, linked.means, lab)
+
+    tab.type("Test", "Every test")
+    expect_lists(tab, booked, "", lab)
+    if lab != "" {
+      expect tab.is_checked("Only what affects us")
+      tab.click("Only what affects us")
+      expect_lists(tab, booked, "", "")
+    }
   })
 }
