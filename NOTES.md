@@ -19,6 +19,9 @@ Labs
 - A lab is only admitted if someone who works there can sign in. The last such person can't leave it, since nobody would answer for its promises. A coordinator can still remove or disable them.
 - While nobody at a network lab can sign in, it isn't suggested, and a new request to it is refused, even one to raise a promise.
 
+Shared capacity
+- It never says or implies that no lab is overbooked while one is. Any filter that applies is shown and can be cleared, and an empty list's sentence names the test and the lab that it's limited to.
+
 Trial closures
 - A closed lab provides nothing.
 - Promises to several closed labs are added together against the same capacity, and no backup takes more than it has to spare.
@@ -71,6 +74,7 @@ Who may see and do what
 - Accepting part closes the request, and nothing stays open for the rest. Both histories say "in part", with both numbers and the note, and the asker's mail says "in part" too. Entering the full number is an ordinary acceptance, which keeps its note.
 - If spare capacity has fallen below an open request, the lab can still accept as much of it as fits.
 - Either lab can reduce or end a promise, in a dialog that says who stands by for whom. A lab can't stop listing a test that has a promise or an open request.
+- "Only what affects us" is about the lab of whoever opens the address. It doesn't apply to someone with no lab, even if they've asked to join one.
 - In a trial, a promise counts for no more than the closed lab's daily samples, which may have fallen since it asked.
 - A backup's room left in a trial is its spare capacity less what it really takes. A lab with more cover than it needs may send some of its backups nothing.
 - Suggestions go by the samples that a lab has promised for that test, and not by its share of its capacity. Open requests don't count. A tie goes to the lab with more to spare.

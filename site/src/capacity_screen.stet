@@ -1,7 +1,7 @@
 // Where several labs are counting on the same spare capacity.
 import locale
 import ../../share/network { Capacity }
-import ../../src/account
+import ../../src/account { MyLab }
 import ../../src/labs
 import ../../src/region
 import ./layout { Shell, UnstaffedMark }
@@ -11,10 +11,19 @@ view SharedCapacity(edit test: Text = "", edit only_ours: Bool = false) at "/cap
   live shared = await Server.region.shared_capacity()
   live me = await Server.account.me()
   live unstaffed = await Server.labs.unstaffed()
-  live our_id = @me.lab?.id else ""
-  live shown = @shared.filter(it => {
-    (@test == "" or it.test == @test) and (not @only_ours or involves(it, @our_id))
-  })
+  live our_lab = if @me.lab is some(lab) and lab.is_confirmed { lab } else { none }
+  live our_id = @our_lab?.id else ""
+
+  // The address can have any filter, since it may be old, or someone else's.
+  live filters = Filters {
+    test: if network.name_key(@test) != "" { @test } else { none },
+    lab: if @only_ours { @our_lab } else { none },
+  }
+
+  live shown = @filters.apply(@shared)
+
+  // The test that's chosen stays a choice, even once none of its capacity is shared.
+  live tests = Set.of((@shared.map(it => copy it.test) + [@test]).filter(it => it != "").sorted())
 
   <title>"Shared capacity"</title>
   <header>
@@ -22,14 +31,14 @@ view SharedCapacity(edit test: Text = "", edit only_ours: Bool = false) at "/cap
       <h1>"Shared capacity"</h1>
       <p>"Where two or more labs are counting on the same spare capacity."</p>
     </hgroup>
-    if @me.lab is not none {
+    if @our_lab is not none {
       <label>
         <input type="checkbox" role="switch" checked={edit @only_ours}/>"Only what affects us"
       </label>
     }
     <select aria-label="Test" value={edit @test}>
       <option value="">"Every test"</option>
-      for name in Set.of(@shared.map(it => copy it.test).sorted()) key name {
+      for name in @tests key name {
         <option value={name}>{name}</option>
       }
     </select>
@@ -45,7 +54,7 @@ view SharedCapacity(edit test: Text = "", edit only_ours: Bool = false) at "/cap
       capacities={@shown.filter(it => it.promised() > it.spare)}
       our_id={@our_id}
       unstaffed={@unstaffed}
-      empty="No lab has promised more than it has to spare."
+      empty={@filters.saying_no("lab has promised more than it has to spare")}
     />
   </section>
   <section class="roomy">
@@ -54,9 +63,30 @@ view SharedCapacity(edit test: Text = "", edit only_ours: Bool = false) at "/cap
       capacities={@shown.filter(it => it.promised() <= it.spare)}
       our_id={@our_id}
       unstaffed={@unstaffed}
-      empty="No other capacity is shared."
+      empty={@filters.saying_no("other capacity is shared")}
     />
   </section>
+}
+
+// The filters that apply. Both the rows and the sentence for an empty list come from these.
+data Filters { test: Text?, lab: MyLab? }
+
+fn Filters.apply(self, shared: [Capacity]) -> List<Capacity> {
+  test_key = @test.map(test => network.name_key(test))
+  shared.filter(it => {
+    (test_key is none or test_key == network.name_key(it.test))
+      and (@lab is not some(lab) or involves(it, lab.id))
+  })
+}
+
+// A list that's filtered says nothing of the rest, so its sentence begins with what it's about.
+fn Filters.saying_no(self, what: Str) -> Text {
+  match (@test, @lab) {
+    (none, none) => "No {what}."
+    (some(test), none) => "Looking only at {test}, no {what}."
+    (none, some(lab)) => "Looking only at what affects {lab.name}, no {what}."
+    (some(test), some(lab)) => "Looking only at what affects {lab.name} for {test}, no {what}."
+  }
 }
 
 fn involves(capacity: Capacity, lab_id: Str) -> Bool {
