@@ -1,9 +1,10 @@
-import test_tabs { BrowserTab, css, wait }
+import test_tabs { BrowserTab, becomes_true, css, wait }
 import server/scenarios
-import ./labs { waiting_lab }
+import ./labs { TestLab, waiting_lab }
 import ./listings { coliform, list_test, nitrate }
 import ./main { play }
-import ./requests { agree, asking, newest_terms, nitrate_lab }
+import ./region { arsenic, arsenic_lab }
+import ./requests { agree, asking, newest_terms, nitrate_lab, set_figures }
 
 with scenarios
 
@@ -101,5 +102,48 @@ test "a partner is only marked as asked for our own request, and for that test" 
     birch.staff.send(asking(alder, 5))
     expect not alder.staff.send(Server.planning.plan(nitrate)).suggestions[0].is_asked
     expect alder.staff.send(Server.planning.plan(coliform)).suggestions[0].is_asked
+  })
+}
+
+// ## The number in the Ask dialog
+
+const note_field = "Note to them (optional)"
+
+// Alder runs 50, and has opened the dialog to ask Elm, which has 40 spare.
+fn asking_elm() -> (BrowserTab, TestLab, TestLab) {
+  (alder, elm) = (arsenic_lab("Alder", 50, 0), arsenic_lab("Elm", 0, 40))
+  tab = alder.staff.open_tab("/tests/Arsenic")
+  tab.click("Ask Elm")
+  expect tab.value("Samples a day") == "40"
+  tab.type(note_field, "All 40, please")
+  (tab, alder, elm)
+}
+
+test "the number to ask for stays when the partner promises another lab" with test_tabs {
+  play(() => {
+    (tab, _, elm) = asking_elm()
+    agree(arsenic_lab("Birch", 40, 0), elm, 40, arsenic)
+    expect becomes_true(15s, () => tab.texts(css("dialog .slice")) == ["40 Birch"])
+    expect tab.value("Samples a day") == "40"
+    tab.click("Send request")
+    expect newest_terms(elm).asked.samples == 40
+  })
+}
+
+test "a number that no longer fits is refused, and opening the dialog again suggests another"
+    with test_tabs {
+  play(() => {
+    (tab, _, elm) = asking_elm()
+    set_figures(elm, 0, 30, arsenic)
+    expect becomes_true(15s, () => tab.is_visible("You can ask them for up to 30."))
+    expect tab.value("Samples a day") == "40"
+    tab.click("Send request")
+    expect tab.is_visible("They only have 30 a day to spare.")
+    expect tab.value(note_field) == "All 40, please"
+    expect elm.staff.send(Server.requests.open()).is_empty()
+
+    tab.click("Cancel")
+    tab.click("Ask Elm")
+    expect tab.value("Samples a day") == "30"
   })
 }
