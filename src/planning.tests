@@ -1,5 +1,6 @@
 import test_tabs { BrowserTab, becomes_true, css, wait }
 import server/scenarios
+import ../share/network { Samples }
 import ./labs { TestLab, waiting_lab }
 import ./listings { coliform, list_test, nitrate }
 import ./main { play }
@@ -145,5 +146,61 @@ test "a number that no longer fits is refused, and opening the dialog again sugg
     tab.click("Cancel")
     tab.click("Ask Elm")
     expect tab.value("Samples a day") == "30"
+  })
+}
+
+table Figure | samples: Samples {
+  nothing    | 0
+  thirty     | 30
+  forty      | 40
+  sixty      | 60
+}
+
+// What can happen while the dialog is open.
+type Meanwhile = spare(Figure) | daily(Figure) | promise_to_birch(Figure) | typing(Figure)
+type Meanwhiles = List<Meanwhile> where it.size <= 6
+
+test "a request is for the number that was read or typed, whatever happens meanwhile" (
+  events: Meanwhiles,
+) with test_tabs {
+  set_time_limit(5m)
+  play(() => {
+    ((tab, alder, elm), birch) = (asking_elm(), arsenic_lab("Birch", 60, 0))
+    var number = 40, daily = 50, spare = 40, promised = 0
+    for event in events {
+      match event {
+        :spare(it) if it.samples >= promised => {
+          spare = it.samples
+          set_figures(elm, 0, it.samples, arsenic)
+        }
+        :daily(it) => {
+          daily = it.samples
+          set_figures(alder, it.samples, 0, arsenic)
+        }
+        :promise_to_birch(it) if promised < it.samples <= spare => {
+          promised = it.samples
+          agree(birch, elm, it.samples, arsenic)
+        }
+        :typing(it) => {
+          number = it.samples
+          tab.type("Samples a day", "{number}")
+        }
+        else => continue
+      }
+
+      wait(3s)
+      expect tab.is_visible("Arsenic: {promised} promised of {spare} spare")
+      expect tab.is_visible("You can ask them for up to {min(daily, spare)}.")
+      expect tab.value("Samples a day") == "{number}"
+    }
+
+    tab.click("Send request")
+    sent = elm.staff.send(Server.requests.open()).map(it => "{it.terms.asked.samples}: {it.note}")
+    if 1 <= number <= min(daily, spare) {
+      expect sent == ["{number}: All 40, please"]
+    } else {
+      expect sent.is_empty() and tab.count(css("dialog .field-error")) == 1
+      expect tab.value(note_field) == "All 40, please"
+    }
   })
 }
