@@ -7,6 +7,7 @@ None.
 Promises
 - Only the lab that was asked can accept a request, in whole or in part, or decline it. Neither the lab that asked nor a coordinator can do that for it.
 - Only the lab that asked can withdraw a request, unless a coordinator removes one of the two.
+- A request is always for the number that the person read or typed.
 - A promise is for no more than was asked, and never grows without a new request.
 - No single promise is ever larger than the backup lab's spare capacity for that test.
 - Several promises together may be larger. The app allows that, and shows it.
@@ -69,6 +70,7 @@ Who may see and do what
 - A lab that's waiting to be admitted can already list its tests.
 - A request can't be for more than the asker's daily samples, but a lab's promises from several partners can add up to more, as a second line of defense.
 - A lab has one open request at a time to each partner for each test. It can't be for more than that partner's spare capacity.
+- The Ask dialog suggests a number as it opens, which stays until the person changes it. Its bar and its limit follow the figures. It stays open even if the partner is no longer suggested, and a number that's no longer allowed is refused with the reason.
 - To raise a promise, a lab asks again for the new, larger total. Accepting that replaces the old promise.
 - A lab accepts all of a request with one click, or enters a whole number up to what was asked, with an optional note. That's the new total, so it has to be more than any promise that it replaces, and at least 1. The bar and the sentence about what the lab would have promised follow the number as it's typed.
 - Accepting part closes the request, and nothing stays open for the rest. Both histories say "in part", with both numbers and the note, and the asker's mail says "in part" too. Entering the full number is an ordinary acceptance, which keeps its note.

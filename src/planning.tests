@@ -1,7 +1,9 @@
+import calls { Seen }
 import test_tabs { BrowserTab, becomes_true, css, wait }
 import server/scenarios
 import ../share/network { Samples }
-import ./labs { TestLab, waiting_lab }
+import ./account { signed_in }
+import ./labs { TestLab, listed, waiting_lab }
 import ./listings { coliform, list_test, nitrate }
 import ./main { play }
 import ./region { arsenic, arsenic_lab }
@@ -146,6 +148,32 @@ test "a number that no longer fits is refused, and opening the dialog again sugg
     tab.click("Cancel")
     tab.click("Ask Elm")
     expect tab.value("Samples a day") == "30"
+  })
+}
+
+test "the dialog stays, with its number, when the partner is no longer suggested" with test_tabs {
+  play(() => {
+    (tab, alder, elm) = asking_elm()
+    (spare, reason) = match each("spare", "daily", "removed") {
+      "spare" => {
+        set_figures(elm, 0, 0, arsenic)
+        (0, "They only have 0 a day to spare.")
+      }
+      "daily" => {
+        set_figures(alder, 0, 0, arsenic)
+        (40, "Your lab only runs 0 a day.")
+      }
+      else => {
+        signed_in("admin").send(Server.labs.remove(Seen.of(listed(elm))))
+        (0, "There's no such lab in the network.")
+      }
+    }
+
+    expect becomes_true(15s, () => tab.is_visible("You can ask them for up to 0."))
+    expect tab.is_visible("Arsenic: 0 promised of {spare} spare")
+    tab.click("Send request")
+    expect tab.is_visible(reason)
+    expect tab.value("Samples a day") == "40" and tab.value(note_field) == "All 40, please"
   })
 }
 

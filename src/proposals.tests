@@ -159,6 +159,23 @@ test "a proposal goes on waiting if its request is refused" with test_tabs {
   })
 }
 
+test "a proposal's new total isn't sent unread from a dialog that was already open" with test_tabs {
+  play(() => {
+    Copse { alder, elm, .. } = copse()
+    send_plan([alder])
+    tab = alder.staff.open_tab("/requests")
+    tab.click("Take up the proposal to ask Elm for Arsenic")
+    expect tab.value("Samples a day") == "25"
+    set_figures(elm, 0, 15, arsenic)
+    send_plan([alder])
+    wait(3s)
+    tab.click("Send request")
+    expect elm.staff.send(Server.requests.open()).is_empty() and tab.value("Samples a day") == "15"
+    tab.click("Send request")
+    expect newest_terms(elm).asked.samples == 15
+  })
+}
+
 test "an open request has to be withdrawn first, and a met proposal isn't offered" {
   play(() => {
     Copse { alder, elm, fir, .. } = copse()

@@ -3,6 +3,7 @@ import widgets/dialog
 import widgets/toasts
 import ../../share/matching
 import ../../share/network { Capacity }
+import ../../src/listings
 import ../../src/planning { Plan, Suggestion }
 import ../../src/requests
 import ./layout { FormButtons, HintedField, NoteField, UnstaffedMark }
@@ -12,7 +13,7 @@ const first_shown = 5
 
 pub view Suggestions(plan: Plan) {
   var shows_all = false
-  var asking_id: Text? = none
+  var asking: Capacity? = none
   live shown = if @shows_all { plan.suggestions.size } else { first_shown }
 
   <section class="suggestions">
@@ -26,7 +27,7 @@ pub view Suggestions(plan: Plan) {
         <SuggestionRow
           suggestion={suggestion}
           ours={plan.ours}
-          on.ask={@asking_id = suggestion.partner.lab.id}
+          on.ask={@asking = suggestion.partner}
         />
       }
     </ul>
@@ -38,8 +39,8 @@ pub view Suggestions(plan: Plan) {
       </div>
     }
   </section>
-  if plan.suggestions.first_where(it => it.partner.lab.id == @asking_id) is some(chosen) {
-    <AskDialog plan={plan} partner={chosen.partner} on.close={@asking_id = none}/>
+  if @asking is some(chosen) {
+    <AskDialog plan={plan} chosen={chosen} on.close={@asking = none}/>
   }
 }
 
@@ -96,24 +97,36 @@ fn usual_request(plan: Plan, partner: Capacity) -> Int {
   min(total, matching.largest_promise(partner, plan.ours))
 }
 
-view AskDialog(plan: Plan, partner: Capacity, on.close) {
-  live current = partner.promised_to(plan.ours.lab.id)
+// `chosen` is the partner as it was when the dialog opened.
+view AskDialog(plan: Plan, chosen: Capacity, on.close) {
+  // This doesn't follow the figures, or someone could send a number that they hadn't read.
+  var suggested = usual_request(plan, chosen)
+
+  // The dialog stays if the partner is no longer suggested, so its figures then come from its own
+  // list of tests. Once it has dropped the test or left the network, it has nothing to spare.
+  live their_tests = Server.listings.at_lab(chosen.lab.id)
+  live partner = plan.suggestions.first_where(it => it.partner.lab.id == chosen.lab.id)?.partner
+    else (@their_tests else []).first_where(it => it.test == chosen.test)
+    else Capacity { ..chosen, spare: 0, promises: [] }
+
+  live current = @partner.promised_to(plan.ours.lab.id)
 
   <dialog.Dialog aria-label="Ask for backup" on.close={on.close()}>
     <form
-      key={partner.lab.id}
+      key={@partner.lab.id}
       on.submit={
         // allow(unchecked-edit): The number is only a suggestion, for a request that's new.
-        await Server.requests.ask(partner.lab.id, partner.test, form)
-        toasts.show("Your request has gone to {partner.lab.name}.", kind: :success)
+        await Server.requests.ask(@partner.lab.id, @partner.test, form)
+        toasts.show("Your request has gone to {@partner.lab.name}.", kind: :success)
         on.close()
       }
     >
-      <h2>"Ask {partner.lab.name} to stand by"</h2>
+      <h2>"Ask {@partner.lab.name} to stand by"</h2>
       <div class="gauge">
-        <LoadBar spare={partner.spare} slices={meters.slices_of(partner, plan.ours.lab.id)}/>
+        <LoadBar spare={@partner.spare} slices={meters.slices_of(@partner, plan.ours.lab.id)}/>
         <small>
-          "{partner.test}: " <PromisedOfSpare promised={partner.promised()} spare={partner.spare}/>
+          "{@partner.test}: "
+          <PromisedOfSpare promised={@partner.promised()} spare={@partner.spare}/>
         </small>
       </div>
       if @current > 0 {
@@ -121,10 +134,10 @@ view AskDialog(plan: Plan, partner: Capacity, on.close) {
       }
       <HintedField
         label="Samples a day"
-        hint="You can ask them for up to {matching.largest_promise(partner, plan.ours).with_commas()}."
+        hint="You can ask them for up to {matching.largest_promise(@partner, plan.ours).with_commas()}."
         name="samples"
         inputmode="numeric"
-        value="{usual_request(plan, partner)}"
+        value="{@suggested}"
         required
       />
       <NoteField/>
