@@ -497,3 +497,57 @@ test "someone entering a part is stopped once if a colleague promises more meanw
     expect promised_by(elm, arsenic).sorted() == ["Alder 15", "Birch 30"]
   })
 }
+
+// ## Several answers in a row
+
+const stopped =
+  "That wasn't saved, because this has changed since you opened it. Please check it and try again."
+
+// Alder, Birch and Cedar have each asked Elm for 20 of its 40 spare.
+fn elm_asked_by_three() -> (TestLab, List<TestLab>) {
+  elm = arsenic_lab("Elm", 0, 40)
+  askers = ["Alder", "Birch", "Cedar"].map(name => arsenic_lab(name, 50, 0))
+  for asker in askers { asker.staff.send(asking(elm, 20, arsenic)) }
+  (elm, askers)
+}
+
+fn accept_part_in(tab: BrowserTab, name: Str, samples: Int, note: Str = "", test: Str = arsenic) {
+  tab.click("Accept part of {name}'s {test}")
+  tab.type(css("[name=samples]"), "{samples}")
+  tab.type("Note to them (optional)", note)
+  tab.click("Accept this many")
+}
+
+test "a lab accepts several requests in a row, in whole or in part" with test_tabs {
+  play(() => {
+    (elm, askers) = elm_asked_by_three()
+    tab = elm.staff.open_tab("/requests")
+    tab.click("Accept Alder's Arsenic")
+    accept_part_in(tab, "Birch", 15, "Glad to")
+    expect not tab.is_visible(stopped)
+    expect tab.texts(css(".consequence")) == [
+      "We'd have promised 55 of our 40 spare, and be 15 short if those labs all closed at once.",
+    ]
+    tab.click("Accept Cedar's Arsenic")
+    expect promised_by(elm, arsenic) == ["Alder 20", "Birch 15", "Cedar 20"]
+    expect told(askers[1])[0].ends_with("promised 15 of the 20 samples a day of Arsenic: Glad to")
+  })
+}
+
+test "a double click accepts one request, and a colleague's answer stops the next press once"
+    with test_tabs {
+  play(() => {
+    (elm, _) = elm_asked_by_three()
+    (di, tab) = (colleague_at(elm, "di"), elm.staff.open_tab("/requests"))
+    tab.double_click("Accept Alder's Arsenic")
+    wait(3s)
+    expect promised_by(elm, arsenic) == ["Alder 20"] and not tab.is_visible(stopped)
+
+    di.open_tab("/requests").click("Accept Birch's Arsenic")
+    wait(3s)
+    tab.click("Accept Cedar's Arsenic")
+    expect promised_by(elm, arsenic) == ["Alder 20", "Birch 20"] and tab.is_visible(stopped)
+    tab.click("Accept Cedar's Arsenic")
+    expect promised_by(elm, arsenic) == ["Alder 20", "Birch 20", "Cedar 20"]
+  })
+}
