@@ -6,6 +6,7 @@ None.
 ## Rules that must always hold
 Promises
 - Only the lab that was asked can accept a request, in whole or in part, or decline it. Neither the lab that asked nor a coordinator can do that for it.
+- One press of Accept, even a double click, answers one request at most.
 - Only the lab that asked can withdraw a request, unless a coordinator removes one of the two.
 - A request is always for the number that the person read or typed.
 - A promise is for no more than was asked, and never grows without a new request.
@@ -74,6 +75,7 @@ Who may see and do what
 - To raise a promise, a lab asks again for the new, larger total. Accepting that replaces the old promise.
 - A lab accepts all of a request with one click, or enters a whole number up to what was asked, with an optional note. That's the new total, so it has to be more than any promise that it replaces, and at least 1. The bar and the sentence about what the lab would have promised follow the number as it's typed.
 - Accepting part closes the request, and nothing stays open for the rest. Both histories say "in part", with both numbers and the note, and the asker's mail says "in part" too. Entering the full number is an ordinary acceptance, which keeps its note.
+- If anyone else, even a colleague, changes the spare capacity or the promises to others that a request's card shows, the next Accept on that card is stopped once. What the person has accepted on that screen, in whole or in part, stops nothing, even while it's still being saved.
 - If spare capacity has fallen below an open request, the lab can still accept as much of it as fits.
 - Either lab can reduce or end a promise, in a dialog that says who stands by for whom. A lab can't stop listing a test that has a promise or an open request.
 - "Only what affects us" is about the lab of whoever opens the address. It doesn't apply to someone with no lab, even if they've asked to join one.

@@ -79,9 +79,17 @@ pub fn make(
   history.record(edit db, edit tx, staff, step, id: id)
 }
 
+// `accepted_here` is how much the caller's own answers on their screen have added to what's
+// promised to others. `seen` leaves that out, so that only someone else's change stops them.
 // allow(mass-assignment): The pairing is only a key to look up.
-export mutation accept(user: User, edit db: State, edit tx: Tx, seen: Seen<Terms>) {
-  promise(edit db, edit tx, db.lab_staff(user), seen, seen.value.asked.samples, "")
+export mutation accept(
+  user: User,
+  edit db: State,
+  edit tx: Tx,
+  seen: Seen<Terms>,
+  accepted_here: Int = 0,
+) {
+  promise(edit db, edit tx, db.lab_staff(user), seen, accepted_here, seen.value.asked.samples, "")
 }
 
 // `samples` is the promise's new total, and may be all that was asked.
@@ -93,8 +101,9 @@ export mutation accept_part(
   seen: Seen<Terms>,
   samples: SomeSamples,
   note: Note = "",
+  accepted_here: Int = 0,
 ) {
-  promise(edit db, edit tx, db.lab_staff(user), seen, samples, note)
+  promise(edit db, edit tx, db.lab_staff(user), seen, accepted_here, samples, note)
 }
 
 fn promise(
@@ -102,11 +111,15 @@ fn promise(
   edit tx: Tx,
   staff: LabStaff,
   seen: Seen<Terms>,
+  accepted_here: Int,
   samples: SomeSamples,
   note: Note,
 ) {
   Asked { pairing, samples: asked_for, .. } = seen.value.asked
-  seen.check_unchanged(describe(db, staff, pairing).terms)
+  terms = describe(db, staff, pairing).terms
+  promised_to_others = terms.promised_to_others.checked_sub(accepted_here)
+    else fail calls.invalid("No lab could have accepted that many.")
+  seen.check_unchanged(Terms { ..terms, promised_to_others })
   db.accept(staff, pairing, samples, tx.now)
   kind: EventKind = if samples < asked_for { :accepted_in_part(asked_for) } else { :accepted }
   history.record(edit db, edit tx, staff, Step { kind, pairing, samples, note })

@@ -161,6 +161,21 @@ test "someone who saw a request for 5 can't accept or decline the 30 that replac
   })
 }
 
+test "what a page says that it has accepted has to account for the whole change" {
+  play(() => {
+    (alder, birch, elm) = alder_birch_and_elm()
+    seen = Seen.of(asked(alder, elm, 25, arsenic))
+    agree(birch, elm, 10, arsenic)
+    for accepted_here in [0, 9, 11, Int.max_value(), Int.min_value()] {
+      expect elm.staff.send(Server.requests.accept(seen, accepted_here)) fails e
+        and e.kind is :invalid
+    }
+
+    elm.staff.send(Server.requests.accept(seen, 10))
+    expect promised_by(elm, arsenic) == ["Alder 25", "Birch 10"]
+  })
+}
+
 // ## Accepting part
 
 fn alder_birch_and_elm() -> (TestLab, TestLab, TestLab) {

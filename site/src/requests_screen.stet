@@ -8,10 +8,11 @@ import ../../src/history
 import ../../src/labs
 import ../../src/proposals
 import ../../src/requests { OpenRequest, Terms }
-import ../../src/rows { SomeSamples }
+import ../../src/rows { Note, SomeSamples }
 import ./history_list { History }
 import ./layout { FormButtons, HintedField, NoteField, Shell, UnstaffedMark }
 import ./meters { LoadBar, Slice }
+import ./own_acceptances { own_acceptances }
 import ./proposal_cards { WaitingProposals }
 
 view Requests(before: Text? = none) at "/requests" in Shell {
@@ -21,6 +22,7 @@ view Requests(before: Text? = none) at "/requests" in Shell {
   live unstaffed = await Server.labs.unstaffed()
   live to_answer = @open.filter(request => request.is_ours_to_answer)
   live sent = @open.filter(request => not request.is_ours_to_answer)
+  live own = own_acceptances(@to_answer)
 
   <title>"Requests"</title>
   <h1>"Requests"</h1>
@@ -29,7 +31,7 @@ view Requests(before: Text? = none) at "/requests" in Shell {
     if @to_answer.is_empty() { <p class="muted">"No lab is waiting for our answer."</p> }
     <div class="cards">
       for request in @to_answer key request.terms.asked.id {
-        <RequestToAnswer request={request} unstaffed={@unstaffed}/>
+        <RequestToAnswer request={request} own={@own} unstaffed={@unstaffed}/>
       }
     </div>
   </section>
@@ -55,9 +57,9 @@ fn what_is_asked(request: OpenRequest) -> Text {
   "{asked.samples.with_noun("sample", "samples")} a day of {asked.pairing.test}"
 }
 
-view RequestToAnswer(request: OpenRequest, unstaffed: [Text]) {
+view RequestToAnswer(request: OpenRequest, own: own_acceptances, unstaffed: [Text]) {
   live terms = request.terms
-  live decision = calls.deciding_on(@terms)
+  live decision = calls.deciding_on(own.left_out_of(@terms))
   live name = request.partner.name
   var is_declining = false
   var is_entering_part = false
@@ -76,7 +78,10 @@ view RequestToAnswer(request: OpenRequest, unstaffed: [Text]) {
     skip if running
 
     promised = confirmation(request)
-    await Server.requests.accept(@decision.seen)
+    await own.accept(request, @terms.asked.samples, accepted_here => {
+      await Server.requests.accept(@decision.seen, accepted_here)
+    })
+
     toasts.show(promised, kind: :success)
   }
 
@@ -105,8 +110,9 @@ view RequestToAnswer(request: OpenRequest, unstaffed: [Text]) {
     if @is_entering_part {
       <PartForm
         request={request}
+        own={own}
         seen={@decision.seen}
-        samples={edit @part}
+        part={edit @part}
         on.cancel={cancel_part()}
       />
       return
@@ -185,21 +191,29 @@ view Consequence(request: OpenRequest, samples: SomeSamples?) {
 }
 
 // This takes the place of the card's buttons, so that Accept can't be pressed for all by mistake.
-view PartForm(request: OpenRequest, seen: Seen<Terms>, edit samples: SomeSamples?, on.cancel) {
-  <form
-    key={request.terms.asked.id}
-    on.submit={
-      promised = confirmation(request)
-      await Server.requests.accept_part(seen, form)
-      toasts.show(promised, kind: :success)
-    }
-  >
+view PartForm(
+  request: OpenRequest,
+  own: own_acceptances,
+  seen: Seen<Terms>,
+  edit part: SomeSamples?,
+  on.cancel,
+) {
+  fn accept(samples: SomeSamples, note: Note) {
+    promised = confirmation(request)
+    await own.accept(request, samples, accepted_here => {
+      await Server.requests.accept_part(seen, samples, note, accepted_here)
+    })
+
+    toasts.show(promised, kind: :success)
+  }
+
+  <form key={request.terms.asked.id} on.submit={await accept(form)}>
     <HintedField
       label={if request.replaces > 0 { "Samples a day, as the new total" } else { "Samples a day" }}
       hint="This closes their request. They can ask again for more."
       name="samples"
       inputmode="numeric"
-      value={edit @samples}
+      value={edit @part}
       required
       autofocus
     />
