@@ -1,4 +1,4 @@
-import test_tabs { becomes_true, css, open_tab }
+import test_tabs { BrowserTab, becomes_true, css, open_tab }
 import server/scenarios { TestClient, anonymous }
 import ./account { join_by_form, joined, signed_in }
 import ./main { play }
@@ -225,5 +225,36 @@ test "names that look the same are the same, for labs, areas, tests and trials" 
 
     // Where the spaces fall still counts.
     admin.send(Server.catalog.add("Lowe rWend"))
+  })
+}
+
+// ## The Area filter
+
+// Opens the filter, whose choices each have an area's name and its number of labs.
+fn area_choices(tab: BrowserTab) -> List<Text> {
+  tab.click(css("button[popovertarget]", showing: "Area"))
+  tab.texts(css("label:has([type=checkbox])"))
+}
+
+fn tick_area(tab: BrowserTab, choice: Str) { tab.click(css("label", text: choice)) }
+fn labs_listed(tab: BrowserTab) -> List<Text> { tab.texts(css("tbody a")) }
+
+test "an area is one choice, which lists all of its labs, however they've spelled it"
+    with test_tabs {
+  play(() => {
+    (alder, birch) = (admitted_lab("Alder", "Lower Wend"), admitted_lab("Birch", "lower wend"))
+    (cedar, elm) = (admitted_lab("Cedar", "Lower Wend "), admitted_lab("Elm", "Uplands"))
+    tab = elm.staff.open_tab("/labs")
+    expect area_choices(tab) == ["Lower Wend 3", "Uplands 1"]
+    tick_area(tab, "Lower Wend 3")
+    expect labs_listed(tab) == ["Alder", "Birch", "Cedar"]
+    expect tab.texts(css("tbody td:nth-child(3)")) == ["Lower Wend", "lower wend", "Lower Wend"]
+    expect listed(birch).details.area == "lower wend"
+      and listed(cedar).details.area == "Lower Wend "
+
+    // The area now goes by Birch's spelling, and is still ticked.
+    signed_in("admin").send(Server.labs.remove(Seen.of(listed(alder))))
+    expect becomes_true(15s, () => labs_listed(tab) == ["Birch", "Cedar"])
+    expect tab.texts(css("label:has(:checked)")) == ["lower wend 2"]
   })
 }
