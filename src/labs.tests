@@ -1,4 +1,5 @@
 import test_tabs { BrowserTab, becomes_true, css, open_tab }
+import unicode
 import server/scenarios { TestClient, anonymous }
 import ./account { join_by_form, joined, signed_in }
 import ./main { play }
@@ -256,5 +257,44 @@ test "an area is one choice, which lists all of its labs, however they've spelle
     signed_in("admin").send(Server.labs.remove(Seen.of(listed(alder))))
     expect becomes_true(15s, () => labs_listed(tab) == ["Birch", "Cedar"])
     expect tab.texts(css("label:has(:checked)")) == ["lower wend 2"]
+  })
+}
+
+// An area's name may have any punctuation, or nothing that shows.
+table Basin  | words: Str {
+  lower_wend | "Lower Wend"
+  uplands    | "Uplands"
+  punctuated | "Éa, 50%: a|b; c=d"
+  invisible  | "\u{ad}"
+}
+
+data Spelling { basin: Basin, is_lower: Bool, before: Gaps, after: Gaps }
+
+fn Spelling.text(self) -> Text {
+  words: Text = if @is_lower { unicode.lower(@basin.words) } else { @basin.words }
+  "{@before.map(gap => gap.text()).join("")}{words}{@after.map(gap => gap.text()).join("")}"
+}
+
+test "the Area filter has the trial screen's areas, and each lists the same labs" (
+  spellings: [Spelling; 4],
+) with test_tabs {
+  set_time_limit(5m)
+  play(() => {
+    // These aren't in order, since an area goes by the spelling of its first lab by name.
+    names = ["Cedar", "Alder", "Elm", "Birch"]
+    for i, name in names { _ = admitted_lab(name, spellings[i].text()) }
+    admin = signed_in("admin")
+    (trial, tab) = (admin.open_tab("/trial"), admin.open_tab("/labs"))
+    choices = area_choices(tab)
+    expect choices.size == Set.of(spellings.map(it => it.basin)).size
+    expect choices.size == trial.count(css(".picker h2"))
+    for i, choice in choices {
+      group = ".picker > :nth-child({i + 1})"
+      labs = trial.texts(css("{group} label"))
+      expect choice == "{trial.texts(css("{group} h2"))[0]} {labs.size}".trim()
+      tick_area(tab, choice)
+      expect labs_listed(tab) == labs
+      tick_area(tab, choice)
+    }
   })
 }
