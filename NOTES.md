@@ -66,6 +66,7 @@ Who may see and do what
 - A person works at one lab at a time.
 - A lab's new name needs no approval, and its partners aren't told of it.
 - No two labs in the network have the same name, and nor do two tests or two saved trials. Capitals, extra spaces and invisible characters don't make a name different, or an area.
+- An area goes by the spelling of its first lab by name, in a trial and in the Area filter on Labs. Each lab's row keeps its own spelling.
 - Every figure is in samples a day, from 0 to 1,000,000. Spare capacity is on top of a lab's own samples.
 - Spare capacity can't be lowered below a promise. That has to be reduced or ended first, so that the other lab is told.
 - A lab that's waiting to be admitted can already list its tests.

@@ -256,7 +256,17 @@ test "an area is one choice, which lists all of its labs, however they've spelle
     // The area now goes by Birch's spelling, and is still ticked.
     signed_in("admin").send(Server.labs.remove(Seen.of(listed(alder))))
     expect becomes_true(15s, () => labs_listed(tab) == ["Birch", "Cedar"])
-    expect tab.texts(css("label:has(:checked)")) == ["lower wend 2"]
+    expect tab.texts(css("label:has(input:checked)")) == ["lower wend 2"]
+  })
+}
+
+test "an area whose name shows nothing can be ticked too" with test_tabs {
+  play(() => {
+    (alder, _) = (admitted_lab("Alder"), admitted_lab("Birch", "\u{ad}"))
+    tab = alder.staff.open_tab("/labs")
+    expect area_choices(tab) == ["\u{ad} 1", "Lower Wend 1"]
+    tick_area(tab, "\u{ad} 1")
+    expect labs_listed(tab) == ["Birch"]
   })
 }
 

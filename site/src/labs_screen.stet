@@ -1,12 +1,14 @@
 // The directory of labs. A coordinator also sees those that are outside the network.
 import fields
-import extra/data_table { DataTable }
+import extra/data_table { DataTable, FilterOption }
+import ../../share/network { LabCard }
 import ../../src/account
 import ../../src/labs { ListedLab }
 import ../../src/rows { LabStatus }
 import ./layout { Shell, UnstaffedMark }
 
-data LabRow { id: Text, name: Text, town: Text, area: Text, phone: Text }
+// `area` is as the lab spelled it, and `area_key` is the same for all the labs there.
+data LabRow { id: Text, name: Text, town: Text, area: Text, area_key: Text, phone: Text }
 LabRow is fields.Fields
 
 fn LabRow.new(lab: ListedLab) -> LabRow {
@@ -16,8 +18,20 @@ fn LabRow.new(lab: ListedLab) -> LabRow {
     name: details.name,
     town: details.town,
     area: details.area,
+    area_key: filter_key(details.area),
     phone: details.phone,
   }
+}
+
+// The table can't filter by a blank. No other key has a capital.
+fn filter_key(area: Str) -> Text {
+  key = network.name_key(area)
+  if key.is_empty() { "Unnamed" } else { key }
+}
+
+fn area_choices(rows: [LabRow]) -> List<FilterOption> {
+  cards = rows.map(row => LabCard { id: row.id, name: row.name, town: row.town, area: row.area })
+  network.areas(cards).map(area => FilterOption { value: filter_key(area.name), label: area.name })
 }
 
 view Labs() at "/labs" in Shell {
@@ -29,7 +43,7 @@ view Labs() at "/labs" in Shell {
   live columns = [
     data_table.column("name", "Lab"),
     data_table.column("town", "Town"),
-    data_table.column("area", "Area", filter: true),
+    data_table.column("area_key", "Area", options: area_choices(@rows), also_shows: ["area"]),
     data_table.column("phone", "Emergency phone", sortable: false),
   ]
   live table = data_table.table(@rows, row => row.id, @columns, default_sort: "name")
@@ -53,6 +67,7 @@ view Labs() at "/labs" in Shell {
           <a class="row-link" href="/labs/{row.id}">{row.name}</a>
           <UnstaffedMark lab_id={row.id} unstaffed={@unstaffed}/>
         </span>
+        "area_key" => "{row.area}"
         else => "{@table.cell_text(row, field)}"
       }
     }
