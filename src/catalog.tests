@@ -76,3 +76,39 @@ test "a test's labs are just those that a coordinator can find, whatever has bec
     expect radon?.labs == found and radon?.may_remove == (found == 0)
   })
 }
+
+// ## A test's address
+
+test "tests with dots and slashes in their names open, and can be changed and dropped"
+    with test_tabs {
+  play(() => {
+    (alder, admin) = (admitted_lab("Alder"), signed_in("admin"))
+    names: List<TestName> = ["Fe/Mn/.", "Ra-226/228", "./x"]
+    for name in names {
+      admin.send(Server.catalog.add(name))
+      list_test(alder, name, 3, 4)
+    }
+
+    tab = alder.staff.open_tab("/tests/Ra-226%2F228")
+    expect tab.texts(css("h1")) == ["Ra-226/228"]
+    for name in names {
+      tab.click("Our lab")
+      tab.click(name)
+      expect tab.texts(css("h1")) == [Text(name)]
+      tab.reload()
+      expect tab.texts(css("h1")) == [Text(name)]
+    }
+
+    tab.click("Update figures")
+    tab.type("Daily samples", "9")
+    tab.click("Save")
+    expect tab.has_text(css("hgroup"), "We run 9 a day, and have room for 4 more.")
+    tab.click("Update figures")
+    tab.click("We no longer run this test")
+    tab.click("Stop listing it")
+    expect tab.texts(css("tbody a")) == ["Fe/Mn/.", "Ra-226/228"]
+
+    admin.open_tab("/catalog").click("Remove ./x")
+    expect not admin.send(Server.catalog.names()).has("./x")
+  })
+}
