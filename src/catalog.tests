@@ -112,3 +112,43 @@ test "tests with dots and slashes in their names open, and can be changed and dr
     expect not admin.send(Server.catalog.names()).has("./x")
   })
 }
+
+// What has a meaning in an address, with a letter or two to go between.
+const pieces: List<Text> =
+  ".|..|/|/|\\|x|é| |%|%2e|%2F|?|#|&|=|+|;|:|-|.js|\t|\u{0}".split('|').list().map(it => Text(it))
+
+type Piece = Int where 0 <= it < pieces.size
+type Pieces = List<Piece> where 1 <= it.size <= 5
+
+test "every test that can be added opens under its own name, and again after a reload" (
+  built: [Pieces; 6],
+  any_name: TestName,
+) with test_tabs {
+  set_time_limit(5m)
+  play(() => {
+    (alder, admin) = (admitted_lab("Alder"), signed_in("admin"))
+    names = built.filter_map(it => TestName.of(it.map(i => copy pieces[i]).join(""))) + [any_name]
+    standard = admin.send(Server.catalog.names())
+    for name in names {
+      admin.send(Server.catalog.add(name)) catch error {
+        expect error.message == "That test is already on the list."
+      }
+    }
+
+    // Its daily samples tell each test from the others, even if their names look the same.
+    added = admin.send(Server.catalog.names()).filter(name => not standard.has(name))
+    for i, name in added { list_test(alder, name, i, 0) }
+    tab = alder.staff.open_tab("/")
+    for row in 1..=added.size {
+      cells = tab.texts(css("tbody tr:nth-child({row}) td"))
+      tab.click(css("tbody tr:nth-child({row}) a"))
+      for is_reloaded in [false, true] {
+        if is_reloaded { tab.reload() }
+        expect tab.texts(css("h1")) == [cells[0]]
+        expect tab.has_text(css("hgroup"), "We run {cells[1]} a day")
+      }
+
+      tab.click("Our lab")
+    }
+  })
+}
