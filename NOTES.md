@@ -95,6 +95,7 @@ Who may see and do what
 - Removing a lab ends its promises and requests both ways. Admitting it again doesn't bring them back.
 - History shows each lab by the name that it has now, and marks one that has been removed.
 - Labs choose their tests from one list. A coordinator can add a test, and remove it again while no lab lists it. A lab outside the network that everyone has left doesn't count, and isn't listed among the labs.
+- A test's name can have any characters, so long as it isn't just dots and spaces. Its screen is at /tests/ and the name, escaped.
 - A lab's staff are mailed when it's admitted, turned down or removed, when someone is let into it, and at each step that a partner or a coordinator takes on its requests and promises. So a removed lab gets a mail for each promise or request that ends with it, too. They also get one mail for each sending of a plan that gives them a new proposal. No mail has figures or notes.
 - Someone who works at a lab is mailed when they're removed from it, or their account is disabled. They get none of its mail after that.
 - A promise stands until it's ended. It has no expiry date.

@@ -7,6 +7,7 @@ import ../../src/account { MyLab }
 import ../../src/planning { TestSummary }
 import ./listing_forms { AddTestDialog }
 import ./meters { CoverBar, CoverSummary, PromisedFigure }
+import ./test_screen
 
 pub view OurLab(lab: MyLab) {
   live tests = Server.planning.overview()
@@ -112,7 +113,7 @@ view TestsTable(tests: [TestSummary]) {
   <data_table.Table table={@table} label="Our tests" empty="Begin by listing a test that you run.">
     view cell(row, field) {
       match field {
-        "test" => <a class="row-link" href="/tests/{row.test}">{row.test}</a>
+        "test" => <a class="row-link" href={test_screen.address_of(row.test)}>{row.test}</a>
         "backup" => <BackupCell
           cover={Cover { firm: row.firm, contested: row.contested, unbacked: row.unbacked }}
         />

@@ -10,6 +10,12 @@ import ./meters { CoverSummary }
 import ./promise_lists { CountingOnUs, OurBackups }
 import ./suggestions { Suggestions }
 
+// A link that's written in quotes refuses a name such as "./x", in case a server unescapes its
+// slashes before it routes. Ours doesn't, and a TestName is never just dots.
+pub fn address_of(test: Str) -> Href {
+  Href.on_this_site("/tests/{test.percent_encode()}") else panic("an escaped path is on this site")
+}
+
 view TestScreen(test: Text) at "/tests/{test}" in Shell {
   live plan = await Server.planning.plan(test)
   live unstaffed = await Server.labs.unstaffed()
