@@ -2,7 +2,7 @@
 //
 // Accepting a request adds to what the other cards for its test show as promised to others, and
 // calls.deciding_on would take that for someone else's change. So a card decides on its terms less
-// what was accepted here. Those only change by someone else's doing, even in the middle of a save.
+// what was accepted here, which only someone else can change, even in the middle of a save.
 import calls { CallError }
 import ../../src/requests { Asked, OpenRequest, Terms }
 
@@ -22,7 +22,7 @@ pub helper own_acceptances(open: [OpenRequest]) {
   // An acceptance is in the cards' figures from the moment that its own card goes.
   live shown = @sent.filter(it => open.all(request => request.terms.asked.id != it.asked.id))
 
-  pub fn left_out_of(terms: Terms) -> Terms {
+  pub fn subtracted_from(terms: Terms) -> Terms {
     added = added_for_others(@shown, terms.asked)
     Terms { ..terms, promised_to_others: terms.promised_to_others - added }
   }

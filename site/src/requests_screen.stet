@@ -59,7 +59,7 @@ fn what_is_asked(request: OpenRequest) -> Text {
 
 view RequestToAnswer(request: OpenRequest, own: own_acceptances, unstaffed: [Text]) {
   live terms = request.terms
-  live decision = calls.deciding_on(own.left_out_of(@terms))
+  live decision = calls.deciding_on(own.subtracted_from(@terms))
   live name = request.partner.name
   var is_declining = false
   var is_entering_part = false
