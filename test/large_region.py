@@ -1,6 +1,6 @@
 #!/usr/bin/env python3
 """Fills the built server with a large region, and checks trials, plans and each screen's time."""
-import http.client, json, os, random, re, subprocess, sys, time, uuid
+import http.client, json, os, random, re, subprocess, sys, time, urllib.request, uuid
 
 LABS, TESTS, AREAS = 100, 10, 10
 DAILY, SPARE, PROMISED = 50, 30, 20
@@ -175,6 +175,28 @@ def check_largest_part(asker, backup, test):
         assert "999,999 of the 1,000,000 samples" in entry["summary"] and entry["note"] == note
 
 
+def check_answers_in_a_row(admin, labs):
+    """Every lab asks the first for the most, and it answers them all after one look."""
+    test, (backup, *askers) = "../" * 19 + "🌊/.", labs
+    admin.call("catalog/add", name=test)
+    for lab in labs:
+        lab.call("listings/add", test=test, figures={"daily": MOST_SAMPLES, "spare": MOST_SAMPLES})
+    for asker in askers:
+        asker.call("requests/ask", backup_id=backup.lab_id, test=test, samples=MOST_SAMPLES)
+
+    for done, request in enumerate(backup.timed("requests/open")):
+        backup.call("requests/accept", seen=request["terms"], accepted_here=done * MOST_SAMPLES)
+    capacities = admin.timed("listings/at_lab", lab_id=backup.lab_id)
+    [listed] = [it for it in capacities if it["test"] == test]
+    assert [it["samples"] for it in listed["promises"]] == [MOST_SAMPLES] * len(askers)
+
+    # The test's name is as long as it may be, and would be another path if it weren't escaped.
+    address = f"http://127.0.0.1:{PORT}/tests/{urllib.parse.quote(test, safe='')}"
+    headers = {"cookie": backup.cookie, "accept": "text/html"}
+    with urllib.request.urlopen(urllib.request.Request(address, headers=headers)) as reply:
+        assert f"<h1>{test}</h1>" in reply.read().decode()
+
+
 def main():
     wait_for(lambda: "listening" in log())
     admin = Person(1)
@@ -202,6 +224,7 @@ def main():
     assert labs[0].timed("labs/unstaffed") == []
     check_tangle(admin, labs, tangled_test)
     check_largest_part(labs[0], labs[-1], largest_test)
+    check_answers_in_a_row(admin, labs)
 
 
 settings = {"ADMIN_EMAIL": "admin@example.com", "ADMIN_PASSWORD": PASSWORD, "SMTP": "log"}
