@@ -69,7 +69,12 @@ The proofs take Stet's word for its store and for who is signed in. A claim abou
 - Only a coordinator can set someone else's name, and no two labs in the network have the same name, however it's capitalized. These two aren't proved.
 
 ## What's only tested
-- Everything that the page shows. Page tests compare its figures, lists and drawings with answers worked out by hand.
+- Everything that the page shows. Page tests compare its figures, lists and drawings with answers worked out by hand. These are also tried on random cases:
+  - Shared capacity leaves a row out only for a filter that it shows, and an empty list names that filter (src/region.tests).
+  - The Ask dialog sends the number that was read or typed, whatever changes while it's open (src/planning.tests).
+  - An Accept is stopped once by someone else's change, and not by what was accepted on the same screen (src/requests.tests).
+  - The Area filter on Labs has the same areas and labs as the trial screen (src/labs.tests).
+  - A test opens whatever its name is (src/catalog.tests).
 - The figures that come after the proofs: a lab's overview and cover, the shared capacity, the risks of areas and saved trials, and the room that a trial leaves. A plain model checks much of that on random steps, and that the server allows each step that it should (src/routes.tests).
 - That a trial's search ends, and is quick, and that the order of ticking doesn't change its answer. Trials are also compared with two separate models (share/closure.tests and test/large_region.py).
 - That a plan has every test with a gap, closes as much as it could, adds just what it gains, and uses the backups in the right order, whatever the order of ticking. Its reasons and each line's mark are only tested too, and so is its speed. A separate model checks most of that on random regions (share/gap_plan.tests), and another checks a region of 100 labs.
@@ -92,7 +97,7 @@ Stet's pages are experimental.
 
 For a hosting service, run `stet release --verify --target x86_64-linux-gnu` and then `stet deploy docker`, which adds a Dockerfile and out/backup. Ship everything in out/, and give it these settings. `stet doc DEPLOY BACKUPS` has the rest.
 - HOST=0.0.0.0 serves other machines, and PORT is 8080 by default. HOSTS lists the names that people call it by, separated by commas, such as notes.example.com or a router's nas.lan or nas.fritz.box. The server refuses any other, apart from an address or a local name such as localhost.
-- STET_BEHIND_PROXY=https says that a proxy in front of it handles TLS. With no proxy, as on a local network, set it to `none`. Passwords and cookies then travel unencrypted.
+- STET_BEHIND_PROXY=https says that a proxy in front of it handles TLS. With no proxy, as on a local network, set it to `none`. Passwords and cookies then travel unencrypted. A proxy has to pass each path on as it came, since a test's name in one may have escaped slashes.
 - DATA is the folder that it saves in, which has to be on a disk that lasts. After the first start, set DATA_THERE=1, so that it won't start empty if that disk is missing. Back it up with `out/backup --from FOLDER --to NEW_FOLDER`, and never with cp.
 - ADMIN_EMAIL and ADMIN_PASSWORD add an admin. Use an address that's yours, since its mail can reset the password. If no admin can sign in, a new address adds another.
 - SMTP is the mail relay's HOST:PORT, and SMTP_LOGIN is user:password@HOST if it needs a login. MAIL_FROM is the sender's address, and SITE_URL is where a mail's links lead.
