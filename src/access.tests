@@ -2,19 +2,26 @@ import calls { Edit, Seen }
 import server/access_test { Customer }
 import server/scenarios { TestClient, anonymous }
 import server/two_worlds
-import ./account { joined, signed_in }
-import ./colleagues { colleague_at, seen_at }
-import ./labs { TestLab, admitted_lab, details_of, waiting_lab }
-import ./listings { ListedTest, coliform, list_test, nitrate }
-import ./main { play }
-import ./people { id_of, invited }
-import ./promises { standing }
-import ./proposals { taking_up, to_ask }
-import ./requests { Asked, Terms, accepting_part, agree, asked, newest_terms, nitrate_lab }
-import ./rows { Figures, Note, TestName }
-import ./drills
+import ./account
 import ./catalog
-import ./trial_plans { send_plan, sending }
+import ./colleagues
+import ./drills
+import ./labs
+import ./listings { ListedTest }
+import ./main { play }
+import ./people
+import ./promises
+import ./proposals
+import ./requests { Asked, Terms }
+import ./rows { Figures, Note, TestName }
+import ./testing/account_helpers { id_of, invited, joined, signed_in }
+import ./testing/lab_helpers {
+  TestLab, admitted_lab, applicant_at, coliform, colleague_at, details_of, list_test, nitrate,
+  nitrate_lab, seen_at, waiting_lab,
+}
+import ./testing/promise_helpers { accepting_part, agree, asked, newest_terms, standing }
+import ./testing/trial_helpers { send_plan, sending, taking_up, to_ask }
+import ./trial_plans
 
 // This fails if a user can see or change what's another's, or use what's only for staff. It finds
 // each export by itself, and whatever the app is meant to share is listed here.
@@ -250,12 +257,6 @@ fn signed_in_at(name: Str) -> TestLab {
   id = staff.send(Server.account.me()).lab?.id else panic("they have a lab")
   _ = staff.send(Server.labs.profile(id))  // The test needs this to make up an edit of the lab.
   TestLab { id, staff }
-}
-
-fn applicant_at(lab: TestLab, name: Str) -> TestClient {
-  applicant = joined(name)
-  applicant.send(Server.colleagues.ask_to_join(lab.id))
-  applicant
 }
 
 // This comes before any other test is listed, or the plan would name the other customer's labs.

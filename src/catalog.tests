@@ -1,13 +1,11 @@
 import calls { Seen }
 import test_tabs { css }
 import server/scenarios
-import ./account { signed_in }
-import ./colleagues { seen_at }
-import ./labs { admitted_lab, listed, waiting_lab }
-import ./listings { list_test }
-import ./main { play }
-import ./requests { refusal }
 import ./colleagues
+import ./labs
+import ./main { play }
+import ./testing/account_helpers { refusal, signed_in }
+import ./testing/lab_helpers { admitted_lab, list_test, listed, seen_at, waiting_lab }
 
 with scenarios
 

@@ -1,28 +1,19 @@
 import test_tabs { becomes_true, css }
-import server/scenarios { TestClient }
-import ./account { joined, signed_in }
-import ./labs { TestLab, admitted_lab, waiting_lab }
+import server/scenarios
+import ./labs
 import ./main { play }
-import ./people { id_of }
-import ./planning { nitrate_screen }
-import ./promises { standing }
-import ./region { Grove, arsenic, grove }
-import ./requests { agree, asking, newest_terms, nitrate_lab, promised_by, refusal }
+import ./people
+import ./planning
+import ./promises
+import ./requests
+import ./testing/account_helpers { id_of, joined, refusal, signed_in }
+import ./testing/lab_helpers {
+  TestLab, admitted_lab, arsenic, colleague_at, nitrate_lab, nitrate_screen, seen_at, waiting_lab,
+}
+import ./testing/promise_helpers { agree, asking, newest_terms, promised_by, standing }
+import ./testing/sample_regions { Grove, grove }
 
 with scenarios
-
-// Has someone join, and lets them into the lab.
-pub fn colleague_at(lab: TestLab, name: Str) -> TestClient {
-  newcomer = joined(name)
-  newcomer.send(Server.colleagues.ask_to_join(lab.id))
-  lab.staff.send(Server.colleagues.let_in(seen_at(lab, name)))
-  newcomer
-}
-
-pub fn seen_at(lab: TestLab, name: Str) -> Seen<Colleague> {
-  staff = lab.staff.send(Server.colleagues.at_lab(lab.id)) else panic("they work there")
-  Seen.of((staff.first_where(it => it.colleague.name == name) else panic("not listed")).colleague)
-}
 
 test "a newcomer asks to join a lab, is let in, and leaves again" with test_tabs {
   play(() => {

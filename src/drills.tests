@@ -1,10 +1,10 @@
 import test_tabs { css }
 import server/scenarios
-import ./account { signed_in }
 import ./main { play }
-import ./people { invited }
-import ./region { wend_valley }
-import ./requests { agree, nitrate_lab }
+import ./testing/account_helpers { invited, signed_in }
+import ./testing/lab_helpers { nitrate_lab }
+import ./testing/promise_helpers { agree }
+import ./testing/sample_regions { wend_valley }
 
 with scenarios
 

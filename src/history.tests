@@ -1,11 +1,12 @@
 import calls { Edit, Seen }
 import server/scenarios { TestClient }
-import ./account { signed_in }
-import ./labs { TestLab, details_of, listed }
-import ./listings { nitrate }
+import ./labs
 import ./main { play }
-import ./promises { standing }
-import ./requests { agree, asked, newest_terms, nitrate_lab }
+import ./promises
+import ./requests
+import ./testing/account_helpers { signed_in }
+import ./testing/lab_helpers { TestLab, details_of, listed, nitrate, nitrate_lab }
+import ./testing/promise_helpers { agree, asked, newest_terms, standing }
 
 with scenarios
 

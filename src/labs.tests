@@ -1,36 +1,17 @@
 import test_tabs { BrowserTab, becomes_true, css, open_tab }
 import unicode
-import server/scenarios { TestClient, anonymous }
-import ./account { join_by_form, joined, signed_in }
-import ./main { play }
-import ./people { id_of }
-import ./requests { agree, asking, nitrate_lab, promised_by, refusal }
+import server/scenarios { anonymous }
+import ./catalog
 import ./colleagues
 import ./drills
-import ./catalog
+import ./main { play }
+import ./people
+import ./requests
+import ./testing/account_helpers { id_of, join_by_form, joined, refusal, signed_in }
+import ./testing/lab_helpers { admitted_lab, details_of, listed, nitrate_lab, waiting_lab }
+import ./testing/promise_helpers { agree, asking, promised_by }
 
 with scenarios
-
-pub fn details_of(name: Str, area: Str = "Lower Wend") -> LabDetails {
-  LabDetails { name, town: "{name} Town", area, phone: "555-0100" }
-}
-
-// A lab, and the person who registered it.
-pub data TestLab { id: Text, staff: TestClient }
-
-// The person's address is the lab's name, as in alder@example.com.
-pub fn waiting_lab(name: Str, area: Str = "Lower Wend") -> TestLab {
-  staff = joined(name.lower_ascii())
-  TestLab { id: staff.send(Server.labs.register(details_of(name, area))), staff }
-}
-
-pub fn admitted_lab(name: Str, area: Str = "Lower Wend") -> TestLab {
-  lab = waiting_lab(name, area)
-  signed_in("admin").send(Server.labs.admit(Seen.of(listed(lab))))
-  lab
-}
-
-pub fn listed(lab: TestLab) -> ListedLab { lab.staff.send(Server.labs.profile(lab.id)).lab }
 
 test "a newcomer registers a lab, which then waits to be admitted" with test_tabs {
   play(() => {

@@ -1,19 +1,13 @@
 import test_tabs { css }
 import server/scenarios
-import ./account { joined }
-import ./colleagues { colleague_at }
-import ./labs { TestLab, admitted_lab, waiting_lab }
+import ./colleagues
 import ./main { play }
-import ../share/network { Samples }
+import ./testing/account_helpers { joined }
+import ./testing/lab_helpers {
+  admitted_lab, coliform, colleague_at, list_test, nitrate, waiting_lab,
+}
 
 with scenarios
-
-pub const nitrate: TestName = "Nitrate and nitrite"
-pub const coliform: TestName = "Coliform and E. coli"
-
-pub fn list_test(lab: TestLab, test: TestName, daily: Samples, spare: Samples) {
-  lab.staff.send(Server.listings.add(test, Figures { daily, spare }))
-}
 
 test "a lab lists a test, changes its figures, and stops listing it" with test_tabs {
   play(() => {

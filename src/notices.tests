@@ -1,21 +1,18 @@
 import calls { Edit, Seen }
-import server/scenarios { Checkpoint, TestClient, checkpoint, set_peer, wait }
-import ./account { joined, signed_in }
-import ./colleagues { colleague_at, seen_at }
-import ./labs { TestLab, admitted_lab, details_of, listed, waiting_lab }
-import ./listings { nitrate }
+import server/scenarios { TestClient, checkpoint, set_peer, wait }
+import ./colleagues
+import ./labs
 import ./main { play }
-import ./people { id_of }
-import ./promises { standing }
-import ./requests { agree, newest_terms, nitrate_lab }
+import ./people
+import ./promises
+import ./testing/account_helpers { id_of, joined, mail_to, signed_in }
+import ./testing/lab_helpers {
+  TestLab, admitted_lab, colleague_at, details_of, listed, nitrate, nitrate_lab, seen_at,
+  waiting_lab,
+}
+import ./testing/promise_helpers { agree, standing }
 
 with scenarios
-
-// The first line of each mail that someone has been sent since then.
-pub fn mail_to(name: Str, since: Checkpoint) -> List<Text> {
-  wait(1m)
-  since.outgoing_calls("MAIL {name}@example.com").map(call => Text(call.body.lines()[0]))
-}
 
 test "a request is mailed to the other lab's staff, and the answer to the asker's" {
   play(() => {

@@ -2,16 +2,17 @@ import calls { Seen }
 import test_tabs { BrowserTab, becomes_true, css, wait }
 import server/scenarios
 import ../share/network { Samples }
-import ./account { signed_in }
-import ./labs { TestLab, listed, waiting_lab }
-import ./listings { coliform, list_test, nitrate }
+import ./labs
 import ./main { play }
-import ./region { arsenic, arsenic_lab }
-import ./requests { agree, asking, newest_terms, nitrate_lab, set_figures }
+import ./requests
+import ./testing/account_helpers { signed_in }
+import ./testing/lab_helpers {
+  TestLab, arsenic, arsenic_lab, coliform, list_test, listed, nitrate, nitrate_lab, nitrate_screen,
+  set_figures, waiting_lab,
+}
+import ./testing/promise_helpers { agree, asking, newest_terms }
 
 with scenarios
-
-pub const nitrate_screen = "/tests/Nitrate%20and%20nitrite"
 
 // The widths at which a bar's parts are drawn, scaled so that they add up to `whole`.
 fn proportions(tab: BrowserTab, selector: Str, whole: Int) -> List<Int> {

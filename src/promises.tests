@@ -1,24 +1,15 @@
 import test_tabs { becomes_true, css }
 import server/scenarios
-import ./labs { TestLab }
-import ./listings { ListedTest, nitrate }
+import ./listings { ListedTest }
 import ./main { play }
-import ./planning { nitrate_screen }
-import ./region { arsenic, arsenic_lab }
-import ./requests { agree, asking, nitrate_lab, promised_by, refusal, set_figures }
 import ./rows { Figures }
+import ./testing/account_helpers { refusal }
+import ./testing/lab_helpers {
+  arsenic, arsenic_lab, nitrate, nitrate_lab, nitrate_screen, set_figures,
+}
+import ./testing/promise_helpers { agree, asking, promised_by, standing }
 
 with scenarios
-
-pub fn standing(
-  asker: TestLab,
-  backup: TestLab,
-  samples: Int,
-  test: Str = nitrate,
-) -> Seen<Standing> {
-  pairing = Pairing { backup_id: backup.id, test, asker_id: asker.id }
-  Seen.of(Standing { pairing, samples })
-}
 
 test "either lab can reduce or end a promise, but neither can raise it, and nobody else can" {
   play(() => {

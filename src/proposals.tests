@@ -1,34 +1,24 @@
-import calls { ExportCall }
 import test_tabs { BrowserTab, css }
-import server/scenarios { TestClient, kill, start, wait }
-import ./account { signed_in }
-import ./colleagues { colleague_at }
-import ./labs { TestLab, listed }
-import ./listings { ListedTest, coliform, list_test }
+import server/scenarios { kill, start, wait }
+import ./labs
+import ./listings { ListedTest }
 import ./main { play }
-import ./people { invited }
-import ./promises { standing }
 import ./planning
-import ./region { arsenic, arsenic_lab }
-import ./requests { accepting_part, agree, asked, newest_terms, refusal, set_figures }
+import ./promises
 import ./rows { Figures }
-import ./trial_plans { Copse, copse, disable, lines, proposed, send_plan, trial_tab }
+import ./testing/account_helpers { disable, invited, refusal, signed_in }
+import ./testing/lab_helpers {
+  TestLab, arsenic, arsenic_lab, coliform, colleague_at, list_test, listed, set_figures,
+}
+import ./testing/promise_helpers { accepting_part, agree, asked, newest_terms, standing }
+import ./testing/sample_regions { Copse, copse }
+import ./testing/trial_helpers { lines, proposed, send_plan, taking_up, to_ask, trial_tab }
 
 with scenarios
-
-// The proposal to ask this backup, as a coordinator sees it.
-pub fn to_ask(backup: TestLab) -> Seen<Proposed> {
-  all = signed_in("admin").send(Server.proposals.list()).map(it => copy it.proposed)
-  Seen.of(all.first_where(it => it.pairing.backup_id == backup.id) else panic("none is listed"))
-}
 
 fn stop_listing(lab: TestLab, test: Str, daily: Int, spare: Int) {
   seen = ListedTest { test, figures: Figures { daily, spare } }
   lab.staff.send(Server.listings.remove(Seen.of(seen)))
-}
-
-pub fn taking_up(backup: TestLab, samples: SomeSamples) -> ExportCall<()> {
-  Server.proposals.take_up(to_ask(backup), samples)
 }
 
 fn accept_newest(backup: TestLab) {

@@ -1,101 +1,16 @@
-import calls { Edit }
 import test_tabs { BrowserTab, becomes_true, css }
 import server/scenarios
-import ../share/network { Samples }
-import ./account { joined, signed_in }
 import ./colleagues
-import ./labs { TestLab, admitted_lab, listed }
-import ./listings { coliform, list_test, nitrate }
 import ./main { play }
-import ./promises { standing }
-import ./requests { agree, nitrate_lab }
-import ./rows { LabDetails, TestName }
+import ./promises
+import ./testing/account_helpers { joined, signed_in }
+import ./testing/lab_helpers {
+  TestLab, admitted_lab, arsenic, arsenic_lab, list_test, nitrate, nitrate_lab, pfas,
+}
+import ./testing/promise_helpers { agree, standing }
+import ./testing/sample_regions { wend_valley }
 
 with scenarios
-
-pub const lead: TestName = "Lead and copper"
-pub const arsenic: TestName = "Arsenic"
-
-// A region whose figures the tests work out by hand, and which is also good for screenshots.
-pub data Valley {
-  millbrook: TestLab,
-  ferry: TestLab,
-  harbor: TestLab,
-  county: TestLab,
-  ridge: TestLab,
-  college: TestLab,
-}
-
-pub fn wend_valley() -> Valley {
-  valley = Valley {
-    millbrook: lab_in("Millbrook", "Millbrook Water Works", "Lower Wend"),
-    ferry: lab_in("Ferryton", "Ferryton Utilities Lab", "Lower Wend"),
-    harbor: lab_in("Saltmarsh", "Harbor District Lab", "Estuary"),
-    county: lab_in("Highgate", "County Public Health Lab", "Uplands"),
-    ridge: lab_in("Ashby", "Ridgeline Analytical", "Uplands"),
-    college: lab_in("Eastfield", "Eastfield College Lab", "Eastern Plain"),
-  }
-
-  list_valley_tests(valley)
-  make_valley_promises(valley)
-  valley
-}
-
-fn lab_in(town: Str, name: Str, area: Str) -> TestLab {
-  lab = admitted_lab(town)
-  details = LabDetails { name, town, area, phone: "555-01{town.size * 7}" }
-  _ = lab.staff.send(Server.labs.update(Edit.of(listed(lab).details, details)))
-  lab
-}
-
-fn list_valley_tests(valley: Valley) {
-  Valley { millbrook, ferry, harbor, county, ridge, college } = valley
-  list_test(millbrook, coliform, 80, 20)
-  list_test(millbrook, nitrate, 25, 10)
-  list_test(millbrook, lead, 12, 0)
-  list_test(ferry, coliform, 45, 15)
-  list_test(ferry, nitrate, 18, 20)
-  list_test(harbor, coliform, 30, 10)
-  list_test(harbor, lead, 6, 4)
-  list_test(county, coliform, 120, 70)
-  list_test(county, nitrate, 40, 30)
-  list_test(ridge, coliform, 20, 35)
-  list_test(ridge, lead, 30, 25)
-  list_test(college, coliform, 5, 25)
-  list_test(college, nitrate, 4, 12)
-}
-
-fn make_valley_promises(valley: Valley) {
-  Valley { millbrook, ferry, harbor, county, ridge, .. } = valley
-  agree(millbrook, county, 60, coliform)
-  agree(ferry, county, 40, coliform)
-  agree(harbor, county, 20, coliform)
-  agree(millbrook, ferry, 15, coliform)
-  agree(county, ridge, 25, coliform)
-  agree(millbrook, county, 25, nitrate)
-  agree(ferry, county, 10, nitrate)
-  agree(millbrook, ridge, 12, lead)
-  agree(harbor, ridge, 6, lead)
-}
-
-pub fn arsenic_lab(name: Str, daily: Samples, spare: Samples, area: Str = "Uplands") -> TestLab {
-  lab = admitted_lab(name, area)
-  list_test(lab, arsenic, daily, spare)
-  lab
-}
-
-// A smaller region, where Alder has two backups, and Birch has only one of them.
-pub data Grove { alder: TestLab, birch: TestLab, cedar: TestLab, elm: TestLab }
-
-pub fn grove() -> Grove {
-  alder = arsenic_lab("Alder", 30, 0, "Lower Wend")
-  birch = arsenic_lab("Birch", 30, 0, "Lower Wend")
-  (cedar, elm) = (arsenic_lab("Cedar", 0, 30), arsenic_lab("Elm", 0, 30))
-  agree(alder, cedar, 30, arsenic)
-  agree(birch, cedar, 30, arsenic)
-  agree(alder, elm, 30, arsenic)
-  Grove { alder, birch, cedar, elm }
-}
 
 test "shared capacity is listed with who counts on it, the most overbooked first" with test_tabs {
   play(() => {
@@ -134,8 +49,6 @@ test "capacity that's exactly used up isn't overbooked" with test_tabs {
 }
 
 // ## Filters
-
-pub const pfas: TestName = "PFAS"
 
 // Elm is 3,000 over for Arsenic, and has room for both of its promises for PFAS.
 fn overbooked_elm() -> (TestLab, TestLab) {

@@ -1,68 +1,23 @@
-import calls { Edit, ExportCall }
 import json
 import test_tabs { BrowserTab, becomes_true, css }
 import server/scenarios { TestClient, checkpoint, kill, start, wait }
-import ./account { signed_in }
-import ./colleagues { colleague_at, seen_at }
-import ./history
-import ./labs { TestLab, admitted_lab, waiting_lab }
-import ./listings { coliform, list_test, nitrate }
-import ./main { play }
-import ./notices { mail_to }
-import ./promises { standing }
-import ./region { arsenic, arsenic_lab, pfas }
-import ./rows { Figures }
 import ../share/network { Samples }
+import ./colleagues
+import ./listings
+import ./main { play }
 import ./planning
+import ./promises
+import ./testing/account_helpers { mail_to, refusal, signed_in }
+import ./testing/lab_helpers {
+  TestLab, arsenic, arsenic_lab, coliform, colleague_at, list_test, nitrate, nitrate_lab, pfas,
+  seen_at, set_figures, waiting_lab,
+}
+import ./testing/promise_helpers {
+  accepting_part, agree, asked, asking, newest_terms, promised_by, standing,
+}
 import ./trials
 
 with scenarios
-
-// A lab in the network that tests for nitrate.
-pub fn nitrate_lab(name: Str, daily: Samples, spare: Samples, area: Str = "Lower Wend") -> TestLab {
-  lab = admitted_lab(name, area)
-  list_test(lab, nitrate, daily, spare)
-  lab
-}
-
-pub fn asking(backup: TestLab, samples: SomeSamples, test: Str = nitrate) -> ExportCall<()> {
-  Server.requests.ask(backup.id, test, samples)
-}
-
-// Returns the terms that the backup lab is then shown.
-pub fn asked(asker: TestLab, backup: TestLab, samples: SomeSamples, test: Str = nitrate) -> Terms {
-  asker.staff.send(asking(backup, samples, test))
-  newest_terms(backup)
-}
-
-pub fn newest_terms(lab: TestLab) -> Terms {
-  copy (lab.staff.send(Server.requests.open()).last() else panic("none is open")).terms
-}
-
-pub fn agree(asker: TestLab, backup: TestLab, samples: SomeSamples, test: Str = nitrate) {
-  backup.staff.send(Server.requests.accept(Seen.of(asked(asker, backup, samples, test))))
-}
-
-pub fn accepting_part(terms: Terms, samples: SomeSamples, note: Note = "") -> ExportCall<()> {
-  Server.requests.accept_part(Seen.of(terms), samples, note)
-}
-
-// What a lab has promised for a test, as in ["Alder 30"].
-pub fn promised_by(lab: TestLab, test: Str = nitrate) -> List<Text> {
-  lab.staff.send(Server.planning.plan(test)).ours.promises.map(it => "{it.lab.name} {it.samples}")
-}
-
-pub fn set_figures(lab: TestLab, daily: Samples, spare: Samples, test: Str = nitrate) {
-  ours = lab.staff.send(Server.planning.plan(test)).ours
-  change = Edit.of(Figures { daily: ours.daily, spare: ours.spare }, Figures { daily, spare })
-  _ = lab.staff.send(Server.listings.update(test, change))
-}
-
-// Returns the words with which the server refuses a call.
-pub fn refusal(client: TestClient, call: ExportCall<()>) -> Text {
-  client.send(call) catch error { return copy error.message }
-  panic("it wasn't refused")
-}
 
 test "only the lab that was asked can accept or decline, and only the asker can withdraw" {
   play(() => {

@@ -4,18 +4,15 @@ import calls { Edit, ExportCall, Seen }
 import tasks
 import test_tabs { becomes_true, css }
 import server/scenarios { TestClient, checkpoint, kill, start, wait }
-import ./account { signed_in }
-import ./colleagues { colleague_at }
-import ./labs { TestLab, listed }
-import ./listings { ListedTest, nitrate }
+import ./listings { ListedTest }
 import ./main { play }
-import ./notices { mail_to }
-import ./people { id_of, invited }
-import ./promises { standing }
-import ./proposals { taking_up, to_ask }
-import ./requests { accepting_part, agree, asked, asking, newest_terms, nitrate_lab, promised_by }
 import ./rows { Figures }
-import ./trial_plans { proposed, send_plan, sending }
+import ./testing/account_helpers { id_of, invited, mail_to, signed_in }
+import ./testing/lab_helpers { TestLab, colleague_at, listed, nitrate, nitrate_lab }
+import ./testing/promise_helpers {
+  accepting_part, agree, asked, asking, newest_terms, promised_by, standing,
+}
+import ./testing/trial_helpers { proposed, send_plan, sending, taking_up, to_ask }
 
 with scenarios
 

@@ -1,8 +1,8 @@
 // These tests break each rule in rules.stet on purpose. The mutations never do, so nothing else
 // would notice if a rule were weakened or removed.
-import ./labs { details_of }
-import ./rows { Figures, LabStatus }
 import ../share/network { Samples }
+import ./rows { Figures, LabStatus }
+import ./testing/lab_helpers { details_of }
 
 // Ann works at Alder, Bo at Birch and Cy at Cedar. Di has asked to join Birch. Coco is the
 // coordinator. Birch has 30 to spare, has promised Cedar 20, and has been asked by Alder for 30.

@@ -1,45 +1,22 @@
-import calls { ExportCall }
 import test_tabs { BrowserTab, becomes_true, css }
 import server/scenarios { anonymous, checkpoint, wait }
-import ./account { signed_in }
-import ./colleagues { colleague_at }
-import ./labs { TestLab, waiting_lab }
-import ./listings { coliform, list_test }
 import ./main { play }
-import ./notices { mail_to }
-import ./people { id_of }
 import ./proposals
-import ./region { arsenic, arsenic_lab, wend_valley }
-import ./requests { agree, asking, set_figures }
+import ./testing/account_helpers { disable, mail_to, signed_in }
+import ./testing/lab_helpers {
+  arsenic, arsenic_lab, coliform, colleague_at, list_test, set_figures, waiting_lab,
+}
+import ./testing/promise_helpers { agree, asking }
+import ./testing/sample_regions { Copse, copse, wend_valley }
+import ./testing/trial_helpers { ids, lines, proposed, send_plan, sending, trial_tab }
 
 with scenarios
 
-// Closing Alder leaves 30 of its 50 uncovered. Elm and Fir have promised nothing.
-pub data Copse { alder: TestLab, cedar: TestLab, elm: TestLab, fir: TestLab }
-
-pub fn copse() -> Copse {
-  (alder, cedar) = (arsenic_lab("Alder", 50, 0), arsenic_lab("Cedar", 0, 20))
-  agree(alder, cedar, 20, arsenic)
-  Copse { alder, cedar, elm: arsenic_lab("Elm", 0, 25), fir: arsenic_lab("Fir", 0, 10) }
-}
-
-fn ids(labs: [TestLab]) -> List<Text> { labs.map(lab => copy lab.id) }
-
-pub fn trial_tab(closed: [TestLab]) -> BrowserTab {
-  signed_in("admin").open_tab("/trial?closed={ids(closed).join(",")}")
-}
-
-pub fn lines(tab: BrowserTab) -> List<Text> { tab.texts(css(".plan tbody tr")) }
 fn staying(tab: BrowserTab) -> List<Text> { tab.texts(css(".plan .outcome :is(b, li)")) }
 
 fn leave_out(tab: BrowserTab, name: Str) {
   tab.type("Leave out of the plan", name)
   tab.click(css("[role=option]", text: name))
-}
-
-pub fn disable(name: Str) {
-  admin = signed_in("admin")
-  admin.send(Server.people.set_disabled(id_of(admin, name), true))
 }
 
 test "a trial with gaps shows a plan, and a coordinator leaves a lab out of it" with test_tabs {
@@ -138,22 +115,6 @@ test "only a coordinator sees a plan, and it has only the network's labs" {
 }
 
 // ## Sending it
-
-// The call that would send the plan as it is now.
-pub fn sending(closed: [TestLab], note: Note = "") -> ExportCall<Int> {
-  plan = signed_in("admin").send(Server.trial_plans.show(ids(closed), []))
-  Server.trial_plans.send(ids(closed), [], Seen.of(plan.digest), note)
-}
-
-pub fn send_plan(closed: [TestLab], note: Note = "") {
-  _ = signed_in("admin").send(sending(closed, note))
-}
-
-// The coordinators' list, as in ["Alder Elm 25 waiting"].
-pub fn proposed() -> List<Text> {
-  listed = signed_in("admin").send(Server.proposals.list())
-  listed.map(it => "{it.asker} {it.backup} {it.proposed.total} {it.status.name}")
-}
 
 const proposal_mail = "A coordinator proposes that your lab ask for more backup."
 

@@ -1,14 +1,15 @@
 import test_tabs { BrowserTab, becomes_true, css }
 import server/scenarios { anonymous }
-import ./account { signed_in }
-import ./labs { TestLab, admitted_lab, waiting_lab }
-import ./listings { coliform, list_test, nitrate }
-import ./main { play }
-import ./people { id_of, invited }
-import ./planning { nitrate_screen }
-import ./region { Grove, arsenic, arsenic_lab, grove, lead, wend_valley }
-import ./requests { agree, asking, nitrate_lab, set_figures }
 import ./drills
+import ./main { play }
+import ./people
+import ./testing/account_helpers { id_of, invited, signed_in }
+import ./testing/lab_helpers {
+  TestLab, admitted_lab, arsenic, arsenic_lab, coliform, lead, list_test, nitrate, nitrate_lab,
+  nitrate_screen, set_figures, waiting_lab,
+}
+import ./testing/promise_helpers { agree, asking }
+import ./testing/sample_regions { Grove, grove, wend_valley }
 
 with scenarios
 

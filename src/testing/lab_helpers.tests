@@ -1,0 +1,85 @@
+// Gives a scene its labs, with their staff and their tests.
+import calls { Edit, Seen }
+import server/scenarios { TestClient }
+import ../../share/network { Samples }
+import ../colleagues { Colleague }
+import ../labs { ListedLab }
+import ../listings
+import ../planning
+import ../rows { Figures, LabDetails, TestName }
+import ./account_helpers { joined, signed_in }
+
+// A lab, and the person who registered it.
+pub data TestLab { id: Text, staff: TestClient }
+
+pub fn details_of(name: Str, area: Str = "Lower Wend") -> LabDetails {
+  LabDetails { name, town: "{name} Town", area, phone: "555-0100" }
+}
+
+// The person's address is the lab's name, as in alder@example.com.
+pub fn waiting_lab(name: Str, area: Str = "Lower Wend") -> TestLab {
+  staff = joined(name.lower_ascii())
+  TestLab { id: staff.send(Server.labs.register(details_of(name, area))), staff }
+}
+
+pub fn admitted_lab(name: Str, area: Str = "Lower Wend") -> TestLab {
+  lab = waiting_lab(name, area)
+  signed_in("admin").send(Server.labs.admit(Seen.of(listed(lab))))
+  lab
+}
+
+// A lab in the network that tests for nitrate.
+pub fn nitrate_lab(name: Str, daily: Samples, spare: Samples, area: Str = "Lower Wend") -> TestLab {
+  lab = admitted_lab(name, area)
+  list_test(lab, nitrate, daily, spare)
+  lab
+}
+
+pub fn arsenic_lab(name: Str, daily: Samples, spare: Samples, area: Str = "Uplands") -> TestLab {
+  lab = admitted_lab(name, area)
+  list_test(lab, arsenic, daily, spare)
+  lab
+}
+
+pub fn listed(lab: TestLab) -> ListedLab { lab.staff.send(Server.labs.profile(lab.id)).lab }
+
+// ## Staff
+
+pub fn applicant_at(lab: TestLab, name: Str) -> TestClient {
+  applicant = joined(name)
+  applicant.send(Server.colleagues.ask_to_join(lab.id))
+  applicant
+}
+
+// Has someone join, and lets them into the lab.
+pub fn colleague_at(lab: TestLab, name: Str) -> TestClient {
+  newcomer = joined(name)
+  newcomer.send(Server.colleagues.ask_to_join(lab.id))
+  lab.staff.send(Server.colleagues.let_in(seen_at(lab, name)))
+  newcomer
+}
+
+pub fn seen_at(lab: TestLab, name: Str) -> Seen<Colleague> {
+  staff = lab.staff.send(Server.colleagues.at_lab(lab.id)) else panic("they work there")
+  Seen.of((staff.first_where(it => it.colleague.name == name) else panic("not listed")).colleague)
+}
+
+// ## Tests
+
+pub const arsenic: TestName = "Arsenic"
+pub const coliform: TestName = "Coliform and E. coli"
+pub const lead: TestName = "Lead and copper"
+pub const nitrate: TestName = "Nitrate and nitrite"
+pub const pfas: TestName = "PFAS"
+
+pub const nitrate_screen = "/tests/Nitrate%20and%20nitrite"
+
+pub fn list_test(lab: TestLab, test: TestName, daily: Samples, spare: Samples) {
+  lab.staff.send(Server.listings.add(test, Figures { daily, spare }))
+}
+
+pub fn set_figures(lab: TestLab, daily: Samples, spare: Samples, test: Str = nitrate) {
+  ours = lab.staff.send(Server.planning.plan(test)).ours
+  change = Edit.of(Figures { daily: ours.daily, spare: ours.spare }, Figures { daily, spare })
+  _ = lab.staff.send(Server.listings.update(test, change))
+}

@@ -1,0 +1,44 @@
+// Has labs ask each other to stand by, and answer.
+import calls { ExportCall, Seen }
+import ../planning
+import ../promises { Standing }
+import ../requests { Terms }
+import ../rows { Note, Pairing, SomeSamples }
+import ./lab_helpers { TestLab, nitrate }
+
+pub fn asking(backup: TestLab, samples: SomeSamples, test: Str = nitrate) -> ExportCall<()> {
+  Server.requests.ask(backup.id, test, samples)
+}
+
+// Returns the terms that the backup lab is then shown.
+pub fn asked(asker: TestLab, backup: TestLab, samples: SomeSamples, test: Str = nitrate) -> Terms {
+  asker.staff.send(asking(backup, samples, test))
+  newest_terms(backup)
+}
+
+pub fn newest_terms(lab: TestLab) -> Terms {
+  copy (lab.staff.send(Server.requests.open()).last() else panic("none is open")).terms
+}
+
+pub fn agree(asker: TestLab, backup: TestLab, samples: SomeSamples, test: Str = nitrate) {
+  backup.staff.send(Server.requests.accept(Seen.of(asked(asker, backup, samples, test))))
+}
+
+pub fn accepting_part(terms: Terms, samples: SomeSamples, note: Note = "") -> ExportCall<()> {
+  Server.requests.accept_part(Seen.of(terms), samples, note)
+}
+
+// What a lab has promised for a test, as in ["Alder 30"].
+pub fn promised_by(lab: TestLab, test: Str = nitrate) -> List<Text> {
+  lab.staff.send(Server.planning.plan(test)).ours.promises.map(it => "{it.lab.name} {it.samples}")
+}
+
+pub fn standing(
+  asker: TestLab,
+  backup: TestLab,
+  samples: Int,
+  test: Str = nitrate,
+) -> Seen<Standing> {
+  pairing = Pairing { backup_id: backup.id, test, asker_id: asker.id }
+  Seen.of(Standing { pairing, samples })
+}

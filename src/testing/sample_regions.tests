@@ -1,0 +1,92 @@
+// Regions that several files of tests begin from.
+import calls { Edit }
+import ../labs
+import ../rows { LabDetails }
+import ./lab_helpers {
+  TestLab, admitted_lab, arsenic, arsenic_lab, coliform, lead, list_test, listed, nitrate,
+}
+import ./promise_helpers { agree }
+
+// A region whose figures the tests work out by hand, and which is also good for screenshots.
+pub data Valley {
+  millbrook: TestLab,
+  ferry: TestLab,
+  harbor: TestLab,
+  county: TestLab,
+  ridge: TestLab,
+  college: TestLab,
+}
+
+pub fn wend_valley() -> Valley {
+  valley = Valley {
+    millbrook: lab_in("Millbrook", "Millbrook Water Works", "Lower Wend"),
+    ferry: lab_in("Ferryton", "Ferryton Utilities Lab", "Lower Wend"),
+    harbor: lab_in("Saltmarsh", "Harbor District Lab", "Estuary"),
+    county: lab_in("Highgate", "County Public Health Lab", "Uplands"),
+    ridge: lab_in("Ashby", "Ridgeline Analytical", "Uplands"),
+    college: lab_in("Eastfield", "Eastfield College Lab", "Eastern Plain"),
+  }
+
+  list_valley_tests(valley)
+  make_valley_promises(valley)
+  valley
+}
+
+fn lab_in(town: Str, name: Str, area: Str) -> TestLab {
+  lab = admitted_lab(town)
+  details = LabDetails { name, town, area, phone: "555-01{town.size * 7}" }
+  _ = lab.staff.send(Server.labs.update(Edit.of(listed(lab).details, details)))
+  lab
+}
+
+fn list_valley_tests(valley: Valley) {
+  Valley { millbrook, ferry, harbor, county, ridge, college } = valley
+  list_test(millbrook, coliform, 80, 20)
+  list_test(millbrook, nitrate, 25, 10)
+  list_test(millbrook, lead, 12, 0)
+  list_test(ferry, coliform, 45, 15)
+  list_test(ferry, nitrate, 18, 20)
+  list_test(harbor, coliform, 30, 10)
+  list_test(harbor, lead, 6, 4)
+  list_test(county, coliform, 120, 70)
+  list_test(county, nitrate, 40, 30)
+  list_test(ridge, coliform, 20, 35)
+  list_test(ridge, lead, 30, 25)
+  list_test(college, coliform, 5, 25)
+  list_test(college, nitrate, 4, 12)
+}
+
+fn make_valley_promises(valley: Valley) {
+  Valley { millbrook, ferry, harbor, county, ridge, .. } = valley
+  agree(millbrook, county, 60, coliform)
+  agree(ferry, county, 40, coliform)
+  agree(harbor, county, 20, coliform)
+  agree(millbrook, ferry, 15, coliform)
+  agree(county, ridge, 25, coliform)
+  agree(millbrook, county, 25, nitrate)
+  agree(ferry, county, 10, nitrate)
+  agree(millbrook, ridge, 12, lead)
+  agree(harbor, ridge, 6, lead)
+}
+
+// A smaller region, where Alder has two backups, and Birch has only one of them.
+pub data Grove { alder: TestLab, birch: TestLab, cedar: TestLab, elm: TestLab }
+
+pub fn grove() -> Grove {
+  alder = arsenic_lab("Alder", 30, 0, "Lower Wend")
+  birch = arsenic_lab("Birch", 30, 0, "Lower Wend")
+  (cedar, elm) = (arsenic_lab("Cedar", 0, 30), arsenic_lab("Elm", 0, 30))
+  agree(alder, cedar, 30, arsenic)
+  agree(birch, cedar, 30, arsenic)
+  agree(alder, elm, 30, arsenic)
+  Grove { alder, birch, cedar, elm }
+}
+
+// Closing Alder leaves 30 of its 50 uncovered. Elm and Fir have promised nothing.
+pub data Copse { alder: TestLab, cedar: TestLab, elm: TestLab, fir: TestLab }
+
+pub fn copse() -> Copse {
+  (alder, cedar) = (arsenic_lab("Alder", 50, 0), arsenic_lab("Cedar", 0, 20))
+  agree(alder, cedar, 20, arsenic)
+  Copse { alder, cedar, elm: arsenic_lab("Elm", 0, 25), fir: arsenic_lab("Fir", 0, 10) }
+}
