@@ -16,8 +16,8 @@ import ./requests { Asked, Terms }
 import ./rows { Figures, Note, TestName }
 import ./testing/account_helpers { id_of, invited, joined, signed_in }
 import ./testing/lab_helpers {
-  TestLab, admitted_lab, applicant_at, coliform, colleague_at, details_of, list_test, nitrate,
-  nitrate_lab, seen_at, waiting_lab,
+  TestLab, admitted_lab, applicant_at, coliform, colleague_at, details_of, list_test, network_lab,
+  nitrate, seen_at, waiting_lab,
 }
 import ./testing/promise_helpers { accepting_part, agree, asked, newest_terms, standing }
 import ./testing/trial_helpers { send_plan, sending, taking_up, to_ask }
@@ -64,8 +64,8 @@ test "only coordinators can tell what a member's email address is" with scenario
 test "only two labs can tell what one wrote to the other" with scenarios {
   set_time_limit(5m)
   two_worlds.run(play, worlds => {
-    (alder, birch) = (nitrate_lab("Alder", 40, 0), nitrate_lab("Birch", 0, 30))
-    cedar = nitrate_lab("Cedar", 9, 9)
+    (alder, birch) = (network_lab("Alder", 40, 0), network_lab("Birch", 0, 30))
+    cedar = network_lab("Cedar", 9, 9)
     outsiders = [cedar.staff, signed_in("admin"), anonymous()]
     _ = worlds.secretly_either(
       owner: alder.staff,
@@ -85,8 +85,8 @@ test "only its two labs can tell whether a promise was all that was asked, or re
     with scenarios {
   set_time_limit(5m)
   two_worlds.run(play, worlds => {
-    (alder, birch) = (nitrate_lab("Alder", 40, 0), nitrate_lab("Birch", 0, 30))
-    outsiders = [nitrate_lab("Cedar", 9, 9).staff, signed_in("admin")]
+    (alder, birch) = (network_lab("Alder", 40, 0), network_lab("Birch", 0, 30))
+    outsiders = [network_lab("Cedar", 9, 9).staff, signed_in("admin")]
     _ = worlds.secretly_either(
       owner: birch.staff,
       outsiders: outsiders,
@@ -102,8 +102,8 @@ test "only its two labs can tell whether a promise was all that was asked, or re
 test "no other lab can tell that a proposal was sent, even its backup" with scenarios {
   set_time_limit(5m)
   two_worlds.run(play, worlds => {
-    (alder, birch) = (nitrate_lab("Alder", 40, 0), nitrate_lab("Birch", 0, 30))
-    outsiders = [birch.staff, nitrate_lab("Cedar", 9, 0).staff, joined("di"), anonymous()]
+    (alder, birch) = (network_lab("Alder", 40, 0), network_lab("Birch", 0, 30))
+    outsiders = [birch.staff, network_lab("Cedar", 9, 0).staff, joined("di"), anonymous()]
     (admin, call) = (signed_in("admin"), sending([alder], "Spring flood"))
     _ = worlds.secretly(owner: admin, outsiders: outsiders, () => admin.post_call(call))
     try_hard_writes(outsiders, alder)
@@ -113,7 +113,7 @@ test "no other lab can tell that a proposal was sent, even its backup" with scen
 test "a coordinator can't tell the size or the note of a request that takes one up" with scenarios {
   set_time_limit(5m)
   two_worlds.run(play, worlds => {
-    (alder, birch) = (nitrate_lab("Alder", 40, 0), nitrate_lab("Birch", 0, 30))
+    (alder, birch) = (network_lab("Alder", 40, 0), network_lab("Birch", 0, 30))
     admin = signed_in("admin")
     _ = admin.send(sending([alder]))
     seen = to_ask(birch)
@@ -157,7 +157,7 @@ test "nor can they tell that nobody at a lab can sign in" with scenarios {
 
   // The outsiders would try signing in with the disabled person's own password.
   two_worlds.run(play, except: ["POST /_calls/account/sign_in"], worlds => {
-    (alder, fir, admin) = (nitrate_lab("Alder", 9, 9), waiting_lab("Fir"), signed_in("admin"))
+    (alder, fir, admin) = (network_lab("Alder", 9, 9), waiting_lab("Fir"), signed_in("admin"))
     list_test(fir, nitrate, 9, 9)
     (outsiders, id) = ([copy fir.staff, applicant_at(alder, "di")], id_of(admin, "alder"))
     _ = worlds.secretly_either(

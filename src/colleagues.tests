@@ -8,10 +8,10 @@ import ./promises
 import ./requests
 import ./testing/account_helpers { id_of, joined, refusal, signed_in }
 import ./testing/lab_helpers {
-  TestLab, admitted_lab, arsenic, colleague_at, nitrate_lab, nitrate_screen, seen_at, waiting_lab,
+  TestLab, admitted_lab, arsenic, colleague_at, network_lab, nitrate_screen, seen_at, waiting_lab,
 }
 import ./testing/promise_helpers { agree, asking, newest_terms, promised_by, standing }
-import ./testing/sample_regions { Grove, grove }
+import ./testing/sample_regions { SharedBackup, shared_backup }
 
 with scenarios
 
@@ -107,8 +107,8 @@ fn offered_to(lab: TestLab) -> List<Text> {
 }
 
 // Checks how Elm is treated, and that its promise counts either way.
-fn expect_elm(labs: Grove, is_staffed: Bool) {
-  Grove { alder, birch, elm, .. } = labs
+fn expect_elm(labs: SharedBackup, is_staffed: Bool) {
+  SharedBackup { alder, birch, elm, .. } = labs
   if is_staffed {
     expect offered_to(birch) == ["Elm"]
     birch.staff.send(asking(elm, 10, arsenic))
@@ -136,7 +136,7 @@ fn expect_elm(labs: Grove, is_staffed: Bool) {
 
 test "a lab whose last person is removed can't be asked until someone is let in" with test_tabs {
   play(() => {
-    (labs, admin) = (grove(), signed_in("admin"))
+    (labs, admin) = (shared_backup(), signed_in("admin"))
     admin.send(Server.colleagues.remove(seen_at(labs.elm, "elm")))
     expect_elm(labs, is_staffed: false)
 
@@ -152,7 +152,7 @@ test "a lab whose last person is removed can't be asked until someone is let in"
 
 test "nor can a lab while all of its people are disabled" with test_tabs {
   play(() => {
-    (labs, admin) = (grove(), signed_in("admin"))
+    (labs, admin) = (shared_backup(), signed_in("admin"))
     _ = colleague_at(labs.elm, "di")
     admin.send(Server.people.set_disabled(id_of(admin, "di"), true))
     expect_elm(labs, is_staffed: true)
@@ -167,7 +167,7 @@ test "nor can a lab while all of its people are disabled" with test_tabs {
 
 test "each screen marks just that lab, and only for as long as nobody can sign in" with test_tabs {
   play(() => {
-    [alder, birch, elm] = ["Alder", "Birch", "Elm"].map(it => nitrate_lab(it, 9, 9)) else never
+    [alder, birch, elm] = ["Alder", "Birch", "Elm"].map(it => network_lab(it, 9, 9)) else never
     for (asker, backup) in [(alder, elm), (birch, elm), (elm, alder), (birch, alder)] {
       agree(asker, backup, 3)
       asker.staff.send(asking(backup, 4))
@@ -196,7 +196,7 @@ test "each screen marks just that lab, and only for as long as nobody can sign i
 
 test "partners can still settle what they have with that lab, but can't ask it for more" {
   play(() => {
-    (alder, elm) = (nitrate_lab("Alder", 9, 9), nitrate_lab("Elm", 9, 9))
+    (alder, elm) = (network_lab("Alder", 9, 9), network_lab("Elm", 9, 9))
     agree(alder, elm, 3)
     elm.staff.send(asking(alder, 5))
     alder.staff.send(asking(elm, 4))

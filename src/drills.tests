@@ -2,7 +2,7 @@ import test_tabs { css }
 import server/scenarios
 import ./main { play }
 import ./testing/account_helpers { invited, signed_in }
-import ./testing/lab_helpers { nitrate_lab }
+import ./testing/lab_helpers { network_lab }
 import ./testing/promise_helpers { agree }
 import ./testing/sample_regions { wend_valley }
 
@@ -24,7 +24,7 @@ test "the areas are ranked by what they'd leave uncovered, and each opens a tria
 
 test "a saved trial is run again with new promises, by another coordinator" with test_tabs {
   play(() => {
-    (alder, birch) = (nitrate_lab("Alder", 30, 0), nitrate_lab("Birch", 7, 20))
+    (alder, birch) = (network_lab("Alder", 30, 0), network_lab("Birch", 7, 20))
     tab = signed_in("admin").open_tab("/trial")
     tab.click("Alder")
     tab.click("Save")
@@ -42,7 +42,7 @@ test "a saved trial is run again with new promises, by another coordinator" with
 
 test "a saved trial needs a lab and a name of its own, and is only for coordinators" {
   play(() => {
-    (alder, admin) = (nitrate_lab("Alder", 30, 0), signed_in("admin"))
+    (alder, admin) = (network_lab("Alder", 30, 0), signed_in("admin"))
     saving = Server.drills.save([alder.id], "Flood")
     admin.send(saving)
     expect admin.send(saving) fails e and e.message == "A saved trial already has that name."
@@ -60,7 +60,7 @@ test "a saved trial needs a lab and a name of its own, and is only for coordinat
 
 test "a stray space doesn't split an area in two" {
   play(() => {
-    (alder, birch) = (nitrate_lab("Alder", 10, 0), nitrate_lab("Birch", 0, 10, "Lower  Wend"))
+    (alder, birch) = (network_lab("Alder", 10, 0), network_lab("Birch", 0, 10, area: "Lower  Wend"))
     agree(alder, birch, 10)
     expect signed_in("admin").send(Server.drills.risks()).areas.map(it => it.uncovered) == [10]
   })

@@ -5,7 +5,7 @@ import ./main { play }
 import ./promises
 import ./requests
 import ./testing/account_helpers { signed_in }
-import ./testing/lab_helpers { TestLab, details_of, listed, nitrate, nitrate_lab }
+import ./testing/lab_helpers { TestLab, details_of, listed, network_lab, nitrate }
 import ./testing/promise_helpers { agree, asked, newest_terms, standing }
 
 with scenarios
@@ -14,7 +14,7 @@ fn entries(lab: TestLab) -> List<Entry> { lab.staff.send(Server.history.list(non
 
 test "both labs have every step, newest first, and a third lab has none" {
   play(() => {
-    (alder, birch) = (nitrate_lab("Alder", 40, 0), nitrate_lab("Birch", 0, 30))
+    (alder, birch) = (network_lab("Alder", 40, 0), network_lab("Birch", 0, 30))
     alder.staff.send(Server.requests.ask(birch.id, nitrate, 30, "We can drive them over."))
     expect birch.staff.send(Server.requests.open())[0].note == "We can drive them over."
     birch.staff.send(Server.requests.decline(Seen.of(newest_terms(birch).asked), "Too many."))
@@ -33,13 +33,13 @@ test "both labs have every step, newest first, and a third lab has none" {
       "birch: Birch declined to stand by for Alder, for 30 samples a day of Nitrate and nitrite. Too many.",
       "alder: Alder asked Birch to stand by for 30 samples a day of Nitrate and nitrite. We can drive them over.",
     ]
-    expect entries(birch) == entries(alder) and entries(nitrate_lab("Cedar", 1, 1)).is_empty()
+    expect entries(birch) == entries(alder) and entries(network_lab("Cedar", 1, 1)).is_empty()
   })
 }
 
 test "the second page of history starts where the first one ends" {
   play(() => {
-    (alder, birch) = (nitrate_lab("Alder", 40, 0), nitrate_lab("Birch", 0, 30))
+    (alder, birch) = (network_lab("Alder", 40, 0), network_lab("Birch", 0, 30))
     for samples in 1..=11 { agree(alder, birch, samples) }
     first = alder.staff.send(Server.history.list(none))
     second = alder.staff.send(Server.history.list(first.next))
@@ -51,8 +51,8 @@ test "the second page of history starts where the first one ends" {
 
 test "a removed lab that takes another's name can't pin its own steps on that lab" {
   play(() => {
-    (alder, birch) = (nitrate_lab("Alder", 40, 0), nitrate_lab("Birch", 0, 30))
-    _ = nitrate_lab("Cedar", 0, 30)
+    (alder, birch) = (network_lab("Alder", 40, 0), network_lab("Birch", 0, 30))
+    _ = network_lab("Cedar", 0, 30)
     agree(alder, birch, 30)
     signed_in("admin").send(Server.labs.remove(Seen.of(listed(birch))))
     _ = birch.staff.send(Server.labs.update(Edit.of(details_of("Birch"), details_of("Cedar"))))
@@ -80,8 +80,8 @@ fn try_upset(admin: TestClient, lab: TestLab, upset: Upset) {
 test "an entry that names a lab in the network means that lab" (upsets: Upsets) {
   set_time_limit(5m)
   play(() => {
-    (alder, birch) = (nitrate_lab("alder", 40, 0), nitrate_lab("birch", 0, 30))
-    (cedar, admin) = (nitrate_lab("cedar", 0, 30), signed_in("admin"))
+    (alder, birch) = (network_lab("alder", 40, 0), network_lab("birch", 0, 30))
+    (cedar, admin) = (network_lab("cedar", 0, 30), signed_in("admin"))
     agree(alder, birch, 30)
     agree(alder, cedar, 20)
     for (is_birch, upset) in upsets {

@@ -8,7 +8,7 @@ import ./main { play }
 import ./people
 import ./requests
 import ./testing/account_helpers { id_of, join_by_form, joined, refusal, signed_in }
-import ./testing/lab_helpers { admitted_lab, details_of, listed, nitrate_lab, waiting_lab }
+import ./testing/lab_helpers { admitted_lab, details_of, listed, network_lab, waiting_lab }
 import ./testing/promise_helpers { agree, asking, promised_by }
 
 with scenarios
@@ -137,8 +137,8 @@ test "a coordinator begins at the trials, but can have a lab too" with test_tabs
 
 test "removing a lab ends its promises both ways, and its partners are told" with test_tabs {
   play(() => {
-    (alder, birch) = (nitrate_lab("Alder", 40, 40), nitrate_lab("Birch", 40, 40))
-    cedar = nitrate_lab("Cedar", 40, 40)
+    (alder, birch) = (network_lab("Alder", 40, 40), network_lab("Birch", 40, 40))
+    cedar = network_lab("Cedar", 40, 40)
     agree(alder, birch, 30)
     agree(birch, cedar, 20)
     agree(alder, cedar, 10)

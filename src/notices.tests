@@ -7,7 +7,7 @@ import ./people
 import ./promises
 import ./testing/account_helpers { id_of, joined, mail_to, signed_in }
 import ./testing/lab_helpers {
-  TestLab, admitted_lab, colleague_at, details_of, listed, nitrate, nitrate_lab, seen_at,
+  TestLab, admitted_lab, colleague_at, details_of, listed, network_lab, nitrate, seen_at,
   waiting_lab,
 }
 import ./testing/promise_helpers { agree, standing }
@@ -16,7 +16,7 @@ with scenarios
 
 test "a request is mailed to the other lab's staff, and the answer to the asker's" {
   play(() => {
-    (alder, birch) = (nitrate_lab("Alder", 40, 0), nitrate_lab("Birch", 0, 30))
+    (alder, birch) = (network_lab("Alder", 40, 0), network_lab("Birch", 0, 30))
     _ = colleague_at(birch, "di")
     joined("mal").send(Server.colleagues.ask_to_join(birch.id))
     wait(1m)
@@ -38,7 +38,7 @@ test "a request is mailed to the other lab's staff, and the answer to the asker'
 
 test "a lab is told that it's been admitted, and both sides that a removal has ended a promise" {
   play(() => {
-    (alder, birch) = (nitrate_lab("Alder", 40, 0), nitrate_lab("Birch", 0, 30))
+    (alder, birch) = (network_lab("Alder", 40, 0), network_lab("Birch", 0, 30))
     agree(alder, birch, 30)
     (fir, admin) = (waiting_lab("Fir"), signed_in("admin"))
     wait(1m)
@@ -99,7 +99,7 @@ test "whatever a coordinator decides about a lab, its staff get that news once" 
 
 test "a lab whose name has a line break in it still reaches its partner" {
   play(() => {
-    (alder, birch) = (nitrate_lab("Alder", 40, 0), nitrate_lab("Birch", 0, 30))
+    (alder, birch) = (network_lab("Alder", 40, 0), network_lab("Birch", 0, 30))
     renamed = Edit.of(details_of("Alder"), details_of("Alder\r\nBcc: mal@example.com"))
     _ = alder.staff.send(Server.labs.update(renamed))
     wait(1m)
@@ -113,7 +113,7 @@ test "a lab whose name has a line break in it still reaches its partner" {
 
 test "a lab is told whom a coordinator has let in" {
   play(() => {
-    alder = nitrate_lab("Alder", 40, 0)
+    alder = network_lab("Alder", 40, 0)
     joined("di").send(Server.colleagues.ask_to_join(alder.id))
     wait(1m)
 
@@ -125,7 +125,7 @@ test "a lab is told whom a coordinator has let in" {
 
 test "someone who's removed from a lab is told, since they won't hear who is let in next" {
   play(() => {
-    (alder, admin) = (nitrate_lab("Alder", 40, 0), signed_in("admin"))
+    (alder, admin) = (network_lab("Alder", 40, 0), signed_in("admin"))
     joined("mal").send(Server.colleagues.ask_to_join(alder.id))
     (founder, intruder) = (seen_at(alder, "alder"), seen_at(alder, "mal"))
     wait(1m)
@@ -139,7 +139,7 @@ test "someone who's removed from a lab is told, since they won't hear who is let
 
 test "so is someone whose account is disabled, and they get none of the lab's mail meanwhile" {
   play(() => {
-    (alder, admin) = (nitrate_lab("Alder", 40, 0), signed_in("admin"))
+    (alder, admin) = (network_lab("Alder", 40, 0), signed_in("admin"))
     joined("mal").send(Server.colleagues.ask_to_join(alder.id))
     intruder = seen_at(alder, "mal")
     wait(1m)

@@ -7,8 +7,8 @@ import ./main { play }
 import ./requests
 import ./testing/account_helpers { signed_in }
 import ./testing/lab_helpers {
-  TestLab, arsenic, arsenic_lab, coliform, list_test, listed, nitrate, nitrate_lab, nitrate_screen,
-  set_figures, waiting_lab,
+  TestLab, arsenic, coliform, list_test, listed, network_lab, nitrate, nitrate_screen, set_figures,
+  waiting_lab,
 }
 import ./testing/promise_helpers { agree, asking, newest_terms }
 
@@ -23,8 +23,8 @@ fn proportions(tab: BrowserTab, selector: Str, whole: Int) -> List<Int> {
 test "partners are suggested by what they've promised for this test, and one is asked"
     with test_tabs {
   play(() => {
-    (alder, birch) = (nitrate_lab("Alder", 40, 0), nitrate_lab("Birch", 20, 90, "Uplands"))
-    (cedar, elm) = (nitrate_lab("Cedar", 30, 25), nitrate_lab("Elm", 0, 8, "lower wend"))
+    (alder, birch) = (network_lab("Alder", 40, 0), network_lab("Birch", 20, 90, area: "Uplands"))
+    (cedar, elm) = (network_lab("Cedar", 30, 25), network_lab("Elm", 0, 8, area: "lower wend"))
     agree(cedar, birch, 30)
     agree(birch, cedar, 10)
     for lab in [copy birch, copy elm] { list_test(lab, coliform, 50, 50) }
@@ -51,9 +51,9 @@ test "partners are suggested by what they've promised for this test, and one is 
 
 test "a test's screen splits its samples into firm, contested and unbacked" with test_tabs {
   play(() => {
-    (alder, birch) = (nitrate_lab("Alder", 50, 0), nitrate_lab("Birch", 0, 40))
+    (alder, birch) = (network_lab("Alder", 50, 0), network_lab("Birch", 0, 40))
     agree(alder, birch, 30)
-    agree(nitrate_lab("Cedar", 20, 0), birch, 20)
+    agree(network_lab("Cedar", 20, 0), birch, 20)
 
     tab = alder.staff.open_tab(nitrate_screen)
     expect tab.texts(css(".cover dt + dd")) == ["24", "6", "20"]
@@ -66,7 +66,7 @@ test "a test's screen splits its samples into firm, contested and unbacked" with
 
 test "a lab that's waiting is suggested nobody" {
   play(() => {
-    (_, fir) = (nitrate_lab("Birch", 0, 40), waiting_lab("Fir"))
+    (_, fir) = (network_lab("Birch", 0, 40), waiting_lab("Fir"))
     list_test(fir, nitrate, 10, 0)
     expect fir.staff.send(Server.planning.plan(nitrate)).suggestions.is_empty()
   })
@@ -74,8 +74,8 @@ test "a lab that's waiting is suggested nobody" {
 
 test "the overview adds up a lab's tests, and its page shows them to a partner" with test_tabs {
   play(() => {
-    (alder, birch) = (nitrate_lab("Alder", 50, 12), nitrate_lab("Birch", 10, 40))
-    cedar = nitrate_lab("Cedar", 20, 0)
+    (alder, birch) = (network_lab("Alder", 50, 12), network_lab("Birch", 10, 40))
+    cedar = network_lab("Cedar", 20, 0)
     list_test(alder, coliform, 7, 0)
     list_test(birch, coliform, 0, 9)
     agree(alder, birch, 30)
@@ -100,7 +100,7 @@ test "the overview adds up a lab's tests, and its page shows them to a partner" 
 
 test "a partner is only marked as asked for our own request, and for that test" {
   play(() => {
-    (alder, birch) = (nitrate_lab("Alder", 9, 9), nitrate_lab("Birch", 9, 9))
+    (alder, birch) = (network_lab("Alder", 9, 9), network_lab("Birch", 9, 9))
     for lab in [copy alder, copy birch] { list_test(lab, coliform, 9, 9) }
     alder.staff.send(asking(birch, 5, coliform))
     birch.staff.send(asking(alder, 5))
@@ -115,7 +115,7 @@ const note_field = "Note to them (optional)"
 
 // Alder runs 50, and has opened the dialog to ask Elm, which has 40 spare.
 fn asking_elm() -> (BrowserTab, TestLab, TestLab) {
-  (alder, elm) = (arsenic_lab("Alder", 50, 0), arsenic_lab("Elm", 0, 40))
+  (alder, elm) = (network_lab("Alder", 50, 0, arsenic), network_lab("Elm", 0, 40, arsenic))
   tab = alder.staff.open_tab("/tests/Arsenic")
   tab.click("Ask Elm")
   expect tab.value("Samples a day") == "40"
@@ -126,7 +126,7 @@ fn asking_elm() -> (BrowserTab, TestLab, TestLab) {
 test "the number to ask for stays when the partner promises another lab" with test_tabs {
   play(() => {
     (tab, _, elm) = asking_elm()
-    agree(arsenic_lab("Birch", 40, 0), elm, 40, arsenic)
+    agree(network_lab("Birch", 40, 0, arsenic), elm, 40, arsenic)
     expect becomes_true(15s, () => tab.texts(css("dialog .slice")) == ["40 Birch"])
     expect tab.value("Samples a day") == "40"
     tab.click("Send request")
@@ -194,7 +194,7 @@ test "a request is for the number that was read or typed, whatever happens meanw
 ) with test_tabs {
   set_time_limit(5m)
   play(() => {
-    ((tab, alder, elm), birch) = (asking_elm(), arsenic_lab("Birch", 60, 0))
+    ((tab, alder, elm), birch) = (asking_elm(), network_lab("Birch", 60, 0, arsenic))
     var number = 40, daily = 50, spare = 40, promised = 0
     for event in events {
       match event {

@@ -4,18 +4,16 @@ import ./listings { ListedTest }
 import ./main { play }
 import ./rows { Figures }
 import ./testing/account_helpers { refusal }
-import ./testing/lab_helpers {
-  arsenic, arsenic_lab, nitrate, nitrate_lab, nitrate_screen, set_figures,
-}
+import ./testing/lab_helpers { arsenic, network_lab, nitrate, nitrate_screen, set_figures }
 import ./testing/promise_helpers { agree, asking, promised_by, standing }
 
 with scenarios
 
 test "either lab can reduce or end a promise, but neither can raise it, and nobody else can" {
   play(() => {
-    (alder, birch) = (nitrate_lab("Alder", 40, 0), nitrate_lab("Birch", 0, 50))
+    (alder, birch) = (network_lab("Alder", 40, 0), network_lab("Birch", 0, 50))
     agree(alder, birch, 30)
-    (party, cedar) = (each(copy alder, copy birch).staff, nitrate_lab("Cedar", 9, 9).staff)
+    (party, cedar) = (each(copy alder, copy birch).staff, network_lab("Cedar", 9, 9).staff)
     seen = standing(alder, birch, 30)
     for call in [Server.promises.reduce(seen, 5), Server.promises.end(seen)] {
       expect refusal(cedar, call) == "That promise no longer stands."
@@ -33,8 +31,8 @@ test "either lab can reduce or end a promise, but neither can raise it, and nobo
 
 test "spare capacity can fall to the largest single promise, and no further" {
   play(() => {
-    (alder, birch) = (nitrate_lab("Alder", 40, 0), nitrate_lab("Birch", 0, 50))
-    agree(nitrate_lab("Cedar", 20, 0), birch, 20)
+    (alder, birch) = (network_lab("Alder", 40, 0), network_lab("Birch", 0, 50))
+    agree(network_lab("Cedar", 20, 0), birch, 20)
     agree(alder, birch, 30)
     set_figures(birch, 0, 30)
     expect set_figures(birch, 0, 29) fails e and e.message.starts_with("You've promised one lab 30")
@@ -43,7 +41,7 @@ test "spare capacity can fall to the largest single promise, and no further" {
 
 test "neither lab can stop listing a test that has a promise or an open request" {
   play(() => {
-    (alder, birch) = (nitrate_lab("Alder", 40, 40), nitrate_lab("Birch", 40, 40))
+    (alder, birch) = (network_lab("Alder", 40, 40), network_lab("Birch", 40, 40))
     if each(true, false) { agree(alder, birch, 30) } else { alder.staff.send(asking(birch, 30)) }
     seen = Seen.of(ListedTest { test: nitrate, figures: Figures { daily: 40, spare: 40 } })
     for lab in [alder, birch] {
@@ -54,9 +52,9 @@ test "neither lab can stop listing a test that has a promise or an open request"
 
 test "a lab sees who shares its backup, until the backup reduces that promise" with test_tabs {
   play(() => {
-    (alder, birch) = (nitrate_lab("Alder", 50, 0), nitrate_lab("Birch", 0, 40))
+    (alder, birch) = (network_lab("Alder", 50, 0), network_lab("Birch", 0, 40))
     agree(alder, birch, 30)
-    agree(nitrate_lab("Cedar", 20, 0), birch, 20)
+    agree(network_lab("Cedar", 20, 0), birch, 20)
     (ours, theirs) = (alder.staff.open_tab(nitrate_screen), birch.staff.open_tab(nitrate_screen))
     expect ours.texts(css(".backups .gauge small"))
       == ["Promised us 30, but we could get just 24 if Cedar closed too."]
@@ -78,7 +76,7 @@ test "a lab sees who shares its backup, until the backup reduces that promise" w
 
 test "when two labs back each other up, each dialog says who stands by for whom" with test_tabs {
   play(() => {
-    (alder, birch) = (arsenic_lab("Alder", 10, 10), arsenic_lab("Birch", 10, 10))
+    (alder, birch) = (network_lab("Alder", 10, 10, arsenic), network_lab("Birch", 10, 10, arsenic))
     agree(alder, birch, 10, arsenic)
     agree(birch, alder, 10, arsenic)
     tab = alder.staff.open_tab("/tests/{arsenic}")
@@ -99,7 +97,7 @@ test "when two labs back each other up, each dialog says who stands by for whom"
 test "whichever promise a lab ends, its button and its dialog had named that one" with test_tabs {
   play(() => {
     names = ["Alder", "Birch", "Cedar"]
-    labs = names.map(name => nitrate_lab(name, 9, 9))
+    labs = names.map(name => network_lab(name, 9, 9))
     for a, asker in labs {
       for b, backup in labs {
         if a != b { agree(asker, backup, 3) }

@@ -8,10 +8,10 @@ import ./promises
 import ./rows { Figures }
 import ./testing/account_helpers { disable, invited, refusal, signed_in }
 import ./testing/lab_helpers {
-  TestLab, arsenic, arsenic_lab, coliform, colleague_at, list_test, listed, set_figures,
+  TestLab, arsenic, coliform, colleague_at, list_test, listed, network_lab, set_figures,
 }
 import ./testing/promise_helpers { accepting_part, agree, asked, newest_terms, standing }
-import ./testing/sample_regions { Copse, copse }
+import ./testing/sample_regions { GapToClose, gap_to_close }
 import ./testing/trial_helpers { lines, proposed, send_plan, taking_up, to_ask, trial_tab }
 
 with scenarios
@@ -38,7 +38,7 @@ const not_waiting = "That proposal is no longer waiting."
 test "only the closed lab sees its proposals, and taking them all up closes the gap"
     with test_tabs {
   play(() => {
-    Copse { alder, cedar, elm, fir } = copse()
+    GapToClose { alder, cedar, elm, fir } = gap_to_close()
     di = colleague_at(alder, "di")
     send_plan([alder], "Spring flood")
     for person in [alder.staff, di] {
@@ -82,7 +82,7 @@ test "only the closed lab sees its proposals, and taking them all up closes the 
 test "a lab takes one up for fewer and dismisses another, and a new plan replaces both"
     with test_tabs {
   play(() => {
-    Copse { alder, elm, .. } = copse()
+    GapToClose { alder, elm, .. } = gap_to_close()
     send_plan([alder], "Spring flood")
     tab = alder.staff.open_tab("/requests")
     tab.click("Take up the proposal to ask Elm for Arsenic")
@@ -113,8 +113,8 @@ test "a lab takes one up for fewer and dismisses another, and a new plan replace
 
 test "a proposal whose request is accepted in part stays taken up until it's met" with test_tabs {
   play(() => {
-    (alder, _) = (arsenic_lab("Alder", 50, 0), arsenic_lab("Birch", 30, 0))
-    elm = arsenic_lab("Elm", 0, 40)
+    (alder, _) = (network_lab("Alder", 50, 0, arsenic), network_lab("Birch", 30, 0, arsenic))
+    elm = network_lab("Elm", 0, 40, arsenic)
     send_plan([alder])
     alder.staff.send(taking_up(elm, 40))
     elm.staff.send(accepting_part(newest_terms(elm), 15))
@@ -130,7 +130,7 @@ test "a proposal whose request is accepted in part stays taken up until it's met
 
 test "a proposal goes on waiting if its request is refused" with test_tabs {
   play(() => {
-    Copse { alder, elm, fir, .. } = copse()
+    GapToClose { alder, elm, fir, .. } = gap_to_close()
     set_figures(elm, 0, 15, arsenic)
     send_plan([alder])
     set_figures(elm, 0, 12, arsenic)
@@ -151,7 +151,7 @@ test "a proposal goes on waiting if its request is refused" with test_tabs {
 
 test "a proposal's new total isn't sent unread from a dialog that was already open" with test_tabs {
   play(() => {
-    Copse { alder, elm, .. } = copse()
+    GapToClose { alder, elm, .. } = gap_to_close()
     send_plan([alder])
     tab = alder.staff.open_tab("/requests")
     tab.click("Take up the proposal to ask Elm for Arsenic")
@@ -168,7 +168,7 @@ test "a proposal's new total isn't sent unread from a dialog that was already op
 
 test "an open request has to be withdrawn first, and a met proposal isn't offered" {
   play(() => {
-    Copse { alder, elm, fir, .. } = copse()
+    GapToClose { alder, elm, fir, .. } = gap_to_close()
     earlier = asked(alder, elm, 7, arsenic).asked
     send_plan([alder])
     expect refusal(alder.staff, taking_up(elm, 25)).ends_with("Withdraw that request first.")
@@ -185,8 +185,8 @@ test "an open request has to be withdrawn first, and a met proposal isn't offere
 
 test "a marked line costs another lab its firm cover, but only once it's accepted" with test_tabs {
   play(() => {
-    (alder, birch) = (arsenic_lab("Alder", 50, 0), arsenic_lab("Birch", 30, 0))
-    (cedar, elm) = (arsenic_lab("Cedar", 0, 40), arsenic_lab("Elm", 0, 30))
+    (alder, birch) = (network_lab("Alder", 50, 0, arsenic), network_lab("Birch", 30, 0, arsenic))
+    (cedar, elm) = (network_lab("Cedar", 0, 40, arsenic), network_lab("Elm", 0, 30, arsenic))
     agree(alder, cedar, 35, arsenic)
     agree(birch, elm, 30, arsenic)
     expect lines(trial_tab([alder])) == [
@@ -209,7 +209,7 @@ test "a marked line costs another lab its firm cover, but only once it's accepte
 
 test "coordinators share the list, and any of them can delete a proposal" with test_tabs {
   play(() => {
-    Copse { alder, fir, .. } = copse()
+    GapToClose { alder, fir, .. } = gap_to_close()
     tab = invited("coco", :coordinator).0.open_tab("/trial")
     tab.click("Proposals")
     expect tab.is_visible("To make proposals, send a trial's plan.")
@@ -230,7 +230,7 @@ test "coordinators share the list, and any of them can delete a proposal" with t
 
 test "a proposal is only met for as long as the promise is at least its total" {
   play(() => {
-    Copse { alder, fir, .. } = copse()
+    GapToClose { alder, fir, .. } = gap_to_close()
     send_plan([alder])
     agree(alder, fir, 6, arsenic)
     expect proposed()[1] == "Alder Fir 5 met"
@@ -241,7 +241,7 @@ test "a proposal is only met for as long as the promise is at least its total" {
 
 test "a proposal that has been replaced isn't deleted or answered in place of the old one" {
   play(() => {
-    (Copse { alder, elm, .. }, admin) = (copse(), signed_in("admin"))
+    (GapToClose { alder, elm, .. }, admin) = (gap_to_close(), signed_in("admin"))
     send_plan([alder])
     seen = to_ask(elm)
     deleting = Server.proposals.delete(seen)
@@ -259,7 +259,7 @@ test "a proposal that has been replaced isn't deleted or answered in place of th
 
 test "a proposal goes when either lab stops listing its test, or is removed" {
   play(() => {
-    (Copse { alder, elm, fir, .. }, admin) = (copse(), signed_in("admin"))
+    (GapToClose { alder, elm, fir, .. }, admin) = (gap_to_close(), signed_in("admin"))
     list_test(alder, coliform, 8, 0)
     list_test(fir, coliform, 0, 8)
     send_plan([alder])

@@ -5,7 +5,7 @@ import ./main { play }
 import ./promises
 import ./testing/account_helpers { joined, signed_in }
 import ./testing/lab_helpers {
-  TestLab, admitted_lab, arsenic, arsenic_lab, list_test, nitrate, nitrate_lab, pfas,
+  TestLab, admitted_lab, arsenic, list_test, network_lab, nitrate, pfas,
 }
 import ./testing/promise_helpers { agree, standing }
 import ./testing/sample_regions { wend_valley }
@@ -40,9 +40,9 @@ test "a new network has no shared capacity, and a newcomer can't ask" with test_
 
 test "capacity that's exactly used up isn't overbooked" with test_tabs {
   play(() => {
-    birch = nitrate_lab("Birch", 0, 30)
-    agree(nitrate_lab("Alder", 10, 0), birch, 10)
-    agree(nitrate_lab("Cedar", 20, 0), birch, 20)
+    birch = network_lab("Birch", 0, 30)
+    agree(network_lab("Alder", 10, 0), birch, 10)
+    agree(network_lab("Cedar", 20, 0), birch, 20)
     tab = birch.staff.open_tab("/capacity")
     expect tab.count(css(".overbooked li")) == 0 and tab.texts(css(".roomy .badge")) == ["0 free"]
   })
@@ -52,8 +52,8 @@ test "capacity that's exactly used up isn't overbooked" with test_tabs {
 
 // Elm is 3,000 over for Arsenic, and has room for both of its promises for PFAS.
 fn overbooked_elm() -> (TestLab, TestLab) {
-  (alder, birch) = (arsenic_lab("Alder", 4000, 0), arsenic_lab("Birch", 3000, 0))
-  elm = arsenic_lab("Elm", 0, 4000)
+  (alder, birch) = (network_lab("Alder", 4000, 0, arsenic), network_lab("Birch", 3000, 0, arsenic))
+  elm = network_lab("Elm", 0, 4000, arsenic)
   list_test(elm, pfas, 0, 50)
   for (asker, samples) in [(copy alder, 4000), (birch, 3000)] {
     list_test(asker, pfas, 10, 0)
@@ -152,8 +152,8 @@ test "shared capacity leaves a row out only for a filter that's shown, named and
 ) with test_tabs {
   set_time_limit(5m)
   play(() => {
-    (alder, birch) = (arsenic_lab("Alder", 3, 0), arsenic_lab("Birch", 3, 0))
-    (cedar, elm) = (arsenic_lab("Cedar", 0, 3), arsenic_lab("Elm", 0, 3))
+    (alder, birch) = (network_lab("Alder", 3, 0, arsenic), network_lab("Birch", 3, 0, arsenic))
+    (cedar, elm) = (network_lab("Cedar", 0, 3, arsenic), network_lab("Elm", 0, 3, arsenic))
     for lab in [copy alder, copy birch, copy cedar, copy elm] { list_test(lab, pfas, 3, 3) }
     var booked = List<Booked>()
     for i, booking in bookings {

@@ -9,8 +9,8 @@ import ./planning
 import ./promises
 import ./testing/account_helpers { mail_to, refusal, signed_in }
 import ./testing/lab_helpers {
-  TestLab, arsenic, arsenic_lab, coliform, colleague_at, list_test, nitrate, nitrate_lab, pfas,
-  seen_at, set_figures, waiting_lab,
+  TestLab, arsenic, coliform, colleague_at, list_test, network_lab, nitrate, pfas, seen_at,
+  set_figures, waiting_lab,
 }
 import ./testing/promise_helpers {
   accepting_part, agree, asked, asking, newest_terms, promised_by, standing,
@@ -21,8 +21,8 @@ with scenarios
 
 test "only the lab that was asked can accept or decline, and only the asker can withdraw" {
   play(() => {
-    (alder, birch) = (nitrate_lab("Alder", 40, 0), nitrate_lab("Birch", 0, 30))
-    (cedar, terms) = (nitrate_lab("Cedar", 0, 90), asked(alder, birch, 30))
+    (alder, birch) = (network_lab("Alder", 40, 0), network_lab("Birch", 0, 30))
+    (cedar, terms) = (network_lab("Cedar", 0, 90), asked(alder, birch, 30))
     accepting = Server.requests.accept(Seen.of(terms))
     for call in [copy accepting, Server.requests.decline(Seen.of(terms.asked))] {
       expect refusal(alder.staff, call) == "Only the lab that was asked can answer a request."
@@ -42,7 +42,7 @@ test "only the lab that was asked can accept or decline, and only the asker can 
 
 test "someone who has only asked to join a lab, or has been removed, can't act for it" {
   play(() => {
-    (alder, birch) = (nitrate_lab("Alder", 40, 9), nitrate_lab("Birch", 9, 30))
+    (alder, birch) = (network_lab("Alder", 40, 9), network_lab("Birch", 9, 30))
     (theirs, ours) = (asked(alder, birch, 30), asked(birch, alder, 9))
     di = colleague_at(birch, "di")
     birch.staff.send(Server.colleagues.remove(seen_at(birch, "di")))
@@ -64,7 +64,7 @@ test "someone who has only asked to join a lab, or has been removed, can't act f
 
 test "a request is refused, with the reason, if it could never be kept" {
   play(() => {
-    (alder, birch) = (nitrate_lab("Alder", 40, 50), nitrate_lab("Birch", 0, 30))
+    (alder, birch) = (network_lab("Alder", 40, 50), network_lab("Birch", 0, 30))
     cedar = waiting_lab("Cedar")
     list_test(cedar, nitrate, 10, 90)
     list_test(alder, coliform, 10, 0)
@@ -82,7 +82,7 @@ test "a request is refused, with the reason, if it could never be kept" {
 
 test "a request can't be accepted once spare capacity has fallen below it" {
   play(() => {
-    (alder, birch) = (nitrate_lab("Alder", 40, 0), nitrate_lab("Birch", 0, 30))
+    (alder, birch) = (network_lab("Alder", 40, 0), network_lab("Birch", 0, 30))
     _ = asked(alder, birch, 30)
     set_figures(birch, 0, 29)
     expect refusal(birch.staff, Server.requests.accept(Seen.of(newest_terms(birch))))
@@ -92,9 +92,9 @@ test "a request can't be accepted once spare capacity has fallen below it" {
 
 test "two labs can be promised the same capacity, but one lab can't be promised it twice" {
   play(() => {
-    (alder, birch) = (nitrate_lab("Alder", 60, 0), nitrate_lab("Birch", 0, 30))
+    (alder, birch) = (network_lab("Alder", 60, 0), network_lab("Birch", 0, 30))
     agree(alder, birch, 20)
-    agree(nitrate_lab("Cedar", 30, 0), birch, 30)
+    agree(network_lab("Cedar", 30, 0), birch, 30)
     expect refusal(alder.staff, asking(birch, 20)) == "They already stand by for 20 a day."
     agree(alder, birch, 25)
     expect promised_by(birch) == ["Alder 25", "Cedar 30"]
@@ -103,7 +103,7 @@ test "two labs can be promised the same capacity, but one lab can't be promised 
 
 test "someone who saw a request for 5 can't accept or decline the 30 that replaced it" {
   play(() => {
-    (alder, birch) = (nitrate_lab("Alder", 40, 0), nitrate_lab("Birch", 0, 30))
+    (alder, birch) = (network_lab("Alder", 40, 0), network_lab("Birch", 0, 30))
     seen = asked(alder, birch, 5)
     alder.staff.send(Server.requests.withdraw(Seen.of(seen.asked)))
     _ = asked(alder, birch, 30)
@@ -134,7 +134,11 @@ test "what a page says that it has accepted has to account for the whole change"
 // ## Accepting part
 
 fn alder_birch_and_elm() -> (TestLab, TestLab, TestLab) {
-  (arsenic_lab("Alder", 50, 0), arsenic_lab("Birch", 30, 0), arsenic_lab("Elm", 0, 40))
+  (
+    network_lab("Alder", 50, 0, arsenic),
+    network_lab("Birch", 30, 0, arsenic),
+    network_lab("Elm", 0, 40, arsenic),
+  )
 }
 
 // A lab's history, newest first, with any notes.
@@ -299,8 +303,8 @@ fn preview(tab: BrowserTab) -> List<Text> {
 
 test "a lab sees what each request would commit it to, and answers" with test_tabs {
   play(() => {
-    (alder, birch) = (nitrate_lab("Alder", 40, 0), nitrate_lab("Birch", 9, 40))
-    (cedar, elm) = (nitrate_lab("Cedar", 30, 9), nitrate_lab("Elm", 5, 0))
+    (alder, birch) = (network_lab("Alder", 40, 0), network_lab("Birch", 9, 40))
+    (cedar, elm) = (network_lab("Cedar", 30, 9), network_lab("Elm", 5, 0))
     agree(alder, birch, 10)
     agree(elm, birch, 5)
     alder.staff.send(asking(birch, 30))
@@ -331,7 +335,7 @@ test "a lab sees what each request would commit it to, and answers" with test_ta
 test "a request that no longer fits loses its Accept button, but part of it can be accepted"
     with test_tabs {
   play(() => {
-    (alder, birch) = (nitrate_lab("Alder", 40, 0), nitrate_lab("Birch", 0, 30))
+    (alder, birch) = (network_lab("Alder", 40, 0), network_lab("Birch", 0, 30))
     _ = asked(alder, birch, 30)
     tab = birch.staff.open_tab("/requests")
     expect tab.is_visible("Accept Alder's {nitrate}")
@@ -476,8 +480,8 @@ const stopped =
 
 // Alder, Birch and Cedar have each asked Elm for 20 of its 40 spare.
 fn elm_asked_by_three() -> (TestLab, List<TestLab>) {
-  elm = arsenic_lab("Elm", 0, 40)
-  askers = ["Alder", "Birch", "Cedar"].map(name => arsenic_lab(name, 50, 0))
+  elm = network_lab("Elm", 0, 40, arsenic)
+  askers = ["Alder", "Birch", "Cedar"].map(name => network_lab(name, 50, 0, arsenic))
   for asker in askers { asker.staff.send(asking(elm, 20, arsenic)) }
   (elm, askers)
 }
@@ -627,8 +631,8 @@ test "an answer is stopped once by someone else's change, and never by one's own
     with test_tabs {
   set_time_limit(5m)
   play(() => {
-    elm = arsenic_lab("Elm", 0, 900)
-    askers = ["Alder", "Birch", "Cedar"].map(name => arsenic_lab(name, 900, 0))
+    elm = network_lab("Elm", 0, 900, arsenic)
+    askers = ["Alder", "Birch", "Cedar"].map(name => network_lab(name, 900, 0, arsenic))
     for lab in askers + [elm] { list_test(lab, pfas, 900, 900) }
 
     // Birch asks to raise its promises, so accepting adds less than it asks for.

@@ -8,7 +8,7 @@ import ./listings { ListedTest }
 import ./main { play }
 import ./rows { Figures }
 import ./testing/account_helpers { id_of, invited, mail_to, signed_in }
-import ./testing/lab_helpers { TestLab, colleague_at, listed, nitrate, nitrate_lab }
+import ./testing/lab_helpers { TestLab, colleague_at, listed, network_lab, nitrate }
 import ./testing/promise_helpers {
   accepting_part, agree, asked, asking, newest_terms, promised_by, standing,
 }
@@ -30,7 +30,7 @@ fn race<A: Owned, B: Owned>(
 
 test "if one colleague accepts while another lowers the capacity, just one of them succeeds" {
   play(() => {
-    (alder, birch) = (nitrate_lab("Alder", 40, 0), nitrate_lab("Birch", 0, 30))
+    (alder, birch) = (network_lab("Alder", 40, 0), network_lab("Birch", 0, 30))
     (di, terms) = (colleague_at(birch, "di"), asked(alder, birch, 30))
     lowering = Edit.of(Figures { daily: 0, spare: 30 }, Figures { daily: 0, spare: 10 })
     simulate(only: [], () => {
@@ -49,7 +49,7 @@ test "if one colleague accepts while another lowers the capacity, just one of th
 
 test "a request is either accepted or withdrawn, and never both" {
   play(() => {
-    (alder, birch) = (nitrate_lab("Alder", 40, 0), nitrate_lab("Birch", 0, 30))
+    (alder, birch) = (network_lab("Alder", 40, 0), network_lab("Birch", 0, 30))
     terms = asked(alder, birch, 30)
     simulate(only: [], () => {
       won = race(
@@ -65,7 +65,7 @@ test "a request is either accepted or withdrawn, and never both" {
 
 test "if two colleagues accept different parts at once, the promise and the history have just one" {
   play(() => {
-    (alder, birch) = (nitrate_lab("Alder", 40, 0), nitrate_lab("Birch", 0, 30))
+    (alder, birch) = (network_lab("Alder", 40, 0), network_lab("Birch", 0, 30))
     (di, terms) = (colleague_at(birch, "di"), asked(alder, birch, 30))
     simulate(only: [], () => {
       won = race(birch.staff, accepting_part(terms, 10), di, accepting_part(terms, 20))
@@ -79,10 +79,10 @@ test "if two colleagues accept different parts at once, the promise and the hist
 
 test "two colleagues can't overbook their lab without one of them seeing that" {
   play(() => {
-    birch = nitrate_lab("Birch", 0, 30)
+    birch = network_lab("Birch", 0, 30)
     di = colleague_at(birch, "di")
     (first, second) =
-      (asked(nitrate_lab("Alder", 30, 0), birch, 30), asked(nitrate_lab("Cedar", 30, 0), birch, 30))
+      (asked(network_lab("Alder", 30, 0), birch, 30), asked(network_lab("Cedar", 30, 0), birch, 30))
     simulate(only: [], () => {
       won = race(
         birch.staff,
@@ -97,7 +97,7 @@ test "two colleagues can't overbook their lab without one of them seeing that" {
 
 test "a lab that's removed while its request is being accepted is left with no promise" {
   play(() => {
-    (alder, birch) = (nitrate_lab("Alder", 40, 0), nitrate_lab("Birch", 0, 30))
+    (alder, birch) = (network_lab("Alder", 40, 0), network_lab("Birch", 0, 30))
     (admin, terms, seen) = (signed_in("admin"), asked(alder, birch, 30), listed(alder))
     simulate(only: [], () => {
       won = race(
@@ -113,7 +113,7 @@ test "a lab that's removed while its request is being accepted is left with no p
 
 test "a request that's sent as a lab's last person is disabled either stands or is refused" {
   play(() => {
-    (alder, birch) = (nitrate_lab("Alder", 40, 0), nitrate_lab("Birch", 0, 30))
+    (alder, birch) = (network_lab("Alder", 40, 0), network_lab("Birch", 0, 30))
     admin = signed_in("admin")
     disabling = Server.people.set_disabled(id_of(admin, "birch"), true)
     simulate(only: [], () => {
@@ -126,7 +126,7 @@ test "a request that's sent as a lab's last person is disabled either stands or 
 
 test "two coordinators who send the same plan at once cause one proposal, and one mail" {
   play(() => {
-    (alder, _) = (nitrate_lab("Alder", 40, 0), nitrate_lab("Birch", 0, 30))
+    (alder, _) = (network_lab("Alder", 40, 0), network_lab("Birch", 0, 30))
     (admin, (coco, _), call) = (signed_in("admin"), invited("coco", :coordinator), sending([alder]))
     wait(1m)
     since = checkpoint()
@@ -139,7 +139,7 @@ test "two coordinators who send the same plan at once cause one proposal, and on
 
 test "a plan that's sent as its backup stops listing the test leaves no proposal" {
   play(() => {
-    (alder, birch) = (nitrate_lab("Alder", 40, 0), nitrate_lab("Birch", 0, 30))
+    (alder, birch) = (network_lab("Alder", 40, 0), network_lab("Birch", 0, 30))
     (admin, call) = (signed_in("admin"), sending([alder]))
     listing = Seen.of(ListedTest { test: nitrate, figures: Figures { daily: 0, spare: 30 } })
     simulate(only: [], () => {
@@ -151,7 +151,7 @@ test "a plan that's sent as its backup stops listing the test leaves no proposal
 
 test "a proposal is either taken up or dismissed, and never both" {
   play(() => {
-    (alder, birch) = (nitrate_lab("Alder", 40, 0), nitrate_lab("Birch", 0, 30))
+    (alder, birch) = (network_lab("Alder", 40, 0), network_lab("Birch", 0, 30))
     di = colleague_at(alder, "di")
     send_plan([alder])
     (taking, dismissing) = (taking_up(birch, 30), Server.proposals.dismiss(to_ask(birch)))
@@ -165,7 +165,7 @@ test "a proposal is either taken up or dismissed, and never both" {
 
 test "a proposal is taken up together with its request, even if the server crashes" {
   play(() => {
-    (alder, birch) = (nitrate_lab("Alder", 40, 0), nitrate_lab("Birch", 0, 30))
+    (alder, birch) = (network_lab("Alder", 40, 0), network_lab("Birch", 0, 30))
     send_plan([alder])
     taking = taking_up(birch, 30)
     _ = simulate(() => alder.staff.post_call(taking))
@@ -176,7 +176,7 @@ test "a proposal is taken up together with its request, even if the server crash
 
 test "someone whose Accept arrives after a withdrawal is told so" with test_tabs {
   play(() => {
-    (alder, birch) = (nitrate_lab("Alder", 40, 0), nitrate_lab("Birch", 0, 30))
+    (alder, birch) = (network_lab("Alder", 40, 0), network_lab("Birch", 0, 30))
     terms = asked(alder, birch, 30)
     tab = birch.staff.open_tab("/requests")
     tab.set_network(:late_request(2s))
@@ -189,7 +189,7 @@ test "someone whose Accept arrives after a withdrawal is told so" with test_tabs
 
 test "a request is accepted once, whatever the network does" with test_tabs {
   play(() => {
-    (alder, birch) = (nitrate_lab("Alder", 40, 0), nitrate_lab("Birch", 0, 30))
+    (alder, birch) = (network_lab("Alder", 40, 0), network_lab("Birch", 0, 30))
     _ = asked(alder, birch, 30)
     tab = birch.staff.open_tab("/requests")
     tab.set_network(each(:lost_request(1), :lost_reply(1), :repeat(5s)))
@@ -202,7 +202,7 @@ test "a request is accepted once, whatever the network does" with test_tabs {
 
 test "a promise is saved whole and once, even if the server crashes or its disk fails" {
   play(() => {
-    (alder, birch) = (nitrate_lab("Alder", 40, 0), nitrate_lab("Birch", 0, 30))
+    (alder, birch) = (network_lab("Alder", 40, 0), network_lab("Birch", 0, 30))
     (terms, is_whole) = (asked(alder, birch, 30), each(true, false))
     accepting = if is_whole {
       Server.requests.accept(Seen.of(terms))
@@ -220,7 +220,7 @@ test "a promise is saved whole and once, even if the server crashes or its disk 
 
 test "promises outlast a restart and a year, and a trial still counts them" {
   play(() => {
-    (alder, birch) = (nitrate_lab("Alder", 40, 0), nitrate_lab("Birch", 0, 30))
+    (alder, birch) = (network_lab("Alder", 40, 0), network_lab("Birch", 0, 30))
     agree(alder, birch, 30)
     kill()
     wait(24h * 366)
@@ -397,7 +397,9 @@ test "the server allows what a plain model does, and shows the same figures" (mo
   play(() => {
     admin = signed_in("admin")
     labs = [
-      nitrate_lab("Alder", 6, 5), nitrate_lab("Birch", 5, 4), nitrate_lab("Cedar", 4, 6, "Uplands"),
+      network_lab("Alder", 6, 5),
+      network_lab("Birch", 5, 4),
+      network_lab("Cedar", 4, 6, area: "Uplands"),
     ]
 
     // Most pairs start with a promise and a request, or few moves would find one to act on.

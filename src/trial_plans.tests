@@ -4,10 +4,10 @@ import ./main { play }
 import ./proposals
 import ./testing/account_helpers { disable, mail_to, signed_in }
 import ./testing/lab_helpers {
-  arsenic, arsenic_lab, coliform, colleague_at, list_test, set_figures, waiting_lab,
+  arsenic, coliform, colleague_at, list_test, network_lab, set_figures, waiting_lab,
 }
 import ./testing/promise_helpers { agree, asking }
-import ./testing/sample_regions { Copse, copse, wend_valley }
+import ./testing/sample_regions { GapToClose, gap_to_close, wend_valley }
 import ./testing/trial_helpers { ids, lines, proposed, send_plan, sending, trial_tab }
 
 with scenarios
@@ -21,7 +21,7 @@ fn leave_out(tab: BrowserTab, name: Str) {
 
 test "a trial with gaps shows a plan, and a coordinator leaves a lab out of it" with test_tabs {
   play(() => {
-    Copse { alder, elm, .. } = copse()
+    GapToClose { alder, elm, .. } = gap_to_close()
     if each(false, true) { alder.staff.send(asking(elm, 7, arsenic)) }
     tab = trial_tab([alder])
     whole: List<Text> = ["Arsenic Alder Elm 25 25", "Arsenic Alder Fir 5 5"]
@@ -43,8 +43,8 @@ test "a trial with gaps shows a plan, and a coordinator leaves a lab out of it" 
 
 test "the plan follows who can sign in, and not the order of ticking" with test_tabs {
   play(() => {
-    (alder, birch) = (arsenic_lab("Alder", 30, 0), arsenic_lab("Birch", 30, 0))
-    _ = arsenic_lab("Elm", 0, 40)
+    (alder, birch) = (network_lab("Alder", 30, 0, arsenic), network_lab("Birch", 30, 0, arsenic))
+    _ = network_lab("Elm", 0, 40, arsenic)
     tab = trial_tab([birch, alder])
     expect lines(tab) == ["Arsenic Alder Elm 30 30", "Arsenic Birch Elm 10 10"]
     expect lines(trial_tab([alder, birch])) == lines(tab)
@@ -67,8 +67,8 @@ test "the plan follows who can sign in, and not the order of ticking" with test_
 
 test "a line that relies on another lab moving is marked with that lab" with test_tabs {
   play(() => {
-    (alder, birch) = (arsenic_lab("Alder", 30, 0), arsenic_lab("Birch", 30, 0))
-    for name in ["Cedar", "Elm"] { agree(alder, arsenic_lab(name, 0, 30), 30, arsenic) }
+    (alder, birch) = (network_lab("Alder", 30, 0, arsenic), network_lab("Birch", 30, 0, arsenic))
+    for name in ["Cedar", "Elm"] { agree(alder, network_lab(name, 0, 30, arsenic), 30, arsenic) }
     (left_out, asked) = each(("Cedar", "Elm"), ("Elm", "Cedar"))
     tab = trial_tab([alder, birch])
     leave_out(tab, left_out)
@@ -103,7 +103,7 @@ test "each test with a gap has its own lines" {
 
 test "only a coordinator sees a plan, and it has only the network's labs" {
   play(() => {
-    (alder, oak) = (arsenic_lab("Alder", 30, 0), waiting_lab("Oak"))
+    (alder, oak) = (network_lab("Alder", 30, 0, arsenic), waiting_lab("Oak"))
     list_test(oak, arsenic, 99, 99)
     showing = Server.trial_plans.show([alder.id, alder.id, "no-such-lab"], ["nor-this"])
     expect alder.staff.send(showing) fails e and e.kind is :forbidden
@@ -121,7 +121,7 @@ const proposal_mail = "A coordinator proposes that your lab ask for more backup.
 test "a sending mails each of a closed lab's staff once, and sending it again does nothing"
     with test_tabs {
   play(() => {
-    Copse { alder, elm, .. } = copse()
+    GapToClose { alder, elm, .. } = gap_to_close()
     _ = colleague_at(alder, "di")
     list_test(alder, coliform, 8, 0)
     list_test(elm, coliform, 0, 8)
@@ -149,8 +149,8 @@ test "a sending mails each of a closed lab's staff once, and sending it again do
 
 test "only a lab with a new total is mailed again" {
   play(() => {
-    (alder, birch) = (arsenic_lab("Alder", 30, 0), arsenic_lab("Birch", 30, 0))
-    elm = arsenic_lab("Elm", 0, 40)
+    (alder, birch) = (network_lab("Alder", 30, 0, arsenic), network_lab("Birch", 30, 0, arsenic))
+    elm = network_lab("Elm", 0, 40, arsenic)
     send_plan([alder, birch])
     set_figures(elm, 0, 45, arsenic)
     wait(1m)
@@ -164,7 +164,8 @@ test "only a lab with a new total is mailed again" {
 
 test "the server sends nothing if the plan isn't the one that was seen, even in a mark" {
   play(() => {
-    (Copse { alder, elm, fir, .. }, birch) = (copse(), arsenic_lab("Birch", 9, 0))
+    (GapToClose { alder, elm, fir, .. }, birch) =
+      (gap_to_close(), network_lab("Birch", 9, 0, arsenic))
     agree(birch, fir, 5, arsenic)
     seen = sending([alder])
     match each(0..3) {
@@ -181,7 +182,7 @@ test "the server sends nothing if the plan isn't the one that was seen, even in 
 
 test "a coordinator whose plan changes as they look at it has to press again" with test_tabs {
   play(() => {
-    Copse { alder, elm, .. } = copse()
+    GapToClose { alder, elm, .. } = gap_to_close()
     tab = trial_tab([alder])
     tab.type("Note to the closed labs (optional)", "Spring flood")
     set_figures(elm, 0, 15, arsenic)
@@ -201,7 +202,7 @@ test "a coordinator whose plan changes as they look at it has to press again" wi
 test "leaving a lab out keeps the note, and the new plan is sent at the first press"
     with test_tabs {
   play(() => {
-    tab = trial_tab([copse().alder])
+    tab = trial_tab([gap_to_close().alder])
     tab.type("Note to the closed labs (optional)", "x".repeat(501))
     leave_out(tab, "Elm")
     tab.click("Send the plan")

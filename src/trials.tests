@@ -5,11 +5,11 @@ import ./main { play }
 import ./people
 import ./testing/account_helpers { id_of, invited, signed_in }
 import ./testing/lab_helpers {
-  TestLab, admitted_lab, arsenic, arsenic_lab, coliform, lead, list_test, nitrate, nitrate_lab,
-  nitrate_screen, set_figures, waiting_lab,
+  TestLab, admitted_lab, arsenic, coliform, lead, list_test, network_lab, nitrate, nitrate_screen,
+  set_figures, waiting_lab,
 }
 import ./testing/promise_helpers { agree, asking }
-import ./testing/sample_regions { Grove, grove, wend_valley }
+import ./testing/sample_regions { SharedBackup, shared_backup, wend_valley }
 
 with scenarios
 
@@ -45,8 +45,8 @@ test "a flood closes two labs that count on the same backup" with test_tabs {
 
 test "an open request covers nothing, and a trial follows a new promise" with test_tabs {
   play(() => {
-    (alder, birch) = (nitrate_lab("Alder", 30, 0), nitrate_lab("Birch", 0, 30))
-    alder.staff.send(asking(nitrate_lab("Cedar", 0, 30), 30))
+    (alder, birch) = (network_lab("Alder", 30, 0), network_lab("Birch", 0, 30))
+    alder.staff.send(asking(network_lab("Cedar", 0, 30), 30))
     tab = signed_in("admin").open_tab("/trial?closed={alder.id}")
     expect totals(tab) == ["30", "0", "30"]
     agree(alder, birch, 30)
@@ -65,7 +65,7 @@ test "a closed lab that has listed nothing isn't called covered" with test_tabs 
 
 test "only a coordinator runs a trial, and only on the network's labs" {
   play(() => {
-    (alder, fir) = (nitrate_lab("Alder", 30, 0), waiting_lab("Fir"))
+    (alder, fir) = (network_lab("Alder", 30, 0), waiting_lab("Fir"))
     list_test(fir, nitrate, 99, 99)
     running = Server.trials.run([alder.id, alder.id, fir.id, "no-such-lab"])
     expect alder.staff.send(running) fails e and e.kind is :forbidden
@@ -106,7 +106,7 @@ test "the drawing shows each backup's load, and who still has room" with test_ta
 
 test "the gaps are downloaded as a spreadsheet" with test_tabs {
   play(() => {
-    (alder, birch) = (nitrate_lab("Alder", 1200, 0), nitrate_lab("Birch", 5, 20))
+    (alder, birch) = (network_lab("Alder", 1200, 0), network_lab("Birch", 5, 20))
     agree(alder, birch, 20)
     tab = signed_in("admin").open_tab("/trial?closed={alder.id}")
     tab.click("Download")
@@ -117,8 +117,8 @@ test "the gaps are downloaded as a spreadsheet" with test_tabs {
 
 test "a trial goes by today's daily samples, and offers only the room that's left" with test_tabs {
   play(() => {
-    (alder, birch) = (nitrate_lab("Alder", 40, 0), nitrate_lab("Birch", 0, 45))
-    cedar = nitrate_lab("Cedar", 32, 0)
+    (alder, birch) = (network_lab("Alder", 40, 0), network_lab("Birch", 0, 45))
+    cedar = network_lab("Cedar", 32, 0)
     agree(alder, birch, 40)
     agree(cedar, birch, 30)
     set_figures(alder, 10, 0)
@@ -133,8 +133,8 @@ test "a trial goes by today's daily samples, and offers only the room that's lef
 
 test "a lab whose backups take nothing isn't told that the whole region is full" with test_tabs {
   play(() => {
-    (alder, birch) = (nitrate_lab("Alder", 10, 0), nitrate_lab("Birch", 0, 10))
-    _ = nitrate_lab("Cedar", 0, 25)
+    (alder, birch) = (network_lab("Alder", 10, 0), network_lab("Birch", 0, 10))
+    _ = network_lab("Cedar", 0, 25)
     if each(false, true) { agree(alder, birch, 10) }
 
     tab = signed_in("admin").open_tab("/trial?closed={alder.id},{birch.id}")
@@ -157,7 +157,7 @@ fn TestOutcome.uncovered(self) -> List<Int> { @needs.map(need => need.uncovered)
 
 test "a lab with another backup leaves the shared one to a lab that has none" {
   play(() => {
-    (Grove { alder, birch, .. }, admin) = (grove(), signed_in("admin"))
+    (SharedBackup { alder, birch, .. }, admin) = (shared_backup(), signed_in("admin"))
     outcome = closing([alder, birch])
     expect outcome.sendings() == ["Alder 0 to Cedar", "Birch 30 to Cedar", "Alder 30 to Elm"]
     expect outcome.uncovered() == [0, 0]
@@ -172,7 +172,7 @@ test "a lab with another backup leaves the shared one to a lab that has none" {
 
 test "a lab's samples are only booked once, and a real shortage is still shared" {
   play(() => {
-    Grove { alder, birch, elm, .. } = grove()
+    SharedBackup { alder, birch, elm, .. } = shared_backup()
     alone = closing([alder])
     expect alone.loads.sum(load => load.taken()) == 30 and alone.room.sum(it => it.samples) == 30
 
@@ -184,8 +184,10 @@ test "a lab's samples are only booked once, and a real shortage is still shared"
 
 test "several labs move along to their other backups, to make room for one" {
   play(() => {
-    [alder, birch, oak] = ["Alder", "Birch", "Oak"].map(it => arsenic_lab(it, 10, 0)) else never
-    [cedar, elm, fir] = ["Cedar", "Elm", "Fir"].map(it => arsenic_lab(it, 0, 10)) else never
+    [alder, birch, oak] =
+      ["Alder", "Birch", "Oak"].map(it => network_lab(it, 10, 0, arsenic)) else never
+    [cedar, elm, fir] =
+      ["Cedar", "Elm", "Fir"].map(it => network_lab(it, 0, 10, arsenic)) else never
     for (asker, backup) in [(alder, cedar), (birch, cedar), (birch, elm), (oak, elm), (oak, fir)] {
       agree(asker, backup, 10, arsenic)
     }
@@ -200,8 +202,8 @@ test "several labs move along to their other backups, to make room for one" {
 
 test "a share is only passed on under a promise, and the order of ticking doesn't matter" {
   play(() => {
-    Grove { alder, birch, cedar, .. } = grove()
-    (oak, _) = (arsenic_lab("Oak", 30, 0), arsenic_lab("Fir", 0, 50))
+    SharedBackup { alder, birch, cedar, .. } = shared_backup()
+    (oak, _) = (network_lab("Oak", 30, 0, arsenic), network_lab("Fir", 0, 50, arsenic))
     agree(oak, cedar, 30, arsenic)
 
     outcome = closing([alder, birch, oak])
@@ -215,8 +217,8 @@ test "a share is only passed on under a promise, and the order of ticking doesn'
 
 test "an overpromised backup is marked, but is only blamed for a real gap" with test_tabs {
   play(() => {
-    Grove { alder, birch, cedar, .. } = grove()
-    agree(arsenic_lab("Oak", 30, 0), cedar, 30, arsenic)
+    SharedBackup { alder, birch, cedar, .. } = shared_backup()
+    agree(network_lab("Oak", 30, 0, arsenic), cedar, 30, arsenic)
     tab = signed_in("admin").open_tab("/trial?closed={alder.id},{birch.id}")
     expect totals(tab) == ["60", "60", "0"] and gaps(tab).is_empty()
     expect tab.texts(css(".routes li"))
@@ -237,7 +239,7 @@ test "an overpromised backup is marked, but is only blamed for a real gap" with 
 
 test "a backup's box holds its name, its mark and the largest figures" with test_tabs {
   play(() => {
-    (alder, elm) = (nitrate_lab("Alder", 1_000_000, 0), nitrate_lab("Elm", 0, 1_000_000))
+    (alder, elm) = (network_lab("Alder", 1_000_000, 0), network_lab("Elm", 0, 1_000_000))
     agree(alder, elm, 1_000_000)
     admin = signed_in("admin")
     admin.send(Server.people.set_disabled(id_of(admin, "elm"), true))
@@ -254,8 +256,8 @@ test "a backup's box holds its name, its mark and the largest figures" with test
 
 test "room still counts where nobody can sign in, but the coordinator is warned" with test_tabs {
   play(() => {
-    (alder, admin) = (nitrate_lab("Alder", 10, 0), signed_in("admin"))
-    _ = (nitrate_lab("Cedar", 0, 5), nitrate_lab("Elm", 0, 30))
+    (alder, admin) = (network_lab("Alder", 10, 0), signed_in("admin"))
+    _ = (network_lab("Cedar", 0, 5), network_lab("Elm", 0, 30))
     admin.send(Server.people.set_disabled(id_of(admin, "elm"), true))
     expect admin.open_tab("/trial?closed={alder.id}").texts(css(".room-left"))
       == ["There would still be room at Elm (30, but nobody can sign in) and Cedar (5)."]

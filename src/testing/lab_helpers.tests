@@ -1,4 +1,5 @@
-// Gives a scene its labs, with their staff and their tests.
+// Gives a scene its labs, with their staff and their tests. Unless a scene says otherwise, every
+// lab is in Lower Wend, and every helper in this folder is about nitrate.
 import calls { Edit, Seen }
 import server/scenarios { TestClient }
 import ../../share/network { Samples }
@@ -12,32 +13,34 @@ import ./account_helpers { joined, signed_in }
 // A lab, and the person who registered it.
 pub data TestLab { id: Text, staff: TestClient }
 
-pub fn details_of(name: Str, area: Str = "Lower Wend") -> LabDetails {
+const usual_area = "Lower Wend"
+
+pub fn details_of(name: Str, area: Str = usual_area) -> LabDetails {
   LabDetails { name, town: "{name} Town", area, phone: "555-0100" }
 }
 
 // The person's address is the lab's name, as in alder@example.com.
-pub fn waiting_lab(name: Str, area: Str = "Lower Wend") -> TestLab {
+pub fn waiting_lab(name: Str, area: Str = usual_area) -> TestLab {
   staff = joined(name.lower_ascii())
   TestLab { id: staff.send(Server.labs.register(details_of(name, area))), staff }
 }
 
-pub fn admitted_lab(name: Str, area: Str = "Lower Wend") -> TestLab {
+pub fn admitted_lab(name: Str, area: Str = usual_area) -> TestLab {
   lab = waiting_lab(name, area)
   signed_in("admin").send(Server.labs.admit(Seen.of(listed(lab))))
   lab
 }
 
-// A lab in the network that tests for nitrate.
-pub fn nitrate_lab(name: Str, daily: Samples, spare: Samples, area: Str = "Lower Wend") -> TestLab {
+// An admitted lab that lists one test.
+pub fn network_lab(
+  name: Str,
+  daily: Samples,
+  spare: Samples,
+  test: TestName = nitrate,
+  area: Str = usual_area,
+) -> TestLab {
   lab = admitted_lab(name, area)
-  list_test(lab, nitrate, daily, spare)
-  lab
-}
-
-pub fn arsenic_lab(name: Str, daily: Samples, spare: Samples, area: Str = "Uplands") -> TestLab {
-  lab = admitted_lab(name, area)
-  list_test(lab, arsenic, daily, spare)
+  list_test(lab, test, daily, spare)
   lab
 }
 

@@ -3,7 +3,7 @@ import calls { Edit }
 import ../labs
 import ../rows { LabDetails }
 import ./lab_helpers {
-  TestLab, admitted_lab, arsenic, arsenic_lab, coliform, lead, list_test, listed, nitrate,
+  TestLab, admitted_lab, arsenic, coliform, lead, list_test, listed, network_lab, nitrate,
 }
 import ./promise_helpers { agree }
 
@@ -69,24 +69,31 @@ fn make_valley_promises(valley: Valley) {
   agree(harbor, ridge, 6, lead)
 }
 
-// A smaller region, where Alder has two backups, and Birch has only one of them.
-pub data Grove { alder: TestLab, birch: TestLab, cedar: TestLab, elm: TestLab }
+// For trials that pass a share on. Alder and Birch, in Lower Wend, both count on all of Cedar's 30
+// spare for Arsenic. Alder also has Elm's 30, and Birch has no other backup.
+pub data SharedBackup { alder: TestLab, birch: TestLab, cedar: TestLab, elm: TestLab }
 
-pub fn grove() -> Grove {
-  alder = arsenic_lab("Alder", 30, 0, "Lower Wend")
-  birch = arsenic_lab("Birch", 30, 0, "Lower Wend")
-  (cedar, elm) = (arsenic_lab("Cedar", 0, 30), arsenic_lab("Elm", 0, 30))
+pub fn shared_backup() -> SharedBackup {
+  (alder, birch) = (network_lab("Alder", 30, 0, arsenic), network_lab("Birch", 30, 0, arsenic))
+  cedar = network_lab("Cedar", 0, 30, arsenic, "Uplands")
+  elm = network_lab("Elm", 0, 30, arsenic, "Uplands")
   agree(alder, cedar, 30, arsenic)
   agree(birch, cedar, 30, arsenic)
   agree(alder, elm, 30, arsenic)
-  Grove { alder, birch, cedar, elm }
+  SharedBackup { alder, birch, cedar, elm }
 }
 
-// Closing Alder leaves 30 of its 50 uncovered. Elm and Fir have promised nothing.
-pub data Copse { alder: TestLab, cedar: TestLab, elm: TestLab, fir: TestLab }
+// For plans and proposals. Cedar stands by for 20 of Alder's 50 Arsenic samples, so closing Alder
+// leaves 30 uncovered. Elm has 25 to spare and Fir has 10, and they've promised nothing.
+pub data GapToClose { alder: TestLab, cedar: TestLab, elm: TestLab, fir: TestLab }
 
-pub fn copse() -> Copse {
-  (alder, cedar) = (arsenic_lab("Alder", 50, 0), arsenic_lab("Cedar", 0, 20))
+pub fn gap_to_close() -> GapToClose {
+  (alder, cedar) = (network_lab("Alder", 50, 0, arsenic), network_lab("Cedar", 0, 20, arsenic))
   agree(alder, cedar, 20, arsenic)
-  Copse { alder, cedar, elm: arsenic_lab("Elm", 0, 25), fir: arsenic_lab("Fir", 0, 10) }
+  GapToClose {
+    alder,
+    cedar,
+    elm: network_lab("Elm", 0, 25, arsenic),
+    fir: network_lab("Fir", 0, 10, arsenic),
+  }
 }
