@@ -1,11 +1,12 @@
-import calls { Seen }
 import test_tabs { css }
 import server/scenarios
 import ./colleagues
 import ./labs
 import ./main { play }
 import ./testing/account_helpers { refusal, signed_in }
-import ./testing/lab_helpers { admitted_lab, list_test, listed, seen_at, waiting_lab }
+import ./testing/lab_helpers {
+  admit_lab, admitted_lab, list_test, remove_lab, seen_at, waiting_lab,
+}
 
 with scenarios
 
@@ -65,8 +66,8 @@ test "a test's labs are just those that a coordinator can find, whatever has bec
     (fir, admin) = (waiting_lab("Fir"), signed_in("admin"))
     admin.send(Server.catalog.add("Radon"))
     list_test(fir, "Radon", 3, 4)
-    if each(false, true) { admin.send(Server.labs.admit(Seen.of(listed(fir)))) }
-    if each(false, true) { admin.send(Server.labs.remove(Seen.of(listed(fir)))) }
+    if each(false, true) { admit_lab(fir) }
+    if each(false, true) { remove_lab(fir) }
     if each(false, true) { admin.send(Server.colleagues.remove(seen_at(fir, "fir"))) }
 
     found = admin.send(Server.labs.directory()).size

@@ -2,16 +2,19 @@ import test_tabs { becomes_true, css }
 import server/scenarios
 import ./labs
 import ./main { play }
-import ./people
 import ./planning
 import ./promises
 import ./requests
-import ./testing/account_helpers { id_of, joined, refusal, signed_in }
+import ./testing/account_helpers { disable, enable, joined, refusal, signed_in }
 import ./testing/lab_helpers {
-  TestLab, admitted_lab, arsenic, colleague_at, network_lab, nitrate_screen, seen_at, waiting_lab,
+  TestLab, admitted_lab, applicant_at, arsenic, ask_to_join, colleague_at, network_lab,
+  nitrate_screen, seen_at, waiting_lab,
 }
-import ./testing/promise_helpers { agree, asking, newest_terms, promised_by, standing }
+import ./testing/promise_helpers {
+  accept_newest, agree, asking, newest_terms, promised_by, standing,
+}
 import ./testing/sample_regions { SharedBackup, shared_backup }
+import ./testing/trial_helpers { totals, trial_tab }
 
 with scenarios
 
@@ -41,7 +44,7 @@ test "a newcomer asks to join a lab, is let in, and leaves again" with test_tabs
 test "asking to join gives nothing, and only the lab or a coordinator can let someone in" {
   play(() => {
     (alder, birch, di) = (admitted_lab("Alder"), admitted_lab("Birch"), joined("di"))
-    di.send(Server.colleagues.ask_to_join(alder.id))
+    ask_to_join(di, alder)
     expect di.send(Server.labs.directory()) fails e and e.kind is :forbidden
     letting_in = Server.colleagues.let_in(seen_at(alder, "di"))
     for outsider in [copy di, birch.staff] {
@@ -59,7 +62,7 @@ test "asking to join gives nothing, and only the lab or a coordinator can let so
 test "a coordinator can't let themselves into a lab" {
   play(() => {
     (alder, admin) = (admitted_lab("Alder"), signed_in("admin"))
-    admin.send(Server.colleagues.ask_to_join(alder.id))
+    ask_to_join(admin, alder)
     expect admin.send(Server.colleagues.let_in(seen_at(alder, "Admin"))) fails e
       and e.kind is :forbidden
   })
@@ -81,7 +84,7 @@ test "someone who's removed loses the network, and the last person can't walk aw
     tab.click(css("dialog button", text: "Remove"))
     expect di.send(Server.labs.directory()) fails e and e.kind is :forbidden
 
-    di.send(Server.colleagues.ask_to_join(alder.id))
+    ask_to_join(di, alder)
     expect alder.staff.send(Server.colleagues.leave(alder.id)) fails e
       and e.message.starts_with("Nobody would be left")
   })
@@ -89,13 +92,13 @@ test "someone who's removed loses the network, and the last person can't walk aw
 
 test "a colleague whose account is disabled doesn't count as someone who's left to answer" {
   play(() => {
-    (alder, admin) = (admitted_lab("Alder"), signed_in("admin"))
+    alder = admitted_lab("Alder")
     _ = colleague_at(alder, "di")
-    admin.send(Server.people.set_disabled(id_of(admin, "di"), true))
+    disable("di")
     expect alder.staff.send(Server.colleagues.leave(alder.id)) fails e
       and e.message.starts_with("Nobody would be left")
 
-    admin.send(Server.people.set_disabled(id_of(admin, "di"), false))
+    enable("di")
     alder.staff.send(Server.colleagues.leave(alder.id))
   })
 }
@@ -125,8 +128,8 @@ fn expect_elm(labs: SharedBackup, is_staffed: Bool) {
   expect ours.texts(css(".backups li > :first-child"))
     == ["Cedar Cedar Town, Uplands", "Elm{mark} Elm Town, Uplands"]
 
-  trial = signed_in("admin").open_tab("/trial?closed={alder.id},{birch.id}")
-  expect trial.texts(css(".stats dd")) == ["60", "60", "0"]
+  trial = trial_tab([alder, birch])
+  expect totals(trial) == ["60", "60", "0"]
   expect trial.texts(css("[aria-label=Backups] li"))
     == ["Cedar Takes 30 · 60 promised of 30 spare", "Elm{mark} Takes 30 · 30 promised of 30 spare"]
 
@@ -140,7 +143,7 @@ test "a lab whose last person is removed can't be asked until someone is let in"
     admin.send(Server.colleagues.remove(seen_at(labs.elm, "elm")))
     expect_elm(labs, is_staffed: false)
 
-    joined("di").send(Server.colleagues.ask_to_join(labs.elm.id))
+    _ = applicant_at(labs.elm, "di")
     expect_elm(labs, is_staffed: false)
 
     waiting =
@@ -152,15 +155,15 @@ test "a lab whose last person is removed can't be asked until someone is let in"
 
 test "nor can a lab while all of its people are disabled" with test_tabs {
   play(() => {
-    (labs, admin) = (shared_backup(), signed_in("admin"))
+    labs = shared_backup()
     _ = colleague_at(labs.elm, "di")
-    admin.send(Server.people.set_disabled(id_of(admin, "di"), true))
+    disable("di")
     expect_elm(labs, is_staffed: true)
 
-    admin.send(Server.people.set_disabled(id_of(admin, "elm"), true))
+    disable("elm")
     expect_elm(labs, is_staffed: false)
 
-    admin.send(Server.people.set_disabled(id_of(admin, "di"), false))
+    enable("di")
     expect_elm(labs, is_staffed: true)
   })
 }
@@ -183,13 +186,13 @@ test "each screen marks just that lab, and only for as long as nobody can sign i
       ("/requests", ".sent small", "Asked of Elm"),
     )
 
-    (tab, admin) = (alder.staff.open_tab(address), signed_in("admin"))
-    admin.send(Server.people.set_disabled(id_of(admin, "elm"), true))
+    tab = alder.staff.open_tab(address)
+    disable("elm")
     expect becomes_true(5s, () => tab.is_visible("Nobody can sign in"))
     rows = tab.texts(css(row)).filter(text => text.contains("Nobody can sign in"))
     expect rows.size == 1 and rows[0].starts_with(marked)
 
-    admin.send(Server.people.set_disabled(id_of(admin, "elm"), false))
+    enable("elm")
     expect becomes_true(5s, () => not tab.is_visible("Nobody can sign in"))
   })
 }
@@ -206,7 +209,7 @@ test "partners can still settle what they have with that lab, but can't ask it f
     expect refusal(alder.staff, asking(elm, 4)).starts_with("Nobody can sign in")
     alder.staff.send(Server.promises.reduce(standing(alder, elm, 3), 2))
     alder.staff.send(Server.promises.end(standing(alder, elm, 2)))
-    alder.staff.send(Server.requests.accept(Seen.of(newest_terms(alder))))
+    accept_newest(alder)
     expect promised_by(alder) == ["Elm 5"]
   })
 }
@@ -214,7 +217,7 @@ test "partners can still settle what they have with that lab, but can't ask it f
 test "a lab outside the network isn't marked" {
   play(() => {
     (_, admin) = (waiting_lab("Fir"), signed_in("admin"))
-    admin.send(Server.people.set_disabled(id_of(admin, "fir"), true))
+    disable("fir")
     expect admin.send(Server.labs.unstaffed()).is_empty()
   })
 }

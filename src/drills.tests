@@ -5,6 +5,7 @@ import ./testing/account_helpers { invited, signed_in }
 import ./testing/lab_helpers { network_lab }
 import ./testing/promise_helpers { agree }
 import ./testing/sample_regions { wend_valley }
+import ./testing/trial_helpers { totals }
 
 with scenarios
 
@@ -18,7 +19,7 @@ test "the areas are ranked by what they'd leave uncovered, and each opens a tria
 
     tab.click(css("a", text: "Lower Wend"))
     expect tab.is_checked("Ferryton Utilities Lab") and tab.is_checked("Millbrook Water Works")
-    expect tab.texts(css(".stats dd")) == ["180", "112", "68"]
+    expect totals(tab) == ["180", "112", "68"]
   })
 }
 

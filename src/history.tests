@@ -5,7 +5,9 @@ import ./main { play }
 import ./promises
 import ./requests
 import ./testing/account_helpers { signed_in }
-import ./testing/lab_helpers { TestLab, details_of, listed, network_lab, nitrate }
+import ./testing/lab_helpers {
+  TestLab, admitting, details_of, listed, network_lab, nitrate, remove_lab, removing,
+}
 import ./testing/promise_helpers { agree, asked, newest_terms, standing }
 
 with scenarios
@@ -54,7 +56,7 @@ test "a removed lab that takes another's name can't pin its own steps on that la
     (alder, birch) = (network_lab("Alder", 40, 0), network_lab("Birch", 0, 30))
     _ = network_lab("Cedar", 0, 30)
     agree(alder, birch, 30)
-    signed_in("admin").send(Server.labs.remove(Seen.of(listed(birch))))
+    remove_lab(birch)
     _ = birch.staff.send(Server.labs.update(Edit.of(details_of("Birch"), details_of("Cedar"))))
     expect entries(alder)[1].summary
       == "Cedar (removed) promised Alder 30 samples a day of Nitrate and nitrite"
@@ -66,13 +68,12 @@ type Upset = rename_to_birch | rename_to_cedar | rename_to_elm | remove | admit
 type Upsets = List<(Bool, Upset)> where it.size <= 5
 
 fn try_upset(admin: TestClient, lab: TestLab, upset: Upset) {
-  seen = listed(lab)
   _ = match upset {
-    :remove => admin.post_call(Server.labs.remove(Seen.of(seen)))
-    :admit => admin.post_call(Server.labs.admit(Seen.of(seen)))
+    :remove => admin.post_call(removing(lab))
+    :admit => admin.post_call(admitting(lab))
     else => {
       renamed = details_of(upset.name.replace("rename_to_", ""))
-      lab.staff.post_call(Server.labs.update(Edit.of(seen.details, renamed)))
+      lab.staff.post_call(Server.labs.update(Edit.of(listed(lab).details, renamed)))
     }
   }
 }

@@ -5,10 +5,11 @@ import ./catalog
 import ./colleagues
 import ./drills
 import ./main { play }
-import ./people
 import ./requests
-import ./testing/account_helpers { id_of, join_by_form, joined, refusal, signed_in }
-import ./testing/lab_helpers { admitted_lab, details_of, listed, network_lab, waiting_lab }
+import ./testing/account_helpers { disable, join_by_form, joined, refusal, signed_in }
+import ./testing/lab_helpers {
+  admitted_lab, admitting, details_of, listed, network_lab, remove_lab, removing, waiting_lab,
+}
 import ./testing/promise_helpers { agree, asking, promised_by }
 
 with scenarios
@@ -71,9 +72,9 @@ test "a lab outside the network neither sees it nor is seen, and can't admit its
     expect alder.staff.send(Server.labs.profile(birch.id)) fails e and e.kind is :not_found
     expect alder.staff.send(Server.labs.directory()).map(lab => lab.id) == [copy alder.id]
 
-    admitting = Server.labs.admit(Seen.of(listed(birch)))
+    admission = admitting(birch)
     for lab in [alder, birch] {
-      expect lab.staff.send(admitting) fails e and e.kind is :forbidden
+      expect lab.staff.send(admission) fails e and e.kind is :forbidden
     }
   })
 }
@@ -91,14 +92,14 @@ test "a lab isn't admitted if it has changed its name since the coordinator look
 test "a lab isn't admitted if nobody is left to answer for it" {
   play(() => {
     (birch, admin) = (waiting_lab("Birch"), signed_in("admin"))
-    admitting = Server.labs.admit(Seen.of(listed(birch)))
+    admission = admitting(birch)
     if each(true, false) {
       birch.staff.send(Server.colleagues.leave(birch.id))
     } else {
-      admin.send(Server.people.set_disabled(id_of(admin, "birch"), true))
+      disable("birch")
     }
 
-    expect admin.send(admitting) fails e and e.message.starts_with("Nobody who can sign in")
+    expect admin.send(admission) fails e and e.message.starts_with("Nobody who can sign in")
     expect admin.send(Server.labs.cards()).is_empty()
   })
 }
@@ -108,8 +109,7 @@ test "no two labs in the network have the same name, however it's capitalized" w
     (_, birch, twin) = (admitted_lab("Alder"), admitted_lab("Birch"), waiting_lab("Twin"))
     taken = "Another lab in the network already has that name."
     _ = twin.staff.send(Server.labs.update(Edit.of(details_of("Twin"), details_of("ALDER"))))
-    expect signed_in("admin").send(Server.labs.admit(Seen.of(listed(twin)))) fails e
-      and e.message == taken
+    expect signed_in("admin").send(admitting(twin)) fails e and e.message == taken
 
     tab = birch.staff.open_tab("/labs/{birch.id}")
     tab.click("Edit details")
@@ -143,8 +143,7 @@ test "removing a lab ends its promises both ways, and its partners are told" wit
     agree(birch, cedar, 20)
     agree(alder, cedar, 10)
     cedar.staff.send(asking(birch, 5))
-    expect alder.staff.send(Server.labs.remove(Seen.of(listed(birch)))) fails e
-      and e.kind is :forbidden
+    expect alder.staff.send(removing(birch)) fails e and e.kind is :forbidden
 
     office = signed_in("admin").open_tab("/labs/{birch.id}")
     office.click("Remove from the network")
@@ -235,7 +234,7 @@ test "an area is one choice, which lists all of its labs, however they've spelle
       and listed(cedar).details.area == "Lower Wend "
 
     // The area now goes by Birch's spelling, and is still ticked.
-    signed_in("admin").send(Server.labs.remove(Seen.of(listed(alder))))
+    remove_lab(alder)
     expect becomes_true(15s, () => labs_listed(tab) == ["Birch", "Cedar"])
     expect tab.texts(css("label:has(input:checked)")) == ["lower wend 2"]
   })

@@ -1,10 +1,9 @@
 import test_tabs { css }
 import server/scenarios
-import ./colleagues
 import ./main { play }
 import ./testing/account_helpers { joined }
 import ./testing/lab_helpers {
-  admitted_lab, coliform, colleague_at, list_test, nitrate, waiting_lab,
+  admitted_lab, ask_to_join, coliform, colleague_at, list_test, nitrate, waiting_lab,
 }
 
 with scenarios
@@ -45,7 +44,7 @@ test "a test is listed once, from the network's list, and only by a lab's staff"
     expect alder.staff.send(Server.listings.add("Taste", figures)) fails e
       and e.message == "Choose one of the network's tests."
 
-    di.send(Server.colleagues.ask_to_join(alder.id))
+    ask_to_join(di, alder)
     expect di.send(Server.listings.add(coliform, figures)) fails e and e.kind is :forbidden
     expect di.send(Server.listings.at_lab(alder.id)) fails e and e.kind is :not_found
   })

@@ -5,10 +5,10 @@ import ./labs
 import ./main { play }
 import ./people
 import ./promises
-import ./testing/account_helpers { id_of, joined, mail_to, signed_in }
+import ./testing/account_helpers { disable, id_of, mail_to, signed_in }
 import ./testing/lab_helpers {
-  TestLab, admitted_lab, colleague_at, details_of, listed, network_lab, nitrate, seen_at,
-  waiting_lab,
+  TestLab, admit_lab, admitted_lab, applicant_at, colleague_at, details_of, listed, network_lab,
+  nitrate, remove_lab, seen_at, waiting_lab,
 }
 import ./testing/promise_helpers { agree, standing }
 
@@ -18,7 +18,7 @@ test "a request is mailed to the other lab's staff, and the answer to the asker'
   play(() => {
     (alder, birch) = (network_lab("Alder", 40, 0), network_lab("Birch", 0, 30))
     _ = colleague_at(birch, "di")
-    joined("mal").send(Server.colleagues.ask_to_join(birch.id))
+    _ = applicant_at(birch, "mal")
     wait(1m)
 
     since = checkpoint()
@@ -40,12 +40,12 @@ test "a lab is told that it's been admitted, and both sides that a removal has e
   play(() => {
     (alder, birch) = (network_lab("Alder", 40, 0), network_lab("Birch", 0, 30))
     agree(alder, birch, 30)
-    (fir, admin) = (waiting_lab("Fir"), signed_in("admin"))
+    fir = waiting_lab("Fir")
     wait(1m)
 
     since = checkpoint()
-    admin.send(Server.labs.admit(Seen.of(listed(fir))))
-    admin.send(Server.labs.remove(Seen.of(listed(birch))))
+    admit_lab(fir)
+    remove_lab(birch)
     expect mail_to("fir", since) == ["Your lab has been admitted to the network."]
     ended = "A coordinator has ended a promise for {nitrate}."
     expect mail_to("alder", since) == [ended]
@@ -58,13 +58,13 @@ const removed = "Your lab has been removed from the network."
 
 test "a lab's staff are each told once that it's been turned down, or removed" {
   play(() => {
-    (alder, fir, admin) = (admitted_lab("Alder"), waiting_lab("Fir"), signed_in("admin"))
+    (alder, fir) = (admitted_lab("Alder"), waiting_lab("Fir"))
     _ = colleague_at(alder, "di")
-    joined("mal").send(Server.colleagues.ask_to_join(alder.id))
+    _ = applicant_at(alder, "mal")
     wait(1m)
 
     since = checkpoint()
-    for lab in [fir, alder] { admin.send(Server.labs.remove(Seen.of(listed(lab)))) }
+    for lab in [fir, alder] { remove_lab(lab) }
     expect mail_to("fir", since) == [turned_down]
     for name in ["alder", "di"] { expect mail_to(name, since) == [removed] }
     expect mail_to("mal", since).is_empty()
@@ -79,13 +79,11 @@ test "whatever a coordinator decides about a lab, its staff get that news once" 
 ) {
   set_time_limit(5m)
   play(() => {
-    (fir, admin) = (waiting_lab("Fir"), signed_in("admin"))
+    fir = waiting_lab("Fir")
     for decision in decisions {
-      (seen, since) = (Seen.of(listed(fir)), checkpoint())
-      admin.send(
-        if decision is :admit { Server.labs.admit(seen) } else { Server.labs.remove(seen) }
-      )
-      news: List<Text> = match (decision, seen.value.status) {
+      (status, since) = (listed(fir).status, checkpoint())
+      if decision is :admit { admit_lab(fir) } else { remove_lab(fir) }
+      news: List<Text> = match (decision, status) {
         (:admit, _) => ["Your lab has been admitted to the network."]
         (:remove, :waiting) => [turned_down]
         (:remove, :admitted) => [removed]
@@ -114,7 +112,7 @@ test "a lab whose name has a line break in it still reaches its partner" {
 test "a lab is told whom a coordinator has let in" {
   play(() => {
     alder = network_lab("Alder", 40, 0)
-    joined("di").send(Server.colleagues.ask_to_join(alder.id))
+    _ = applicant_at(alder, "di")
     wait(1m)
 
     since = checkpoint()
@@ -126,7 +124,7 @@ test "a lab is told whom a coordinator has let in" {
 test "someone who's removed from a lab is told, since they won't hear who is let in next" {
   play(() => {
     (alder, admin) = (network_lab("Alder", 40, 0), signed_in("admin"))
-    joined("mal").send(Server.colleagues.ask_to_join(alder.id))
+    _ = applicant_at(alder, "mal")
     (founder, intruder) = (seen_at(alder, "alder"), seen_at(alder, "mal"))
     wait(1m)
 
@@ -140,14 +138,12 @@ test "someone who's removed from a lab is told, since they won't hear who is let
 test "so is someone whose account is disabled, and they get none of the lab's mail meanwhile" {
   play(() => {
     (alder, admin) = (network_lab("Alder", 40, 0), signed_in("admin"))
-    joined("mal").send(Server.colleagues.ask_to_join(alder.id))
+    _ = applicant_at(alder, "mal")
     intruder = seen_at(alder, "mal")
     wait(1m)
 
     since = checkpoint()
-    for _ in 0..2 {
-      admin.send(Server.people.set_disabled(id_of(admin, "alder"), true))
-    }
+    for _ in 0..2 { disable("alder") }
 
     admin.send(Server.colleagues.let_in(intruder))
     expect mail_to("alder", since) == ["Your account has been disabled."]
@@ -182,7 +178,7 @@ test "whatever a coordinator does around letting someone in, each of the staff g
   play(() => {
     (alder, admin) = (admitted_lab("Alder"), signed_in("admin"))
     _ = colleague_at(alder, "di")
-    joined("mal").send(Server.colleagues.ask_to_join(alder.id))
+    _ = applicant_at(alder, "mal")
     intruder = seen_at(alder, "mal")
     wait(1m)
 

@@ -1,14 +1,11 @@
-import calls { Seen }
 import test_tabs { BrowserTab, becomes_true, css, wait }
 import server/scenarios
 import ../share/network { Samples }
-import ./labs
 import ./main { play }
 import ./requests
-import ./testing/account_helpers { signed_in }
 import ./testing/lab_helpers {
-  TestLab, arsenic, coliform, list_test, listed, network_lab, nitrate, nitrate_screen, set_figures,
-  waiting_lab,
+  TestLab, arsenic, coliform, list_test, network_lab, nitrate, nitrate_screen, remove_lab,
+  set_figures, waiting_lab,
 }
 import ./testing/promise_helpers { agree, asking, newest_terms }
 
@@ -165,7 +162,7 @@ test "the dialog stays, with its number, when the partner is no longer suggested
         (40, "Your lab only runs 0 a day.")
       }
       else => {
-        signed_in("admin").send(Server.labs.remove(Seen.of(listed(elm))))
+        remove_lab(elm)
         (0, "There's no such lab in the network.")
       }
     }

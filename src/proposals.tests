@@ -1,6 +1,5 @@
 import test_tabs { BrowserTab, css }
 import server/scenarios { kill, start, wait }
-import ./labs
 import ./listings { ListedTest }
 import ./main { play }
 import ./planning
@@ -8,11 +7,16 @@ import ./promises
 import ./rows { Figures }
 import ./testing/account_helpers { disable, invited, refusal, signed_in }
 import ./testing/lab_helpers {
-  TestLab, arsenic, coliform, colleague_at, list_test, listed, network_lab, set_figures,
+  TestLab, admit_lab, arsenic, coliform, colleague_at, list_test, network_lab, remove_lab,
+  set_figures,
 }
-import ./testing/promise_helpers { accepting_part, agree, asked, newest_terms, standing }
+import ./testing/promise_helpers {
+  accept_newest, accepting_part, agree, asked, newest_terms, standing,
+}
 import ./testing/sample_regions { GapToClose, gap_to_close }
-import ./testing/trial_helpers { lines, proposed, send_plan, taking_up, to_ask, trial_tab }
+import ./testing/trial_helpers {
+  plan_lines, proposed, send_plan, taking_up, to_ask, totals, trial_tab,
+}
 
 with scenarios
 
@@ -21,11 +25,7 @@ fn stop_listing(lab: TestLab, test: Str, daily: Int, spare: Int) {
   lab.staff.send(Server.listings.remove(Seen.of(seen)))
 }
 
-fn accept_newest(backup: TestLab) {
-  backup.staff.send(Server.requests.accept(Seen.of(newest_terms(backup))))
-}
-
-fn uncovered_without(lab: TestLab) -> Text { copy trial_tab([lab]).texts(css(".stats dd"))[2] }
+fn uncovered_without(lab: TestLab) -> Text { copy totals(trial_tab([lab]))[2] }
 
 fn offered(tab: BrowserTab) -> List<Text> {
   tab.texts(css(".proposals article hgroup, .proposals blockquote"))
@@ -103,7 +103,7 @@ test "a lab takes one up for fewer and dismisses another, and a new plan replace
     accept_newest(elm)
     expect proposed() == ["Alder Elm 25 taken_up", "Alder Fir 5 dismissed"]
     expect refusal(alder.staff, taking_up(elm, 25)) == not_waiting
-    expect lines(trial_tab([alder])) == ["Arsenic Alder Fir 10 10", "Arsenic Alder Elm 20 5"]
+    expect plan_lines(trial_tab([alder])) == ["Arsenic Alder Fir 10 10", "Arsenic Alder Elm 20 5"]
     send_plan([alder])
     expect proposed() == ["Alder Elm 20 waiting", "Alder Fir 10 waiting"]
     tab.reload()
@@ -121,7 +121,7 @@ test "a proposal whose request is accepted in part stays taken up until it's met
     expect proposed() == ["Alder Elm 40 taken_up"]
 
     tab = trial_tab([alder])
-    expect lines(tab) == ["Arsenic Alder Elm 40 25"]
+    expect plan_lines(tab) == ["Arsenic Alder Elm 40 25"]
     expect tab.texts(css(".plan .outcome b")) == ["10 would stay uncovered"]
     agree(alder, elm, 40, arsenic)
     expect proposed() == ["Alder Elm 40 met"]
@@ -189,7 +189,7 @@ test "a marked line costs another lab its firm cover, but only once it's accepte
     (cedar, elm) = (network_lab("Cedar", 0, 40, arsenic), network_lab("Elm", 0, 30, arsenic))
     agree(alder, cedar, 35, arsenic)
     agree(birch, elm, 30, arsenic)
-    expect lines(trial_tab([alder])) == [
+    expect plan_lines(trial_tab([alder])) == [
       "Arsenic Alder Elm Would be overbooked. Also counted on by Birch. 10 10",
       "Arsenic Alder Cedar 40 5",
     ]
@@ -259,7 +259,7 @@ test "a proposal that has been replaced isn't deleted or answered in place of th
 
 test "a proposal goes when either lab stops listing its test, or is removed" {
   play(() => {
-    (GapToClose { alder, elm, fir, .. }, admin) = (gap_to_close(), signed_in("admin"))
+    GapToClose { alder, elm, fir, .. } = gap_to_close()
     list_test(alder, coliform, 8, 0)
     list_test(fir, coliform, 0, 8)
     send_plan([alder])
@@ -271,9 +271,9 @@ test "a proposal goes when either lab stops listing its test, or is removed" {
     expect proposed() == ["Alder Elm 25 waiting"]
 
     leaving = each(alder, elm)
-    admin.send(Server.labs.remove(Seen.of(listed(leaving))))
+    remove_lab(leaving)
     expect proposed().is_empty()
-    admin.send(Server.labs.admit(Seen.of(listed(leaving))))
+    admit_lab(leaving)
     expect proposed().is_empty()
   })
 }

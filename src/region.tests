@@ -1,11 +1,10 @@
 import test_tabs { BrowserTab, becomes_true, css }
 import server/scenarios
-import ./colleagues
 import ./main { play }
 import ./promises
 import ./testing/account_helpers { joined, signed_in }
 import ./testing/lab_helpers {
-  TestLab, admitted_lab, arsenic, list_test, network_lab, nitrate, pfas,
+  TestLab, admitted_lab, arsenic, ask_to_join, list_test, network_lab, nitrate, pfas,
 }
 import ./testing/promise_helpers { agree, standing }
 import ./testing/sample_regions { wend_valley }
@@ -171,7 +170,7 @@ test "shared capacity leaves a row out only for a filter that's shown, named and
       :fir => (admitted_lab("Fir").staff, "Fir")
     }
 
-    if reader is :coordinator_asking_to_join { client.send(Server.colleagues.ask_to_join(elm.id)) }
+    if reader is :coordinator_asking_to_join { ask_to_join(client, elm) }
 
     tab = client.open_tab("/capacity?test={linked.text.percent_encode()}&only_ours={only_ours}")
     expect tab.value("Test") == linked.text

@@ -9,8 +9,8 @@ import ./planning
 import ./promises
 import ./testing/account_helpers { mail_to, refusal, signed_in }
 import ./testing/lab_helpers {
-  TestLab, arsenic, coliform, colleague_at, list_test, network_lab, nitrate, pfas, seen_at,
-  set_figures, waiting_lab,
+  TestLab, arsenic, ask_to_join, coliform, colleague_at, list_test, network_lab, nitrate, pfas,
+  seen_at, set_figures, waiting_lab,
 }
 import ./testing/promise_helpers {
   accepting_part, agree, asked, asking, newest_terms, promised_by, standing,
@@ -46,7 +46,7 @@ test "someone who has only asked to join a lab, or has been removed, can't act f
     (theirs, ours) = (asked(alder, birch, 30), asked(birch, alder, 9))
     di = colleague_at(birch, "di")
     birch.staff.send(Server.colleagues.remove(seen_at(birch, "di")))
-    if each(true, false) { di.send(Server.colleagues.ask_to_join(birch.id)) }
+    if each(true, false) { ask_to_join(di, birch) }
 
     for call in [
       Server.requests.accept(Seen.of(theirs)),

@@ -8,11 +8,13 @@ import ./listings { ListedTest }
 import ./main { play }
 import ./rows { Figures }
 import ./testing/account_helpers { id_of, invited, mail_to, signed_in }
-import ./testing/lab_helpers { TestLab, colleague_at, listed, network_lab, nitrate }
-import ./testing/promise_helpers {
-  accepting_part, agree, asked, asking, newest_terms, promised_by, standing,
+import ./testing/lab_helpers {
+  TestLab, admitting, colleague_at, network_lab, nitrate, remove_lab, removing,
 }
-import ./testing/trial_helpers { proposed, send_plan, sending, taking_up, to_ask }
+import ./testing/promise_helpers {
+  accept_newest, accepting_part, agree, asked, asking, promised_by, standing,
+}
+import ./testing/trial_helpers { ids, proposed, send_plan, sending, taking_up, to_ask }
 
 with scenarios
 
@@ -98,14 +100,9 @@ test "two colleagues can't overbook their lab without one of them seeing that" {
 test "a lab that's removed while its request is being accepted is left with no promise" {
   play(() => {
     (alder, birch) = (network_lab("Alder", 40, 0), network_lab("Birch", 0, 30))
-    (admin, terms, seen) = (signed_in("admin"), asked(alder, birch, 30), listed(alder))
+    (admin, terms, removal) = (signed_in("admin"), asked(alder, birch, 30), removing(alder))
     simulate(only: [], () => {
-      won = race(
-        birch.staff,
-        Server.requests.accept(Seen.of(terms)),
-        admin,
-        Server.labs.remove(Seen.of(seen)),
-      )
+      won = race(birch.staff, Server.requests.accept(Seen.of(terms)), admin, removal)
       expect won[1] and promised_by(birch).is_empty()
     })
   })
@@ -324,8 +321,8 @@ fn send_move(labs: [TestLab], admin: TestClient, model: Model, move: Move) -> Bo
       backup.staff.post_call(Server.listings.update(nitrate, change))
     }
     :remove_and_admit => {
-      admin.send(Server.labs.remove(Seen.of(listed(backup))))
-      admin.post_call(Server.labs.admit(Seen.of(listed(backup))))
+      remove_lab(backup)
+      admin.post_call(admitting(backup))
     }
   }
 
@@ -357,8 +354,7 @@ fn expect_same_figures(labs: [TestLab], admin: TestClient, model: Model) {
 // Sends the plan for Alder and Birch, and has every line of it asked for and accepted.
 fn expect_plan_comes_true(labs: [TestLab], admin: TestClient, model: Model) {
   (closed, cedar) = (labs[..2], labs[2])
-  ids = closed.map(lab => copy lab.id)
-  [plan] = admin.send(Server.trial_plans.show(ids, [])).tests else return
+  [plan] = admin.send(Server.trial_plans.show(ids(closed), [])).tests else return
   if not plan.lines.is_empty() { send_plan(closed) }
   expect_same_figures(labs, admin, model)
 
@@ -370,11 +366,11 @@ fn expect_plan_comes_true(labs: [TestLab], admin: TestClient, model: Model) {
     for waiting in asker.staff.send(Server.proposals.waiting()) {
       seen = waiting.listed.proposed
       asker.staff.send(Server.proposals.take_up(Seen.of(seen), seen.total))
-      cedar.staff.send(Server.requests.accept(Seen.of(newest_terms(cedar))))
+      accept_newest(cedar)
     }
   }
 
-  needs = admin.send(Server.trials.run(ids)).tests[0].needs
+  needs = admin.send(Server.trials.run(ids(closed))).tests[0].needs
   expect needs.sum(need => need.uncovered) == plan.uncovered
 }
 

@@ -8,7 +8,7 @@ import ./testing/lab_helpers {
 }
 import ./testing/promise_helpers { agree, asking }
 import ./testing/sample_regions { GapToClose, gap_to_close, wend_valley }
-import ./testing/trial_helpers { ids, lines, proposed, send_plan, sending, trial_tab }
+import ./testing/trial_helpers { ids, plan_lines, proposed, send_plan, sending, totals, trial_tab }
 
 with scenarios
 
@@ -25,19 +25,19 @@ test "a trial with gaps shows a plan, and a coordinator leaves a lab out of it" 
     if each(false, true) { alder.staff.send(asking(elm, 7, arsenic)) }
     tab = trial_tab([alder])
     whole: List<Text> = ["Arsenic Alder Elm 25 25", "Arsenic Alder Fir 5 5"]
-    expect lines(tab) == whole
+    expect plan_lines(tab) == whole
     expect tab.texts(css(".outcome"))
       == ["If it's all accepted, 30 more would be covered, and 0 would stay uncovered."]
 
     leave_out(tab, "Elm")
     tab.reload()
-    expect lines(tab) == ["Arsenic Alder Fir 10 10"]
+    expect plan_lines(tab) == ["Arsenic Alder Fir 10 10"]
     expect staying(tab)
       == ["20 would stay uncovered", "Arsenic: 20 would fit at Elm, which you left out."]
 
     tab.click("Start again")
     tab.click("Alder")
-    expect lines(tab) == whole
+    expect plan_lines(tab) == whole
   })
 }
 
@@ -46,18 +46,18 @@ test "the plan follows who can sign in, and not the order of ticking" with test_
     (alder, birch) = (network_lab("Alder", 30, 0, arsenic), network_lab("Birch", 30, 0, arsenic))
     _ = network_lab("Elm", 0, 40, arsenic)
     tab = trial_tab([birch, alder])
-    expect lines(tab) == ["Arsenic Alder Elm 30 30", "Arsenic Birch Elm 10 10"]
-    expect lines(trial_tab([alder, birch])) == lines(tab)
+    expect plan_lines(tab) == ["Arsenic Alder Elm 30 30", "Arsenic Birch Elm 10 10"]
+    expect plan_lines(trial_tab([alder, birch])) == plan_lines(tab)
     expect staying(tab) == ["20 would stay uncovered", "Arsenic: no open lab has room for 20."]
 
     disable("birch")
     at_birch = "Arsenic: 30 at Birch, since nobody can sign in there to ask."
-    expect becomes_true(5s, () => lines(tab) == ["Arsenic Alder Elm 30 30"])
+    expect becomes_true(5s, () => plan_lines(tab) == ["Arsenic Alder Elm 30 30"])
     expect staying(tab) == ["30 would stay uncovered", at_birch]
 
     disable("elm")
     at_elm = "Arsenic: 30 would fit at Elm, but nobody can sign in there to answer."
-    expect becomes_true(5s, () => lines(tab).is_empty())
+    expect becomes_true(5s, () => plan_lines(tab).is_empty())
     expect staying(tab) == ["60 would stay uncovered", at_birch, at_elm]
     expect not tab.is_visible("Send the plan")
     expect signed_in("admin").send(sending([alder, birch])) fails e
@@ -72,12 +72,12 @@ test "a line that relies on another lab moving is marked with that lab" with tes
     (left_out, asked) = each(("Cedar", "Elm"), ("Elm", "Cedar"))
     tab = trial_tab([alder, birch])
     leave_out(tab, left_out)
-    expect lines(tab)
+    expect plan_lines(tab)
       == ["Arsenic Birch {asked} Would be overbooked. Also counted on by Alder. 30 30"]
     expect staying(tab) == ["0 would stay uncovered"]
 
     leave_out(tab, asked)
-    expect lines(tab).is_empty()
+    expect plan_lines(tab).is_empty()
     expect tab.texts(css(".outcome p"))
       == ["There's nothing to propose, so 30 would stay uncovered."]
   })
@@ -133,7 +133,7 @@ test "a sending mails each of a closed lab's staff once, and sending it again do
     tab.click("Send the plan")
     expect tab.is_visible("Sent 3 new proposals.")
     expect proposed() == ["Alder Elm 25 waiting", "Alder Elm 8 waiting", "Alder Fir 5 waiting"]
-    expect tab.texts(css(".stats dd")) == ["58", "20", "38"]
+    expect totals(tab) == ["58", "20", "38"]
 
     first = signed_in("admin").send(Server.proposals.list())
     expect first.all(it => it.note == "Spring flood" and it.sender == "Admin")
@@ -190,7 +190,7 @@ test "a coordinator whose plan changes as they look at it has to press again" wi
     tab.click("Send the plan")
     wait(5s)
     expect proposed().is_empty()
-    expect lines(tab) == ["Arsenic Alder Elm 15 15", "Arsenic Alder Fir 10 10"]
+    expect plan_lines(tab) == ["Arsenic Alder Elm 15 15", "Arsenic Alder Fir 10 10"]
     expect staying(tab)[0] == "5 would stay uncovered"
 
     tab.click("Send the plan")

@@ -2,18 +2,17 @@ import test_tabs { BrowserTab, becomes_true, css }
 import server/scenarios { anonymous }
 import ./drills
 import ./main { play }
-import ./people
-import ./testing/account_helpers { id_of, invited, signed_in }
+import ./testing/account_helpers { disable, invited, signed_in }
 import ./testing/lab_helpers {
   TestLab, admitted_lab, arsenic, coliform, lead, list_test, network_lab, nitrate, nitrate_screen,
   set_figures, waiting_lab,
 }
 import ./testing/promise_helpers { agree, asking }
 import ./testing/sample_regions { SharedBackup, shared_backup, wend_valley }
+import ./testing/trial_helpers { ids, totals, trial_tab }
 
 with scenarios
 
-fn totals(tab: BrowserTab) -> List<Text> { tab.texts(css(".stats dd")) }
 fn gaps(tab: BrowserTab) -> List<Text> { tab.texts(css(".gaps tbody tr")) }
 
 test "a flood closes two labs that count on the same backup" with test_tabs {
@@ -47,7 +46,7 @@ test "an open request covers nothing, and a trial follows a new promise" with te
   play(() => {
     (alder, birch) = (network_lab("Alder", 30, 0), network_lab("Birch", 0, 30))
     alder.staff.send(asking(network_lab("Cedar", 0, 30), 30))
-    tab = signed_in("admin").open_tab("/trial?closed={alder.id}")
+    tab = trial_tab([alder])
     expect totals(tab) == ["30", "0", "30"]
     agree(alder, birch, 30)
     expect becomes_true(15s, () => totals(tab) == ["30", "30", "0"])
@@ -57,7 +56,7 @@ test "an open request covers nothing, and a trial follows a new promise" with te
 
 test "a closed lab that has listed nothing isn't called covered" with test_tabs {
   play(() => {
-    tab = signed_in("admin").open_tab("/trial?closed={admitted_lab("Alder").id}")
+    tab = trial_tab([admitted_lab("Alder")])
     expect tab.texts(css(".alert"))
       == ["No tests are listed for Alder, so those samples aren't counted."]
   })
@@ -80,7 +79,7 @@ test "only a coordinator runs a trial, and only on the network's labs" {
 test "the drawing shows each backup's load, and who still has room" with test_tabs {
   play(() => {
     valley = wend_valley()
-    tab = signed_in("admin").open_tab("/trial?closed={valley.millbrook.id},{valley.ferry.id}")
+    tab = trial_tab([valley.millbrook, valley.ferry])
     expect tab.texts(css(".flows .badge")) == ["55 uncovered", "13 uncovered", "All covered"]
 
     card = "article[aria-label='{coliform}']"
@@ -108,7 +107,7 @@ test "the gaps are downloaded as a spreadsheet" with test_tabs {
   play(() => {
     (alder, birch) = (network_lab("Alder", 1200, 0), network_lab("Birch", 5, 20))
     agree(alder, birch, 20)
-    tab = signed_in("admin").open_tab("/trial?closed={alder.id}")
+    tab = trial_tab([alder])
     tab.click("Download")
     expect tab.downloads()[0].text().replace("\"", "").lines()[1..]
       == ["{nitrate},Alder,Alder Town,1200,1180,Backup is promised for only 20."]
@@ -123,7 +122,7 @@ test "a trial goes by today's daily samples, and offers only the room that's lef
     agree(cedar, birch, 30)
     set_figures(alder, 10, 0)
 
-    tab = signed_in("admin").open_tab("/trial?closed={alder.id},{cedar.id}")
+    tab = trial_tab([alder, cedar])
     expect totals(tab) == ["42", "40", "2"]
     expect tab.texts(css(".room-left")) == ["There would still be room at Birch (5)."]
     expect alder.staff.open_tab(nitrate_screen).texts(css(".backups .gauge small"))
@@ -137,7 +136,7 @@ test "a lab whose backups take nothing isn't told that the whole region is full"
     _ = network_lab("Cedar", 0, 25)
     if each(false, true) { agree(alder, birch, 10) }
 
-    tab = signed_in("admin").open_tab("/trial?closed={alder.id},{birch.id}")
+    tab = trial_tab([alder, birch])
     expect tab.texts(css(".routes li")) == ["Alder: no backup with room, leaving 10."]
     expect tab.texts(css(".room-left")) == ["There would still be room at Cedar (25)."]
   })
@@ -146,7 +145,7 @@ test "a lab whose backups take nothing isn't told that the whole region is full"
 // ## Passing on a share that isn't needed
 
 fn closing(labs: [TestLab]) -> TestOutcome {
-  copy signed_in("admin").send(Server.trials.run(labs.map(lab => copy lab.id))).tests[0]
+  copy signed_in("admin").send(Server.trials.run(ids(labs))).tests[0]
 }
 
 fn TestOutcome.sendings(self) -> List<Text> {
@@ -219,7 +218,7 @@ test "an overpromised backup is marked, but is only blamed for a real gap" with 
   play(() => {
     SharedBackup { alder, birch, cedar, .. } = shared_backup()
     agree(network_lab("Oak", 30, 0, arsenic), cedar, 30, arsenic)
-    tab = signed_in("admin").open_tab("/trial?closed={alder.id},{birch.id}")
+    tab = trial_tab([alder, birch])
     expect totals(tab) == ["60", "60", "0"] and gaps(tab).is_empty()
     expect tab.texts(css(".routes li"))
       == ["Alder: room for 30 at Elm.", "Birch: room for 30 at Cedar."]
@@ -241,10 +240,9 @@ test "a backup's box holds its name, its mark and the largest figures" with test
   play(() => {
     (alder, elm) = (network_lab("Alder", 1_000_000, 0), network_lab("Elm", 0, 1_000_000))
     agree(alder, elm, 1_000_000)
-    admin = signed_in("admin")
-    admin.send(Server.people.set_disabled(id_of(admin, "elm"), true))
+    disable("elm")
 
-    tab = admin.open_tab("/trial?closed={alder.id}")
+    tab = trial_tab([alder])
     for width in [1280, 1030, 390] {
       tab.resize(width, 1200)
       parts = tab.bounding_boxes(css("[aria-label=Backups] li > *")).map(box => box.height)
@@ -256,10 +254,10 @@ test "a backup's box holds its name, its mark and the largest figures" with test
 
 test "room still counts where nobody can sign in, but the coordinator is warned" with test_tabs {
   play(() => {
-    (alder, admin) = (network_lab("Alder", 10, 0), signed_in("admin"))
+    alder = network_lab("Alder", 10, 0)
     _ = (network_lab("Cedar", 0, 5), network_lab("Elm", 0, 30))
-    admin.send(Server.people.set_disabled(id_of(admin, "elm"), true))
-    expect admin.open_tab("/trial?closed={alder.id}").texts(css(".room-left"))
+    disable("elm")
+    expect trial_tab([alder]).texts(css(".room-left"))
       == ["There would still be room at Elm (30, but nobody can sign in) and Cedar (5)."]
   })
 }

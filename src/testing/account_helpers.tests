@@ -2,7 +2,8 @@
 // ann@example.com.
 //
 // `Server.FILE.NAME(…)` makes the call that the page would. A client's `send` sends it and returns
-// the result, or fails as it would on the page. `post_call` returns the whole reply.
+// the result, or fails as it would on the page. `post_call` returns the whole reply. A helper such
+// as `asking` or `removing` only makes a call, so that a scene can choose who sends it, and when.
 import calls { ExportCall }
 import test_tabs { BrowserTab }
 import server/scenarios {
@@ -44,9 +45,12 @@ pub fn id_of(staff: TestClient, name: Str) -> Text {
   copy (everyone.first_where(it => it.email == "{name}@example.com") else panic("not listed")).id
 }
 
-pub fn disable(name: Str) {
+pub fn disable(name: Str) { set_disabled(name, true) }
+pub fn enable(name: Str) { set_disabled(name, false) }
+
+fn set_disabled(name: Str, is_disabled: Bool) {
   admin = signed_in("admin")
-  admin.send(Server.people.set_disabled(id_of(admin, name), true))
+  admin.send(Server.people.set_disabled(id_of(admin, name), is_disabled))
 }
 
 // Returns the words with which the server refuses a call.

@@ -1,6 +1,6 @@
 // Gives a scene its labs, with their staff and their tests. Unless a scene says otherwise, every
-// lab is in Lower Wend, and every helper in this folder is about nitrate.
-import calls { Edit, Seen }
+// lab is in Lower Wend, and a helper that takes a `test` is about nitrate.
+import calls { Edit, ExportCall, Seen }
 import server/scenarios { TestClient }
 import ../../share/network { Samples }
 import ../colleagues { Colleague }
@@ -27,7 +27,7 @@ pub fn waiting_lab(name: Str, area: Str = usual_area) -> TestLab {
 
 pub fn admitted_lab(name: Str, area: Str = usual_area) -> TestLab {
   lab = waiting_lab(name, area)
-  signed_in("admin").send(Server.labs.admit(Seen.of(listed(lab))))
+  admit_lab(lab)
   lab
 }
 
@@ -46,18 +46,28 @@ pub fn network_lab(
 
 pub fn listed(lab: TestLab) -> ListedLab { lab.staff.send(Server.labs.profile(lab.id)).lab }
 
+pub fn admitting(lab: TestLab) -> ExportCall<()> { Server.labs.admit(Seen.of(listed(lab))) }
+pub fn removing(lab: TestLab) -> ExportCall<()> { Server.labs.remove(Seen.of(listed(lab))) }
+
+pub fn admit_lab(lab: TestLab) { signed_in("admin").send(admitting(lab)) }
+pub fn remove_lab(lab: TestLab) { signed_in("admin").send(removing(lab)) }
+
 // ## Staff
 
+pub fn ask_to_join(person: TestClient, lab: TestLab) {
+  person.send(Server.colleagues.ask_to_join(lab.id))
+}
+
+// Someone new, who has asked to join the lab and hasn't been let in.
 pub fn applicant_at(lab: TestLab, name: Str) -> TestClient {
   applicant = joined(name)
-  applicant.send(Server.colleagues.ask_to_join(lab.id))
+  ask_to_join(applicant, lab)
   applicant
 }
 
-// Has someone join, and lets them into the lab.
+// Someone new, who has been let into the lab.
 pub fn colleague_at(lab: TestLab, name: Str) -> TestClient {
-  newcomer = joined(name)
-  newcomer.send(Server.colleagues.ask_to_join(lab.id))
+  newcomer = applicant_at(lab, name)
   lab.staff.send(Server.colleagues.let_in(seen_at(lab, name)))
   newcomer
 }

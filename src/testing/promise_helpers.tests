@@ -20,8 +20,13 @@ pub fn newest_terms(lab: TestLab) -> Terms {
   copy (lab.staff.send(Server.requests.open()).last() else panic("none is open")).terms
 }
 
+pub fn accept_newest(backup: TestLab) {
+  backup.staff.send(Server.requests.accept(Seen.of(newest_terms(backup))))
+}
+
 pub fn agree(asker: TestLab, backup: TestLab, samples: SomeSamples, test: Str = nitrate) {
-  backup.staff.send(Server.requests.accept(Seen.of(asked(asker, backup, samples, test))))
+  asker.staff.send(asking(backup, samples, test))
+  accept_newest(backup)
 }
 
 pub fn accepting_part(terms: Terms, samples: SomeSamples, note: Note = "") -> ExportCall<()> {

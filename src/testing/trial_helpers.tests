@@ -13,7 +13,10 @@ pub fn trial_tab(closed: [TestLab]) -> BrowserTab {
   signed_in("admin").open_tab("/trial?closed={ids(closed).join(",")}")
 }
 
-pub fn lines(tab: BrowserTab) -> List<Text> { tab.texts(css(".plan tbody tr")) }
+// A trial's samples a day, and how many of those are covered and uncovered.
+pub fn totals(tab: BrowserTab) -> List<Text> { tab.texts(css(".stats dd")) }
+
+pub fn plan_lines(tab: BrowserTab) -> List<Text> { tab.texts(css(".plan tbody tr")) }
 
 // The call that would send the plan as it is now.
 pub fn sending(closed: [TestLab], note: Note = "") -> ExportCall<Int> {
