@@ -72,10 +72,10 @@ The proofs take Stet's word for its store and for who is signed in. A claim abou
 - Everything that the page shows. Page tests compare its figures, lists and drawings with answers worked out by hand. These are also tried on random cases:
   - Shared capacity leaves a row out only for a filter that it shows, and an empty list names that filter (src/region.tests).
   - The Ask dialog sends the number that was read or typed, whatever changes while it's open (src/planning.tests).
-  - An Accept is stopped once by someone else's change, and not by what was accepted on the same screen (src/requests.tests).
+  - An Accept is stopped once by someone else's change, and not by what was accepted on the same screen (src/answers_model.tests).
   - The Area filter on Labs has the same areas and labs as the trial screen (src/labs.tests).
   - A test opens whatever its name is (src/catalog.tests).
-- The figures that come after the proofs: a lab's overview and cover, the shared capacity, the risks of areas and saved trials, and the room that a trial leaves. A plain model checks much of that on random steps, and that the server allows each step that it should (src/routes.tests).
+- The figures that come after the proofs: a lab's overview and cover, the shared capacity, the risks of areas and saved trials, and the room that a trial leaves. A plain model checks much of that on random steps, and that the server allows each step that it should (src/network_model.tests).
 - That a trial's search ends, and is quick, and that the order of ticking doesn't change its answer. Trials are also compared with two separate models (share/closure.tests and test/large_region.py).
 - That a plan has every test with a gap, closes as much as it could, adds just what it gains, and uses the backups in the right order, whatever the order of ticking. Its reasons and each line's mark are only tested too, and so is its speed. A separate model checks most of that on random regions (share/gap_plan.tests), and another checks a region of 100 labs.
 - That a sending is refused if the plan has changed, and saves each line with its total. Tests also take whole plans through asking and accepting, and run the trial again.
@@ -83,7 +83,7 @@ The proofs take Stet's word for its store and for who is signed in. A claim abou
 - That names which differ only in spaces or invisible characters count as the same.
 - Labs' names in a reply, the wording of the history, the note that's saved with a step, and all mail.
 - Who may see what, and that only a coordinator runs a trial or lists the proposals. src/access.tests tries each route as a stranger, a newcomer and someone who has left, apart from what it lists as shared. It also checks that no reply tells a third lab or a coordinator an open request's note or size, or how many were asked for and what was noted when one is accepted, or tells any other lab that a proposal was sent, or tells someone outside the network a lab's figures, or that nobody there can sign in.
-- People acting at once, lost replies, crashes and restarts (src/routes.tests), and a region of 100 labs (test/large_region.py). Each race is tried in about ten orders.
+- People acting at once, lost replies, crashes and restarts (src/races.tests and src/crashes.tests), and a region of 100 labs (test/large_region.py). Each race is tried in about ten orders.
 
 Coordinators are trusted. One could let a second account of their own into a lab, and so read its notes and act in its name. Each of that lab's staff would be mailed, about that or about being removed or disabled. Any admin can demote or disable any other.
 

@@ -1,10 +1,12 @@
 // Has labs ask each other to stand by, and answer.
 import calls { ExportCall, Seen }
+import test_tabs { BrowserTab, css }
+import ../history
 import ../planning
 import ../promises { Standing }
 import ../requests { Terms }
 import ../rows { Note, Pairing, SomeSamples }
-import ./lab_helpers { TestLab, nitrate }
+import ./lab_helpers { TestLab, arsenic, nitrate }
 
 pub fn asking(backup: TestLab, samples: SomeSamples, test: Str = nitrate) -> ExportCall<()> {
   Server.requests.ask(backup.id, test, samples)
@@ -46,4 +48,27 @@ pub fn standing(
 ) -> Seen<Standing> {
   pairing = Pairing { backup_id: backup.id, test, asker_id: asker.id }
   Seen.of(Standing { pairing, samples })
+}
+
+pub fn open_count(lab: TestLab) -> Int { lab.staff.send(Server.requests.open()).size }
+
+// A lab's history, newest first, with any notes.
+pub fn told(lab: TestLab) -> List<Text> {
+  lab.staff.send(Server.history.list(none)).entries.map(entry => {
+    if entry.note.is_empty() { copy entry.summary } else { "{entry.summary}: {entry.note}" }
+  })
+}
+
+// Answers a card on the Requests screen.
+pub fn accept_part_in(
+  tab: BrowserTab,
+  name: Str,
+  samples: Int,
+  note: Str = "",
+  test: Str = arsenic,
+) {
+  tab.click("Accept part of {name}'s {test}")
+  tab.type(css("[name=samples]"), "{samples}")
+  tab.type("Note to them (optional)", note)
+  tab.click("Accept this many")
 }

@@ -97,3 +97,12 @@ pub fn gap_to_close() -> GapToClose {
     fir: network_lab("Fir", 0, 10, arsenic),
   }
 }
+
+// For answering requests. Alder runs 50 Arsenic and Birch runs 30, and Elm has 40 to spare.
+pub fn alder_birch_and_elm() -> (TestLab, TestLab, TestLab) {
+  (
+    network_lab("Alder", 50, 0, arsenic),
+    network_lab("Birch", 30, 0, arsenic),
+    network_lab("Elm", 0, 40, arsenic),
+  )
+}
