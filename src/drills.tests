@@ -2,9 +2,9 @@ import test_tabs { css }
 import server/scenarios
 import ./main { play }
 import ./testing/account_helpers { invited, signed_in }
-import ./testing/lab_helpers { network_lab }
+import ./testing/lab_helpers { network_lab, remove_lab }
 import ./testing/promise_helpers { agree }
-import ./testing/sample_regions { wend_valley }
+import ./testing/sample_regions { six_partners, wend_valley }
 import ./testing/trial_helpers { totals }
 
 with scenarios
@@ -38,6 +38,16 @@ test "a saved trial is run again with new promises, by another coordinator" with
     theirs.click("Delete Spring flood")
     theirs.click("Delete")
     expect not theirs.is_visible("Saved trials")
+  })
+}
+
+test "a saved trial is still listed once its labs have all been removed" with test_tabs {
+  play(() => {
+    (pine, admin) = (six_partners().pine, signed_in("admin"))
+    admin.send(Server.drills.save([pine.id], "Flood"))
+    remove_lab(pine)
+    expect admin.open_tab("/trial").texts(css(".saved li"))
+      == ["Flood Its labs have all left the network. 0 of 0 uncovered"]
   })
 }
 

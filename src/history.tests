@@ -1,4 +1,5 @@
 import calls { Edit, Seen }
+import test_tabs { css }
 import server/scenarios { TestClient }
 import ./labs
 import ./main { play }
@@ -6,9 +7,10 @@ import ./promises
 import ./requests
 import ./testing/account_helpers { signed_in }
 import ./testing/lab_helpers {
-  TestLab, admitting, details_of, listed, network_lab, nitrate, remove_lab, removing,
+  TestLab, admitting, arsenic, details_of, listed, network_lab, nitrate, remove_lab, removing,
 }
 import ./testing/promise_helpers { agree, asked, newest_terms, standing }
+import ./testing/sample_regions { SixPartners, six_partners }
 
 with scenarios
 
@@ -48,6 +50,25 @@ test "the second page of history starts where the first one ends" {
     expect first.entries.size == 20 and first.entries[19].summary.contains("for 2 samples")
     expect second.entries.size == 2 and second.next is none
     expect second.entries[0].summary.contains("promised Alder 1 sample ")
+  })
+}
+
+test "the Requests screen shows 20 entries, and has links to the older and the newest"
+    with test_tabs {
+  play(() => {
+    SixPartners { alder, elm, .. } = six_partners()
+    for samples in 10..=20 { agree(alder, elm, samples, arsenic) }
+    (tab, summaries) = (alder.staff.open_tab("/requests"), css(".history li p"))
+    newest = tab.texts(summaries)
+    expect newest.size == 20 and newest[0] == "Elm promised Alder 20 samples a day of Arsenic"
+
+    tab.click("Older")
+    expect tab.texts(summaries) == [
+      "Elm promised Alder 10 samples a day of Arsenic",
+      "Alder asked Elm to stand by for 10 samples a day of Arsenic",
+    ]
+    tab.click("Newest")
+    expect tab.texts(summaries) == newest
   })
 }
 

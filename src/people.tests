@@ -1,18 +1,22 @@
-import test_tabs
+import test_tabs { BrowserTab, css }
 import server/scenarios { anonymous, checkpoint }
 import ./main { play }
 import ./reset
 import ./testing/account_helpers { id_of, invited, mailed_code, signed_in }
+
+fn invite_ann(office: BrowserTab, role: Role) {
+  office.type("Their name", "Ann")
+  office.type("Their email", "ann@example.com")
+  office.type("Their role", role.name)
+  office.click("Invite")
+}
 
 test "an admin invites someone as a coordinator, demotes them, and disables them"
     with scenarios, test_tabs {
   play(() => {
     (office, since) = (signed_in("admin").open_tab("/account"), checkpoint())
     office.click("People")
-    office.type("Their name", "ann")
-    office.type("Their email", "ann@example.com")
-    office.type("Their role", "coordinator")
-    office.click("Invite")
+    invite_ann(office, :coordinator)
     anonymous().send(Server.reset.set_password(mailed_code("ann", since), "a-password"))
 
     ann = signed_in("ann")
@@ -21,6 +25,20 @@ test "an admin invites someone as a coordinator, demotes them, and disables them
     expect ann.send(Server.people.list()) fails e and e.kind is :forbidden
     office.click("Disable ann@example.com")
     expect ann.send(Server.people.list()) fails e and e.kind is :signed_out
+  })
+}
+
+test "an invitation that's deleted leaves the list, and its address can be invited again"
+    with scenarios, test_tabs {
+  play(() => {
+    (office, people) = (signed_in("admin").open_tab("/people"), css("main li > div"))
+    (admin, ann) = ("Admin (admin@example.com) admin", "Ann (ann@example.com) member, invited")
+    invite_ann(office, :member)
+    expect office.texts(people) == [admin, ann]
+    office.click("Delete ann@example.com")
+    expect office.texts(people) == [admin]
+    invite_ann(office, :member)
+    expect office.texts(people) == [admin, ann]
   })
 }
 

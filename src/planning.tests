@@ -8,8 +8,11 @@ import ./testing/lab_helpers {
   set_figures, waiting_lab,
 }
 import ./testing/promise_helpers { agree, asking, newest_terms }
+import ./testing/sample_regions { SixPartners, six_partners }
 
 with scenarios
+
+fn suggested(tab: BrowserTab) -> List<Text> { tab.texts(css(".suggestions li a")) }
 
 // The widths at which a bar's parts are drawn, scaled so that they add up to `whole`.
 fn proportions(tab: BrowserTab, selector: Str, whole: Int) -> List<Int> {
@@ -29,7 +32,7 @@ test "partners are suggested by what they've promised for this test, and one is 
     list_test(waiting_lab("Fir"), nitrate, 0, 500)
 
     tab = alder.staff.open_tab(nitrate_screen)
-    expect tab.texts(css(".suggestions li a")) == ["Elm", "Cedar", "Birch"]
+    expect suggested(tab) == ["Elm", "Cedar", "Birch"]
     expect tab.texts(css(".suggestions .number"))
       == ["0 promised of 8 spare", "10 promised of 25 spare", "30 promised of 90 spare"]
     expect tab.count(css(".suggestions .badge", text: "Same area as us")) == 2
@@ -103,6 +106,43 @@ test "a partner is only marked as asked for our own request, and for that test" 
     birch.staff.send(asking(alder, 5))
     expect not alder.staff.send(Server.planning.plan(nitrate)).suggestions[0].is_asked
     expect alder.staff.send(Server.planning.plan(coliform)).suggestions[0].is_asked
+  })
+}
+
+test "five partners are suggested, until all are asked for" with test_tabs {
+  play(() => {
+    tab = six_partners().alder.staff.open_tab("/tests/Arsenic")
+    expect suggested(tab) == ["Pine", "Oak", "Fir", "Elm", "Cedar"]
+    tab.click("Show all 6")
+    expect suggested(tab) == ["Pine", "Oak", "Fir", "Elm", "Cedar", "Birch"]
+    expect not tab.is_visible("Show all 6")
+  })
+}
+
+test "a lab with no daily samples has nothing to back up, and is suggested nobody" with test_tabs {
+  play(() => {
+    tab = six_partners().birch.staff.open_tab("/")
+    expect tab.texts(css("tbody td")) == ["Arsenic", "0", "Nothing to back up", "10", "0"]
+    tab.click("Arsenic")
+    expect suggested(tab).is_empty()
+    expect tab.is_visible("You have no daily samples, so there's nothing to back up.")
+  })
+}
+
+test "a partner that has promised some is suggested last, and is asked for a new total"
+    with test_tabs {
+  play(() => {
+    SixPartners { alder, elm, .. } = six_partners()
+    agree(alder, elm, 10, arsenic)
+    tab = alder.staff.open_tab("/tests/Arsenic")
+    tab.click("Show all 6")
+    expect suggested(tab) == ["Pine", "Oak", "Fir", "Cedar", "Birch", "Elm"]
+    expect tab.texts(css(".suggestions li button"))
+      == ["Ask", "Ask", "Ask", "Ask", "Ask", "Ask for more"]
+
+    tab.click("Ask Elm")
+    expect tab.value("Samples a day") == "30"
+    expect tab.is_visible("They stand by for 10 of yours now. If they accept, this replaces that.")
   })
 }
 

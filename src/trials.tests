@@ -8,7 +8,7 @@ import ./testing/lab_helpers {
   set_figures, waiting_lab,
 }
 import ./testing/promise_helpers { agree, asking }
-import ./testing/sample_regions { SharedBackup, shared_backup, wend_valley }
+import ./testing/sample_regions { SharedBackup, shared_backup, six_partners, wend_valley }
 import ./testing/trial_helpers { ids, totals, trial_tab }
 
 with scenarios
@@ -139,6 +139,13 @@ test "a lab whose backups take nothing isn't told that the whole region is full"
     tab = trial_tab([alder, birch])
     expect tab.texts(css(".routes li")) == ["Alder: no backup with room, leaving 10."]
     expect tab.texts(css(".room-left")) == ["There would still be room at Cedar (25)."]
+  })
+}
+
+test "a trial names the four labs with the most room, and counts the rest" with test_tabs {
+  play(() => {
+    expect trial_tab([six_partners().alder]).texts(css(".room-left"))
+      == ["There would still be room at Pine (60), Oak (50), Fir (40), Elm (30), and 2 other labs."]
   })
 }
 

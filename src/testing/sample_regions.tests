@@ -106,3 +106,14 @@ pub fn alder_birch_and_elm() -> (TestLab, TestLab, TestLab) {
     network_lab("Elm", 0, 40, arsenic),
   )
 }
+
+// For lists that are cut short. Alder runs 50 Arsenic. Birch, Cedar, Elm, Fir, Oak and Pine run
+// none, and have 10, 20, 30, 40, 50 and 60 to spare. Nothing is promised.
+pub data SixPartners { alder: TestLab, birch: TestLab, elm: TestLab, pine: TestLab }
+
+pub fn six_partners() -> SixPartners {
+  alder = network_lab("Alder", 50, 0, arsenic)
+  names = ["Birch", "Cedar", "Elm", "Fir", "Oak", "Pine"]
+  partners = List.filled_by(6, i => network_lab(names[i], 0, 10 * (i + 1), arsenic))
+  SixPartners { alder, birch: partners[0], elm: partners[2], pine: partners[5] }
+}
