@@ -15,9 +15,9 @@ import ./routing { Grid, Limits }
 pub data Circumstances { closed: List<Text>, left_out: List<Text>, unstaffed: List<Text> }
 
 // Whether a lab can be asked. Leaving one out makes no difference if nobody can sign in there.
-type Standing = closed | available | left_out | unstaffed
+type Availability = closed | available | left_out | unstaffed
 
-fn Circumstances.standing(self, lab_id: Str) -> Standing {
+fn Circumstances.availability(self, lab_id: Str) -> Availability {
   if @closed.has(lab_id) { return :closed }
   if @unstaffed.has(lab_id) { return :unstaffed }
   if @left_out.has(lab_id) { :left_out } else { :available }
@@ -138,23 +138,23 @@ type Search { limits: Limits, sent: Grid }
 
 data Offer { backup: Capacity, samples: Int }
 
-// Finds room at the labs that have this standing, and leaves in `wanted` what it couldn't find.
+// Finds room at the labs that have this availability, and leaves in `wanted` what it couldn't find.
 fn Search.find_room(
   edit self,
   capacities: [Capacity],
   given: Circumstances,
-  standing: Standing,
+  availability: Availability,
   edit wanted: Int,
 ) -> List<Offer> {
   proved require wanted >= 0 and capacities.all_distinct(it => it.lab.id)
   claim wanted >= 0 and result.all_distinct(it => it.backup.lab.id)
   claim every it in result {
-    capacities.has(it.backup) and given.standing(it.backup.lab.id) == standing
+    capacities.has(it.backup) and given.availability(it.backup.lab.id) == availability
   }
 
   rows = List
     .filled_by(capacities.size, row => row)
-    .filter(row => given.standing(capacities[row].lab.id) == standing)
+    .filter(row => given.availability(capacities[row].lab.id) == availability)
     .sorted_by(row => matching.rank(capacities[row]))
 
   room_before = copy @limits.room

@@ -19,7 +19,7 @@ import ./testing/lab_helpers {
   TestLab, admitted_lab, applicant_at, coliform, colleague_at, details_of, list_test, network_lab,
   nitrate, seen_at, waiting_lab,
 }
-import ./testing/promise_helpers { accepting_part, agree, asked, newest_terms, standing }
+import ./testing/promise_helpers { accepting_part, agree, asked, newest_terms, seen_promise }
 import ./testing/trial_helpers { send_plan, sending, taking_up, to_ask }
 import ./trial_plans
 
@@ -286,8 +286,8 @@ fn make_promises(name: Str, lab: TestLab, partner: TestLab) {
   lab.staff.send(Server.requests.decline(Seen.of(asked(partner, lab, 1).asked), "From {name}"))
   lab.staff.send(Server.requests.withdraw(Seen.of(asked(lab, partner, 1).asked)))
   agree(lab, partner, 3)
-  lab.staff.send(Server.promises.reduce(standing(lab, partner, 3), 2))
-  lab.staff.send(Server.promises.end(standing(lab, partner, 2)))
+  lab.staff.send(Server.promises.reduce(seen_promise(lab, partner, 3), 2))
+  lab.staff.send(Server.promises.end(seen_promise(lab, partner, 2)))
 
   agree(lab, partner, 2)
   lab.staff.send(accepting_part(asked(partner, lab, 3), 1, "From {name}"))

@@ -11,7 +11,7 @@ import ./rows { Pairing }
 import ./testing/lab_helpers {
   TestLab, arsenic, colleague_at, list_test, network_lab, pfas, set_figures,
 }
-import ./testing/promise_helpers { accept_part_in, agree, asking, standing }
+import ./testing/promise_helpers { accept_part_in, agree, asking, seen_promise }
 
 with scenarios
 
@@ -51,7 +51,7 @@ fn Inbox.let_someone_else(edit self, deed: Deed, card: Card) {
       @cards[Int(card)].is_changed = true
     }
     :asker_reduces if was.promised > 1 => {
-      seen = standing(asker, @elm, was.promised, card.test)
+      seen = seen_promise(asker, @elm, was.promised, card.test)
       asker.staff.send(Server.promises.reduce(seen, was.promised - 1))
       @cards[Int(card)].promised -= 1
     }

@@ -11,7 +11,7 @@ import ./testing/lab_helpers {
   nitrate_screen, seen_at, waiting_lab,
 }
 import ./testing/promise_helpers {
-  accept_newest, agree, asking, newest_terms, promised_by, standing,
+  accept_newest, agree, asking, newest_terms, promised_by, seen_promise,
 }
 import ./testing/sample_regions { SharedBackup, shared_backup }
 import ./testing/trial_helpers { totals, trial_tab }
@@ -207,8 +207,8 @@ test "partners can still settle what they have with that lab, but can't ask it f
 
     alder.staff.send(Server.requests.withdraw(Seen.of(newest_terms(alder).asked)))
     expect refusal(alder.staff, asking(elm, 4)).starts_with("Nobody can sign in")
-    alder.staff.send(Server.promises.reduce(standing(alder, elm, 3), 2))
-    alder.staff.send(Server.promises.end(standing(alder, elm, 2)))
+    alder.staff.send(Server.promises.reduce(seen_promise(alder, elm, 3), 2))
+    alder.staff.send(Server.promises.end(seen_promise(alder, elm, 2)))
     accept_newest(alder)
     expect promised_by(alder) == ["Elm 5"]
   })

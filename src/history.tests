@@ -9,7 +9,7 @@ import ./testing/account_helpers { signed_in }
 import ./testing/lab_helpers {
   TestLab, admitting, arsenic, details_of, listed, network_lab, nitrate, remove_lab, removing,
 }
-import ./testing/promise_helpers { agree, asked, newest_terms, standing }
+import ./testing/promise_helpers { agree, asked, newest_terms, seen_promise }
 import ./testing/sample_regions { SixPartners, six_partners }
 
 with scenarios
@@ -24,8 +24,8 @@ test "both labs have every step, newest first, and a third lab has none" {
     birch.staff.send(Server.requests.decline(Seen.of(newest_terms(birch).asked), "Too many."))
     alder.staff.send(Server.requests.withdraw(Seen.of(asked(alder, birch, 1).asked)))
     agree(alder, birch, 20)
-    birch.staff.send(Server.promises.reduce(standing(alder, birch, 20), 15))
-    alder.staff.send(Server.promises.end(standing(alder, birch, 15), "We've found another."))
+    birch.staff.send(Server.promises.reduce(seen_promise(alder, birch, 20), 15))
+    alder.staff.send(Server.promises.end(seen_promise(alder, birch, 15), "We've found another."))
 
     expect entries(alder).map(entry => "{entry.person}: {entry.summary}. {entry.note}") == [
       "alder: Alder ended Birch's promise of 15 samples a day of Nitrate and nitrite. We've found another.",

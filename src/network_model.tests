@@ -14,7 +14,7 @@ import ./requests
 import ./rows { Figures }
 import ./testing/account_helpers { signed_in }
 import ./testing/lab_helpers { TestLab, admitting, network_lab, nitrate, remove_lab }
-import ./testing/promise_helpers { accept_newest, accepting_part, agree, asking, standing }
+import ./testing/promise_helpers { accept_newest, accepting_part, agree, asking, seen_promise }
 import ./testing/trial_helpers { ids, send_plan }
 import ./trial_plans
 import ./trials
@@ -93,7 +93,7 @@ fn send_move(labs: [TestLab], admin: TestClient, model: Model, move: Move) -> Bo
   (a, b) = (Int(move.asker), Int(move.backup))
   (asker, backup) = (labs[a], labs[b])
   sender = if move.is_by_asker { asker.staff } else { backup.staff }
-  promise = standing(asker, backup, model.promised[a][b])
+  promise = seen_promise(asker, backup, model.promised[a][b])
   open = sender.send(Server.requests.open()).map(it => copy it.terms)
   terms = open.first_where(it => it.asked.pairing == promise.value.pairing)
   expect (terms?.asked.samples else 0) == model.asked[a][b]

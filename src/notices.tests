@@ -10,7 +10,7 @@ import ./testing/lab_helpers {
   TestLab, admit_lab, admitted_lab, applicant_at, colleague_at, details_of, listed, network_lab,
   nitrate, remove_lab, seen_at, waiting_lab,
 }
-import ./testing/promise_helpers { agree, standing }
+import ./testing/promise_helpers { agree, seen_promise }
 
 with scenarios
 
@@ -23,7 +23,7 @@ test "a request is mailed to the other lab's staff, and the answer to the asker'
 
     since = checkpoint()
     agree(alder, birch, 30)
-    birch.staff.send(Server.promises.end(standing(alder, birch, 30), "Our analyzer broke."))
+    birch.staff.send(Server.promises.end(seen_promise(alder, birch, 30), "Our analyzer broke."))
     for name in ["birch", "di"] {
       expect mail_to(name, since) == ["Alder asks you to stand by for {nitrate}."]
     }

@@ -1,4 +1,8 @@
-// What a lab needs in order to plan its backup.
+// How a lab's own tests are backed up, and whom it could ask.
+//
+// Everywhere else, a plan is what closes a trial's gaps (trial_plans.stet). This file and its query
+// `plan` have nothing to do with that. They keep their names because those make up the addresses of
+// the server's calls.
 import server/backend { Request, User }
 import server/members { Members }
 import ../share/matching { Cover }
@@ -20,8 +24,8 @@ export query overview(user: User, db: State) -> List<TestSummary> {
 
 pub data Suggestion { partner: Capacity, is_asked: Bool }
 
-// One of the caller's lab's tests. `backups` are the labs that stand by for it.
-pub data Plan {
+// A lab's view of one of its own tests. `backups` are the labs that stand by for it.
+pub data OurTest {
   ours: Capacity,
   cover: Cover,
   backups: List<Capacity>,
@@ -46,12 +50,12 @@ spec fn could_ask(
 }
 
 // A query that takes `db` can't see which accounts are disabled.
-export query plan(user: User, request: Request, test: Text) -> Plan {
+export query plan(user: User, request: Request, test: Text) -> OurTest {
   accounts = database.members()
-  database.read(request, db => plan_for(user, db, accounts, test))
+  database.read(request, db => describe_our_test(user, db, accounts, test))
 }
 
-fn plan_for(user: User, db: State, accounts: Members, test: Text) -> Plan {
+fn describe_our_test(user: User, db: State, accounts: Members, test: Text) -> OurTest {
   claim if succeeds { db.is_own_lab(user, result.ours.lab.id) }
 
   // Each lab comes with its saved figures and all of its promises, and the least promised is first.
@@ -93,7 +97,7 @@ fn plan_for(user: User, db: State, accounts: Members, test: Text) -> Plan {
     prove staffed.has(it) and it.promised_to(ours.lab.id) < min(it.spare, ours.daily)
   }
 
-  Plan {
+  OurTest {
     ours,
     cover: matching.cover(ours, partners),
     backups: partners.filter(partner => partner.promised_to(staff.lab_id) > 0),

@@ -6,19 +6,19 @@ import ./rows { Note, Pairing, SomeSamples, Step }
 import ./state { State }
 
 // A promise as a person saw it.
-pub data Standing { pairing: Pairing, samples: Int }
+pub data Promised { pairing: Pairing, samples: Int }
 
 // allow(mass-assignment): The pairing is only a key to look up.
 export mutation reduce(
   user: User,
   edit db: State,
   edit tx: Tx,
-  seen: Seen<Standing>,
+  seen: Seen<Promised>,
   samples: SomeSamples,
   note: Note = "",
 ) {
   (staff, pairing) = (db.lab_staff(user), seen.value.pairing)
-  seen.check_unchanged(Standing { pairing, samples: db.own_promise(staff, pairing).samples })
+  seen.check_unchanged(Promised { pairing, samples: db.own_promise(staff, pairing).samples })
   db.reduce(staff, pairing, samples)
   history.record(edit db, edit tx, staff, Step { kind: :reduced, pairing, samples, note })
 }
@@ -28,12 +28,12 @@ export mutation end(
   user: User,
   edit db: State,
   edit tx: Tx,
-  seen: Seen<Standing>,
+  seen: Seen<Promised>,
   note: Note = "",
 ) {
   staff = db.lab_staff(user)
-  Standing { pairing, samples } = seen.value
-  seen.check_unchanged(Standing { pairing, samples: db.own_promise(staff, pairing).samples })
+  Promised { pairing, samples } = seen.value
+  seen.check_unchanged(Promised { pairing, samples: db.own_promise(staff, pairing).samples })
   db.end(staff, pairing)
   history.record(edit db, edit tx, staff, Step { kind: :ended, pairing, samples, note })
 }

@@ -5,7 +5,7 @@ import ./main { play }
 import ./rows { Figures }
 import ./testing/account_helpers { refusal }
 import ./testing/lab_helpers { arsenic, network_lab, nitrate, nitrate_screen, set_figures }
-import ./testing/promise_helpers { agree, asking, promised_by, standing }
+import ./testing/promise_helpers { agree, asking, promised_by, seen_promise }
 
 with scenarios
 
@@ -14,7 +14,7 @@ test "either lab can reduce or end a promise, but neither can raise it, and nobo
     (alder, birch) = (network_lab("Alder", 40, 0), network_lab("Birch", 0, 50))
     agree(alder, birch, 30)
     (party, cedar) = (each(copy alder, copy birch).staff, network_lab("Cedar", 9, 9).staff)
-    seen = standing(alder, birch, 30)
+    seen = seen_promise(alder, birch, 30)
     for call in [Server.promises.reduce(seen, 5), Server.promises.end(seen)] {
       expect refusal(cedar, call) == "That promise no longer stands."
     }
@@ -24,7 +24,7 @@ test "either lab can reduce or end a promise, but neither can raise it, and nobo
     expect promised_by(birch) == ["Alder 12"]
 
     expect party.send(Server.promises.end(seen)) fails e and e.code == "changed_elsewhere"
-    party.send(Server.promises.end(standing(alder, birch, 12)))
+    party.send(Server.promises.end(seen_promise(alder, birch, 12)))
     expect promised_by(birch).is_empty()
   })
 }

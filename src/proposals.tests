@@ -11,7 +11,7 @@ import ./testing/lab_helpers {
   set_figures,
 }
 import ./testing/promise_helpers {
-  accept_newest, accepting_part, agree, asked, newest_terms, standing,
+  accept_newest, accepting_part, agree, asked, newest_terms, seen_promise,
 }
 import ./testing/sample_regions { GapToClose, gap_to_close }
 import ./testing/trial_helpers {
@@ -234,7 +234,7 @@ test "a proposal is only met for as long as the promise is at least its total" {
     send_plan([alder])
     agree(alder, fir, 6, arsenic)
     expect proposed()[1] == "Alder Fir 5 met"
-    fir.staff.send(Server.promises.reduce(standing(alder, fir, 6, arsenic), 4))
+    fir.staff.send(Server.promises.reduce(seen_promise(alder, fir, 6, arsenic), 4))
     expect proposed()[1] == "Alder Fir 5 waiting"
   })
 }

@@ -6,7 +6,7 @@ import ./testing/account_helpers { joined, signed_in }
 import ./testing/lab_helpers {
   TestLab, admitted_lab, arsenic, ask_to_join, list_test, network_lab, nitrate, pfas,
 }
-import ./testing/promise_helpers { agree, standing }
+import ./testing/promise_helpers { agree, seen_promise }
 import ./testing/sample_regions { wend_valley }
 
 with scenarios
@@ -73,7 +73,7 @@ test "a test that's chosen is still shown and named once none of its capacity is
     none_over = "Looking only at PFAS, no lab has promised more than it has to spare."
     expect tab.texts(css("main .empty")) == [none_over]
 
-    alder.staff.send(Server.promises.end(standing(alder, elm, 10, pfas)))
+    alder.staff.send(Server.promises.end(seen_promise(alder, elm, 10, pfas)))
     expect becomes_true(15s, () => tab.count(css(".roomy li")) == 0)
     if each(false, true) { tab.reload() }
     expect tab.value("Test") == pfas
@@ -113,8 +113,8 @@ table Linked | text: Str  | means: Str {
 }
 
 // What Alder and Birch have each been promised, out of 3 spare.
-type Promised = Int where 0 <= it <= 3
-data Booking { alder: Promised, birch: Promised }
+type UpToSpare = Int where 0 <= it <= 3
+data Booking { alder: UpToSpare, birch: UpToSpare }
 data Booked { backup: Text, test: Text, booking: Booking }
 
 // The rows that the two lists should have, if they're about this test and this lab. "" means any.

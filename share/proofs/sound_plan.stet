@@ -132,7 +132,7 @@ proof fn handed_out_is_allowed(
   require are_handed_out(lines, offers, gaps) and are_needs_of(needs, capacities, given.closed)
   require every gap in gaps { needs.has(gap) and not given.unstaffed.has(gap.lab.id) }
   require every it in offers {
-    capacities.has(it.backup) and given.standing(it.backup.lab.id) == :available
+    capacities.has(it.backup) and given.availability(it.backup.lab.id) == :available
   }
 
   claim are_allowed(lines, capacities, given)

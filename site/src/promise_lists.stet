@@ -5,22 +5,22 @@ import widgets/dialog
 import widgets/relative_time { RelativeTime }
 import ../../share/matching
 import ../../share/network { Capacity, LabCard, Samples }
-import ../../src/planning { Plan }
-import ../../src/promises { Standing }
+import ../../src/planning { OurTest }
+import ../../src/promises { Promised }
 import ../../src/rows { Note, Pairing, SomeSamples }
 import ./layout { FormButtons, HintedField, NoteField, UnstaffedMark }
 import ./meters { LoadBar, PromisedOfSpare }
 import ./suggestions { PartnerName }
 
-pub view OurBackups(plan: Plan, unstaffed: [Text]) {
+pub view OurBackups(our_test: OurTest, unstaffed: [Text]) {
   <section class="backups">
     <h2>"Standing by for us"</h2>
-    if plan.backups.is_empty() {
+    if our_test.backups.is_empty() {
       <p class="muted">"No lab has promised to take these samples yet."</p>
     }
     <ul class="list partners">
-      for backup in plan.backups key backup.lab.id {
-        <BackupRow backup={backup} ours={plan.ours} unstaffed={unstaffed}/>
+      for backup in our_test.backups key backup.lab.id {
+        <BackupRow backup={backup} ours={our_test.ours} unstaffed={unstaffed}/>
       }
     </ul>
   </section>
@@ -45,7 +45,7 @@ view BackupRow(backup: Capacity, ours: Capacity, unstaffed: [Text]) {
       }
     </div>
     <ChangeButton
-      standing={standing(backup, ours.lab.id)}
+      promised={promise_to(backup, ours.lab.id)}
       direction={direction_of(backup.lab, ours.lab)}
       partner={backup.lab.name}
     />
@@ -58,8 +58,8 @@ fn others_on(backup: Capacity, our_id: Str) -> Text {
   locale.list(others.map(promise => copy promise.lab.name))
 }
 
-fn standing(backup: Capacity, asker_id: Str) -> Standing {
-  Standing {
+fn promise_to(backup: Capacity, asker_id: Str) -> Promised {
+  Promised {
     pairing: Pairing { backup_id: backup.lab.id, test: backup.test, asker_id },
     samples: backup.promised_to(asker_id),
   }
@@ -95,7 +95,7 @@ pub view CountingOnUs(ours: Capacity, unstaffed: [Text]) {
           </div>
           <span class="number">"{promise.samples.with_commas()} a day"</span>
           <ChangeButton
-            standing={standing(ours, promise.lab.id)}
+            promised={promise_to(ours, promise.lab.id)}
             direction={direction_of(ours.lab, promise.lab)}
             partner={promise.lab.name}
           />
@@ -105,7 +105,7 @@ pub view CountingOnUs(ours: Capacity, unstaffed: [Text]) {
   </section>
 }
 
-view ChangeButton(standing: Standing, direction: Str, partner: Str) {
+view ChangeButton(promised: Promised, direction: Str, partner: Str) {
   var is_open = false
 
   <div class="change">
@@ -118,7 +118,7 @@ view ChangeButton(standing: Standing, direction: Str, partner: Str) {
     </button>
     if @is_open {
       <ChangeDialog
-        standing={standing}
+        promised={promised}
         direction={direction}
         partner={partner}
         on.close={@is_open = false}
@@ -127,8 +127,8 @@ view ChangeButton(standing: Standing, direction: Str, partner: Str) {
   </div>
 }
 
-view ChangeDialog(standing: Standing, direction: Str, partner: Str, on.close) {
-  live decision = calls.deciding_on(standing)
+view ChangeDialog(promised: Promised, direction: Str, partner: Str, on.close) {
+  live decision = calls.deciding_on(promised)
 
   action save(samples: Samples, note: Note) {
     skip if running
@@ -147,7 +147,7 @@ view ChangeDialog(standing: Standing, direction: Str, partner: Str, on.close) {
       <h2>"Reduce or end the promise"</h2>
       <p>
         <strong>{direction}</strong>
-        ", for {standing.samples.with_noun("sample", "samples")} a day of {standing.pairing.test}. {partner} will be told, and raising it again takes a new request."
+        ", for {promised.samples.with_noun("sample", "samples")} a day of {promised.pairing.test}. {partner} will be told, and raising it again takes a new request."
       </p>
       <HintedField
         label="Samples a day from now on"

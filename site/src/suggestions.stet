@@ -4,52 +4,52 @@ import widgets/toasts
 import ../../share/matching
 import ../../share/network { Capacity }
 import ../../src/listings
-import ../../src/planning { Plan, Suggestion }
+import ../../src/planning { OurTest, Suggestion }
 import ../../src/requests
 import ./layout { FormButtons, HintedField, NoteField, UnstaffedMark }
 import ./meters { LoadBar, PromisedOfSpare }
 
 const first_shown = 5
 
-pub view Suggestions(plan: Plan) {
+pub view Suggestions(our_test: OurTest) {
   var shows_all = false
   var asking: Capacity? = none
-  live shown = if @shows_all { plan.suggestions.size } else { first_shown }
+  live shown = if @shows_all { our_test.suggestions.size } else { first_shown }
 
   <section class="suggestions">
     <hgroup>
       <h2>"Suggested partners"</h2>
       <p>"Those with the least capacity already promised come first."</p>
     </hgroup>
-    if plan.suggestions.is_empty() { <p class="empty">{why_none(plan)}</p> }
+    if our_test.suggestions.is_empty() { <p class="empty">{why_none(our_test)}</p> }
     <ul class="list partners">
-      for i, suggestion in plan.suggestions if i < @shown key suggestion.partner.lab.id {
+      for i, suggestion in our_test.suggestions if i < @shown key suggestion.partner.lab.id {
         <SuggestionRow
           suggestion={suggestion}
-          ours={plan.ours}
+          ours={our_test.ours}
           on.ask={@asking = suggestion.partner}
         />
       }
     </ul>
-    if plan.suggestions.size > @shown {
+    if our_test.suggestions.size > @shown {
       <div>
         <button class="link" on.click={@shows_all = true}>
-          "Show all {plan.suggestions.size}"
+          "Show all {our_test.suggestions.size}"
         </button>
       </div>
     }
   </section>
   if @asking is some(chosen) {
-    <AskDialog plan={plan} chosen={chosen} on.close={@asking = none}/>
+    <AskDialog our_test={our_test} chosen={chosen} on.close={@asking = none}/>
   }
 }
 
-fn why_none(plan: Plan) -> Str {
-  if not plan.is_in_network {
+fn why_none(our_test: OurTest) -> Str {
+  if not our_test.is_in_network {
     return "You'll see partners here once your lab is in the network."
   }
 
-  if plan.ours.daily == 0 {
+  if our_test.ours.daily == 0 {
     return "You have no daily samples, so there's nothing to back up."
   }
 
@@ -91,25 +91,26 @@ pub view PartnerName(partner: Capacity, ours: Capacity, unstaffed: [Text] = []) 
 
 // What would fill the gap in our cover, within what the partner hasn't promised yet. If there's no
 // gap or no such room, this is the least that can be asked for.
-fn usual_request(plan: Plan, partner: Capacity) -> Int {
-  (gap, unpromised) = (plan.ours.daily - plan.cover.firm, partner.spare - partner.promised())
-  total = partner.promised_to(plan.ours.lab.id) + max(1, min(gap, unpromised))
-  min(total, matching.largest_promise(partner, plan.ours))
+fn usual_request(our_test: OurTest, partner: Capacity) -> Int {
+  (gap, unpromised) =
+    (our_test.ours.daily - our_test.cover.firm, partner.spare - partner.promised())
+  total = partner.promised_to(our_test.ours.lab.id) + max(1, min(gap, unpromised))
+  min(total, matching.largest_promise(partner, our_test.ours))
 }
 
 // `chosen` is the partner as it was when the dialog opened.
-view AskDialog(plan: Plan, chosen: Capacity, on.close) {
+view AskDialog(our_test: OurTest, chosen: Capacity, on.close) {
   // This doesn't follow the figures, or someone could send a number that they hadn't read.
-  var suggested = usual_request(plan, chosen)
+  var suggested = usual_request(our_test, chosen)
 
   // The dialog stays if the partner is no longer suggested, so its figures then come from its own
   // list of tests. Once it has dropped the test or left the network, it has nothing to spare.
   live their_tests = Server.listings.at_lab(chosen.lab.id)
-  live partner = plan.suggestions.first_where(it => it.partner.lab.id == chosen.lab.id)?.partner
+  live partner = our_test.suggestions.first_where(it => it.partner.lab.id == chosen.lab.id)?.partner
     else (@their_tests else []).first_where(it => it.test == chosen.test)
     else Capacity { ..chosen, spare: 0, promises: [] }
 
-  live current = @partner.promised_to(plan.ours.lab.id)
+  live current = @partner.promised_to(our_test.ours.lab.id)
 
   <dialog.Dialog aria-label="Ask for backup" on.close={on.close()}>
     <form
@@ -123,7 +124,7 @@ view AskDialog(plan: Plan, chosen: Capacity, on.close) {
     >
       <h2>"Ask {@partner.lab.name} to stand by"</h2>
       <div class="gauge">
-        <LoadBar spare={@partner.spare} slices={meters.slices_of(@partner, plan.ours.lab.id)}/>
+        <LoadBar spare={@partner.spare} slices={meters.slices_of(@partner, our_test.ours.lab.id)}/>
         <small>
           "{@partner.test}: "
           <PromisedOfSpare promised={@partner.promised()} spare={@partner.spare}/>
@@ -134,7 +135,7 @@ view AskDialog(plan: Plan, chosen: Capacity, on.close) {
       }
       <HintedField
         label="Samples a day"
-        hint="You can ask them for up to {matching.largest_promise(@partner, plan.ours).with_commas()}."
+        hint="You can ask them for up to {matching.largest_promise(@partner, our_test.ours).with_commas()}."
         name="samples"
         inputmode="numeric"
         value="{@suggested}"

@@ -17,9 +17,9 @@ pub fn address_of(test: Str) -> Href {
 }
 
 view TestScreen(test: Text) at "/tests/{test}" in Shell {
-  live plan = await Server.planning.plan(test)
+  live our_test = await Server.planning.plan(test)
   live unstaffed = await Server.labs.unstaffed()
-  live ours = @plan.ours
+  live ours = @our_test.ours
   var is_editing = false
 
   <title>{test}</title>
@@ -34,9 +34,9 @@ view TestScreen(test: Text) at "/tests/{test}" in Shell {
     </hgroup>
     <button on.click={@is_editing = true}>"Update figures"</button>
   </header>
-  if @ours.daily > 0 { <CoverSummary cover={@plan.cover}/> }
-  <OurBackups plan={@plan} unstaffed={@unstaffed}/>
-  <Suggestions plan={@plan}/>
+  if @ours.daily > 0 { <CoverSummary cover={@our_test.cover}/> }
+  <OurBackups our_test={@our_test} unstaffed={@unstaffed}/>
+  <Suggestions our_test={@our_test}/>
   <CountingOnUs ours={@ours} unstaffed={@unstaffed}/>
   if @is_editing {
     <EditFiguresDialog

@@ -3,7 +3,7 @@ import calls { ExportCall, Seen }
 import test_tabs { BrowserTab, css }
 import ../history
 import ../planning
-import ../promises { Standing }
+import ../promises { Promised }
 import ../requests { Terms }
 import ../rows { Note, Pairing, SomeSamples }
 import ./lab_helpers { TestLab, arsenic, nitrate }
@@ -40,14 +40,15 @@ pub fn promised_by(lab: TestLab, test: Str = nitrate) -> List<Text> {
   lab.staff.send(Server.planning.plan(test)).ours.promises.map(it => "{it.lab.name} {it.samples}")
 }
 
-pub fn standing(
+// A promise as it would be on a screen that shows this many samples.
+pub fn seen_promise(
   asker: TestLab,
   backup: TestLab,
   samples: Int,
   test: Str = nitrate,
-) -> Seen<Standing> {
+) -> Seen<Promised> {
   pairing = Pairing { backup_id: backup.id, test, asker_id: asker.id }
-  Seen.of(Standing { pairing, samples })
+  Seen.of(Promised { pairing, samples })
 }
 
 pub fn open_count(lab: TestLab) -> Int { lab.staff.send(Server.requests.open()).size }
