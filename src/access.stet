@@ -338,6 +338,6 @@ pub fn State.lab_name(self, lab_id: Str) -> Text {
 
 // ## Saved trials
 
-pub fn State.saved_drills(self, _coordinator: Staff) -> List<(Text, Drill)> {
+pub fn State.saved_trials(self, _coordinator: Staff) -> List<(Text, Drill)> {
   @drills.all().to_list()
 }

@@ -15,8 +15,8 @@ pub data Risks { saved: List<Risk>, areas: List<Risk> }
 export query risks(coordinator: Staff, db: State) -> Risks {
   region = db.region(db.network_viewer(User.of_staff(coordinator))).values()
   labs = db.lab_cards()
-  saved = db.saved_drills(coordinator).map(((id, drill)) => {
-    assess(region, id, drill.name, labs.filter(lab => drill.lab_ids.has(lab.id)))
+  saved = db.saved_trials(coordinator).map(((id, trial)) => {
+    assess(region, id, trial.name, labs.filter(lab => trial.lab_ids.has(lab.id)))
   })
 
   areas = network.areas(labs).map(area => assess(region, area.name, area.name, area.labs))
@@ -49,12 +49,12 @@ export mutation save(
   lab_ids = network.ids_of(db.lab_cards()).filter(id => ticked.has(id))
   if lab_ids.is_empty() { fail calls.invalid("Tick at least one lab first.") }
   key = network.name_key(name)
-  if db.saved_drills(coordinator).any(((_, drill)) => network.name_key(drill.name) == key) {
+  if db.saved_trials(coordinator).any(((_, trial)) => network.name_key(trial.name) == key) {
     fail calls.invalid("A saved trial already has that name.", field: "name")
   }
 
-  db.add_drill(tx.new_id(), Drill { name, lab_ids })
+  db.save_trial(tx.new_id(), Drill { name, lab_ids })
 }
 
 // A saved trial is never edited, so its id is enough to say what the coordinator saw.
-export mutation delete(_coordinator: Staff, edit db: State, id: Text) { db.remove_drill(id) }
+export mutation delete(_coordinator: Staff, edit db: State, id: Text) { db.delete_trial(id) }

@@ -158,6 +158,9 @@ pub ProposalIndexes is store.Indexes<Pairing, Proposal> {
 }
 
 // ## Saved trials
+// "Drill" is an older word for a saved trial. It only stays where saved data or a server call has
+// it: in these two types, the table `drills`, and drills.stet, whose name is in its calls'
+// addresses.
 
 pub type DrillName = Text
   where not it.is_blank() and it.char_count() <= 80, "Enter a name of up to 80 characters."

@@ -192,8 +192,8 @@ pub fn State.put_seat(edit self, user_id: Str, take seat: Seat) { @seats.put(use
 pub fn State.remove_seat(edit self, user_id: Str) { @seats.remove(user_id) }
 pub fn State.add_test(edit self, name: Str, now: Moment) { @added_tests.put(name, now) }
 pub fn State.remove_test(edit self, name: Str) { @added_tests.remove(name) }
-pub fn State.add_drill(edit self, id: Str, take drill: Drill) { @drills.insert(id, drill) }
-pub fn State.remove_drill(edit self, id: Str) { @drills.remove(id) }
+pub fn State.save_trial(edit self, id: Str, take trial: Drill) { @drills.insert(id, trial) }
+pub fn State.delete_trial(edit self, id: Str) { @drills.remove(id) }
 
 pub fn State.add_event(edit self, id: Str, event: Event) {
   claim every lab_id: Text { @history_size(lab_id) >= (old self).history_size(lab_id) }

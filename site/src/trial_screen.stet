@@ -4,7 +4,7 @@ import locale
 import ../../share/network { Area }
 import ../../src/labs
 import ../../src/trials { Trial }
-import ./drill_list { Drills, SaveDrillDialog }
+import ./ready_made_trials { ReadyMadeTrials, SaveTrialDialog }
 import ./flows { Flows }
 import ./gaps { GapsTable }
 import ./layout { Shell }
@@ -43,7 +43,7 @@ view TrialScreen(edit closed: Text = "", edit left_out: Text = "") at "/trial" i
     }
   </header>
   if @is_saving {
-    <SaveDrillDialog closed_ids={@closed_ids} on.close={@is_saving = false}/>
+    <SaveTrialDialog closed_ids={@closed_ids} on.close={@is_saving = false}/>
   }
   if @labs.is_empty() {
     <p class="empty">
@@ -60,7 +60,7 @@ view TrialScreen(edit closed: Text = "", edit left_out: Text = "") at "/trial" i
     </div>
     <div class="stack results">
       if @trial.closed.is_empty() {
-        <Drills/>
+        <ReadyMadeTrials/>
       } else {
         <Results trial={@trial} unstaffed={@unstaffed}>
           <PlanSection

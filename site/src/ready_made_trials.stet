@@ -1,4 +1,5 @@
-// The trials that a coordinator can begin from, and the dialog that saves one.
+// The trials that a coordinator can begin from, which are the saved ones and one for each area,
+// and the dialog that saves another.
 import icons { Icon }
 import locale
 import widgets/dialog
@@ -7,7 +8,7 @@ import ../../share/network
 import ../../src/drills { Risk }
 import ./layout { FormButtons, HintedField }
 
-pub view Drills() {
+pub view ReadyMadeTrials() {
   live risks = Server.drills.risks()
 
   found = @risks else return
@@ -74,7 +75,7 @@ view DeleteButton(risk: Risk) {
   </button>
 }
 
-pub view SaveDrillDialog(closed_ids: List<Text>, on.close) {
+pub view SaveTrialDialog(closed_ids: List<Text>, on.close) {
   <dialog.Dialog aria-label="Save this trial" on.close={on.close()}>
     <form
       on.submit={
