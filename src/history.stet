@@ -1,5 +1,6 @@
 // What has happened between a lab and its partners. Each lab keeps a private copy.
 import server/backend { Tx, User }
+import ../share/wording { samples_a_day }
 import ./account
 import ./notices
 import ./rows { Event, EventKind, Side, Step }
@@ -94,7 +95,7 @@ table news(kind: EventKind) -> Str {
 
 fn summary(db: State, event: Event) -> Text {
   (asker, backup) = (db.lab_name(event.pairing.asker_id), db.lab_name(event.pairing.backup_id))
-  what = "{event.samples.with_noun("sample", "samples")} a day of {event.pairing.test}"
+  what = samples_a_day(event.samples, event.pairing.test)
   if event.side is :coordinator {
     noun = if event.kind is :ended { "promise" } else { "request" }
     return "The {noun} for {backup} to take {what} from {asker} ended, since a coordinator removed one of them"
@@ -105,8 +106,8 @@ fn summary(db: State, event: Event) -> Text {
     :asked => "{asker} asked {backup} to stand by for {what}"
     :accepted => "{backup} promised {asker} {what}"
     :accepted_in_part(asked_for) => {
-      part = "{event.samples.with_commas()} of the {asked_for.with_commas()} samples a day"
-      "{backup} accepted {asker}'s request in part, and promised {part} of {event.pairing.test}"
+      part = "{event.samples.with_commas()} of the {samples_a_day(asked_for, event.pairing.test)}"
+      "{backup} accepted {asker}'s request in part, and promised {part}"
     }
     :declined => "{backup} declined to stand by for {asker}, for {what}"
     :withdrawn => "{asker} withdrew its request to {backup} for {what}"

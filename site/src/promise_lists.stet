@@ -5,6 +5,7 @@ import widgets/dialog
 import widgets/relative_time { RelativeTime }
 import ../../share/matching
 import ../../share/network { Capacity, LabCard, Samples }
+import ../../share/wording { samples_a_day }
 import ../../src/planning { OurTest }
 import ../../src/promises { Promised }
 import ../../src/rows { Note, Pairing, SomeSamples }
@@ -147,7 +148,7 @@ view ChangeDialog(promised: Promised, direction: Str, partner: Str, on.close) {
       <h2>"Reduce or end the promise"</h2>
       <p>
         <strong>{direction}</strong>
-        ", for {promised.samples.with_noun("sample", "samples")} a day of {promised.pairing.test}. {partner} will be told, and raising it again takes a new request."
+        ", for {samples_a_day(promised.samples, promised.pairing.test)}. {partner} will be told, and raising it again takes a new request."
       </p>
       <HintedField
         label="Samples a day from now on"

@@ -3,6 +3,7 @@ import calls { Seen }
 import widgets/dialog
 import widgets/relative_time { RelativeTime }
 import widgets/toasts
+import ../../share/wording { samples_a_day }
 import ../../src/proposals { Proposed, WaitingProposal }
 import ./layout { FormButtons, HintedField, NoteField, UnstaffedMark }
 
@@ -31,7 +32,7 @@ view ProposalCard(proposal: WaitingProposal, unstaffed: [Text]) {
     <hgroup>
       <h3>
         "Ask " <a href="/labs/{@pairing.backup_id}">{@listed.backup}</a>
-        " for {@listed.proposed.total.with_noun("sample", "samples")} a day of {@pairing.test}"
+        " for {samples_a_day(@listed.proposed.total, @pairing.test)}"
       </h3>
       <p>
         "From {@listed.sender} · " <RelativeTime at={@listed.at} is_past={true}/>

@@ -4,6 +4,7 @@ import calls { Seen }
 import widgets/dialog
 import widgets/relative_time { RelativeTime }
 import widgets/toasts
+import ../../share/wording { samples_a_day }
 import ../../src/history
 import ../../src/labs
 import ../../src/proposals
@@ -54,7 +55,7 @@ view Requests(before: Text? = none) at "/requests" in Shell {
 
 fn what_is_asked(request: OpenRequest) -> Text {
   asked = request.terms.asked
-  "{asked.samples.with_noun("sample", "samples")} a day of {asked.pairing.test}"
+  samples_a_day(asked.samples, asked.pairing.test)
 }
 
 view RequestToAnswer(request: OpenRequest, own: own_acceptances, unstaffed: [Text]) {
