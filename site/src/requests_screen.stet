@@ -1,20 +1,17 @@
 // A lab's open requests, both ways, the proposals that it's been sent, and what has happened
 // before.
-import calls { Seen }
-import widgets/dialog
+import calls
 import widgets/relative_time { RelativeTime }
-import widgets/toasts
 import ../../share/wording { samples_a_day }
 import ../../src/history
 import ../../src/labs
 import ../../src/proposals
-import ../../src/requests { OpenRequest, Terms }
-import ../../src/rows { Note, SomeSamples }
+import ../../src/requests { OpenRequest }
 import ./history_list { History }
-import ./layout { FormButtons, HintedField, NoteField, Shell, UnstaffedMark }
-import ./meters { LoadBar, Slice }
+import ./layout { Shell, UnstaffedMark }
 import ./own_acceptances { own_acceptances }
 import ./proposal_cards { WaitingProposals }
+import ./request_card { RequestToAnswer }
 
 view Requests(before: Text? = none) at "/requests" in Shell {
   live open = await Server.requests.open()
@@ -22,7 +19,7 @@ view Requests(before: Text? = none) at "/requests" in Shell {
   live past = await Server.history.list(before)
   live unstaffed = await Server.labs.unstaffed()
   live to_answer = @open.filter(request => request.is_ours_to_answer)
-  live sent = @open.filter(request => not request.is_ours_to_answer)
+  live outgoing = @open.filter(request => not request.is_ours_to_answer)
   live own = own_acceptances(@to_answer)
 
   <title>"Requests"</title>
@@ -41,212 +38,25 @@ view Requests(before: Text? = none) at "/requests" in Shell {
   }
   <section class="sent">
     <h2>"Waiting for a partner"</h2>
-    if @sent.is_empty() {
+    if @outgoing.is_empty() {
       <p class="muted">"To ask for backup, open one of " <a href="/">"our tests"</a> "."</p>
     }
     <ul class="list">
-      for request in @sent key request.terms.asked.id {
-        <SentRequest request={request} unstaffed={@unstaffed}/>
+      for request in @outgoing key request.terms.asked.id {
+        <OutgoingRequest request={request} unstaffed={@unstaffed}/>
       }
     </ul>
   </section>
   <History page={@past} is_first_page={before is none}/>
 }
 
-fn what_is_asked(request: OpenRequest) -> Text {
-  asked = request.terms.asked
-  samples_a_day(asked.samples, asked.pairing.test)
-}
-
-view RequestToAnswer(request: OpenRequest, own: own_acceptances, unstaffed: [Text]) {
-  live terms = request.terms
-  live decision = calls.deciding_on(own.subtracted_from(@terms))
-  live name = request.partner.name
-  var is_declining = false
-  var is_entering_part = false
-  var part: SomeSamples? = none
-
-  // The total that the bar and the sentence are about. It's none while what's typed isn't one.
-  live samples: SomeSamples? = if not @is_entering_part {
-    @terms.asked.samples
-  } else if @part is some(typed) and request.replaces < typed <= @terms.asked.samples {
-    typed
-  } else {
-    none
-  }
-
-  action accept() {
-    skip if running
-
-    promised = confirmation(request)
-    await own.accept(request, @terms.asked.samples, accepted_here => {
-      await Server.requests.accept(@decision.seen, accepted_here)
-    })
-
-    toasts.show(promised, kind: :success)
-  }
-
-  fn cancel_part() {
-    @is_entering_part = false
-    @part = none
-    Window.focus("part-{@terms.asked.id}")
-  }
-
-  <article class="card stack">
-    <hgroup>
-      <h3>{what_is_asked(request)}</h3>
-      <p>
-        <a href="/labs/{request.partner.id}">{@name}</a>
-        ", {request.partner.area} · "
-        <RelativeTime at={request.at} is_past={true}/>
-        <UnstaffedMark lab_id={request.partner.id} unstaffed={unstaffed}/>
-      </p>
-    </hgroup>
-    if not request.note.is_blank() { <blockquote>{request.note}</blockquote> }
-    <LoadBar spare={@terms.spare} slices={load_if_accepted(request, @samples)}/>
-    <Consequence request={request} samples={@samples}/>
-    if request.replaces > 0 {
-      <p class="muted">"This would replace the {request.replaces} that we've promised them."</p>
-    }
-    if @is_entering_part {
-      <PartForm
-        request={request}
-        own={own}
-        seen={@decision.seen}
-        part={edit @part}
-        on.cancel={cancel_part()}
-      />
-      return
-    }
-    <div class="row">
-      if @terms.asked.samples <= @terms.spare {
-        <button
-          class="primary"
-          aria-label="Accept {@name}'s {@terms.asked.pairing.test}"
-          on.click={accept()}
-        >
-          "Accept"
-        </button>
-      }
-      if request.replaces < @terms.spare {
-        <button
-          id="part-{@terms.asked.id}"
-          aria-label="Accept part of {@name}'s {@terms.asked.pairing.test}"
-          on.click={@is_entering_part = true}
-        >
-          "Accept part"
-        </button>
-      }
-      <button
-        aria-label="Decline {@name}'s {@terms.asked.pairing.test}"
-        on.click={@is_declining = true}
-      >
-        "Decline"
-      </button>
-    </div>
-    if @is_declining {
-      <DeclineDialog request={request} on.close={@is_declining = false}/>
-    }
-  </article>
-}
-
-fn confirmation(request: OpenRequest) -> Text { "We now stand by for {request.partner.name}." }
-
-// With no number to accept, this is the load as it stands.
-fn load_if_accepted(request: OpenRequest, samples: SomeSamples?) -> List<Slice> {
-  earlier = Slice { name: "promised to others", samples: request.terms.promised_to_others }
-  theirs = if samples is some(total) {
-    name = if total < request.terms.asked.samples { "to accept" } else { "asked" }
-    Slice { name, samples: total, is_marked: true }
-  } else {
-    Slice { name: "promised to them", samples: request.replaces }
-  }
-
-  [earlier, theirs].filter(slice => slice.samples > 0)
-}
-
-view Consequence(request: OpenRequest, samples: SomeSamples?) {
-  live spare = request.terms.spare
-  live only_spare = "since we now have only {@spare.with_commas()} to spare"
-
-  if @spare <= request.replaces {
-    <div class="consequence danger">"We can't accept, {@only_spare}."</div>
-  } else if samples is some(accepted) {
-    total = request.terms.promised_to_others + accepted
-    promised = "We'd have promised {total.with_commas()} of our {@spare.with_commas()} spare"
-    if accepted > @spare {
-      <div class="consequence danger">"We can't accept that many, {@only_spare}."</div>
-    } else if total > @spare {
-      <div class="consequence warning">
-        "{promised}, and be {(total - @spare).with_commas()} short if those labs all closed at once."
-      </div>
-    } else {
-      <div class="consequence">"{promised}."</div>
-    }
-  } else {
-    (least, most) = (request.replaces + 1, min(request.terms.asked.samples, @spare))
-    <div class="consequence muted">
-      "We can accept a whole number from {least.with_commas()} to {most.with_commas()}."
-    </div>
-  }
-}
-
-// This takes the place of the card's buttons, so that Accept can't be pressed for all by mistake.
-view PartForm(
-  request: OpenRequest,
-  own: own_acceptances,
-  seen: Seen<Terms>,
-  edit part: SomeSamples?,
-  on.cancel,
-) {
-  fn accept(samples: SomeSamples, note: Note) {
-    promised = confirmation(request)
-    await own.accept(request, samples, accepted_here => {
-      await Server.requests.accept_part(seen, samples, note, accepted_here)
-    })
-
-    toasts.show(promised, kind: :success)
-  }
-
-  <form key={request.terms.asked.id} on.submit={await accept(form)}>
-    <HintedField
-      label={if request.replaces > 0 { "Samples a day, as the new total" } else { "Samples a day" }}
-      hint="This closes their request. They can ask again for more."
-      name="samples"
-      inputmode="numeric"
-      value={edit @part}
-      required
-      autofocus
-    />
-    <NoteField/>
-    <FormButtons action="Accept this many" on.cancel={on.cancel()}/>
-  </form>
-}
-
-view DeclineDialog(request: OpenRequest, on.close) {
-  live decision = calls.deciding_on(request.terms.asked)
-
-  <dialog.Dialog aria-label="Decline the request" on.close={on.close()}>
-    <form
-      key={request.terms.asked.id}
-      on.submit={await Server.requests.decline(@decision.seen, form)}
-    >
-      <h2>"Decline {request.partner.name}'s request?"</h2>
-      <p>
-        "They asked for {what_is_asked(request)}. If you could take fewer, you can accept part instead."
-      </p>
-      <NoteField/>
-      <FormButtons action="Decline the request" on.cancel={on.close()}/>
-    </form>
-  </dialog.Dialog>
-}
-
-view SentRequest(request: OpenRequest, unstaffed: [Text]) {
-  live decision = calls.deciding_on(request.terms.asked)
+view OutgoingRequest(request: OpenRequest, unstaffed: [Text]) {
+  live asked = request.terms.asked
+  live decision = calls.deciding_on(@asked)
 
   <li>
     <div>
-      {what_is_asked(request)}
+      {samples_a_day(@asked.samples, @asked.pairing.test)}
       <small>
         "Asked of {request.partner.name} · " <RelativeTime at={request.at} is_past={true}/>
         <UnstaffedMark lab_id={request.partner.id} unstaffed={unstaffed}/>
@@ -254,7 +64,7 @@ view SentRequest(request: OpenRequest, unstaffed: [Text]) {
     </div>
     <button
       class="ghost"
-      aria-label="Withdraw {request.terms.asked.pairing.test} from {request.partner.name}"
+      aria-label="Withdraw {@asked.pairing.test} from {request.partner.name}"
       on.click={await Server.requests.withdraw(@decision.seen)}
     >
       "Withdraw"
