@@ -79,8 +79,6 @@ pub fn make(
   history.record(edit db, edit tx, staff, step, id: id)
 }
 
-// `accepted_here` is how much the caller's own answers on their screen have added to what's
-// promised to others. `seen` leaves that out, so that only someone else's change stops them.
 // allow(mass-assignment): The pairing is only a key to look up.
 export mutation accept(
   user: User,
@@ -89,7 +87,9 @@ export mutation accept(
   seen: Seen<Terms>,
   accepted_here: Int = 0,
 ) {
-  promise(edit db, edit tx, db.lab_staff(user), seen, accepted_here, seen.value.asked.samples, "")
+  staff = db.lab_staff(user)
+  check_terms(db, staff, seen, accepted_here)
+  make_promise(edit db, edit tx, staff, seen.value.asked, seen.value.asked.samples, "")
 }
 
 // `samples` is the promise's new total, and may be all that was asked.
@@ -103,23 +103,30 @@ export mutation accept_part(
   note: Note = "",
   accepted_here: Int = 0,
 ) {
-  promise(edit db, edit tx, db.lab_staff(user), seen, accepted_here, samples, note)
+  staff = db.lab_staff(user)
+  check_terms(db, staff, seen, accepted_here)
+  make_promise(edit db, edit tx, staff, seen.value.asked, samples, note)
 }
 
-fn promise(
-  edit db: State,
-  edit tx: Tx,
-  staff: LabStaff,
-  seen: Seen<Terms>,
-  accepted_here: Int,
-  samples: SomeSamples,
-  note: Note,
-) {
-  Asked { pairing, samples: asked_for, .. } = seen.value.asked
-  terms = describe(db, staff, pairing).terms
+// Refuses if anyone else has changed the terms. `accepted_here` is what the caller's own answers on
+// their screen have added to what's promised to others. The page has left that out of `seen`, so
+// it's left out of the saved terms too. site/src/own_acceptances.stet has an example.
+fn check_terms(db: State, staff: LabStaff, seen: Seen<Terms>, accepted_here: Int) {
+  terms = describe(db, staff, seen.value.asked.pairing).terms
   promised_to_others = terms.promised_to_others.checked_sub(accepted_here)
     else fail calls.invalid("No lab could have accepted that many.")
   seen.check_unchanged(Terms { ..terms, promised_to_others })
+}
+
+fn make_promise(
+  edit db: State,
+  edit tx: Tx,
+  staff: LabStaff,
+  asked: Asked,
+  samples: SomeSamples,
+  note: Note,
+) {
+  Asked { pairing, samples: asked_for, .. } = asked
   db.accept(staff, pairing, samples, tx.now)
   kind: EventKind = if samples < asked_for { :accepted_in_part(asked_for) } else { :accepted }
   history.record(edit db, edit tx, staff, Step { kind, pairing, samples, note })

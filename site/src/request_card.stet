@@ -1,46 +1,40 @@
 // The card on which a lab sees what a request would commit it to, and answers it.
-import calls { Seen }
+import calls
 import widgets/dialog
 import widgets/relative_time { RelativeTime }
-import widgets/toasts
 import ../../share/wording { samples_a_day }
-import ../../src/requests { OpenRequest, Terms }
-import ../../src/rows { Note, SomeSamples }
+import ../../src/requests { OpenRequest }
+import ../../src/rows { SomeSamples }
 import ./layout { FormButtons, HintedField, NoteField, UnstaffedMark }
 import ./meters { LoadBar, Slice }
-import ./own_acceptances { own_acceptances }
+import ./own_acceptances { Part, own_acceptances }
 
 pub view RequestToAnswer(request: OpenRequest, own: own_acceptances, unstaffed: [Text]) {
   live terms = request.terms
-  live decision = calls.deciding_on(own.subtracted_from(@terms))
+  live decision = calls.deciding_on(own.terms_without_ours(@terms))
   live name = request.partner.name
   var is_declining = false
   var is_entering_part = false
-  var part: SomeSamples? = none
+  var typed: SomeSamples? = none
 
   // The total that the bar and the sentence are about. It's none while what's typed isn't one.
   live samples: SomeSamples? = if not @is_entering_part {
     @terms.asked.samples
-  } else if @part is some(typed) and request.replaces < typed <= @terms.asked.samples {
+  } else if @typed is some(typed) and request.replaces < typed <= @terms.asked.samples {
     typed
   } else {
     none
   }
 
-  action accept() {
+  action accept_all() {
     skip if running
 
-    promised = confirmation(request)
-    await own.accept(request, @terms.asked.samples, accepted_here => {
-      await Server.requests.accept(@decision.seen, accepted_here)
-    })
-
-    toasts.show(promised, kind: :success)
+    await own.accept(request, @decision.seen, none)
   }
 
   fn cancel_part() {
     @is_entering_part = false
-    @part = none
+    @typed = none
     Window.focus("part-{@terms.asked.id}")
   }
 
@@ -63,9 +57,8 @@ pub view RequestToAnswer(request: OpenRequest, own: own_acceptances, unstaffed: 
     if @is_entering_part {
       <PartForm
         request={request}
-        own={own}
-        seen={@decision.seen}
-        part={edit @part}
+        typed={edit @typed}
+        on.accept={await own.accept(request, @decision.seen, value)}
         on.cancel={cancel_part()}
       />
       return
@@ -75,7 +68,7 @@ pub view RequestToAnswer(request: OpenRequest, own: own_acceptances, unstaffed: 
         <button
           class="primary"
           aria-label="Accept {@name}'s {@terms.asked.pairing.test}"
-          on.click={accept()}
+          on.click={accept_all()}
         >
           "Accept"
         </button>
@@ -101,8 +94,6 @@ pub view RequestToAnswer(request: OpenRequest, own: own_acceptances, unstaffed: 
     }
   </article>
 }
-
-fn confirmation(request: OpenRequest) -> Text { "We now stand by for {request.partner.name}." }
 
 // With no number to accept, this is the load as it stands.
 fn load_if_accepted(request: OpenRequest, samples: SomeSamples?) -> List<Slice> {
@@ -144,29 +135,14 @@ view Consequence(request: OpenRequest, samples: SomeSamples?) {
 }
 
 // This takes the place of the card's buttons, so that Accept can't be pressed for all by mistake.
-view PartForm(
-  request: OpenRequest,
-  own: own_acceptances,
-  seen: Seen<Terms>,
-  edit part: SomeSamples?,
-  on.cancel,
-) {
-  fn accept(samples: SomeSamples, note: Note) {
-    promised = confirmation(request)
-    await own.accept(request, samples, accepted_here => {
-      await Server.requests.accept_part(seen, samples, note, accepted_here)
-    })
-
-    toasts.show(promised, kind: :success)
-  }
-
-  <form key={request.terms.asked.id} on.submit={await accept(form)}>
+view PartForm(request: OpenRequest, edit typed: SomeSamples?, on.accept: Part, on.cancel) {
+  <form key={request.terms.asked.id} on.submit={await on.accept(form)}>
     <HintedField
       label={if request.replaces > 0 { "Samples a day, as the new total" } else { "Samples a day" }}
       hint="This closes their request. They can ask again for more."
       name="samples"
       inputmode="numeric"
-      value={edit @part}
+      value={edit @typed}
       required
       autofocus
     />
