@@ -130,6 +130,17 @@ pub fn State.unstaffed_labs(self, user: User, accounts: Members) -> List<Text> {
   @labs.all().keys().filter(id => @is_in_network(id) and not @is_staffed(id, accounts))
 }
 
+// The ticked labs that are in the network, each once, in the order that they registered. Any other
+// id is left out, as in a link from before a lab was removed.
+pub fn State.network_labs_among(self, ticked_ids: [Text]) -> List<LabCard> {
+  claim every id: Text {
+    network.ids_of(result).has(id) == (ticked_ids.has(id) and @is_admitted(id))
+  }
+
+  ticked = Set.of(ticked_ids)
+  @lab_cards().filter(lab => ticked.has(lab.id))
+}
+
 pub fn State.count_to_admit(self, user: User) -> Int {
   if not is_coordinator(user) { return 0 }
   @labs_for(@network_viewer(user)).count(((_, lab)) => lab.status is :waiting)

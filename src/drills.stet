@@ -45,8 +45,7 @@ export mutation save(
   closed_ids: List<Text>,
   name: DrillName,
 ) {
-  ticked = Set.of(closed_ids)
-  lab_ids = network.ids_of(db.lab_cards()).filter(id => ticked.has(id))
+  lab_ids = network.ids_of(db.network_labs_among(closed_ids))
   if lab_ids.is_empty() { fail calls.invalid("Tick at least one lab first.") }
   key = network.name_key(name)
   if db.saved_trials(coordinator).any(((_, trial)) => network.name_key(trial.name) == key) {

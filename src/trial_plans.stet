@@ -61,18 +61,12 @@ fn plan_for(
   user = User.of_staff(coordinator)
   viewer = db.network_viewer(user)
   given = Circumstances {
-    closed: in_network(db, closed_ids),
-    left_out: in_network(db, left_out_ids),
+    closed: network.ids_of(db.network_labs_among(closed_ids)),
+    left_out: network.ids_of(db.network_labs_among(left_out_ids)),
     unstaffed: db.unstaffed_labs(user, accounts),
   }
 
   tests_with_gaps(db, viewer, given)
-}
-
-fn in_network(db: State, ids: [Text]) -> List<Text> {
-  claim are_those_in_network(result, ids, db)
-
-  network.ids_of(db.lab_cards()).filter(id => ids.has(id))
 }
 
 fn tests_with_gaps(db: State, viewer: NetworkViewer, given: Circumstances) -> List<TestPlan> {

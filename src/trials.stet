@@ -13,7 +13,6 @@ pub data TestOutcome { key test: Text, needs: List<Need>, loads: List<Load>, roo
 // `unlisted` names the closed labs that have listed no tests, of which the trial can say nothing.
 pub data Trial { closed: List<LabCard>, tests: List<TestOutcome>, unlisted: List<Text> }
 
-// An id that isn't a network lab's is left out, as in a link from before a lab was removed.
 export query run(coordinator: Staff, db: State, closed_ids: List<Text>) -> Trial {
   // The closed labs are just those in the network that were ticked.
   claim if succeeds {
@@ -49,8 +48,7 @@ export query run(coordinator: Staff, db: State, closed_ids: List<Text>) -> Trial
   }
 
   region = db.region(db.network_viewer(User.of_staff(coordinator)))
-  ticked = Set.of(closed_ids)
-  closed = db.lab_cards().filter(lab => ticked.has(lab.id))
+  closed = db.network_labs_among(closed_ids)
   tests = affected_tests(region, network.ids_of(closed))
   prove every id in closed_ids { not db.is_admitted(id) or network.ids_of(closed).has(id) }
   prove every id in closed_ids {
