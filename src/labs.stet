@@ -77,7 +77,6 @@ export mutation remove(coordinator: Staff, edit db: State, edit tx: Tx, seen: Se
   lab = db.lab_to_decide_on(coordinator, id)
   seen.check_unchanged(ListedLab(id, lab))
   db.put_lab(id, Lab { ..lab, status: :removed })
-  db.drop_proposals(id)
   endings = db.end_all_of(coordinator, id)
   history.record_endings(edit db, edit tx, endings)
   match lab.status {

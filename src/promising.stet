@@ -128,77 +128,74 @@ fn wrong_number(reason: Str) -> calls.CallError { calls.invalid(reason, field: "
 
 // ## When a lab is removed
 
-// Ends each of a lab's requests and promises, and returns the steps for the history.
+// Removes a lab's requests, promises and proposals, whichever side it's on. Returns the steps for
+// the history, which has no proposals.
 pub fn State.end_all_of(edit self, _coordinator: Staff, lab_id: Str) -> List<Step> {
-  withdrawn = @drop_requests(lab_id)
-    .map(((pairing, request)) => Step { kind: :withdrawn, pairing, samples: request.samples })
-
-  ended = @drop_promises(lab_id)
-    .map(((pairing, promise)) => Step { kind: :ended, pairing, samples: promise.samples })
-
-  withdrawn + ended
-}
-
-fn State.drop_requests(edit self, lab_id: Str) -> List<(Pairing, Request)> {
   claim every pairing: Pairing {
     if pairing.involves(lab_id) {
       @requests.row(pairing) is none
-        and ((old @requests).row(pairing) is none or any row in result { row.0 == pairing })
+        and @promises.row(pairing) is none
+        and @proposals.row(pairing) is none
     } else {
       identical(@requests.row(pairing), (old @requests).row(pairing))
+        and identical(@promises.row(pairing), (old @promises).row(pairing))
+        and identical(@proposals.row(pairing), (old @proposals).row(pairing))
     }
   }
 
-  claim every (pairing, request) in result {
-    pairing.involves(lab_id) and (old @requests).row(pairing) == request
+  // Each of its requests and promises has a step, with its number, and there's no other step.
+  claim every pairing: Pairing {
+    not pairing.involves(lab_id)
+      or (old @requests).row(pairing) is none
+      or any step in result { step.pairing == pairing and step.kind is :withdrawn }
   }
 
-  dropped = @requests.all_with_key(it => it.lab, lab_id).to_list()
-  for done, (pairing, _) in dropped {
-    invariant every i in 0..done { @requests.row(dropped[i].0) is none }
-    invariant every other: Pairing {
-      other.involves(lab_id) or @requests.row(other) == (old @requests).row(other)
-    }
-
-    invariant every other: Pairing {
-      (old @requests).row(other) is not none or @requests.row(other) is none
-    }
-
-    @requests.remove(pairing)
+  claim every pairing: Pairing {
+    not pairing.involves(lab_id)
+      or (old @promises).row(pairing) is none
+      or any step in result { step.pairing == pairing and step.kind is :ended }
   }
 
-  dropped
+  claim every step in result {
+    step.pairing.involves(lab_id) and match step.kind {
+      :withdrawn => (old @requests).row(step.pairing)?.samples == step.samples
+      :ended => (old @promises).row(step.pairing)?.samples == step.samples
+      else => false
+    }
+  }
+
+  requests = @requests.all_with_key(it => it.lab, lab_id).keys()
+  promises = @promises.all_with_key(it => it.lab, lab_id).keys()
+  steps = requests.map(pairing => Step { kind: :withdrawn, pairing, samples: @asked_for(pairing) })
+    + promises.map(pairing => Step { kind: :ended, pairing, samples: @promised(pairing) })
+
+  remove_rows(edit @requests, requests)
+  remove_rows(edit @promises, promises)
+  remove_rows(edit @proposals, @proposals_about(lab_id, none))
+  steps
 }
 
-fn State.drop_promises(edit self, lab_id: Str) -> List<(Pairing, Promise)> {
+fn remove_rows<Row: Copy + Owned, By: store.Indexes<Pairing, Row>>(
+  edit table: store.Table<Pairing, Row, store.InMemory, By>,
+  pairings: [Pairing],
+) {
   claim every pairing: Pairing {
-    if pairing.involves(lab_id) {
-      @promises.row(pairing) is none
-        and ((old @promises).row(pairing) is none or any row in result { row.0 == pairing })
-    } else {
-      identical(@promises.row(pairing), (old @promises).row(pairing))
-    }
+    identical(
+      table.row(pairing),
+      if pairings.has(pairing) { none } else { (old table).row(pairing) },
+    )
   }
 
-  claim every (pairing, promise) in result {
-    pairing.involves(lab_id) and (old @promises).row(pairing) == promise
-  }
-
-  dropped = @promises.all_with_key(it => it.lab, lab_id).to_list()
-  for done, (pairing, _) in dropped {
-    invariant every i in 0..done { @promises.row(dropped[i].0) is none }
+  for done, pairing in pairings {
     invariant every other: Pairing {
-      other.involves(lab_id) or @promises.row(other) == (old @promises).row(other)
+      identical(
+        table.row(other),
+        if pairings[..done].has(other) { none } else { (old table).row(other) },
+      )
     }
 
-    invariant every other: Pairing {
-      (old @promises).row(other) is not none or @promises.row(other) is none
-    }
-
-    @promises.remove(pairing)
+    table.remove(pairing)
   }
-
-  dropped
 }
 
 // ## Keeping a lab's figures and its promises in step
@@ -222,13 +219,15 @@ pub fn State.put_listing(edit self, staff: LabStaff, test: Str, take listing: Li
 
 pub fn State.remove_listing(edit self, staff: LabStaff, test: Str) {
   claim fails == any pairing: Pairing {
-    pairing.involves(staff.lab_id) and pairing.test == test and (old self).is_paired(pairing)
+    pairing.involves(staff.lab_id)
+      and pairing.test == test
+      and (old self).has_promise_or_request(pairing)
   }
 
-  if @has_pairings_for(staff.lab_id, test) or not @promises_fit(staff.lab_id, test, 0) {
+  if @has_promises_or_requests(staff.lab_id, test) or not @promises_fit(staff.lab_id, test, 0) {
     fail calls.invalid("This test still has promises or open requests. Settle those first.")
   }
 
   @listings.remove((staff.lab_id, test))
-  @drop_proposals(staff.lab_id, test: test)
+  remove_rows(edit @proposals, @proposals_about(staff.lab_id, test))
 }

@@ -37,20 +37,3 @@ fn keep_proposal_rules(before: State, after: State, author: Author, edit tx: sav
   )
   proved require kept_proposals
 }
-
-fn proposals_are_between_partners(before: State, after: State) -> Bool {
-  new_ones_are = after.proposals.all_changes(before.proposals, (pairing, old_row, _) => {
-    old_row is not none or (after.may_pair(pairing) and after.both_list(pairing))
-  })
-
-  leavers_have_none = after.labs.all_changes(before.labs, (lab_id, _, _) => {
-    has_left = before.is_in_network(lab_id) and not after.is_in_network(lab_id)
-    not has_left or after.proposals_about(lab_id).is_empty()
-  })
-
-  dropped_tests_have_none = after.listings.all_changes(before.listings, (key, _, listing) => {
-    listing is not none or after.proposals_about(key.0, test: key.1).is_empty()
-  })
-
-  new_ones_are and leavers_have_none and dropped_tests_have_none
-}

@@ -63,29 +63,3 @@ pub fn State.answer_proposal(edit self, staff: LabStaff, pairing: Pairing, answe
 pub fn State.delete_proposal(edit self, _coordinator: Staff, pairing: Pairing) {
   @proposals.remove(pairing)
 }
-
-// Removes a lab's proposals, whichever side it's on: those for one test, or else all of them.
-pub fn State.drop_proposals(edit self, lab_id: Str, test: Str? = none) {
-  claim every pairing: Pairing {
-    @proposals.row(pairing)
-      == if pairing.concerns(lab_id, test) { none } else { (old @proposals).row(pairing) }
-  }
-
-  dropped = @proposals_about(lab_id, test)
-  for done, pairing in dropped {
-    invariant every other: Pairing {
-      @proposals.row(other)
-        == if dropped[..done].has(other) { none } else { (old @proposals).row(other) }
-    }
-
-    @proposals.remove(pairing)
-  }
-}
-
-fn State.proposals_about(self, lab_id: Str, test: Str? = none) -> List<Pairing> {
-  claim every pairing: Pairing {
-    result.has(pairing) == (pairing.concerns(lab_id, test) and @proposals.row(pairing) is not none)
-  }
-
-  @proposals.all_with_key(it => it.lab, lab_id).keys().filter(it => it.concerns(lab_id, test))
-}

@@ -53,22 +53,16 @@ pub State is saved_state.Stored {
     proved require kept_capacity
 
     kept_network = checks.keeps_rule(
-      "a lab outside the network has no promises or requests",
+      "a lab outside the network has no promises, requests or proposals",
       new_pairings_are_in_network(before, after) and leavers_have_no_pairings(before, after),
     )
     proved require kept_network
 
     kept_listings = checks.keeps_rule(
-      "both labs list a test that they have a promise or a request for",
+      "both labs list a test that they have a promise, a request or a proposal for",
       new_pairings_are_listed(before, after) and dropped_tests_have_no_pairings(before, after),
     )
     proved require kept_listings
-
-    kept_proposals = checks.keeps_rule(
-      "a proposal is between two labs that are in the network and list its test",
-      proposals_are_between_partners(before, after),
-    )
-    proved require kept_proposals
 
     // The proof for a release's start only goes through if it has this half of `is_valid` first.
     proved require if before.is_valid() and checks.have_passed() {
@@ -133,12 +127,16 @@ fn new_capacity_suffices(before: State, after: State) -> Bool {
 }
 
 // ## Who can be partners
+// A pairing here is that of a promise, a request or a proposal, since the same goes for all three.
 
 fn all_new_pairings(before: State, after: State, rule: fn(Pairing) -> Bool) -> Bool {
   after.promises.all_changes(before.promises, (pairing, old_row, _) => {
     old_row is not none or rule(pairing)
   })
     and after.requests.all_changes(before.requests, (pairing, old_row, _) => {
+      old_row is not none or rule(pairing)
+    })
+    and after.proposals.all_changes(before.proposals, (pairing, old_row, _) => {
       old_row is not none or rule(pairing)
     })
 }
@@ -150,7 +148,7 @@ fn new_pairings_are_in_network(before: State, after: State) -> Bool {
 fn leavers_have_no_pairings(before: State, after: State) -> Bool {
   after.labs.all_changes(before.labs, (lab_id, _, _) => {
     has_left = before.is_in_network(lab_id) and not after.is_in_network(lab_id)
-    not (has_left and after.has_pairings(lab_id))
+    not (has_left and after.has_pairings(lab_id, none))
   })
 }
 
@@ -160,7 +158,7 @@ fn new_pairings_are_listed(before: State, after: State) -> Bool {
 
 fn dropped_tests_have_no_pairings(before: State, after: State) -> Bool {
   after.listings.all_changes(before.listings, (key, _, listing) => {
-    listing is not none or not after.has_pairings_for(key.0, key.1)
+    listing is not none or not after.has_pairings(key.0, key.1)
   })
 }
 

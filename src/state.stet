@@ -1,5 +1,8 @@
 // What the server saves. Rows are held in memory, and each change is synced to a log on disk before
-// the reply is sent. access.stet says who may see them, and rules.stet how they may change.
+// the reply is sent. This module has several parts.
+// - access.stet says who may see the rows, and gathering.stet turns them into plain values.
+// - promising.stet and proposing.stet have the steps that change requests, promises and proposals.
+// - rules.stet, history_rules.stet and proposal_rules.stet have what every change has to pass.
 part access
 part gathering
 part history_rules
@@ -154,33 +157,36 @@ fn State.promises_fit(self, backup_id: Str, test: Str, spare: Int) -> Bool {
   @promises_on(backup_id, test).all(((_, promise)) => promise.samples <= spare)
 }
 
-spec fn State.is_paired(self, pairing: Pairing) -> Bool {
+spec fn State.has_promise_or_request(self, pairing: Pairing) -> Bool {
   @promises.row(pairing) is not none or @requests.row(pairing) is not none
 }
 
-// The keys of a lab's promises and requests, whichever side it's on.
-fn State.pairings_of(self, lab_id: Str) -> List<Pairing> {
-  claim every pairing in result { pairing.involves(lab_id) and @is_paired(pairing) }
-  claim every pairing: Pairing {
-    if pairing.involves(lab_id) and @is_paired(pairing) { result.has(pairing) }
-  }
-
-  @promises.all_with_key(it => it.lab, lab_id).keys()
-    + @requests.all_with_key(it => it.lab, lab_id).keys()
-}
-
-fn State.has_pairings(self, lab_id: Str) -> Bool {
-  claim result == any pairing: Pairing { pairing.involves(lab_id) and @is_paired(pairing) }
-
-  not @pairings_of(lab_id).is_empty()
-}
-
-fn State.has_pairings_for(self, lab_id: Str, test: Str) -> Bool {
+// These three look at a lab's rows whichever side it's on: those for one test, or else all of them.
+fn State.has_promises_or_requests(self, lab_id: Str, test: Str?) -> Bool {
   claim result == any pairing: Pairing {
-    pairing.involves(lab_id) and pairing.test == test and @is_paired(pairing)
+    pairing.concerns(lab_id, test) and @has_promise_or_request(pairing)
   }
 
-  @pairings_of(lab_id).any(pairing => pairing.test == test)
+  pairings = @promises.all_with_key(it => it.lab, lab_id).keys()
+    + @requests.all_with_key(it => it.lab, lab_id).keys()
+  pairings.any(pairing => pairing.concerns(lab_id, test))
+}
+
+fn State.proposals_about(self, lab_id: Str, test: Str?) -> List<Pairing> {
+  claim every pairing: Pairing {
+    result.has(pairing) == (pairing.concerns(lab_id, test) and @proposals.row(pairing) is not none)
+  }
+
+  @proposals.all_with_key(it => it.lab, lab_id).keys().filter(it => it.concerns(lab_id, test))
+}
+
+fn State.has_pairings(self, lab_id: Str, test: Str?) -> Bool {
+  claim result == any pairing: Pairing {
+    pairing.concerns(lab_id, test)
+      and (@has_promise_or_request(pairing) or @proposals.row(pairing) is not none)
+  }
+
+  @has_promises_or_requests(lab_id, test) or not @proposals_about(lab_id, test).is_empty()
 }
 
 // ## Changing rows

@@ -1,5 +1,5 @@
-// These tests break each rule in rules.stet on purpose. The mutations never do, so nothing else
-// would notice if a rule were weakened or removed.
+// These tests break each rule in rules.stet, history_rules.stet and proposal_rules.stet on purpose.
+// The mutations never do, so nothing else would notice if a rule were weakened or removed.
 import ../share/network { Samples }
 import ./rows { Figures, LabStatus }
 import ./testing/lab_helpers { details_of }
@@ -373,8 +373,11 @@ test "only a coordinator can add to the list of tests" {
   expect broken_by("ann", db => db.add_test("Radon", Moment.epoch())) == list_rule
 }
 
+const network_rule = "a lab outside the network has no promises, requests or proposals"
+const listing_rule = "both labs list a test that they have a promise, a request or a proposal for"
+
 test "a lab outside the network has no promises or requests" {
-  rule = "a lab outside the network has no promises or requests"
+  rule = network_rule
   keeps_promise = each(true, false)
   broken = broken_by("coco", db => {
     db.labs.put("cedar", lab_that_is(:removed, "cedar"))
@@ -403,7 +406,7 @@ test "a release doesn't start on a promise or a request that no route could have
 }
 
 test "both labs list a test that they have a promise or a request for" {
-  rule = "both labs list a test that they have a promise or a request for"
+  rule = listing_rule
   expect broken_by("ann", db => db.listings.remove(("alder", "lead"))) == rule
   expect broken_by("cy", db => db.listings.remove(("cedar", "lead"))) == rule
 
@@ -488,11 +491,16 @@ test "only a coordinator deletes a proposal, unless one of its labs stops listin
 }
 
 test "a proposal is between two labs that are in the network and list its test" {
-  rule = "a proposal is between two labs that are in the network and list its test"
   (before, removed) = (with_proposal(), lab_that_is(:removed, "cedar"))
-  expect broken_by("cy", before: before, db => db.listings.remove(("cedar", "lead"))) == rule
-  expect broken_by("coco", before: before, db => db.labs.put("cedar", removed)) == rule
+  expect broken_by("cy", before: before, db => db.listings.remove(("cedar", "lead")))
+    == listing_rule
+  expect broken_by("coco", before: before, db => db.labs.put("cedar", removed)) == network_rule
 
-  key = each(on_birch("birch"), on_birch("elm"), Pairing { ..on_birch("cedar"), test: "radon" })
+  (key, rule) = each(
+    (on_birch("birch"), network_rule),
+    (on_birch("elm"), network_rule),
+    (Pairing { ..on_birch("cedar"), test: "radon" }, listing_rule),
+  )
+
   expect broken_by("coco", db => db.proposals.put(key, proposal())) == rule
 }
