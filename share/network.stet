@@ -20,7 +20,8 @@ pub fn name_key(name: Str) -> Text {
 pub data LabCard { key id: Text, name: Text, town: Text, area: Text }
 pub LabCard is Json
 
-pub fn LabCard.area_key(self) -> Text { name_key(@area) }
+// Two labs are in the same area if this is the same for both.
+pub fn area_key(area: Str) -> Text { name_key(area) }
 
 pub fn ids_of(labs: [LabCard]) -> List<Text> { labs.map(lab => copy lab.id) }
 
@@ -57,8 +58,8 @@ pub data Area { key name: Text, labs: List<LabCard> }
 // Groups labs by area, with both in the order of their names.
 pub fn areas(labs: [LabCard]) -> List<Area> {
   var by_key = Map<Text, Area>()
-  for lab in labs.sorted_by(lab => (lab.area_key(), name_key(lab.name))) {
-    by_key.get_or_insert(lab.area_key(), Area { name: lab.area, labs: [] }).labs.push(lab)
+  for lab in labs.sorted_by(lab => (area_key(lab.area), name_key(lab.name))) {
+    by_key.get_or_insert(area_key(lab.area), Area { name: lab.area, labs: [] }).labs.push(lab)
   }
 
   by_key.values()

@@ -4,7 +4,8 @@ import ../../share/network { Capacity }
 import ../../src/account { MyLab }
 import ../../src/labs
 import ../../src/region
-import ./layout { Shell, UnstaffedMark }
+import ./lab_labels { UnstaffedMark }
+import ./layout { Shell }
 import ./meters { LoadBar, PromisedOfSpare }
 
 view SharedCapacity(edit test: Text = "", edit only_ours: Bool = false) at "/capacity" in Shell {

@@ -3,7 +3,7 @@ import locale
 import ../../share/closure { Load, Need }
 import ../../src/trials { TestOutcome }
 import ./flow_layout
-import ./layout { UnstaffedMark }
+import ./lab_labels { UnstaffedMark }
 
 const most_hints = 4
 

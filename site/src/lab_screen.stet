@@ -6,9 +6,9 @@ import ../../src/colleagues
 import ../../src/labs { ListedLab }
 import ../../src/listings
 import ./lab_forms { EditLabDialog }
+import ./lab_labels { StatusBadge, UnstaffedMark }
 import ./lab_tests { LabTests }
-import ./labs_screen { StatusBadge }
-import ./layout { Shell, UnstaffedMark }
+import ./layout { Shell }
 import ./staff_list { StaffList }
 
 view LabScreen(id: Text) at "/labs/{id}" in Shell {

@@ -4,34 +4,30 @@ import extra/data_table { DataTable, FilterOption }
 import ../../share/network { LabCard }
 import ../../src/account
 import ../../src/labs { ListedLab }
-import ../../src/rows { LabStatus }
-import ./layout { Shell, UnstaffedMark }
+import ../../src/rows { LabDetails }
+import ./lab_labels { StatusBadge, UnstaffedMark }
+import ./layout { Shell }
 
 // `area` is as the lab spelled it, and `area_key` is the same for all the labs there.
 data LabRow { id: Text, name: Text, town: Text, area: Text, area_key: Text, phone: Text }
 LabRow is fields.Fields
 
 fn LabRow.new(lab: ListedLab) -> LabRow {
-  details = lab.details
-  LabRow {
-    id: lab.id,
-    name: details.name,
-    town: details.town,
-    area: details.area,
-    area_key: filter_key(details.area),
-    phone: details.phone,
-  }
+  LabDetails { name, town, area, phone } = lab.details
+  LabRow { id: lab.id, name, town, area, area_key: never_blank(network.area_key(area)), phone }
 }
 
-// The table can't filter by a blank. No other key has a capital.
-fn filter_key(area: Str) -> Text {
-  key = network.name_key(area)
-  if key.is_empty() { "Unnamed" } else { key }
+// An area whose name has only invisible characters has a blank key, which the table can't filter
+// by. "Unnamed" stands in for that. It can't be mistaken for an area that's really called so, since
+// real keys are in lower case.
+fn never_blank(area_key: Str) -> Text {
+  if area_key.is_empty() { "Unnamed" } else { area_key }
 }
 
 fn area_choices(rows: [LabRow]) -> List<FilterOption> {
   cards = rows.map(row => LabCard { id: row.id, name: row.name, town: row.town, area: row.area })
-  network.areas(cards).map(area => FilterOption { value: filter_key(area.name), label: area.name })
+  network.areas(cards)
+    .map(area => FilterOption { value: never_blank(network.area_key(area.name)), label: area.name })
 }
 
 view Labs() at "/labs" in Shell {
@@ -89,12 +85,4 @@ view OutsideLabs(labs: [ListedLab]) {
       }
     </ul>
   </div>
-}
-
-pub view StatusBadge(status: LabStatus) {
-  match status {
-    :waiting => <span class="badge warning">"Waiting to be admitted"</span>
-    :admitted => <span class="badge success">"In the network"</span>
-    :removed => <span class="badge">"Not in the network"</span>
-  }
 }

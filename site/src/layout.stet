@@ -91,13 +91,6 @@ view NavLink(sections: [Str], count: Int = 0, children: view(), ...a) {
   </a>
 }
 
-// Follows a lab's name. `unstaffed` is from the query labs.unstaffed.
-pub view UnstaffedMark(lab_id: Str, unstaffed: [Text]) {
-  if unstaffed.has(lab_id) {
-    " " <span class="badge danger unstaffed">"Nobody can sign in"</span>
-  }
-}
-
 // An input and its label. If what's typed is refused, Stet puts the reason after the label, inside
 // the div.
 pub view Field(label: Str, ...input) {<div><label>{label} <input .../></label></div>}

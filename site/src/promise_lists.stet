@@ -9,9 +9,9 @@ import ../../share/wording { samples_a_day }
 import ../../src/planning { OurTest }
 import ../../src/promises { Promised }
 import ../../src/rows { Note, Pairing, SomeSamples }
-import ./layout { FormButtons, HintedField, NoteField, UnstaffedMark }
+import ./lab_labels { PartnerName, UnstaffedMark }
+import ./layout { FormButtons, HintedField, NoteField }
 import ./meters { LoadBar, PromisedOfSpare }
-import ./suggestions { PartnerName }
 
 pub view OurBackups(our_test: OurTest, unstaffed: [Text]) {
   <section class="backups">

@@ -5,7 +5,8 @@ import widgets/relative_time { RelativeTime }
 import widgets/toasts
 import ../../share/wording { samples_a_day }
 import ../../src/proposals { Proposed, WaitingProposal }
-import ./layout { FormButtons, HintedField, NoteField, UnstaffedMark }
+import ./lab_labels { UnstaffedMark }
+import ./layout { FormButtons, HintedField, NoteField }
 
 pub view WaitingProposals(waiting: [WaitingProposal], unstaffed: [Text]) {
   <section class="proposals">

@@ -7,7 +7,8 @@ import widgets/dialog
 import widgets/relative_time { RelativeTime }
 import ../../src/labs
 import ../../src/proposals { ListedProposal, Proposed, Status }
-import ./layout { Shell, UnstaffedMark }
+import ./lab_labels { UnstaffedMark }
+import ./layout { Shell }
 
 data ProposalRow {
   asker: Text,

@@ -5,7 +5,8 @@ import widgets/relative_time { RelativeTime }
 import ../../share/wording { samples_a_day }
 import ../../src/requests { OpenRequest }
 import ../../src/rows { SomeSamples }
-import ./layout { FormButtons, HintedField, NoteField, UnstaffedMark }
+import ./lab_labels { UnstaffedMark }
+import ./layout { FormButtons, HintedField, NoteField }
 import ./meters { LoadBar, Slice }
 import ./own_acceptances { Part, own_acceptances }
 

@@ -8,7 +8,8 @@ import ../../src/labs
 import ../../src/proposals
 import ../../src/requests { OpenRequest }
 import ./history_list { History }
-import ./layout { Shell, UnstaffedMark }
+import ./lab_labels { UnstaffedMark }
+import ./layout { Shell }
 import ./own_acceptances { own_acceptances }
 import ./proposal_cards { WaitingProposals }
 import ./request_card { RequestToAnswer }

@@ -6,7 +6,8 @@ import ../../share/network { Capacity }
 import ../../src/listings
 import ../../src/planning { OurTest, Suggestion }
 import ../../src/requests
-import ./layout { FormButtons, HintedField, NoteField, UnstaffedMark }
+import ./lab_labels { PartnerName }
+import ./layout { FormButtons, HintedField, NoteField }
 import ./meters { LoadBar, PromisedOfSpare }
 
 const first_shown = 5
@@ -73,20 +74,6 @@ view SuggestionRow(suggestion: Suggestion, ours: Capacity, on.ask) {
       </button>
     }
   </li>
-}
-
-// A partner in the same area is pointed out, since one flood could close both labs.
-pub view PartnerName(partner: Capacity, ours: Capacity, unstaffed: [Text] = []) {
-  <div>
-    <a href="/labs/{partner.lab.id}">{partner.lab.name}</a>
-    <UnstaffedMark lab_id={partner.lab.id} unstaffed={unstaffed}/>
-    <small>
-      "{partner.lab.town}, {partner.lab.area}"
-      if partner.lab.area_key() == ours.lab.area_key() {
-        " " <span class="badge warning">"Same area as us"</span>
-      }
-    </small>
-  </div>
 }
 
 // What would fill the gap in our cover, within what the partner hasn't promised yet. If there's no
