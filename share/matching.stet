@@ -3,7 +3,7 @@
 part proofs/firm_cover
 
 import ./closure { Load, Outcome }
-import ./network { Capacity }
+import ./network { Capacity, Samples }
 
 // Returns the labs that could stand by for more of `asker`'s samples, with those that have promised
 // the least first. Of two that have promised the same, the one with more to spare comes first.
@@ -35,10 +35,11 @@ pub fn rank(backup: Capacity) -> (Int, Int) { (backup.promised(), -backup.spare)
 
 fn could_promise_more(backup: Capacity, asker: Capacity) -> Bool {
   backup.lab.id != asker.lab.id
-    and backup.promised_to(asker.lab.id) < largest_promise(backup, asker)
+    and backup.promised_to(asker.lab.id) < largest_promise(backup.spare, asker.daily)
 }
 
-pub fn largest_promise(backup: Capacity, asker: Capacity) -> Int { min(backup.spare, asker.daily) }
+// The most that a lab which runs `daily` samples can ask of a backup with this much to `spare`.
+pub fn largest_promise(spare: Samples, daily: Samples) -> Int { min(spare, daily) }
 
 // The least that an open backup would take from one lab, whichever others closed with it. That's
 // its share if they all did, rounded down, since a trial may round either way.

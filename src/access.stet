@@ -306,11 +306,15 @@ fn State.is_offered_to(self, staff: LabStaff, pairing: Pairing, proposal: Propos
     and not @is_met(pairing, proposal)
 }
 
-// The promise that taking up a proposal would replace, or 0, and the most that can be asked for.
-pub fn State.request_limits(self, staff: LabStaff, pairing: Pairing) -> (Int, Int) {
+// `promised` is what the backup stands by for now, and `most` is the most that it can be asked for.
+pub data RequestLimits { promised: Int, most: Int }
+
+// For the request that would take up a proposal.
+pub fn State.request_limits(self, staff: LabStaff, pairing: Pairing) -> RequestLimits {
   _ = @proposal_to_answer(staff, pairing)
   Pairing { asker_id, backup_id, test } = pairing
-  (@promised(pairing), min(@figures(asker_id, test).daily, @figures(backup_id, test).spare))
+  most = matching.largest_promise(@figures(backup_id, test).spare, @figures(asker_id, test).daily)
+  RequestLimits { promised: @promised(pairing), most }
 }
 
 // ## History

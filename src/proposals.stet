@@ -4,7 +4,7 @@ import server/backend { Staff, Tx, User }
 import ./account
 import ./requests
 import ./rows { Answer, Note, Pairing, Proposal, SomeSamples }
-import ./state { State }
+import ./state { RequestLimits, State }
 
 // A proposal as a person saw it.
 pub data Proposed { id: Text, pairing: Pairing, total: Int }
@@ -47,7 +47,7 @@ fn describe(db: State, pairing: Pairing, proposal: Proposal) -> ListedProposal {
 
 // ## At the lab
 
-// `promised` is what the backup stands by for now, and `most` is the most that it can be asked for.
+// `promised` and `most` are its RequestLimits.
 pub data WaitingProposal { listed: ListedProposal, promised: Int, most: Int }
 
 // Gives the oldest first, as for requests.
@@ -56,7 +56,7 @@ export query waiting(user: User, db: State) -> List<WaitingProposal> {
   db.waiting_proposals(staff)
     .sorted_by(((_, proposal)) => proposal.at)
     .map(((pairing, proposal)) => {
-      (promised, most) = db.request_limits(staff, pairing)
+      RequestLimits { promised, most } = db.request_limits(staff, pairing)
       WaitingProposal { listed: describe(db, pairing, proposal), promised, most }
     })
 }

@@ -17,6 +17,7 @@ import server/members { Members }
 import server/private_rows { Private }
 import server/saved_state
 import server/store
+import ../share/matching
 import ../share/network { Capacity, LabCard, Reliance }
 import ./roles { Role }
 import ./rows {

@@ -1,12 +1,10 @@
 // The proposals that are waiting for a lab, and the dialog in which it takes one up.
 import calls { Seen }
-import widgets/dialog
 import widgets/relative_time { RelativeTime }
-import widgets/toasts
 import ../../share/wording { samples_a_day }
 import ../../src/proposals { Proposed, WaitingProposal }
 import ./lab_labels { UnstaffedMark }
-import ./layout { FormButtons, HintedField, NoteField }
+import ./request_dialog { RequestDialog }
 
 pub view WaitingProposals(waiting: [WaitingProposal], unstaffed: [Text]) {
   <section class="proposals">
@@ -63,32 +61,26 @@ view ProposalCard(proposal: WaitingProposal, unstaffed: [Text]) {
   </article>
 }
 
+// Unlike AskDialog, this follows its number. If a coordinator replaces the proposal, the old one
+// can no longer be taken up, so the form starts over with the new total. That isn't sent unread,
+// since `seen` then stops the next press once.
 view TakeUpDialog(proposal: WaitingProposal, seen: Seen<Proposed>, on.close) {
   live listed = proposal.listed
 
-  <dialog.Dialog aria-label="Ask for backup" on.close={on.close()}>
-    <form
-      key={@listed.proposed.id}
-      on.submit={
-        sent = "Your request has gone to {@listed.backup}."
-        await Server.proposals.take_up(seen, form)
-        toasts.show(sent, kind: :success)
-      }
-    >
-      <h2>"Ask {@listed.backup} to stand by"</h2>
-      <p>
-        "This is an ordinary request for {@listed.proposed.pairing.test}. They won't see the coordinator's note."
-      </p>
-      <HintedField
-        label="Samples a day"
-        hint="You can ask them for up to {proposal.most.with_commas()}."
-        name="samples"
-        inputmode="numeric"
-        value="{@listed.proposed.total}"
-        required
-      />
-      <NoteField/>
-      <FormButtons action="Send request" on.cancel={on.close()}/>
-    </form>
-  </dialog.Dialog>
+  <RequestDialog
+    form_key={@listed.proposed.id}
+    backup={@listed.backup}
+    offered={@listed.proposed.total}
+    most={proposal.most}
+    on.send={
+      backup = copy @listed.backup  // The proposal's card has gone by the time that this is saved.
+      await Server.proposals.take_up(seen, value.samples, value.note)
+      request_dialog.confirm_sent(backup)
+    }
+    on.close={on.close()}
+  >
+    <p>
+      "This is an ordinary request for {@listed.proposed.pairing.test}. They won't see the coordinator's note."
+    </p>
+  </RequestDialog>
 }

@@ -1,14 +1,12 @@
 // The partners that a lab could ask, and the dialog in which it asks one.
-import widgets/dialog
-import widgets/toasts
 import ../../share/matching
 import ../../share/network { Capacity }
 import ../../src/listings
 import ../../src/planning { OurTest, Suggestion }
 import ../../src/requests
 import ./lab_labels { PartnerName }
-import ./layout { FormButtons, HintedField, NoteField }
 import ./meters { LoadBar, PromisedOfSpare }
+import ./request_dialog { RequestDialog }
 
 const first_shown = 5
 
@@ -82,12 +80,14 @@ fn usual_request(our_test: OurTest, partner: Capacity) -> Int {
   (gap, unpromised) =
     (our_test.ours.daily - our_test.cover.firm, partner.spare - partner.promised())
   total = partner.promised_to(our_test.ours.lab.id) + max(1, min(gap, unpromised))
-  min(total, matching.largest_promise(partner, our_test.ours))
+  min(total, matching.largest_promise(partner.spare, our_test.ours.daily))
 }
 
 // `chosen` is the partner as it was when the dialog opened.
 view AskDialog(our_test: OurTest, chosen: Capacity, on.close) {
-  // This doesn't follow the figures, or someone could send a number that they hadn't read.
+  // Unlike TakeUpDialog, this holds its number. It's only a suggestion, and no change to the
+  // figures stops a request being sent, so if it followed them someone could send one that they
+  // hadn't read.
   var suggested = usual_request(our_test, chosen)
 
   // The dialog stays if the partner is no longer suggested, so its figures then come from its own
@@ -99,37 +99,27 @@ view AskDialog(our_test: OurTest, chosen: Capacity, on.close) {
 
   live current = @partner.promised_to(our_test.ours.lab.id)
 
-  <dialog.Dialog aria-label="Ask for backup" on.close={on.close()}>
-    <form
-      key={@partner.lab.id}
-      on.submit={
-        // allow(unchecked-edit): The number is only a suggestion, for a request that's new.
-        await Server.requests.ask(@partner.lab.id, @partner.test, form)
-        toasts.show("Your request has gone to {@partner.lab.name}.", kind: :success)
-        on.close()
-      }
-    >
-      <h2>"Ask {@partner.lab.name} to stand by"</h2>
-      <div class="gauge">
-        <LoadBar spare={@partner.spare} slices={meters.slices_of(@partner, our_test.ours.lab.id)}/>
-        <small>
-          "{@partner.test}: "
-          <PromisedOfSpare promised={@partner.promised()} spare={@partner.spare}/>
-        </small>
-      </div>
-      if @current > 0 {
-        <p>"They stand by for {@current} of yours now. If they accept, this replaces that."</p>
-      }
-      <HintedField
-        label="Samples a day"
-        hint="You can ask them for up to {matching.largest_promise(@partner, our_test.ours).with_commas()}."
-        name="samples"
-        inputmode="numeric"
-        value="{@suggested}"
-        required
-      />
-      <NoteField/>
-      <FormButtons action="Send request" on.cancel={on.close()}/>
-    </form>
-  </dialog.Dialog>
+  <RequestDialog
+    form_key={@partner.lab.id}
+    backup={@partner.lab.name}
+    offered={@suggested}
+    most={matching.largest_promise(@partner.spare, our_test.ours.daily)}
+    on.send={
+      await Server.requests.ask(@partner.lab.id, @partner.test, value.samples, value.note)
+      request_dialog.confirm_sent(@partner.lab.name)
+      on.close()
+    }
+    on.close={on.close()}
+  >
+    <div class="gauge">
+      <LoadBar spare={@partner.spare} slices={meters.slices_of(@partner, our_test.ours.lab.id)}/>
+      <small>
+        "{@partner.test}: "
+        <PromisedOfSpare promised={@partner.promised()} spare={@partner.spare}/>
+      </small>
+    </div>
+    if @current > 0 {
+      <p>"They stand by for {@current} of yours now. If they accept, this replaces that."</p>
+    }
+  </RequestDialog>
 }
