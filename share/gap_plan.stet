@@ -3,7 +3,8 @@
 // A lab with a gap already sends all that it may to any backup that could take more. So a new
 // promise only helps by as much room as its backup can find, and it helps any such lab alike. The
 // plan therefore finds the room first, and then hands it out.
-part proofs/sound_plan
+part proofs/plan_is_sound
+part specs/sound_plan
 
 import json { Json }
 import ./closure { Need, Outcome }
