@@ -33,33 +33,11 @@ pub fn outcome(capacities: [Capacity], closed: [Text]) -> Outcome {
   proved require network.has_no_repeats(capacities)
   claim result.is_right_for(capacities, closed)
 
-  // One harm would be to tell a lab that it's covered by someone who never agreed to that.
-  claim every i, backup in capacities {
-    every call in result.loads[i].calls {
-      any promise in backup.promises {
-        promise.lab.id == call.lab.id and call.taken <= min(promise.samples, promise.daily)
-      }
-    }
-  }
-
-  // Others would be to count on a closed or a full lab, to spend a backup's room on an open one, or
-  // to book samples that don't exist.
-  claim every i, backup in capacities {
-    result.loads[i].taken() <= if closed.has(backup.lab.id) { 0 } else { backup.spare }
-  }
-
-  claim every load in result.loads {
-    every call in load.calls { closed.has(call.lab.id) }
-  }
-
-  claim every need in result.needs { need.uncovered >= 0 }
-
   askers = capacities.filter(it => closed.has(it.lab.id))
   shared = capacities.map(backup => load_on(backup, closed))
   loads = pass_on(shared, askers)
   found = Outcome { needs: askers.map(asker => need_of(asker, loads)), loads }
   proof best_rerouting_is_right(found, shared, capacities, closed)
-  proof calls_were_promised(found.loads, capacities, closed)
   found
 }
 

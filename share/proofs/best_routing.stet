@@ -18,7 +18,7 @@ proof fn none_covers_more(limits: Limits, sent: Grid, ways: Ways, other: Grid) {
     backup_takes_all_it_could(limits, sent, ways, other, backup)
   }
 
-  rows_add_up(other, sent, ways)
+  rooms_add_up(other, limits.room, sent, limits.room, ways)
   stuck_cover_adds_up(limits, sent, ways)
   stuck_cover_adds_up(limits, other, ways)
   prove labs.sum(lab => cover(other, lab) - stuck_cover(other, ways, lab))
@@ -69,12 +69,24 @@ proof fn stuck_cover_adds_up(limits: Limits, sent: Grid, ways: Ways) {
   )
 }
 
-proof fn rows_add_up(less: [List<Samples>], more: [List<Samples>], ways: Ways) {
-  require less.size == more.size
-  require every i, row in less { from_stuck(row, ways) <= from_stuck(more[i], ways) }
-  claim less.sum(row => from_stuck(row, ways)) <= more.sum(row => from_stuck(row, ways))
+proof fn rooms_add_up(
+  less: [List<Samples>],
+  with_less: [Samples],
+  more: [List<Samples>],
+  with_more: [Samples],
+  ways: Ways,
+) {
+  require less.size == with_less.size == more.size == with_more.size
+  require every i, row in less {
+    from_stuck(row, ways) + with_less[i] <= from_stuck(more[i], ways) + with_more[i]
+  }
 
-  if less.size > 0 { rows_add_up(less[1..], more[1..], ways) }
+  claim less.sum(row => from_stuck(row, ways)) + with_less.sum()
+    <= more.sum(row => from_stuck(row, ways)) + with_more.sum()
+
+  if less.size > 0 {
+    rooms_add_up(less[1..], with_less[1..], more[1..], with_more[1..], ways)
+  }
 }
 
 // ## Setting room aside
@@ -105,24 +117,4 @@ proof fn none_frees_more(limits: Limits, sent: Grid, ways: Ways, tighter: Limits
   rooms_add_up(other, limits.room, sent, tighter.room, ways)
   stuck_cover_adds_up(limits, sent, ways)
   stuck_cover_adds_up(tighter, other, ways)
-}
-
-proof fn rooms_add_up(
-  less: [List<Samples>],
-  with_less: [Samples],
-  more: [List<Samples>],
-  with_more: [Samples],
-  ways: Ways,
-) {
-  require less.size == with_less.size == more.size == with_more.size
-  require every i, row in less {
-    from_stuck(row, ways) + with_less[i] <= from_stuck(more[i], ways) + with_more[i]
-  }
-
-  claim less.sum(row => from_stuck(row, ways)) + with_less.sum()
-    <= more.sum(row => from_stuck(row, ways)) + with_more.sum()
-
-  if less.size > 0 {
-    rooms_add_up(less[1..], with_less[1..], more[1..], with_more[1..], ways)
-  }
 }

@@ -99,17 +99,6 @@ proof fn best_rerouting_is_right(
     == found.needs.sum(need => sent_out(found.loads, need.lab.id))
 }
 
-proof fn calls_were_promised(loads: [Load], capacities: [Capacity], closed: [Text]) {
-  require are_possible(loads, capacities, closed)
-  claim every i, backup in capacities {
-    every call in loads[i].calls {
-      closed.has(call.lab.id) and any promise in backup.promises {
-        promise.lab.id == call.lab.id and call.taken <= min(promise.samples, promise.daily)
-      }
-    }
-  }
-}
-
 proof fn rerouted_is_possible(
   loads: [Load],
   shared: [Load],

@@ -1,4 +1,4 @@
-// What's claimed of a trial. `Outcome.is_right_for`, at the end, puts it all together.
+// What's claimed of a trial. `Outcome.is_right_for` puts it all together.
 part of closure
 
 // What the closed labs have been promised by one backup, added together. A lab can't send more than
@@ -101,4 +101,26 @@ pub spec fn Outcome.is_right_for(self, capacities: [Capacity], closed: [Text]) -
     and adds_up
     and covers_the_most
     and nobody_loses
+}
+
+// These follow from `is_right_for`, so they ask nothing more of the code. They check the
+// specification: if a slip in it allowed one of these harms, this would no longer be proved.
+pub proof fn right_outcome_does_no_harm(found: Outcome, capacities: [Capacity], closed: [Text]) {
+  require found.is_right_for(capacities, closed)
+
+  // One would be to count on a backup that never agreed, or to spend its room on an open lab.
+  claim every i, backup in capacities {
+    every call in found.loads[i].calls {
+      closed.has(call.lab.id) and any promise in backup.promises {
+        promise.lab.id == call.lab.id and call.taken <= min(promise.samples, promise.daily)
+      }
+    }
+  }
+
+  // Others would be to count on a closed or a full lab, or to book samples that don't exist.
+  claim every i, backup in capacities {
+    found.loads[i].taken() <= if closed.has(backup.lab.id) { 0 } else { backup.spare }
+  }
+
+  claim every need in found.needs { need.uncovered >= 0 }
 }
