@@ -12,7 +12,7 @@ This goes from an empty server to a trial in which two closed labs count on one 
 
     ADMIN_EMAIL=you@example.com ADMIN_PASSWORD=a-long-password stet run --watch
 
-Then open http://127.0.0.1:8081. The server saves in the folder data/, so stop it and delete that to begin again. It prints its mail in the terminal instead of sending it.
+Then open http://127.0.0.1:8081. The server saves in the folder data/, so stop it and delete that to begin again. It prints its mail in the terminal instead of sending it. One browser is enough, if you sign out before you join or sign in as someone else.
 
 | Email | Lab name | Town | Area | Daily samples | Spare capacity |
 |-|-|-|-|-|-|
@@ -20,7 +20,7 @@ Then open http://127.0.0.1:8081. The server saves in the folder data/, so stop i
 | birch@example.com | Birch | Birchton | Lower Wend | 20 | 0 |
 | elm@example.com | Elm | Elmton | Uplands | 10 | 40 |
 
-1. **Register each of those three labs.** Press "Create an account", enter the lab's email, any name and the password `a-long-password`, and press "Join". Copy the code from the mail in the terminal, and press "Join" again. Fill in "Register your lab", with any phone number, and press "Register". Press "List a test", choose Arsenic, enter the two figures, and press "Add the test". Then sign out.
+1. **Register each of those three labs.** Press "Create an account", enter the lab's email, any name and the password `a-long-password`, and press "Join". Copy the code from the mail in the terminal, and press "Join" again. Fill in "Register your lab", with any phone number, and press "Register". Press "List a test", choose Arsenic, enter the two figures, and press "Add the test".
 2. **Admit them.** Sign in as you@example.com, with the same password. That account is an admin, and so also a coordinator. Under Labs, open each lab and press "Admit to the network".
 3. **Ask for backup.** Sign in as alder@example.com, open Arsenic under "Our tests", and press Ask beside Elm. The dialog suggests 30, so press "Send request". Do the same as birch@example.com, for whom it suggests 20.
 4. **Accept both requests.** Sign in as elm@example.com, open Requests, and accept Alder's. Birch's card now says "We'd have promised 50 of our 40 spare, and be 10 short if those labs all closed at once." Accept that too. Shared capacity then lists Elm as "10 over".
